@@ -1,0 +1,154 @@
+// The depreciation rules for one asset, in exact integers. This is the plain version, which says
+// what every charge has to be.
+
+pub type Cents = Int where it >= 0
+
+// A calendar month, counted from January of the year 0.
+pub type Month = Int where 0 <= it < 10_000 * 12
+
+// A useful life in months, counted from the asset's start.
+pub type Life = Int where it >= 1
+
+// A rate is a share for a year, in hundredths of a percent. This one takes everything in a month.
+pub const full_rate = 12 * 100 * 100
+
+pub type Rate = Int where 0 <= it <= full_rate
+
+pub type Method =
+  | straight   // equal amounts
+  | declining  // a fixed share of the book value, until equal amounts are larger
+  | switched   // a declining asset that has gone over to equal amounts
+  | digits     // the sum of the months' digits
+
+pub data Asset {
+  cost: Cents,
+  salvage: Cents,      // the leftover value
+  accumulated: Cents,  // all its charges so far
+  start: Month,
+  life: Life,
+  method: Method,
+  rate: Rate,
+} where salvage <= cost, accumulated <= cost - salvage
+
+// One month's charge, and whether the asset goes over to equal amounts with it.
+pub data Charge { cents: Cents, switches: Bool = false }
+
+pub fn Asset.book_value(self) -> Cents { @cost - @accumulated }
+
+// What is still to be charged.
+pub fn Asset.remaining(self) -> Cents { @book_value() - @salvage }
+
+// Counts `month` too. Once the life is over, whatever remains is due at once.
+fn Asset.months_left(self, month: Month) -> Life {
+  require @start <= month
+
+  max(@life - (month - @start), 1)
+}
+
+// Whether `cents` is the fraction rounded to the nearest whole number, with a half going up.
+spec fn is_rounded(cents: Int, numerator: Int, denominator: Int) -> Bool {
+  0 - denominator < 2 * (cents * denominator - numerator) <= denominator
+}
+
+fn share_of(amount: Cents, part: Int, whole: i128) -> Cents {
+  require 0 <= part <= whole, 1 <= whole <= 1 << 63
+  claim is_rounded(result, amount * part, whole)
+  claim result <= amount
+  claim if part == whole { result == amount }
+
+  Int((i128(amount) * part + whole / 2) / whole)
+}
+
+fn Asset.equal_amount(self, month: Month) -> Cents {
+  require @start <= month
+  claim is_rounded(result, @cost - @salvage - @accumulated, max(@start + @life - month, 1))
+
+  share_of(@remaining(), 1, @months_left(month))
+}
+
+// The share is of the whole book value, so it has to be stopped at the leftover value.
+fn Asset.declining_amount(self) -> Cents {
+  claim any share: Int {
+    is_rounded(share, (@cost - @accumulated) * @rate, 12 * 10_000)
+      and result == min(share, @cost - @salvage - @accumulated)
+  }
+
+  min(share_of(@book_value(), @rate, full_rate), @remaining())
+}
+
+// With n months left, this month takes n parts out of 1 + 2 + … + n, which is 2 out of n + 1.
+fn Asset.digits_amount(self, month: Month) -> Cents {
+  require @start <= month
+  claim is_rounded(
+    result,
+    2 * (@cost - @salvage - @accumulated),
+    max(@start + @life - month, 1) + 1,
+  )
+
+  share_of(@remaining(), 2, i128(@months_left(month)) + 1)
+}
+
+pub fn Asset.charge_for(self, month: Month) -> Charge {
+  // An asset never drops below its leftover value, and reaches it in the last month of its life.
+  claim @cost - @accumulated - result.cents >= @salvage
+  claim if month >= @start + @life - 1 { @accumulated + result.cents == @cost - @salvage }
+
+  // Only a declining asset switches, and it does so as soon as equal amounts are larger.
+  claim result.switches
+    == (month >= @start and @method is :declining and @equal_amount(month) > @declining_amount())
+  claim result.cents
+    == if month < @start {
+      0
+    } else {
+      match @method {
+        :straight | :switched => @equal_amount(month)
+        :declining => max(@declining_amount(), @equal_amount(month))
+        :digits => @digits_amount(month)
+      }
+    }
+
+  if month < @start { return Charge { cents: 0 } }
+  match @method {
+    :straight | :switched => Charge { cents: @equal_amount(month) }
+    :digits => Charge { cents: @digits_amount(month) }
+    :declining => {
+      (share, equal) = (@declining_amount(), @equal_amount(month))
+      if equal > share { Charge { cents: equal, switches: true } } else { Charge { cents: share } }
+    }
+  }
+}
+
+pub fn Asset.after(self, charge: Charge) -> Asset {
+  require charge.cents <= @remaining()
+  claim result.accumulated == @accumulated + charge.cents
+  claim result.method == if charge.switches { Method.switched } else { @method }
+  claim Asset { ..result, accumulated: @accumulated, method: @method } == self
+
+  method: Method = if charge.switches { :switched } else { @method }
+  Asset { ..self, accumulated: @accumulated + charge.cents, method }
+}
+
+// Follows a new asset from its start, with its life revised to `lives[n]` in its nth month. This
+// is here for its claims: no revision can make the charges miss or pass cost minus leftover value.
+pub fn lifetime_charges(bought: Asset, lives: [Life]) -> Cents {
+  require bought.accumulated == 0, bought.start + lives.size <= 10_000 * 12
+  claim never panics
+  claim result <= bought.cost - bought.salvage
+  claim if lives.last() is some(life) and lives.size >= life {
+    result == bought.cost - bought.salvage
+  }
+
+  var asset = bought, total: Cents = 0
+  for age, life in lives {
+    invariant asset.cost == bought.cost and asset.salvage == bought.salvage
+    invariant asset.start == bought.start and asset.accumulated == total
+    invariant if age > 0 and age >= lives[age - 1] { total == bought.cost - bought.salvage }
+
+    asset.life = life
+    charge = asset.charge_for(bought.start + age)
+    asset = asset.after(charge)
+    total += charge.cents
+  }
+
+  total
+}
