@@ -1,0 +1,83 @@
+import random
+
+fn batch_of(list: [Asset]) -> Batch {
+  var batch = Batch()
+  for asset in list { batch.push(asset) }
+  batch
+}
+
+// Every size of number up to `bits` bits is about as likely as any other.
+fn any_number(edit rng: random.Rng, bits: Int) -> Int { rng.below(1 << (1 + rng.below(bits))) }
+
+fn any_asset(edit rng: random.Rng, bits: Int) -> Asset {
+  cost = any_number(edit rng, bits)
+  salvage = min(any_number(edit rng, bits), cost) / (1 + rng.below(10))
+  Asset {
+    cost,
+    salvage,
+    accumulated: rng.below(cost - salvage + 1),
+    start: rng.below(120),
+    life: 1 + any_number(edit rng, if rng.below(8) == 0 { bits } else { 8 }),
+    method: Method.all[rng.below(Method.all.size)],
+    rate: min(any_number(edit rng, 17), assets.full_rate),
+  }
+}
+
+test "SIMD charges match the plain ones, for any mix of assets" (seed: u64, count: u8) {
+  var rng = random.new(seed)
+  bits = [6, 30, 50, 62][rng.below(4)]
+  var list = List<Asset>()
+  for _ in 0..count { list.push(any_asset(edit rng, bits)) }
+  expect charges(batch_of(list), 100) == list.map(asset => asset.charge_for(100))
+}
+
+fn unused_asset(method: Method, cost: Cents, life: Life, rate: Rate = 0) -> Asset {
+  Asset { cost, salvage: 0, accumulated: 0, start: 0, life, method, rate }
+}
+
+// Each asset is alone in its group, so that no other can send it to the plain version.
+fn expect_match(asset: Asset) {
+  expect charges(batch_of([asset]), 0) == [asset.charge_for(0)]
+}
+
+// A float would first go wrong on a large amount that's a hair to one side of half a cent.
+test "they match beside half a cent, on both sides of the lanes' limit" (life: u32, rate: Rate) {
+  for size in [lane_limit - 1, lane_limit << 1, lane_limit << 3, lane_limit << 4] {
+    for method in [Method.straight, Method.digits] {
+      months = Int(life) + 1
+      whole = if method is :digits { months + 1 } else { months }
+      half_way = (size / whole - 1) * whole + if method is :digits { whole / 4 } else { whole / 2 }
+      for cost in half_way - 1..=half_way + 1 { expect_match(unused_asset(method, cost, months)) }
+    }
+
+    most = size / max(rate, 1)
+    for cost in most - 4..=most { expect_match(unused_asset(:declining, cost, 1 << 40, rate)) }
+  }
+}
+
+test "they match on every small asset" {
+  var list = List<Asset>()
+  for method in Method.all {
+    for cost in 0..13 {
+      for life in 1..6 {
+        for rate in [0, 300_00, 600_00, assets.full_rate] {
+          list.push(unused_asset(method, cost, life, rate))
+          list.push(Asset { ..unused_asset(method, cost, life, rate), salvage: cost / 2, start: 1 })
+        }
+      }
+    }
+  }
+
+  batch = batch_of(list)
+  for month in 0..7 {
+    expect charges(batch, month) == list.map(asset => asset.charge_for(month))
+  }
+}
+
+test "the lanes take a billion at 40% themselves, and decline what floats can't hold" {
+  var out = [Charge { cents: 0 }; width]
+  billion = unused_asset(:declining, 1_000_000_000_00, 120, 40_00)
+  expect batch_of([billion]).groups[0].charge(0, edit out)
+  expect out[0] == Charge { cents: 33_333_333_33 }
+  expect not batch_of([Asset { ..billion, cost: Int.max_value() }]).groups[0].charge(0, edit out)
+}
