@@ -1,0 +1,115 @@
+// Finds the rows and cells of CSV text, 64 bytes at a time and without copying. The csv library
+// makes a Text of each cell, and doesn't say where it was, which rewriting a row needs.
+import masks
+
+// A mistake in a file, at this offset in the text that was being read.
+pub data Flaw { at: Size, message: Text }
+
+// Cell n starts at `starts[n]`, and ends one byte before `starts[n + 1]`.
+pub type Row { text: [u8], starts: [Size] }
+
+pub inline fn Row.start_of(self, column: Size) -> Size { @starts[column] }
+
+pub inline fn Row.end_of(self, column: Size) -> Size { @starts[column + 1] - 1 }
+
+// The cells from `first` to `last` as they're written, with their quotes and commas.
+pub inline fn Row.written(self, first: Size, last: Size) -> [u8] {
+  @text[@start_of(first)..@end_of(last)]
+}
+
+// A cell without the quotes around it. A quote inside it stays doubled, so two cells are equal
+// just when their values are.
+pub inline fn Row.cell(self, column: Size) -> [u8] {
+  written = @written(column, column)
+  if written.first() == '"' { written[1..written.size - 1] } else { written }
+}
+
+pub fn Row.flaw(self, message: Str) -> Flaw { Flaw { at: @starts[0], message } }
+
+// The value of what `Row.cell` returned.
+pub fn value_of(cell: [u8]) -> Text { cell.replace(`""`, `"`).utf8_lossy() }
+
+// Has a bit for each comma, quote and line feed among the 64 bytes from `at`.
+inline fn marks_at(text: [u8], at: Size) -> u64 {
+  if text.size - at < 64 { return last_marks(text[at..]) }
+  block = text[at..at + 64]
+  masks.bitmask_x64(k => is_mark(block[k]))
+}
+
+fn last_marks(rest: [u8]) -> u64 { masks.bitmask_x64(k => k < rest.size and is_mark(rest[k])) }
+
+inline fn is_mark(byte: u8) -> Bool { (byte == ',') | (byte == '"') | (byte == '\n') }
+
+// A stray quote has to be refused, since two of them would hide the rows between them.
+fn check_quote(text: [u8], at: Size, is_closing: Bool) {
+  if is_closing {
+    rest = text[at + 1..]
+    if rest.first() is some(',' | '"' | '\n') or rest.starts_with("\r\n") { return }
+    fail Flaw { at, message: "there's text after a closing quote" }
+  }
+
+  if at == 0 or text[at - 1] is ',' | '"' | '\n' { return }
+  fail Flaw { at, message: "a cell with a quote in it has to be in quotes, with that one doubled" }
+}
+
+// Passes on each row, which has to have `width` cells. Blank lines are skipped.
+pub simd fn each_row(text: [u8], width: Size, handle: fn(Row) fails Flaw) {
+  require width >= 2, text.is_empty() or text.last() == '\n'
+
+  if text.find_invalid_utf8() is some(at) { fail Flaw { at, message: "the text isn't UTF-8" } }
+
+  var starts = List.filled(width + 1, Size(0)), count: Size = 0, is_quoted = false
+  for block in 0..text.size by 64 {
+    var marks = marks_at(text, block)
+    while marks != 0 {
+      at = block + masks.first_set_bit(marks)
+      marks = masks.clear_first_set_bit(marks)
+      mark = text[at]
+      if mark == '"' {
+        check_quote(text, at, is_quoted)
+        is_quoted = not is_quoted
+      } else if is_quoted {
+        continue
+      } else if mark == ',' {
+        count += 1
+        if count < width { starts[count] = at + 1 }
+      } else {
+        end = if at > 0 and text[at - 1] == '\r' { at - 1 } else { at }
+        if count + 1 == width {
+          starts[width] = end + 1
+          handle(Row { text, starts })
+        } else if end > starts[0] {
+          fail Flaw { at: starts[0], message: "expected {width} cells, but found {count + 1}" }
+        }
+
+        (starts[0], count) = (at + 1, 0)
+      }
+    }
+  }
+
+  if is_quoted {
+    fail Flaw { at: starts[0], message: "a quote is never closed" }
+  }
+}
+
+pub simd fn count_of(text: [u8], byte: u8) -> Size {
+  var count: Size = 0, at: Size = 0
+  while at + 64 <= text.size {
+    block = text[at..at + 64]
+    count += masks.bitmask_x64(k => block[k] == byte).count_ones()
+    at += 64
+  }
+
+  count + text[at..].count(each => each == byte)
+}
+
+// Returns where the last whole row ends, in text that begins with a row.
+pub fn end_of_last_row(text: [u8]) -> Size? {
+  var is_quoted = count_of(text, '"') % 2 == 1
+  for at, byte in reverse text {
+    if byte == '"' { is_quoted = not is_quoted }
+    if byte == '\n' and not is_quoted { return at + 1 }
+  }
+
+  none
+}
