@@ -17,6 +17,11 @@ pub inline fn Row.written(self, first: Size, last: Size) -> [u8] {
   @text[@start_of(first)..@end_of(last)]
 }
 
+// The rest of the row after this cell, starting with the comma, if there's any.
+pub inline fn Row.after(self, column: Size) -> [u8] {
+  @text[@end_of(column)..@end_of(@starts.size - 2)]
+}
+
 // A cell without the quotes around it. A quote inside it stays doubled, so two cells are equal
 // just when their values are.
 pub inline fn Row.cell(self, column: Size) -> [u8] {

@@ -1,0 +1,35 @@
+// Reads and writes numbers with two decimal places, as whole hundredths. Decimal(2) would need each
+// cell as a Str, and can't hold a total.
+
+// A sum of amounts. It would take more assets than a disk can hold to overflow it.
+pub type Total = i128
+
+// Reads 12, 12.5 or 12.50. There's no sign, and nothing is rounded.
+pub inline fn parse(text: [u8]) -> Int? {
+  claim if result is some(hundredths) { hundredths >= 0 }
+
+  size = text.size
+  (whole, fraction) = if size > 3 and text[size - 3] == '.' {
+    (text[..size - 3], try text[size - 2..].parse_digits_max(10, 99))
+  } else if size > 2 and text[size - 2] == '.' {
+    (text[..size - 2], 10 * try text[size - 1..].parse_digits_max(10, 9))
+  } else {
+    (text, 0)
+  }
+
+  units = try whole.parse_digits_max(10, Int.max_value() / 100)
+  (units * 100).checked_add(fraction)
+}
+
+pub inline fn write(edit out: List<u8>, hundredths: Int) {
+  require hundredths >= 0
+
+  out.extend_number(hundredths / 100, 10)
+  out.extend(['.', '0' + u8(hundredths % 100 / 10), '0' + u8(hundredths % 10)])
+}
+
+pub fn text(total: Total) -> Text {
+  require total >= 0
+
+  "{total / 100}.{Int(total % 100).zero_pad(2)}"
+}

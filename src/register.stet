@@ -1,0 +1,145 @@
+// The register's file format: a header, and then a row for each asset.
+import csv
+import time
+import ./assets { Asset, Cents, Charge, Life, Method, Month, Rate }
+import ./cells { Flaw, Row }
+import ./money
+
+// Any columns after these are the user's own, and are carried along untouched.
+pub type Column =
+  | id
+  | department
+  | cost
+  | salvage
+  | start
+  | life
+  | method
+  | rate
+  | accumulated
+  | charge
+  | closed
+
+pub data Header {
+  line: List<u8>,  // as it was written, with its ending
+  own_columns: List<Text>,
+}
+
+// Reads a first line that has to begin with these names.
+pub fn Header.parse(line: [u8], names: [Text]) -> Header {
+  flaw = Flaw { at: 0, message: "expected a header that begins {names.join(",")}" }
+  text = line.utf8() else fail flaw
+  [found] = (csv.rows(text, ',') catch _ { fail flaw }) else fail flaw
+  if not found.starts_with(names) { fail flaw }
+  Header { line, own_columns: found[names.size..] }
+}
+
+pub fn Header.ending(self) -> Str {
+  if @line.ends_with("\r\n") { "\r\n" } else { "\n" }
+}
+
+pub fn column_names() -> List<Text> { Column.all.map(column => Text(column.name)) }
+
+pub fn month_number(month: time.YearMonth) -> Month { month.year * 12 + month.month - 1 }
+
+fn bad_cell(row: Row, index: Size, name: Str, expected: Str) -> Flaw {
+  row.flaw("{name} is \"{cells.value_of(row.cell(index))}\", but has to be {expected}")
+}
+
+pub inline fn read_amount(row: Row, index: Size, name: Str) -> Cents {
+  money.parse(row.cell(index)) else fail bad_cell(row, index, name, "an amount such as 1250.00")
+}
+
+pub inline fn read_life(row: Row) -> Life {
+  index = Int(Column.life)
+  if row.cell(index).parse_digits(10) is some(months) and months >= 1 { return months }
+  fail bad_cell(row, index, "life", "a number of months, from 1 up")
+}
+
+inline fn read_start(row: Row) -> Month {
+  index = Int(Column.start)
+  date = time.Date.parse(row.cell(index))
+    else fail bad_cell(row, index, "start", "a date such as 2027-01-31")
+  month_number(date.year_month())
+}
+
+inline fn read_method(row: Row) -> Method {
+  index = Int(Column.method)
+  cell = row.cell(index)
+  for method in Method.all {
+    if cell == method.name.bytes { return method }
+  }
+
+  fail bad_cell(row, index, "method", "straight, declining, switched or digits")
+}
+
+inline fn read_rate(row: Row, method: Method) -> Rate {
+  index = Int(Column.rate)
+  cell = row.cell(index)
+  if method is :straight | :digits {
+    if cell.is_empty() { return 0 }
+    fail bad_cell(row, index, "rate", "blank for the method {method.name}")
+  }
+
+  if money.parse(cell) is some(rate) and 0 < rate <= assets.full_rate { return rate }
+  fail bad_cell(row, index, "rate", "a yearly percentage from 0.01 to 1200")
+}
+
+// Reads the columns from `id` to `rate`, which a purchase has too.
+pub inline fn read_terms(row: Row, accumulated: Cents) -> Asset {
+  if row.cell(Int(Column.id)).is_empty() { fail row.flaw("id is blank") }
+  if row.cell(Int(Column.department)).is_empty() { fail row.flaw("department is blank") }
+  cost = read_amount(row, Int(Column.cost), "cost")
+  salvage = read_amount(row, Int(Column.salvage), "salvage")
+  if salvage > cost { fail row.flaw("salvage is more than cost") }
+  if accumulated > cost - salvage { fail row.flaw("accumulated is more than cost minus salvage") }
+  (start, life, method) = (read_start(row), read_life(row), read_method(row))
+  Asset { cost, salvage, accumulated, start, life, method, rate: read_rate(row, method) }
+}
+
+// A row has to have been closed for `last_month`, or never, so that no month is charged twice or
+// skipped.
+pub inline fn read_asset(row: Row, last_month: Str) -> Asset {
+  closed = row.cell(Int(Column.closed))
+  if not closed.is_empty() and closed != last_month.bytes {
+    fail bad_cell(row, Int(Column.closed), "closed", "the month before this one, {last_month}")
+  }
+
+  read_terms(row, read_amount(row, Int(Column.accumulated), "accumulated"))
+}
+
+// The parts of a row that a month leaves as they were written.
+pub type Layout {
+  terms: [u8],  // from `id` to `rate`
+  life_at: Size,
+  rate_at: Size,
+  own_cells: [u8],  // with the comma before them
+}
+
+pub inline fn Layout.of(row: Row) -> Layout {
+  start = row.start_of(Int(Column.id))
+  Layout {
+    terms: row.written(Int(Column.id), Int(Column.rate)),
+    life_at: row.start_of(Int(Column.life)) - start,
+    rate_at: row.start_of(Int(Column.rate)) - start,
+    own_cells: row.after(Int(Column.closed)),
+  }
+}
+
+// Writes the row for `asset`, which already has the month's charge in it.
+pub inline fn Layout.write(self, edit out: List<u8>, asset: Asset, charge: Charge, month: Str) {
+  if charge.switches {
+    out.extend(@terms[..@life_at])
+    out.extend("{asset.life},{asset.method.name},")
+    out.extend(@terms[@rate_at..])
+  } else {
+    out.extend(@terms)
+  }
+
+  out.push(',')
+  money.write(edit out, asset.accumulated)
+  out.push(',')
+  money.write(edit out, charge.cents)
+  out.push(',')
+  out.extend(month)
+  out.extend(@own_cells)
+}
