@@ -12,14 +12,11 @@ pub inline fn Row.start_of(self, column: Size) -> Size { @starts[column] }
 
 pub inline fn Row.end_of(self, column: Size) -> Size { @starts[column + 1] - 1 }
 
+pub inline fn Row.end(self) -> Size { @end_of(@starts.size - 2) }
+
 // The cells from `first` to `last` as they're written, with their quotes and commas.
 pub inline fn Row.written(self, first: Size, last: Size) -> [u8] {
   @text[@start_of(first)..@end_of(last)]
-}
-
-// The rest of the row after this cell, starting with the comma, if there's any.
-pub inline fn Row.after(self, column: Size) -> [u8] {
-  @text[@end_of(column)..@end_of(@starts.size - 2)]
 }
 
 // A cell without the quotes around it. A quote inside it stays doubled, so two cells are equal

@@ -21,6 +21,7 @@ pub type Column =
 
 pub data Header {
   line: List<u8>,  // as it was written, with its ending
+  width: Size,
   own_columns: List<Text>,
 }
 
@@ -30,7 +31,7 @@ pub fn Header.parse(line: [u8], names: [Text]) -> Header {
   text = line.utf8() else fail flaw
   [found] = (csv.rows(text, ',') catch _ { fail flaw }) else fail flaw
   if not found.starts_with(names) { fail flaw }
-  Header { line, own_columns: found[names.size..] }
+  Header { line, width: found.size, own_columns: found[names.size..] }
 }
 
 pub fn Header.ending(self) -> Str {
@@ -107,32 +108,42 @@ pub inline fn read_asset(row: Row, last_month: Str) -> Asset {
   read_terms(row, read_amount(row, Int(Column.accumulated), "accumulated"))
 }
 
-// The parts of a row that a month leaves as they were written.
+// Offsets in a row's text, around the cells that a month may change.
 pub type Layout {
-  terms: [u8],  // from `id` to `rate`
+  start: Size,
   life_at: Size,
   rate_at: Size,
-  own_cells: [u8],  // with the comma before them
+  rate_end: Size,
+  closed_end: Size,
+  end: Size,
 }
 
 pub inline fn Layout.of(row: Row) -> Layout {
-  start = row.start_of(Int(Column.id))
   Layout {
-    terms: row.written(Int(Column.id), Int(Column.rate)),
-    life_at: row.start_of(Int(Column.life)) - start,
-    rate_at: row.start_of(Int(Column.rate)) - start,
-    own_cells: row.after(Int(Column.closed)),
+    start: row.start_of(Int(Column.id)),
+    life_at: row.start_of(Int(Column.life)),
+    rate_at: row.start_of(Int(Column.rate)),
+    rate_end: row.end_of(Int(Column.rate)),
+    closed_end: row.end_of(Int(Column.closed)),
+    end: row.end(),
   }
 }
 
-// Writes the row for `asset`, which already has the month's charge in it.
-pub inline fn Layout.write(self, edit out: List<u8>, asset: Asset, charge: Charge, month: Str) {
+// Rewrites the row in `text` for `asset`, which already has the month's charge in it.
+pub inline fn Layout.write(
+  self,
+  text: [u8],
+  asset: Asset,
+  charge: Charge,
+  month: Str,
+  edit out: List<u8>,
+) {
   if charge.switches {
-    out.extend(@terms[..@life_at])
+    out.extend(text[@start..@life_at])
     out.extend("{asset.life},{asset.method.name},")
-    out.extend(@terms[@rate_at..])
+    out.extend(text[@rate_at..@rate_end])
   } else {
-    out.extend(@terms)
+    out.extend(text[@start..@rate_end])
   }
 
   out.push(',')
@@ -141,5 +152,5 @@ pub inline fn Layout.write(self, edit out: List<u8>, asset: Asset, charge: Charg
   money.write(edit out, charge.cents)
   out.push(',')
   out.extend(month)
-  out.extend(@own_cells)
+  out.extend(text[@closed_end..@end])
 }

@@ -55,9 +55,11 @@ test "a header may have a byte-order mark, quotes and more columns" {
 
 test "a row is rewritten around the cells that change" {
   var out = List<u8>()
-  cells.each_row("{truck},\"red, dented\"\r\n", Column.all.size + 1, row => {
+  text = "{truck},\"red, dented\"\r\n"
+  cells.each_row(text, Column.all.size + 1, row => {
     charge = Charge { cents: 5, switches: true }
-    Layout.of(row).write(edit out, read_asset(row, "2026-12").after(charge), charge, "2027-01")
+    Layout.of(row)
+      .write(text, read_asset(row, "2026-12").after(charge), charge, "2027-01", edit out)
   })
 
   expect out.utf8_lossy()

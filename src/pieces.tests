@@ -1,0 +1,24 @@
+import system { FakeDisk }
+
+const file = "a,b\n1,\"two\nlines\"\n\n2,\"\"\"\"\r\n3,a row that's longer than most pieces\n4,end"
+
+fn disk_with_file() -> FakeDisk {
+  var disk = FakeDisk.new()
+  disk.files["in.csv"] = file.bytes
+  disk
+}
+
+with Fs, Disk, FileInfo, FileControl = disk_with_file()
+
+test "pieces of any size hold whole rows, lose nothing and know their lines" {
+  var source = Source.open("in.csv"), seen = source.first_line().text, rows = 0
+  expect seen == "a,b\n".bytes
+  size = each(1..file.size + 2)
+  while source.next(size) is some(piece) {
+    expect piece.first_line == 1 + seen.count(byte => byte == '\n')
+    cells.each_row(piece.text, 2, _ => { rows += 1 })
+    seen.extend(piece.text)
+  }
+
+  expect seen.utf8_lossy() == "{file}\n" and rows == 4
+}
