@@ -21,8 +21,9 @@ pub inline fn Row.written(self, first: Size, last: Size) -> [u8] {
 
 // A cell without the quotes around it. A quote inside it stays doubled, so two cells are equal
 // just when their values are.
-pub inline fn Row.cell(self, column: Size) -> [u8] {
-  written = @written(column, column)
+pub inline fn Row.cell(self, column: Size) -> [u8] { without_quotes(@written(column, column)) }
+
+pub inline fn without_quotes(written: [u8]) -> [u8] {
   if written.first() == '"' { written[1..written.size - 1] } else { written }
 }
 

@@ -2,13 +2,24 @@
 // on all cores.
 import time
 import ./cells
+import ./journal { Entry }
 import ./lanes
 import ./pieces { Piece }
 import ./register { Header, Layout }
+import ./totals { Totals }
 
 pub data Plan { month: time.YearMonth, header: Header, is_plain: Bool }
 
-pub data Closed { rows: List<u8> }
+// What's kept of the pieces that have been closed, once their rows are written.
+pub data Summary { totals: Totals = Totals() }
+
+pub fn Summary.add(edit self, take other: Summary) { @totals.add(other.totals) }
+
+pub fn Summary.entries(self) -> List<Entry> {
+  @totals.by_name().map(((name, movement)) => Entry.depreciation(name, movement.charged))
+}
+
+pub data Closed { rows: List<u8>, summary: Summary }
 
 pub fn Plan.close(self, piece: Piece) -> Closed {
   last_month = @month.plus_months(-1)?.text() else ""
@@ -24,12 +35,13 @@ pub fn Plan.close(self, piece: Piece) -> Closed {
   charges = if @is_plain { lanes.plain_charges(batch, month) } else { lanes.charges(batch, month) }
 
   (month_text, ending) = (@month.text(), @header.ending())
-  var rows = List<u8>()
+  var rows = List<u8>(), summary = Summary {}
   for index, layout in layouts {
-    charge = charges[index]
-    layout.write(piece.text, batch.get(index).after(charge), charge, month_text, edit rows)
+    (asset, charge) = (batch.get(index), charges[index])
+    summary.totals.of(layout.department(piece.text)).keep(asset, charge)
+    layout.write(piece.text, asset.after(charge), charge, month_text, edit rows)
     rows.extend(ending)
   }
 
-  Closed { rows }
+  Closed { rows, summary }
 }

@@ -6,7 +6,9 @@ import io
 import parallel
 import system
 import time
-import ./closing { Plan }
+import ./closing { Plan, Summary }
+import ./journal
+import ./money
 import ./pieces { Piece, Refusal, Source }
 import ./register { Header }
 
@@ -31,7 +33,8 @@ fn read_header(edit source: Source, names: [Text]) -> Header {
   Header.parse(line.text, names) catch flaw { fail line.refusal(flaw) }
 }
 
-fn close_register(plan: Plan, edit source: Source, add: fn([u8]) fails error.Error) {
+fn close_register(plan: Plan, edit source: Source, add: fn([u8]) fails error.Error) -> Summary {
+  var summary = Summary {}
   add(plan.header.line)
   loop {
     var round = List<Piece>()
@@ -39,8 +42,11 @@ fn close_register(plan: Plan, edit source: Source, add: fn([u8]) fails error.Err
       round.push(piece)
     }
 
-    if round.is_empty() { return }
-    for closed in parallel.map(round, piece => plan.close(piece)) { add(closed.rows) }
+    if round.is_empty() { return summary }
+    for closed in take parallel.map(round, piece => plan.close(piece)) {
+      add(closed.rows)
+      summary.add(take closed.summary)
+    }
   }
 }
 
@@ -51,9 +57,17 @@ fn run(options: Options) {
 
   // The folder appears whole or not at all, and never replaces one that's there.
   tree_options = system.TreeOptions { max_total_bytes: Size.largest(), mode: 0o666 }
+  var summary = Summary {}
   file_trees.save_tree_with(options.out.path(), tree_options, (edit folder) => {
-    folder.add_file("register.csv", add => close_register(plan, edit source, add))
+    folder.add_file("register.csv", add => { summary = close_register(plan, edit source, add) })
+    folder.add_file("departments.csv", add => add(summary.totals.to_csv()))
+    entries = summary.entries()
+    folder.add_file("journal.csv", add => add(journal.to_csv(entries, plan.month.last_day())))
   })
+
+  all = summary.totals.overall()
+  held = all.assets.with_noun("asset", "assets")
+  Console.print("{plan.month}: charged {money.text(all.charged)} on {held}")
 }
 
 fn main() -> u8 {

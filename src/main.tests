@@ -23,6 +23,8 @@ const january = """
 
   """
 
+const closed_january = CommandResult { stdout: "2027-01: charged 3447.12 on 4 assets\n" }
+
 const close_january = "in.csv --month 2027-01 --out jan"
 
 fn with_tool(scene: fn()) {
@@ -35,15 +37,49 @@ fn refused(file: Str, line: Int, message: Str) -> CommandResult {
 
 test "a month is closed, with SIMD or without" with scenarios {
   with_tool(() => {
-    expect run_command(close_january + each("", " --plain")) == CommandResult {}
+    expect run_command(close_january + each("", " --plain")) == closed_january
     expect read_file("jan/register.csv") == january
+  })
+}
+
+test "each department has its totals and its entry" with scenarios {
+  with_tool(() => {
+    expect run_command(close_january) == closed_january
+    expect read_file("jan/departments.csv") == """
+      department,assets,opening,charged,closing
+      Fleet,1,46400.00,1546.67,44853.33
+      Office,2,1457.71,100.45,1357.26
+      Plant,1,9100.00,1800.00,7300.00
+
+      """
+    expect read_file("jan/journal.csv") == """
+      entry,date,kind,department,account,debit,credit
+      1,2027-01-31,depreciation,Fleet,Depreciation expense,1546.67,
+      1,2027-01-31,depreciation,Fleet,Accumulated depreciation,,1546.67
+      2,2027-01-31,depreciation,Office,Depreciation expense,100.45,
+      2,2027-01-31,depreciation,Office,Accumulated depreciation,,100.45
+      3,2027-01-31,depreciation,Plant,Depreciation expense,1800.00,
+      3,2027-01-31,depreciation,Plant,Accumulated depreciation,,1800.00
+
+      """
+  })
+}
+
+test "totals may pass 64 bits, quotes don't split a department, and no name is a formula"
+    with scenarios {
+  with_tool(() => {
+    terms = "92233720368547758.07,0,2027-01-01,1,straight,,0,,"
+    write_file("in.csv", "{header}\nA,=1+1,{terms}\nB,\"=1+1\",{terms}\n")
+    expect run_command(close_january).exit_code == 0
+    expect (read_file("jan/departments.csv") else "").lines()[1..]
+      == [`"'=1+1","2","184467440737095516.14","184467440737095516.14","0.00"`]
   })
 }
 
 test "a register from a spreadsheet keeps its mark and its line endings" with scenarios {
   with_tool(() => {
     write_file("in.csv", "\u{feff}{december.trim().replace("\n", "\r\n")}")
-    expect run_command(close_january) == CommandResult {}
+    expect run_command(close_january) == closed_january
     expect read_file("jan/register.csv") == "\u{feff}{january.replace("\n", "\r\n")}"
   })
 }
@@ -54,7 +90,7 @@ test "a register may have no assets, but needs its header" with scenarios {
     expect run_command(close_january)
       == refused("in.csv", 1, "expected a header that begins {header}")
     write_file("in.csv", header)
-    expect run_command(close_january) == CommandResult {}
+    expect run_command(close_january).stdout == "2027-01: charged 0.00 on 0 assets\n"
     expect read_file("jan/register.csv") == "{header}\n"
   })
 }
@@ -73,7 +109,7 @@ test "closing a month twice is refused, and writes nothing" with scenarios {
 
 test "earlier results are never overwritten" with scenarios {
   with_tool(() => {
-    expect run_command(close_january) == CommandResult {}
+    expect run_command(close_january) == closed_january
     expect run_command("jan/register.csv --month 2027-02 --out jan")
       == CommandResult { exit_code: 3, stderr: "depreciate: \"jan\": it already exists\n" }
     expect read_file("jan/register.csv") == january

@@ -108,9 +108,11 @@ pub inline fn read_asset(row: Row, last_month: Str) -> Asset {
   read_terms(row, read_amount(row, Int(Column.accumulated), "accumulated"))
 }
 
-// Offsets in a row's text, around the cells that a month may change.
+// Offsets in a row's text, of the cells that are needed once its charge is known.
 pub type Layout {
   start: Size,
+  department_at: Size,
+  cost_at: Size,
   life_at: Size,
   rate_at: Size,
   rate_end: Size,
@@ -121,12 +123,18 @@ pub type Layout {
 pub inline fn Layout.of(row: Row) -> Layout {
   Layout {
     start: row.start_of(Int(Column.id)),
+    department_at: row.start_of(Int(Column.department)),
+    cost_at: row.start_of(Int(Column.cost)),
     life_at: row.start_of(Int(Column.life)),
     rate_at: row.start_of(Int(Column.rate)),
     rate_end: row.end_of(Int(Column.rate)),
     closed_end: row.end_of(Int(Column.closed)),
     end: row.end(),
   }
+}
+
+pub inline fn Layout.department(self, text: [u8]) -> [u8] {
+  cells.without_quotes(text[@department_at..@cost_at - 1])
 }
 
 // Rewrites the row in `text` for `asset`, which already has the month's charge in it.
