@@ -6,7 +6,7 @@ import io
 import parallel
 import system
 import time
-import ./closing { Plan, Summary }
+import ./closing { Plan, RepeatedId, Summary }
 import ./journal
 import ./money
 import ./pieces { Piece, Refusal, Source }
@@ -60,6 +60,7 @@ fn run(options: Options) {
   var summary = Summary {}
   file_trees.save_tree_with(options.out.path(), tree_options, (edit folder) => {
     folder.add_file("register.csv", add => { summary = close_register(plan, edit source, add) })
+    summary.check_ids()
     folder.add_file("departments.csv", add => add(summary.totals.to_csv()))
     entries = summary.entries()
     folder.add_file("journal.csv", add => add(journal.to_csv(entries, plan.month.last_day())))
@@ -75,6 +76,7 @@ fn main() -> u8 {
   run(options) catch failure {
     return match failure {
       Refusal(refusal) => io.report(1, "depreciate: {refusal}")
+      RepeatedId(repeated) => io.report(1, "depreciate: {repeated}")
       io.Error(unread) => io.report(2, "depreciate: {unread}")
       error.Error(unsaved) => io.report(3, "depreciate: {unsaved}")
     }

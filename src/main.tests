@@ -107,6 +107,15 @@ test "closing a month twice is refused, and writes nothing" with scenarios {
   })
 }
 
+test "an asset that's listed twice is refused, and nothing is written" with scenarios {
+  with_tool(() => {
+    write_file("in.csv", december + `"D1",Fleet,5,0,2026-01-05,24,straight,,0,,,`)
+    expect run_command(close_january)
+      == CommandResult { exit_code: 1, stderr: "depreciate: more than one asset has the id D1\n" }
+    expect read_file("jan/register.csv") is none
+  })
+}
+
 test "earlier results are never overwritten" with scenarios {
   with_tool(() => {
     expect run_command(close_january) == closed_january

@@ -1,0 +1,81 @@
+// Finds an id that two assets share, among millions. Sorting hashes is much faster than filling one
+// Set, and the ids themselves are only compared where their hashes are equal.
+import parallel
+import sorted/numbers
+
+// This byte is never in UTF-8.
+const separator: u8 = 0xff
+
+// The ids of one piece of the register.
+pub type Ids { joined: List<u8> = [], hashes: List<u64> = [] }
+
+pub fn Ids.new() -> Ids { Ids {} }
+
+pub inline fn hash(id: [u8]) -> u64 {
+  var state = u64(id.size), at: Size = 0
+  while at + 8 < id.size {
+    state = mix(state ^ id.load_le64(at))
+    at += 8
+  }
+
+  mix(mix(state) ^ id[at..].load_le64_padded())
+}
+
+inline fn mix(bits: u64) -> u64 {
+  odd: u64 = 0x9e37_79b9_7f4a_7c15
+  (bits *% odd) ^ bits.mul_high(odd)
+}
+
+// The id has to be UTF-8.
+pub inline fn Ids.add(edit self, id: [u8]) {
+  @joined.extend(id)
+  @joined.push(separator)
+  @hashes.push(hash(id))
+}
+
+// The hashes are split by their top bits into ranges, each of which is searched by one core.
+const range_bits = 6
+
+pub type SortedIds { joined: List<u8>, hashes: List<u64> }
+
+pub fn Ids.sorted(take self) -> SortedIds {
+  numbers.sort_u64s(edit @hashes)
+  SortedIds { joined: take @joined, hashes: take @hashes }
+}
+
+fn SortedIds.range_start(self, range: Int) -> Size {
+  @hashes.partition_point(each => Int(each >> (64 - range_bits)) < range)
+}
+
+fn repeated_hashes(pieces: [SortedIds], range: Int) -> List<u64> {
+  var all = List<u64>(), repeated = List<u64>()
+  for piece in pieces {
+    all.extend(piece.hashes[piece.range_start(range)..piece.range_start(range + 1)])
+  }
+
+  numbers.sort_u64s(edit all)
+  for at in 1..all.size {
+    if all[at] == all[at - 1] { repeated.push(all[at]) }
+  }
+
+  repeated
+}
+
+// Returns the first id that repeats an earlier one.
+pub fn first_repeat(pieces: [SortedIds]) -> List<u8>? {
+  by_range = parallel.filled_by(1 << range_bits, range => repeated_hashes(pieces, range))
+  suspects = Set.of(by_range.flatten())
+  if suspects.is_empty() { return none }
+
+  var seen = Set<List<u8>>()
+  for piece in pieces {
+    joined = piece.joined.strip_suffix([separator]) else continue
+    for id in joined.split(separator) {
+      if not suspects.has(hash(id)) { continue }
+      if seen.has(id) { return id }
+      seen.add(id)
+    }
+  }
+
+  none
+}
