@@ -19,6 +19,11 @@ pub inline fn Row.written(self, first: Size, last: Size) -> [u8] {
   @text[@start_of(first)..@end_of(last)]
 }
 
+// The rest of the row after this cell, from the next comma on.
+pub fn Row.after(self, column: Size) -> [u8] { @text[@end_of(column)..@end()] }
+
+pub fn Row.without_first_cell(self) -> Row { Row { text: @text, starts: @starts[1..] } }
+
 // A cell without the quotes around it. A quote inside it stays doubled, so two cells are equal
 // just when their values are.
 pub inline fn Row.cell(self, column: Size) -> [u8] { without_quotes(@written(column, column)) }

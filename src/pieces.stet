@@ -12,6 +12,8 @@ Refusal is Shown {
 
 pub data Piece { file: Text, first_line: Int, text: List<u8> }
 
+pub fn Piece.empty() -> Piece { Piece { file: "", first_line: 1, text: [] } }
+
 pub fn Piece.refusal(self, flaw: Flaw) -> Refusal {
   line = @first_line + cells.count_of(@text[..flaw.at], '\n')
   Refusal { file: @file, line, message: flaw.message }

@@ -42,7 +42,7 @@ pub fn column_names() -> List<Text> { Column.all.map(column => Text(column.name)
 
 pub fn month_number(month: time.YearMonth) -> Month { month.year * 12 + month.month - 1 }
 
-fn bad_cell(row: Row, index: Size, name: Str, expected: Str) -> Flaw {
+pub fn bad_cell(row: Row, index: Size, name: Str, expected: Str) -> Flaw {
   row.flaw("{name} is \"{cells.value_of(row.cell(index))}\", but has to be {expected}")
 }
 

@@ -1,0 +1,50 @@
+import ./pieces { Refusal }
+
+fn header_with(names: [Text], own: Str) -> Header { Header.parse(names.join(",") + own, names) }
+
+// The register has one column of its own.
+fn changes_in(rows: Str, own: Str = "") -> Changes {
+  piece = Piece { file: "changes", first_line: 2, text: "{rows}\n".bytes }
+  Changes.parse(
+    piece,
+    header_with(column_names(), own),
+    header_with(register.column_names(), ",note"),
+  )
+}
+
+fn refusal(rows: Str) -> Text {
+  _ = changes_in(rows) catch Refusal(e) { return "{e.line}: {e.message}" }
+  "accepted"
+}
+
+const desk = "D1,Office,1200,0,2027-01-05,24,straight,"
+
+test "a purchase becomes a row of the register, with its own cells or blank ones" {
+  expect changes_in("buy,{desk},").purchases.text.utf8_lossy() == "{desk},0,,,\n"
+  expect changes_in("buy,{desk},,oak", ",note").purchases.text.utf8_lossy() == "{desk},0,,,oak\n"
+}
+
+test "sales and revisions are found by id" {
+  changes = changes_in("sell,A,,,,,,,,0\nrevise,\"B\",,,,,36,,,\nrevise,A,,,,,6,,,")
+  expect changes.get("A") is some(Change { new_life: some(6), proceeds: some(0), .. })
+  expect changes.get("B") is some(Change { new_life: some(36), proceeds: none, .. })
+  expect changes.get("C") is none
+  expect changes.check_applied(Set.of([5])) fails Refusal { line: 3, .. }
+}
+
+test "each mistake is named, with its line" {
+  expect refusal("scrap,A,,,,,,,,") == `2: action is "scrap", but has to be buy, sell or revise`
+  expect refusal("sell,A,,,,,,,,").starts_with("2: proceeds is")
+  expect refusal("revise,A,,,,,0,,,").starts_with("2: life is")
+  expect refusal("revise,A,,900,,,6,,,") == `2: cost is "900", but has to be blank for revise`
+  expect refusal("buy,{desk},5") == `2: proceeds is "5", but has to be blank for buy`
+  expect refusal("buy,D1,Office,1,2,2027-01-05,24,straight,,") == "2: salvage is more than cost"
+  expect refusal("sell,A,,,,,,,,1\nsell,A,,,,,,,,1") == "3: this asset is sold twice"
+  expect refusal("revise,A,,,,,6,,,\nrevise,A,,,,,7,,,") == "3: this asset is revised twice"
+}
+
+test "its own columns have to be the register's" {
+  register_header = header_with(register.column_names(), ",note")
+  check_header(header_with(column_names(), each("", ",note")), register_header)
+  expect check_header(header_with(column_names(), ",color"), register_header) fails Flaw { .. }
+}
