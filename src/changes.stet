@@ -9,7 +9,7 @@ type Action = buy | sell | revise
 // After `action`, the columns are the register's as far as `rate`, and then `proceeds`.
 const proceeds_column = Int(Column.rate) + 1
 
-pub fn column_names() -> List<Text> {
+fn column_names() -> List<Text> {
   var names: List<Text> = ["action"]
   names.extend(register.column_names()[..proceeds_column])
   names + ["proceeds"]
@@ -27,8 +27,10 @@ pub type Changes {
 pub fn Changes.empty() -> Changes { Changes { rows: Piece.empty(), purchases: Piece.empty() } }
 
 // The file's own columns have to be the register's, if it has any. Purchases take theirs along.
-pub fn check_header(header: Header, register_header: Header) {
-  if header.own_columns.is_empty() or header.own_columns == register_header.own_columns { return }
+pub fn parse_header(line: [u8], register_header: Header) -> Header {
+  header = Header.parse(line, column_names())
+  own = header.own_columns
+  if own.is_empty() or own == register_header.own_columns { return header }
   fail Flaw { at: 0, message: "any columns after proceeds have to be the register's after closed" }
 }
 

@@ -45,6 +45,8 @@ test "each mistake is named, with its line" {
 
 test "its own columns have to be the register's" {
   register_header = header_with(register.column_names(), ",note")
-  check_header(header_with(column_names(), each("", ",note")), register_header)
-  expect check_header(header_with(column_names(), ",color"), register_header) fails Flaw { .. }
+  line = column_names().join(",")
+  expect parse_header(line, register_header).width == 10
+  expect parse_header("{line},note", register_header).width == 11
+  expect parse_header("{line},color", register_header) fails Flaw { .. }
 }

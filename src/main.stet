@@ -1,4 +1,4 @@
-// depreciate REGISTER --month YYYY-MM --out FOLDER
+// depreciate REGISTER --month YYYY-MM --out FOLDER [--changes FILE]
 import cli
 import error
 import file_trees
@@ -6,6 +6,7 @@ import io
 import parallel
 import system
 import time
+import ./changes { Changes }
 import ./closing { Plan, RepeatedId, Summary }
 import ./journal
 import ./money
@@ -17,6 +18,7 @@ data Options {
   register: cli.File,     // the assets, as CSV
   month: time.YearMonth,  // the month to close, such as 2027-01
   out: cli.File,          // the folder to create
+  changes: cli.File?,     // the month's purchases, sales and revised lifetimes, as CSV
   plain: Bool,            // compute the charges without SIMD, to compare
 }
 
@@ -28,9 +30,11 @@ Options is cli.Cli {
 const piece_bytes = 1 << 18
 const pieces_at_once = 32
 
-fn read_header(edit source: Source, names: [Text]) -> Header {
+fn read_changes(path: Path, register_header: Header) -> Changes {
+  var source = Source.open(path)
   line = source.first_line()
-  Header.parse(line.text, names) catch flaw { fail line.refusal(flaw) }
+  header = changes.parse_header(line.text, register_header) catch flaw { fail line.refusal(flaw) }
+  Changes.parse(source.rest(), header, register_header)
 }
 
 fn close_register(plan: Plan, edit source: Source, add: fn([u8]) fails error.Error) -> Summary {
@@ -42,25 +46,37 @@ fn close_register(plan: Plan, edit source: Source, add: fn([u8]) fails error.Err
       round.push(piece)
     }
 
-    if round.is_empty() { return summary }
-    for closed in take parallel.map(round, piece => plan.close(piece)) {
+    if round.is_empty() { break }
+    for closed in take parallel.map(round, piece => plan.close(piece, :held)) {
       add(closed.rows)
       summary.add(take closed.summary)
     }
   }
+
+  bought = plan.close(plan.changes.purchases, :bought)
+  add(bought.rows)
+  summary.add(take bought.summary)
+  summary.check(plan.changes)
+  summary
 }
 
 fn run(options: Options) {
   var source = Source.open(options.register.path())
-  header = read_header(edit source, register.column_names())
-  plan = Plan { month: options.month, header, is_plain: options.plain }
+  line = source.first_line()
+  header = Header.parse(line.text, register.column_names()) catch flaw { fail line.refusal(flaw) }
+  given = if options.changes is some(file) {
+    read_changes(file.path(), header)
+  } else {
+    Changes.empty()
+  }
+
+  plan = Plan { month: options.month, header, changes: given, is_plain: options.plain }
 
   // The folder appears whole or not at all, and never replaces one that's there.
   tree_options = system.TreeOptions { max_total_bytes: Size.largest(), mode: 0o666 }
   var summary = Summary {}
   file_trees.save_tree_with(options.out.path(), tree_options, (edit folder) => {
     folder.add_file("register.csv", add => { summary = close_register(plan, edit source, add) })
-    summary.check_ids()
     folder.add_file("departments.csv", add => add(summary.totals.to_csv()))
     entries = summary.entries()
     folder.add_file("journal.csv", add => add(journal.to_csv(entries, plan.month.last_day())))

@@ -46,20 +46,20 @@ test "each department has its totals and its entry" with scenarios {
   with_tool(() => {
     expect run_command(close_january) == closed_january
     expect read_file("jan/departments.csv") == """
-      department,assets,opening,charged,closing
-      Fleet,1,46400.00,1546.67,44853.33
-      Office,2,1457.71,100.45,1357.26
-      Plant,1,9100.00,1800.00,7300.00
+      department,assets,opening,bought,sold,charged,closing
+      Fleet,1,46400.00,0.00,0.00,1546.67,44853.33
+      Office,2,1457.71,0.00,0.00,100.45,1357.26
+      Plant,1,9100.00,0.00,0.00,1800.00,7300.00
 
       """
     expect read_file("jan/journal.csv") == """
-      entry,date,kind,department,account,debit,credit
-      1,2027-01-31,depreciation,Fleet,Depreciation expense,1546.67,
-      1,2027-01-31,depreciation,Fleet,Accumulated depreciation,,1546.67
-      2,2027-01-31,depreciation,Office,Depreciation expense,100.45,
-      2,2027-01-31,depreciation,Office,Accumulated depreciation,,100.45
-      3,2027-01-31,depreciation,Plant,Depreciation expense,1800.00,
-      3,2027-01-31,depreciation,Plant,Accumulated depreciation,,1800.00
+      entry,date,kind,department,id,account,debit,credit
+      1,2027-01-31,depreciation,Fleet,,Depreciation expense,1546.67,
+      1,2027-01-31,depreciation,Fleet,,Accumulated depreciation,,1546.67
+      2,2027-01-31,depreciation,Office,,Depreciation expense,100.45,
+      2,2027-01-31,depreciation,Office,,Accumulated depreciation,,100.45
+      3,2027-01-31,depreciation,Plant,,Depreciation expense,1800.00,
+      3,2027-01-31,depreciation,Plant,,Accumulated depreciation,,1800.00
 
       """
   })
@@ -72,7 +72,65 @@ test "totals may pass 64 bits, quotes don't split a department, and no name is a
     write_file("in.csv", "{header}\nA,=1+1,{terms}\nB,\"=1+1\",{terms}\n")
     expect run_command(close_january).exit_code == 0
     expect (read_file("jan/departments.csv") else "").lines()[1..]
-      == [`"'=1+1","2","184467440737095516.14","184467440737095516.14","0.00"`]
+      == [`"'=1+1","2","184467440737095516.14","0.00","0.00","184467440737095516.14","0.00"`]
+  })
+}
+
+const changes_header = "action,id,department,cost,salvage,start,life,method,rate,proceeds"
+
+fn close_with_changes(rows: Str) -> CommandResult {
+  write_file("changes.csv", "{changes_header}\n{rows}")
+  run_command("{close_january} --changes changes.csv")
+}
+
+test "purchases, sales and revisions reach the register, the totals and the journal"
+    with scenarios {
+  with_tool(() => {
+    rows = """
+      sell,T1,,,,,,,,45000
+      sell,C1,,,,,,,,900
+      revise,D1,,,,,36,,,
+      buy,V1,Fleet,30000.00,0,2027-01-20,60,straight,,
+      """
+    expect close_with_changes(rows).stdout == "2027-01: charged 2325.00 on 3 assets\n"
+    expect read_file("jan/register.csv") == """
+      id,department,cost,salvage,start,life,method,rate,accumulated,charge,closed,note
+      D1,Office,1200.00,0,2026-01-05,36,straight,,625.00,25.00,2027-01,Desk
+      P1,Plant,9100.00,100.00,2027-01-10,9,digits,,1800.00,1800.00,2027-01,Press
+      V1,Fleet,30000.00,0,2027-01-20,60,straight,,500.00,500.00,2027-01,
+
+      """
+    expect read_file("jan/departments.csv") == """
+      department,assets,opening,bought,sold,charged,closing
+      Fleet,1,46400.00,30000.00,46400.00,500.00,29500.00
+      Office,1,1457.71,0.00,857.71,25.00,575.00
+      Plant,1,9100.00,0.00,0.00,1800.00,7300.00
+
+      """
+    expect (read_file("jan/journal.csv") else "").lines()[1..12].join("\n") == """
+      1,2027-01-31,purchase,Fleet,V1,Equipment,30000.00,
+      1,2027-01-31,purchase,Fleet,V1,Accounts payable,,30000.00
+      2,2027-01-31,sale,Fleet,T1,Accounts receivable,45000.00,
+      2,2027-01-31,sale,Fleet,T1,Accumulated depreciation,1600.00,
+      2,2027-01-31,sale,Fleet,T1,Loss on sale,1400.00,
+      2,2027-01-31,sale,Fleet,T1,Equipment,,48000.00
+      3,2027-01-31,sale,Office,C1,Accounts receivable,900.00,
+      3,2027-01-31,sale,Office,C1,Accumulated depreciation,1542.29,
+      3,2027-01-31,sale,Office,C1,Equipment,,2400.00
+      3,2027-01-31,sale,Office,C1,Gain on sale,,42.29
+      4,2027-01-31,depreciation,Fleet,,Depreciation expense,500.00,
+      """
+  })
+}
+
+test "a change has to name an asset, and a purchase a new one" with scenarios {
+  with_tool(() => {
+    expect close_with_changes("sell,T1,,,,,,,,1\nsell,T2,,,,,,,,1")
+      == refused("changes.csv", 3, `no asset has the id "T2"`)
+    expect close_with_changes("sell,T1,,,,,,,,1\nbuy,T1,Fleet,1,0,2027-01-20,60,straight,,")
+      == CommandResult { exit_code: 1, stderr: "depreciate: more than one asset has the id T1\n" }
+    expect read_file("jan/register.csv") is none
+    expect close_with_changes("") == closed_january
   })
 }
 

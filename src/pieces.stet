@@ -39,6 +39,8 @@ pub fn Source.next(edit self, size: Size) -> Piece? {
   if rest == 0 { none } else { @cut(rest) }
 }
 
+pub fn Source.rest(edit self) -> Piece { @cut(@reader.fill(Size.largest())) }
+
 fn Source.cut(edit self, size: Size) -> Piece {
   text = copy @reader.buffered()[..size]
   @reader.skip(size)

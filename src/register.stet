@@ -118,9 +118,10 @@ pub type Layout {
   rate_end: Size,
   closed_end: Size,
   end: Size,
+  is_revised: Bool,
 }
 
-pub inline fn Layout.of(row: Row) -> Layout {
+pub inline fn Layout.of(row: Row, is_revised: Bool = false) -> Layout {
   Layout {
     start: row.start_of(Int(Column.id)),
     department_at: row.start_of(Int(Column.department)),
@@ -130,6 +131,7 @@ pub inline fn Layout.of(row: Row) -> Layout {
     rate_end: row.end_of(Int(Column.rate)),
     closed_end: row.end_of(Int(Column.closed)),
     end: row.end(),
+    is_revised,
   }
 }
 
@@ -146,7 +148,7 @@ pub inline fn Layout.write(
   month: Str,
   edit out: List<u8>,
 ) {
-  if charge.switches {
+  if @is_revised or charge.switches {
     out.extend(text[@start..@life_at])
     out.extend("{asset.life},{asset.method.name},")
     out.extend(text[@rate_at..@rate_end])
