@@ -1,0 +1,34 @@
+#!/bin/sh
+# Closes a register of two million assets, which takes many rounds of pieces.
+set -eu
+
+awk 'BEGIN {
+  print "id,department,cost,salvage,start,life,method,rate,accumulated,charge,closed"
+  split("straight, declining,40 digits,", methods, " ")
+  for (n = 0; n < 2000000; n++) {
+    cost = 100 + (n * 7919) % 999983
+    printf "A%d,D%d,%d.%02d,%d,%d-%02d-01,%d,%s,%d,,2026-12\n", n, n % 500, cost, n % 97, cost / 10,
+      2020 + n % 7, 1 + n % 12, 12 + n % 229, methods[1 + n % 3], cost / 3
+  }
+}' > in.csv
+
+"$PROGRAM" in.csv --month 2027-01 --out simd > summary
+"$PROGRAM" in.csv --month 2027-01 --out plain --plain > /dev/null
+diff -r simd plain
+
+# Every asset is still there, in order, and the charges add up to what was reported.
+test "$(cut -d, -f1-6 in.csv | cksum)" = "$(cut -d, -f1-6 simd/register.csv | cksum)"
+cents=$(awk -F, 'NR > 1 { sub(/\./, "", $10); sum += $10 } END { printf "%.0f", sum }' simd/register.csv)
+test "$(tr -d . < summary)" = "2027-01: charged $cents on 2,000,000 assets"
+
+# A mistake in the last row has the right line, and leaves nothing behind.
+expect_refusal() {
+  code=0
+  { cat in.csv; echo "$1"; } | "$PROGRAM" /dev/stdin --month 2027-01 --out refused 2> err || code=$?
+  test "$code" = 1
+  grep -qF "$2" err
+  test -z "$(ls -A | grep refused)"
+}
+
+expect_refusal 'B,D,1,2,2027-01-01,1,straight,,0,,' 'line 2000002: salvage is more than cost'
+expect_refusal 'A7,D,1,0,2027-01-01,1,straight,,0,,' 'more than one asset has the id A7'
