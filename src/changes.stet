@@ -56,7 +56,7 @@ pub fn Changes.parse(take rows: Piece, header: Header, register_header: Header) 
     fail rows.refusal(flaw)
   }
 
-  Changes { purchases: Piece { file: rows.file, first_line: 1, text: purchases }, by_id, rows }
+  Changes { purchases: Piece(rows.file, 1, purchases), by_id, rows }
 }
 
 // A cell that an action would ignore is likely a mistake, such as a new cost on a revision.

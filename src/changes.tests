@@ -4,7 +4,7 @@ fn header_with(names: [Text], own: Str) -> Header { Header.parse(names.join(",")
 
 // The register has one column of its own.
 fn changes_in(rows: Str, own: Str = "") -> Changes {
-  piece = Piece { file: "changes", first_line: 2, text: "{rows}\n".bytes }
+  piece = Piece("changes", 2, "{rows}\n".bytes)
   Changes.parse(
     piece,
     header_with(column_names(), own),

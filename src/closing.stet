@@ -56,11 +56,12 @@ fn Summary.sell(edit self, row: Row, asset: Asset, origin: Origin, proceeds: ass
 }
 
 // The assets that are left after the month's changes, and where their rows are.
-type Kept { batch: lanes.Batch = lanes.Batch(), layouts: List<Layout> = [] }
+type Kept { batch: lanes.Batch, layouts: List<Layout> = [] }
 
 fn Plan.read(self, piece: Piece, origin: Origin, edit summary: Summary) -> Kept {
   last_month = @month.plus_months(-1)?.text() else ""
-  var kept = Kept {}, seen = Ids()
+  var kept = Kept { batch: lanes.Batch(piece.line_count) }, seen = Ids()
+  kept.layouts.reserve(piece.line_count)
   cells.each_row(piece.text, @header.width, row => {
     var asset = register.read_asset(row, last_month), is_revised = false
     id = row.cell(Int(Column.id))
@@ -92,6 +93,7 @@ pub fn Plan.close(self, piece: Piece, origin: Origin) -> Closed {
   charges = if @is_plain { lanes.plain_charges(batch, month) } else { lanes.charges(batch, month) }
 
   (month_text, ending) = (@month.text(), @header.ending())
+  rows.reserve(piece.text.size + piece.text.size / 4)
   for index, layout in layouts {
     (asset, charge) = (batch.get(index), charges[index])
     summary.totals.of(layout.department(piece.text)).keep(asset, origin, charge)

@@ -35,22 +35,29 @@ pub inline fn Ids.add(edit self, id: [u8]) {
 
 // The hashes are split by their top bits into ranges, each of which is searched by one core.
 const range_bits = 6
+const range_count = 1 << range_bits
 
-pub type SortedIds { joined: List<u8>, hashes: List<u64> }
+inline fn range_of(bits: u64) -> Size { Int(bits >> (64 - range_bits)) }
 
-pub fn Ids.sorted(take self) -> SortedIds {
-  numbers.sort_u64s(edit @hashes)
-  SortedIds { joined: take @joined, hashes: take @hashes }
-}
+// The hashes are in order of their ranges, and range n starts at `starts[n]`.
+pub type SortedIds { joined: List<u8>, hashes: List<u64>, starts: [Size; range_count + 1] }
 
-fn SortedIds.range_start(self, range: Int) -> Size {
-  @hashes.partition_point(each => Int(each >> (64 - range_bits)) < range)
+pub fn Ids.sorted(self) -> SortedIds {
+  var starts = [Size(0); range_count + 1], hashes = List.filled(@hashes.size, u64(0))
+  for each in @hashes { starts[range_of(each)] += 1 }
+  for range in 0..range_count { starts[range + 1] += starts[range] }
+  for each in @hashes {
+    starts[range_of(each)] -= 1
+    hashes[starts[range_of(each)]] = each
+  }
+
+  SortedIds { joined: @joined, hashes, starts }
 }
 
 fn repeated_hashes(pieces: [SortedIds], range: Int) -> List<u64> {
   var all = List<u64>(), repeated = List<u64>()
   for piece in pieces {
-    all.extend(piece.hashes[piece.range_start(range)..piece.range_start(range + 1)])
+    all.extend(piece.hashes[piece.starts[range]..piece.starts[range + 1]])
   }
 
   numbers.sort_u64s(edit all)
@@ -63,7 +70,7 @@ fn repeated_hashes(pieces: [SortedIds], range: Int) -> List<u64> {
 
 // Returns the first id that repeats an earlier one.
 pub fn first_repeat(pieces: [SortedIds]) -> List<u8>? {
-  by_range = parallel.filled_by(1 << range_bits, range => repeated_hashes(pieces, range))
+  by_range = parallel.filled_by(range_count, range => repeated_hashes(pieces, range))
   suspects = Set.of(by_range.flatten())
   if suspects.is_empty() { return none }
 

@@ -14,7 +14,7 @@ test "the first repeat is found, in a piece or across them" (numbered: List<List
 
 test "a repeat is found whatever range its hash is in" {
   names = List.filled_by(400, n => "A{n}")
-  expect Set.of(names.map(name => hash(name) >> (64 - range_bits))).size == 1 << range_bits
+  expect Set.of(names.map(name => range_of(hash(name)))).size == range_count
   whole = piece_of(names)
   expect first_repeat([whole]) is none
   for name in names {
@@ -23,7 +23,11 @@ test "a repeat is found whatever range its hash is in" {
 }
 
 test "different ids with equal hashes aren't a repeat" {
-  var colliding = piece_of(["a", "b"])
-  colliding.hashes = [hash("a"), hash("a")]
-  expect first_repeat([colliding]) is none
+  colliding = Ids {
+    ..Ids(),
+    joined: ['a', separator, 'b', separator],
+    hashes: [hash("a"), hash("a")],
+  }
+
+  expect first_repeat([colliding.sorted()]) is none
 }

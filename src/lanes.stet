@@ -27,9 +27,13 @@ type Group {
 pub type Batch { groups: List<Group> = [], pub readonly size: Size = 0 }
   claim @groups.size == (@size + width - 1) / width
 
-pub fn Batch.new() -> Batch { Batch {} }
+pub fn Batch.new(capacity: Size = 0) -> Batch {
+  var batch = Batch {}
+  batch.groups.reserve(capacity / width + 1)
+  batch
+}
 
-pub fn Batch.push(edit self, asset: Asset) {
+pub inline fn Batch.push(edit self, asset: Asset) {
   k = @size % width
   if k == 0 { @groups.push(Group {}) }
   edit group = @groups[@size / width]
@@ -43,7 +47,7 @@ pub fn Batch.push(edit self, asset: Asset) {
   @size += 1
 }
 
-pub fn Batch.get(self, index: Size) -> Asset {
+pub inline fn Batch.get(self, index: Size) -> Asset {
   require index < @size
 
   @groups[index / width].get(index % width)

@@ -1,13 +1,14 @@
 // depreciate REGISTER --month YYYY-MM --out FOLDER [--changes FILE]
 import cli
+import cores
 import error
 import file_trees
 import io
-import parallel
 import system
+import tasks
 import time
 import ./changes { Changes }
-import ./closing { Plan, RepeatedId, Summary }
+import ./closing { Closed, Plan, RepeatedId, Summary }
 import ./journal
 import ./money
 import ./pieces { Piece, Refusal, Source }
@@ -37,25 +38,40 @@ fn read_changes(path: Path, register_header: Header) -> Changes {
   Changes.parse(source.rest(), header, register_header)
 }
 
+fn read_round(edit source: Source) -> List<Piece> {
+  var round = List<Piece>()
+  while round.size < pieces_at_once and source.next(piece_bytes) is some(piece) {
+    round.push(piece)
+  }
+
+  round
+}
+
+fn write_round(round: [Closed], edit summary: Summary, add: fn([u8]) fails error.Error) {
+  for closed in round {
+    add(closed.rows)
+    summary.add(closed.summary)
+  }
+}
+
 fn close_register(plan: Plan, edit source: Source, add: fn([u8]) fails error.Error) -> Summary {
   var summary = Summary {}
   add(plan.header.line)
-  loop {
-    var round = List<Piece>()
-    while round.size < pieces_at_once and source.next(piece_bytes) is some(piece) {
-      round.push(piece)
-    }
 
-    if round.is_empty() { break }
-    for closed in take parallel.map(round, piece => plan.close(piece, :held)) {
-      add(closed.rows)
-      summary.add(take closed.summary)
-    }
+  // While the cores close one round, this task writes the one before and reads the one after.
+  var round = read_round(edit source), closed = List<Closed>()
+  while not round.is_empty() {
+    (round, closed) = tasks.all(
+      () => {
+        write_round(closed, edit summary, add)
+        read_round(edit source)
+      },
+      () => cores.map(round, piece => plan.close(piece, :held)),
+    )
   }
 
-  bought = plan.close(plan.changes.purchases, :bought)
-  add(bought.rows)
-  summary.add(take bought.summary)
+  closed.push(plan.close(plan.changes.purchases, :bought))
+  write_round(closed, edit summary, add)
   summary.check(plan.changes)
   summary
 }

@@ -10,9 +10,13 @@ Refusal is Shown {
   fn text(self) -> LogLine { "{@file}, line {@line}: {system.unquoted_line(@message)}" }
 }
 
-pub data Piece { file: Text, first_line: Int, text: List<u8> }
+pub data Piece { file: Text, first_line: Int, line_count: Size, text: List<u8> }
 
-pub fn Piece.empty() -> Piece { Piece { file: "", first_line: 1, text: [] } }
+pub fn Piece.new(file: Str, first_line: Int, take text: List<u8>) -> Piece {
+  Piece { file, first_line, line_count: cells.count_of(text, '\n'), text }
+}
+
+pub fn Piece.empty() -> Piece { Piece("", 1, []) }
 
 pub fn Piece.refusal(self, flaw: Flaw) -> Refusal {
   line = @first_line + cells.count_of(@text[..flaw.at], '\n')
@@ -49,7 +53,7 @@ fn Source.cut(edit self, size: Size) -> Piece {
 
 fn Source.piece_of(edit self, take text: List<u8>) -> Piece {
   if text.last() != '\n' { text.push('\n') }
-  first_line = @next_line
-  @next_line += cells.count_of(text, '\n')
-  Piece { file: @reader.name, first_line, text }
+  piece = Piece(@reader.name, @next_line, text)
+  @next_line += piece.line_count
+  piece
 }
