@@ -1,0 +1,67 @@
+import ./pieces { Refusal }
+
+const rows = """
+  T1,Fleet,48000.00,6000.5,2026-12-15,60,declining,40,1600.00,1600.00,2026-12,"a ""red"" one"
+  "D1","Office",1200,0,2026-01-05,24,straight,,600.00,,,\r
+  P1,Plant,9100.00,100.00,2027-01-10,9,digits,,0,,,Press
+
+  """
+
+const change_rows = """
+  sell,T1,,,,,,,,45000
+  revise,"D1",,,,,36,,,
+  buy,V1,Fleet,30000.00,0,2027-01-20,60,straight,,
+
+  """
+
+fn close_text(text: [u8], change_text: [u8], month: Int) -> Closed {
+  header = Header.parse("{register.column_names().join(",")},note", register.column_names())
+  change_header = Header { line: [], width: 10, own_columns: [] }
+  given = Changes.parse(Piece("changes", 2, change_text), change_header, header)
+  plan = Plan {
+    month: time.YearMonth { year: 2027, month },
+    header,
+    changes: given,
+    is_plain: false,
+  }
+
+  _ = plan.close(given.purchases, :bought)
+  plan.close(Piece("register", 2, text), :held)
+}
+
+table Damage | byte: u8 {
+  quote      | '"'
+  comma      | ','
+  line_feed  | '\n'
+  cr         | '\r'
+  point      | '.'
+  zero       | '0'
+  nine       | '9'
+  not_utf8   | 0xff
+}
+
+// The last line feed stays, as every piece has one.
+fn damaged(text: Str, edits: [(u16, Damage?)]) -> List<u8> {
+  var bytes = copy text.bytes
+  for (position, damage) in edits.first_items(2) {
+    at = Int(position) * 7 % (bytes.size - 1)
+    if damage is some(kind) { bytes[at] = kind.byte } else { _ = bytes.remove(at) }
+  }
+
+  bytes
+}
+
+test "the undamaged files are accepted" {
+  expect close_text(rows, change_rows, 1).summary.totals.overall().assets == 2
+}
+
+test "damaged input is refused, or gives a register that next month accepts" (
+  edits: List<(u16, Damage?)>,
+  is_in_changes: Bool,
+) {
+  text = damaged(rows, if is_in_changes { [] } else { edits })
+  change_text = damaged(change_rows, if is_in_changes { edits } else { [] })
+  january = close_text(text, change_text, 1) catch Refusal(_) { return }
+  february = close_text(january.rows, "", 2)
+  expect february.summary.totals.overall().opening == january.summary.totals.overall().closing
+}
