@@ -18,3 +18,14 @@
 ## Other rules
 - Each charge is rounded to the nearest cent, and half a cent goes up.
 - The switch compares the two charges after rounding. A tie doesn't switch.
+- An amount has no sign and at most two decimals, and fits in 64 bits as cents. Totals may be larger.
+- A rate is from 0.01% to 1200% a year, which is everything in one month.
+- One mistake refuses the whole run. The message names the line, or for a repeated id, the id.
+- Ids and departments are compared exactly, so case and spaces count. Departments are listed in the order of their bytes.
+- A fully charged asset stays in the register until it's sold. To scrap one, sell it for 0.
+- A purchase is booked in the month whose changes list it, even if it starts later. A row that's added straight to the register counts as opening value, and gets no purchase entry.
+- In one month an asset may be bought, revised and sold, each at most once, and they apply in that order. A sold asset's id is free from the next month.
+- A change is refused if it names no asset, or fills in a column up to `proceeds` that its action doesn't use.
+- Entries are dated the month's last day. Purchases are credited to accounts payable, and proceeds are debited to accounts receivable. Lines for 0.00 are left out.
+- The register keeps its header's byte-order mark and line ending, and loses any blank lines.
+- In the totals and the journal, a name that a spreadsheet would run as a formula gets a `'` before it. The register's cells are never marked.
