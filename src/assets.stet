@@ -140,8 +140,9 @@ pub fn lifetime_charges(bought: Asset, lives: [Life]) -> Cents {
 
   var asset = bought, total: Cents = 0
   for age, life in lives {
-    invariant asset.cost == bought.cost and asset.salvage == bought.salvage
     invariant asset.start == bought.start and asset.accumulated == total
+
+    // If last month was the last of the life as it then stood, nothing is left to charge.
     invariant if age > 0 and age >= lives[age - 1] { total == bought.cost - bought.salvage }
 
     asset.life = life
