@@ -28,7 +28,7 @@ Options is cli.Cli {
 }
 
 // A piece and all that's made from it fit in one core's cache.
-const piece_bytes = 1 << 18
+const usual_piece_bytes = 1 << 18
 const pieces_at_once = 32
 
 fn read_changes(path: Path, register_header: Header) -> Changes {
@@ -38,7 +38,7 @@ fn read_changes(path: Path, register_header: Header) -> Changes {
   Changes.parse(source.rest(), header, register_header)
 }
 
-fn read_round(edit source: Source) -> List<Piece> {
+fn read_round(edit source: Source, piece_bytes: Size) -> List<Piece> {
   var round = List<Piece>()
   while round.size < pieces_at_once and source.next(piece_bytes) is some(piece) {
     round.push(piece)
@@ -54,17 +54,22 @@ fn write_round(round: [Closed], edit summary: Summary, add: fn([u8]) fails error
   }
 }
 
-fn close_register(plan: Plan, edit source: Source, add: fn([u8]) fails error.Error) -> Summary {
+fn close_register(
+  plan: Plan,
+  edit source: Source,
+  piece_bytes: Size,
+  add: fn([u8]) fails error.Error,
+) -> Summary {
   var summary = Summary {}
   add(plan.header.line)
 
   // While the cores close one round, this task writes the one before and reads the one after.
-  var round = read_round(edit source), closed = List<Closed>()
+  var round = read_round(edit source, piece_bytes), closed = List<Closed>()
   while not round.is_empty() {
     (round, closed) = tasks.all(
       () => {
         write_round(closed, edit summary, add)
-        read_round(edit source)
+        read_round(edit source, piece_bytes)
       },
       () => cores.map(round, piece => plan.close(piece, :held)),
     )
@@ -76,7 +81,7 @@ fn close_register(plan: Plan, edit source: Source, add: fn([u8]) fails error.Err
   summary
 }
 
-fn run(options: Options) {
+fn run(options: Options, piece_bytes: Size) {
   var source = Source.open(options.register.path())
   line = source.first_line()
   header = Header.parse(line.text, register.column_names()) catch flaw { fail line.refusal(flaw) }
@@ -92,7 +97,10 @@ fn run(options: Options) {
   tree_options = system.TreeOptions { max_total_bytes: Size.largest(), mode: 0o666 }
   var summary = Summary {}
   file_trees.save_tree_with(options.out.path(), tree_options, (edit folder) => {
-    folder.add_file("register.csv", add => { summary = close_register(plan, edit source, add) })
+    folder.add_file("register.csv", add => {
+      summary = close_register(plan, edit source, piece_bytes, add)
+    })
+
     folder.add_file("departments.csv", add => add(summary.totals.to_csv()))
     entries = summary.entries()
     folder.add_file("journal.csv", add => add(journal.to_csv(entries, plan.month.last_day())))
@@ -103,9 +111,10 @@ fn run(options: Options) {
   Console.print("{plan.month}: charged {money.text(all.charged)} on {held}")
 }
 
-fn main() -> u8 {
+// The tests pass a small size, so that a short file has many pieces.
+fn command(piece_bytes: Size) -> u8 {
   options = cli.read<Options>("depreciate") catch e { return cli.report(e) }
-  run(options) catch failure {
+  run(options, piece_bytes) catch failure {
     return match failure {
       Refusal(refusal) => io.report(1, "depreciate: {refusal}")
       RepeatedId(repeated) => io.report(1, "depreciate: {repeated}")
@@ -116,3 +125,5 @@ fn main() -> u8 {
 
   0
 }
+
+fn main() -> u8 { command(usual_piece_bytes) }

@@ -1,7 +1,11 @@
 // These tests run the real main on a simulated machine.
 import server/scenarios {
-  CommandResult, check_all_or_nothing, check_concurrent, read_file, run_command, write_file,
+  CommandResult, check_all_or_nothing, check_concurrent, read_file, read_file_bytes, run_command,
+  write_file,
 }
+import system
+import ./plain
+import ./samples { Sample }
 
 const header = "id,department,cost,salvage,start,life,method,rate,accumulated,charge,closed"
 
@@ -198,4 +202,35 @@ test "whatever fails, the folder has all of the results or isn't there" with sce
 
 test "two runs at once act as if one ran after the other" with scenarios {
   with_tool(() => check_concurrent(close_january, close_january + " --plain", busy: ["busy"]))
+}
+
+fn expect_plain_results(sample: Sample, piece_bytes: Size) {
+  files = [("in.csv", sample.register[..]), ("changes.csv", sample.changes[..])]
+  scenarios.run(() => command(piece_bytes), autostart: false, files: files, () => {
+    result = run_command("{close_january} --changes changes.csv")
+    expected = plain.close(sample.register, sample.changes) catch refusal {
+      line: LogLine = "depreciate: {system.unquoted_line(refusal.message)}"
+      expect result == CommandResult { exit_code: 1, stderr: "{line}\n" }
+      expect read_file_bytes("jan/register.csv") is none
+      return
+    }
+
+    expect result == CommandResult { stdout: expected.summary }
+    expect read_file("jan/register.csv") == expected.register.utf8_lossy()
+    expect read_file("jan/departments.csv") == expected.departments
+    expect read_file("jan/journal.csv") == expected.journal
+  })
+}
+
+test "generated files give the plain version's results, in pieces of any size" (
+  seed: u64,
+  count: u8,
+  is_wrong: Bool,
+) with scenarios {
+  piece_bytes = [40, 500, 4000, usual_piece_bytes][Int(seed % 4)]
+  expect_plain_results(samples.generate(seed, count / 2, is_wrong), piece_bytes)
+}
+
+test "so does a longer register" with scenarios {
+  expect_plain_results(samples.generate(u64(each(0..4)), 1500, false), 1 << 15)
 }

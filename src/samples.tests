@@ -1,0 +1,147 @@
+// Generates registers and changes for January 2027, in every form that the formats allow.
+import random
+import ./money
+
+pub data Sample { register: List<u8>, changes: List<u8> }
+
+const departments = [
+  "IT",
+  "Fleet",
+  "Engineering North",
+  "R&D - west",
+  "Plant, north",
+  "The \"lab\"",
+  "Büro",
+  "=1+1",
+  "ID",
+  "a name that is 31 bytes long, 1",
+  "a name that is 32 bytes long, 12",
+  "a name that is 32 bytes long, 123",
+  "a name that is 32 bytes long, 124",
+  "IT\u{0}",
+]
+
+const notes = ["", "Desk", "Café", "Truck, red", "27\"", "two\r\nlines"]
+
+// With `odd` at 0, cells are written as a program would write them. At 1, none of them is.
+type Maker { rng: random.Rng, odd: Int, own_columns: Size, ending: Text }
+
+fn Maker.is_odd(edit self) -> Bool { @odd > 0 and @rng.below(@odd) == 0 }
+
+fn Maker.pick(edit self, choices: [Str]) -> Text { choices[@rng.below(choices.size)] }
+
+fn Maker.row(edit self, values: [Text]) -> Text {
+  var written = List<Text>()
+  for value in values {
+    needs_quotes = value.bytes.any(byte => byte is ',' | '"' | '\n')
+    written.push(if needs_quotes or @is_odd() { "\"{value.replace(`"`, `""`)}\"" } else { value })
+  }
+
+  written.join(",") + if @is_odd() { @pick(["\n", "\r\n", "\n\r\n"]) } else { copy @ending }
+}
+
+// Every number of digits is about as likely as any other.
+fn Maker.cents(edit self) -> Int {
+  @rng.below(10.pow(@rng.below(if @is_odd() { 19 } else { 11 })))
+}
+
+fn Maker.amount(edit self, cents: Int) -> Text {
+  text = money.text(cents)
+  short = if @rng.below(2) == 0 { text.trim_suffix("0").trim_suffix(".0") } else { text[..] }
+  if @is_odd() { "00{short}" } else { short }
+}
+
+fn Maker.life(edit self) -> Text {
+  if @is_odd() { "0{1 + @cents()}" } else { "{1 + @rng.below(240)}" }
+}
+
+// Returns the cells from `id` to `rate`, and the most that can have been charged.
+fn Maker.terms(edit self, id: Str) -> (List<Text>, Int) {
+  cost = @cents()
+  salvage = min(@cents(), cost)
+  start = if @is_odd() {
+    @pick(["2024-02-29", "0001-01-01", "9999-12-31"])
+  } else {
+    "{2015 + @rng.below(13)}-{(1 + @rng.below(12)).zero_pad(2)}-{(1 + @rng.below(28)).zero_pad(2)}"
+  }
+
+  method = @pick(["straight", "declining", "switched", "digits"])
+  rates = ["0.01", "5", "12.5", "40", "66.67", "1200.00"]
+  rate = if method == "declining" or method == "switched" { @pick(rates) } else { "" }
+  department = @pick(departments)
+  ([id, department, @amount(cost), @amount(salvage), start, @life(), method, rate], cost - salvage)
+}
+
+fn Maker.notes(edit self, count: Size) -> List<Text> {
+  List.filled_by(count, _ => @pick(notes).repeat(if @is_odd() { 30 } else { 1 }))
+}
+
+// Ids may be in order, in order twice over, in no order, or alike in their last bytes.
+fn id_of(style: Int, number: Int) -> Text {
+  match style {
+    0 => "FA-{number.zero_pad(8)}"
+    1 => "A{number}"
+    2 => "A{number % 20 * 100 + number / 20}"
+    3 => "{number * 7919 % 100_003}"
+    else => "\"{number}\", in an id that's longer than 32 bytes"
+  }
+}
+
+// If the sample `is_wrong`, it has one mistake or so, though a damaged byte may do no harm.
+pub fn generate(seed: u64, count: Size, is_wrong: Bool) -> Sample {
+  var rng = random.new(seed)
+  var maker = Maker {
+    odd: [0, 0, 40, 3][rng.below(4)],
+    own_columns: rng.below(3),
+    ending: ["\n", "\r\n"][rng.below(2)],
+    rng: random.new(seed +% 1),
+  }
+
+  own = ["", ",note", ",note,place"][maker.own_columns]
+  change_notes = maker.own_columns * rng.below(2)
+  terms = "id,department,cost,salvage,start,life,method,rate"
+  var held = "{terms},accumulated,charge,closed{own}{maker.ending}"
+  var changes = "action,{terms},proceeds{if change_notes > 0 { own } else { "" }}\n"
+
+  (style, mistake) = (rng.below(5), if is_wrong { rng.below(6) } else { -1 })
+  (wrong_row, buys_last) = (rng.below(count + 1), rng.below(2) == 0)
+  for number in 0..count {
+    id = id_of(style, if mistake == 0 and number == wrong_row { rng.below(count) } else { number })
+    (cells, most) = maker.terms(id)
+    is_bought = if buys_last { number >= count * 3 / 4 } else { rng.below(4) == 0 }
+    if is_bought {
+      changes.add(maker.row([["buy"], cells, [""], maker.notes(change_notes)].flatten()))
+    } else if mistake != 1 or number != wrong_row {
+      charged: List<Text> = [maker.amount(rng.below(most + 1)), "1.00", maker.pick(["2026-12", ""])]
+      held.add(maker.row(cells + charged + maker.notes(maker.own_columns)))
+    }
+
+    for _ in 0..if mistake == 2 and number == wrong_row { 4 } else { 1 } {
+      for action in ["sell", "revise"] {
+        if rng.below(if number == wrong_row { 2 } else { 6 }) != 0 { continue }
+        var change: List<Text> = [action, id, "", "", "", "", "", "", "", ""]
+        if action == "sell" {
+          change[9] = maker.amount(maker.cents())
+        } else {
+          change[6] = maker.life()
+        }
+
+        changes.add(maker.row(change + maker.notes(change_notes)))
+      }
+    }
+  }
+
+  var sample = Sample { register: held.into_bytes(), changes: changes.into_bytes() }
+  if mistake is 3 | 4 { damage(edit sample.register, edit rng) }
+  if mistake == 5 { damage(edit sample.changes, edit rng) }
+  sample
+}
+
+// The header stays, and so does the last line feed.
+fn damage(edit file: List<u8>, edit rng: random.Rng) {
+  first = file.find_or_end('\n') + 1
+  if file.size - first < 2 { return }
+  at = first + rng.below(file.size - first - 1)
+  bytes: [u8; 10] = ['"', ',', '\n', '\r', '.', '-', '0', '9', ':', 0xff]
+  if rng.below(6) == 0 { _ = file.remove(at) } else { file[at] = bytes[rng.below(bytes.size)] }
+}
