@@ -1,11 +1,10 @@
 // Closes a month for one piece of the register. Nothing here uses a port, so pieces can be closed
 // on all cores.
 import time
-import ./assets { Asset }
-import ./cells { Row }
+import ./cells
 import ./changes { Changes }
 import ./ids { Ids, SortedIds }
-import ./journal { Entry }
+import ./journal { Journal, Trades }
 import ./lanes
 import ./pieces { Piece }
 import ./register { Column, Header, Layout }
@@ -17,14 +16,16 @@ pub data Plan { month: time.YearMonth, header: Header, changes: Changes, is_plai
 pub data Summary {
   totals: Totals = Totals(),
   ids: List<SortedIds> = [],
-  trades: List<Entry> = [],
+  purchases: List<Trades> = [],
+  sales: List<Trades> = [],
   applied: Set<Int> = Set(),  // the changes whose assets were found
 }
 
 pub fn Summary.add(edit self, take other: Summary) {
   @totals.add(other.totals)
   @ids.append(take other.ids)
-  @trades.append(take other.trades)
+  @purchases.append(take other.purchases)
+  @sales.append(take other.sales)
   @applied.add_all(other.applied)
 }
 
@@ -40,19 +41,22 @@ pub fn Summary.check(self, given: Changes) {
   given.check_applied(@applied)
 }
 
-pub fn Summary.entries(self) -> List<Entry> {
-  @trades + @totals.by_name().map(((name, movement)) => Entry.depreciation(name, movement.charged))
-}
+pub fn Summary.write_journal<E>(self, date: time.Date, add: fn([u8]) fails E) {
+  var out = Journal(date)
+  for trades in @purchases {
+    out.add_purchases(trades)
+    out.drain(add)
+  }
 
-fn value_in(row: Row, column: Column) -> Text { cells.value_of(row.cell(Int(column))) }
+  for trades in @sales {
+    out.add_sales(trades)
+    out.drain(add)
+  }
 
-fn Summary.buy(edit self, row: Row, asset: Asset) {
-  @trades.push(Entry.purchase(value_in(row, :department), value_in(row, :id), asset))
-}
-
-fn Summary.sell(edit self, row: Row, asset: Asset, origin: Origin, proceeds: assets.Cents) {
-  @trades.push(Entry.sale(value_in(row, :department), value_in(row, :id), asset, proceeds))
-  @totals.of(row.cell(Int(Column.department))).sell(asset, origin)
+  for (department, movement) in @totals.by_name() {
+    out.add_depreciation(department, movement.charged)
+    out.drain(add)
+  }
 }
 
 // The assets that are left after the month's changes, and where their rows are.
@@ -61,15 +65,20 @@ type Kept { batch: lanes.Batch, layouts: List<Layout> = [] }
 fn Plan.read(self, piece: Piece, origin: Origin, edit summary: Summary) -> Kept {
   last_month = @month.plus_months(-1)?.text() else ""
   var kept = Kept { batch: lanes.Batch(piece.line_count) }, seen = Ids()
+  var purchases = Trades(), sales = Trades()
   kept.layouts.reserve(piece.line_count)
   cells.each_row(piece.text, @header.width, row => {
     var asset = register.read_asset(row, last_month), is_revised = false
-    id = row.cell(Int(Column.id))
+    (id, department) = (row.cell(Int(Column.id)), row.cell(Int(Column.department)))
     seen.add(id)
-    if origin is :bought { summary.buy(row, asset) }
+    if origin is :bought { purchases.add(department, id, asset) }
     if @changes.get(id) is some(change) {
       summary.applied.add(change.at)
-      if change.proceeds is some(proceeds) { return summary.sell(row, asset, origin, proceeds) }
+      if change.proceeds is some(proceeds) {
+        sales.add(department, id, asset, proceeds)
+        return summary.totals.of(department).sell(asset, origin)
+      }
+
       if change.new_life is some(life) { (asset.life, is_revised) = (life, true) }
     }
 
@@ -80,6 +89,10 @@ fn Plan.read(self, piece: Piece, origin: Origin, edit summary: Summary) -> Kept 
   }
 
   summary.ids.push(seen.sorted())
+  purchases.shrink_to_fit()
+  sales.shrink_to_fit()
+  summary.purchases.push(purchases)
+  summary.sales.push(sales)
   kept
 }
 

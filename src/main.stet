@@ -9,7 +9,6 @@ import tasks
 import time
 import ./changes { Changes }
 import ./closing { Closed, Plan, RepeatedId, Summary }
-import ./journal
 import ./money
 import ./pieces { Piece, Refusal, Source }
 import ./register { Header }
@@ -102,8 +101,7 @@ fn run(options: Options, piece_bytes: Size) {
     })
 
     folder.add_file("departments.csv", add => add(summary.totals.to_csv()))
-    entries = summary.entries()
-    folder.add_file("journal.csv", add => add(journal.to_csv(entries, plan.month.last_day())))
+    folder.add_file("journal.csv", add => summary.write_journal(plan.month.last_day(), add))
   })
 
   all = summary.totals.overall()

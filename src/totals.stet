@@ -67,15 +67,16 @@ pub fn Totals.overall(self) -> Movement {
   all
 }
 
-pub fn Totals.by_name(self) -> List<(Text, Movement)> {
-  @by_department.map((cell, movement) => (cells.value_of(cell), movement)).sorted_by(it => it.0[..])
+// Each name is as `Row.cell` returned it. Doubling their quotes doesn't change their order.
+pub fn Totals.by_name(self) -> List<(List<u8>, Movement)> {
+  @by_department.map((cell, movement) => (cell, movement)).sorted_by(it => it.0[..])
 }
 
 pub fn Totals.to_csv(self) -> Text {
   var out = csv.Writer.for_people(',', line_ending: :lf)
   out.write_row(["department", "assets", "opening", "bought", "sold", "charged", "closing"])
   for (name, movement) in @by_name() {
-    out.write_cell(name)
+    out.write_cell(cells.value_of(name))
     out.write_cell("{movement.assets}")
     for total in [
       movement.opening,

@@ -1,0 +1,50 @@
+table Token  | text: Str {
+  letter     | "a"
+  digit      | "1"
+  id         | "ID"
+  accent     | "é"
+  space      | " "
+  minus      | "-"
+  plus       | "+"
+  equals     | "="
+  at_sign    | "@"
+  ampersand  | "&"
+  point      | "."
+  slash      | "/"
+  underscore | "_"
+  comma      | ","
+  semicolon  | ";"
+  quote      | "\""
+  tab        | "\t"
+  line_feed  | "\n"
+}
+
+fn expect_library_row(department: Str, id: Str) {
+  var expected = csv.Writer.for_people(',', line_ending: :lf)
+  expected.write_row(["1", "2027-01-31", "sale", department, id, "Accounts receivable", "0.05", ""])
+  expected.write_row(["1", "2027-01-31", "sale", department, id, "Gain on sale", "", "0.05"])
+
+  var out = Journal { date: "2027-01-31", lines: [] }, subject = List<u8>()
+  add_subject(edit subject, department.replace(`"`, `""`), id.replace(`"`, `""`))
+  out.add(Entry.sale(0, 0, 5), subject)
+  expect out.lines.utf8_lossy() == expected.take_text()
+}
+
+test "any names are written as the csv library would write their rows" (
+  department: List<Token>,
+  id: List<Token>,
+) {
+  expect_library_row(department.map(it => it.text).join(""), id.map(it => it.text).join(""))
+}
+
+test "so is every name of three tokens" {
+  for first in Token.all {
+    for second in Token.all {
+      for third in Token.all {
+        name = "{first.text}{second.text}{third.text}"
+        expect_library_row(name, "A1")
+        expect_library_row("Fleet", name)
+      }
+    }
+  }
+}
