@@ -12,21 +12,30 @@ import ./totals { Origin, Totals }
 
 pub data Plan { month: time.YearMonth, header: Header, changes: Changes, is_plain: Bool }
 
-// What's kept of the pieces that have been closed, once their rows are written.
+// What's kept of a piece, once its rows are written.
+pub data Findings {
+  ids: SortedIds,
+  purchases: Trades,
+  sales: Trades,
+  applied: List<Int>,  // the changes whose assets were found
+}
+
+pub data Closed { rows: List<u8>, findings: Findings }
+
 pub data Summary {
   totals: Totals = Totals(),
   ids: List<SortedIds> = [],
   purchases: List<Trades> = [],
   sales: List<Trades> = [],
-  applied: Set<Int> = Set(),  // the changes whose assets were found
+  applied: Set<Int> = Set(),
 }
 
-pub fn Summary.add(edit self, take other: Summary) {
-  @totals.add(other.totals)
-  @ids.append(take other.ids)
-  @purchases.append(take other.purchases)
-  @sales.append(take other.sales)
-  @applied.add_all(other.applied)
+pub fn Summary.add(edit self, take findings: Findings) {
+  Findings { ids: seen, purchases, sales, applied } = take findings
+  @ids.push(seen)
+  @purchases.push(purchases)
+  @sales.push(sales)
+  @applied.extend(applied)
 }
 
 pub data RepeatedId { id: Text }
@@ -59,60 +68,60 @@ pub fn Summary.write_journal<E>(self, date: time.Date, add: fn([u8]) fails E) {
   }
 }
 
-// The assets that are left after the month's changes, and where their rows are.
-type Kept { batch: lanes.Batch, layouts: List<Layout> = [] }
+// One core's totals so far.
+pub type Closer { pub totals: Totals = Totals() }
 
-fn Plan.read(self, piece: Piece, origin: Origin, edit summary: Summary) -> Kept {
-  last_month = @month.plus_months(-1)?.text() else ""
-  var kept = Kept { batch: lanes.Batch(piece.line_count) }, seen = Ids()
-  var purchases = Trades(), sales = Trades()
-  kept.layouts.reserve(piece.line_count)
-  cells.each_row(piece.text, @header.width, row => {
+pub fn Closer.new() -> Closer { Closer {} }
+
+// `rows` is only there for its memory.
+pub fn Closer.close(
+  edit self,
+  plan: Plan,
+  piece: Piece,
+  origin: Origin,
+  take rows: List<u8>,
+) -> Closed {
+  last_month = plan.month.plus_months(-1)?.text() else ""
+  var batch = lanes.Batch(), layouts = List<Layout>(), seen = Ids()
+  var purchases = Trades(), sales = Trades(), applied = List<Int>()
+  cells.each_row(piece.text, plan.header.width, row => {
     var asset = register.read_asset(row, last_month), is_revised = false
     (id, department) = (row.cell(Int(Column.id)), row.cell(Int(Column.department)))
     seen.add(id)
     if origin is :bought { purchases.add(department, id, asset) }
-    if @changes.get(id) is some(change) {
-      summary.applied.add(change.at)
+    if plan.changes.get(id) is some(change) {
+      applied.push(change.at)
       if change.proceeds is some(proceeds) {
         sales.add(department, id, asset, proceeds)
-        return summary.totals.of(department).sell(asset, origin)
+        return @totals.of(department).sell(asset, origin)
       }
 
       if change.new_life is some(life) { (asset.life, is_revised) = (life, true) }
     }
 
-    kept.batch.push(asset)
-    kept.layouts.push(Layout.of(row, is_revised))
+    batch.push(asset)
+    layouts.push(Layout.of(row, is_revised))
   }) catch flaw {
     fail piece.refusal(flaw)
   }
 
-  summary.ids.push(seen.sorted())
-  purchases.shrink_to_fit()
-  sales.shrink_to_fit()
-  summary.purchases.push(purchases)
-  summary.sales.push(sales)
-  kept
-}
+  month = register.month_number(plan.month)
+  charges = if plan.is_plain {
+    lanes.plain_charges(batch, month)
+  } else {
+    lanes.charges(batch, month)
+  }
 
-pub data Closed { rows: List<u8>, summary: Summary }
-
-pub fn Plan.close(self, piece: Piece, origin: Origin) -> Closed {
-  var rows = List<u8>(), summary = Summary {}
-  Kept { batch, layouts } = @read(piece, origin, edit summary)
-
-  month = register.month_number(@month)
-  charges = if @is_plain { lanes.plain_charges(batch, month) } else { lanes.charges(batch, month) }
-
-  (month_text, ending) = (@month.text(), @header.ending())
-  rows.reserve(piece.text.size + piece.text.size / 4)
+  (month_text, ending) = (plan.month.text(), plan.header.ending())
+  rows.clear()
   for index, layout in layouts {
     (asset, charge) = (batch.get(index), charges[index])
-    summary.totals.of(layout.department(piece.text)).keep(asset, origin, charge)
+    @totals.of(layout.department(piece.text)).keep(asset, origin, charge)
     layout.write(piece.text, asset.after(charge), charge, month_text, edit rows)
     rows.extend(ending)
   }
 
-  Closed { rows, summary }
+  purchases.shrink_to_fit()
+  sales.shrink_to_fit()
+  Closed { rows, findings: Findings { ids: seen.sorted(), purchases, sales, applied } }
 }

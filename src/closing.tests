@@ -14,7 +14,7 @@ const change_rows = """
 
   """
 
-fn close_text(text: [u8], change_text: [u8], month: Int) -> Closed {
+fn close_text(text: [u8], change_text: [u8], month: Int) -> (List<u8>, totals.Movement) {
   header = Header.parse("{register.column_names().join(",")},note", register.column_names())
   change_header = Header { line: [], width: 10, own_columns: [] }
   given = Changes.parse(Piece("changes", 2, change_text), change_header, header)
@@ -25,8 +25,10 @@ fn close_text(text: [u8], change_text: [u8], month: Int) -> Closed {
     is_plain: false,
   }
 
-  _ = plan.close(given.purchases, :bought)
-  plan.close(Piece("register", 2, text), :held)
+  var buyer = Closer(), closer = Closer()
+  _ = buyer.close(plan, given.purchases, :bought, [])
+  closed = closer.close(plan, Piece("register", 2, text), :held, [])
+  (closed.rows, closer.totals.overall())
 }
 
 table Damage | byte: u8 {
@@ -51,9 +53,7 @@ fn damaged(text: Str, edits: [(u16, Damage?)]) -> List<u8> {
   bytes
 }
 
-test "the undamaged files are accepted" {
-  expect close_text(rows, change_rows, 1).summary.totals.overall().assets == 2
-}
+test "the undamaged files are accepted" { expect close_text(rows, change_rows, 1).1.assets == 2 }
 
 test "damaged input is refused, or gives a register that next month accepts" (
   edits: List<(u16, Damage?)>,
@@ -61,7 +61,7 @@ test "damaged input is refused, or gives a register that next month accepts" (
 ) {
   text = damaged(rows, if is_in_changes { [] } else { edits })
   change_text = damaged(change_rows, if is_in_changes { edits } else { [] })
-  january = close_text(text, change_text, 1) catch Refusal(_) { return }
-  february = close_text(january.rows, "", 2)
-  expect february.summary.totals.overall().opening == january.summary.totals.overall().closing
+  (closed_rows, january) = close_text(text, change_text, 1) catch Refusal(_) { return }
+  (_, february) = close_text(closed_rows, "", 2)
+  expect february.opening == january.closing
 }

@@ -5,13 +5,13 @@ import error
 import file_trees
 import io
 import system
-import tasks
 import time
 import ./changes { Changes }
-import ./closing { Closed, Plan, RepeatedId, Summary }
+import ./closing { Plan, RepeatedId, Summary }
 import ./money
 import ./pieces { Piece, Refusal, Source }
 import ./register { Header }
+import ./relay { Pieces, Relay }
 
 // Charges a month's depreciation, and writes the results to a new folder.
 data Options {
@@ -28,7 +28,6 @@ Options is cli.Cli {
 
 // A piece and all that's made from it fit in one core's cache.
 const usual_piece_bytes = 1 << 18
-const pieces_at_once = 32
 
 fn read_changes(path: Path, register_header: Header) -> Changes {
   var source = Source.open(path)
@@ -37,47 +36,24 @@ fn read_changes(path: Path, register_header: Header) -> Changes {
   Changes.parse(source.rest(), header, register_header)
 }
 
-fn read_round(edit source: Source, piece_bytes: Size) -> List<Piece> {
-  var round = List<Piece>()
-  while round.size < pieces_at_once and source.next(piece_bytes) is some(piece) {
-    round.push(piece)
-  }
-
-  round
-}
-
-fn write_round(round: [Closed], edit summary: Summary, add: fn([u8]) fails error.Error) {
-  for closed in round {
-    add(closed.rows)
-    summary.add(closed.summary)
-  }
-}
-
-fn close_register(
-  plan: Plan,
-  edit source: Source,
-  piece_bytes: Size,
-  add: fn([u8]) fails error.Error,
-) -> Summary {
+fn save_results(out: Path, plan: Plan) {
+  // The folder appears whole or not at all, and never replaces one that's there.
+  tree_options = system.TreeOptions { max_total_bytes: Size.largest(), mode: 0o666 }
   var summary = Summary {}
-  add(plan.header.line)
+  file_trees.save_tree_with(out, tree_options, (edit folder) => {
+    folder.add_file("register.csv", add => {
+      add(plan.header.line)
+      summary = relay.collect(add)
+    })
 
-  // While the cores close one round, this task writes the one before and reads the one after.
-  var round = read_round(edit source, piece_bytes), closed = List<Closed>()
-  while not round.is_empty() {
-    (round, closed) = tasks.all(
-      () => {
-        write_round(closed, edit summary, add)
-        read_round(edit source, piece_bytes)
-      },
-      () => cores.map(round, piece => plan.close(piece, :held)),
-    )
-  }
+    summary.check(plan.changes)
+    folder.add_file("departments.csv", add => add(summary.totals.to_csv()))
+    folder.add_file("journal.csv", add => summary.write_journal(plan.month.last_day(), add))
+  })
 
-  closed.push(plan.close(plan.changes.purchases, :bought))
-  write_round(closed, edit summary, add)
-  summary.check(plan.changes)
-  summary
+  all = summary.totals.overall()
+  held = all.assets.with_noun("asset", "assets")
+  Console.print("{plan.month}: charged {money.text(all.charged)} on {held}")
 }
 
 fn run(options: Options, piece_bytes: Size) {
@@ -92,21 +68,14 @@ fn run(options: Options, piece_bytes: Size) {
 
   plan = Plan { month: options.month, header, changes: given, is_plain: options.plain }
 
-  // The folder appears whole or not at all, and never replaces one that's there.
-  tree_options = system.TreeOptions { max_total_bytes: Size.largest(), mode: 0o666 }
-  var summary = Summary {}
-  file_trees.save_tree_with(options.out.path(), tree_options, (edit folder) => {
-    folder.add_file("register.csv", add => {
-      summary = close_register(plan, edit source, piece_bytes, add)
+  var purchases = Deque<Piece>()
+  purchases.push_back(plan.changes.purchases)
+  out = options.out.path()
+  with Pieces = relay.Dealer(source, piece_bytes, purchases), Relay = relay.Exchange() {
+    cores.each(1 + relay.worker_count(), core => {
+      if core == 0 { save_results(out, plan) } else { relay.work(plan) }
     })
-
-    folder.add_file("departments.csv", add => add(summary.totals.to_csv()))
-    folder.add_file("journal.csv", add => summary.write_journal(plan.month.last_day(), add))
-  })
-
-  all = summary.totals.overall()
-  held = all.assets.with_noun("asset", "assets")
-  Console.print("{plan.month}: charged {money.text(all.charged)} on {held}")
+  }
 }
 
 // The tests pass a small size, so that a short file has many pieces.

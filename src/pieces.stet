@@ -10,10 +10,10 @@ Refusal is Shown {
   fn text(self) -> LogLine { "{@file}, line {@line}: {system.unquoted_line(@message)}" }
 }
 
-pub data Piece { file: Text, first_line: Int, line_count: Size, text: List<u8> }
+pub data Piece { file: Text, first_line: Int, text: List<u8> }
 
 pub fn Piece.new(file: Str, first_line: Int, take text: List<u8>) -> Piece {
-  Piece { file, first_line, line_count: cells.count_of(text, '\n'), text }
+  Piece { file, first_line, text }
 }
 
 pub fn Piece.empty() -> Piece { Piece("", 1, []) }
@@ -23,37 +23,88 @@ pub fn Piece.refusal(self, flaw: Flaw) -> Refusal {
   Refusal { file: @file, line, message: flaw.message }
 }
 
-pub type Source { reader: io.Reader, next_line: Int = 1 }
+// Its reads block, so that cores can take turns at it under a lock.
+pub type Source {
+  file: io.File,
+  end: Size?,  // the file's size when it was opened, unless it's a pipe or the like
+  position: Size = 0,
+  has_ended: Bool = false,
+  unread: List<u8> = [],  // what's been taken from the file and isn't in a piece yet
+  next_line: Int = 1,
+}
 
-pub fn Source.open(path: Path) -> Source { Source { reader: io.reader(path) } }
+pub fn Source.open(path: Path) -> Source {
+  file = io.open(path)
+  stat = file.stat()
+  Source { end: if stat.kind is :file and stat.size > 0 { Size(stat.size) } else { none }, file }
+}
 
-pub fn Source.first_line(edit self) -> Piece { @piece_of(@reader.read_until('\n') else []) }
+pub fn Source.first_line(edit self) -> Piece {
+  var piece = Piece.empty()
+  _ = @cut(4096, edit piece, text => text.find('\n').map(at => at + 1))
+  piece
+}
 
-// Returns about `size` bytes, or more if one row is longer.
-pub fn Source.next(edit self, size: Size) -> Piece? {
+// Fills `piece` with about `size` bytes, or more if one row is longer. Returns false at the end.
+pub fn Source.next(edit self, size: Size, edit piece: Piece) -> Bool {
   require size > 0
 
-  var wanted = size
-  while @reader.fill(wanted) >= wanted {
-    if cells.end_of_last_row(@reader.buffered()[..wanted]) is some(end) { return @cut(end) }
-    wanted *= 2
+  not (@has_ended and @unread.is_empty())
+    and @cut(size, edit piece, text => cells.end_of_last_row(text))
+}
+
+pub fn Source.rest(edit self) -> Piece {
+  var piece = Piece.empty()
+  _ = @cut(1 << 20, edit piece, _ => none)
+  piece
+}
+
+// Reads until `find_end` finds where the piece ends, or else the file does. Returns false if there
+// was nothing left, and then the piece is a blank line.
+fn Source.cut(edit self, size: Size, edit piece: Piece, find_end: fn([u8]) -> Size?) -> Bool {
+  // The old bytes stay, since growing the list again would fill it with zeros first.
+  edit text = piece.text
+  text.truncate(size)
+  text.grow_to(size, 0)
+
+  var filled = @fill(edit text)
+  loop {
+    if find_end(text[..filled]) is some(end) {
+      @unread = text[end..filled] + @unread
+      filled = end
+      break
+    }
+
+    if filled < text.size { break }
+    text.grow_by(filled, 0)
+    filled += @fill(edit text[filled..])
   }
 
-  rest = @reader.buffered().size
-  if rest == 0 { none } else { @cut(rest) }
-}
-
-pub fn Source.rest(edit self) -> Piece { @cut(@reader.fill(Size.largest())) }
-
-fn Source.cut(edit self, size: Size) -> Piece {
-  text = copy @reader.buffered()[..size]
-  @reader.skip(size)
-  @piece_of(text)
-}
-
-fn Source.piece_of(edit self, take text: List<u8>) -> Piece {
+  text.truncate(filled)
   if text.last() != '\n' { text.push('\n') }
-  piece = Piece(@reader.name, @next_line, text)
-  @next_line += piece.line_count
-  piece
+  piece.file = @file.name
+  piece.first_line = @next_line
+  @next_line += cells.count_of(piece.text, '\n')
+  filled > 0
+}
+
+// Only fills less than all of `into` at the end of the file.
+fn Source.fill(edit self, edit into: [u8]) -> Size {
+  kept = min(@unread.size, into.size)
+  into[..kept].copy_from(@unread[..kept])
+  @unread.remove_range(0, kept)
+  if @has_ended { return kept }
+
+  room = into.size - kept
+  wanted = if @end is some(end) { min(room, end - @position) } else { room }
+  count = match Disk.read_at(@file.handle, @position, edit into[kept..kept + wanted]) {
+    :ok(n) => n
+    :failed(reason) => fail @file.error(reason)
+  }
+
+  // A file that has been cut short mustn't pass for a whole one.
+  if count < wanted and @end is not none { fail @file.error(:busy) }
+  @position += count
+  @has_ended = count < room
+  kept + count
 }

@@ -14,11 +14,20 @@ test "pieces of any size hold whole rows, lose nothing and know their lines" {
   var source = Source.open("in.csv"), seen = source.first_line().text, rows = 0
   expect seen == "a,b\n".bytes
   size = each(1..file.size + 2)
-  while source.next(size) is some(piece) {
+  var piece = Piece.empty()
+  while source.next(size, edit piece) {
     expect piece.first_line == 1 + seen.count(byte => byte == '\n')
     cells.each_row(piece.text, 2, _ => { rows += 1 })
     seen.extend(piece.text)
   }
 
   expect seen.utf8_lossy() == "{file}\n" and rows == 4
+}
+
+test "a file that shrinks is an error, and what's added to one is left out" {
+  var shrunk = Source.open("in.csv"), grown = Source.open("in.csv")
+  io.open_to_write("in.csv").add("ing")
+  expect grown.rest().text.utf8_lossy() == "{file}\n"
+  io.open_to_write("in.csv").resize(4)
+  expect shrunk.rest() fails io.Error { reason: :busy, .. }
 }

@@ -1,0 +1,123 @@
+// Closes a register on all cores. Workers take turns to read a piece, close it while it's in their
+// cache, and leave its rows for the one core that writes them, in order.
+import cores
+import io
+import tasks
+import ./closing { Closed, Closer, Plan, Summary }
+import ./pieces { Piece, Refusal, Source }
+import ./totals { Origin, Totals }
+
+// Deals out the register's pieces, and then the purchases.
+pub type Dealer { source: Source, piece_bytes: Size, purchases: Deque<Piece>, dealt: Size = 0 }
+
+pub locked port Pieces = Dealer { deal }
+
+pub type Turn = close(Size, Origin) | unread(Size, io.Error) | none_left
+
+pub fn Dealer.new(take source: Source, piece_bytes: Size, take purchases: Deque<Piece>) -> Dealer {
+  Dealer { source, piece_bytes, purchases }
+}
+
+fn Dealer.deal(edit self, edit piece: Piece) -> Turn {
+  number = @dealt
+  @dealt += 1
+  is_held = @source.next(@piece_bytes, edit piece) catch e { return :unread(number, e) }
+  if is_held { return :close(number, :held) }
+  piece = @purchases.pop_front() else return :none_left
+  :close(number, :bought)
+}
+
+// A failure waits its turn too, so that it's the file's first mistake that's reported.
+pub type Outcome = closed(Closed) | refused(Refusal) | unread(io.Error) | finished(List<Totals>)
+
+const row_buffer_freed = tasks.Notify.new()
+const outcome_ready = tasks.Notify.new()
+
+// A worker needs a spare buffer to start a piece, which limits how far ahead the workers can get.
+pub type Exchange {
+  workers: Size,
+  spare: List<List<u8>> = [],
+  waiting: Map<Int, Outcome> = Map(),
+  next_number: Size = 0,
+  totals: List<Totals> = [],  // of the workers that have finished
+}
+
+pub locked port Relay = Exchange { take_buffer, give_buffer, put, finish, next }
+
+pub fn Exchange.new() -> Exchange { Exchange { workers: worker_count() } }
+
+fn Exchange.take_buffer(edit self) -> List<u8>? { @spare.pop() }
+
+fn Exchange.give_buffer(edit self, take buffer: List<u8>) {
+  @spare.push(buffer)
+  row_buffer_freed.wake_one()
+}
+
+fn Exchange.put(edit self, number: Size, take outcome: Outcome) {
+  @waiting.put(number, outcome)
+  if number == @next_number { outcome_ready.wake_all() }
+}
+
+fn Exchange.finish(edit self, take sums: Totals) {
+  @totals.push(sums)
+  outcome_ready.wake_all()
+}
+
+fn Exchange.next(edit self) -> Outcome? {
+  if @waiting.swap_remove(@next_number) is some(outcome) {
+    @next_number += 1
+    return outcome
+  }
+
+  if @totals.size == @workers { :finished(@totals.take()) } else { none }
+}
+
+pub fn work(plan: Plan) {
+  var closer = Closer(), piece = Piece.empty()
+  loop {
+    :ok(buffer) = row_buffer_freed.wait_for_item(() => Relay.take_buffer()) else return
+    match Pieces.deal(edit piece) {
+      :close(number, origin) => {
+        closed = closer.close(plan, piece, origin, buffer) catch refusal {
+          return Relay.put(number, :refused(refusal))
+        }
+
+        Relay.put(number, :closed(closed))
+      }
+      :unread(number, e) => return Relay.put(number, :unread(e))
+      :none_left => {
+        Relay.give_buffer(buffer)
+        return Relay.finish(take closer.totals)
+      }
+    }
+  }
+}
+
+const buffers_per_worker = 3
+
+// The writer's core is the other one.
+pub fn worker_count() -> Size { (cores.count() - 1).clamp(1, 255) }
+
+// Passes on all of the closed rows, in order.
+pub fn collect<E>(add: fn([u8]) fails E) -> Summary {
+  for _ in 0..worker_count() * buffers_per_worker { Relay.give_buffer([]) }
+
+  var summary = Summary {}
+  loop {
+    :ok(outcome) = outcome_ready.wait_for_item(() => Relay.next())
+      else panic("only the writer's own failure cancels the cores")
+    match take outcome {
+      :closed(Closed { rows, findings }) => {
+        add(rows)
+        Relay.give_buffer(rows)
+        summary.add(findings)
+      }
+      :refused(refusal) => fail refusal
+      :unread(e) => fail e
+      :finished(all) => {
+        for sums in take all { summary.totals.add(sums) }
+        return summary
+      }
+    }
+  }
+}
