@@ -8,6 +8,7 @@ import system
 import time
 import ./changes { Changes }
 import ./closing { Plan, RepeatedId, Summary }
+import ./flushing
 import ./money
 import ./pieces { Piece, Refusal, Source }
 import ./register { Header }
@@ -28,6 +29,7 @@ Options is cli.Cli {
 
 // A piece and all that's made from it fit in one core's cache.
 const usual_piece_bytes = 1 << 18
+const pieces_per_sync = 16
 
 fn read_changes(path: Path, register_header: Header) -> Changes {
   var source = Source.open(path)
@@ -36,19 +38,23 @@ fn read_changes(path: Path, register_header: Header) -> Changes {
   Changes.parse(source.rest(), header, register_header)
 }
 
-fn save_results(out: Path, plan: Plan) {
+fn save_results(out: Path, plan: Plan, piece_bytes: Size) {
   // The folder appears whole or not at all, and never replaces one that's there.
   tree_options = system.TreeOptions { max_total_bytes: Size.largest(), mode: 0o666 }
   var summary = Summary {}
   file_trees.save_tree_with(out, tree_options, (edit folder) => {
-    folder.add_file("register.csv", add => {
-      add(plan.header.line)
-      summary = relay.collect(add)
-    })
+    flushing.while_filling(out, pieces_per_sync * piece_bytes, () => {
+      flushing.add_file(edit folder, "register.csv", piece_bytes, add => {
+        add(plan.header.line)
+        summary = relay.collect(add)
+      })
 
-    summary.check(plan.changes)
-    folder.add_file("departments.csv", add => add(summary.totals.to_csv()))
-    folder.add_file("journal.csv", add => summary.write_journal(plan.month.last_day(), add))
+      summary.check(plan.changes)
+      folder.add_file("departments.csv", add => add(summary.totals.to_csv()))
+      flushing.add_file(edit folder, "journal.csv", piece_bytes, add => {
+        summary.write_journal(plan.month.last_day(), add)
+      })
+    })
   })
 
   all = summary.totals.overall()
@@ -73,7 +79,7 @@ fn run(options: Options, piece_bytes: Size) {
   out = options.out.path()
   with Pieces = relay.Dealer(source, piece_bytes, purchases), Relay = relay.Exchange() {
     cores.each(1 + relay.worker_count(), core => {
-      if core == 0 { save_results(out, plan) } else { relay.work(plan) }
+      if core == 0 { save_results(out, plan, piece_bytes) } else { relay.work(plan) }
     })
   }
 }

@@ -200,6 +200,16 @@ test "whatever fails, the folder has all of the results or isn't there" with sce
   with_tool(() => check_all_or_nothing(close_january))
 }
 
+test "that holds while the files are synced early too" with scenarios {
+  files = [("in.csv", december.bytes)]
+  scenarios.run(
+    () => command(16),
+    autostart: false,
+    files: files,
+    () => check_all_or_nothing(close_january),
+  )
+}
+
 test "two runs at once act as if one ran after the other" with scenarios {
   with_tool(() => check_concurrent(close_january, close_january + " --plain", busy: ["busy"]))
 }
