@@ -6,7 +6,7 @@ import masks
 pub data Flaw { at: Size, message: Text }
 
 // Cell n starts at `starts[n]`, and ends one byte before `starts[n + 1]`.
-pub type Row { text: [u8], starts: [Size] }
+pub data Row { text: [u8], starts: [Size] }
 
 pub inline fn Row.start_of(self, column: Size) -> Size { @starts[column] }
 
@@ -60,14 +60,20 @@ fn check_quote(text: [u8], at: Size, is_closing: Bool) {
   fail Flaw { at, message: "a cell with a quote in it has to be in quotes, with that one doubled" }
 }
 
-// Passes on each row, which has to have `width` cells. Blank lines are skipped.
-pub simd fn each_row(text: [u8], width: Size, handle: fn(Row) fails Flaw) {
+pub fn check_utf8(text: [u8], from: Size = 0) {
+  at = text[from..].find_invalid_utf8() else return
+  fail Flaw { at: from + at, message: "the text isn't UTF-8" }
+}
+
+// Passes on each row, which has to have `width` cells. Blank lines are skipped. This is the plain
+// reader, which says what every mistake is. A row has to start at `from`.
+pub simd fn each_row(text: [u8], width: Size, handle: fn(Row) fails Flaw, from: Size = 0) {
   require width >= 2, text.is_empty() or text.last() == '\n'
 
-  if text.find_invalid_utf8() is some(at) { fail Flaw { at, message: "the text isn't UTF-8" } }
+  check_utf8(text, from)
 
-  var starts = List.filled(width + 1, Size(0)), count: Size = 0, is_quoted = false
-  for block in 0..text.size by 64 {
+  var starts = List.filled(width + 1, from), count: Size = 0, is_quoted = false
+  for block in from..text.size by 64 {
     var marks = marks_at(text, block)
     while marks != 0 {
       at = block + masks.first_set_bit(marks)

@@ -3,6 +3,7 @@ import ./assets { Cents, Life }
 import ./cells { Flaw, Row }
 import ./pieces { Piece }
 import ./register { Column, Header }
+import ./scanning
 
 type Action = buy | sell | revise
 
@@ -39,7 +40,7 @@ pub fn Changes.parse(take rows: Piece, header: Header, register_header: Header) 
 
   blanks = ",".repeat(register_header.own_columns.size - header.own_columns.size)
   var by_id = Map<List<u8>, Change>(), purchases = List<u8>()
-  cells.each_row(rows.text, header.width, whole => {
+  scanning.each_row(rows.text, header.width, whole => {
     action = Action.from_name(cells.value_of(whole.cell(0)))
       else fail register.bad_cell(whole, 0, "action", "buy, sell or revise")
     row = whole.without_first_cell()

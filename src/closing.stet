@@ -8,6 +8,7 @@ import ./journal { Journal, Trades }
 import ./lanes
 import ./pieces { Piece }
 import ./register { Column, Header, Layout }
+import ./scanning
 import ./totals { Origin, Totals }
 
 pub data Plan { month: time.YearMonth, header: Header, changes: Changes, is_plain: Bool }
@@ -74,7 +75,7 @@ pub type Closer { pub totals: Totals = Totals() }
 pub fn Closer.new() -> Closer { Closer {} }
 
 // `rows` is only there for its memory.
-pub fn Closer.close(
+pub simd fn Closer.close(
   edit self,
   plan: Plan,
   piece: Piece,
@@ -84,7 +85,7 @@ pub fn Closer.close(
   last_month = plan.month.plus_months(-1)?.text() else ""
   var batch = lanes.Batch(), layouts = List<Layout>(), seen = Ids()
   var purchases = Trades(), sales = Trades(), applied = List<Int>()
-  cells.each_row(piece.text, plan.header.width, row => {
+  scanning.each_row(piece.text, plan.header.width, row => {
     var asset = register.read_asset(row, last_month), is_revised = false
     (id, department) = (row.cell(Int(Column.id)), row.cell(Int(Column.department)))
     seen.add(id)
