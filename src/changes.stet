@@ -1,7 +1,10 @@
 // The file of a month's purchases, sales and revised lifetimes.
+import hint
 import ./assets { Cents, Life }
 import ./cells { Flaw, Row }
-import ./pieces { Piece }
+import ./names { Names }
+import ./ordinary
+import ./pieces { Piece, Refusal }
 import ./register { Column, Header }
 import ./scanning
 
@@ -11,21 +14,23 @@ type Action = buy | sell | revise
 const proceeds_column = Int(Column.rate) + 1
 
 fn column_names() -> List<Text> {
-  var names: List<Text> = ["action"]
-  names.extend(register.column_names()[..proceeds_column])
-  names + ["proceeds"]
+  var all: List<Text> = ["action"]
+  all.extend(register.column_names()[..proceeds_column])
+  all + ["proceeds"]
 }
 
-// What happens to one asset. `at` is where the file first says so.
-pub data Change { at: Size, new_life: Life? = none, proceeds: Cents? = none }
+// What happens to one asset. `line` is where the file first says so.
+pub data Change { line: Int, new_life: Life? = none, proceeds: Cents? = none }
 
+// The sales and revisions. Each asset that has any has a number, which is its id's in `ids`.
 pub type Changes {
-  rows: Piece,
-  by_id: Map<List<u8>, Change> = Map(),
-  pub readonly purchases: Piece,  // as rows of the register
-}
+  file: Text = "",
+  ids: Names = Names(),
+  list: List<Change> = [],
 
-pub fn Changes.empty() -> Changes { Changes { rows: Piece.empty(), purchases: Piece.empty() } }
+  // Each id sets three bits of one word, so that nearly every other id is ruled out by one load.
+  filter: List<u64> = [0],
+}
 
 // The file's own columns have to be the register's, if it has any. Purchases take theirs along.
 pub fn parse_header(line: [u8], register_header: Header) -> Header {
@@ -35,29 +40,66 @@ pub fn parse_header(line: [u8], register_header: Header) -> Header {
   fail Flaw { at: 0, message: "any columns after proceeds have to be the register's after closed" }
 }
 
-pub fn Changes.parse(take rows: Piece, header: Header, register_header: Header) -> Changes {
+// One row that sells or revises an asset. Its amount is the proceeds or the new life.
+data Edit { line: Int, id_end: Size, action: Action, amount: Int }
+
+// What one piece of the file says, up to any mistake. Pieces can be read on all cores.
+pub type Part {
+  file: Text,
+  purchases: List<u8> = [],  // as rows of the register
+  ids: List<u8> = [],
+  edits: List<Edit> = [],
+  mistake: Refusal? = none,
+}
+
+// It only fails for text that isn't UTF-8, which is reported before the file's other mistakes.
+pub fn Part.parse(piece: Piece, header: Header, register_header: Header) -> Part {
   require header.own_columns.size <= register_header.own_columns.size
 
-  blanks = ",".repeat(register_header.own_columns.size - header.own_columns.size)
-  var by_id = Map<List<u8>, Change>(), purchases = List<u8>()
-  scanning.each_row(rows.text, header.width, whole => {
-    action = Action.from_name(cells.value_of(whole.cell(0)))
-      else fail register.bad_cell(whole, 0, "action", "buy, sell or revise")
+  cells.check_utf8(piece.text) catch flaw { fail piece.refusal(flaw) }
+  ending = ",".repeat(register_header.own_columns.size - header.own_columns.size) + "\n"
+  var part = Part { file: piece.file }, line = piece.first_line, counted: Size = 0
+  scanning.each_row(piece.text, header.width, whole => {
+    action = action_in(whole)
     row = whole.without_first_cell()
     check_blanks(row, action)
-    if action is :buy {
-      _ = register.read_terms(row, 0)
-      purchases.extend(row.written(Int(Column.id), Int(Column.rate)))
-      purchases.extend(concat([",0,,", row.after(proceeds_column), blanks, "\n"]))
-    } else {
-      edit change = by_id.get_or_insert(row.cell(Int(Column.id)), Change { at: row.start_of(0) })
-      change.add(row, action)
-    }
+    if action is :buy { return part.add_purchase(row, ending) }
+    line += cells.count_of(piece.text[counted..whole.start_of(0)], '\n')
+    counted = whole.start_of(0)
+    part.add_edit(row, action, line)
   }) catch flaw {
-    fail rows.refusal(flaw)
+    part.mistake = piece.refusal(flaw)
   }
 
-  Changes { purchases: Piece(rows.file, 1, purchases), by_id, rows }
+  part.purchases.shrink_to_fit()
+  part
+}
+
+fn action_in(row: Row) -> Action {
+  for action in Action.all {
+    if row.cell(0) == action.name.bytes { return action }
+  }
+
+  fail register.bad_cell(row, 0, "action", "buy, sell or revise")
+}
+
+fn Part.add_purchase(edit self, row: Row, ending: Str) {
+  ordinary.check_terms(row)
+  @purchases.extend(row.written(Int(Column.id), Int(Column.rate)))
+  @purchases.extend(",0,,")
+  @purchases.extend(row.after(proceeds_column))
+  @purchases.extend(ending)
+}
+
+// The edit is kept even if its amount is wrong, since a second sale is the row's first mistake.
+fn Part.add_edit(edit self, row: Row, action: Action, line: Int) {
+  @ids.extend(row.cell(Int(Column.id)))
+  @edits.push(Edit { line, id_end: @ids.size, action, amount: 1 })
+  @edits[@edits.size - 1].amount = if action is :sell {
+    register.read_amount(row, proceeds_column, "proceeds")
+  } else {
+    register.read_life(row)
+  }
 }
 
 // A cell that an action would ignore is likely a mistake, such as a new cost on a revision.
@@ -74,27 +116,91 @@ fn check_blanks(row: Row, action: Action) {
   }
 }
 
-fn Change.add(edit self, row: Row, action: Action) {
-  if action is :sell {
-    if @proceeds is not none { fail row.flaw("this asset is sold twice") }
-    @proceeds = register.read_amount(row, proceeds_column, "proceeds")
-  } else {
-    if @new_life is not none { fail row.flaw("this asset is revised twice") }
-    @new_life = register.read_life(row)
+// Puts a file's parts together, in order.
+pub type Gathered {
+  changes: Changes = Changes {},
+  purchases: Deque<Piece> = Deque(),
+  mistake: Refusal? = none,
+}
+
+pub fn Gathered.new() -> Gathered { Gathered {} }
+
+pub fn Gathered.add(edit self, take part: Part) {
+  if @mistake is not none { return }
+  @changes.file = part.file
+  var start: Size = 0
+  for each in part.edits {
+    @changes.add(part.ids[start..each.id_end], each) catch refusal {
+      @mistake = refusal
+      return
+    }
+
+    start = each.id_end
+  }
+
+  @mistake = part.mistake
+  @purchases.push_back(Piece(part.file, 1, take part.purchases))
+}
+
+// Returns the sales and revisions, and the purchases as pieces of a register.
+pub fn Gathered.finish(take self) -> (Changes, Deque<Piece>) {
+  if @mistake is some(refusal) { fail refusal }
+  @changes.fill_filter()
+  (take @changes, take @purchases)
+}
+
+fn Changes.add(edit self, id: [u8], each: Edit) {
+  number = @ids.add(id)
+  if number == @list.size { @list.push(Change { line: each.line }) }
+  edit change = @list[number]
+  if each.action is :sell {
+    if change.proceeds is none {
+      change.proceeds = each.amount
+      return
+    }
+  } else if change.new_life is none {
+    change.new_life = each.amount
+    return
+  }
+
+  done = if each.action is :sell { "sold" } else { "revised" }
+  fail Refusal { file: @file, line: each.line, message: "this asset is {done} twice" }
+}
+
+inline fn filter_word(bits: u64, size: Size) -> Size { Int(bits.mul_high(u64(size))) }
+
+inline fn filter_bits(bits: u64) -> u64 {
+  (u64(1) << Int(bits & 63))
+    | (u64(1) << Int((bits >> 6) & 63))
+    | (u64(1) << Int((bits >> 12) & 63))
+}
+
+fn Changes.fill_filter(edit self) {
+  @filter = List.filled(@list.size / 4 + 1, u64(0))
+  for number in 0..@list.size {
+    bits = names.hash(@ids.get(number))
+    @filter[filter_word(bits, @filter.size)] |= filter_bits(bits)
   }
 }
 
-pub inline fn Changes.get(self, id: [u8]) -> Change? {
-  if @by_id.is_empty() { none } else { @by_id.get(id) }
+// Returns the number of the asset's change. `bits` has to be the id's hash.
+pub inline fn Changes.find(self, id: [u8], bits: u64) -> Size? {
+  if filter_bits(bits) & ~@filter[filter_word(bits, @filter.size)] != 0 { return none }
+  @look_up(id, bits)
 }
 
-// `applied` has the `at` of each change whose asset was found.
-pub fn Changes.check_applied(self, applied: Set<Int>) {
-  for id, change in @by_id {
-    if applied.has(change.at) { continue }
-    fail @rows.refusal(Flaw {
-      at: change.at,
-      message: "no asset has the id \"{cells.value_of(id)}\"",
-    })
-  }
+fn Changes.look_up(self, id: [u8], bits: u64) -> Size? {
+  hint.no_inline()
+  @ids.find(id, bits)
+}
+
+pub fn Changes.get(self, number: Size) -> Change { @list[number] }
+
+pub fn Changes.count(self) -> Size { @list.size }
+
+// `is_applied` says for each change whether its asset was found.
+pub fn Changes.check_applied(self, is_applied: [Bool]) {
+  number = is_applied.find(false) else return
+  message = "no asset has the id \"{cells.value_of(@ids.get(number))}\""
+  fail Refusal { file: @file, line: @list[number].line, message }
 }

@@ -1,16 +1,19 @@
-import ./pieces { Refusal }
-
-fn header_with(names: [Text], own: Str) -> Header { Header.parse(names.join(",") + own, names) }
+fn header_with(first: [Text], own: Str) -> Header { Header.parse(first.join(",") + own, first) }
 
 // The register has one column of its own.
-fn changes_in(rows: Str, own: Str = "") -> Changes {
+fn gather(rows: Str, own: Str = "") -> (Changes, Deque<Piece>) {
   piece = Piece("changes", 2, "{rows}\n".bytes)
-  Changes.parse(
-    piece,
-    header_with(column_names(), own),
-    header_with(register.column_names(), ",note"),
-  )
+  register_header = header_with(register.column_names(), ",note")
+  var gathered = Gathered()
+  gathered.add(Part.parse(piece, header_with(column_names(), own), register_header))
+  gathered.finish()
 }
+
+fn changes_in(rows: Str) -> Changes { gather(rows).0 }
+
+fn purchases_in(rows: Str, own: Str = "") -> Text { gather(rows, own).1[0].text.utf8_lossy() }
+
+fn Changes.of(self, id: Str) -> Change? { @find(id, names.hash(id)).map(number => @get(number)) }
 
 fn refusal(rows: Str) -> Text {
   _ = changes_in(rows) catch Refusal(e) { return "{e.line}: {e.message}" }
@@ -20,16 +23,16 @@ fn refusal(rows: Str) -> Text {
 const desk = "D1,Office,1200,0,2027-01-05,24,straight,"
 
 test "a purchase becomes a row of the register, with its own cells or blank ones" {
-  expect changes_in("buy,{desk},").purchases.text.utf8_lossy() == "{desk},0,,,\n"
-  expect changes_in("buy,{desk},,oak", ",note").purchases.text.utf8_lossy() == "{desk},0,,,oak\n"
+  expect purchases_in("buy,{desk},") == "{desk},0,,,\n"
+  expect purchases_in("buy,{desk},,oak", ",note") == "{desk},0,,,oak\n"
 }
 
 test "sales and revisions are found by id" {
   changes = changes_in("sell,A,,,,,,,,0\nrevise,\"B\",,,,,36,,,\nrevise,A,,,,,6,,,")
-  expect changes.get("A") is some(Change { new_life: some(6), proceeds: some(0), .. })
-  expect changes.get("B") is some(Change { new_life: some(36), proceeds: none, .. })
-  expect changes.get("C") is none
-  expect changes.check_applied(Set.of([5])) fails Refusal { line: 3, .. }
+  expect changes.of("A") is some(Change { new_life: some(6), proceeds: some(0), .. })
+  expect changes.of("B") is some(Change { new_life: some(36), proceeds: none, .. })
+  expect changes.of("C") is none
+  expect changes.check_applied([true, false]) fails Refusal { line: 3, .. }
 }
 
 test "each mistake is named, with its line" {
@@ -40,6 +43,7 @@ test "each mistake is named, with its line" {
   expect refusal("buy,{desk},5") == `2: proceeds is "5", but has to be blank for buy`
   expect refusal("buy,D1,Office,1,2,2027-01-05,24,straight,,") == "2: salvage is more than cost"
   expect refusal("sell,A,,,,,,,,1\nsell,A,,,,,,,,1") == "3: this asset is sold twice"
+  expect refusal("sell,A,,,,,,,,1\nsell,A,,,,,,,,x") == "3: this asset is sold twice"
   expect refusal("revise,A,,,,,6,,,\nrevise,A,,,,,7,,,") == "3: this asset is revised twice"
 }
 

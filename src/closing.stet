@@ -6,6 +6,8 @@ import ./changes { Changes }
 import ./ids { Ids, SortedIds }
 import ./journal { Journal, Trades }
 import ./lanes
+import ./names
+import ./ordinary { LastMonth }
 import ./pieces { Piece }
 import ./register { Column, Header, Layout }
 import ./scanning
@@ -18,7 +20,7 @@ pub data Findings {
   ids: SortedIds,
   purchases: Trades,
   sales: Trades,
-  applied: List<Int>,  // the changes whose assets were found
+  applied: List<Size>,  // the changes whose assets were found
 }
 
 pub data Closed { rows: List<u8>, findings: Findings }
@@ -28,7 +30,7 @@ pub data Summary {
   ids: List<SortedIds> = [],
   purchases: List<Trades> = [],
   sales: List<Trades> = [],
-  applied: Set<Int> = Set(),
+  is_applied: List<Bool> = [],  // for each change
 }
 
 pub fn Summary.add(edit self, take findings: Findings) {
@@ -36,7 +38,7 @@ pub fn Summary.add(edit self, take findings: Findings) {
   @ids.push(seen)
   @purchases.push(purchases)
   @sales.push(sales)
-  @applied.extend(applied)
+  for number in applied { @is_applied[number] = true }
 }
 
 pub data RepeatedId { id: Text }
@@ -48,11 +50,12 @@ RepeatedId is Shown {
 // Looks for the mistakes that only show once every piece is in.
 pub fn Summary.check(self, given: Changes) {
   if ids.first_repeat(@ids) is some(id) { fail RepeatedId { id: cells.value_of(id) } }
-  given.check_applied(@applied)
+  given.check_applied(@is_applied)
 }
 
 pub fn Summary.write_journal<E>(self, date: time.Date, add: fn([u8]) fails E) {
   var out = Journal(date)
+  out.drain(add)
   for trades in @purchases {
     out.add_purchases(trades)
     out.drain(add)
@@ -82,16 +85,17 @@ pub simd fn Closer.close(
   origin: Origin,
   take rows: List<u8>,
 ) -> Closed {
-  last_month = plan.month.plus_months(-1)?.text() else ""
+  last_month = LastMonth(plan.month.plus_months(-1)?.text() else "")
   var batch = lanes.Batch(), layouts = List<Layout>(), seen = Ids()
-  var purchases = Trades(), sales = Trades(), applied = List<Int>()
+  var purchases = Trades(), sales = Trades(), applied = List<Size>()
   scanning.each_row(piece.text, plan.header.width, row => {
-    var asset = register.read_asset(row, last_month), is_revised = false
+    var asset = ordinary.read_asset(row, last_month), is_revised = false
     (id, department) = (row.cell(Int(Column.id)), row.cell(Int(Column.department)))
     seen.add(id)
     if origin is :bought { purchases.add(department, id, asset) }
-    if plan.changes.get(id) is some(change) {
-      applied.push(change.at)
+    if plan.changes.find(id, names.hash(id)) is some(number) {
+      change = plan.changes.get(number)
+      applied.push(number)
       if change.proceeds is some(proceeds) {
         sales.add(department, id, asset, proceeds)
         return @totals.of(department).sell(asset, origin)

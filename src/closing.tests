@@ -17,7 +17,9 @@ const change_rows = """
 fn close_text(text: [u8], change_text: [u8], month: Int) -> (List<u8>, totals.Movement) {
   header = Header.parse("{register.column_names().join(",")},note", register.column_names())
   change_header = Header { line: [], width: 10, own_columns: [] }
-  given = Changes.parse(Piece("changes", 2, change_text), change_header, header)
+  var gathered = changes.Gathered()
+  gathered.add(changes.Part.parse(Piece("changes", 2, change_text), change_header, header))
+  (given, purchases) = gathered.finish()
   plan = Plan {
     month: time.YearMonth { year: 2027, month },
     header,
@@ -26,7 +28,7 @@ fn close_text(text: [u8], change_text: [u8], month: Int) -> (List<u8>, totals.Mo
   }
 
   var buyer = Closer(), closer = Closer()
-  _ = buyer.close(plan, given.purchases, :bought, [])
+  _ = buyer.close(plan, purchases[0], :bought, [])
   closed = closer.close(plan, Piece("register", 2, text), :held, [])
   (closed.rows, closer.totals.overall())
 }

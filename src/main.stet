@@ -6,7 +6,7 @@ import file_trees
 import io
 import system
 import time
-import ./changes { Changes }
+import ./changes { Gathered }
 import ./closing { Plan, RepeatedId, Summary }
 import ./flushing
 import ./money
@@ -31,11 +31,23 @@ Options is cli.Cli {
 const usual_piece_bytes = 1 << 18
 const pieces_per_sync = 16
 
-fn read_changes(path: Path, register_header: Header) -> Changes {
+fn read_changes(path: Path, register_header: Header, piece_bytes: Size) -> Gathered {
   var source = Source.open(path)
   line = source.first_line()
   header = changes.parse_header(line.text, register_header) catch flaw { fail line.refusal(flaw) }
-  Changes.parse(source.rest(), header, register_header)
+  (gathered, _) = cores.fold_stream(
+    source,
+    (edit rest) => {
+      var piece = Piece.empty()
+      if rest.next(piece_bytes, edit piece) { piece } else { none }
+    },
+    :in_order,
+    Gathered(),
+    piece => changes.Part.parse(piece, header, register_header),
+    (edit all, take part) => all.add(part),
+  )
+
+  gathered
 }
 
 fn save_results(out: Path, plan: Plan, piece_bytes: Size) {
@@ -46,7 +58,7 @@ fn save_results(out: Path, plan: Plan, piece_bytes: Size) {
     flushing.while_filling(out, pieces_per_sync * piece_bytes, () => {
       flushing.add_file(edit folder, "register.csv", piece_bytes, add => {
         add(plan.header.line)
-        summary = relay.collect(add)
+        summary = relay.collect(plan, add)
       })
 
       summary.check(plan.changes)
@@ -66,16 +78,14 @@ fn run(options: Options, piece_bytes: Size) {
   var source = Source.open(options.register.path())
   line = source.first_line()
   header = Header.parse(line.text, register.column_names()) catch flaw { fail line.refusal(flaw) }
-  given = if options.changes is some(file) {
-    read_changes(file.path(), header)
+  gathered = if options.changes is some(file) {
+    read_changes(file.path(), header, piece_bytes)
   } else {
-    Changes.empty()
+    Gathered()
   }
 
+  (given, purchases) = gathered.finish()
   plan = Plan { month: options.month, header, changes: given, is_plain: options.plain }
-
-  var purchases = Deque<Piece>()
-  purchases.push_back(plan.changes.purchases)
   out = options.out.path()
   with Pieces = relay.Dealer(source, piece_bytes, purchases), Relay = relay.Exchange() {
     cores.each(1 + relay.worker_count(), core => {

@@ -154,6 +154,7 @@ test "a register may have no assets, but needs its header" with scenarios {
     write_file("in.csv", header)
     expect run_command(close_january).stdout == "2027-01: charged 0.00 on 0 assets\n"
     expect read_file("jan/register.csv") == "{header}\n"
+    expect read_file("jan/journal.csv") == "entry,date,kind,department,id,account,debit,credit\n"
   })
 }
 

@@ -53,12 +53,6 @@ pub fn Source.next(edit self, size: Size, edit piece: Piece) -> Bool {
     and @cut(size, edit piece, text => cells.end_of_last_row(text))
 }
 
-pub fn Source.rest(edit self) -> Piece {
-  var piece = Piece.empty()
-  _ = @cut(1 << 20, edit piece, _ => none)
-  piece
-}
-
 // Reads until `find_end` finds where the piece ends, or else the file does. Returns false if there
 // was nothing left, and then the piece is a blank line.
 fn Source.cut(edit self, size: Size, edit piece: Piece, find_end: fn([u8]) -> Size?) -> Bool {

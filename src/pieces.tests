@@ -24,10 +24,16 @@ test "pieces of any size hold whole rows, lose nothing and know their lines" {
   expect seen.utf8_lossy() == "{file}\n" and rows == 4
 }
 
+fn all_of(edit source: Source) -> Text {
+  var text = "", piece = Piece.empty()
+  while source.next(16, edit piece) { text.add(piece.text.utf8_lossy()) }
+  text
+}
+
 test "a file that shrinks is an error, and what's added to one is left out" {
   var shrunk = Source.open("in.csv"), grown = Source.open("in.csv")
   io.open_to_write("in.csv").add("ing")
-  expect grown.rest().text.utf8_lossy() == "{file}\n"
+  expect all_of(edit grown) == "{file}\n"
   io.open_to_write("in.csv").resize(4)
-  expect shrunk.rest() fails io.Error { reason: :busy, .. }
+  expect all_of(edit shrunk) fails io.Error { reason: :busy, .. }
 }

@@ -99,10 +99,10 @@ const buffers_per_worker = 3
 pub fn worker_count() -> Size { (cores.count() - 1).clamp(1, 255) }
 
 // Passes on all of the closed rows, in order.
-pub fn collect<E>(add: fn([u8]) fails E) -> Summary {
+pub fn collect<E>(plan: Plan, add: fn([u8]) fails E) -> Summary {
   for _ in 0..worker_count() * buffers_per_worker { Relay.give_buffer([]) }
 
-  var summary = Summary {}
+  var summary = Summary { is_applied: List.filled(plan.changes.count(), false) }
   loop {
     :ok(outcome) = outcome_ready.wait_for_item(() => Relay.next())
       else panic("only the writer's own failure cancels the cores")

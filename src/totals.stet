@@ -3,6 +3,7 @@ import csv
 import ./assets { Asset, Charge }
 import ./cells
 import ./money { Total }
+import ./names { Names }
 
 // Whether an asset was in the register already, or came this month.
 pub type Origin = held | bought
@@ -49,27 +50,37 @@ fn Movement.add(edit self, other: Movement) {
   @closing += other.closing
 }
 
-pub type Totals { by_department: Map<List<u8>, Movement> = Map() }
+// Each department's name is as `Row.cell` returned it, and its number is its place in `movements`.
+pub type Totals { departments: Names = Names(), movements: List<Movement> = [] }
 
 pub fn Totals.new() -> Totals { Totals {} }
 
 pub inline fn Totals.of(edit self, department: [u8]) -> edit Movement {
-  @by_department.get_or_insert(department, Movement {})
+  number = @departments.add(department)
+  if number == @movements.size { @movements.push(Movement {}) }
+  @movements[number]
 }
 
-pub fn Totals.add(edit self, other: Totals) {
-  for department, movement in other.by_department { @of(department).add(movement) }
+pub fn Totals.add(edit self, take other: Totals) {
+  if @movements.is_empty() {
+    self = other
+  } else {
+    for number, movement in other.movements { @of(other.departments.get(number)).add(movement) }
+  }
 }
 
 pub fn Totals.overall(self) -> Movement {
   var all = Movement {}
-  for _, movement in @by_department { all.add(movement) }
+  for movement in @movements { all.add(movement) }
   all
 }
 
-// Each name is as `Row.cell` returned it. Doubling their quotes doesn't change their order.
-pub fn Totals.by_name(self) -> List<(List<u8>, Movement)> {
-  @by_department.map((cell, movement) => (cell, movement)).sorted_by(it => it.0[..])
+// Doubling the names' quotes doesn't change their order.
+pub fn Totals.by_name(self) -> List<([u8], read Movement)> {
+  var all = List<([u8], read Movement)>()
+  for number, movement in @movements { all.push((@departments.get(number), movement)) }
+  all.sort_by(it => it.0)
+  all
 }
 
 pub fn Totals.to_csv(self) -> Text {

@@ -1,0 +1,86 @@
+// Hashes ids and departments, and numbers them. A Map would do, but it makes a list of each name,
+// and takes a branch or a call that depends on its size.
+
+// Up to this size, a name is told from all others by its size and three words, which may overlap.
+const short_size = 24
+
+inline fn words_of(name: [u8]) -> (u64, u64, u64) {
+  if name.size < 8 { return (name.load_le64_padded(), 0, 0) }
+  last = name.size - 8
+  (name.load_le64(0), name.load_le64(last >> 1), name.load_le64(last))
+}
+
+inline fn is_same(one: [u8], other: [u8]) -> Bool {
+  if one.size != other.size { return false }
+  if one.size > short_size { return one == other }
+  (a, b) = (words_of(one), words_of(other))
+  (a.0 ^ b.0) | (a.1 ^ b.1) | (a.2 ^ b.2) == 0
+}
+
+// Each salt has a byte that's never in UTF-8, so no word of a name can make a factor 0.
+const salts: [u64; 3] = [0x9e37_79b9_7f4a_ff15, 0xe703_7ed1_a0b4_ffdb, 0x8ebc_6af0_9c88_ffe3]
+
+inline fn mix(a: u64, b: u64) -> u64 { (a *% b) ^ a.mul_high(b) }
+
+pub inline fn hash(name: [u8]) -> u64 {
+  (first, middle, last) = words_of(name)
+  var state = mix(first ^ salts[0], last ^ salts[1]) ^ u64(name.size)
+  if name.size > short_size {
+    for at in 8..name.size - 8 by 8 { state = mix(state, name.load_le64(at) ^ salts[0]) ^ state }
+  }
+
+  mix(state, middle ^ salts[2])
+}
+
+// Names, numbered from 0 in the order that they were added.
+pub type Names {
+  bytes: List<u8> = [],
+  starts: List<Size> = [0],    // and then where the last one ends
+  slots: List<u32> = [0; 16],  // 0, or 1 more than a name's number, at or after its hash
+}
+
+pub fn Names.new() -> Names { Names {} }
+
+pub inline fn Names.count(self) -> Size { @starts.size - 1 }
+
+pub inline fn Names.get(self, number: Size) -> [u8] { @bytes[@starts[number]..@starts[number + 1]] }
+
+// `bits` has to be the name's hash.
+pub inline fn Names.find(self, name: [u8], bits: u64) -> Size? {
+  mask = @slots.size - 1
+  var at = Int(bits >> 1) & mask
+  loop {
+    slot = Int(@slots[at])
+    if slot == 0 { return none }
+    if is_same(@get(slot - 1), name) { return slot - 1 }
+    at = (at + 1) & mask
+  }
+}
+
+// Returns the name's number, which is the next one if it's new.
+pub inline fn Names.add(edit self, name: [u8]) -> Size {
+  bits = hash(name)
+  @find(name, bits) else @add_new(name, bits)
+}
+
+fn Names.add_new(edit self, name: [u8], bits: u64) -> Size {
+  number = @count()
+
+  // A second look is a mispredicted branch, so the table is kept sparse while that's cheap.
+  if @slots.size < min(8 * number, 2 * number + (1 << 15)) {
+    @slots = List.filled(2 * @slots.size, u32(0))
+    for each in 0..number { @place(each, hash(@get(each))) }
+  }
+
+  @bytes.extend(name)
+  @starts.push(@bytes.size)
+  @place(number, bits)
+  number
+}
+
+fn Names.place(edit self, number: Size, bits: u64) {
+  mask = @slots.size - 1
+  var at = Int(bits >> 1) & mask
+  while @slots[at] != 0 { at = (at + 1) & mask }
+  @slots[at] = u32(number + 1)
+}
