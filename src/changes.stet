@@ -1,5 +1,4 @@
 // The file of a month's purchases, sales and revised lifetimes.
-import hint
 import ./assets { Cents, Life }
 import ./cells { Flaw, Row }
 import ./names { Names }
@@ -150,7 +149,7 @@ pub fn Gathered.finish(take self) -> (Changes, Deque<Piece>) {
 }
 
 fn Changes.add(edit self, id: [u8], each: Edit) {
-  number = @ids.add(id)
+  number = @ids.add(id, names.hash(id))
   if number == @list.size { @list.push(Change { line: each.line }) }
   edit change = @list[number]
   if each.action is :sell {
@@ -183,16 +182,17 @@ fn Changes.fill_filter(edit self) {
   }
 }
 
-// Returns the number of the asset's change. `bits` has to be the id's hash.
-pub inline fn Changes.find(self, id: [u8], bits: u64) -> Size? {
-  if filter_bits(bits) & ~@filter[filter_word(bits, @filter.size)] != 0 { return none }
-  @look_up(id, bits)
+pub inline fn Changes.prefetch(self, bits: u64) {
+  @filter.prefetch(filter_word(bits, @filter.size))
 }
 
-fn Changes.look_up(self, id: [u8], bits: u64) -> Size? {
-  hint.no_inline()
-  @ids.find(id, bits)
+// Is false for nearly every hash of an id that has no change, and for no other.
+pub inline fn Changes.may_have(self, bits: u64) -> Bool {
+  filter_bits(bits) & ~@filter[filter_word(bits, @filter.size)] == 0
 }
+
+// Returns the number of the asset's change. `bits` has to be the id's hash.
+pub inline fn Changes.find(self, id: [u8], bits: u64) -> Size? { @ids.find(id, bits) }
 
 pub fn Changes.get(self, number: Size) -> Change { @list[number] }
 

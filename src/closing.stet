@@ -1,7 +1,8 @@
 // Closes a month for one piece of the register. Nothing here uses a port, so pieces can be closed
 // on all cores.
 import time
-import ./cells
+import ./assets { Charge }
+import ./cells { Row }
 import ./changes { Changes }
 import ./ids { Ids, SortedIds }
 import ./journal { Journal, Trades }
@@ -9,8 +10,9 @@ import ./lanes
 import ./names
 import ./ordinary { LastMonth }
 import ./pieces { Piece }
-import ./register { Column, Header, Layout }
-import ./scanning
+import ./register { Column, Header }
+import ./rewriting { RowWriter }
+import ./scanning { Rows }
 import ./totals { Origin, Totals }
 
 pub data Plan { month: time.YearMonth, header: Header, changes: Changes, is_plain: Bool }
@@ -18,9 +20,9 @@ pub data Plan { month: time.YearMonth, header: Header, changes: Changes, is_plai
 // What's kept of a piece, once its rows are written.
 pub data Findings {
   ids: SortedIds,
-  purchases: Trades,
-  sales: Trades,
-  applied: List<Size>,  // the changes whose assets were found
+  purchases: Trades = Trades(),
+  sales: Trades = Trades(),
+  applied: List<Size> = [],  // the changes whose assets were found
 }
 
 pub data Closed { rows: List<u8>, findings: Findings }
@@ -72,61 +74,130 @@ pub fn Summary.write_journal<E>(self, date: time.Date, add: fn([u8]) fails E) {
   }
 }
 
-// One core's totals so far.
-pub type Closer { pub totals: Totals = Totals() }
+// What the month's changes do to a row.
+type Fate = kept | revised | sold
 
-pub fn Closer.new() -> Closer { Closer {} }
+// What's known so far of one row of a batch.
+data Note { id_hash: u64, department_hash: u64, department: Size = 0, fate: Fate = :kept }
 
-// `rows` is only there for its memory.
-pub simd fn Closer.close(
+// One core's totals so far, and its scratch space. Each step takes a whole batch of rows, so that
+// what it will look up in a large table has time to arrive from memory.
+pub type Closer {
+  pub totals: Totals = Totals(),
+  last_month: LastMonth,
+  batch: lanes.Batch = lanes.Batch(),
+  notes: List<Note> = [],
+}
+
+pub fn Closer.new(plan: Plan) -> Closer {
+  Closer { last_month: LastMonth(plan.month.plus_months(-1)?.text() else "") }
+}
+
+// `buffer` is only there for its memory.
+pub fn Closer.close(
   edit self,
   plan: Plan,
   piece: Piece,
   origin: Origin,
-  take rows: List<u8>,
+  take buffer: List<u8>,
 ) -> Closed {
-  last_month = LastMonth(plan.month.plus_months(-1)?.text() else "")
-  var batch = lanes.Batch(), layouts = List<Layout>(), seen = Ids()
-  var purchases = Trades(), sales = Trades(), applied = List<Size>()
-  scanning.each_row(piece.text, plan.header.width, row => {
-    var asset = ordinary.read_asset(row, last_month), is_revised = false
-    (id, department) = (row.cell(Int(Column.id)), row.cell(Int(Column.department)))
-    seen.add(id)
-    if origin is :bought { purchases.add(department, id, asset) }
-    if plan.changes.find(id, names.hash(id)) is some(number) {
-      change = plan.changes.get(number)
-      applied.push(number)
-      if change.proceeds is some(proceeds) {
-        sales.add(department, id, asset, proceeds)
-        return @totals.of(department).sell(asset, origin)
-      }
-
-      if change.new_life is some(life) { (asset.life, is_revised) = (life, true) }
+  var seen = Ids(), findings = Findings { ids: Ids().sorted() }
+  var out = RowWriter(buffer, plan.month.text(), plan.header.ending())
+  month = register.month_number(plan.month)
+  scanning.each_batch(piece.text, plan.header.width, rows => {
+    @hash_names(rows, plan.changes, edit seen)
+    @read_assets(rows)
+    @find_departments(rows)
+    if origin is :bought { @note_purchases(rows, edit findings) }
+    @apply_changes(rows, plan.changes, edit findings)
+    charges = if plan.is_plain {
+      lanes.plain_charges(@batch, month)
+    } else {
+      lanes.charges(@batch, month)
     }
 
-    batch.push(asset)
-    layouts.push(Layout.of(row, is_revised))
+    @add_to_totals(charges, origin)
+    @write_rows(rows, charges, edit out)
   }) catch flaw {
     fail piece.refusal(flaw)
   }
 
-  month = register.month_number(plan.month)
-  charges = if plan.is_plain {
-    lanes.plain_charges(batch, month)
-  } else {
-    lanes.charges(batch, month)
-  }
+  findings.ids = seen.sorted()
+  findings.purchases.shrink_to_fit()
+  findings.sales.shrink_to_fit()
+  Closed { rows: out.finish(), findings }
+}
 
-  (month_text, ending) = (plan.month.text(), plan.header.ending())
-  rows.clear()
-  for index, layout in layouts {
-    (asset, charge) = (batch.get(index), charges[index])
-    @totals.of(layout.department(piece.text)).keep(asset, origin, charge)
-    layout.write(piece.text, asset.after(charge), charge, month_text, edit rows)
-    rows.extend(ending)
-  }
+inline fn id_in(row: Row) -> [u8] { row.cell(Int(Column.id)) }
 
-  purchases.shrink_to_fit()
-  sales.shrink_to_fit()
-  Closed { rows, findings: Findings { ids: seen.sorted(), purchases, sales, applied } }
+inline fn department_in(row: Row) -> [u8] { row.cell(Int(Column.department)) }
+
+simd fn Closer.hash_names(edit self, rows: Rows, given: Changes, edit seen: Ids) {
+  @notes.clear()
+  for index in 0..rows.count {
+    row = rows.get(index)
+    note = Note { id_hash: names.hash(id_in(row)), department_hash: names.hash(department_in(row)) }
+    given.prefetch(note.id_hash)
+    @totals.prefetch(note.department_hash)
+    seen.add(id_in(row))
+    @notes.push(note)
+  }
+}
+
+simd fn Closer.read_assets(edit self, rows: Rows) {
+  @batch.clear()
+  for index in 0..rows.count {
+    @batch.push(ordinary.read_asset(rows.get(index), @last_month))
+  }
+}
+
+simd fn Closer.find_departments(edit self, rows: Rows) {
+  for index, edit note in @notes {
+    note.department = @totals.number_of(department_in(rows.get(index)), note.department_hash)
+  }
+}
+
+fn Closer.note_purchases(self, rows: Rows, edit findings: Findings) {
+  for index in 0..rows.count {
+    row = rows.get(index)
+    findings.purchases.add(department_in(row), id_in(row), @batch.get(index))
+  }
+}
+
+simd fn Closer.apply_changes(edit self, rows: Rows, given: Changes, edit findings: Findings) {
+  for index, edit note in @notes {
+    if not given.may_have(note.id_hash) { continue }
+    row = rows.get(index)
+    number = given.find(id_in(row), note.id_hash) else continue
+    findings.applied.push(number)
+    change = given.get(number)
+    if change.proceeds is some(proceeds) {
+      findings.sales.add(department_in(row), id_in(row), @batch.get(index), proceeds)
+      note.fate = :sold
+    } else if change.new_life is some(life) {
+      @batch.revise(index, life)
+      note.fate = :revised
+    }
+  }
+}
+
+// A sold asset has a charge too, which is ignored.
+simd fn Closer.add_to_totals(edit self, charges: [Charge], origin: Origin) {
+  for index, note in @notes {
+    edit movement = @totals.at(note.department)
+    asset = @batch.get(index)
+    if note.fate is :sold {
+      movement.sell(asset, origin)
+    } else {
+      movement.keep(asset, origin, charges[index])
+    }
+  }
+}
+
+simd fn Closer.write_rows(self, rows: Rows, charges: [Charge], edit out: RowWriter) {
+  for index, note in @notes {
+    if note.fate is :sold { continue }
+    charge = charges[index]
+    out.write(rows.get(index), @batch.get(index).after(charge), charge, note.fate is :revised)
+  }
 }

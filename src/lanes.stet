@@ -47,13 +47,24 @@ pub inline fn Batch.push(edit self, asset: Asset) {
   @size += 1
 }
 
+pub fn Batch.clear(edit self) {
+  @groups.clear()
+  @size = 0
+}
+
+pub fn Batch.revise(edit self, index: Size, life: Life) {
+  require index < @size
+
+  @groups[index / width].life[index % width] = life
+}
+
 pub inline fn Batch.get(self, index: Size) -> Asset {
   require index < @size
 
   @groups[index / width].get(index % width)
 }
 
-fn Group.get(self, k: Lane) -> Asset {
+inline fn Group.get(self, k: Lane) -> Asset {
   Asset {
     cost: @cost[k],
     salvage: @salvage[k],

@@ -57,9 +57,13 @@ pub inline fn Names.find(self, name: [u8], bits: u64) -> Size? {
   }
 }
 
+// Starts to load the memory that `find` will need first.
+pub inline fn Names.prefetch(self, bits: u64) {
+  @slots.prefetch(Int(bits >> 1) & (@slots.size - 1))
+}
+
 // Returns the name's number, which is the next one if it's new.
-pub inline fn Names.add(edit self, name: [u8]) -> Size {
-  bits = hash(name)
+pub inline fn Names.add(edit self, name: [u8], bits: u64) -> Size {
   @find(name, bits) else @add_new(name, bits)
 }
 

@@ -2,7 +2,7 @@ fn expect_numbered(list: [List<u8>]) {
   var numbered = Names(), plain = Map<List<u8>, Int>()
   for name in list {
     expect numbered.find(name, hash(name)) == plain.get(name)
-    expect numbered.add(name) == plain.get_or_insert(name, plain.size)
+    expect numbered.add(name, hash(name)) == plain.get_or_insert(name, plain.size)
   }
 
   expect numbered.count() == plain.size

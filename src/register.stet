@@ -1,7 +1,7 @@
 // The register's file format: a header, and then a row for each asset.
 import csv
 import time
-import ./assets { Asset, Cents, Charge, Life, Method, Month, Rate }
+import ./assets { Asset, Cents, Life, Method, Month, Rate }
 import ./cells { Flaw, Row }
 import ./money
 
@@ -106,61 +106,4 @@ pub inline fn read_asset(row: Row, last_month: Str) -> Asset {
   }
 
   read_terms(row, read_amount(row, Int(Column.accumulated), "accumulated"))
-}
-
-// Offsets in a row's text, of the cells that are needed once its charge is known.
-pub type Layout {
-  start: Size,
-  department_at: Size,
-  cost_at: Size,
-  life_at: Size,
-  rate_at: Size,
-  rate_end: Size,
-  closed_end: Size,
-  end: Size,
-  is_revised: Bool,
-}
-
-pub inline fn Layout.of(row: Row, is_revised: Bool = false) -> Layout {
-  Layout {
-    start: row.start_of(Int(Column.id)),
-    department_at: row.start_of(Int(Column.department)),
-    cost_at: row.start_of(Int(Column.cost)),
-    life_at: row.start_of(Int(Column.life)),
-    rate_at: row.start_of(Int(Column.rate)),
-    rate_end: row.end_of(Int(Column.rate)),
-    closed_end: row.end_of(Int(Column.closed)),
-    end: row.end(),
-    is_revised,
-  }
-}
-
-pub inline fn Layout.department(self, text: [u8]) -> [u8] {
-  cells.without_quotes(text[@department_at..@cost_at - 1])
-}
-
-// Rewrites the row in `text` for `asset`, which already has the month's charge in it.
-pub inline fn Layout.write(
-  self,
-  text: [u8],
-  asset: Asset,
-  charge: Charge,
-  month: Str,
-  edit out: List<u8>,
-) {
-  if @is_revised or charge.switches {
-    out.extend(text[@start..@life_at])
-    out.extend("{asset.life},{asset.method.name},")
-    out.extend(text[@rate_at..@rate_end])
-  } else {
-    out.extend(text[@start..@rate_end])
-  }
-
-  out.push(',')
-  money.write(edit out, asset.accumulated)
-  out.push(',')
-  money.write(edit out, charge.cents)
-  out.push(',')
-  out.extend(month)
-  out.extend(text[@closed_end..@end])
 }

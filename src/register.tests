@@ -52,16 +52,3 @@ test "a header may have a byte-order mark, quotes and more columns" {
   expect header.own_columns == ["note"] and header.ending() == "\r\n"
   expect Header.parse(each("", "b,a\n", "a\n", "a,b,note\r1,2,3\r"), ["a", "b"]) fails Flaw { .. }
 }
-
-test "a row is rewritten around the cells that change" {
-  var out = List<u8>()
-  text = "{truck},\"red, dented\"\r\n"
-  cells.each_row(text, Column.all.size + 1, row => {
-    charge = Charge { cents: 5, switches: true }
-    Layout.of(row)
-      .write(text, read_asset(row, "2026-12").after(charge), charge, "2027-01", edit out)
-  })
-
-  expect out.utf8_lossy()
-    == `T1,Fleet,50000,5000.5,2026-03-31,60,switched,40,100.05,0.05,2027-01,"red, dented"`
-}

@@ -73,7 +73,7 @@ fn Exchange.next(edit self) -> Outcome? {
 }
 
 pub fn work(plan: Plan) {
-  var closer = Closer(), piece = Piece.empty()
+  var closer = Closer(plan), piece = Piece.empty()
   loop {
     :ok(buffer) = row_buffer_freed.wait_for_item(() => Relay.take_buffer()) else return
     match Pieces.deal(edit piece) {

@@ -1,6 +1,7 @@
-// Finds the rows of CSV text without a branch for each cell. Masks say which commas and line feeds
-// are outside quotes, and their positions go in a list, of which each row is then a slice. From the
-// first blank line or mistake on, it leaves the text to `cells.each_row`.
+// Finds the rows of CSV text without a branch for each cell. Masks say which commas and line
+// endings are outside quotes, and their positions go in a list, of which each row is then a slice.
+// From the first blank line, change of line ending or mistake on, the text is left to
+// `cells.each_row`.
 import masks
 import ./cells { Flaw, Row }
 
@@ -10,12 +11,27 @@ const cells_at_once = 1024
 // The positions of this many of a block's cells are stored whether it has them or not.
 const usual_cells = 12
 
+// Some rows, whose cells' starts are `stride` apart.
+pub type Rows {
+  pub readonly text: [u8],
+  starts: [Size],
+  width: Size,
+  stride: Size,
+  pub readonly count: Size,
+}
+
+pub inline fn Rows.get(self, index: Size) -> Row {
+  first = index * @stride
+  Row { text: @text, starts: @starts[first..first + @width + 1] }
+}
+
+// A carriage return counts as ending a cell, so with CR LF each row has an empty one at its end.
 type Scanner {
   width: Size,
-  starts: List<Size>,  // of cells, from the first row that hasn't been passed on
-  count: Size = 1,     // how many of `starts` are in use
-  rows: Size = 0,      // how many line feeds are among them
-  at: Size = 0,        // the next block
+  starts: List<Size>,   // of cells, from the first row that hasn't been passed on
+  count: Size = 1,      // how many of `starts` are in use
+  line_ends: Size = 0,  // how many carriage returns and line feeds are among them
+  at: Size = 0,         // the next block
 
   // These say what the block before ended with. The first has every bit set, or none.
   is_quoted: u64 = 0,
@@ -40,7 +56,7 @@ inline fn marks_in(block: [u8]) -> (u64, u64, u64) {
   (
     masks.bitmask_x64(k => block[k] == ','),
     masks.bitmask_x64(k => block[k] == '"'),
-    masks.bitmask_x64(k => block[k] == '\n'),
+    masks.bitmask_x64(k => (block[k] == '\n') | (block[k] == '\r')),
   )
 }
 
@@ -50,23 +66,13 @@ fn last_marks(rest: [u8]) -> (u64, u64, u64) {
   marks_in(block)
 }
 
-fn is_crlf_at_each(text: [u8], block: Size, positions: u64) -> Bool {
-  var left = positions
-  while left != 0 {
-    if not text[block + masks.first_set_bit(left)..].starts_with("\r\n") { return false }
-    left = masks.clear_first_set_bit(left)
-  }
-
-  true
-}
-
 // Finds more cells, until the list is full or the text ends. Returns false at a stray quote.
 simd fn Scanner.scan(edit self, text: [u8]) -> Bool {
-  var at = @at, count = @count, rows = @rows
+  var at = @at, count = @count, line_ends = @line_ends
   var is_quoted = @is_quoted, is_after_mark = @is_after_mark, is_after_closing = @is_after_closing
   edit starts = @starts[..]
   while at < text.size and count + 64 <= starts.size {
-    (commas, quotes, line_feeds) = if at + 64 <= text.size {
+    (commas, quotes, endings) = if at + 64 <= text.size {
       marks_in(text[at..at + 64])
     } else {
       last_marks(text[at..])
@@ -74,17 +80,14 @@ simd fn Scanner.scan(edit self, text: [u8]) -> Bool {
 
     // An opening quote counts as quoted, and a closing one doesn't.
     quoted = running_parity(quotes) ^ is_quoted
-    (marks, closing) = (commas | quotes | line_feeds, quotes & ~quoted)
+    (marks, closing) = (commas | quotes | endings, quotes & ~quoted)
     stray = quotes & quoted & ~((marks <<% 1) | is_after_mark)
     trailing = ((closing <<% 1) | is_after_closing) & ~marks
-    if (stray | trailing) != 0 {
-      if stray != 0 or not is_crlf_at_each(text, at, trailing) { return false }
-    }
-
+    if (stray | trailing) != 0 { return false }
     (is_quoted, is_after_mark, is_after_closing) =
       (u64(0) -% (quoted >> 63), marks >> 63, closing >> 63)
 
-    var ends = (commas | line_feeds) & ~quoted
+    var ends = (commas | endings) & ~quoted
     found = ends.count_ones()
     edit slots = starts[count..count + 64]
     for k in 0..usual_cells {
@@ -98,52 +101,71 @@ simd fn Scanner.scan(edit self, text: [u8]) -> Bool {
     }
 
     count += found
-    rows += (line_feeds & ~quoted).count_ones()
+    line_ends += (endings & ~quoted).count_ones()
     at += 64
   }
 
-  (@at, @count, @rows) = (at, count, rows)
+  (@at, @count, @line_ends) = (at, count, line_ends)
   (@is_quoted, @is_after_mark, @is_after_closing) = (is_quoted, is_after_mark, is_after_closing)
   true
 }
 
-// If every row has a line feed where it should, then there's none left to be anywhere else.
-fn Scanner.has_whole_rows(self, text: [u8]) -> Bool {
-  if @rows == 0 or @rows * @width >= @count { return false }
-  for row in 1..=@rows {
-    if text[@starts[row * @width] - 1] != '\n' { return false }
+// Returns how many rows have been found, or 0 if any of them is irregular. If each has its line
+// ending where it should, then there's none left to be anywhere else.
+fn Scanner.row_count(self, text: [u8], ending: [u8]) -> Size {
+  stride = @width + ending.size - 1
+  count = @line_ends / ending.size
+  if count * stride >= @count { return 0 }
+
+  // Half of a CR LF is left over only if the scan stopped inside one.
+  if @line_ends % ending.size != 0 and text[@starts[@count - 1] - 1] != '\r' { return 0 }
+  for row in 0..count {
+    end = @starts[row * stride + @width] - 1
+    if text[end] != ending[0] or text.get(end + ending.size - 1) != '\n' { return 0 }
   }
 
-  true
+  count
 }
 
-fn Scanner.drop_rows(edit self) {
-  used = @rows * @width
-  @count -= used
-  @starts.copy_items(used, 0, @count)
-  @rows = 0
+// Returns where the regular rows end.
+fn scan_regular_rows(text: [u8], width: Size, handle: fn(Rows) fails Flaw) -> Size {
+  ending = if text.ends_with("\r\n") { "\r\n" } else { "\n" }
+  stride = width + ending.size - 1
+  var scanner = Scanner { width, starts: List.filled(width + cells_at_once, Size(0)) }
+  while scanner.scan(text) {
+    count = scanner.row_count(text, ending)
+    if count == 0 { break }
+    handle(Rows { text, starts: scanner.starts, width, stride, count })
+    scanner.count -= count * stride
+    scanner.line_ends -= count * ending.size
+    scanner.starts.copy_items(count * stride, 0, scanner.count)
+  }
+
+  scanner.starts[0]
 }
 
-// Does what `cells.each_row` does.
-pub inline fn each_row(text: [u8], width: Size, handle: fn(Row) fails Flaw) {
+// Passes on the rows that `cells.each_row` would, several at a time, and then fails if it would.
+pub fn each_batch(text: [u8], width: Size, handle: fn(Rows) fails Flaw) {
   require width >= 2, text.is_empty() or text.last() == '\n'
 
   cells.check_utf8(text)
+  from = scan_regular_rows(text, width, handle)
 
-  var scanner = Scanner { width, starts: List.filled(width + cells_at_once, Size(0)) }
-  while scanner.scan(text) and scanner.has_whole_rows(text) {
-    for row in 0..scanner.rows {
-      edit starts = scanner.starts[row * width..(row + 1) * width + 1]
-
-      // The last cell ends before any carriage return, but the next row starts where it did.
-      next = starts[width]
-      starts[width] = next - Int(text[next - 2] == '\r')
-      handle(Row { text, starts })
-      starts[width] = next
-    }
-
-    scanner.drop_rows()
+  var starts = List<Size>(), mistake: Flaw? = none
+  cells.each_row(text, width, row => starts.extend(row.starts), from: from) catch flaw {
+    mistake = flaw
   }
 
-  cells.each_row(text, width, handle, from: scanner.starts[0])
+  stride = width + 1
+  for part in starts.chunks((cells_at_once / stride + 1) * stride) {
+    handle(Rows { text, starts: part, width, stride, count: part.size / stride })
+  }
+
+  if mistake is some(flaw) { fail flaw }
+}
+
+pub fn each_row(text: [u8], width: Size, handle: fn(Row) fails Flaw) {
+  each_batch(text, width, rows => {
+    for index in 0..rows.count { handle(rows.get(index)) }
+  })
 }

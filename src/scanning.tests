@@ -14,25 +14,14 @@ fn expect_plain_rows(text: [u8], width: Size) {
   expect fast == plain
 }
 
-const good_cells = [
-  "",
-  "",
-  "a",
-  "é",
-  "a longer cell",
-  `""`,
-  `"a,b"`,
-  `""""`,
-  "\"a\r\n\"\"b\"",
-  "a\rb",
-]
+const good_cells = ["", "", "a", "é", "a longer cell", `""`, `"a,b"`, `""""`, "\"a\r\n\"\"b\""]
 
 fn any_rows(edit rng: random.Rng, width: Size, count: Int) -> Text {
   var text = ""
-  kinds = 1 + rng.below(good_cells.size)
+  (kinds, ending) = (1 + rng.below(good_cells.size), ["\n", "\r\n"][rng.below(2)])
   for _ in 0..count {
     text.add(List.filled_by(width, _ => Text(good_cells[rng.below(kinds)])).join(","))
-    text.add(["\n", "\r\n"][rng.below(2)])
+    text.add(ending)
   }
 
   text
@@ -56,16 +45,24 @@ test "so are quotes and line endings at each place in a block" {
   for size in 56..68 {
     for end in [`,"b"`, `,"b"c`, `,b"c"`, `,"b""c"`, ",\"b\"\r", ",\"b\"\rc", `,"b`, ",\n", ",,"] {
       expect_plain_rows("{"a".repeat(size)}{end}\nd,e\n", 2)
+      expect_plain_rows("{"a".repeat(size)}{end}\nd,e\r\n", 2)
     }
   }
 }
 
-test "valid rows never need the plain reader" (seed: u64) {
+test "valid rows with one kind of ending never need the plain reader" (seed: u64) {
   var rng = random.new(seed)
   text = any_rows(edit rng, 12, 200)
-  var scanner = Scanner { width: 12, starts: List.filled(12 + cells_at_once, Size(0)) }
-  while scanner.scan(text) and scanner.has_whole_rows(text) { scanner.drop_rows() }
-  expect scanner.starts[0] == text.size
+  expect scan_regular_rows(text, 12, _ => {}) == text.size
+}
+
+test "so is every short text" {
+  bytes: [u8; 4] = [',', '"', '\r', '\n']
+  for code in 0..1 << 12 {
+    text = List.filled_by(6, k => bytes[(code >> (2 * k)) & 3])
+    expect_plain_rows(concat([text, "\n"]), 2)
+    expect_plain_rows(concat([text, "\r\n"]), 2)
+  }
 }
 
 test "a row may have more cells than are found at a time" {

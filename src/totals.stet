@@ -55,17 +55,27 @@ pub type Totals { departments: Names = Names(), movements: List<Movement> = [] }
 
 pub fn Totals.new() -> Totals { Totals {} }
 
-pub inline fn Totals.of(edit self, department: [u8]) -> edit Movement {
-  number = @departments.add(department)
+pub inline fn Totals.prefetch(self, bits: u64) { @departments.prefetch(bits) }
+
+// `bits` has to be the department's hash.
+pub inline fn Totals.number_of(edit self, department: [u8], bits: u64) -> Size {
+  number = @departments.add(department, bits)
   if number == @movements.size { @movements.push(Movement {}) }
-  @movements[number]
+  @movements.prefetch(number)
+  number
 }
+
+pub inline fn Totals.at(self, number: Size) -> edit Movement { @movements[number] }
 
 pub fn Totals.add(edit self, take other: Totals) {
   if @movements.is_empty() {
     self = other
   } else {
-    for number, movement in other.movements { @of(other.departments.get(number)).add(movement) }
+    for number, movement in other.movements {
+      department = other.departments.get(number)
+      own_number = @number_of(department, names.hash(department))
+      @movements[own_number].add(movement)
+    }
   }
 }
 

@@ -1,0 +1,33 @@
+import ./register
+
+fn rewritten(line: Str, charge: Charge, ending: Str = "\n") -> Text {
+  var out = RowWriter("what was here before".bytes, "2027-01", ending)
+  cells.each_row(line, Column.all.size + 1, row => {
+    out.write(row, register.read_asset(row, "2026-12").after(charge), charge, false)
+  })
+
+  out.finish().utf8_lossy()
+}
+
+test "a row is rewritten around the cells that change" {
+  truck = "T1,Fleet,50000,5000.5,2026-03-31,60,declining,40,100.00,,2026-12,\"red, dented\"\r\n"
+  expect rewritten(truck, Charge { cents: 5, switches: true })
+    == "T1,Fleet,50000,5000.5,2026-03-31,60,switched,40,100.05,0.05,2027-01,\"red, dented\"\n"
+}
+
+test "so are rows of any length, with amounts of any length" {
+  for size in 1..120 {
+    terms = "{"T".repeat(size)},F,92233720368547758.07,0,2026-03-31,6,digits,"
+    (note, cents) = ("n".repeat(size / 2), 10.pow(size % 19) - size % 2)
+    amount = money.text(cents)
+    expect rewritten("{terms},0,,,{note}\n".repeat(3), Charge { cents }, "\r\n")
+      == "{terms},{amount},{amount},2027-01,{note}\r\n".repeat(3)
+  }
+}
+
+test "an amount is written as the plain version writes it" (cents: Cents, size: u8) {
+  var out = [u8(0); 32]
+  shorter = cents >> (size % 63)
+  end = put_amount(edit out, 0, shorter)
+  expect out[..end].utf8_lossy() == "{money.text(shorter)},"
+}
