@@ -4,7 +4,7 @@ import time
 import ./assets { Charge }
 import ./cells { Row }
 import ./changes { Changes }
-import ./ids { Ids, SortedIds }
+import ./ids { Digest, Joined, Recall }
 import ./journal { Journal, Trades }
 import ./lanes
 import ./names
@@ -19,7 +19,6 @@ pub data Plan { month: time.YearMonth, header: Header, changes: Changes, is_plai
 
 // What's kept of a piece, once its rows are written.
 pub data Findings {
-  ids: SortedIds,
   purchases: Trades = Trades(),
   sales: Trades = Trades(),
   applied: List<Size> = [],  // the changes whose assets were found
@@ -29,30 +28,16 @@ pub data Closed { rows: List<u8>, findings: Findings }
 
 pub data Summary {
   totals: Totals = Totals(),
-  ids: List<SortedIds> = [],
   purchases: List<Trades> = [],
   sales: List<Trades> = [],
   is_applied: List<Bool> = [],  // for each change
 }
 
 pub fn Summary.add(edit self, take findings: Findings) {
-  Findings { ids: seen, purchases, sales, applied } = take findings
-  @ids.push(seen)
+  Findings { purchases, sales, applied } = take findings
   @purchases.push(purchases)
   @sales.push(sales)
   for number in applied { @is_applied[number] = true }
-}
-
-pub data RepeatedId { id: Text }
-
-RepeatedId is Shown {
-  fn text(self) -> LogLine { "more than one asset has the id {@id}" }
-}
-
-// Looks for the mistakes that only show once every piece is in.
-pub fn Summary.check(self, given: Changes) {
-  if ids.first_repeat(@ids) is some(id) { fail RepeatedId { id: cells.value_of(id) } }
-  given.check_applied(@is_applied)
 }
 
 pub fn Summary.write_journal<E>(self, date: time.Date, add: fn([u8]) fails E) {
@@ -87,6 +72,7 @@ pub type Closer {
   last_month: LastMonth,
   batch: lanes.Batch = lanes.Batch(),
   notes: List<Note> = [],
+  id_hashes: List<u64> = [],  // of the whole piece
 }
 
 pub fn Closer.new(plan: Plan) -> Closer {
@@ -100,12 +86,13 @@ pub fn Closer.close(
   piece: Piece,
   origin: Origin,
   take buffer: List<u8>,
-) -> Closed {
-  var seen = Ids(), findings = Findings { ids: Ids().sorted() }
+) -> (Closed, Digest) {
+  @id_hashes.clear()
+  var findings = Findings {}
   var out = RowWriter(buffer, plan.month.text(), plan.header.ending())
   month = register.month_number(plan.month)
   scanning.each_batch(piece.text, plan.header.width, rows => {
-    @hash_names(rows, plan.changes, edit seen)
+    @hash_names(rows, plan.changes)
     @read_assets(rows)
     @find_departments(rows)
     if origin is :bought { @note_purchases(rows, edit findings) }
@@ -122,24 +109,35 @@ pub fn Closer.close(
     fail piece.refusal(flaw)
   }
 
-  findings.ids = seen.sorted()
   findings.purchases.shrink_to_fit()
   findings.sales.shrink_to_fit()
-  Closed { rows: out.finish(), findings }
+  recall: Recall = if piece.span is some(span) {
+    :in_file(span)
+  } else {
+    :kept(plan.ids_in(piece.text) catch _ { panic("these rows have just been read") })
+  }
+
+  (Closed { rows: out.finish(), findings }, Digest(@id_hashes, recall))
+}
+
+pub fn Plan.ids_in(self, text: [u8]) -> Joined {
+  var joined = Joined()
+  scanning.each_row(text, @header.width, row => joined.add(id_in(row)))
+  joined
 }
 
 inline fn id_in(row: Row) -> [u8] { row.cell(Int(Column.id)) }
 
 inline fn department_in(row: Row) -> [u8] { row.cell(Int(Column.department)) }
 
-simd fn Closer.hash_names(edit self, rows: Rows, given: Changes, edit seen: Ids) {
+simd fn Closer.hash_names(edit self, rows: Rows, given: Changes) {
   @notes.clear()
   for index in 0..rows.count {
     row = rows.get(index)
     note = Note { id_hash: names.hash(id_in(row)), department_hash: names.hash(department_in(row)) }
     given.prefetch(note.id_hash)
     @totals.prefetch(note.department_hash)
-    seen.add(id_in(row))
+    @id_hashes.push(note.id_hash)
     @notes.push(note)
   }
 }

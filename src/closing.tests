@@ -29,7 +29,7 @@ fn close_text(text: [u8], change_text: [u8], month: Int) -> (List<u8>, totals.Mo
 
   var buyer = Closer(plan), closer = Closer(plan)
   _ = buyer.close(plan, purchases[0], :bought, [])
-  closed = closer.close(plan, Piece("register", 2, text), :held, [])
+  (closed, _) = closer.close(plan, Piece("register", 2, text), :held, [])
   (closed.rows, closer.totals.overall())
 }
 

@@ -1,88 +1,129 @@
-// Finds an id that two assets share, among millions. Sorting hashes is much faster than filling one
-// Set, and the ids themselves are only compared where their hashes are equal.
+// Finds an id that two assets share, among millions, without keeping the ids. Each piece leaves a
+// fingerprint of four bytes for each of its ids. Only the few pieces in which two fingerprints
+// match are read again, to compare the ids themselves.
 import parallel
 import sorted/numbers
+import ./names
+import ./pieces { Span }
 
-// This byte is never in UTF-8.
+// Some ids, with a byte after each that's never in UTF-8.
+pub type Joined { bytes: List<u8> = [] }
+
 const separator: u8 = 0xff
 
-// The ids of one piece of the register.
-pub type Ids { joined: List<u8> = [], hashes: List<u64> = [] }
+pub fn Joined.new() -> Joined { Joined {} }
 
-pub fn Ids.new() -> Ids { Ids {} }
+pub fn Joined.add(edit self, id: [u8]) {
+  @bytes.extend(id)
+  @bytes.push(separator)
+}
 
-pub inline fn hash(id: [u8]) -> u64 {
-  var state = u64(id.size), at: Size = 0
-  while at + 8 < id.size {
-    state = mix(state ^ id.load_le64(at))
-    at += 8
+fn Joined.each(self, handle: fn([u8])) {
+  bytes = @bytes.strip_suffix([separator]) else return
+  for id in bytes.split(separator) { handle(id) }
+}
+
+// A hash's top bits pick one of these groups, each of which is searched by one core. Its low 32
+// bits are the fingerprint. Ten million different ids then have about 90 matches.
+const group_bits = 7
+const group_count = 1 << group_bits
+
+inline fn group_of(hash: u64) -> Size { Int(hash >> (64 - group_bits)) }
+
+inline fn fingerprint_of(hash: u64) -> u32 { u32(hash & 0xffff_ffff) }
+
+// They're in order of their groups, and group n starts at `starts[n]`.
+type Fingerprints { all: List<u32>, starts: List<u32> }
+
+simd fn Fingerprints.of(hashes: [u64]) -> Fingerprints {
+  var starts = [u32(0); group_count + 1], all = List.filled(hashes.size, u32(0))
+  for hash in hashes { starts[group_of(hash)] += 1 }
+  for group in 0..group_count { starts[group + 1] += starts[group] }
+  for hash in hashes {
+    starts[group_of(hash)] -= 1
+    all[starts[group_of(hash)]] = fingerprint_of(hash)
   }
 
-  mix(mix(state) ^ id[at..].load_le64_padded())
+  Fingerprints { all, starts: starts[..] }
 }
 
-inline fn mix(bits: u64) -> u64 {
-  odd: u64 = 0x9e37_79b9_7f4a_7c15
-  (bits *% odd) ^ bits.mul_high(odd)
+inline fn Fingerprints.in_group(self, group: Size) -> [u32] {
+  @all[@starts[group]..@starts[group + 1]]
 }
 
-// The id has to be UTF-8.
-pub inline fn Ids.add(edit self, id: [u8]) {
-  @joined.extend(id)
-  @joined.push(separator)
-  @hashes.push(hash(id))
+// How to get a piece's ids back. They're only kept if it can't be read again, as from a pipe.
+pub type Recall = in_file(Span) | kept(Joined)
+
+// What's kept of one piece's ids.
+pub type Digest { recall: Recall, checksum: u64, fingerprints: Fingerprints }
+
+fn checksum_of(hashes: [u64]) -> u64 {
+  var sum: u64 = 0
+  for hash in hashes { sum +%= hash }
+  sum
 }
 
-// The hashes are split by their top bits into ranges, each of which is searched by one core.
-const range_bits = 6
-const range_count = 1 << range_bits
+pub fn Digest.new(hashes: [u64], take recall: Recall) -> Digest {
+  Digest { recall, checksum: checksum_of(hashes), fingerprints: Fingerprints.of(hashes) }
+}
 
-inline fn range_of(bits: u64) -> Size { Int(bits >> (64 - range_bits)) }
+// The file no longer has the ids that it had.
+pub data Changed {}
 
-// The hashes are in order of their ranges, and range n starts at `starts[n]`.
-pub type SortedIds { joined: List<u8>, hashes: List<u64>, starts: [Size; range_count + 1] }
-
-pub fn Ids.sorted(self) -> SortedIds {
-  var starts = [Size(0); range_count + 1], hashes = List.filled(@hashes.size, u64(0))
-  for each in @hashes { starts[range_of(each)] += 1 }
-  for range in 0..range_count { starts[range + 1] += starts[range] }
-  for each in @hashes {
-    starts[range_of(each)] -= 1
-    hashes[starts[range_of(each)]] = each
+fn Digest.ids<E>(self, read_again: fn(Span) -> Joined fails E | Changed) -> Joined {
+  match @recall {
+    :kept(joined) => joined
+    :in_file(span) => {
+      joined = read_again(span)
+      var sum: u64 = 0
+      joined.each(id => { sum +%= names.hash(id) })
+      if sum != @checksum { fail Changed {} }
+      joined
+    }
   }
-
-  SortedIds { joined: @joined, hashes, starts }
 }
 
-fn repeated_hashes(pieces: [SortedIds], range: Int) -> List<u64> {
-  var all = List<u64>(), repeated = List<u64>()
-  for piece in pieces {
-    all.extend(piece.hashes[piece.starts[range]..piece.starts[range + 1]])
-  }
+// The fingerprints that match in one group, and the numbers of the pieces that have them.
+data Suspects { fingerprints: Set<u32> = Set(), pieces: List<Size> = [] }
 
-  numbers.sort_u64s(edit all)
+fn suspects_in(digests: [Digest], group: Size) -> Suspects {
+  var all = List<u32>(), suspects = Suspects {}
+  for digest in digests { all.extend(digest.fingerprints.in_group(group)) }
+  numbers.sort_u32s(edit all)
   for at in 1..all.size {
-    if all[at] == all[at - 1] { repeated.push(all[at]) }
+    if all[at] == all[at - 1] { suspects.fingerprints.add(all[at]) }
   }
 
-  repeated
-}
-
-// Returns the first id that repeats an earlier one.
-pub fn first_repeat(pieces: [SortedIds]) -> List<u8>? {
-  by_range = parallel.filled_by(range_count, range => repeated_hashes(pieces, range))
-  suspects = Set.of(by_range.flatten())
-  if suspects.is_empty() { return none }
-
-  var seen = Set<List<u8>>()
-  for piece in pieces {
-    joined = piece.joined.strip_suffix([separator]) else continue
-    for id in joined.split(separator) {
-      if not suspects.has(hash(id)) { continue }
-      if seen.has(id) { return id }
-      seen.add(id)
+  if suspects.fingerprints.is_empty() { return suspects }
+  for number, digest in digests {
+    if digest.fingerprints.in_group(group).any(each => suspects.fingerprints.has(each)) {
+      suspects.pieces.push(number)
     }
   }
 
-  none
+  suspects
+}
+
+// Returns the first id that repeats an earlier one.
+pub fn first_repeat<E>(
+  digests: [Digest],
+  read_again: fn(Span) -> Joined fails E | Changed,
+) -> List<u8>? {
+  by_group = parallel.filled_by(group_count, group => suspects_in(digests, group))
+  var numbers_to_read = by_group.flat_map(suspects => suspects.pieces).sorted()
+  numbers_to_read.dedup()
+
+  var seen = Set<List<u8>>(), repeat: List<u8>? = none
+  for number in numbers_to_read {
+    digests[number].ids(read_again).each(id => {
+      hash = names.hash(id)
+      if not by_group[group_of(hash)].fingerprints.has(fingerprint_of(hash)) { return }
+      if repeat is none and seen.has(id) { repeat = id }
+      seen.add(id)
+    })
+
+    if repeat is not none { break }
+  }
+
+  repeat
 }

@@ -7,12 +7,12 @@ import io
 import system
 import time
 import ./changes { Gathered }
-import ./closing { Plan, RepeatedId, Summary }
+import ./closing { Plan, Summary }
 import ./flushing
 import ./money
 import ./pieces { Piece, Refusal, Source }
 import ./register { Header }
-import ./relay { Pieces, Relay }
+import ./relay { Pieces, Relay, RepeatedId }
 
 // Charges a month's depreciation, and writes the results to a new folder.
 data Options {
@@ -61,11 +61,14 @@ fn save_results(out: Path, plan: Plan, piece_bytes: Size) {
         summary = relay.collect(plan, add)
       })
 
-      summary.check(plan.changes)
       folder.add_file("departments.csv", add => add(summary.totals.to_csv()))
       flushing.add_file(edit folder, "journal.csv", piece_bytes, add => {
         summary.write_journal(plan.month.last_day(), add)
       })
+
+      // These mistakes only show once every piece is in.
+      relay.check_ids()
+      plan.changes.check_applied(summary.is_applied)
     })
   })
 

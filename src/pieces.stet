@@ -10,7 +10,10 @@ Refusal is Shown {
   fn text(self) -> LogLine { "{@file}, line {@line}: {system.unquoted_line(@message)}" }
 }
 
-pub data Piece { file: Text, first_line: Int, text: List<u8> }
+// Where a piece is in a file that can be read again.
+pub data Span { at: Size, size: Size }
+
+pub data Piece { file: Text, first_line: Int, text: List<u8>, span: Span? = none }
 
 pub fn Piece.new(file: Str, first_line: Int, take text: List<u8>) -> Piece {
   Piece { file, first_line, text }
@@ -53,6 +56,14 @@ pub fn Source.next(edit self, size: Size, edit piece: Piece) -> Bool {
     and @cut(size, edit piece, text => cells.end_of_last_row(text))
 }
 
+pub fn Source.read_again(self, span: Span) -> List<u8> {
+  var text = @file.read_exact(span.at, span.size) else fail @file.error(:busy)
+  if text.last() != '\n' { text.push('\n') }
+  text
+}
+
+pub fn Source.changed(self) -> io.Error { @file.error(:changed) }
+
 // Reads until `find_end` finds where the piece ends, or else the file does. Returns false if there
 // was nothing left, and then the piece is a blank line.
 fn Source.cut(edit self, size: Size, edit piece: Piece, find_end: fn([u8]) -> Size?) -> Bool {
@@ -77,6 +88,7 @@ fn Source.cut(edit self, size: Size, edit piece: Piece, find_end: fn([u8]) -> Si
   text.truncate(filled)
   if text.last() != '\n' { text.push('\n') }
   piece.file = @file.name
+  piece.span = @end.map(_ => Span { at: @position - @unread.size - filled, size: filled })
   piece.first_line = @next_line
   @next_line += cells.count_of(piece.text, '\n')
   filled > 0

@@ -18,6 +18,7 @@ test "pieces of any size hold whole rows, lose nothing and know their lines" {
   while source.next(size, edit piece) {
     expect piece.first_line == 1 + seen.count(byte => byte == '\n')
     cells.each_row(piece.text, 2, _ => { rows += 1 })
+    expect source.read_again(piece.span else panic("it's a file")) == piece.text
     seen.extend(piece.text)
   }
 

@@ -3,14 +3,16 @@
 import cores
 import io
 import tasks
+import ./cells { Flaw }
 import ./closing { Closed, Closer, Plan, Summary }
-import ./pieces { Piece, Refusal, Source }
+import ./ids { Digest }
+import ./pieces { Piece, Refusal, Source, Span }
 import ./totals { Origin, Totals }
 
 // Deals out the register's pieces, and then the purchases.
 pub type Dealer { source: Source, piece_bytes: Size, purchases: Deque<Piece>, dealt: Size = 0 }
 
-pub locked port Pieces = Dealer { deal }
+pub locked port Pieces = Dealer { deal, read_again, changed }
 
 pub type Turn = close(Size, Origin) | unread(Size, io.Error) | none_left
 
@@ -27,6 +29,19 @@ fn Dealer.deal(edit self, edit piece: Piece) -> Turn {
   :close(number, :bought)
 }
 
+fn Dealer.read_again(self, span: Span) -> List<u8> fails io.Error { @source.read_again(span) }
+
+fn Dealer.changed(self) -> io.Error { @source.changed() }
+
+pub data RepeatedId { id: Text }
+
+RepeatedId is Shown {
+  fn text(self) -> LogLine { "more than one asset has the id {@id}" }
+}
+
+// What the search for a repeated id found.
+pub type Verdict = all_different | repeated(RepeatedId) | unread(io.Error)
+
 // A failure waits its turn too, so that it's the file's first mistake that's reported.
 pub type Outcome = closed(Closed) | refused(Refusal) | unread(io.Error) | finished(List<Totals>)
 
@@ -39,10 +54,20 @@ pub type Exchange {
   spare: List<List<u8>> = [],
   waiting: Map<Int, Outcome> = Map(),
   next_number: Size = 0,
-  totals: List<Totals> = [],  // of the workers that have finished
+  totals: List<Totals> = [],           // of the workers that have finished
+  digests: List<(Size, Digest)> = [],  // with their pieces' numbers
+  verdict: Verdict? = none,
 }
 
-pub locked port Relay = Exchange { take_buffer, give_buffer, put, finish, next }
+pub locked port Relay = Exchange {
+  take_buffer,
+  give_buffer,
+  put,
+  finish,
+  next,
+  put_verdict,
+  take_verdict,
+}
 
 pub fn Exchange.new() -> Exchange { Exchange { workers: worker_count() } }
 
@@ -58,10 +83,24 @@ fn Exchange.put(edit self, number: Size, take outcome: Outcome) {
   if number == @next_number { outcome_ready.wake_all() }
 }
 
-fn Exchange.finish(edit self, take sums: Totals) {
+// The last worker to finish gets all of the digests.
+fn Exchange.finish(
+  edit self,
+  take sums: Totals,
+  take digests: List<(Size, Digest)>,
+) -> List<(Size, Digest)>? {
   @totals.push(sums)
+  @digests.append(digests)
+  outcome_ready.wake_all()
+  if @totals.size == @workers { @digests.take() } else { none }
+}
+
+fn Exchange.put_verdict(edit self, take verdict: Verdict) {
+  @verdict = verdict
   outcome_ready.wake_all()
 }
+
+fn Exchange.take_verdict(edit self) -> Verdict? { @verdict.take() }
 
 fn Exchange.next(edit self) -> Outcome? {
   if @waiting.swap_remove(@next_number) is some(outcome) {
@@ -73,24 +112,44 @@ fn Exchange.next(edit self) -> Outcome? {
 }
 
 pub fn work(plan: Plan) {
-  var closer = Closer(plan), piece = Piece.empty()
+  var closer = Closer(plan), piece = Piece.empty(), digests = List<(Size, Digest)>()
   loop {
     :ok(buffer) = row_buffer_freed.wait_for_item(() => Relay.take_buffer()) else return
     match Pieces.deal(edit piece) {
       :close(number, origin) => {
-        closed = closer.close(plan, piece, origin, buffer) catch refusal {
+        (closed, digest) = closer.close(plan, piece, origin, buffer) catch refusal {
           return Relay.put(number, :refused(refusal))
         }
 
         Relay.put(number, :closed(closed))
+        digests.push((number, digest))
       }
       :unread(number, e) => return Relay.put(number, :unread(e))
       :none_left => {
         Relay.give_buffer(buffer)
-        return Relay.finish(take closer.totals)
+        break
       }
     }
   }
+
+  // The ids are checked while the writer goes on to the journal.
+  if take Relay.finish(take closer.totals, digests) is some(all) {
+    Relay.put_verdict(judge_ids(plan, all))
+  }
+}
+
+fn judge_ids(plan: Plan, take numbered: List<(Size, Digest)>) -> Verdict {
+  numbered.sort_by(it => it.0)
+  var digests = List<Digest>()
+  for (_, digest) in take numbered { digests.push(digest) }
+  repeat = ids.first_repeat(digests, span => plan.ids_in(Pieces.read_again(span))) catch failure {
+    return match failure {
+      io.Error(e) => :unread(e)
+      Flaw(_) | ids.Changed(_) => :unread(Pieces.changed())
+    }
+  }
+
+  if repeat is some(id) { :repeated(RepeatedId { id: cells.value_of(id) }) } else { :all_different }
 }
 
 const buffers_per_worker = 3
@@ -119,5 +178,16 @@ pub fn collect<E>(plan: Plan, add: fn([u8]) fails E) -> Summary {
         return summary
       }
     }
+  }
+}
+
+// Fails if two assets share an id. It has to follow `collect`.
+pub fn check_ids() {
+  :ok(verdict) = outcome_ready.wait_for_item(() => Relay.take_verdict())
+    else panic("only the writer's own failure cancels the cores")
+  match verdict {
+    :all_different => {}
+    :repeated(repeated) => fail repeated
+    :unread(e) => fail e
   }
 }
