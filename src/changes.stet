@@ -1,6 +1,7 @@
 // The file of a month's purchases, sales and revised lifetimes.
 import ./assets { Cents, Life }
 import ./cells { Flaw, Row }
+import ./ids { Keys }
 import ./names { Names }
 import ./ordinary
 import ./pieces { Piece, Refusal }
@@ -29,6 +30,7 @@ pub type Changes {
 
   // Each id sets three bits of one word, so that nearly every other id is ruled out by one load.
   filter: List<u64> = [0],
+  pub readonly bought_keys: Keys = Keys(),
 }
 
 // The file's own columns have to be the register's, if it has any. Purchases take theirs along.
@@ -46,7 +48,8 @@ data Edit { line: Int, id_end: Size, action: Action, amount: Int }
 pub type Part {
   file: Text,
   purchases: List<u8> = [],  // as rows of the register
-  ids: List<u8> = [],
+  bought_keys: Keys = Keys(),
+  edited_ids: List<u8> = [],
   edits: List<Edit> = [],
   mistake: Refusal? = none,
 }
@@ -84,6 +87,7 @@ fn action_in(row: Row) -> Action {
 
 fn Part.add_purchase(edit self, row: Row, ending: Str) {
   ordinary.check_terms(row)
+  @bought_keys.add(ids.key_of(row.cell(Int(Column.id))))
   @purchases.extend(row.written(Int(Column.id), Int(Column.rate)))
   @purchases.extend(",0,,")
   @purchases.extend(row.after(proceeds_column))
@@ -92,8 +96,8 @@ fn Part.add_purchase(edit self, row: Row, ending: Str) {
 
 // The edit is kept even if its amount is wrong, since a second sale is the row's first mistake.
 fn Part.add_edit(edit self, row: Row, action: Action, line: Int) {
-  @ids.extend(row.cell(Int(Column.id)))
-  @edits.push(Edit { line, id_end: @ids.size, action, amount: 1 })
+  @edited_ids.extend(row.cell(Int(Column.id)))
+  @edits.push(Edit { line, id_end: @edited_ids.size, action, amount: 1 })
   @edits[@edits.size - 1].amount = if action is :sell {
     register.read_amount(row, proceeds_column, "proceeds")
   } else {
@@ -127,9 +131,10 @@ pub fn Gathered.new() -> Gathered { Gathered {} }
 pub fn Gathered.add(edit self, take part: Part) {
   if @mistake is not none { return }
   @changes.file = part.file
+  @changes.bought_keys.add_all(part.bought_keys)
   var start: Size = 0
   for each in part.edits {
-    @changes.add(part.ids[start..each.id_end], each) catch refusal {
+    @changes.add(part.edited_ids[start..each.id_end], each) catch refusal {
       @mistake = refusal
       return
     }

@@ -4,7 +4,7 @@ import time
 import ./assets { Charge }
 import ./cells { Row }
 import ./changes { Changes }
-import ./ids { Digest, Joined, Recall }
+import ./ids { Digest, Joined, Keys, Recall }
 import ./journal { Journal, Trades }
 import ./lanes
 import ./names
@@ -88,11 +88,11 @@ pub fn Closer.close(
   take buffer: List<u8>,
 ) -> (Closed, Digest) {
   @id_hashes.clear()
-  var findings = Findings {}
+  var findings = Findings {}, keys = Keys()
   var out = RowWriter(buffer, plan.month.text(), plan.header.ending())
   month = register.month_number(plan.month)
   scanning.each_batch(piece.text, plan.header.width, rows => {
-    @hash_names(rows, plan.changes)
+    @hash_names(rows, plan.changes, edit keys)
     @read_assets(rows)
     @find_departments(rows)
     if origin is :bought { @note_purchases(rows, edit findings) }
@@ -117,7 +117,10 @@ pub fn Closer.close(
     :kept(plan.ids_in(piece.text) catch _ { panic("these rows have just been read") })
   }
 
-  (Closed { rows: out.finish(), findings }, Digest(@id_hashes, recall))
+  (
+    Closed { rows: out.finish(), findings },
+    Digest(@id_hashes, keys, plan.changes.bought_keys, recall),
+  )
 }
 
 pub fn Plan.ids_in(self, text: [u8]) -> Joined {
@@ -130,13 +133,14 @@ inline fn id_in(row: Row) -> [u8] { row.cell(Int(Column.id)) }
 
 inline fn department_in(row: Row) -> [u8] { row.cell(Int(Column.department)) }
 
-simd fn Closer.hash_names(edit self, rows: Rows, given: Changes) {
+simd fn Closer.hash_names(edit self, rows: Rows, given: Changes, edit keys: Keys) {
   @notes.clear()
   for index in 0..rows.count {
     row = rows.get(index)
     note = Note { id_hash: names.hash(id_in(row)), department_hash: names.hash(department_in(row)) }
     given.prefetch(note.id_hash)
     @totals.prefetch(note.department_hash)
+    keys.add(ids.key_of(id_in(row)))
     @id_hashes.push(note.id_hash)
     @notes.push(note)
   }

@@ -1,10 +1,40 @@
-// Finds an id that two assets share, among millions, without keeping the ids. Each piece leaves a
-// fingerprint of four bytes for each of its ids. Only the few pieces in which two fingerprints
+// Finds an id that two assets share, among millions, without keeping the ids.
+//
+// A piece whose ids rise, and are outside every other piece's range, can't have a repeat. Any other
+// leaves a fingerprint of four bytes for each id. Only the few pieces in which two fingerprints
 // match are read again, to compare the ids themselves.
 import parallel
 import sorted/numbers
 import ./names
 import ./pieces { Span }
+
+// Ids are put in order by their last eight bytes, so A9 is before A10. Any key would find the same
+// repeats, since ids whose keys differ aren't equal.
+pub inline fn key_of(id: [u8]) -> u64 {
+  if id.size >= 8 { return id.load_be64(id.size - 8) }
+  (id.load_le64_padded().swap_bytes() >> 8) >> (56 - 8 * id.size)
+}
+
+// The range of some ids' keys, and whether each was above those before it.
+pub type Keys { least: u64 = u64.max_value(), greatest: u64 = 0, are_rising: Bool = true }
+
+pub fn Keys.new() -> Keys { Keys {} }
+
+pub inline fn Keys.add(edit self, key: u64) {
+  @are_rising = @are_rising & (key > @greatest)
+  (@least, @greatest) = (min(@least, key), max(@greatest, key))
+}
+
+pub fn Keys.add_all(edit self, other: Keys) {
+  @are_rising = false
+  (@least, @greatest) = (min(@least, other.least), max(@greatest, other.greatest))
+}
+
+fn Keys.is_empty(self) -> Bool { @least > @greatest }
+
+fn Keys.overlaps(self, other: Keys) -> Bool {
+  max(@least, other.least) <= min(@greatest, other.greatest)
+}
 
 // Some ids, with a byte after each that's never in UTF-8.
 pub type Joined { bytes: List<u8> = [] }
@@ -47,24 +77,31 @@ simd fn Fingerprints.of(hashes: [u64]) -> Fingerprints {
   Fingerprints { all, starts: starts[..] }
 }
 
-inline fn Fingerprints.in_group(self, group: Size) -> [u32] {
-  @all[@starts[group]..@starts[group + 1]]
-}
-
 // How to get a piece's ids back. They're only kept if it can't be read again, as from a pipe.
 pub type Recall = in_file(Span) | kept(Joined)
 
-// What's kept of one piece's ids.
-pub type Digest { recall: Recall, checksum: u64, fingerprints: Fingerprints }
+// What's kept of one piece's ids. It has no fingerprints if it's unlikely to need them.
+pub type Digest { recall: Recall, keys: Keys, checksum: u64, fingerprints: Fingerprints? }
 
-fn checksum_of(hashes: [u64]) -> u64 {
-  var sum: u64 = 0
-  for hash in hashes { sum +%= hash }
-  sum
+// `to_come` has the keys of some ids that are known to be in other pieces.
+pub fn Digest.new(hashes: [u64], keys: Keys, to_come: Keys, take recall: Recall) -> Digest {
+  var checksum: u64 = 0
+  for hash in hashes { checksum +%= hash }
+  is_alone = keys.are_rising and not keys.overlaps(to_come)
+  Digest {
+    recall,
+    keys,
+    checksum,
+    fingerprints: if is_alone { none } else { Fingerprints.of(hashes) },
+  }
 }
 
-pub fn Digest.new(hashes: [u64], take recall: Recall) -> Digest {
-  Digest { recall, checksum: checksum_of(hashes), fingerprints: Fingerprints.of(hashes) }
+inline fn Digest.in_group(self, group: Size) -> [u32] {
+  if @fingerprints is some(found) {
+    found.all[found.starts[group]..found.starts[group + 1]]
+  } else {
+    []
+  }
 }
 
 // The file no longer has the ids that it had.
@@ -83,12 +120,32 @@ fn Digest.ids<E>(self, read_again: fn(Span) -> Joined fails E | Changed) -> Join
   }
 }
 
+// Says for each piece whether its range overlaps another's.
+fn overlaps_among(digests: [Digest]) -> List<Bool> {
+  var is_overlapped = List.filled(digests.size, false), furthest: Size? = none
+  for number in List.filled_by(digests.size, n => n).sorted_by(n => digests[n].keys.least) {
+    keys = digests[number].keys
+    if keys.is_empty() { continue }
+    if furthest is some(other) {
+      if keys.overlaps(digests[other].keys) {
+        (is_overlapped[number], is_overlapped[other]) = (true, true)
+      }
+
+      if keys.greatest <= digests[other].keys.greatest { continue }
+    }
+
+    furthest = number
+  }
+
+  is_overlapped
+}
+
 // The fingerprints that match in one group, and the numbers of the pieces that have them.
 data Suspects { fingerprints: Set<u32> = Set(), pieces: List<Size> = [] }
 
 fn suspects_in(digests: [Digest], group: Size) -> Suspects {
   var all = List<u32>(), suspects = Suspects {}
-  for digest in digests { all.extend(digest.fingerprints.in_group(group)) }
+  for digest in digests { all.extend(digest.in_group(group)) }
   numbers.sort_u32s(edit all)
   for at in 1..all.size {
     if all[at] == all[at - 1] { suspects.fingerprints.add(all[at]) }
@@ -96,7 +153,7 @@ fn suspects_in(digests: [Digest], group: Size) -> Suspects {
 
   if suspects.fingerprints.is_empty() { return suspects }
   for number, digest in digests {
-    if digest.fingerprints.in_group(group).any(each => suspects.fingerprints.has(each)) {
+    if digest.in_group(group).any(each => suspects.fingerprints.has(each)) {
       suspects.pieces.push(number)
     }
   }
@@ -106,9 +163,17 @@ fn suspects_in(digests: [Digest], group: Size) -> Suspects {
 
 // Returns the first id that repeats an earlier one.
 pub fn first_repeat<E>(
-  digests: [Digest],
+  take digests: List<Digest>,
   read_again: fn(Span) -> Joined fails E | Changed,
 ) -> List<u8>? {
+  for number, is_overlapped in overlaps_among(digests) {
+    if not is_overlapped or digests[number].fingerprints is not none { continue }
+    var hashes = List<u64>()
+    digests[number].ids(read_again).each(id => hashes.push(names.hash(id)))
+    digests[number].fingerprints = Fingerprints.of(hashes)
+  }
+
+  if digests.all(digest => digest.fingerprints is none) { return none }
   by_group = parallel.filled_by(group_count, group => suspects_in(digests, group))
   var numbers_to_read = by_group.flat_map(suspects => suspects.pieces).sorted()
   numbers_to_read.dedup()

@@ -4,6 +4,12 @@ fn joined_of(list: [Text]) -> Joined {
   joined
 }
 
+fn keys_of(list: [Text]) -> Keys {
+  var keys = Keys()
+  for id in list { keys.add(key_of(id)) }
+  keys
+}
+
 // Every other piece is kept, and the rest are in a file that then holds `later`.
 fn repeat_in(pieces: [List<Text>], later: [List<Text>]) -> Text? {
   var digests = List<Digest>()
@@ -14,7 +20,7 @@ fn repeat_in(pieces: [List<Text>], later: [List<Text>]) -> Text? {
       :kept(joined_of(piece))
     }
 
-    digests.push(Digest(piece.map(id => names.hash(id)), recall))
+    digests.push(Digest(piece.map(id => names.hash(id)), keys_of(piece), Keys(), recall))
   }
 
   first_repeat(digests, span => joined_of(later[span.at]))?.utf8_lossy()
@@ -39,10 +45,32 @@ test "a repeat is found whatever group its hash is in" {
 }
 
 test "different ids with equal hashes aren't a repeat" {
-  colliding = Digest([names.hash("a"), names.hash("a")], :kept(joined_of(["a", "b"])))
+  hashes = [names.hash("a"), names.hash("a")]
+  colliding = Digest(hashes, keys_of(["b", "a"]), Keys(), :kept(joined_of(["b", "a"])))
   expect first_repeat([colliding], _ => Joined()) is none
 }
 
 test "a repeat isn't missed because the file has changed since" {
   expect repeat_in([["b", "a", "b"]], [["b", "a", "c"]]) fails Changed {}
+}
+
+test "a repeat is found among rising pieces, however their ranges lie" (runs: List<(u8, u8, u8)>) {
+  pieces = runs.first_items(6).map(((first, step, count)) => {
+    List.filled_by(count % 4, n => "A{first % 40 + n * (1 + step % 12)}")
+  })
+
+  all = pieces.flatten()
+  repeats = List.filled_by(all.size, at => at).filter(at => all[..at].has(all[at]))
+  expect repeat_of(pieces) == repeats.first().map(at => all[at])
+}
+
+test "ranges that only touch, or lie inside a third, overlap" {
+  expect repeat_of([["A1", "A2"], ["A2", "A3"]]) == "A2"
+  expect repeat_of([["A1", "A7", "A9"], ["A2", "A3"], [], ["A7"]]) == "A7"
+}
+
+test "pieces that rise, and are apart, keep no fingerprints and aren't read again" {
+  expect Digest([1, 2], keys_of(["A9", "A10"]), keys_of(["A11"]), :kept(Joined())).fingerprints
+    is none
+  expect repeat_in([["A9", "A10"], ["A1"], ["FA-00000001", "FA-00000002"]], []) is none
 }
