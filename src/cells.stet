@@ -10,9 +10,9 @@ pub data Row { text: [u8], starts: [Size] }
 
 pub inline fn Row.start_of(self, column: Size) -> Size { @starts[column] }
 
-pub inline fn Row.end_of(self, column: Size) -> Size { @starts[column + 1] - 1 }
+pub inline fn Row.end_of(self, column: Size) -> Int { @starts[column + 1] - 1 }
 
-pub inline fn Row.end(self) -> Size { @end_of(@starts.size - 2) }
+pub inline fn Row.end(self) -> Int { @end_of(@starts.size - 2) }
 
 // The cells from `first` to `last` as they're written, with their quotes and commas.
 pub inline fn Row.written(self, first: Size, last: Size) -> [u8] {
@@ -28,7 +28,12 @@ pub fn Row.without_first_cell(self) -> Row { Row { text: @text, starts: @starts[
 // just when their values are.
 pub inline fn Row.cell(self, column: Size) -> [u8] { without_quotes(@written(column, column)) }
 
-pub inline fn without_quotes(written: [u8]) -> [u8] {
+pub inline fn Row.is_blank(self, column: Size) -> Bool {
+  size = @end_of(column) - @start_of(column)
+  size == 0 or (size == 2 and @text[@start_of(column)] == '"')
+}
+
+inline fn without_quotes(written: [u8]) -> [u8] {
   if written.first() == '"' { written[1..written.size - 1] } else { written }
 }
 

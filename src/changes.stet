@@ -3,7 +3,6 @@ import ./assets { Cents, Life }
 import ./cells { Flaw, Row }
 import ./ids { Keys }
 import ./names { Names }
-import ./ordinary
 import ./pieces { Piece, Refusal }
 import ./register { Column, Header }
 import ./scanning
@@ -86,7 +85,7 @@ fn action_in(row: Row) -> Action {
 }
 
 fn Part.add_purchase(edit self, row: Row, ending: Str) {
-  ordinary.check_terms(row)
+  _ = register.read_terms(row, 0)
   @bought_keys.add(ids.key_of(row.cell(Int(Column.id))))
   @purchases.extend(row.written(Int(Column.id), Int(Column.rate)))
   @purchases.extend(",0,,")
@@ -114,7 +113,7 @@ fn check_blanks(row: Row, action: Action) {
       :revise => index == Int(Column.life)
     }
 
-    if is_used or row.cell(index).is_empty() { continue }
+    if is_used or row.is_blank(index) { continue }
     fail register.bad_cell(row, index, column_names()[index + 1], "blank for {action.name}")
   }
 }

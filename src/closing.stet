@@ -1,14 +1,14 @@
 // Closes a month for one piece of the register. Nothing here uses a port, so pieces can be closed
 // on all cores.
 import time
-import ./assets { Charge }
+import ./assets { Asset, Charge }
 import ./cells { Row }
 import ./changes { Changes }
 import ./ids { Digest, Joined, Keys, Recall }
 import ./journal { Journal, Trades }
 import ./lanes
 import ./names
-import ./ordinary { LastMonth }
+import ./ordinary
 import ./pieces { Piece }
 import ./register { Column, Header }
 import ./rewriting { RowWriter }
@@ -69,14 +69,14 @@ data Note { id_hash: u64, department_hash: u64, department: Size = 0, fate: Fate
 // what it will look up in a large table has time to arrive from memory.
 pub type Closer {
   pub totals: Totals = Totals(),
-  last_month: LastMonth,
+  reader: ordinary.Reader,
   batch: lanes.Batch = lanes.Batch(),
   notes: List<Note> = [],
   id_hashes: List<u64> = [],  // of the whole piece
 }
 
 pub fn Closer.new(plan: Plan) -> Closer {
-  Closer { last_month: LastMonth(plan.month.plus_months(-1)?.text() else "") }
+  Closer { reader: ordinary.Reader(plan.month.plus_months(-1)?.text() else "") }
 }
 
 // `buffer` is only there for its memory.
@@ -93,7 +93,7 @@ pub fn Closer.close(
   month = register.month_number(plan.month)
   scanning.each_batch(piece.text, plan.header.width, rows => {
     @hash_names(rows, plan.changes, edit keys)
-    @read_assets(rows)
+    @reader.read(rows, edit @batch)
     @find_departments(rows)
     if origin is :bought { @note_purchases(rows, edit findings) }
     @apply_changes(rows, plan.changes, edit findings)
@@ -146,13 +146,6 @@ simd fn Closer.hash_names(edit self, rows: Rows, given: Changes, edit keys: Keys
   }
 }
 
-simd fn Closer.read_assets(edit self, rows: Rows) {
-  @batch.clear()
-  for index in 0..rows.count {
-    @batch.push(ordinary.read_asset(rows.get(index), @last_month))
-  }
-}
-
 simd fn Closer.find_departments(edit self, rows: Rows) {
   for index, edit note in @notes {
     note.department = @totals.number_of(department_in(rows.get(index)), note.department_hash)
@@ -177,7 +170,7 @@ simd fn Closer.apply_changes(edit self, rows: Rows, given: Changes, edit finding
       findings.sales.add(department_in(row), id_in(row), @batch.get(index), proceeds)
       note.fate = :sold
     } else if change.new_life is some(life) {
-      @batch.revise(index, life)
+      @batch.set(index, Asset { ..@batch.get(index), life })
       note.fate = :revised
     }
   }

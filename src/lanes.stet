@@ -6,20 +6,20 @@
 // can round by. Assets whose numbers are too large for that get the plain version.
 import ./assets { Asset, Cents, Charge, Life, Method, Month, Rate }
 
-const width = 8
+pub const width = 8
 
-type Lane = Int where 0 <= it < width
+pub type Lane = Int where 0 <= it < width
 
 // Eight assets, stored a field at a time so that each field loads straight into vectors. An unused
-// lane holds an asset that's worth nothing.
-type Group {
+// lane may hold any asset.
+pub type Group {
   cost: [Cents; width] = [0; width],
   salvage: [Cents; width] = [0; width],
   accumulated: [Cents; width] = [0; width],
-  start: [Month; width] = [0; width],
-  life: [Life; width] = [1; width],
-  method: [Method; width] = [:straight; width],
-  rate: [Rate; width] = [0; width],
+  pub start: [Month; width] = [0; width],
+  pub life: [Life; width] = [1; width],
+  pub method: [Method; width] = [:straight; width],
+  pub rate: [Rate; width] = [0; width],
 }
   claim every k in 0..width { @salvage[k] + @accumulated[k] <= @cost[k] }
 
@@ -27,35 +27,44 @@ type Group {
 pub type Batch { groups: List<Group> = [], pub readonly size: Size = 0 }
   claim @groups.size == (@size + width - 1) / width
 
-pub fn Batch.new(capacity: Size = 0) -> Batch {
-  var batch = Batch {}
-  batch.groups.reserve(capacity / width + 1)
-  batch
+pub fn Batch.new() -> Batch { Batch {} }
+
+// Any new places hold assets that mean nothing until they're set.
+pub fn Batch.resize(edit self, size: Size) {
+  group_count = (size + width - 1) / width
+  @groups.truncate(group_count)
+  @groups.grow_to(group_count, Group {})
+  @size = size
 }
 
-pub inline fn Batch.push(edit self, asset: Asset) {
-  k = @size % width
-  if k == 0 { @groups.push(Group {}) }
-  edit group = @groups[@size / width]
-  group.cost[k] = asset.cost
-  group.salvage[k] = asset.salvage
-  group.accumulated[k] = asset.accumulated
-  group.start[k] = asset.start
-  group.life[k] = asset.life
-  group.method[k] = asset.method
-  group.rate[k] = asset.rate
-  @size += 1
-}
+pub inline fn Batch.group(self, number: Size) -> edit Group { @groups[number] }
 
-pub fn Batch.clear(edit self) {
-  @groups.clear()
-  @size = 0
-}
-
-pub fn Batch.revise(edit self, index: Size, life: Life) {
+pub inline fn Batch.set(edit self, index: Size, asset: Asset) {
   require index < @size
 
-  @groups[index / width].life[index % width] = life
+  @groups[index / width].set(index % width, asset)
+}
+
+pub inline fn Group.set_amounts(
+  edit self,
+  k: Lane,
+  cost: Cents,
+  salvage: Cents,
+  accumulated: Cents,
+) {
+  require salvage + accumulated <= cost
+
+  @cost[k] = cost
+  @salvage[k] = salvage
+  @accumulated[k] = accumulated
+}
+
+inline fn Group.set(edit self, k: Lane, asset: Asset) {
+  @set_amounts(k, asset.cost, asset.salvage, asset.accumulated)
+  @start[k] = asset.start
+  @life[k] = asset.life
+  @method[k] = asset.method
+  @rate[k] = asset.rate
 }
 
 pub inline fn Batch.get(self, index: Size) -> Asset {

@@ -2,7 +2,8 @@ import random
 
 fn batch_of(list: [Asset]) -> Batch {
   var batch = Batch()
-  for asset in list { batch.push(asset) }
+  batch.resize(list.size)
+  for index, asset in list { batch.set(index, asset) }
   batch
 }
 

@@ -1,155 +1,268 @@
-// Reads an ordinary row of the register a word at a time, and with no branch that depends on its
-// cells. Anything else is left to src/register: a mistake, quotes around a number, an amount of 100
-// million or more, or a leap day.
+// Reads ordinary rows of the register with SIMD, one row in each lane and one cell in each word.
+// Any other row is left to src/register: one with a mistake, quotes around a number, an amount of
+// 100 million or more, or a leap day.
 import hint
-import ./assets { Asset, Method }
+import ./assets { Method }
 import ./cells { Row }
 import ./digits
+import ./lanes { Batch, Group, Lane, width }
 import ./register { Column }
+import ./scanning { Rows }
 
-// A cell's value, which means nothing unless `doubts` is 0.
-data Guess { value: Size, doubts: u64 }
+const column_count = 11
 
-// `size` bytes from `at`, after enough zeros to make eight digits.
-inline fn whole_number(text: [u8], at: Size, size: Int) -> Guess {
-  values = (text.load_le64(at) ^ digits.zeros) <<% ((64 - 8 * size) & 63)
-  Guess {
-    value: digits.number_of(values),
-    doubts: digits.non_digits(values) | (u64.wrap(size - 1) >> 3),
+// The cells of eight rows, a column at a time.
+type Cells {
+  starts: [[Size; width]; column_count + 1] = [[0; width]; column_count + 1],
+  heads: [[u64; width]; column_count] = [[0; width]; column_count],  // their first eight bytes
+  // their last three, and a comma
+  tails: [[u64; width]; column_count] = [[0; width]; column_count],
+}
+
+// A row that can't be ordinary is given a blank `cost`.
+inline fn Cells.gather(edit self, k: Lane, row: Row) {
+  require row.starts.size > column_count
+
+  text = row.text
+  is_unnamed = row.is_blank(Int(Column.id)) or row.is_blank(Int(Column.department))
+  if is_unnamed or row.start_of(Int(Column.closed)) + 8 > text.size {
+    @starts[Int(Column.cost) + 1][k] = @starts[Int(Column.cost)][k]
+    return
+  }
+
+  @gather_cell(k, row, :cost)
+  @gather_cell(k, row, :salvage)
+  @gather_cell(k, row, :start)
+  @gather_cell(k, row, :life)
+  @gather_cell(k, row, :method)
+  @gather_cell(k, row, :rate)
+  @gather_cell(k, row, :accumulated)
+  @gather_cell(k, row, :charge)
+  @gather_cell(k, row, :closed)
+  end = row.start_of(column_count)
+  @starts[column_count][k] = end
+  @tails[Int(Column.closed)][k] = text.load_le32(end - 4)
+}
+
+// Loads the bytes on both sides of the cell's start.
+inline fn Cells.gather_cell(edit self, k: Lane, row: Row, column: Column) {
+  require column is not :id
+
+  at = row.start_of(Int(column))
+  @starts[Int(column)][k] = at
+  @tails[Int(column) - 1][k] = row.text.load_le32(at - 4)
+  @heads[Int(column)][k] = row.text.load_le64(at)
+}
+
+// Each of the functions below reads one column. A lane's value means nothing if that leaves any bit
+// set in its `doubts`.
+type Doubts = [u64; width]
+type Value = Int where 0 <= it < 1 << 40
+
+inline fn doubt_unless(is_fine: Bool) -> u64 {
+  if is_fine { 0 } else { 1 }
+}
+
+inline fn Cells.sizes(self, column: Column) -> [Int; width] {
+  (from, to) = (@starts[Int(column)], @starts[Int(column) + 1])
+  var sizes = [0; width]
+  for k in 0..width { sizes[k] = to[k] - from[k] - 1 }
+  sizes
+}
+
+// Reads just the first `sizes` bytes of each cell.
+inline fn Cells.whole_numbers(
+  self,
+  column: Column,
+  sizes: [Int; width],
+  edit doubts: Doubts,
+) -> [Value; width] {
+  heads = @heads[Int(column)]
+  var numbers = [Value(0); width]
+  for k in 0..width {
+    fits = (sizes[k] >= 1) & (sizes[k] <= 8)
+    size = if fits { sizes[k] } else { 8 }
+    values = (heads[k] ^ digits.zeros) <<% (8 * (8 - size))
+    numbers[k] = digits.number_of(values)
+    doubts[k] |= digits.non_digits(values) | doubt_unless(fits)
+  }
+
+  numbers
+}
+
+// Of the two lowest bytes.
+inline fn two_digits(values: u64) -> Int { 10 * Int(values & 0xff) + Int((values >> 8) & 0xff) }
+
+inline fn Cells.amounts(self, column: Column, edit doubts: Doubts) -> [Value; width] {
+  tails = @tails[Int(column)]
+  var sizes = @sizes(column), decimals = [u64(0); width]
+  for k in 0..width {
+    (has_two, has_one) = (tails[k] & 0xff == '.', tails[k] & 0xff00 == u64('.') << 8)
+    last_two = ((tails[k] ^ digits.zeros) >> 8) & 0xffff
+    decimals[k] = if has_two { last_two } else if has_one { last_two >> 8 } else { 0 }
+    sizes[k] -= if has_two { 3 } else if has_one { 2 } else { 0 }
+    doubts[k] |= digits.non_digits(decimals[k])
+  }
+
+  var amounts = @whole_numbers(column, sizes, edit doubts)
+  for k in 0..width { amounts[k] = 100 * amounts[k] + two_digits(decimals[k]) }
+  amounts
+}
+
+const date_pattern = "0000-00-".bytes.load_le64(0)
+const date_dashes: u64 = 0xff00_00ff_0000_0000
+
+// Has two bits for each month from the 0th, which say how many days over 28 it has.
+const extra_days: u64 = 0b11_10_11_10_11_11_10_11_10_11_00_11_00
+
+inline fn Cells.months(self, column: Column, edit doubts: Doubts) -> [Value; width] {
+  (heads, tails, sizes) = (@heads[Int(column)], @tails[Int(column)], @sizes(column))
+  var months = [Value(0); width]
+  for k in 0..width {
+    (head, days) = (heads[k] ^ date_pattern, ((tails[k] ^ digits.zeros) >> 8) & 0xffff)
+    year = 100 * two_digits(head) + two_digits(head >> 16)
+    (month, day) = (two_digits(head >> 40), two_digits(days))
+    last_day = 28 + Int((extra_days >> ((2 * month) & 63)) & 3)
+    is_real = (year >= 1) & (month >= 1) & (month <= 12) & (day >= 1) & (day <= last_day)
+    months[k] = max(year * 12 + month - 1, 0)
+    doubts[k] |= digits.non_digits(head)
+      | digits.non_digits(days)
+      | (head & date_dashes)
+      | doubt_unless(is_real & (sizes[k] == 10))
+  }
+
+  months
+}
+
+// What a cell has when it's a certain word of 3 to 11 bytes.
+data Word { size: Int, head: u64, head_mask: u64, tail: u64 }
+
+fn Word.of(text: [u8]) -> Word {
+  head = text.first_items(8)
+  Word {
+    size: text.size,
+    head: head.load_le64_padded(),
+    head_mask: head.map(_ => u8(0xff)).load_le64_padded(),
+    tail: text.last_items(3).load_le64_padded(),
   }
 }
 
-inline fn amount(row: Row, column: Column) -> Guess {
-  (start, end) = (row.start_of(Int(column)), row.end_of(Int(column)))
-  last = u64(row.text.load_le32(end - 3))
-
-  // The point and the decimals take 3 bytes, 2 or none.
-  fraction_size = (3 * Int(last & 0xff == '.')) | (2 * Int(last & 0xff00 == u64('.') << 8))
-  decimals = (((last >> 8) ^ digits.zeros) & 0xffff) >> (24 - 8 * fraction_size)
-  units = whole_number(row.text, start, end - start - fraction_size)
-  Guess {
-    value: 100 * units.value + 10 * Int(decimals & 0xff) + Int(decimals >> 8),
-    doubts: units.doubts | digits.non_digits(decimals),
+// Returns 1 in the lanes whose cell is `word`, and 0 in the others.
+inline fn Cells.matches(self, column: Column, word: Word) -> [u64; width] {
+  (heads, tails, sizes) = (@heads[Int(column)], @tails[Int(column)], @sizes(column))
+  Word { size, head, head_mask, tail } = word
+  var found = [u64(0); width]
+  for k in 0..width {
+    is_word = (sizes[k] == size) & (heads[k] & head_mask == head) & (tails[k] & 0xff_ffff == tail)
+    found[k] = if is_word { 1 } else { 0 }
   }
+
+  found
 }
 
-const last_days: [u8; 16] = [0, 31, 28, 31, 30, 31, 30, 31, 31, 30, 31, 30, 31, 0, 0, 0]
+const straight = Word.of(Method.straight.name)
+const declining = Word.of(Method.declining.name)
+const switched = Word.of(Method.switched.name)
+const sum_of_digits = Word.of(Method.digits.name)
 
-inline fn start_month(row: Row) -> Guess {
-  at = row.start_of(Int(Column.start))
-  head = row.text.load_le64(at) ^ word_of("0000-00-")
-  days = u64(row.text.load_le16(at + 8) ^ 0x3030)
-  year = digits.number_of(head <<% 32)
-  month = 10 * Int((head >> 40) & 0xff) + Int((head >> 48) & 0xff)
-  day = 10 * Int(days & 0xff) + Int(days >> 8)
+const method_order = [Method.straight, Method.declining, Method.switched, Method.digits]
 
-  is_valid = (row.end_of(Int(Column.start)) == at + 10)
-    & (year >= 1)
-    & (month <= 12)
-    & (day >= 1)
-    & (day <= last_days[month & 15])
-  dashes = head & 0xff00_00ff_0000_0000
-  Guess {
-    value: max(year * 12 + month - 1, 0),
-    doubts: digits.non_digits(head) | digits.non_digits(days) | dashes | u64(not is_valid),
+// Returns a mask of the lanes that aren't ordinary, whose assets mean nothing.
+inline fn Cells.read(self, last_month: Word, edit group: Group) -> u64 {
+  var doubts = [u64(0); width], rate_doubts = [u64(0); width]
+  cost = @amounts(:cost, edit doubts)
+  salvage = @amounts(:salvage, edit doubts)
+  accumulated = @amounts(:accumulated, edit doubts)
+  start = @months(:start, edit doubts)
+  life = @whole_numbers(:life, @sizes(:life), edit doubts)
+  (rate, rate_sizes) = (@amounts(:rate, edit rate_doubts), @sizes(:rate))
+  (is_straight, is_digits) = (@matches(:method, straight), @matches(:method, sum_of_digits))
+  (is_declining, is_switched) = (@matches(:method, declining), @matches(:method, switched))
+  (is_due, closed_sizes) = (@matches(:closed, last_month), @sizes(:closed))
+
+  for k in 0..width {
+    is_rate = (rate_doubts[k] == 0) & (rate[k] >= 1) & (rate[k] <= assets.full_rate)
+    with_rate = if is_rate { is_declining[k] | is_switched[k] } else { 0 }
+    without = if rate_sizes[k] == 0 { is_straight[k] | is_digits[k] } else { 0 }
+    may_close = if closed_sizes[k] == 0 { 1 } else { is_due[k] }
+    doubts[k] |= (((with_rate | without) & may_close) ^ 1)
+      | doubt_unless(life[k] >= 1)
+      | doubt_unless(salvage[k] + accumulated[k] <= cost[k])
   }
-}
 
-inline fn word_of(text: [u8]) -> u64 { text.load_le64_padded() }
+  // Each lane has to hold some valid asset, whatever its row had.
+  for k in 0..width {
+    is_valid = salvage[k] + accumulated[k] <= cost[k]
+    group.set_amounts(
+      k,
+      cost[k],
+      if is_valid { salvage[k] } else { 0 },
+      if is_valid { accumulated[k] } else { 0 },
+    )
+  }
 
-// A method's name is known by its size, its first four bytes and its last five, which may overlap.
-data Name { method: Method, size: Int, head: u32, tail: u64, has_rate: Bool }
+  for k in 0..width {
+    group.start[k] = if start[k] < 10_000 * 12 { start[k] } else { 0 }
+    group.life[k] = max(life[k], 1)
+    group.rate[k] = if (rate_sizes[k] != 0) & (rate[k] <= assets.full_rate) { rate[k] } else { 0 }
+  }
 
-const five_bytes: u64 = (1 << 40) - 1
-
-// The names differ in the low three bits of their second letters.
-fn names_by_second_letter() -> [Name; 8] {
-  var names = [Name { method: :straight, size: -1, head: 0, tail: 0, has_rate: false }; 8]
-  for method in Method.all {
-    name = method.name.bytes
-    names[Int(name[1] & 7)] = Name {
-      method,
-      size: name.size,
-      head: name.load_le32(0),
-      tail: word_of(name[name.size - 5..]),
-      has_rate: method is :declining | :switched,
+  var methods = [u64(0); width], doubtful: u64 = 0
+  for k in 0..width {
+    methods[k] = if is_declining[k] != 0 {
+      1
+    } else if is_switched[k] != 0 {
+      2
+    } else if is_digits[k] != 0 {
+      3
+    } else {
+      0
     }
   }
 
-  names
+  for k in 0..width { group.method[k] = method_order[Int(methods[k] & 3)] }
+  for k in 0..width {
+    doubtful |= if doubts[k] != 0 { u64(1) << k } else { 0 }
+  }
+
+  doubtful
 }
 
-const method_names = names_by_second_letter()
-
-// What the `closed` cell has to be, unless it's blank.
-pub type LastMonth { text: Text, word: u64 }
-
-pub fn LastMonth.new(text: Str) -> LastMonth { LastMonth { text, word: word_of(text) } }
-
-const seven_bytes: u64 = (1 << 56) - 1
-
-// Whether the words that are loaded from the cells up to this one are all inside the text.
-inline fn has_room(row: Row, last: Column) -> Bool { row.start_of(Int(last)) + 8 <= row.text.size }
-
-inline fn has_names(row: Row) -> Bool {
-  not row.cell(Int(Column.id)).is_empty() and not row.cell(Int(Column.department)).is_empty()
+// Reads the assets of rows that have been closed for `last_month`, or never.
+pub type Reader {
+  last_month: Text,
+  last_word: Word,
+  groups: List<Cells> = [],
+  plain_count: Size = 0,
 }
 
-// The row has to have its names, and room.
-inline fn terms(row: Row, accumulated: Guess) -> Asset? {
-  text = row.text
-  (cost, salvage, rate) = (amount(row, :cost), amount(row, :salvage), amount(row, :rate))
-  (start, life_at) = (start_month(row), row.start_of(Int(Column.life)))
-  life = whole_number(text, life_at, row.end_of(Int(Column.life)) - life_at)
+pub fn Reader.new(last_month: Str) -> Reader {
+  Reader { last_month, last_word: Word.of(last_month) }
+}
 
-  (method_at, method_end) = (row.start_of(Int(Column.method)), row.end_of(Int(Column.method)))
-  head = text.load_le32(method_at)
-  name = method_names[Int((head >> 8) & 7)]
-  tail = text.load_le64(method_end - 5) & five_bytes
-  misspelling =
-    u64(head ^ name.head) | (tail ^ name.tail) | u64.wrap((method_end - method_at) ^ name.size)
+// Leaves in `batch` what `register.read_asset` makes of each row, or fails as it would.
+pub simd fn Reader.read(edit self, rows: Rows, edit batch: Batch) {
+  require rows.width >= column_count
 
-  is_rate_blank = row.end_of(Int(Column.rate)) == method_end + 1
-  is_rate_valid = (rate.doubts == 0) & (rate.value >= 1) & (rate.value <= assets.full_rate)
-  is_valid = ((name.has_rate & is_rate_valid) | ((not name.has_rate) & is_rate_blank))
-    & (salvage.value + accumulated.value <= cost.value)
-    & (life.value >= 1)
-  doubts = cost.doubts | salvage.doubts | accumulated.doubts | start.doubts | life.doubts
-  if (doubts | misspelling | u64(not is_valid)) != 0 { return none }
+  batch.resize(rows.count)
+  group_count = rows.count.ceil_div(width)
+  @groups.grow_to(group_count, Cells {})
+  for index in 0..rows.count {
+    @groups[index / width].gather(index % width, rows.get(index))
+  }
 
-  Asset {
-    cost: cost.value,
-    salvage: salvage.value,
-    accumulated: accumulated.value,
-    start: start.value,
-    life: life.value,
-    method: name.method,
-    rate: rate.value * Int(name.has_rate),
+  for number in 0..group_count {
+    var doubtful = @groups[number].read(@last_word, edit batch.group(number))
+    while doubtful != 0 {
+      index = number * width + doubtful.trailing_zeros()
+      doubtful &= doubtful - 1
+      if index < rows.count { @read_plainly(rows.get(index), index, edit batch) }
+    }
   }
 }
 
-inline fn try_read(row: Row, last_month: LastMonth) -> Asset? {
-  if not has_room(row, :closed) or not has_names(row) { return none }
-  at = row.start_of(Int(Column.closed))
-  size = row.end_of(Int(Column.closed)) - at
-  is_last_month =
-    (size == last_month.text.size) & (row.text.load_le64(at) & seven_bytes == last_month.word)
-  if is_last_month | (size == 0) { terms(row, amount(row, :accumulated)) } else { none }
-}
-
-fn read_plainly(row: Row, last_month: LastMonth) -> Asset {
+fn Reader.read_plainly(edit self, row: Row, index: Size, edit batch: Batch) {
   hint.no_inline()
-  register.read_asset(row, last_month.text)
-}
-
-// Does what `register.read_asset` does.
-pub inline fn read_asset(row: Row, last_month: LastMonth) -> Asset {
-  try_read(row, last_month) else read_plainly(row, last_month)
-}
-
-// Fails where `register.read_terms` does.
-pub fn check_terms(row: Row) {
-  nothing = Guess { value: 0, doubts: 0 }
-  if has_room(row, :accumulated) and has_names(row) and terms(row, nothing) is not none { return }
-  _ = register.read_terms(row, 0)
+  @plain_count += 1
+  batch.set(index, register.read_asset(row, @last_month))
 }

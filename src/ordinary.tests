@@ -5,15 +5,22 @@ const desk = "D,O,1,0,2026-10-09,1,digits,,0,,"
 
 // Returns whether the row was ordinary. The blank lines give it room.
 fn expect_plain_answer(line: [u8], after: Str = "\n\n\n\n\n\n\n\n") -> Bool {
-  var is_ordinary = false
-  cells.each_row(concat([line, after]), Column.all.size, row => {
-    asset = try_read(row, LastMonth("2026-12")) else return
-    plain = register.read_asset(row, "2026-12") catch _ { panic("a mistake was accepted") }
-    expect asset == plain
-    is_ordinary = true
+  var reader = Reader("2026-12"), batch = Batch(), count = 0
+  scanning.each_batch(concat([line, after]), column_count, rows => {
+    expected = List.filled_by(
+      rows.count,
+      index => register.read_asset(rows.get(index), "2026-12"),
+    ) catch flaw {
+      expect reader.read(rows, edit batch) fails Flaw { .. }
+      return
+    }
+
+    reader.read(rows, edit batch) catch _ { panic("a valid row was refused") }
+    expect List.filled_by(batch.size, index => batch.get(index)) == expected
+    count += rows.count
   }) catch Flaw(_) {}
 
-  is_ordinary
+  count > 0 and reader.plain_count == 0
 }
 
 fn with_cell(line: Str, column: Column, cell: Str) -> Text {
@@ -40,6 +47,17 @@ test "a row with any byte changed, added or removed is read as the plain reader 
       _ = expect_plain_answer(concat([before, [byte], after]))
       _ = expect_plain_answer(concat([before, [byte], after[1..]]))
     }
+  }
+}
+
+test "a mistake is found in any lane" {
+  blank = each("", `""`)
+  for before in 0..2 * width {
+    for column in [Column.id, Column.department, Column.salvage] {
+      _ = expect_plain_answer("{truck}\n".repeat(before) + with_cell(truck, column, blank))
+    }
+
+    expect expect_plain_answer("{truck}\n".repeat(before) + desk)
   }
 }
 
@@ -73,3 +91,5 @@ test "so is anything like a number, in any cell, even at the end of the text" (
     _ = expect_plain_answer(with_cell("a,b,,,,,,,,,", column, cell), "\n".repeat(1 + tokens.size))
   }
 }
+
+expect column_count == Column.all.size

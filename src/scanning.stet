@@ -15,7 +15,7 @@ const usual_cells = 12
 pub type Rows {
   pub readonly text: [u8],
   starts: [Size],
-  width: Size,
+  pub readonly width: Size,
   stride: Size,
   pub readonly count: Size,
 }
