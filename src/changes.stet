@@ -195,6 +195,8 @@ pub inline fn Changes.may_have(self, bits: u64) -> Bool {
   filter_bits(bits) & ~@filter[filter_word(bits, @filter.size)] == 0
 }
 
+pub inline fn Changes.prefetch_change(self, bits: u64) { @ids.prefetch(bits) }
+
 // Returns the number of the asset's change. `bits` has to be the id's hash.
 pub inline fn Changes.find(self, id: [u8], bits: u64) -> Size? { @ids.find(id, bits) }
 

@@ -72,6 +72,7 @@ pub type Closer {
   reader: ordinary.Reader,
   batch: lanes.Batch = lanes.Batch(),
   notes: List<Note> = [],
+  suspects: List<Size> = [],
   id_hashes: List<u64> = [],  // of the whole piece
 }
 
@@ -94,6 +95,7 @@ pub fn Closer.close(
   scanning.each_batch(piece.text, plan.header.width, rows => {
     @hash_names(rows, plan.changes, edit keys)
     @reader.read(rows, edit @batch)
+    @filter_changes(plan.changes)
     @find_departments(rows)
     if origin is :bought { @note_purchases(rows, edit findings) }
     @apply_changes(rows, plan.changes, edit findings)
@@ -103,8 +105,7 @@ pub fn Closer.close(
       lanes.charges(@batch, month)
     }
 
-    @add_to_totals(charges, origin)
-    @write_rows(rows, charges, edit out)
+    @book(rows, charges, origin, edit out)
   }) catch flaw {
     fail piece.refusal(flaw)
   }
@@ -159,9 +160,19 @@ fn Closer.note_purchases(self, rows: Rows, edit findings: Findings) {
   }
 }
 
-simd fn Closer.apply_changes(edit self, rows: Rows, given: Changes, edit findings: Findings) {
-  for index, edit note in @notes {
+// Lists the rows that may have a change.
+simd fn Closer.filter_changes(edit self, given: Changes) {
+  @suspects.clear()
+  for index, note in @notes {
     if not given.may_have(note.id_hash) { continue }
+    given.prefetch_change(note.id_hash)
+    @suspects.push(index)
+  }
+}
+
+fn Closer.apply_changes(edit self, rows: Rows, given: Changes, edit findings: Findings) {
+  for index in @suspects {
+    edit note = @notes[index]
     row = rows.get(index)
     number = given.find(id_in(row), note.id_hash) else continue
     findings.applied.push(number)
@@ -176,23 +187,19 @@ simd fn Closer.apply_changes(edit self, rows: Rows, given: Changes, edit finding
   }
 }
 
-// A sold asset has a charge too, which is ignored.
-simd fn Closer.add_to_totals(edit self, charges: [Charge], origin: Origin) {
+// Adds each asset to its department's totals, and writes its row. A sold one's charge is ignored.
+simd fn Closer.book(edit self, rows: Rows, charges: [Charge], origin: Origin, edit out: RowWriter) {
+  require rows.width > Int(Column.closed)
+
+  out.make_room(rows.count, rows.text_size())
   for index, note in @notes {
     edit movement = @totals.at(note.department)
-    asset = @batch.get(index)
+    (asset, charge) = (@batch.get(index), charges[index])
     if note.fate is :sold {
       movement.sell(asset, origin)
     } else {
-      movement.keep(asset, origin, charges[index])
+      movement.keep(asset, origin, charge)
+      out.write(rows.get(index), asset.after(charge), charge, note.fate is :revised)
     }
-  }
-}
-
-simd fn Closer.write_rows(self, rows: Rows, charges: [Charge], edit out: RowWriter) {
-  for index, note in @notes {
-    if note.fate is :sold { continue }
-    charge = charges[index]
-    out.write(rows.get(index), @batch.get(index).after(charge), charge, note.fate is :revised)
   }
 }

@@ -1,9 +1,9 @@
 // Writes the register's rows for the new month. It stores whole words and blocks, whatever a cell's
 // size, and lets the next one overwrite what's left over.
-import ./assets { Asset, Cents, Charge }
+import hint
+import ./assets { Asset, Cents, Charge, Life, Method }
 import ./cells { Row }
 import ./digits
-import ./money
 import ./register { Column }
 
 // Only the first `size` bytes have been written.
@@ -34,30 +34,47 @@ pub fn RowWriter.finish(take self) -> List<u8> {
   take @bytes
 }
 
-// This is more than a row can grow by, with the most that a store can pass its end by.
-const spare_bytes = 256
+// A row may gain a life of 19 digits, two amounts of 20 bytes, a month and a carriage return.
+const most_growth = 19 + 2 * 20 + 8 + 1
+const most_overrun = 96
+
+// Has to be called before the rows are written. `text_size` is their size as they were read.
+pub fn RowWriter.make_room(edit self, row_count: Size, text_size: Size) {
+  @bytes.grow_to(@size + text_size + row_count * most_growth + most_overrun, 0)
+}
 
 // Rewrites the row for `asset`, which already has the month's charge in it.
 pub inline fn RowWriter.write(edit self, row: Row, asset: Asset, charge: Charge, is_revised: Bool) {
-  (start, end) = (row.start_of(Int(Column.id)), row.end())
-  if @bytes.size - @size < end - start + spare_bytes { @make_room(end - start) }
-
-  edit out = @bytes[@size..]
-  var at = if is_revised or charge.switches {
-    put_changed_terms(edit out, row, asset)
+  edit out = @bytes[..]
+  var at = @size
+  out.prefetch(at + 1024)
+  out.prefetch(at + 1024 + 64)
+  if is_revised or charge.switches {
+    at = put_changed_terms(edit out, at, row, asset.life, asset.method)
   } else {
-    put_text<96>(edit out, 0, row.text, start, row.start_of(Int(Column.accumulated)))
+    at = put_text<96>(
+      edit out,
+      at,
+      row.text,
+      row.start_of(Int(Column.id)),
+      row.start_of(Int(Column.accumulated)),
+    )
   }
 
-  at = put_amount(edit out, at, asset.accumulated)
-  at = put_amount(edit out, at, charge.cents)
-  out.store_le64(at, @month)
-  at = put_text<32>(edit out, at + @month_size, row.text, row.end_of(Int(Column.closed)), end)
+  edit numbers = out[at..at + 64]
+  var size = put_amount(edit numbers, 0, asset.accumulated)
+  size = put_amount(edit numbers, size, charge.cents)
+  numbers.store_le64(size, @month)
+  at = put_text<32>(
+    edit out,
+    at + size + @month_size,
+    row.text,
+    row.end_of(Int(Column.closed)),
+    row.end(),
+  )
   out.store_le16(at, @ending)
-  @size += at + @ending_size
+  @size = at + @ending_size
 }
-
-fn RowWriter.make_room(edit self, row_size: Size) { @bytes.grow_by(row_size + 16 * spare_bytes, 0) }
 
 // Each of these returns where the next thing goes.
 inline fn put_text<usual_size>(
@@ -76,29 +93,50 @@ inline fn put_text<usual_size>(
 }
 
 fn put(edit out: [u8], at: Size, bytes: [u8]) -> Size {
+  hint.no_inline()
   out[at..at + bytes.size].copy_from(bytes)
   at + bytes.size
 }
 
 // A comma follows the amount.
 inline fn put_amount(edit out: [u8], at: Size, cents: Cents) -> Size {
-  if cents >= 100 * digits.limit { return put_large_amount(edit out, at, cents) }
-  values = digits.values_of(cents / 100)
-  leading_zeros = (values | (1 << 56)).trailing_zeros() >> 3
-  out.store_le64(at, (values ^ digits.zeros) >> (8 * leading_zeros))
-  out.store_le32(at + 8 - leading_zeros, fractions[cents % 100])
-  at + 12 - leading_zeros
+  if cents >= digits.limit { return at + put_large_amount(edit out[at..], cents) }
+  values = digits.values_of(cents)
+  zero_bits = (values | (1 << 40)).trailing_zeros() & 56
+  point = at + 6 - (zero_bits >> 3)
+  out.store_le64(at, (values ^ digits.zeros) >> zero_bits)
+  out.store_le32(point, u32((values >> 48) << 8) ^ no_cents)
+  point + 4
 }
 
-const fractions: List<u32> = List.filled_by(100, n => ".{n.zero_pad(2)},".bytes.load_le32(0))
+const no_cents = ".00,".bytes.load_le32(0)
 
-fn put_large_amount(edit out: [u8], at: Size, cents: Cents) -> Size {
-  put(edit out, at, "{money.text(cents)},")
+// Returns its size.
+fn put_large_amount(edit out: [u8], cents: Cents) -> Size {
+  require cents >= digits.limit
+
+  hint.no_inline()
+  point = put_number(edit out, 0, cents / 100)
+  out.store_le32(point, u32((digits.values_of(cents % 100) >> 48) << 8) ^ no_cents)
+  point + 4
+}
+
+fn put_number(edit out: [u8], at: Size, number: Int) -> Size {
+  require number >= 1
+
+  end = at + number.ilog10() + 1
+  var rest = number
+  for place in reverse at..end { (out[place], rest) = ('0' + u8(rest % 10), rest / 10) }
+  end
 }
 
 // Writes the cells from `id` to `rate`, and a comma.
-fn put_changed_terms(edit out: [u8], row: Row, asset: Asset) -> Size {
-  var at = put(edit out, 0, row.written(Int(Column.id), Int(Column.start)))
-  at = put(edit out, at, ",{asset.life},{asset.method.name},")
-  put(edit out, at, row.text[row.start_of(Int(Column.rate))..row.start_of(Int(Column.accumulated))])
+fn put_changed_terms(edit out: [u8], from: Size, row: Row, life: Life, method: Method) -> Size {
+  hint.no_inline()
+  var at =
+    put(edit out, from, row.text[row.start_of(Int(Column.id))..row.start_of(Int(Column.life))])
+  at = put_number(edit out, at, life)
+  out[at] = ','
+  at = put(edit out, at + 1, method.name)
+  put(edit out, at, row.text[row.end_of(Int(Column.method))..row.start_of(Int(Column.accumulated))])
 }

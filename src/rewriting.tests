@@ -1,8 +1,9 @@
-import ./register
+import ./money
 
 fn rewritten(line: Str, charge: Charge, ending: Str = "\n") -> Text {
   var out = RowWriter("what was here before".bytes, "2027-01", ending)
   cells.each_row(line, Column.all.size + 1, row => {
+    out.make_room(1, row.end() - row.start_of(0) + 1)
     out.write(row, register.read_asset(row, "2026-12").after(charge), charge, false)
   })
 
@@ -30,4 +31,18 @@ test "an amount is written as the plain version writes it" (cents: Cents, size: 
   shorter = cents >> (size % 63)
   end = put_amount(edit out, 0, shorter)
   expect out[..end].utf8_lossy() == "{money.text(shorter)},"
+}
+
+test "there's room for a row that grows as much as any can" {
+  var out = RowWriter([], "2027-01", "\r\n")
+  (line, most) = ("A,B,92233720368547758.07,0,2026-03-31,1,digits,,0,,\n", Int.max_value())
+  out.make_room(50, 50 * line.size)
+  cells.each_row(line.repeat(50), Column.all.size, row => {
+    asset = Asset { ..register.read_asset(row, ""), accumulated: most, life: most }
+    out.write(row, asset, Charge { cents: most }, true)
+  })
+
+  amount = money.text(most)
+  expect out.finish().utf8_lossy()
+    == "A,B,{amount},0,2026-03-31,{most},digits,,{amount},{amount},2027-01\r\n".repeat(50)
 }
