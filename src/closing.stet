@@ -63,7 +63,7 @@ pub fn Summary.write_journal<E>(self, date: time.Date, add: fn([u8]) fails E) {
 type Fate = kept | revised | sold
 
 // What's known so far of one row of a batch.
-data Note { id_hash: u64, department_hash: u64, department: Size = 0, fate: Fate = :kept }
+data Note { id_hash: u64, department: Size, fate: Fate = :kept }
 
 // One core's totals so far, and its scratch space. Each step takes a whole batch of rows, so that
 // what it will look up in a large table has time to arrive from memory.
@@ -93,10 +93,9 @@ pub fn Closer.close(
   var out = RowWriter(buffer, plan.month.text(), plan.header.ending())
   month = register.month_number(plan.month)
   scanning.each_batch(piece.text, plan.header.width, rows => {
-    @hash_names(rows, plan.changes, edit keys)
+    @note_names(rows, plan.changes, edit keys)
     @reader.read(rows, edit @batch)
     @filter_changes(plan.changes)
-    @find_departments(rows)
     if origin is :bought { @note_purchases(rows, edit findings) }
     @apply_changes(rows, plan.changes, edit findings)
     charges = if plan.is_plain {
@@ -134,23 +133,21 @@ inline fn id_in(row: Row) -> [u8] { row.cell(Int(Column.id)) }
 
 inline fn department_in(row: Row) -> [u8] { row.cell(Int(Column.department)) }
 
-simd fn Closer.hash_names(edit self, rows: Rows, given: Changes, edit keys: Keys) {
-  @notes.clear()
-  for index in 0..rows.count {
-    row = rows.get(index)
-    note = Note { id_hash: names.hash(id_in(row)), department_hash: names.hash(department_in(row)) }
-    given.prefetch(note.id_hash)
-    @totals.prefetch(note.department_hash)
-    keys.add(ids.key_of(id_in(row)))
-    @id_hashes.push(note.id_hash)
-    @notes.push(note)
-  }
-}
+simd fn Closer.note_names(edit self, rows: Rows, given: Changes, edit keys: Keys) {
+  require rows.width > Int(Column.closed)
 
-simd fn Closer.find_departments(edit self, rows: Rows) {
+  @notes.truncate(rows.count)
+  @notes.grow_to(rows.count, Note { id_hash: 0, department: 0 })
   for index, edit note in @notes {
-    note.department = @totals.number_of(department_in(rows.get(index)), note.department_hash)
+    row = rows.get(index)
+    id = id_in(row)
+    id_hash = names.hash(id)
+    given.prefetch(id_hash)
+    keys.add(ids.key_of(id))
+    note = Note { id_hash, department: @totals.number_of(department_in(row)) }
   }
+
+  for note in @notes { @id_hashes.push(note.id_hash) }
 }
 
 fn Closer.note_purchases(self, rows: Rows, edit findings: Findings) {

@@ -4,17 +4,30 @@
 // Up to this size, a name is told from all others by its size and three words, which may overlap.
 const short_size = 24
 
-inline fn words_of(name: [u8]) -> (u64, u64, u64) {
-  if name.size < 8 { return (name.load_le64_padded(), 0, 0) }
+pub type Outline { size: Size, first: u64, middle: u64, last: u64 }
+
+pub inline fn Outline.of(name: [u8]) -> Outline {
+  if name.size < 8 {
+    return Outline { size: name.size, first: name.load_le64_padded(), middle: 0, last: 0 }
+  }
+
   last = name.size - 8
-  (name.load_le64(0), name.load_le64(last >> 1), name.load_le64(last))
+  Outline {
+    size: name.size,
+    first: name.load_le64(0),
+    middle: name.load_le64(last >> 1),
+    last: name.load_le64(last),
+  }
+}
+
+// Is true just when the names are equal and short.
+pub inline fn Outline.is_surely(self, other: Outline) -> Bool {
+  differences = (@first ^ other.first) | (@middle ^ other.middle) | (@last ^ other.last)
+  differences | u64(@size ^ other.size) == 0 and @size <= short_size
 }
 
 inline fn is_same(one: [u8], other: [u8]) -> Bool {
-  if one.size != other.size { return false }
-  if one.size > short_size { return one == other }
-  (a, b) = (words_of(one), words_of(other))
-  (a.0 ^ b.0) | (a.1 ^ b.1) | (a.2 ^ b.2) == 0
+  if one.size > short_size { one == other } else { Outline.of(one).is_surely(Outline.of(other)) }
 }
 
 // Each salt has a byte that's never in UTF-8, so no word of a name can make a factor 0.
@@ -23,7 +36,7 @@ const salts: [u64; 3] = [0x9e37_79b9_7f4a_ff15, 0xe703_7ed1_a0b4_ffdb, 0x8ebc_6a
 inline fn mix(a: u64, b: u64) -> u64 { (a *% b) ^ a.mul_high(b) }
 
 pub inline fn hash(name: [u8]) -> u64 {
-  (first, middle, last) = words_of(name)
+  Outline { first, middle, last, .. } = Outline.of(name)
   var state = mix(first ^ salts[0], last ^ salts[1]) ^ u64(name.size)
   if name.size > short_size {
     for at in 8..name.size - 8 by 8 { state = mix(state, name.load_le64(at) ^ salts[0]) ^ state }
@@ -55,6 +68,12 @@ pub inline fn Names.find(self, name: [u8], bits: u64) -> Size? {
     if is_same(@get(slot - 1), name) { return slot - 1 }
     at = (at + 1) & mask
   }
+}
+
+// Returns the number that a name with this hash most likely has.
+pub inline fn Names.guess(self, bits: u64) -> Size? {
+  slot = Int(@slots[Int(bits >> 1) & (@slots.size - 1)])
+  if slot == 0 { none } else { slot - 1 }
 }
 
 // Starts to load the memory that `find` will need first.

@@ -1,9 +1,10 @@
 // How each department's book value moved over the month.
 import csv
+import hint
 import ./assets { Asset, Charge }
 import ./cells
 import ./money { Total }
-import ./names { Names }
+import ./names { Names, Outline }
 
 // Whether an asset was in the register already, or came this month.
 pub type Origin = held | bought
@@ -50,18 +51,33 @@ fn Movement.add(edit self, other: Movement) {
   @closing += other.closing
 }
 
-// Each department's name is as `Row.cell` returned it, and its number is its place in `movements`.
-pub type Totals { departments: Names = Names(), movements: List<Movement> = [] }
+// Each department's name is as `Row.cell` returned it, and its number is its place in the lists.
+pub type Totals {
+  departments: Names = Names(),
+  outlines: List<Outline> = [],
+  movements: List<Movement> = [],
+}
 
 pub fn Totals.new() -> Totals { Totals {} }
 
-pub inline fn Totals.prefetch(self, bits: u64) { @departments.prefetch(bits) }
+pub inline fn Totals.number_of(edit self, department: [u8]) -> Size {
+  if @departments.guess(names.hash(department)) is some(number)
+      and @outlines[number].is_surely(Outline.of(department)) {
+    @movements.prefetch(number)
+    return number
+  }
 
-// `bits` has to be the department's hash.
-pub inline fn Totals.number_of(edit self, department: [u8], bits: u64) -> Size {
-  number = @departments.add(department, bits)
-  if number == @movements.size { @movements.push(Movement {}) }
-  @movements.prefetch(number)
+  @find_or_add(department)
+}
+
+fn Totals.find_or_add(edit self, department: [u8]) -> Size {
+  hint.no_inline()
+  number = @departments.add(department, names.hash(department))
+  if number == @movements.size {
+    @outlines.push(Outline.of(department))
+    @movements.push(Movement {})
+  }
+
   number
 }
 
@@ -72,8 +88,7 @@ pub fn Totals.add(edit self, take other: Totals) {
     self = other
   } else {
     for number, movement in other.movements {
-      department = other.departments.get(number)
-      own_number = @number_of(department, names.hash(department))
+      own_number = @find_or_add(other.departments.get(number))
       @movements[own_number].add(movement)
     }
   }
