@@ -1,5 +1,6 @@
 table Token  | text: Str {
   letter     | "a"
+  small_id   | "id"
   digit      | "1"
   id         | "ID"
   accent     | "é"
@@ -24,10 +25,12 @@ fn expect_library_row(department: Str, id: Str) {
   expected.write_row(["1", "2027-01-31", "sale", department, id, "Accounts receivable", "0.05", ""])
   expected.write_row(["1", "2027-01-31", "sale", department, id, "Gain on sale", "", "0.05"])
 
-  var out = Journal { date: "2027-01-31", lines: [] }, subject = List<u8>()
+  var out = Journal(time.Date.parse("2027-01-31") else panic("it's a date")), subject = List<u8>()
+  out.drain(_ => {})
   add_subject(edit subject, department.replace(`"`, `""`), id.replace(`"`, `""`))
   out.add(Entry.sale(0, 0, 5), subject)
-  expect out.lines.utf8_lossy() == expected.take_text()
+  text = expected.take_text()
+  out.drain(lines => { expect lines.utf8_lossy() == text })
 }
 
 test "any names are written as the csv library would write their rows" (
@@ -46,5 +49,12 @@ test "so is every name of three tokens" {
         expect_library_row("Fleet", name)
       }
     }
+  }
+}
+
+test "so are simple names that a spreadsheet might take for something else" {
+  for name in ["1-2", "1/2", "1.5", "1 234", "1e5", "007", "TRUE", "sep", "MAR-12", "a-1 b_c.d/e"] {
+    expect is_simple(name)
+    expect_library_row(name, name)
   }
 }

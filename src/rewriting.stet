@@ -1,10 +1,9 @@
-// Writes the register's rows for the new month. It stores whole words and blocks, whatever a cell's
-// size, and lets the next one overwrite what's left over.
+// Writes the register's rows for the new month.
 import hint
-import ./assets { Asset, Cents, Charge, Life, Method }
+import ./assets { Asset, Charge, Life, Method }
 import ./cells { Row }
-import ./digits
 import ./register { Column }
+import ./stores { put, put_amount, put_number, put_text }
 
 // Only the first `size` bytes have been written.
 pub type RowWriter {
@@ -74,60 +73,6 @@ pub inline fn RowWriter.write(edit self, row: Row, asset: Asset, charge: Charge,
   )
   out.store_le16(at, @ending)
   @size = at + @ending_size
-}
-
-// Each of these returns where the next thing goes.
-inline fn put_text<usual_size>(
-  edit out: [u8],
-  at: Size,
-  text: [u8],
-  start: Size,
-  end: Size,
-) -> Size {
-  if end - start <= usual_size and start + usual_size <= text.size {
-    out[at..at + usual_size].copy_from(text[start..start + usual_size])
-    return at + end - start
-  }
-
-  put(edit out, at, text[start..end])
-}
-
-fn put(edit out: [u8], at: Size, bytes: [u8]) -> Size {
-  hint.no_inline()
-  out[at..at + bytes.size].copy_from(bytes)
-  at + bytes.size
-}
-
-// A comma follows the amount.
-inline fn put_amount(edit out: [u8], at: Size, cents: Cents) -> Size {
-  if cents >= digits.limit { return at + put_large_amount(edit out[at..], cents) }
-  values = digits.values_of(cents)
-  zero_bits = (values | (1 << 40)).trailing_zeros() & 56
-  point = at + 6 - (zero_bits >> 3)
-  out.store_le64(at, (values ^ digits.zeros) >> zero_bits)
-  out.store_le32(point, u32((values >> 48) << 8) ^ no_cents)
-  point + 4
-}
-
-const no_cents = ".00,".bytes.load_le32(0)
-
-// Returns its size.
-fn put_large_amount(edit out: [u8], cents: Cents) -> Size {
-  require cents >= digits.limit
-
-  hint.no_inline()
-  point = put_number(edit out, 0, cents / 100)
-  out.store_le32(point, u32((digits.values_of(cents % 100) >> 48) << 8) ^ no_cents)
-  point + 4
-}
-
-fn put_number(edit out: [u8], at: Size, number: Int) -> Size {
-  require number >= 1
-
-  end = at + number.ilog10() + 1
-  var rest = number
-  for place in reverse at..end { (out[place], rest) = ('0' + u8(rest % 10), rest / 10) }
-  end
 }
 
 // Writes the cells from `id` to `rate`, and a comma.

@@ -26,13 +26,6 @@ test "so are rows of any length, with amounts of any length" {
   }
 }
 
-test "an amount is written as the plain version writes it" (cents: Cents, size: u8) {
-  var out = [u8(0); 32]
-  shorter = cents >> (size % 63)
-  end = put_amount(edit out, 0, shorter)
-  expect out[..end].utf8_lossy() == "{money.text(shorter)},"
-}
-
 test "there's room for a row that grows as much as any can" {
   var out = RowWriter([], "2027-01", "\r\n")
   (line, most) = ("A,B,92233720368547758.07,0,2026-03-31,1,digits,,0,,\n", Int.max_value())
