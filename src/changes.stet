@@ -41,7 +41,7 @@ pub fn parse_header(line: [u8], register_header: Header) -> Header {
 }
 
 // One row that sells or revises an asset. Its amount is the proceeds or the new life.
-data Edit { line: Int, id_end: Size, action: Action, amount: Int }
+data Edit { line: Int, id_end: Size, id_hash: u64, action: Action, amount: Int }
 
 // What one piece of the file says, up to any mistake. Pieces can be read on all cores.
 pub type Part {
@@ -95,8 +95,9 @@ fn Part.add_purchase(edit self, row: Row, ending: Str) {
 
 // The edit is kept even if its amount is wrong, since a second sale is the row's first mistake.
 fn Part.add_edit(edit self, row: Row, action: Action, line: Int) {
-  @edited_ids.extend(row.cell(Int(Column.id)))
-  @edits.push(Edit { line, id_end: @edited_ids.size, action, amount: 1 })
+  id = row.cell(Int(Column.id))
+  @edited_ids.extend(id)
+  @edits.push(Edit { line, id_end: @edited_ids.size, id_hash: names.hash(id), action, amount: 1 })
   @edits[@edits.size - 1].amount = if action is :sell {
     register.read_amount(row, proceeds_column, "proceeds")
   } else {
@@ -131,6 +132,8 @@ pub fn Gathered.add(edit self, take part: Part) {
   if @mistake is not none { return }
   @changes.file = part.file
   @changes.bought_keys.add_all(part.bought_keys)
+  for each in part.edits { @changes.prefetch_change(each.id_hash) }
+
   var start: Size = 0
   for each in part.edits {
     @changes.add(part.edited_ids[start..each.id_end], each) catch refusal {
@@ -153,7 +156,7 @@ pub fn Gathered.finish(take self) -> (Changes, Deque<Piece>) {
 }
 
 fn Changes.add(edit self, id: [u8], each: Edit) {
-  number = @ids.add(id, names.hash(id))
+  number = @ids.add(id, each.id_hash)
   if number == @list.size { @list.push(Change { line: each.line }) }
   edit change = @list[number]
   if each.action is :sell {
