@@ -77,7 +77,7 @@ fn save_results(out: Path, plan: Plan, piece_bytes: Size) {
   Console.print("{plan.month}: charged {money.text(all.charged)} on {held}")
 }
 
-fn run(options: Options, piece_bytes: Size) {
+fn run(options: Options, piece_bytes: Size, workers: Size) {
   var source = Source.open(options.register.path())
   line = source.first_line()
   header = Header.parse(line.text, register.column_names()) catch flaw { fail line.refusal(flaw) }
@@ -90,17 +90,17 @@ fn run(options: Options, piece_bytes: Size) {
   (given, purchases) = gathered.finish()
   plan = Plan { month: options.month, header, changes: given, is_plain: options.plain }
   out = options.out.path()
-  with Pieces = relay.Dealer(source, piece_bytes, purchases), Relay = relay.Exchange() {
-    cores.each(1 + relay.worker_count(), core => {
+  with Pieces = relay.Dealer(source, piece_bytes, purchases), Relay = relay.Exchange(workers) {
+    cores.each(1 + workers, core => {
       if core == 0 { save_results(out, plan, piece_bytes) } else { relay.work(plan) }
     })
   }
 }
 
-// The tests pass a small size, so that a short file has many pieces.
-fn command(piece_bytes: Size) -> u8 {
+// The tests pass a small size and several workers, so that a short file is shared among them.
+fn command(piece_bytes: Size, workers: Size) -> u8 {
   options = cli.read<Options>("depreciate") catch e { return cli.report(e) }
-  run(options, piece_bytes) catch failure {
+  run(options, piece_bytes, workers) catch failure {
     return match failure {
       Refusal(refusal) => io.report(1, "depreciate: {refusal}")
       RepeatedId(repeated) => io.report(1, "depreciate: {repeated}")
@@ -112,4 +112,7 @@ fn command(piece_bytes: Size) -> u8 {
   0
 }
 
-fn main() -> u8 { command(usual_piece_bytes) }
+// One core is left for the writer.
+fn main() -> u8 {
+  command(usual_piece_bytes, workers: max(cores.count() - 1, 1))
+}

@@ -204,7 +204,7 @@ test "whatever fails, the folder has all of the results or isn't there" with sce
 test "that holds while the files are synced early too" with scenarios {
   files = [("in.csv", december.bytes)]
   scenarios.run(
-    () => command(16),
+    () => command(16, workers: 2),
     autostart: false,
     files: files,
     () => check_all_or_nothing(close_january),
@@ -215,13 +215,19 @@ test "two runs at once act as if one ran after the other" with scenarios {
   with_tool(() => check_concurrent(close_january, close_january + " --plain", busy: ["busy"]))
 }
 
-fn expect_plain_results(sample: Sample, piece_bytes: Size) {
+fn expect_plain_results(sample: Sample, piece_bytes: Size, varies_order: Bool = false) {
   files = [("in.csv", sample.register[..]), ("changes.csv", sample.changes[..])]
-  scenarios.run(() => command(piece_bytes), autostart: false, files: files, () => {
-    result = run_command("{close_january} --changes changes.csv")
+  scenarios.run(() => command(piece_bytes, workers: 3), autostart: false, files: files, () => {
+    line = "{close_january} --changes changes.csv"
+    result = if varies_order {
+      simulate(only: [], () => run_command(line))
+    } else {
+      run_command(line)
+    }
+
     expected = plain.close(sample.register, sample.changes) catch refusal {
-      line: LogLine = "depreciate: {system.unquoted_line(refusal.message)}"
-      expect result == CommandResult { exit_code: 1, stderr: "{line}\n" }
+      said: LogLine = "depreciate: {system.unquoted_line(refusal.message)}"
+      expect result == CommandResult { exit_code: 1, stderr: "{said}\n" }
       expect read_file_bytes("jan/register.csv") is none
       return
     }
@@ -244,4 +250,18 @@ test "generated files give the plain version's results, in pieces of any size" (
 
 test "so does a longer register" with scenarios {
   expect_plain_results(samples.generate(u64(each(0..4)), 1500, false), 1 << 15)
+}
+
+test "so do several workers, in whatever order they act" with scenarios {
+  expect_plain_results(samples.generate(7, 16, false), 200, varies_order: true)
+}
+
+test "the first of several mistakes is named, whichever worker finds one first" with scenarios {
+  rows = List.filled_by(9, n => "A{n},D,1,{if n < 3 { 0 } else { 2 }},2027-01-01,1,digits,,0,,\n")
+  sample = Sample {
+    register: "{header}\n{rows.join("")}".bytes,
+    changes: "{changes_header}\n".bytes,
+  }
+
+  expect_plain_results(sample, 40, varies_order: true)
 }

@@ -1,6 +1,5 @@
 // Closes a register on all cores. Workers take turns to read a piece, close it while it's in their
 // cache, and leave its rows for the one core that writes them, in order.
-import cores
 import io
 import tasks
 import ./cells { Flaw }
@@ -60,6 +59,7 @@ pub type Exchange {
 }
 
 pub locked port Relay = Exchange {
+  open,
   take_buffer,
   give_buffer,
   put,
@@ -69,7 +69,15 @@ pub locked port Relay = Exchange {
   take_verdict,
 }
 
-pub fn Exchange.new() -> Exchange { Exchange { workers: worker_count() } }
+pub fn Exchange.new(workers: Size) -> Exchange { Exchange { workers } }
+
+const buffers_per_worker = 3
+
+// Lets the workers start.
+fn Exchange.open(edit self) {
+  @spare.grow_by(@workers * buffers_per_worker, [])
+  row_buffer_freed.wake_all()
+}
 
 fn Exchange.take_buffer(edit self) -> List<u8>? { @spare.pop() }
 
@@ -152,15 +160,9 @@ fn judge_ids(plan: Plan, take numbered: List<(Size, Digest)>) -> Verdict {
   if repeat is some(id) { :repeated(RepeatedId { id: cells.value_of(id) }) } else { :all_different }
 }
 
-const buffers_per_worker = 3
-
-// The writer's core is the other one.
-pub fn worker_count() -> Size { (cores.count() - 1).clamp(1, 255) }
-
 // Passes on all of the closed rows, in order.
 pub fn collect<E>(plan: Plan, add: fn([u8]) fails E) -> Summary {
-  for _ in 0..worker_count() * buffers_per_worker { Relay.give_buffer([]) }
-
+  Relay.open()
   var summary = Summary { is_applied: List.filled(plan.changes.count(), false) }
   loop {
     :ok(outcome) = outcome_ready.wait_for_item(() => Relay.next())

@@ -1,5 +1,5 @@
 #!/bin/sh
-# Closes a register of two million assets, which takes many rounds of pieces.
+# Closes a register of two million assets, which takes many pieces.
 set -eu
 
 awk 'BEGIN {
@@ -32,3 +32,28 @@ expect_refusal() {
 
 expect_refusal 'B,D,1,2,2027-01-01,1,straight,,0,,' 'line 2000002: salvage is more than cost'
 expect_refusal 'A7,D,1,0,2027-01-01,1,straight,,0,,' 'more than one asset has the id A7'
+
+# A file isn't kept in memory as a pipe is, so its pieces are read again to compare their ids.
+{ cat in.csv; echo 'A1234567,D,1,0,2027-01-01,1,straight,,0,,'; } > repeated.csv
+code=0
+"$PROGRAM" repeated.csv --month 2027-01 --out refused 2> err || code=$?
+test "$code" = 1
+grep -qF 'more than one asset has the id A1234567' err
+rm repeated.csv
+
+# With its ids in no order and many changes, a file gives the same results as a pipe.
+awk -F, -v OFS=, 'NR > 1 { $1 = sprintf("A%d", (NR - 2) * 7919 % 2000000) } 1' in.csv > mixed.csv
+awk 'BEGIN {
+  print "action,id,department,cost,salvage,start,life,method,rate,proceeds"
+  for (n = 0; n < 20000; n++) {
+    printf "buy,B%d,D%d,900,0,2027-01-09,36,straight,,\n", n, n % 700
+    if (n % 2) printf "sell,A%d,,,,,,,,50\n", n * 97
+    else printf "revise,A%d,,,,,48,,,\n", n * 97
+  }
+}' > changes.csv
+
+"$PROGRAM" mixed.csv --month 2027-01 --changes changes.csv --out mixed > summary
+cat mixed.csv | "$PROGRAM" /dev/stdin --month 2027-01 --changes changes.csv --out piped > /dev/null
+diff -r mixed piped
+grep -qF 'on 2,010,000 assets' summary
+test "$(grep -c ',sale,.*,Equipment,' mixed/journal.csv)" = 10000
