@@ -25,13 +25,6 @@ pub inline fn parse(text: [u8]) -> Int? {
   (units * 100).checked_add(fraction)
 }
 
-pub inline fn write(edit out: List<u8>, hundredths: Int) {
-  require hundredths >= 0
-
-  out.extend_number(hundredths / 100, 10)
-  out.extend(['.', '0' + u8(hundredths % 100 / 10), '0' + u8(hundredths % 10)])
-}
-
 pub fn text(total: Total) -> Text {
   require total >= 0
 

@@ -27,11 +27,8 @@ test "anything but a plain amount is refused" {
 type Amount = Int where it >= 0
 
 test "an amount is written as a Decimal is, and reads back" (hundredths: Amount) {
-  var out = List<u8>()
-  write(edit out, hundredths)
-  expect out.utf8_lossy() == Reference.units(hundredths).text()
-  expect out.utf8_lossy() == text(hundredths)
-  expect parse(out) == hundredths
+  expect text(hundredths) == Reference.units(hundredths).text()
+  expect parse(text(hundredths)) == hundredths
 }
 
 type Reference = Decimal(2)

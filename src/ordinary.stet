@@ -1,7 +1,6 @@
 // Reads ordinary rows of the register with SIMD, one row in each lane and one cell in each word.
 // Any other row is left to src/register: one with a mistake, quotes around a number, an amount of
 // 100 million or more, or a leap day.
-import hint
 import ./assets { Method }
 import ./cells { Row }
 import ./digits
@@ -233,7 +232,7 @@ pub type Reader {
   last_month: Text,
   last_word: Word,
   groups: List<Cells> = [],
-  plain_count: Size = 0,
+  plain_count: Size = 0,  // of rows that weren't ordinary, so that tests can tell
 }
 
 pub fn Reader.new(last_month: Str) -> Reader {
@@ -262,7 +261,6 @@ pub simd fn Reader.read(edit self, rows: Rows, edit batch: Batch) {
 }
 
 fn Reader.read_plainly(edit self, row: Row, index: Size, edit batch: Batch) {
-  hint.no_inline()
   @plain_count += 1
   batch.set(index, register.read_asset(row, @last_month))
 }

@@ -1,5 +1,4 @@
 // Writes the register's rows for the new month.
-import hint
 import ./assets { Asset, Charge, Life, Method }
 import ./cells { Row }
 import ./register { Column }
@@ -77,7 +76,6 @@ pub inline fn RowWriter.write(edit self, row: Row, asset: Asset, charge: Charge,
 
 // Writes the cells from `id` to `rate`, and a comma.
 fn put_changed_terms(edit out: [u8], from: Size, row: Row, life: Life, method: Method) -> Size {
-  hint.no_inline()
   var at =
     put(edit out, from, row.text[row.start_of(Int(Column.id))..row.start_of(Int(Column.life))])
   at = put_number(edit out, at, life)

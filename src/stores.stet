@@ -1,7 +1,6 @@
 // Puts text and numbers in a buffer that has room to spare. They're stored as whole words and
 // blocks whatever their size, and what's left over is for the next to overwrite. Each function
 // returns where that goes.
-import hint
 import ./assets { Cents }
 import ./digits
 
@@ -22,7 +21,6 @@ pub inline fn put_text<usual_size>(
 }
 
 pub fn put(edit out: [u8], at: Size, bytes: [u8]) -> Size {
-  hint.no_inline()
   out[at..at + bytes.size].copy_from(bytes)
   at + bytes.size
 }
@@ -44,7 +42,6 @@ const no_cents = ".00,".bytes.load_le32(0)
 fn put_large_amount(edit out: [u8], cents: Cents) -> Size {
   require cents >= digits.limit
 
-  hint.no_inline()
   point = put_number(edit out, 0, cents / 100)
   out.store_le32(point, u32((digits.values_of(cents % 100) >> 48) << 8) ^ no_cents)
   point + 4

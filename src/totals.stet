@@ -1,6 +1,5 @@
 // How each department's book value moved over the month.
 import csv
-import hint
 import ./assets { Asset, Charge }
 import ./cells
 import ./money { Total }
@@ -71,7 +70,6 @@ pub inline fn Totals.number_of(edit self, department: [u8]) -> Size {
 }
 
 fn Totals.find_or_add(edit self, department: [u8]) -> Size {
-  hint.no_inline()
   number = @departments.add(department, names.hash(department))
   if number == @movements.size {
     @outlines.push(Outline.of(department))
