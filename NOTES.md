@@ -21,6 +21,7 @@
 - An amount has no sign and at most two decimals, and fits in 64 bits as cents. Totals may be larger.
 - A rate is from 0.01% to 1200% a year, which is everything in one month.
 - One mistake refuses the whole run. The message names the line, or for a repeated id, the id.
+- Parts of the register may be read twice, to compare ids. If those ids have changed in between, the run fails as it does for a file that can't be read.
 - Ids and departments are compared exactly, so case and spaces count. Departments are listed in the order of their bytes.
 - A fully charged asset stays in the register until it's sold. To scrap one, sell it for 0.
 - A purchase is booked in the month whose changes list it, even if it starts later. A row that's added straight to the register counts as opening value, and gets no purchase entry.
