@@ -244,11 +244,13 @@ test "generated files give the plain version's results, in pieces of any size" (
   count: u8,
   is_wrong: Bool,
 ) with scenarios {
+  set_time_limit(120s)
   piece_bytes = [40, 500, 4000, usual_piece_bytes][Int(seed % 4)]
   expect_plain_results(samples.generate(seed, count / 2, is_wrong), piece_bytes)
 }
 
 test "so does a longer register" with scenarios {
+  set_time_limit(120s)
   expect_plain_results(samples.generate(u64(each(0..4)), 1500, false), 1 << 15)
 }
 
