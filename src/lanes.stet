@@ -31,6 +31,8 @@ pub fn Batch.new() -> Batch { Batch {} }
 
 // Any new places hold assets that mean nothing until they're set.
 pub fn Batch.resize(edit self, size: Size) {
+  claim @size == size
+
   group_count = (size + width - 1) / width
   @groups.truncate(group_count)
   @groups.grow_to(group_count, Group {})
@@ -41,6 +43,8 @@ pub inline fn Batch.group(self, number: Size) -> edit Group { @groups[number] }
 
 pub inline fn Batch.set(edit self, index: Size, asset: Asset) {
   require index < @size
+  claim @size == old @size and @get(index) == asset
+  claim every other in 0..@size { other == index or @get(other) == (old self).get(other) }
 
   @groups[index / width].set(index % width, asset)
 }
@@ -136,6 +140,9 @@ inline fn Group.charge(self, month: Month, edit out: [Charge]) -> Bool {
 }
 
 pub fn plain_charges(batch: Batch, month: Month) -> List<Charge> {
+  claim result.size == batch.size
+  claim every index in 0..batch.size { result[index] == batch.get(index).charge_for(month) }
+
   List.filled_by(batch.size, index => batch.get(index).charge_for(month))
 }
 
