@@ -46,7 +46,7 @@ fn Asset.months_left(self, month: Month) -> Life {
 }
 
 // Whether `cents` is the fraction rounded to the nearest whole number, with a half going up.
-spec fn is_rounded(cents: Int, numerator: Int, denominator: Int) -> Bool {
+pub spec fn is_rounded(cents: Int, numerator: Int, denominator: Int) -> Bool {
   0 - denominator < 2 * (cents * denominator - numerator) <= denominator
 }
 
@@ -59,7 +59,7 @@ fn share_of(amount: Cents, part: Int, whole: i128) -> Cents {
   Int((i128(amount) * part + whole / 2) / whole)
 }
 
-fn Asset.equal_amount(self, month: Month) -> Cents {
+pub fn Asset.equal_amount(self, month: Month) -> Cents {
   require @start <= month
   claim is_rounded(result, @cost - @salvage - @accumulated, max(@start + @life - month, 1))
 
@@ -67,7 +67,7 @@ fn Asset.equal_amount(self, month: Month) -> Cents {
 }
 
 // The share is of the whole book value, so it has to be stopped at the leftover value.
-fn Asset.declining_amount(self) -> Cents {
+pub fn Asset.declining_amount(self) -> Cents {
   claim any share: Int {
     is_rounded(share, (@cost - @accumulated) * @rate, 12 * 10_000)
       and result == min(share, @cost - @salvage - @accumulated)
@@ -77,7 +77,7 @@ fn Asset.declining_amount(self) -> Cents {
 }
 
 // With n months left, this month takes n parts out of 1 + 2 + … + n, which is 2 out of n + 1.
-fn Asset.digits_amount(self, month: Month) -> Cents {
+pub fn Asset.digits_amount(self, month: Month) -> Cents {
   require @start <= month
   claim is_rounded(
     result,

@@ -1,9 +1,8 @@
 // Computes a month's charges with SIMD, one asset in each lane.
 //
-// Vectors can't divide integers, so the lanes hold whole numbers as F64s. Those are exact below
-// 2^53, and floor(a / b) is then exact too, as long as a + b is also below 2^53: a quotient that
-// isn't whole is at least 1 / b short of the next whole number, which is more than the division
-// can round by. Assets whose numbers are too large for that get the plain version.
+// Vectors can't divide integers, so the lanes divide F64s, and then confirm each quotient by
+// multiplying it back in integers. So the proof needs nothing of the floats. A group gets the plain
+// version if any quotient isn't confirmed, or if an asset is too large for those products.
 import ./assets { Asset, Cents, Charge, Life, Method, Month, Rate }
 
 pub const width = 8
@@ -89,8 +88,9 @@ inline fn Group.get(self, k: Lane) -> Asset {
   }
 }
 
-// Keeps every numerator plus its denominator below 2^53, even counted in halves.
-const lane_limit = 1 << 50
+// An amount times a number of months, or times a rate, then fits in an Int.
+const amount_limit = 1 << 44
+const life_limit = 1 << 18
 
 // Adding this to a smaller whole number leaves that number in the float's low bits. AVX2 has no
 // other way to convert 64-bit integers.
@@ -101,40 +101,82 @@ inline fn to_float(whole: Int) -> F64 {
   F64.from_bits(u64.wrap(whole) | two_to_52_bits) - two_to_52
 }
 
-inline fn to_cents(float: F64) -> Cents { Int((float + two_to_52).bits() & ((1 << 52) - 1)) }
+type Guess = Int where 0 <= it < amount_limit
 
-// Rounds the fraction to the nearest whole number, with a half going up.
-inline fn rounded(numerator: F64, denominator: F64) -> F64 {
-  ((numerator + 0.5 * denominator) / denominator).floor()
+// Rounds the fraction to the nearest whole number, with a half going up. That's exact while the
+// numerator is below 2^50, and nearly always above it.
+inline fn guess_rounded(numerator: F64, denominator: F64) -> Guess {
+  quotient = ((numerator + 0.5 * denominator) / denominator).floor()
+  Int((quotient + two_to_52).bits() & (amount_limit - 1))
 }
 
-// Returns false, and leaves `out` alone, if an asset is too large for a lane.
-inline fn Group.charge(self, month: Month, edit out: [Charge]) -> Bool {
-  require out.size == width
-
-  var cents = [Cents(0); width], switches = [false; width], too_large = 0
-  for k in 0..width {
-    age = month - @start[k]
-    book = to_float(@cost[k] - @accumulated[k])
-    remaining = if age < 0 { 0.0 } else { book - to_float(@salvage[k]) }
-    months_left = to_float(max(@life[k] - max(age, 0), 1))
-
-    // Equal amounts and the sum of the digits share one division.
-    is_digits = Int(@method[k]) == Int(Method.digits)
-    numerator = if is_digits { 2.0 * remaining } else { remaining }
-    spread = rounded(numerator, if is_digits { months_left + 1.0 } else { months_left })
-
-    rated = book * to_float(@rate[k])
-    whole_share = rounded(rated, F64(assets.full_rate))
-    share = if whole_share < remaining { whole_share } else { remaining }
-
-    is_declining = Int(@method[k]) == Int(Method.declining)
-    cents[k] = to_cents(if is_declining & (share >= spread) { share } else { spread })
-    switches[k] = is_declining & (share < spread)
-    too_large |= Int(((@cost[k] | @life[k]) >= lane_limit) | (rated >= F64(lane_limit)))
+// It wraps for an asset that's too large, whose answer isn't used.
+inline fn confirms(guess: Guess, numerator: Int, denominator: Int) -> Bool {
+  claim if 0 <= numerator < 1 << 62 and 1 <= denominator <= life_limit {
+    result == assets.is_rounded(guess, numerator, denominator)
   }
 
-  if too_large != 0 { return false }
+  rest = numerator +% (denominator >> 1) -% guess *% denominator
+  (rest >= 0) & (rest < denominator)
+}
+
+// The charge means nothing unless it's sure.
+inline fn Group.charge_lane(self, k: Lane, month: Month) -> (Charge, Bool) {
+  claim if result.1 { result.0 == @get(k).charge_for(month) }
+
+  age = month - @start[k]
+  book = @cost[k] - @accumulated[k]
+  remaining = if age < 0 { 0 } else { book -% @salvage[k] }
+  months_left = max(@life[k] - max(age, 0), 1)
+
+  // Equal amounts and the sum of the digits share one division.
+  is_digits = Int(@method[k]) == Int(Method.digits)
+  numerator = if is_digits { remaining *% 2 } else { remaining }
+  denominator = if is_digits { months_left +% 1 } else { months_left }
+  spread = guess_rounded(to_float(numerator), to_float(denominator))
+
+  whole_share = guess_rounded(to_float(book) * to_float(@rate[k]), F64(assets.full_rate))
+  share = min(whole_share, max(remaining, 0))
+
+  is_declining = Int(@method[k]) == Int(Method.declining)
+  cents = if is_declining & (share >= spread) { share } else { spread }
+  is_sure = (@cost[k] < amount_limit)
+    & (@life[k] < life_limit)
+    & confirms(spread, numerator, denominator)
+    & confirms(whole_share, book *% @rate[k], assets.full_rate)
+  spec asset = @get(k)
+  prove if is_sure {
+    book *% @rate[k] == book * @rate[k] and book * @rate[k] < 1 << 62
+  }
+
+  prove if is_sure {
+    assets.is_rounded(whole_share, book * @rate[k], assets.full_rate)
+  }
+
+  prove if is_sure { assets.is_rounded(spread, numerator, denominator) }
+  prove if is_sure and age < 0 { spread == 0 and share == 0 }
+  prove if is_sure and age >= 0 { share == asset.declining_amount() }
+  prove if is_sure and age >= 0 and is_digits { spread == asset.digits_amount(month) }
+  prove if is_sure and age >= 0 and not is_digits { spread == asset.equal_amount(month) }
+  (Charge { cents, switches: is_declining & (share < spread) }, is_sure)
+}
+
+// Returns false, and leaves `out` alone, unless every lane is sure.
+inline fn Group.charge(self, month: Month, edit out: [Charge]) -> Bool {
+  require out.size == width
+  claim if result {
+    every k in 0..width { out[k] == @get(k).charge_for(month) }
+  }
+
+  var cents = [Cents(0); width], switches = [false; width], doubts = 0
+  for k in 0..width {
+    (charge, is_sure) = @charge_lane(k, month)
+    cents[k] = charge.cents
+    switches[k] = charge.switches
+    doubts |= Int(not is_sure)
+  }
+
+  if doubts != 0 { return false }
   for k in 0..width { out[k] = Charge { cents: cents[k], switches: switches[k] } }
   true
 }
@@ -147,7 +189,9 @@ pub fn plain_charges(batch: Batch, month: Month) -> List<Charge> {
 }
 
 pub simd fn charges(batch: Batch, month: Month) -> List<Charge> {
-  tested claim same as plain_charges
+  claim same as plain_charges
+  claim result.size == batch.size
+  claim every index in 0..batch.size { result[index] == batch.get(index).charge_for(month) }
 
   var all = List.filled(batch.groups.size * width, Charge { cents: 0 })
   for index, group in batch.groups {

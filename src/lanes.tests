@@ -43,16 +43,21 @@ fn expect_match(asset: Asset) {
 
 // A float would first go wrong on a large amount that's a hair to one side of half a cent.
 test "they match beside half a cent, on both sides of the lanes' limit" (life: u32, rate: Rate) {
-  for size in [lane_limit - 1, lane_limit << 1, lane_limit << 3, lane_limit << 4] {
+  for size in [amount_limit - 1, amount_limit << 1, (1 << 50) - 1, 1 << 51, 1 << 53, 1 << 54] {
     for method in [Method.straight, Method.digits] {
-      months = Int(life) + 1
-      whole = if method is :digits { months + 1 } else { months }
-      half_way = (size / whole - 1) * whole + if method is :digits { whole / 4 } else { whole / 2 }
-      for cost in half_way - 1..=half_way + 1 { expect_match(unused_asset(method, cost, months)) }
+      for months in [Int(life) + 1, Int(life) % life_limit + 1] {
+        whole = if method is :digits { months + 1 } else { months }
+        half = if method is :digits { whole / 4 } else { whole / 2 }
+        half_way = (size / whole - 1) * whole + half
+        for cost in half_way - 1..=half_way + 1 { expect_match(unused_asset(method, cost, months)) }
+      }
     }
 
     most = size / max(rate, 1)
-    for cost in most - 4..=most { expect_match(unused_asset(:declining, cost, 1 << 40, rate)) }
+    for cost in most - 4..=most {
+      expect_match(unused_asset(:declining, cost, 1 << 40, rate))
+      expect_match(unused_asset(:declining, cost, life_limit - 1, rate))
+    }
   }
 }
 
@@ -75,7 +80,27 @@ test "they match on every small asset" {
   }
 }
 
-test "the lanes take a billion at 40% themselves, and decline what floats can't hold" {
+// The proof would still hold if every guess were wrong, but nothing would then be charged by SIMD.
+test "the lanes take any ordinary asset themselves" (seed: u64) {
+  var rng = random.new(seed), out = [Charge { cents: 0 }; width], list = List<Asset>()
+  for _ in 0..width {
+    list.push(Asset { ..any_asset(edit rng, 33), life: 1 + any_number(edit rng, 12) })
+  }
+
+  expect batch_of(list).groups[0].charge(100, edit out)
+}
+
+// Its share is a 120,000th of a cent short of a half, and the product has more bits than a float.
+test "a guess that's a cent out isn't used" {
+  var out = [Charge { cents: 0 }; width]
+  asset = unused_asset(:declining, 17_000_000_340_001, 120, 1199_99)
+  expect guess_rounded(F64(asset.cost) * F64(asset.rate), F64(assets.full_rate))
+    == asset.charge_for(0).cents + 1
+  expect not batch_of([asset]).groups[0].charge(0, edit out)
+  expect_match(asset)
+}
+
+test "the lanes take a billion at 40% themselves, and decline what's too large" {
   var out = [Charge { cents: 0 }; width]
   billion = unused_asset(:declining, 1_000_000_000_00, 120, 40_00)
   expect batch_of([billion]).groups[0].charge(0, edit out)
