@@ -5,7 +5,7 @@ import ./assets { Asset, Charge }
 import ./cells { Row }
 import ./changes { Changes }
 import ./ids { Digest, Joined, Keys, Recall }
-import ./journal { Journal, Trades }
+import ./journal { Account, Journal, Trades }
 import ./lanes
 import ./names
 import ./ordinary
@@ -40,23 +40,58 @@ pub fn Summary.add(edit self, take findings: Findings) {
   for number in applied { @is_applied[number] = true }
 }
 
-pub fn Summary.write_journal<E>(self, date: time.Date, add: fn([u8]) fails E) {
-  var out = Journal(date)
+pub fn Summary.write_journal<E>(self, edit out: Journal, add: fn([u8]) fails E) {
+  // The journal gets each purchase and each sale once, and just the charges that the totals have.
+  claim if succeeds {
+    every account: Account {
+      out.net(account)
+        == (old out).net(account)
+          + all_purchases(account, @purchases)
+          + all_sales(account, @sales)
+          + journal.depreciation_net(account, @totals.charged())
+    }
+  }
+
   out.drain(add)
-  for trades in @purchases {
+  for at, trades in @purchases {
+    invariant every account: Account {
+      out.net(account) == (old out).net(account) + all_purchases(account, @purchases[..at])
+    }
+
     out.add_purchases(trades)
     out.drain(add)
   }
 
-  for trades in @sales {
+  spec after_purchases = out
+  for at, trades in @sales {
+    invariant every account: Account {
+      out.net(account) == after_purchases.net(account) + all_sales(account, @sales[..at])
+    }
+
     out.add_sales(trades)
     out.drain(add)
   }
 
-  for (department, movement) in @totals.by_name() {
+  spec after_sales = out
+  departments = @totals.by_name()
+  for at, (department, movement) in departments {
+    invariant every account: Account {
+      out.net(account)
+        == after_sales.net(account)
+          + journal.depreciation_net(account, departments[..at].sum(each => each.1.charged))
+    }
+
     out.add_depreciation(department, movement.charged)
     out.drain(add)
   }
+}
+
+spec fn all_purchases(account: Account, pieces: [Trades]) -> Int {
+  pieces.sum(trades => journal.net_of_purchases(account, trades.list))
+}
+
+spec fn all_sales(account: Account, pieces: [Trades]) -> Int {
+  pieces.sum(trades => journal.net_of_sales(account, trades.list))
 }
 
 // What the month's changes do to a row.

@@ -6,14 +6,14 @@ import ./cells
 import ./money { Total }
 import ./stores { Label, put, put_amount, put_label, put_number }
 
-table Account | title: Str {
-  equipment   | "Equipment"
-  accumulated | "Accumulated depreciation"
-  expense     | "Depreciation expense"
-  payable     | "Accounts payable"
-  receivable  | "Accounts receivable"
-  gain        | "Gain on sale"
-  loss        | "Loss on sale"
+pub table Account | title: Str {
+  equipment       | "Equipment"
+  accumulated     | "Accumulated depreciation"
+  expense         | "Depreciation expense"
+  payable         | "Accounts payable"
+  receivable      | "Accounts receivable"
+  gain            | "Gain on sale"
+  loss            | "Loss on sale"
 }
 
 data Line { account: Account, amount: Total }
@@ -28,8 +28,51 @@ type Entry { kind: Kind, debits: [Line; 3], credits: [Line; 2] }
   claim @debits.sum(line => line.amount) == @credits.sum(line => line.amount)
   claim @debits.all(line => line.amount >= 0) and @credits.all(line => line.amount >= 0)
 
+spec fn amount_for(account: Account, lines: [Line]) -> Int {
+  lines.sum(line => if line.account == account { line.amount } else { 0 })
+}
+
+// An account's debits minus its credits.
+spec fn Entry.net(self, account: Account) -> Int {
+  amount_for(account, @debits) - amount_for(account, @credits)
+}
+
+// What each kind of entry has to do to each account. A debit is positive, and a credit negative.
+pub spec fn purchase_net(account: Account, cost: Int) -> Int {
+  match account {
+    :equipment => cost
+    :payable => -cost
+    else => 0
+  }
+}
+
+pub spec fn sale_net(account: Account, cost: Int, accumulated: Int, proceeds: Int) -> Int {
+  book_value = cost - accumulated
+  match account {
+    :equipment => -cost
+    :accumulated => accumulated
+    :receivable => proceeds
+    :gain => if proceeds > book_value { book_value - proceeds } else { 0 }
+    :loss => if proceeds < book_value { book_value - proceeds } else { 0 }
+    :expense | :payable => 0
+  }
+}
+
+pub spec fn depreciation_net(account: Account, charged: Int) -> Int {
+  match account {
+    :expense => charged
+    :accumulated => -charged
+    else => 0
+  }
+}
+
 fn Entry.transfer(kind: Kind, debited: Account, credited: Account, amount: Total) -> Entry {
-  require amount >= 0
+  require amount >= 0, debited != credited
+  claim result.kind == kind
+  claim every account: Account {
+    result.net(account)
+      == if account == debited { amount } else if account == credited { -amount } else { 0 }
+  }
 
   Entry {
     kind,
@@ -39,6 +82,16 @@ fn Entry.transfer(kind: Kind, debited: Account, credited: Account, amount: Total
 }
 
 fn Entry.sale(cost: Cents, accumulated: Cents, proceeds: Cents) -> Entry {
+  claim result.kind is :sale
+  claim every account: Account {
+    result.net(account) == sale_net(account, cost, accumulated, proceeds)
+  }
+
+  // No account is on both sides, so those are the lines' own amounts.
+  claim every account: Account {
+    amount_for(account, result.debits) == 0 or amount_for(account, result.credits) == 0
+  }
+
   gain = Total(proceeds) + accumulated - cost
   Entry {
     kind: :sale,
@@ -90,14 +143,24 @@ fn add_subject(edit out: List<u8>, department: [u8], id: [u8]) {
 }
 
 // A purchase has only a cost.
-data Trade { subject_end: Size, cost: Cents, accumulated: Cents, proceeds: Cents }
+pub data Trade { subject_end: Size, cost: Cents, accumulated: Cents, proceeds: Cents }
 
 // Purchases or sales, which are kept until the register has been written.
-pub type Trades { subjects: List<u8> = [], list: List<Trade> = [] }
+pub type Trades { subjects: List<u8> = [], pub readonly list: List<Trade> = [] }
 
 pub fn Trades.new() -> Trades { Trades {} }
 
 pub fn Trades.add(edit self, department: [u8], id: [u8], asset: Asset, proceeds: Cents = 0) {
+  claim @list
+    == old @list + [
+      Trade {
+        subject_end: @subjects.size,
+        cost: asset.cost,
+        accumulated: asset.accumulated,
+        proceeds,
+      },
+    ]
+
   add_subject(edit @subjects, department, id)
   @list.push(Trade {
     subject_end: @subjects.size,
@@ -107,7 +170,21 @@ pub fn Trades.add(edit self, department: [u8], id: [u8], asset: Asset, proceeds:
   })
 }
 
+fn Trades.subject(self, at: Size) -> [u8] {
+  @subjects[if at == 0 { 0 } else { @list[at - 1].subject_end }..@list[at].subject_end]
+}
+
+pub spec fn net_of_purchases(account: Account, trades: [Trade]) -> Int {
+  trades.sum(trade => purchase_net(account, trade.cost))
+}
+
+pub spec fn net_of_sales(account: Account, trades: [Trade]) -> Int {
+  trades.sum(trade => sale_net(account, trade.cost, trade.accumulated, trade.proceeds))
+}
+
 pub fn Trades.shrink_to_fit(edit self) {
+  claim @list == old @list
+
   @subjects.shrink_to_fit()
   @list.shrink_to_fit()
 }
@@ -135,9 +212,25 @@ fn Style.new(date: time.Date, quote: Str) -> Style {
 }
 
 // Numbers the entries, and holds their lines in the first `size` bytes until they're passed on.
-pub type Journal { bare: Style, quoted: Style, count: Size = 0, bytes: List<u8>, size: Size }
+pub type Journal {
+  bare: Style,
+  quoted: Style,
+  count: Size = 0,
+  bytes: List<u8>,
+  size: Size,
+
+  // Every line that `add_line` has written.
+  debits: ProofOnly<List<Line>> = proof_only([]),
+  credits: ProofOnly<List<Line>> = proof_only([]),
+}
+
+pub spec fn Journal.net(self, account: Account) -> Int {
+  amount_for(account, @debits) - amount_for(account, @credits)
+}
 
 pub fn Journal.new(date: time.Date) -> Journal {
+  claim every account: Account { result.net(account) == 0 }
+
   header = "entry,date,kind,department,id,account,debit,credit\n"
   Journal {
     bare: Style(date, ""),
@@ -149,30 +242,48 @@ pub fn Journal.new(date: time.Date) -> Journal {
 
 // Passes on the lines that have been added since the last call.
 pub fn Journal.drain<E>(edit self, add: fn([u8]) fails E) {
+  claim every account: Account { @net(account) == (old self).net(account) }
+
   add(@bytes[..@size])
   @size = 0
 }
 
 pub fn Journal.add_purchases(edit self, trades: Trades) {
-  @add_trades(trades, trade => Entry.transfer(:purchase, :equipment, :payable, trade.cost))
+  claim every account: Account {
+    @net(account) == (old self).net(account) + net_of_purchases(account, trades.list)
+  }
+
+  for at, trade in trades.list {
+    invariant every account: Account {
+      @net(account) == (old self).net(account) + net_of_purchases(account, trades.list[..at])
+    }
+
+    @add(Entry.transfer(:purchase, :equipment, :payable, trade.cost), trades.subject(at))
+  }
 }
 
 pub fn Journal.add_sales(edit self, trades: Trades) {
-  @add_trades(trades, trade => Entry.sale(trade.cost, trade.accumulated, trade.proceeds))
+  claim every account: Account {
+    @net(account) == (old self).net(account) + net_of_sales(account, trades.list)
+  }
+
+  for at, trade in trades.list {
+    invariant every account: Account {
+      @net(account) == (old self).net(account) + net_of_sales(account, trades.list[..at])
+    }
+
+    @add(Entry.sale(trade.cost, trade.accumulated, trade.proceeds), trades.subject(at))
+  }
 }
 
 pub fn Journal.add_depreciation(edit self, department: [u8], charged: Total) {
+  claim every account: Account {
+    @net(account) == (old self).net(account) + depreciation_net(account, charged)
+  }
+
   var subject = List<u8>()
   add_subject(edit subject, department, "")
   @add(Entry.transfer(:depreciation, :expense, :accumulated, charged), subject)
-}
-
-fn Journal.add_trades(edit self, trades: Trades, entry_for: fn(Trade) -> Entry) {
-  var start: Size = 0
-  for trade in trades.list {
-    @add(entry_for(trade), trades.subjects[start..trade.subject_end])
-    start = trade.subject_end
-  }
 }
 
 // This is more than a line has apart from its subject, with what a store may overrun by.
@@ -180,18 +291,42 @@ const line_room = 256
 
 // Lines for nothing are left out, and so is an entry that has no others.
 inline fn Journal.add(edit self, entry: Entry, subject: [u8]) {
+  claim every account: Account {
+    @net(account) == (old self).net(account) + entry.net(account)
+  }
+
   if entry.debits.all(line => line.amount == 0) { return }
   @count += 1
-  for line in entry.debits {
+  for at, line in entry.debits {
+    invariant every account: Account {
+      @net(account) == (old self).net(account) + amount_for(account, entry.debits[..at])
+    }
+
     if line.amount != 0 { @add_line(entry.kind, subject, line, true) }
   }
 
-  for line in entry.credits {
+  for at, line in entry.credits {
+    invariant every account: Account {
+      @net(account)
+        == (old self).net(account)
+          + amount_for(account, entry.debits)
+          - amount_for(account, entry.credits[..at])
+    }
+
     if line.amount != 0 { @add_line(entry.kind, subject, line, false) }
   }
 }
 
 simd fn Journal.add_line(edit self, kind: Kind, subject: [u8], line: Line, is_debit: Bool) {
+  claim @debits == if is_debit { old @debits + [line] } else { old @debits }
+  claim @credits == if is_debit { old @credits } else { old @credits + [line] }
+
+  if is_debit {
+    @debits = proof_only(@debits + [line])
+  } else {
+    @credits = proof_only(@credits + [line])
+  }
+
   if @bytes.size < @size + subject.size + line_room {
     @bytes.grow_by(subject.size + 16 * line_room, 0)
   }

@@ -9,6 +9,7 @@ import time
 import ./changes { Gathered }
 import ./closing { Plan, Summary }
 import ./flushing
+import ./journal { Journal }
 import ./money
 import ./pieces { Piece, Refusal, Source }
 import ./register { Header }
@@ -63,7 +64,8 @@ fn save_results(out: Path, plan: Plan, piece_bytes: Size) {
 
       folder.add_file("departments.csv", add => add(summary.totals.to_csv()))
       flushing.add_file(edit folder, "journal.csv", piece_bytes, add => {
-        summary.write_journal(plan.month.last_day(), add)
+        var entries = Journal(plan.month.last_day())
+        summary.write_journal(edit entries, add)
       })
 
       // These mistakes only show once every piece is in.

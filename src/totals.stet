@@ -92,7 +92,11 @@ pub fn Totals.add(edit self, take other: Totals) {
   }
 }
 
+pub spec fn Totals.charged(self) -> Int { @movements.sum(movement => movement.charged) }
+
 pub fn Totals.overall(self) -> Movement {
+  claim result.charged == @charged()
+
   var all = Movement {}
   for movement in @movements { all.add(movement) }
   all
@@ -100,6 +104,8 @@ pub fn Totals.overall(self) -> Movement {
 
 // Doubling the names' quotes doesn't change their order.
 pub fn Totals.by_name(self) -> List<([u8], read Movement)> {
+  claim result.size == @movements.size and result.sum(each => each.1.charged) == @charged()
+
   var all = List<([u8], read Movement)>()
   for number, movement in @movements { all.push((@departments.get(number), movement)) }
   all.sort_by(it => it.0)
