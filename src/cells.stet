@@ -8,6 +8,22 @@ pub data Flaw { at: Size, message: Text }
 // Cell n starts at `starts[n]`, and ends one byte before `starts[n + 1]`.
 pub data Row { text: [u8], starts: [Size] }
 
+// These say for any row what the functions below return, where they don't panic.
+pub spec fn Row.position(self, column: Int) -> Int { @starts.get(column) else 0 }
+
+pub spec fn Row.between(self, start: Int, end: Int) -> [u8] {
+  if 0 <= start <= end <= @text.size { @text[start..end] } else { [] }
+}
+
+pub spec fn Row.as_written(self, column: Int) -> [u8] {
+  @between(@position(column), @position(column + 1) - 1)
+}
+
+pub spec fn Row.unquoted(self, column: Int) -> [u8] {
+  written = @as_written(column)
+  if written.size >= 2 and written[0] == '"' { written[1..written.size - 1] } else { written }
+}
+
 pub inline fn Row.start_of(self, column: Size) -> Size { @starts[column] }
 
 pub inline fn Row.end_of(self, column: Size) -> Int { @starts[column + 1] - 1 }
@@ -26,7 +42,11 @@ pub fn Row.without_first_cell(self) -> Row { Row { text: @text, starts: @starts[
 
 // A cell without the quotes around it. A quote inside it stays doubled, so two cells are equal
 // just when their values are.
-pub inline fn Row.cell(self, column: Size) -> [u8] { without_quotes(@written(column, column)) }
+pub inline fn Row.cell(self, column: Size) -> [u8] {
+  claim result == @unquoted(column)
+
+  without_quotes(@written(column, column))
+}
 
 pub inline fn Row.is_blank(self, column: Size) -> Bool {
   size = @end_of(column) - @start_of(column)

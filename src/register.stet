@@ -46,17 +46,58 @@ pub fn bad_cell(row: Row, index: Size, name: Str, expected: Str) -> Flaw {
   row.flaw("{name} is \"{cells.value_of(row.cell(index))}\", but has to be {expected}")
 }
 
+pub spec fn says_life(cell: [u8], life: Int) -> Bool {
+  money.is_number(cell) and value_of_digits(cell, 10) == life
+}
+
+pub spec fn says_start(cell: [u8], start: Int) -> Bool {
+  time.parsed_date(cell) is some(date) and start == date.year * 12 + date.month - 1
+}
+
+pub spec fn says_rate(cell: [u8], method: Method, rate: Int) -> Bool {
+  if method is :straight | :digits {
+    cell.size == 0 and rate == 0
+  } else {
+    money.meaning(cell) == rate and rate > 0
+  }
+}
+
+// Whether the cells from `cost` to `rate` are this asset's.
+pub spec fn has_terms(row: Row, asset: Asset) -> Bool {
+  money.meaning(row.unquoted(Int(Column.cost))) == asset.cost
+    and money.meaning(row.unquoted(Int(Column.salvage))) == asset.salvage
+    and says_start(row.unquoted(Int(Column.start)), asset.start)
+    and says_life(row.unquoted(Int(Column.life)), asset.life)
+    and row.unquoted(Int(Column.method)) == asset.method.name
+    and says_rate(row.unquoted(Int(Column.rate)), asset.method, asset.rate)
+}
+
+// Whether the row says just this asset, and has been closed for `last_month` or never.
+pub spec fn is_due(row: Row, asset: Asset, last_month: [u8]) -> Bool {
+  opaque
+  closed = row.unquoted(Int(Column.closed))
+  has_terms(row, asset)
+    and money.meaning(row.unquoted(Int(Column.accumulated))) == asset.accumulated
+    and (closed.size == 0 or closed == last_month)
+}
+
 pub inline fn read_amount(row: Row, index: Size, name: Str) -> Cents {
+  claim if succeeds { money.meaning(row.unquoted(index)) == result }
+
   money.parse(row.cell(index)) else fail bad_cell(row, index, name, "an amount such as 1250.00")
 }
 
 pub inline fn read_life(row: Row) -> Life {
+  claim if succeeds { says_life(row.unquoted(Int(Column.life)), result) }
+
   index = Int(Column.life)
   if row.cell(index).parse_digits(10) is some(months) and months >= 1 { return months }
   fail bad_cell(row, index, "life", "a number of months, from 1 up")
 }
 
 inline fn read_start(row: Row) -> Month {
+  claim if succeeds { says_start(row.unquoted(Int(Column.start)), result) }
+
   index = Int(Column.start)
   date = time.Date.parse(row.cell(index))
     else fail bad_cell(row, index, "start", "a date such as 2027-01-31")
@@ -64,6 +105,8 @@ inline fn read_start(row: Row) -> Month {
 }
 
 inline fn read_method(row: Row) -> Method {
+  claim if succeeds { row.unquoted(Int(Column.method)) == result.name }
+
   index = Int(Column.method)
   cell = row.cell(index)
   for method in Method.all {
@@ -74,6 +117,8 @@ inline fn read_method(row: Row) -> Method {
 }
 
 inline fn read_rate(row: Row, method: Method) -> Rate {
+  claim if succeeds { says_rate(row.unquoted(Int(Column.rate)), method, result) }
+
   index = Int(Column.rate)
   cell = row.cell(index)
   if method is :straight | :digits {
@@ -87,6 +132,8 @@ inline fn read_rate(row: Row, method: Method) -> Rate {
 
 // Reads the columns from `id` to `rate`, which a purchase has too.
 pub inline fn read_terms(row: Row, accumulated: Cents) -> Asset {
+  claim if succeeds { has_terms(row, result) and result.accumulated == accumulated }
+
   if row.cell(Int(Column.id)).is_empty() { fail row.flaw("id is blank") }
   if row.cell(Int(Column.department)).is_empty() { fail row.flaw("department is blank") }
   cost = read_amount(row, Int(Column.cost), "cost")
@@ -100,6 +147,8 @@ pub inline fn read_terms(row: Row, accumulated: Cents) -> Asset {
 // A row has to have been closed for `last_month`, or never, so that no month is charged twice or
 // skipped.
 pub inline fn read_asset(row: Row, last_month: Str) -> Asset {
+  claim if succeeds { is_due(row, result, last_month) }
+
   closed = row.cell(Int(Column.closed))
   if not closed.is_empty() and closed != last_month.bytes {
     fail bad_cell(row, Int(Column.closed), "closed", "the month before this one, {last_month}")
