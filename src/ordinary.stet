@@ -1,10 +1,13 @@
 // Reads ordinary rows of the register with SIMD, one row in each lane and one cell in each word.
 // Any other row is left to src/register: one with a mistake, quotes around a number, an amount of
 // 100 million or more, or a leap day.
+part proofs/ordinary
+
 import ./assets { Method }
 import ./cells { Row }
 import ./digits
 import ./lanes { Batch, Group, Lane, width }
+import ./money
 import ./register { Column }
 import ./scanning { Rows }
 
@@ -63,10 +66,23 @@ inline fn doubt_unless(is_fine: Bool) -> u64 {
 }
 
 inline fn Cells.sizes(self, column: Column) -> [Int; width] {
+  claim every k in 0..width { result[k] == @words(column, k).size }
+
   (from, to) = (@starts[Int(column)], @starts[Int(column) + 1])
   var sizes = [0; width]
   for k in 0..width { sizes[k] = to[k] - from[k] - 1 }
   sizes
+}
+
+inline fn whole_number(head: u64, size: Int) -> (Value, u64) {
+  claim if result.1 == 0 { is_whole(head, size, result.0) }
+  claim result.0 < 1 << 32
+
+  fits = (size >= 1) & (size <= 8)
+  used = if fits { size } else { 8 }
+  values = (head ^ digits.zeros) <<% (8 * (8 - used))
+  proof aligned_is_whole(head, used)
+  (digits.number_of(values), digits.non_digits(values) | doubt_unless(fits))
 }
 
 // Reads just the first `sizes` bytes of each cell.
@@ -76,14 +92,25 @@ inline fn Cells.whole_numbers(
   sizes: [Int; width],
   edit doubts: Doubts,
 ) -> [Value; width] {
+  claim every k in 0..width {
+    if doubts[k] == 0 {
+      (old doubts)[k] == 0 and is_whole(@heads[Int(column)][k], sizes[k], result[k])
+    }
+  }
+
   heads = @heads[Int(column)]
   var numbers = [Value(0); width]
   for k in 0..width {
-    fits = (sizes[k] >= 1) & (sizes[k] <= 8)
-    size = if fits { sizes[k] } else { 8 }
-    values = (heads[k] ^ digits.zeros) <<% (8 * (8 - size))
-    numbers[k] = digits.number_of(values)
-    doubts[k] |= digits.non_digits(values) | doubt_unless(fits)
+    invariant every j in k..width { doubts[j] == (old doubts)[j] }
+    invariant every j in 0..k {
+      if doubts[j] == 0 {
+        (old doubts)[j] == 0 and is_whole(heads[j], sizes[j], numbers[j])
+      }
+    }
+
+    (number, doubt) = whole_number(heads[k], sizes[k])
+    numbers[k] = number
+    doubts[k] |= doubt
   }
 
   numbers
@@ -92,19 +119,65 @@ inline fn Cells.whole_numbers(
 // Of the two lowest bytes.
 inline fn two_digits(values: u64) -> Int { 10 * Int(values & 0xff) + Int((values >> 8) & 0xff) }
 
+// Returns the digits after the point, and their size with it.
+inline fn fraction(tail: u64) -> (u64, Int) {
+  claim result.1 == fraction_size(tail)
+  claim if digits.are_digits(result.0) {
+    two_digits(result.0) < 100 and is_fraction(tail, result.1, two_digits(result.0))
+  }
+
+  (has_two, has_one) = (tail & 0xff == '.', tail & 0xff00 == u64('.') << 8)
+  last_two = ((tail ^ digits.zeros) >> 8) & 0xffff
+  (
+    if has_two { last_two } else if has_one { last_two >> 8 } else { 0 },
+    if has_two { 3 } else if has_one { 2 } else { 0 },
+  )
+}
+
 inline fn Cells.amounts(self, column: Column, edit doubts: Doubts) -> [Value; width] {
+  claim every k in 0..width {
+    if doubts[k] == 0 {
+      (old doubts)[k] == 0 and @words(column, k).is_amount(result[k])
+    }
+  }
+
   tails = @tails[Int(column)]
   var sizes = @sizes(column), decimals = [u64(0); width]
   for k in 0..width {
-    (has_two, has_one) = (tails[k] & 0xff == '.', tails[k] & 0xff00 == u64('.') << 8)
-    last_two = ((tails[k] ^ digits.zeros) >> 8) & 0xffff
-    decimals[k] = if has_two { last_two } else if has_one { last_two >> 8 } else { 0 }
-    sizes[k] -= if has_two { 3 } else if has_one { 2 } else { 0 }
-    doubts[k] |= digits.non_digits(decimals[k])
+    invariant every j in k..width {
+      doubts[j] == (old doubts)[j] and sizes[j] == @words(column, j).size
+    }
+
+    invariant every j in 0..k {
+      sizes[j] == @words(column, j).size - fraction_size(tails[j])
+        and if doubts[j] == 0 {
+          (old doubts)[j] == 0
+            and two_digits(decimals[j]) < 100
+            and is_fraction(tails[j], fraction_size(tails[j]), two_digits(decimals[j]))
+        }
+    }
+
+    (values, size) = fraction(tails[k])
+    decimals[k] = values
+    sizes[k] -= size
+    doubts[k] |= digits.non_digits(values)
   }
 
-  var amounts = @whole_numbers(column, sizes, edit doubts)
-  for k in 0..width { amounts[k] = 100 * amounts[k] + two_digits(decimals[k]) }
+  wholes = @whole_numbers(column, sizes, edit doubts)
+  var amounts = [Value(0); width]
+  for k in 0..width {
+    invariant every j in 0..k {
+      if doubts[j] == 0 { @words(column, j).is_amount(amounts[j]) }
+    }
+
+    amounts[k] = 100 * wholes[k] + two_digits(decimals[k])
+    prove if doubts[k] == 0 {
+      amounts[k] / 100 == wholes[k] and amounts[k] % 100 == two_digits(decimals[k])
+    }
+
+    prove if doubts[k] == 0 { @words(column, k).is_amount(amounts[k]) }
+  }
+
   amounts
 }
 
