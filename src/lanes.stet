@@ -76,7 +76,7 @@ pub inline fn Batch.get(self, index: Size) -> Asset {
   @groups[index / width].get(index % width)
 }
 
-inline fn Group.get(self, k: Lane) -> Asset {
+pub inline fn Group.get(self, k: Lane) -> Asset {
   Asset {
     cost: @cost[k],
     salvage: @salvage[k],

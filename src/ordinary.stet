@@ -3,7 +3,8 @@
 // 100 million or more, or a leap day.
 part proofs/ordinary
 
-import ./assets { Method }
+import masks
+import ./assets { Asset, Method }
 import ./cells { Row }
 import ./digits
 import ./lanes { Batch, Group, Lane, width }
@@ -24,6 +25,8 @@ type Cells {
 // A row that can't be ordinary is given a blank `cost`.
 inline fn Cells.gather(edit self, k: Lane, row: Row) {
   require row.starts.size > column_count
+  claim @lane(k).is_row(row)
+  claim every other in 0..width { other == k or @lane(other) == (old self).lane(other) }
 
   text = row.text
   is_unnamed = row.is_blank(Int(Column.id)) or row.is_blank(Int(Column.department))
@@ -60,6 +63,7 @@ inline fn Cells.gather_cell(edit self, k: Lane, row: Row, column: Column) {
 // set in its `doubts`.
 type Doubts = [u64; width]
 type Value = Int where 0 <= it < 1 << 40
+type Values = [Value; width]
 
 inline fn doubt_unless(is_fine: Bool) -> u64 {
   if is_fine { 0 } else { 1 }
@@ -91,7 +95,7 @@ inline fn Cells.whole_numbers(
   column: Column,
   sizes: [Int; width],
   edit doubts: Doubts,
-) -> [Value; width] {
+) -> Values {
   claim every k in 0..width {
     if doubts[k] == 0 {
       (old doubts)[k] == 0 and is_whole(@heads[Int(column)][k], sizes[k], result[k])
@@ -134,7 +138,7 @@ inline fn fraction(tail: u64) -> (u64, Int) {
   )
 }
 
-inline fn Cells.amounts(self, column: Column, edit doubts: Doubts) -> [Value; width] {
+inline fn Cells.amounts(self, column: Column, edit doubts: Doubts) -> Values {
   claim every k in 0..width {
     if doubts[k] == 0 {
       (old doubts)[k] == 0 and @words(column, k).is_amount(result[k])
@@ -187,20 +191,46 @@ const date_dashes: u64 = 0xff00_00ff_0000_0000
 // Has two bits for each month from the 0th, which say how many days over 28 it has.
 const extra_days: u64 = 0b11_10_11_10_11_11_10_11_10_11_00_11_00
 
-inline fn Cells.months(self, column: Column, edit doubts: Doubts) -> [Value; width] {
+inline fn month_of(head: u64, tail: u64, size: Int) -> (Value, u64) {
+  claim if result.1 == 0 {
+    Words { size, head, tail }.is_date_in(result.0) and result.0 < 10_000 * 12
+  }
+
+  (values, days) = (head ^ date_pattern, ((tail ^ digits.zeros) >> 8) & 0xffff)
+  year = 100 * two_digits(values) + two_digits(values >> 16)
+  (month, day) = (two_digits(values >> 40), two_digits(days))
+  last_day = 28 + Int((extra_days >> ((2 * month) & 63)) & 3)
+  is_real = (year >= 1) & (month >= 1) & (month <= 12) & (day >= 1) & (day <= last_day)
+  strays = digits.non_digits(values) | digits.non_digits(days) | (values & date_dashes)
+  prove if strays == 0 and size == 10 { Words { size, head, tail }.has_date_form() }
+  prove if strays == 0 { two_digits(values) == pair_at(head, 0) }
+  prove if strays == 0 { two_digits(values >> 16) == pair_at(head, 2) }
+  prove if strays == 0 { month == pair_at(head, 5) }
+  prove if strays == 0 { day == pair_at(tail, 1) }
+  prove if 1 <= month <= 12 { last_day == least_days(month) }
+  (max(year * 12 + month - 1, 0), strays | doubt_unless(is_real & (size == 10)))
+}
+
+inline fn Cells.months(self, column: Column, edit doubts: Doubts) -> Values {
+  claim every k in 0..width {
+    if doubts[k] == 0 {
+      (old doubts)[k] == 0 and @words(column, k).is_date_in(result[k]) and result[k] < 10_000 * 12
+    }
+  }
+
   (heads, tails, sizes) = (@heads[Int(column)], @tails[Int(column)], @sizes(column))
   var months = [Value(0); width]
   for k in 0..width {
-    (head, days) = (heads[k] ^ date_pattern, ((tails[k] ^ digits.zeros) >> 8) & 0xffff)
-    year = 100 * two_digits(head) + two_digits(head >> 16)
-    (month, day) = (two_digits(head >> 40), two_digits(days))
-    last_day = 28 + Int((extra_days >> ((2 * month) & 63)) & 3)
-    is_real = (year >= 1) & (month >= 1) & (month <= 12) & (day >= 1) & (day <= last_day)
-    months[k] = max(year * 12 + month - 1, 0)
-    doubts[k] |= digits.non_digits(head)
-      | digits.non_digits(days)
-      | (head & date_dashes)
-      | doubt_unless(is_real & (sizes[k] == 10))
+    invariant every j in k..width { doubts[j] == (old doubts)[j] }
+    invariant every j in 0..k {
+      if doubts[j] == 0 {
+        (old doubts)[j] == 0 and @words(column, j).is_date_in(months[j]) and months[j] < 10_000 * 12
+      }
+    }
+
+    (month, doubt) = month_of(heads[k], tails[k], sizes[k])
+    months[k] = month
+    doubts[k] |= doubt
   }
 
   months
@@ -210,6 +240,8 @@ inline fn Cells.months(self, column: Column, edit doubts: Doubts) -> [Value; wid
 data Word { size: Int, head: u64, head_mask: u64, tail: u64 }
 
 fn Word.of(text: [u8]) -> Word {
+  claim if text.size <= 11 { result.stands_for(text) }
+
   head = text.first_items(8)
   Word {
     size: text.size,
@@ -221,6 +253,10 @@ fn Word.of(text: [u8]) -> Word {
 
 // Returns 1 in the lanes whose cell is `word`, and 0 in the others.
 inline fn Cells.matches(self, column: Column, word: Word) -> [u64; width] {
+  claim every k in 0..width {
+    result[k] == if @words(column, k).matches(word) { 1 } else { 0 }
+  }
+
   (heads, tails, sizes) = (@heads[Int(column)], @tails[Int(column)], @sizes(column))
   Word { size, head, head_mask, tail } = word
   var found = [u64(0); width]
@@ -241,6 +277,10 @@ const method_order = [Method.straight, Method.declining, Method.switched, Method
 
 // Returns a mask of the lanes that aren't ordinary, whose assets mean nothing.
 inline fn Cells.read(self, last_month: Word, edit group: Group) -> u64 {
+  claim every k in 0..width {
+    has_bit(result, k) or @lane(k).is_asset(group.get(k), last_month)
+  }
+
   var doubts = [u64(0); width], rate_doubts = [u64(0); width]
   cost = @amounts(:cost, edit doubts)
   salvage = @amounts(:salvage, edit doubts)
@@ -252,7 +292,22 @@ inline fn Cells.read(self, last_month: Word, edit group: Group) -> u64 {
   (is_declining, is_switched) = (@matches(:method, declining), @matches(:method, switched))
   (is_due, closed_sizes) = (@matches(:closed, last_month), @sizes(:closed))
 
+  spec earlier = doubts
   for k in 0..width {
+    invariant every j in k..width { doubts[j] == earlier[j] }
+    invariant every j in 0..k {
+      if doubts[j] == 0 {
+        earlier[j] == 0
+          and life[j] >= 1
+          and salvage[j] + accumulated[j] <= cost[j]
+          and (closed_sizes[j] == 0 or is_due[j] == 1)
+          and ((rate_sizes[j] == 0 and (is_straight[j] == 1 or is_digits[j] == 1))
+            or (rate_doubts[j] == 0
+              and 1 <= rate[j] <= assets.full_rate
+              and (is_declining[j] == 1 or is_switched[j] == 1)))
+      }
+    }
+
     is_rate = (rate_doubts[k] == 0) & (rate[k] >= 1) & (rate[k] <= assets.full_rate)
     with_rate = if is_rate { is_declining[k] | is_switched[k] } else { 0 }
     without = if rate_sizes[k] == 0 { is_straight[k] | is_digits[k] } else { 0 }
@@ -262,7 +317,102 @@ inline fn Cells.read(self, last_month: Word, edit group: Group) -> u64 {
       | doubt_unless(salvage[k] + accumulated[k] <= cost[k])
   }
 
-  // Each lane has to hold some valid asset, whatever its row had.
+  var rates = [Value(0); width]
+  for k in 0..width {
+    invariant every j in 0..k {
+      rates[j] == if rate_sizes[j] != 0 { rate[j] } else { 0 }
+    }
+
+    rates[k] = if rate_sizes[k] != 0 { rate[k] } else { 0 }
+  }
+
+  methods = method_numbers(is_declining, is_switched, is_digits)
+  store(edit group, cost, salvage, accumulated, start, life, rates, methods)
+  prove every k in 0..width {
+    if doubts[k] == 0 { @lane(k).is_asset(group.get(k), last_month) }
+  } by {
+    if doubts[k] == 0 {
+      lane = @lane(k)
+      asset = group.get(k)
+      prove earlier[k] == 0
+      prove lane.cost.is_amount(asset.cost)
+        and lane.salvage.is_amount(asset.salvage)
+        and lane.accumulated.is_amount(asset.accumulated)
+      prove lane.start.is_date_in(asset.start)
+      prove is_whole(lane.life.head, lane.life.size, asset.life)
+      prove is_straight[k] + is_digits[k] + is_declining[k] + is_switched[k] == 1
+      prove lane.method.matches(word_for(asset.method))
+      prove if rate_doubts[k] == 0 { lane.rate.is_amount(rate[k]) and rate_sizes[k] > 0 }
+      prove if asset.method is :straight | :digits {
+        lane.rate.size == 0 and asset.rate == 0
+      } else {
+        lane.rate.is_amount(asset.rate) and asset.rate > 0
+      }
+
+      prove lane.closed.size == 0 or lane.closed.matches(last_month)
+    }
+  }
+
+  mask_of(doubts)
+}
+
+// Returns places in `method_order`.
+inline fn method_numbers(
+  is_declining: [u64; width],
+  is_switched: [u64; width],
+  is_digits: [u64; width],
+) -> [u64; width] {
+  claim every k in 0..width {
+    result[k]
+      == if is_declining[k] != 0 {
+        1
+      } else if is_switched[k] != 0 {
+        2
+      } else if is_digits[k] != 0 {
+        3
+      } else {
+        0
+      }
+  }
+
+  var methods = [u64(0); width]
+  for k in 0..width {
+    methods[k] = if is_declining[k] != 0 {
+      1
+    } else if is_switched[k] != 0 {
+      2
+    } else if is_digits[k] != 0 {
+      3
+    } else {
+      0
+    }
+  }
+
+  methods
+}
+
+// Each lane has to hold some valid asset, whatever its row had.
+inline fn store(
+  edit group: Group,
+  cost: Values,
+  salvage: Values,
+  accumulated: Values,
+  start: Values,
+  life: Values,
+  rate: Values,
+  methods: [u64; width],
+) {
+  claim every k in 0..width {
+    asset = group.get(k)
+    asset.cost == cost[k]
+      and asset.method == method_order[Int(methods[k] & 3)]
+      and (salvage[k] + accumulated[k] > cost[k]
+        or (asset.salvage == salvage[k] and asset.accumulated == accumulated[k]))
+      and (start[k] >= 10_000 * 12 or asset.start == start[k])
+      and (life[k] == 0 or asset.life == life[k])
+      and (rate[k] > assets.full_rate or asset.rate == rate[k])
+  }
+
   for k in 0..width {
     is_valid = salvage[k] + accumulated[k] <= cost[k]
     group.set_amounts(
@@ -276,23 +426,17 @@ inline fn Cells.read(self, last_month: Word, edit group: Group) -> u64 {
   for k in 0..width {
     group.start[k] = if start[k] < 10_000 * 12 { start[k] } else { 0 }
     group.life[k] = max(life[k], 1)
-    group.rate[k] = if (rate_sizes[k] != 0) & (rate[k] <= assets.full_rate) { rate[k] } else { 0 }
-  }
-
-  var methods = [u64(0); width], doubtful: u64 = 0
-  for k in 0..width {
-    methods[k] = if is_declining[k] != 0 {
-      1
-    } else if is_switched[k] != 0 {
-      2
-    } else if is_digits[k] != 0 {
-      3
-    } else {
-      0
-    }
+    group.rate[k] = if rate[k] <= assets.full_rate { rate[k] } else { 0 }
   }
 
   for k in 0..width { group.method[k] = method_order[Int(methods[k] & 3)] }
+}
+
+inline fn mask_of(doubts: Doubts) -> u64 {
+  claim every k in 0..width { has_bit(result, k) == (doubts[k] != 0) }
+  claim result < 1 << width
+
+  var doubtful: u64 = 0
   for k in 0..width {
     doubtful |= if doubts[k] != 0 { u64(1) << k } else { 0 }
   }
@@ -302,38 +446,95 @@ inline fn Cells.read(self, last_month: Word, edit group: Group) -> u64 {
 
 // Reads the assets of rows that have been closed for `last_month`, or never.
 pub type Reader {
-  last_month: Text,
+  pub readonly last_month: Text,
   last_word: Word,
   groups: List<Cells> = [],
   plain_count: Size = 0,  // of rows that weren't ordinary, so that tests can tell
 }
+  claim @last_word.stands_for(@last_month) and @last_month.bytes.first() != '"'
 
 pub fn Reader.new(last_month: Str) -> Reader {
+  require last_month.size <= 11, last_month.bytes.first() != '"'
+  claim result.last_month == last_month
+
   Reader { last_month, last_word: Word.of(last_month) }
 }
 
 // Leaves in `batch` what `register.read_asset` makes of each row, or fails as it would.
 pub simd fn Reader.read(edit self, rows: Rows, edit batch: Batch) {
   require rows.width >= column_count
+  claim @last_month == old @last_month
+  claim if succeeds {
+    batch.size == rows.count and every index in 0..rows.count {
+      register.is_due(rows.row(index), batch.get(index), @last_month)
+    }
+  }
 
   batch.resize(rows.count)
   group_count = rows.count.ceil_div(width)
   @groups.grow_to(group_count, Cells {})
   for index in 0..rows.count {
+    invariant @groups.size >= group_count
+    invariant every done in 0..index {
+      @groups[done / width].lane(done % width).is_row(rows.row(done))
+    }
+
     @groups[index / width].gather(index % width, rows.get(index))
   }
 
+  spec groups = @groups
   for number in 0..group_count {
+    invariant batch.size == rows.count
+      and identical(@groups, groups)
+      and @last_month == old @last_month
+    invariant every index in 0..min(number * width, rows.count) {
+      register.is_due(rows.row(index), batch.get(index), @last_month)
+    }
+
+    spec before = batch
     var doubtful = @groups[number].read(@last_word, edit batch.group(number))
+    prove every index in 0..number * width { batch.get(index) == before.get(index) }
+    prove every index in number * width..min((number + 1) * width, rows.count) {
+      has_bit(doubtful, index - number * width)
+        or register.is_due(rows.row(index), batch.get(index), @last_month)
+    } by {
+      prove index / width == number and index % width == index - number * width
+      if not has_bit(doubtful, index % width) {
+        lane_is_due(
+          @groups[number].lane(index % width),
+          rows.row(index),
+          batch.get(index),
+          @last_word,
+          @last_month,
+        )
+      }
+    }
+
     while doubtful != 0 {
-      index = number * width + doubtful.trailing_zeros()
-      doubtful &= doubtful - 1
+      invariant batch.size == rows.count
+        and identical(@groups, groups)
+        and @last_month == old @last_month
+      invariant every index in 0..min((number + 1) * width, rows.count) {
+        has_bit(doubtful, index - number * width)
+          or register.is_due(rows.row(index), batch.get(index), @last_month)
+      }
+
+      index = number * width + masks.first_set_bit(doubtful)
+      doubtful = masks.clear_first_set_bit(doubtful)
       if index < rows.count { @read_plainly(rows.get(index), index, edit batch) }
     }
   }
 }
 
 fn Reader.read_plainly(edit self, row: Row, index: Size, edit batch: Batch) {
+  require index < batch.size
+  claim identical(self, Reader { ..old self, plain_count: @plain_count })
+  claim batch.size == old batch.size
+  claim if succeeds { register.is_due(row, batch.get(index), @last_month) }
+  claim every other in 0..batch.size {
+    other == index or batch.get(other) == (old batch).get(other)
+  }
+
   @plain_count += 1
   batch.set(index, register.read_asset(row, @last_month))
 }

@@ -20,7 +20,20 @@ pub type Rows {
   pub readonly count: Size,
 }
 
+// What `get` returns, if it doesn't panic.
+pub spec fn Rows.row(self, index: Int) -> Row {
+  opaque
+  first = index * @stride
+  end = first + @width + 1
+  Row {
+    text: @text,
+    starts: if 0 <= first and end <= @starts.size { @starts[first..end] } else { @starts[..0] },
+  }
+}
+
 pub inline fn Rows.get(self, index: Size) -> Row {
+  claim result == @row(index)
+
   first = index * @stride
   Row { text: @text, starts: @starts[first..first + @width + 1] }
 }
