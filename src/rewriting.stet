@@ -1,6 +1,7 @@
 // Writes the register's rows for the new month.
-import ./assets { Asset, Charge, Life, Method }
+import ./assets { Asset, Cents, Charge, Life, Method }
 import ./cells { Row }
+import ./money
 import ./register { Column }
 import ./stores { put, put_amount, put_number, put_text }
 
@@ -13,10 +14,69 @@ pub type RowWriter {
   ending: u16,
   ending_size: Size,
 }
+  claim @size <= @bytes.size and @month_size <= 8 and @ending_size <= 2
+
+pub spec fn RowWriter.text(self) -> [u8] { @bytes[..@size] }
+
+spec fn first_bytes(word: u64, size: Int) -> [u8] {
+  require 0 <= size <= 8
+  claim result.size == size and every at in 0..size { result[at] == byte_of(word, at) }
+
+  range_list(0, size).map(at => byte_of(word, at))
+}
+
+// What a writer puts in every row.
+pub spec data Stamp { month: List<u8>, ending: List<u8> }
+
+pub spec fn RowWriter.stamp(self) -> Stamp {
+  Stamp { month: first_bytes(@month, @month_size), ending: first_bytes(@ending, @ending_size) }
+}
+
+// The cells from `id` to `rate` and a comma, with a new life and method.
+pub spec fn changed_terms(row: Row, life: Life, method: Method) -> [u8] {
+  row.between(row.position(Int(Column.id)), row.position(Int(Column.life)))
+    + decimal(life)
+    + ","
+    + method.name
+    + row.between(row.position(Int(Column.rate)) - 1, row.position(Int(Column.accumulated)))
+}
+
+// The row for the new month. All that isn't worked out here is copied from the old one.
+pub spec fn new_row(
+  row: Row,
+  accumulated: Int,
+  charge: Charge,
+  terms: (Life, Method)?,
+  stamp: Stamp,
+) -> [u8] {
+  opaque
+
+  require accumulated >= 0
+
+  before = if terms is some((life, method)) {
+    changed_terms(row, life, method)
+  } else {
+    row.between(row.position(Int(Column.id)), row.position(Int(Column.accumulated)))
+  }
+
+  after =
+    row.between(row.position(Int(Column.closed) + 1) - 1, row.position(row.starts.size - 1) - 1)
+  before
+    + money.written(accumulated)
+    + ","
+    + money.written(charge.cents)
+    + ","
+    + stamp.month
+    + after
+    + stamp.ending
+}
 
 // What's in `buffer` is overwritten.
 pub fn RowWriter.new(take buffer: List<u8>, month: Str, ending: Str) -> RowWriter {
   require month.size <= 8, ending.size <= 2
+  claim result.text().size == 0
+    and result.stamp().month == month
+    and result.stamp().ending == ending
 
   RowWriter {
     bytes: buffer,
@@ -28,6 +88,8 @@ pub fn RowWriter.new(take buffer: List<u8>, month: Str, ending: Str) -> RowWrite
 }
 
 pub fn RowWriter.finish(take self) -> List<u8> {
+  claim result == @text()
+
   @bytes.truncate(@size)
   take @bytes
 }
@@ -38,11 +100,20 @@ const most_overrun = 96
 
 // Has to be called before the rows are written. `text_size` is their size as they were read.
 pub fn RowWriter.make_room(edit self, row_count: Size, text_size: Size) {
+  claim @text() == (old self).text() and @stamp() == (old self).stamp()
+
   @bytes.grow_to(@size + text_size + row_count * most_growth + most_overrun, 0)
 }
 
 // Rewrites the row for `asset`, which already has the month's charge in it.
 pub inline fn RowWriter.write(edit self, row: Row, asset: Asset, charge: Charge, is_revised: Bool) {
+  spec terms = if is_revised or charge.switches { some((asset.life, asset.method)) } else { none }
+  claim @text()
+    == (old self).text() + new_row(row, asset.accumulated, charge, terms, (old self).stamp())
+  claim @stamp() == (old self).stamp()
+
+  spec stamp = @stamp()
+  spec earlier = @text()
   edit out = @bytes[..]
   var at = @size
   out.prefetch(at + 1024)
@@ -59,23 +130,52 @@ pub inline fn RowWriter.write(edit self, row: Row, asset: Asset, charge: Charge,
     )
   }
 
-  edit numbers = out[at..at + 64]
-  var size = put_amount(edit numbers, 0, asset.accumulated)
-  size = put_amount(edit numbers, size, charge.cents)
-  numbers.store_le64(size, @month)
-  at = put_text<32>(
-    edit out,
-    at + size + @month_size,
-    row.text,
-    row.end_of(Int(Column.closed)),
-    row.end(),
-  )
+  spec with_terms = out[..at]
+  size = put_numbers(edit out[at..at + 64], asset.accumulated, charge.cents, @month, @month_size)
+  prove out[..at + size]
+    == with_terms
+      + money.written(asset.accumulated)
+      + ","
+      + money.written(charge.cents)
+      + ","
+      + stamp.month
+  at = put_text<32>(edit out, at + size, row.text, row.end_of(Int(Column.closed)), row.end())
+  spec unended = out[..at]
   out.store_le16(at, @ending)
+  prove out[..at + @ending_size] == unended + stamp.ending
   @size = at + @ending_size
+}
+
+// Writes the cells from `accumulated` to `closed`, and returns their size.
+inline fn put_numbers(
+  edit out: [u8],
+  accumulated: Cents,
+  charge: Cents,
+  month: u64,
+  month_size: Size,
+) -> Size {
+  proved require month_size <= 8
+  claim stores.is_put(
+    money.written(accumulated) + "," + money.written(charge) + "," + first_bytes(month, month_size),
+    old out,
+    0,
+    out,
+    result,
+  )
+
+  var size = put_amount(edit out, 0, accumulated)
+  size = put_amount(edit out, size, charge)
+  spec amounts = out[..size]
+  out.store_le64(size, month)
+  prove every k in 0..8 { out[size + k] == byte_of(month, k) }
+  prove out[..size + month_size] == amounts + first_bytes(month, month_size)
+  size + month_size
 }
 
 // Writes the cells from `id` to `rate`, and a comma.
 fn put_changed_terms(edit out: [u8], from: Size, row: Row, life: Life, method: Method) -> Size {
+  claim stores.is_put(changed_terms(row, life, method), old out, from, out, result)
+
   var at =
     put(edit out, from, row.text[row.start_of(Int(Column.id))..row.start_of(Int(Column.life))])
   at = put_number(edit out, at, life)
