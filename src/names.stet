@@ -6,7 +6,43 @@ const short_size = 24
 
 pub type Outline { size: Size, first: u64, middle: u64, last: u64 }
 
+pub spec fn Outline.is_of(self, name: [u8]) -> Bool {
+  opaque
+  size = name.size
+  @size == size
+    and if size < 8 {
+      every at in 0..size { byte_of(@first, at) == name[at] }
+    } else {
+      every at in 0..8 {
+        byte_of(@first, at) == name[at]
+          and byte_of(@middle, at) == name[(size - 8) / 2 + at]
+          and byte_of(@last, at) == name[size - 8 + at]
+      }
+    }
+}
+
+pub proof fn sure_names_are_equal(outline: Outline, name: [u8], other: Outline, other_name: [u8]) {
+  require outline.is_of(name), other.is_of(other_name)
+  claim if outline.is_surely(other) { name == other_name }
+
+  if outline.is_surely(other) {
+    prove outline == other
+    size = name.size
+    prove every at in 0..size { name[at] == other_name[at] } by {
+      if at < 8 {
+        prove name[at] == byte_of(outline.first, at)
+      } else if at >= size - 8 {
+        prove name[at] == byte_of(outline.last, at - (size - 8))
+      } else {
+        prove name[at] == byte_of(outline.middle, at - (size - 8) / 2)
+      }
+    }
+  }
+}
+
 pub inline fn Outline.of(name: [u8]) -> Outline {
+  claim result.is_of(name)
+
   if name.size < 8 {
     return Outline { size: name.size, first: name.load_le64_padded(), middle: 0, last: 0 }
   }
@@ -27,6 +63,9 @@ pub inline fn Outline.is_surely(self, other: Outline) -> Bool {
 }
 
 inline fn is_same(one: [u8], other: [u8]) -> Bool {
+  claim if result { one == other }
+
+  proof sure_names_are_equal(Outline.of(one), one, Outline.of(other), other)
   if one.size > short_size { one == other } else { Outline.of(one).is_surely(Outline.of(other)) }
 }
 
@@ -50,16 +89,31 @@ pub type Names {
   bytes: List<u8> = [],
   starts: List<Size> = [0],    // and then where the last one ends
   slots: List<u32> = [0; 16],  // 0, or 1 more than a name's number, at or after its hash
+  pub readonly all: ProofOnly<List<List<u8>>> = proof_only([]),
 }
+  claim @starts.size == @all.size + 1 and @starts[@all.size] == @bytes.size
+  claim every n in 0..@all.size {
+    @starts[n] <= @starts[n + 1] <= @bytes.size and @bytes[@starts[n]..@starts[n + 1]] == @all[n]
+  }
 
-pub fn Names.new() -> Names { Names {} }
+pub fn Names.new() -> Names {
+  claim result.all.size == 0
+
+  Names {}
+}
 
 pub inline fn Names.count(self) -> Size { @starts.size - 1 }
 
-pub inline fn Names.get(self, number: Size) -> [u8] { @bytes[@starts[number]..@starts[number + 1]] }
+pub inline fn Names.get(self, number: Size) -> [u8] {
+  claim number < @all.size and result == @all[number]
+
+  @bytes[@starts[number]..@starts[number + 1]]
+}
 
 // `bits` has to be the name's hash.
 pub inline fn Names.find(self, name: [u8], bits: u64) -> Size? {
+  claim if result is some(number) { number < @all.size and @all[number] == name }
+
   mask = @slots.size - 1
   var at = Int(bits >> 1) & mask
   loop {
@@ -83,10 +137,15 @@ pub inline fn Names.prefetch(self, bits: u64) {
 
 // Returns the name's number, which is the next one if it's new.
 pub inline fn Names.add(edit self, name: [u8], bits: u64) -> Size {
+  claim result < @all.size and @all[result] == name
+  claim @all == if result < old @all.size { old @all } else { old @all + [name] }
+
   @find(name, bits) else @add_new(name, bits)
 }
 
 fn Names.add_new(edit self, name: [u8], bits: u64) -> Size {
+  claim result == old @all.size and @all == old @all + [name]
+
   number = @count()
 
   // A second look is a mispredicted branch, so the table is kept sparse while that's cheap.
@@ -97,6 +156,7 @@ fn Names.add_new(edit self, name: [u8], bits: u64) -> Size {
 
   @bytes.extend(name)
   @starts.push(@bytes.size)
+  @all = proof_only(@all + [name])
   @place(number, bits)
   number
 }

@@ -18,10 +18,40 @@ pub type Movement {
 }
   claim @closing == @opening + @bought - @sold - @charged
 
+// A column of the totals, so that one claim can be about each of them.
+pub spec type Figure = assets | opening | bought | sold | charged | closing
+
+pub spec fn Movement.figure(self, figure: Figure) -> Int {
+  match figure {
+    :assets => @assets
+    :opening => @opening
+    :bought => @bought
+    :sold => @sold
+    :charged => @charged
+    :closing => @closing
+  }
+}
+
+// What one asset has to add to a figure. It has no charge if it's sold.
+pub spec fn share_in(figure: Figure, asset: Asset, origin: Origin, charge: Charge?) -> Int {
+  book_value = asset.cost - asset.accumulated
+  match figure {
+    :assets => if charge is none { 0 } else { 1 }
+    :opening => if origin is :held { book_value } else { 0 }
+    :bought => if origin is :bought { book_value } else { 0 }
+    :sold => if charge is none { book_value } else { 0 }
+    :charged => if charge is some(made) { made.cents } else { 0 }
+    :closing => if charge is some(made) { book_value - made.cents } else { 0 }
+  }
+}
+
 // Counts an asset as it was before its charge.
 pub inline fn Movement.keep(edit self, asset: Asset, origin: Origin, charge: Charge) {
   claim @assets == old @assets + 1 and @charged == old @charged + charge.cents
   claim @closing == old @closing + asset.after(charge).book_value()
+  claim every figure: Figure {
+    @figure(figure) == (old self).figure(figure) + share_in(figure, asset, origin, charge)
+  }
 
   if origin is :held { @opening += asset.book_value() } else { @bought += asset.book_value() }
   @assets += 1
@@ -32,6 +62,9 @@ pub inline fn Movement.keep(edit self, asset: Asset, origin: Origin, charge: Cha
 pub fn Movement.sell(edit self, asset: Asset, origin: Origin) {
   claim @sold == old @sold + asset.book_value()
   claim @assets == old @assets and @charged == old @charged and @closing == old @closing
+  claim every figure: Figure {
+    @figure(figure) == (old self).figure(figure) + share_in(figure, asset, origin, none)
+  }
 
   if origin is :held { @opening += asset.book_value() } else { @bought += asset.book_value() }
   @sold += asset.book_value()
@@ -56,12 +89,35 @@ pub type Totals {
   outlines: List<Outline> = [],
   movements: List<Movement> = [],
 }
+  claim @outlines.size == @departments.all.size and @movements.size == @departments.all.size
+  claim every number in 0..@outlines.size { @outlines[number].is_of(@departments.all[number]) }
+
+pub spec fn Totals.names(self) -> List<List<u8>> { @departments.all }
+
+// A department that isn't there yet has nothing.
+pub spec fn Totals.figure(self, number: Int, figure: Figure) -> Int {
+  if 0 <= number < @movements.size { @movements[number].figure(figure) } else { 0 }
+}
+
+pub spec fn Totals.is_after_naming(self, before: Totals) -> Bool {
+  before.names().is_prefix_of(@names()) and every number: Int, figure: Figure {
+    @figure(number, figure) == before.figure(number, figure)
+  }
+}
 
 pub fn Totals.new() -> Totals { Totals {} }
 
 pub inline fn Totals.number_of(edit self, department: [u8]) -> Size {
+  claim @names().get(result) == department and @is_after_naming(old self)
+
   if @departments.guess(names.hash(department)) is some(number)
       and @outlines[number].is_surely(Outline.of(department)) {
+    proof names.sure_names_are_equal(
+      @outlines[number],
+      @names()[number],
+      Outline.of(department),
+      department,
+    )
     @movements.prefetch(number)
     return number
   }
@@ -70,6 +126,10 @@ pub inline fn Totals.number_of(edit self, department: [u8]) -> Size {
 }
 
 fn Totals.find_or_add(edit self, department: [u8]) -> Size {
+  claim @names().get(result) == department and @is_after_naming(old self)
+  claim @movements == old @movements
+    or (@movements == old @movements + [Movement {}] and result == old @movements.size)
+
   number = @departments.add(department, names.hash(department))
   if number == @movements.size {
     @outlines.push(Outline.of(department))
@@ -82,14 +142,82 @@ fn Totals.find_or_add(edit self, department: [u8]) -> Size {
 pub inline fn Totals.at(self, number: Size) -> edit Movement { @movements[number] }
 
 pub fn Totals.add(edit self, take other: Totals) {
+  // Nothing is lost or counted twice, and it all stays in its own department.
+  claim every name: List<u8>, figure: Figure {
+    @named(name, figure) == (old self).named(name, figure) + other.named(name, figure)
+  }
+
   if @movements.is_empty() {
     self = other
   } else {
     for number, movement in other.movements {
-      own_number = @find_or_add(other.departments.get(number))
-      @movements[own_number].add(movement)
+      invariant every name: List<u8>, figure: Figure {
+        @named(name, figure)
+          == (old self).named(name, figure) + other.named_below(number, name, figure)
+      }
+
+      @add_movement(other.departments.get(number), movement)
     }
   }
+}
+
+fn Totals.add_movement(edit self, department: [u8], movement: Movement) {
+  claim every name: List<u8>, figure: Figure {
+    @named(name, figure)
+      == (old self).named(name, figure)
+        + if name == department { movement.figure(figure) } else { 0 }
+  }
+
+  number = @find_or_add(department)
+  spec found = self
+  prove every name: List<u8>, figure: Figure {
+    found.named(name, figure) == (old self).named(name, figure)
+  } by {
+    differs_at(old self, found, old @movements.size, 0, name, figure)
+  }
+
+  @movements[number].add(movement)
+  prove every name: List<u8>, figure: Figure {
+    @named(name, figure)
+      == found.named(name, figure) + if name == department { movement.figure(figure) } else { 0 }
+  } by {
+    differs_at(found, self, @movements.size, number, name, figure)
+  }
+}
+
+// A figure of the department with this name.
+pub spec fn Totals.named(self, name: [u8], figure: Figure) -> Int {
+  @named_below(@movements.size, name, figure)
+}
+
+spec fn Totals.named_below(self, end: Int, name: [u8], figure: Figure) -> Int {
+  if end <= 0 { return 0 }
+  @named_below(end - 1, name, figure)
+    + if @names().get(end - 1) == name { @figure(end - 1, figure) } else { 0 }
+}
+
+proof fn differs_at(
+  before: Totals,
+  after: Totals,
+  end: Int,
+  changed: Int,
+  name: [u8],
+  figure: Figure,
+) {
+  require 0 <= end <= before.names().size, before.names().is_prefix_of(after.names())
+  require every number in 0..end {
+    number == changed or after.figure(number, figure) == before.figure(number, figure)
+  }
+
+  claim after.named_below(end, name, figure)
+    == before.named_below(end, name, figure)
+      + if 0 <= changed < end and before.names()[changed] == name {
+        after.figure(changed, figure) - before.figure(changed, figure)
+      } else {
+        0
+      }
+
+  if end > 0 { differs_at(before, after, end - 1, changed, name, figure) }
 }
 
 pub spec fn Totals.charged(self) -> Int { @movements.sum(movement => movement.charged) }
