@@ -89,6 +89,9 @@ pub fn Asset.digits_amount(self, month: Month) -> Cents {
 }
 
 pub fn Asset.charge_for(self, month: Month) -> Charge {
+  claim never panics
+  claim terminates
+
   // An asset never drops below its leftover value, and reaches it in the last month of its life.
   claim @cost - @accumulated - result.cents >= @salvage
   claim if month >= @start + @life - 1 { @accumulated + result.cents == @cost - @salvage }

@@ -200,6 +200,10 @@ pub inline fn Changes.may_have(self, bits: u64) -> Bool {
 
 pub inline fn Changes.prefetch_change(self, bits: u64) { @ids.prefetch(bits) }
 
+pub spec fn Changes.has(self, id: [u8], change: Change) -> Bool {
+  any number in 0..@list.size { @ids.all.get(number) == id and @list[number] == change }
+}
+
 // Returns the number of the asset's change. `bits` has to be the id's hash.
 pub inline fn Changes.find(self, id: [u8], bits: u64) -> Size? { @ids.find(id, bits) }
 

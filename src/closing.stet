@@ -1,7 +1,8 @@
 // Closes a month for one piece of the register. Nothing here uses a port, so pieces can be closed
 // on all cores.
 import time
-import ./assets { Asset, Charge }
+import ./assets { Asset, Charge, Month }
+import ./bookings { Booking }
 import ./cells { Row }
 import ./changes { Changes }
 import ./ids { Digest, Joined, Keys, Recall }
@@ -13,7 +14,7 @@ import ./pieces { Piece }
 import ./register { Column, Header }
 import ./rewriting { RowWriter }
 import ./scanning { Rows }
-import ./totals { Origin, Totals }
+import ./totals { Figure, Origin, Totals }
 
 pub data Plan { month: time.YearMonth, header: Header, changes: Changes, is_plain: Bool }
 
@@ -126,20 +127,8 @@ pub fn Closer.close(
   @id_hashes.clear()
   var findings = Findings {}, keys = Keys()
   var out = RowWriter(buffer, plan.month.text(), plan.header.ending())
-  month = register.month_number(plan.month)
   scanning.each_batch(piece.text, plan.header.width, rows => {
-    @note_names(rows, plan.changes, edit keys)
-    @reader.read(rows, edit @batch)
-    @filter_changes(plan.changes)
-    if origin is :bought { @note_purchases(rows, edit findings) }
-    @apply_changes(rows, plan.changes, edit findings)
-    charges = if plan.is_plain {
-      lanes.plain_charges(@batch, month)
-    } else {
-      lanes.charges(@batch, month)
-    }
-
-    @book(rows, charges, origin, edit out)
+    _ = @close_batch(plan, rows, origin, edit keys, edit findings, edit out)
   }) catch flaw {
     fail piece.refusal(flaw)
   }
@@ -158,6 +147,107 @@ pub fn Closer.close(
   )
 }
 
+// Returns what it made of each row, for its claims.
+fn Closer.close_batch(
+  edit self,
+  plan: Plan,
+  rows: Rows,
+  origin: Origin,
+  edit keys: Keys,
+  edit findings: Findings,
+  edit out: RowWriter,
+) -> ProofOnly<List<Booking>> {
+  spec this_month = register.month_number(plan.month)
+
+  // Each row has one booking, with its own asset, its own department and no other asset's change.
+  claim if succeeds {
+    result.size == rows.count and every index in 0..rows.count {
+      row = rows.row(index)
+      register.is_due(row, result[index].asset, old @reader.last_month)
+        and @totals.names().get(result[index].department) == row.unquoted(Int(Column.department))
+        and is_own_change(plan.changes, row, result[index])
+    }
+  }
+
+  // The register, the totals and the trades each get those bookings once, and nothing else.
+  claim if succeeds {
+    out.text()
+      == (old out).text()
+        + bookings.new_rows(rows, result, rows.count, this_month, (old out).stamp())
+  }
+
+  claim if succeeds {
+    every department: Int, figure: Figure {
+      @totals.figure(department, figure)
+        == (old @totals).figure(department, figure)
+          + bookings.in_totals(result, department, figure, this_month, origin)
+    }
+  }
+
+  claim if succeeds {
+    every account: Account {
+      journal.net_of_sales(account, findings.sales.list)
+        == journal.net_of_sales(account, old findings.sales.list)
+          + bookings.in_sales(result, account)
+    }
+  }
+
+  claim if succeeds {
+    every account: Account {
+      journal.net_of_purchases(account, findings.purchases.list)
+        == journal.net_of_purchases(account, old findings.purchases.list)
+          + if origin is :bought { bookings.in_purchases(result, account) } else { 0 }
+    }
+  }
+
+  claim if succeeds {
+    (old @totals).names().is_prefix_of(@totals.names())
+      and out.stamp() == (old out).stamp()
+      and @reader.last_month == old @reader.last_month
+  }
+
+  month = register.month_number(plan.month)
+  @note_names(rows, plan.changes, edit keys)
+  @reader.read(rows, edit @batch)
+  var all: ProofOnly<List<Booking>> = proof_only(unchanged(@notes, @batch))
+  spec as_read = all
+  @filter_changes(plan.changes)
+  if origin is :bought { @note_purchases(rows, edit findings, all) }
+  @apply_changes(rows, plan.changes, edit findings, edit all)
+  prove every account: Account { bookings.in_sales(as_read, account) == 0 }
+  prove every account: Account {
+    bookings.in_purchases(all, account) == bookings.in_purchases(as_read, account)
+  }
+
+  charges = if plan.is_plain {
+    lanes.plain_charges(@batch, month)
+  } else {
+    lanes.charges(@batch, month)
+  }
+
+  @book(rows, charges, origin, edit out, all, month)
+  all
+}
+
+spec fn unchanged(notes: [Note], batch: lanes.Batch) -> List<Booking> {
+  require notes.size == batch.size
+  claim result.size == notes.size
+  claim every index in 0..notes.size {
+    result[index] == Booking { asset: batch.get(index), department: notes[index].department }
+  }
+
+  range_list(0, notes.size)
+    .map(index => Booking { asset: batch.get(index), department: notes[index].department })
+}
+
+spec fn is_own_change(given: Changes, row: Row, booking: Booking) -> Bool {
+  if booking.change is some(change) {
+    given.has(row.unquoted(Int(Column.id)), change)
+  } else {
+    true
+  }
+}
+
 pub fn Plan.ids_in(self, text: [u8]) -> Joined {
   var joined = Joined()
   scanning.each_row(text, @header.width, row => joined.add(id_in(row)))
@@ -170,10 +260,23 @@ inline fn department_in(row: Row) -> [u8] { row.cell(Int(Column.department)) }
 
 simd fn Closer.note_names(edit self, rows: Rows, given: Changes, edit keys: Keys) {
   require rows.width > Int(Column.closed)
+  claim @notes.size == rows.count and @totals.is_after_naming(old @totals)
+  claim every index in 0..rows.count {
+    @notes[index].fate is :kept
+      and @totals.names().get(@notes[index].department)
+        == rows.row(index).unquoted(Int(Column.department))
+  }
 
   @notes.truncate(rows.count)
   @notes.grow_to(rows.count, Note { id_hash: 0, department: 0 })
   for index, edit note in @notes {
+    invariant @totals.is_after_naming(old @totals)
+    invariant every done in 0..index {
+      @notes[done].fate is :kept
+        and @totals.names().get(@notes[done].department)
+          == rows.row(done).unquoted(Int(Column.department))
+    }
+
     row = rows.get(index)
     id = id_in(row)
     id_hash = names.hash(id)
@@ -185,30 +288,89 @@ simd fn Closer.note_names(edit self, rows: Rows, given: Changes, edit keys: Keys
   for note in @notes { @id_hashes.push(note.id_hash) }
 }
 
-fn Closer.note_purchases(self, rows: Rows, edit findings: Findings) {
+fn Closer.note_purchases(self, rows: Rows, edit findings: Findings, all: ProofOnly<List<Booking>>) {
+  proved require all.size == rows.count and @batch.size == rows.count
+  proved require every index in 0..all.size { @batch.get(index) == all[index].asset }
+  claim every account: Account {
+    journal.net_of_purchases(account, findings.purchases.list)
+      == journal.net_of_purchases(account, old findings.purchases.list)
+        + bookings.in_purchases(all, account)
+  }
+
   for index in 0..rows.count {
+    invariant every account: Account {
+      journal.net_of_purchases(account, findings.purchases.list)
+        == journal.net_of_purchases(account, old findings.purchases.list)
+          + bookings.in_purchases(all[..index], account)
+    }
+
     row = rows.get(index)
     findings.purchases.add(department_in(row), id_in(row), @batch.get(index))
   }
 }
 
+spec fn are_rising(list: [Size]) -> Bool {
+  every j in 0..list.size {
+    every i in 0..j { list[i] < list[j] }
+  }
+}
+
 // Lists the rows that may have a change.
 simd fn Closer.filter_changes(edit self, given: Changes) {
+  claim are_rising(@suspects)
+
   @suspects.clear()
   for index, note in @notes {
+    invariant are_rising(@suspects) and every suspect in @suspects { suspect < index }
+
     if not given.may_have(note.id_hash) { continue }
     given.prefetch_change(note.id_hash)
     @suspects.push(index)
   }
 }
 
-fn Closer.apply_changes(edit self, rows: Rows, given: Changes, edit findings: Findings) {
-  for index in @suspects {
+spec fn has_own_changes(all: [Booking], before: [Booking], rows: Rows, given: Changes) -> Bool {
+  all.size == before.size and every index in 0..all.size {
+    all[index].asset == before[index].asset
+      and all[index].department == before[index].department
+      and is_own_change(given, rows.row(index), all[index])
+  }
+}
+
+fn Closer.apply_changes(
+  edit self,
+  rows: Rows,
+  given: Changes,
+  edit findings: Findings,
+  edit all: ProofOnly<List<Booking>>,
+) {
+  proved require agrees(@notes, @batch, all) and are_rising(@suspects)
+  proved require every booking in all { booking.change is none }
+  claim agrees(@notes, @batch, all) and has_own_changes(all, old all, rows, given)
+  claim every account: Account {
+    journal.net_of_sales(account, findings.sales.list)
+      == journal.net_of_sales(account, old findings.sales.list)
+        + bookings.in_sales(all, account)
+        - bookings.in_sales(old all, account)
+  }
+
+  for at, index in @suspects {
+    invariant agrees(@notes, @batch, all) and has_own_changes(all, old all, rows, given)
+    invariant every later in at..@suspects.size { all.get(@suspects[later])?.change is none }
+    invariant every account: Account {
+      journal.net_of_sales(account, findings.sales.list)
+        == journal.net_of_sales(account, old findings.sales.list)
+          + bookings.in_sales(all, account)
+          - bookings.in_sales(old all, account)
+    }
+
     edit note = @notes[index]
     row = rows.get(index)
     number = given.find(id_in(row), note.id_hash) else continue
     findings.applied.push(number)
     change = given.get(number)
+    prove given.has(rows.row(index).unquoted(Int(Column.id)), change)
+    all = proof_only(all.with_item_at(index, Booking { ..all[index], change }))
     if change.proceeds is some(proceeds) {
       findings.sales.add(department_in(row), id_in(row), @batch.get(index), proceeds)
       note.fate = :sold
@@ -219,19 +381,67 @@ fn Closer.apply_changes(edit self, rows: Rows, given: Changes, edit findings: Fi
   }
 }
 
+// Whether the scratch space says what `all` does.
+spec fn agrees(notes: [Note], batch: lanes.Batch, all: [Booking]) -> Bool {
+  notes.size == all.size and batch.size == all.size and every index in 0..all.size {
+    notes[index].department == all[index].department
+      and (notes[index].fate is :sold) == all[index].is_sold()
+      and (notes[index].fate is :revised) == all[index].is_revised()
+      and batch.get(index) == all[index].revised()
+  }
+}
+
 // Adds each asset to its department's totals, and writes its row. A sold one's charge is ignored.
-simd fn Closer.book(edit self, rows: Rows, charges: [Charge], origin: Origin, edit out: RowWriter) {
+simd fn Closer.book(
+  edit self,
+  rows: Rows,
+  charges: [Charge],
+  origin: Origin,
+  edit out: RowWriter,
+  all: ProofOnly<List<Booking>>,
+  month: Month,
+) {
   require rows.width > Int(Column.closed)
+  proved require agrees(@notes, @batch, all)
+  proved require charges.size == all.size
+    and every index in 0..all.size { charges[index] == all[index].charge(month) }
+  claim out.text()
+    == (old out).text() + bookings.new_rows(rows, all, all.size, month, (old out).stamp())
+  claim every department: Int, figure: Figure {
+    @totals.figure(department, figure)
+      == (old @totals).figure(department, figure)
+        + bookings.in_totals(all, department, figure, month, origin)
+  }
+
+  claim out.stamp() == (old out).stamp() and @totals.names() == (old @totals).names()
 
   out.make_room(rows.count, rows.text_size())
   for index, note in @notes {
+    invariant out.stamp() == (old out).stamp() and @totals.names() == (old @totals).names()
+    invariant out.text()
+      == (old out).text() + bookings.new_rows(rows, all, index, month, (old out).stamp())
+    invariant every department: Int, figure: Figure {
+      @totals.figure(department, figure)
+        == (old @totals).figure(department, figure)
+          + bookings.in_totals(all[..index], department, figure, month, origin)
+    }
+
+    spec (counted, written) = (@totals, out.text())
     edit movement = @totals.at(note.department)
     (asset, charge) = (@batch.get(index), charges[index])
+    prove asset == all[index].revised()
     if note.fate is :sold {
       movement.sell(asset, origin)
     } else {
       movement.keep(asset, origin, charge)
       out.write(rows.get(index), asset.after(charge), charge, note.fate is :revised)
+    }
+
+    prove out.text() == written + all[index].in_register(rows.row(index), month, (old out).stamp())
+    prove every department: Int, figure: Figure {
+      @totals.figure(department, figure)
+        == counted.figure(department, figure)
+          + all[index].in_totals(department, figure, month, origin)
     }
   }
 }
