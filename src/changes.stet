@@ -86,7 +86,7 @@ fn action_in(row: Row) -> Action {
 
 fn Part.add_purchase(edit self, row: Row, ending: Str) {
   _ = register.read_terms(row, 0)
-  @bought_keys.add(ids.key_of(row.cell(Int(Column.id))))
+  @bought_keys.add(row.cell(Int(Column.id)))
   @purchases.extend(row.written(Int(Column.id), Int(Column.rate)))
   @purchases.extend(",0,,")
   @purchases.extend(row.after(proceeds_column))

@@ -281,7 +281,7 @@ simd fn Closer.note_names(edit self, rows: Rows, given: Changes, edit keys: Keys
     id = id_in(row)
     id_hash = names.hash(id)
     given.prefetch(id_hash)
-    keys.add(ids.key_of(id))
+    keys.add(id)
     note = Note { id_hash, department: @totals.number_of(department_in(row)) }
   }
 

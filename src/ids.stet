@@ -10,29 +10,63 @@ import ./pieces { Span }
 
 // Ids are put in order by their last eight bytes, so A9 is before A10. Any key would find the same
 // repeats, since ids whose keys differ aren't equal.
-pub inline fn key_of(id: [u8]) -> u64 {
+inline fn key_of(id: [u8]) -> u64 {
+  claim never panics
+  claim terminates
+
   if id.size >= 8 { return id.load_be64(id.size - 8) }
   (id.load_le64_padded().swap_bytes() >> 8) >> (56 - 8 * id.size)
 }
 
+spec fn key_for(id: [u8]) -> u64 {
+  opaque
+  if id.size <= 1 << 48 { key_of(id) } else { 0 }
+}
+
+pub spec fn are_different(ids: [List<u8>]) -> Bool {
+  every j in 0..ids.size {
+    every i in 0..j { ids[i] != ids[j] }
+  }
+}
+
 // The range of some ids' keys, and whether each was above those before it.
-pub type Keys { least: u64 = u64.max_value(), greatest: u64 = 0, are_rising: Bool = true }
+pub type Keys {
+  least: u64 = u64.max_value(),
+  greatest: u64 = 0,
+  are_rising: Bool = true,
+  pub readonly ids: ProofOnly<List<List<u8>>> = proof_only([]),
+}
+  claim every id in @ids { @least <= key_for(id) <= @greatest }
+  claim if @are_rising { are_different(@ids) }
 
-pub fn Keys.new() -> Keys { Keys {} }
+pub fn Keys.new() -> Keys {
+  claim result.ids.size == 0
 
-pub inline fn Keys.add(edit self, key: u64) {
+  Keys {}
+}
+
+pub inline fn Keys.add(edit self, id: [u8]) {
+  claim @ids == old @ids + [id]
+
+  key = key_of(id)
+  prove key == key_for(id)
   @are_rising = @are_rising & (key > @greatest)
   (@least, @greatest) = (min(@least, key), max(@greatest, key))
+  @ids = proof_only(@ids + [id])
 }
 
 pub fn Keys.add_all(edit self, other: Keys) {
   @are_rising = false
   (@least, @greatest) = (min(@least, other.least), max(@greatest, other.greatest))
+  @ids = proof_only(@ids + other.ids)
 }
 
 fn Keys.is_empty(self) -> Bool { @least > @greatest }
 
 fn Keys.overlaps(self, other: Keys) -> Bool {
+  // Ranges that don't overlap have no id in common.
+  claim result or every id in @ids { not other.ids.has(id) }
+
   max(@least, other.least) <= min(@greatest, other.greatest)
 }
 
@@ -120,10 +154,56 @@ fn Digest.ids<E>(self, read_again: fn(Span) -> Joined fails E | Changed) -> Join
   }
 }
 
+spec fn is_overlap(digests: [Digest], one: Int, other: Int) -> Bool {
+  0 <= one < digests.size
+    and 0 <= other < digests.size
+    and one != other
+    and max(digests[one].keys.least, digests[other].keys.least)
+      <= min(digests[one].keys.greatest, digests[other].keys.greatest)
+}
+
 // Says for each piece whether its range overlaps another's.
 fn overlaps_among(digests: [Digest]) -> List<Bool> {
+  claim result.size == digests.size
+  claim every one in 0..digests.size {
+    every other in 0..digests.size {
+      if is_overlap(digests, one, other) { result[one] }
+    }
+  }
+
   var is_overlapped = List.filled(digests.size, false), furthest: Size? = none
-  for number in List.filled_by(digests.size, n => n).sorted_by(n => digests[n].keys.least) {
+  order = List.filled_by(digests.size, n => n).sorted_by(n => digests[n].keys.least)
+  prove every n in order { 0 <= n < digests.size }
+  prove every n in 0..digests.size { order.has(n) }
+  prove every j in 0..order.size {
+    every i in 0..j { digests[order[i]].keys.least <= digests[order[j]].keys.least }
+  }
+
+  for at, number in order {
+    invariant is_overlapped.size == digests.size
+    invariant if furthest is some(last) {
+      order[..at].has(last) and not digests[last].keys.is_empty()
+    }
+
+    // A range that hasn't met another is either the furthest, or ends before all that are to come.
+    invariant every i in 0..at {
+      range = digests[order[i]].keys
+      range.is_empty()
+        or (furthest is some(last)
+          and range.greatest <= digests[last].keys.greatest
+          and (is_overlapped[order[i]]
+            or order[i] == last
+            or every j in at..order.size { range.greatest < digests[order[j]].keys.least }))
+    }
+
+    invariant every j in 0..at {
+      every i in 0..j {
+        if is_overlap(digests, order[i], order[j]) {
+          is_overlapped[order[i]] and is_overlapped[order[j]]
+        }
+      }
+    }
+
     keys = digests[number].keys
     if keys.is_empty() { continue }
     if furthest is some(other) {

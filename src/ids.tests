@@ -6,7 +6,7 @@ fn joined_of(list: [Text]) -> Joined {
 
 fn keys_of(list: [Text]) -> Keys {
   var keys = Keys()
-  for id in list { keys.add(key_of(id)) }
+  for id in list { keys.add(id) }
   keys
 }
 

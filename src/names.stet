@@ -75,6 +75,9 @@ const salts: [u64; 3] = [0x9e37_79b9_7f4a_ff15, 0xe703_7ed1_a0b4_ffdb, 0x8ebc_6a
 inline fn mix(a: u64, b: u64) -> u64 { (a *% b) ^ a.mul_high(b) }
 
 pub inline fn hash(name: [u8]) -> u64 {
+  claim never panics
+  claim terminates
+
   Outline { first, middle, last, .. } = Outline.of(name)
   var state = mix(first ^ salts[0], last ^ salts[1]) ^ u64(name.size)
   if name.size > short_size {
