@@ -5,10 +5,9 @@ import ./assets { Asset, Charge, Month }
 import ./bookings { Booking }
 import ./cells { Row }
 import ./changes { Changes }
-import ./ids { Digest, Joined, Keys, Recall }
+import ./ids { Digest, Joined, Listing, Recall }
 import ./journal { Account, Journal, Trades }
 import ./lanes
-import ./names
 import ./ordinary
 import ./pieces { Piece }
 import ./register { Column, Header }
@@ -109,7 +108,7 @@ pub type Closer {
   batch: lanes.Batch = lanes.Batch(),
   notes: List<Note> = [],
   suspects: List<Size> = [],
-  id_hashes: List<u64> = [],  // of the whole piece
+  listing: Listing = Listing(),  // of the whole piece
 }
 
 pub fn Closer.new(plan: Plan) -> Closer {
@@ -124,11 +123,11 @@ pub fn Closer.close(
   origin: Origin,
   take buffer: List<u8>,
 ) -> (Closed, Digest) {
-  @id_hashes.clear()
-  var findings = Findings {}, keys = Keys()
+  @listing.clear()
+  var findings = Findings {}
   var out = RowWriter(buffer, plan.month.text(), plan.header.ending())
   scanning.each_batch(piece.text, plan.header.width, rows => {
-    _ = @close_batch(plan, rows, origin, edit keys, edit findings, edit out)
+    _ = @close_batch(plan, rows, origin, edit findings, edit out)
   }) catch flaw {
     fail piece.refusal(flaw)
   }
@@ -141,10 +140,7 @@ pub fn Closer.close(
     :kept(plan.ids_in(piece.text) catch _ { panic("these rows have just been read") })
   }
 
-  (
-    Closed { rows: out.finish(), findings },
-    Digest(@id_hashes, keys, plan.changes.bought_keys, recall),
-  )
+  (Closed { rows: out.finish(), findings }, Digest(@listing, plan.changes.bought_keys, recall))
 }
 
 // Returns what it made of each row, for its claims.
@@ -153,7 +149,6 @@ fn Closer.close_batch(
   plan: Plan,
   rows: Rows,
   origin: Origin,
-  edit keys: Keys,
   edit findings: Findings,
   edit out: RowWriter,
 ) -> ProofOnly<List<Booking>> {
@@ -167,6 +162,11 @@ fn Closer.close_batch(
         and @totals.names().get(result[index].department) == row.unquoted(Int(Column.department))
         and is_own_change(plan.changes, row, result[index])
     }
+  }
+
+  // Each row's id goes to the search for a repeat.
+  claim if succeeds {
+    @listing.ids() == (old @listing).ids() + ids_of(rows, rows.count)
   }
 
   // The register, the totals and the trades each get those bookings once, and nothing else.
@@ -207,7 +207,7 @@ fn Closer.close_batch(
   }
 
   month = register.month_number(plan.month)
-  @note_names(rows, plan.changes, edit keys)
+  @note_names(rows, plan.changes)
   @reader.read(rows, edit @batch)
   var all: ProofOnly<List<Booking>> = proof_only(unchanged(@notes, @batch))
   spec as_read = all
@@ -258,9 +258,18 @@ inline fn id_in(row: Row) -> [u8] { row.cell(Int(Column.id)) }
 
 inline fn department_in(row: Row) -> [u8] { row.cell(Int(Column.department)) }
 
-simd fn Closer.note_names(edit self, rows: Rows, given: Changes, edit keys: Keys) {
+spec fn ids_of(rows: Rows, count: Int) -> List<List<u8>> {
+  if count <= 0 {
+    []
+  } else {
+    ids_of(rows, count - 1) + [rows.row(count - 1).unquoted(Int(Column.id))]
+  }
+}
+
+simd fn Closer.note_names(edit self, rows: Rows, given: Changes) {
   require rows.width > Int(Column.closed)
   claim @notes.size == rows.count and @totals.is_after_naming(old @totals)
+  claim @listing.ids() == (old @listing).ids() + ids_of(rows, rows.count)
   claim every index in 0..rows.count {
     @notes[index].fate is :kept
       and @totals.names().get(@notes[index].department)
@@ -271,6 +280,7 @@ simd fn Closer.note_names(edit self, rows: Rows, given: Changes, edit keys: Keys
   @notes.grow_to(rows.count, Note { id_hash: 0, department: 0 })
   for index, edit note in @notes {
     invariant @totals.is_after_naming(old @totals)
+    invariant @listing.ids() == (old @listing).ids() + ids_of(rows, index)
     invariant every done in 0..index {
       @notes[done].fate is :kept
         and @totals.names().get(@notes[done].department)
@@ -278,14 +288,10 @@ simd fn Closer.note_names(edit self, rows: Rows, given: Changes, edit keys: Keys
     }
 
     row = rows.get(index)
-    id = id_in(row)
-    id_hash = names.hash(id)
+    id_hash = @listing.add(id_in(row))
     given.prefetch(id_hash)
-    keys.add(id)
     note = Note { id_hash, department: @totals.number_of(department_in(row)) }
   }
-
-  for note in @notes { @id_hashes.push(note.id_hash) }
 }
 
 fn Closer.note_purchases(self, rows: Rows, edit findings: Findings, all: ProofOnly<List<Booking>>) {

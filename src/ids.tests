@@ -10,6 +10,12 @@ fn keys_of(list: [Text]) -> Keys {
   keys
 }
 
+fn listing_of(list: [Text]) -> Listing {
+  var listing = Listing()
+  for id in list { _ = listing.add(id) }
+  listing
+}
+
 // Every other piece is kept, and the rest are in a file that then holds `later`.
 fn repeat_in(pieces: [List<Text>], later: [List<Text>]) -> Text? {
   var digests = List<Digest>()
@@ -20,10 +26,10 @@ fn repeat_in(pieces: [List<Text>], later: [List<Text>]) -> Text? {
       :kept(joined_of(piece))
     }
 
-    digests.push(Digest(piece.map(id => names.hash(id)), keys_of(piece), Keys(), recall))
+    digests.push(Digest(listing_of(piece), Keys(), recall))
   }
 
-  first_repeat(digests, span => joined_of(later[span.at]))?.utf8_lossy()
+  first_repeat(edit digests, span => joined_of(later[span.at]))?.utf8_lossy()
 }
 
 fn repeat_of(pieces: [List<Text>]) -> Text? { repeat_in(pieces, pieces) }
@@ -44,10 +50,11 @@ test "a repeat is found whatever group its hash is in" {
   for id in whole { expect repeat_of([whole, [id]]) == id }
 }
 
-test "different ids with equal hashes aren't a repeat" {
-  hashes = [names.hash("a"), names.hash("a")]
-  colliding = Digest(hashes, keys_of(["b", "a"]), Keys(), :kept(joined_of(["b", "a"])))
-  expect first_repeat([colliding], _ => Joined()) is none
+test "different ids with equal fingerprints aren't a repeat" {
+  (one, other) = (names.hash("A500883"), names.hash("A514093"))
+  expect group_of(one) == group_of(other) and fingerprint_of(one) == fingerprint_of(other)
+  expect repeat_of([["A514093", "A500883"]]) is none
+  expect repeat_of([["A514093", "A500883"], ["A514093"]]) == "A514093"
 }
 
 test "a repeat isn't missed because the file has changed since" {
@@ -70,7 +77,6 @@ test "ranges that only touch, or lie inside a third, overlap" {
 }
 
 test "pieces that rise, and are apart, keep no fingerprints and aren't read again" {
-  expect Digest([1, 2], keys_of(["A9", "A10"]), keys_of(["A11"]), :kept(Joined())).fingerprints
-    is none
+  expect Digest(listing_of(["A9", "A10"]), keys_of(["A11"]), :kept(Joined())).fingerprints is none
   expect repeat_in([["A9", "A10"], ["A1"], ["FA-00000001", "FA-00000002"]], []) is none
 }

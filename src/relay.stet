@@ -150,7 +150,10 @@ fn judge_ids(plan: Plan, take numbered: List<(Size, Digest)>) -> Verdict {
   numbered.sort_by(it => it.0)
   var digests = List<Digest>()
   for (_, digest) in take numbered { digests.push(digest) }
-  repeat = ids.first_repeat(digests, span => plan.ids_in(Pieces.read_again(span))) catch failure {
+  repeat = ids.first_repeat(
+    edit digests,
+    span => plan.ids_in(Pieces.read_again(span)),
+  ) catch failure {
     return match failure {
       io.Error(e) => :unread(e)
       Flaw(_) | ids.Changed(_) => :unread(Pieces.changed())
