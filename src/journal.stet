@@ -199,7 +199,32 @@ type Style {
   after_credit: Label,
 }
 
+spec fn Style.is_for(self, quote: [u8]) -> Bool {
+  comma = quote + "," + quote
+  @quote_size == quote.size
+    and @after_debit.text() == comma + quote + "\n"
+    and @after_credit.text() == quote + "\n"
+    and every account: Account {
+      @before_debit.get(Int(account))?.text() == account.title + comma
+        and @before_credit.get(Int(account))?.text() == account.title + comma + comma
+    }
+}
+
+// The cells `account`, `debit` and `credit`, from just after the first one's opening quote.
+spec fn last_cells(line: Line, is_debit: Bool, quote: [u8]) -> [u8] {
+  require line.amount >= 0
+
+  (comma, amount) = (quote + "," + quote, money.written(line.amount))
+  line.account.title
+    + comma
+    + (if is_debit { amount + comma } else { comma + amount })
+    + quote
+    + "\n"
+}
+
 fn Style.new(date: time.Date, quote: Str) -> Style {
+  claim result.is_for(quote)
+
   comma = "{quote},{quote}"
   Style {
     quote_size: quote.size,
@@ -223,6 +248,7 @@ pub type Journal {
   debits: ProofOnly<List<Line>> = proof_only([]),
   credits: ProofOnly<List<Line>> = proof_only([]),
 }
+  claim @size <= @bytes.size and @bare.is_for("") and @quoted.is_for(`"`)
 
 pub spec fn Journal.net(self, account: Account) -> Int {
   amount_for(account, @debits) - amount_for(account, @credits)
@@ -321,6 +347,12 @@ simd fn Journal.add_line(edit self, kind: Kind, subject: [u8], line: Line, is_de
   claim @debits == if is_debit { old @debits + [line] } else { old @debits }
   claim @credits == if is_debit { old @credits } else { old @credits + [line] }
 
+  // The text gains a line, with this account's title and this amount in the right column.
+  claim line.amount >= 0 and @size > old @size and @bytes[..old @size] == (old @bytes)[..old @size]
+  claim @bytes[old @size..@size].ends_with(
+    subject + last_cells(line, is_debit, if subject[0] == '"' { `"` } else { "" })
+  )
+
   if is_debit {
     @debits = proof_only(@debits + [line])
   } else {
@@ -342,13 +374,20 @@ simd fn Journal.add_line(edit self, kind: Kind, subject: [u8], line: Line, is_de
   out[@size] = '"'
   var at = put_number(edit out, @size + style.quote_size, @count)
   at = put_label(edit out, at, style.before_subject[Int(kind)])
+  spec opening = out[..at]
+  prove at >= @size and opening[..@size] == (old @bytes)[..@size]
+  spec quote: [u8] = if subject[0] == '"' { `"` } else { "" }
   at = put(edit out, at, subject)
   at = put_label(edit out, at, befores[Int(line.account)])
+  spec titled = out[..at]
   at = if Int.of(line.amount) is some(cents) {
     put_amount(edit out, at, cents) - 1
   } else {
     put(edit out, at, money.text(line.amount))
   }
 
-  @size = put_label(edit out, at, after)
+  prove out[..at] == titled + money.written(line.amount)
+  at = put_label(edit out, at, after)
+  prove out[..at] == opening + subject + last_cells(line, is_debit, quote)
+  @size = at
 }
