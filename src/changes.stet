@@ -156,6 +156,23 @@ pub fn Gathered.finish(take self) -> (Changes, Deque<Piece>) {
 }
 
 fn Changes.add(edit self, id: [u8], each: Edit) {
+  // The amount goes to this id's change, as what its action says, and never replaces another.
+  claim if succeeds {
+    any number in 0..@list.size {
+      was = (old @list).get(number) else Change { line: each.line }
+      now = @list[number]
+      @ids.all.get(number) == id
+        and (every other in 0..old @list.size {
+          other == number or @list.get(other) == (old @list)[other]
+        })
+        and if each.action is :sell {
+          was.proceeds is none and now.proceeds == each.amount and now.new_life == was.new_life
+        } else {
+          was.new_life is none and now.new_life == each.amount and now.proceeds == was.proceeds
+        }
+    }
+  }
+
   number = @ids.add(id, each.id_hash)
   if number == @list.size { @list.push(Change { line: each.line }) }
   edit change = @list[number]
@@ -213,6 +230,8 @@ pub fn Changes.count(self) -> Size { @list.size }
 
 // `is_applied` says for each change whether its asset was found.
 pub fn Changes.check_applied(self, is_applied: [Bool]) {
+  claim succeeds == every is_found in is_applied { is_found }
+
   number = is_applied.find(false) else return
   message = "no asset has the id \"{cells.value_of(@ids.get(number))}\""
   fail Refusal { file: @file, line: @list[number].line, message }

@@ -34,6 +34,13 @@ pub data Summary {
 }
 
 pub fn Summary.add(edit self, take findings: Findings) {
+  claim @purchases == old @purchases + [findings.purchases]
+    and @sales == old @sales + [findings.sales]
+  claim @is_applied.size == old @is_applied.size
+  claim every number in 0..@is_applied.size {
+    @is_applied[number] == ((old @is_applied)[number] or findings.applied.has(number))
+  }
+
   Findings { purchases, sales, applied } = take findings
   @purchases.push(purchases)
   @sales.push(sales)

@@ -57,6 +57,11 @@ fn save_results(out: Path, plan: Plan, piece_bytes: Size) {
   var summary = Summary {}
   file_trees.save_tree_with(out, tree_options, (edit folder) => {
     flushing.while_filling(out, pieces_per_sync * piece_bytes, () => {
+      // The folder is only kept if the ids and the changes have passed their checks.
+      claim if succeeds {
+        relay.check_ids returned _ and changes.Changes.check_applied returned _
+      }
+
       flushing.add_file(edit folder, "register.csv", piece_bytes, add => {
         add(plan.header.line)
         summary = relay.collect(plan, add)
