@@ -286,14 +286,6 @@ simd fn Closer.note_names(edit self, rows: Rows, given: Changes) {
   @notes.truncate(rows.count)
   @notes.grow_to(rows.count, Note { id_hash: 0, department: 0 })
   for index, edit note in @notes {
-    invariant @totals.is_after_naming(old @totals)
-    invariant @listing.ids() == (old @listing).ids() + ids_of(rows, index)
-    invariant every done in 0..index {
-      @notes[done].fate is :kept
-        and @totals.names().get(@notes[done].department)
-          == rows.row(done).unquoted(Int(Column.department))
-    }
-
     row = rows.get(index)
     id_hash = @listing.add(id_in(row))
     given.prefetch(id_hash)
@@ -334,8 +326,6 @@ simd fn Closer.filter_changes(edit self, given: Changes) {
 
   @suspects.clear()
   for index, note in @notes {
-    invariant are_rising(@suspects) and every suspect in @suspects { suspect < index }
-
     if not given.may_have(note.id_hash) { continue }
     given.prefetch_change(note.id_hash)
     @suspects.push(index)
@@ -430,9 +420,6 @@ simd fn Closer.book(
 
   out.make_room(rows.count, rows.text_size())
   for index, note in @notes {
-    invariant out.stamp() == (old out).stamp() and @totals.names() == (old @totals).names()
-    invariant out.text()
-      == (old out).text() + bookings.new_rows(rows, all, index, month, (old out).stamp())
     invariant every department: Int, figure: Figure {
       @totals.figure(department, figure)
         == (old @totals).figure(department, figure)

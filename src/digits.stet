@@ -34,9 +34,7 @@ pub spec fn leading(values: u64, count: Int) -> Int {
   if count == 0 { 0 } else { 10 * leading(values, count - 1) + byte_at(values, count - 1) }
 }
 
-pub proof fn leading_is_spelled(values: u64) {
-  claim leading(values, 8) == spelled(values) by { unfold leading(values, 8) 9 }
-}
+pub proof fn leading_is_spelled(values: u64) { claim leading(values, 8) == spelled(values) }
 
 // Whether `skipped` is how many of the first `count` digits are zeros that aren't written.
 pub spec fn skips_zeros(values: u64, skipped: Int, count: Int) -> Bool {
@@ -63,7 +61,6 @@ pub proof fn digits_are_decimal(values: u64, skipped: Int, count: Int) {
   } else {
     digits_are_decimal(values, skipped, count - 1)
     prove leading(values, count) / 10 == leading(values, count - 1)
-    prove leading(values, count) % 10 == byte_at(values, count - 1)
   }
 }
 
@@ -109,25 +106,13 @@ inline fn split_fours(first: Four, second: Four) -> u64 {
   fours = u64(first) | (u64(second) << 32)
   prove fours == first + (second << 32)
   scaled = fours *% 10_486
-  prove scaled == first * 10_486 + ((second * 10_486) << 32)
   hundreds = (scaled >> 20) & 0x0000_007f_0000_007f
   prove hundreds == (scaled >> 20) % 128 + (((scaled >> 52) % 128) << 32) by bits
   prove (scaled >> 20) % 128 == first / 100
   prove (scaled >> 52) % 128 == second / 100
   rests = fours -% hundreds *% 100
-  prove rests == first % 100 + ((second % 100) << 32)
   prove rests & 0xffff_ffff == first % 100 and rests >> 32 == second % 100
-  prove hundreds & 0xffff_ffff == first / 100 and hundreds >> 32 == second / 100
-  proof interleaves(hundreds, rests)
   hundreds | (rests <<% 16)
-}
-
-proof fn interleaves(even: u64, odd: u64) {
-  require even & 0xffff_ffff < 100, even >> 32 < 100, odd & 0xffff_ffff < 100, odd >> 32 < 100
-
-  spec both = even | (odd <<% 16)
-  claim pair_at(both, 0) == even & 0xffff_ffff and pair_at(both, 1) == odd & 0xffff_ffff
-  claim pair_at(both, 2) == even >> 32 and pair_at(both, 3) == odd >> 32
 }
 
 // These divide each quarter by 10.

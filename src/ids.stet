@@ -51,7 +51,6 @@ pub inline fn Keys.add(edit self, id: [u8]) {
   claim @ids == old @ids + [id]
 
   key = key_of(id)
-  prove key == key_for(id)
   @are_rising = @are_rising & (key > @greatest)
   (@least, @greatest) = (min(@least, key), max(@greatest, key))
   @ids = proof_only(@ids + [id])
@@ -152,12 +151,10 @@ simd fn Fingerprints.of(hashes: [u64]) -> Fingerprints {
     invariant every done in 0..group + 1 { starts[done] == start_of(hashes, done + 1) }
     invariant every later in group + 1..group_count + 1 { starts[later] == size_of(hashes, later) }
 
-    proof starts_rise(hashes, group + 1, group + 2)
     starts[group + 1] += starts[group]
   }
 
   for at, hash in hashes {
-    invariant all.size == hashes.size
     invariant every group in 0..group_count + 1 {
       starts[group] == start_of(hashes, group + 1) - size_of(hashes[..at], group)
     }
@@ -167,7 +164,6 @@ simd fn Fingerprints.of(hashes: [u64]) -> Fingerprints {
     }
 
     starts[group_of(hash)] -= 1
-    prove starts[group_of(hash)] == place_of(hashes, at)
     prove every done in 0..at { place_of(hashes, done) != place_of(hashes, at) } by {
       places_differ(hashes, done, at)
     }
@@ -210,7 +206,6 @@ pub fn Digest.new(listing: Listing, to_come: Keys, take recall: Recall) -> Diges
   claim result.ids() == listing.ids() and result.is_unchanged
 
   Listing { keys, hashes } = listing
-  prove hashes == hashes_for(keys.ids)
   var checksum: u64 = 0
   for hash in hashes { checksum +%= hash }
   is_alone = keys.are_rising and not keys.overlaps(to_come)
@@ -277,14 +272,8 @@ fn overlaps_among(digests: [Digest]) -> List<Bool> {
 
   var is_overlapped = List.filled(digests.size, false), furthest: Size? = none
   order = List.filled_by(digests.size, n => n).sorted_by(n => digests[n].keys.least)
-  prove every n in order { 0 <= n < digests.size }
-  prove every n in 0..digests.size { order.has(n) }
-  prove every j in 0..order.size {
-    every i in 0..j { digests[order[i]].keys.least <= digests[order[j]].keys.least }
-  }
 
   for at, number in order {
-    invariant is_overlapped.size == digests.size
     invariant if furthest is some(last) {
       order[..at].has(last) and not digests[last].keys.is_empty()
     }
@@ -406,11 +395,6 @@ fn add_fingerprints<E>(edit digests: [Digest], read_again: fn(Span) -> Joined fa
 
   overlapped = overlaps_among(digests)
   for number, is_overlapped in overlapped {
-    invariant every each in 0..digests.size { digests[each].keys == (old digests)[each].keys }
-    invariant every done in 0..number {
-      if overlapped[done] { digests[done].fingerprints is not none }
-    }
-
     if is_overlapped and digests[number].fingerprints is none {
       digests[number].add_fingerprints(read_again)
     }
@@ -423,8 +407,6 @@ fn Digest.add_fingerprints<E>(edit self, read_again: fn(Span) -> Joined fails E 
 
   joined = @recalled(read_again)
   hashes = joined.list().map(id => names.hash(id))
-  prove are_hashes(hashes, joined.ids())
-  prove hashes == hashes_for(joined.ids())
   @fingerprints = Fingerprints.of(hashes)
 }
 
@@ -452,7 +434,6 @@ fn first_seen(ids: [[u8]], by_group: [Suspects], edit seen: Set<List<u8>>) -> Li
     }
 
     hash = names.hash(id)
-    prove hash == hash_for(id)
     if not by_group[group_of(hash)].fingerprints.has(fingerprint_of(hash)) { continue }
     if seen.has(id) { return id }
     seen.add(id)

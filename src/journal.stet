@@ -280,10 +280,6 @@ pub fn Journal.add_purchases(edit self, trades: Trades) {
   }
 
   for at, trade in trades.list {
-    invariant every account: Account {
-      @net(account) == (old self).net(account) + net_of_purchases(account, trades.list[..at])
-    }
-
     @add(Entry.transfer(:purchase, :equipment, :payable, trade.cost), trades.subject(at))
   }
 }
@@ -375,7 +371,6 @@ simd fn Journal.add_line(edit self, kind: Kind, subject: [u8], line: Line, is_de
   var at = put_number(edit out, @size + style.quote_size, @count)
   at = put_label(edit out, at, style.before_subject[Int(kind)])
   spec opening = out[..at]
-  prove at >= @size and opening[..@size] == (old @bytes)[..@size]
   spec quote: [u8] = if subject[0] == '"' { `"` } else { "" }
   at = put(edit out, at, subject)
   at = put_label(edit out, at, befores[Int(line.account)])

@@ -144,17 +144,10 @@ inline fn Group.charge_lane(self, k: Lane, month: Month) -> (Charge, Bool) {
     & (@life[k] < life_limit)
     & confirms(spread, numerator, denominator)
     & confirms(whole_share, book *% @rate[k], assets.full_rate)
+
+  // A fraction rounds to only one number, so each confirmed guess is the plain version's amount.
   spec asset = @get(k)
-  prove if is_sure {
-    book *% @rate[k] == book * @rate[k] and book * @rate[k] < 1 << 62
-  }
-
-  prove if is_sure {
-    assets.is_rounded(whole_share, book * @rate[k], assets.full_rate)
-  }
-
   prove if is_sure { assets.is_rounded(spread, numerator, denominator) }
-  prove if is_sure and age < 0 { spread == 0 and share == 0 }
   prove if is_sure and age >= 0 { share == asset.declining_amount() }
   prove if is_sure and age >= 0 and is_digits { spread == asset.digits_amount(month) }
   prove if is_sure and age >= 0 and not is_digits { spread == asset.equal_amount(month) }

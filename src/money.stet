@@ -46,9 +46,6 @@ pub proof fn reads_back(hundredths: Int) {
   claim meaning(written(hundredths)) == hundredths
 
   decimal_back(hundredths / 100)
-  text = written(hundredths)
-  prove text[..text.size - 3] == decimal(hundredths / 100)
-  prove has_decimals(text, 2)
 }
 
 inline fn digit(byte: u8) -> Int? {

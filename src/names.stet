@@ -25,19 +25,7 @@ pub proof fn sure_names_are_equal(outline: Outline, name: [u8], other: Outline, 
   require outline.is_of(name), other.is_of(other_name)
   claim if outline.is_surely(other) { name == other_name }
 
-  if outline.is_surely(other) {
-    prove outline == other
-    size = name.size
-    prove every at in 0..size { name[at] == other_name[at] } by {
-      if at < 8 {
-        prove name[at] == byte_of(outline.first, at)
-      } else if at >= size - 8 {
-        prove name[at] == byte_of(outline.last, at - (size - 8))
-      } else {
-        prove name[at] == byte_of(outline.middle, at - (size - 8) / 2)
-      }
-    }
-  }
+  if outline.is_surely(other) { prove outline == other }
 }
 
 pub inline fn Outline.of(name: [u8]) -> Outline {

@@ -105,13 +105,6 @@ inline fn Cells.whole_numbers(
   heads = @heads[Int(column)]
   var numbers = [Value(0); width]
   for k in 0..width {
-    invariant every j in k..width { doubts[j] == (old doubts)[j] }
-    invariant every j in 0..k {
-      if doubts[j] == 0 {
-        (old doubts)[j] == 0 and is_whole(heads[j], sizes[j], numbers[j])
-      }
-    }
-
     (number, doubt) = whole_number(heads[k], sizes[k])
     numbers[k] = number
     doubts[k] |= doubt
@@ -148,19 +141,6 @@ inline fn Cells.amounts(self, column: Column, edit doubts: Doubts) -> Values {
   tails = @tails[Int(column)]
   var sizes = @sizes(column), decimals = [u64(0); width]
   for k in 0..width {
-    invariant every j in k..width {
-      doubts[j] == (old doubts)[j] and sizes[j] == @words(column, j).size
-    }
-
-    invariant every j in 0..k {
-      sizes[j] == @words(column, j).size - fraction_size(tails[j])
-        and if doubts[j] == 0 {
-          (old doubts)[j] == 0
-            and two_digits(decimals[j]) < 100
-            and is_fraction(tails[j], fraction_size(tails[j]), two_digits(decimals[j]))
-        }
-    }
-
     (values, size) = fraction(tails[k])
     decimals[k] = values
     sizes[k] -= size
@@ -169,18 +149,7 @@ inline fn Cells.amounts(self, column: Column, edit doubts: Doubts) -> Values {
 
   wholes = @whole_numbers(column, sizes, edit doubts)
   var amounts = [Value(0); width]
-  for k in 0..width {
-    invariant every j in 0..k {
-      if doubts[j] == 0 { @words(column, j).is_amount(amounts[j]) }
-    }
-
-    amounts[k] = 100 * wholes[k] + two_digits(decimals[k])
-    prove if doubts[k] == 0 {
-      amounts[k] / 100 == wholes[k] and amounts[k] % 100 == two_digits(decimals[k])
-    }
-
-    prove if doubts[k] == 0 { @words(column, k).is_amount(amounts[k]) }
-  }
+  for k in 0..width { amounts[k] = 100 * wholes[k] + two_digits(decimals[k]) }
 
   amounts
 }
@@ -221,13 +190,6 @@ inline fn Cells.months(self, column: Column, edit doubts: Doubts) -> Values {
   (heads, tails, sizes) = (@heads[Int(column)], @tails[Int(column)], @sizes(column))
   var months = [Value(0); width]
   for k in 0..width {
-    invariant every j in k..width { doubts[j] == (old doubts)[j] }
-    invariant every j in 0..k {
-      if doubts[j] == 0 {
-        (old doubts)[j] == 0 and @words(column, j).is_date_in(months[j]) and months[j] < 10_000 * 12
-      }
-    }
-
     (month, doubt) = month_of(heads[k], tails[k], sizes[k])
     months[k] = month
     doubts[k] |= doubt
@@ -319,39 +281,11 @@ inline fn Cells.read(self, last_month: Word, edit group: Group) -> u64 {
 
   var rates = [Value(0); width]
   for k in 0..width {
-    invariant every j in 0..k {
-      rates[j] == if rate_sizes[j] != 0 { rate[j] } else { 0 }
-    }
-
     rates[k] = if rate_sizes[k] != 0 { rate[k] } else { 0 }
   }
 
   methods = method_numbers(is_declining, is_switched, is_digits)
   store(edit group, cost, salvage, accumulated, start, life, rates, methods)
-  prove every k in 0..width {
-    if doubts[k] == 0 { @lane(k).is_asset(group.get(k), last_month) }
-  } by {
-    if doubts[k] == 0 {
-      lane = @lane(k)
-      asset = group.get(k)
-      prove earlier[k] == 0
-      prove lane.cost.is_amount(asset.cost)
-        and lane.salvage.is_amount(asset.salvage)
-        and lane.accumulated.is_amount(asset.accumulated)
-      prove lane.start.is_date_in(asset.start)
-      prove is_whole(lane.life.head, lane.life.size, asset.life)
-      prove is_straight[k] + is_digits[k] + is_declining[k] + is_switched[k] == 1
-      prove lane.method.matches(word_for(asset.method))
-      prove if rate_doubts[k] == 0 { lane.rate.is_amount(rate[k]) and rate_sizes[k] > 0 }
-      prove if asset.method is :straight | :digits {
-        lane.rate.size == 0 and asset.rate == 0
-      } else {
-        lane.rate.is_amount(asset.rate) and asset.rate > 0
-      }
-
-      prove lane.closed.size == 0 or lane.closed.matches(last_month)
-    }
-  }
 
   mask_of(doubts)
 }
@@ -474,7 +408,6 @@ pub simd fn Reader.read(edit self, rows: Rows, edit batch: Batch) {
   group_count = rows.count.ceil_div(width)
   @groups.grow_to(group_count, Cells {})
   for index in 0..rows.count {
-    invariant @groups.size >= group_count
     invariant every done in 0..index {
       @groups[done / width].lane(done % width).is_row(rows.row(done))
     }
@@ -482,23 +415,16 @@ pub simd fn Reader.read(edit self, rows: Rows, edit batch: Batch) {
     @groups[index / width].gather(index % width, rows.get(index))
   }
 
-  spec groups = @groups
   for number in 0..group_count {
-    invariant batch.size == rows.count
-      and identical(@groups, groups)
-      and @last_month == old @last_month
     invariant every index in 0..min(number * width, rows.count) {
       register.is_due(rows.row(index), batch.get(index), @last_month)
     }
 
-    spec before = batch
     var doubtful = @groups[number].read(@last_word, edit batch.group(number))
-    prove every index in 0..number * width { batch.get(index) == before.get(index) }
     prove every index in number * width..min((number + 1) * width, rows.count) {
       has_bit(doubtful, index - number * width)
         or register.is_due(rows.row(index), batch.get(index), @last_month)
     } by {
-      prove index / width == number and index % width == index - number * width
       if not has_bit(doubtful, index % width) {
         lane_is_due(
           @groups[number].lane(index % width),
@@ -511,9 +437,6 @@ pub simd fn Reader.read(edit self, rows: Rows, edit batch: Batch) {
     }
 
     while doubtful != 0 {
-      invariant batch.size == rows.count
-        and identical(@groups, groups)
-        and @last_month == old @last_month
       invariant every index in 0..min((number + 1) * width, rows.count) {
         has_bit(doubtful, index - number * width)
           or register.is_due(rows.row(index), batch.get(index), @last_month)

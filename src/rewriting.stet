@@ -140,9 +140,7 @@ pub inline fn RowWriter.write(edit self, row: Row, asset: Asset, charge: Charge,
       + ","
       + stamp.month
   at = put_text<32>(edit out, at + size, row.text, row.end_of(Int(Column.closed)), row.end())
-  spec unended = out[..at]
   out.store_le16(at, @ending)
-  prove out[..at + @ending_size] == unended + stamp.ending
   @size = at + @ending_size
 }
 
@@ -165,10 +163,8 @@ inline fn put_numbers(
 
   var size = put_amount(edit out, 0, accumulated)
   size = put_amount(edit out, size, charge)
-  spec amounts = out[..size]
   out.store_le64(size, month)
   prove every k in 0..8 { out[size + k] == byte_of(month, k) }
-  prove out[..size + month_size] == amounts + first_bytes(month, month_size)
   size + month_size
 }
 

@@ -46,7 +46,6 @@ pub inline fn put_amount(edit out: [u8], at: Size, cents: Cents) -> Size {
   if cents >= digits.limit { return at + put_large_amount(edit out[at..], cents) }
   values = digits.values_of(cents)
   proof digits.leading_is_spelled(values)
-  prove digits.leading(values, 6) == cents / 100 by { unfold digits.leading(values, 8) 2 }
   point = put_digits<6>(edit out, at, values)
   put_cents(edit out, point, values)
 }
@@ -59,7 +58,6 @@ inline fn put_digits<count>(edit out: [u8], at: Size, values: u64) -> Size {
   zero_bits = (values | (1 << (8 * (count - 1)))).trailing_zeros() & 56
   skipped = zero_bits >> 3
   prove zero_bits == 8 * skipped
-  prove digits.skips_zeros(values, skipped, count)
   proof digits.digits_are_decimal(values, skipped, count)
   characters = (values ^ digits.zeros) >> zero_bits
   prove every k in 0..8 {
@@ -82,8 +80,6 @@ proof fn shifted_characters(values: u64, skipped: Int) {
       byte_of((values ^ digits.zeros) >> (8 * skipped), k)
         == '0' + digits.byte_at(values, skipped + k)
     }
-  } by {
-    cases skipped
   }
 }
 
@@ -101,9 +97,6 @@ inline fn put_cents(edit out: [u8], at: Size, values: u64) -> Size {
 
   prove cents % 10 == digits.byte_at(values, 7) and cents / 10 % 10 == digits.byte_at(values, 6)
   characters = u32((values >> 48) << 8) ^ no_cents
-  prove u8.wrap(characters) == '.' and u8.wrap(characters >> 24) == ','
-  prove u8.wrap(characters >> 8) == '0' + digits.byte_at(values, 6)
-  prove u8.wrap(characters >> 16) == '0' + digits.byte_at(values, 7)
   out.store_le32(at, characters)
   at + 4
 }
@@ -125,7 +118,6 @@ pub inline fn put_number(edit out: [u8], at: Size, number: Int) -> Size {
 
   if number >= digits.limit { return put(edit out, at, "{number}") }
   values = digits.values_of(number)
-  proof digits.leading_is_spelled(values)
   put_digits<8>(edit out, at, values)
 }
 

@@ -170,11 +170,6 @@ fn Totals.add_movement(edit self, department: [u8], movement: Movement) {
 
   number = @find_or_add(department)
   spec found = self
-  prove every name: List<u8>, figure: Figure {
-    found.named(name, figure) == (old self).named(name, figure)
-  } by {
-    differs_at(old self, found, old @movements.size, 0, name, figure)
-  }
 
   @movements[number].add(movement)
   prove every name: List<u8>, figure: Figure {

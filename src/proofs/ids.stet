@@ -34,8 +34,6 @@ proof fn place_is_in_group(hashes: [u64], at: Int) {
 
   spec group = group_of(hashes[at])
   claim start_of(hashes, group) <= place_of(hashes, at) < start_of(hashes, group + 1)
-
-  starts_rise(hashes, group, group + 1)
 }
 
 proof fn places_differ(hashes: [u64], one: Int, later: Int) {
@@ -81,7 +79,6 @@ proof fn pair_is_found(found: Fingerprints, hashes: [u64], one: Int, later: Int)
   claim found.count_for(hashes[one]) >= if one == later { 1 } else { 2 }
 
   place_is_in_group(hashes, one)
-  place_is_in_group(hashes, later)
   if one < later { places_differ(hashes, one, later) }
   group = group_of(hashes[one])
   start = start_of(hashes, group)
@@ -105,9 +102,7 @@ proof fn placed_are_found(found: Fingerprints, hashes: [u64]) {
   require is_placed(found, hashes)
   claim found.has_all(hashes)
 
-  prove every at in 0..hashes.size { found.count_for(hashes[at]) >= 1 } by {
-    pair_is_found(found, hashes, at, at)
-  }
+  prove every at in 0..hashes.size { found.count_for(hashes[at]) >= 1 }
 
   prove every at in 0..hashes.size, before in 0..at {
     if hashes[before] == hashes[at] { found.count_for(hashes[at]) >= 2 }

@@ -57,8 +57,6 @@ proof fn aligned_is_whole(head: u64, size: Int) {
 
   prove if digits.are_digits(values) {
     every at in 0..size { has_digit(head, at) }
-  } by {
-    cases size
   }
 }
 
@@ -69,11 +67,7 @@ proof fn leading_is_value(head: u64, text: [u8], count: Int) {
 
   if count > 0 {
     leading_is_value(head, text, count - 1)
-    prove digits.byte_at(head ^ digits.zeros, count - 1) == digit_at(head, count - 1) by {
-      cases count
-    }
-
-    prove text[..count][..count - 1] == text[..count - 1]
+    prove digits.byte_at(head ^ digits.zeros, count - 1) == digit_at(head, count - 1)
   }
 }
 
@@ -116,14 +110,7 @@ proof fn amount_is_meant(words: Words, cell: [u8], cents: Int) {
   claim money.meaning(cell) == cents and cell.size > 0 and cell[0] != '"'
 
   size = fraction_size(words.tail)
-  prove is_fraction(words.tail, size, cents % 100)
   whole_is_number(words.head, cell, cell.size - size, cents / 100)
-  prove cell[..cell.size - size][0] == cell[0]
-  prove if size == 0 { cell[..cell.size] == cell and money.is_number(cell) }
-  prove if size == 2 { money.has_decimals(cell, 1) and not money.is_number(cell) }
-  prove if size == 3 {
-    money.has_decimals(cell, 2) and not money.has_decimals(cell, 1) and not money.is_number(cell)
-  }
 }
 
 spec fn pair_at(word: u64, place: Int) -> Int {
@@ -164,9 +151,6 @@ proof fn date_is_meant(words: Words, cell: [u8], number: Int) {
   require words.shows(cell), words.is_date_in(number)
   claim register.says_start(cell, number) and cell.size == 10 and cell[0] != '"'
   claim 0 <= number < 10_000 * 12
-
-  prove words.has_date_form()
-  prove every at in 0..8 { cell[at] == byte_of(words.head, at) }
 }
 
 spec fn Words.matches(self, word: Word) -> Bool {
@@ -193,9 +177,6 @@ proof fn match_is_equal(words: Words, cell: [u8], word: Word, text: [u8]) {
   prove every at in 0..8 {
     if byte_of(word.head_mask, at) == 0xff { byte_of(words.head, at) == byte_of(word.head, at) }
   }
-
-  prove every at in 0..3 { byte_of(words.tail, at) == byte_of(word.tail, at) }
-  prove every at in 0..cell.size { cell[at] == text[at] }
 }
 
 // All that a lane knows of its row.
@@ -271,8 +252,6 @@ proof fn amount_is_read(words: Words, row: Row, column: Column, cents: Int) {
   require words.is_cell(row, column), words.is_amount(cents)
   claim money.meaning(row.unquoted(Int(column))) == cents
 
-  prove words.size > 0
-
   amount_is_meant(words, row.as_written(Int(column)), cents)
 }
 
@@ -289,7 +268,6 @@ proof fn lane_is_due(lane: RowWords, row: Row, asset: Asset, word: Word, last_mo
   require word.stands_for(last_month), last_month.first() != '"'
   claim register.is_due(row, asset, last_month)
 
-  prove lane.cost.is_amount(asset.cost)
   prove lane.cost.size > 0
 
   amount_is_read(lane.cost, row, :cost, asset.cost)
@@ -297,7 +275,6 @@ proof fn lane_is_due(lane: RowWords, row: Row, asset: Asset, word: Word, last_mo
   amount_is_read(lane.accumulated, row, :accumulated, asset.accumulated)
 
   prove register.says_start(row.unquoted(Int(Column.start)), asset.start) by {
-    prove lane.start.size == 10
     date_is_meant(lane.start, row.as_written(Int(Column.start)), asset.start)
   }
 
@@ -305,15 +282,13 @@ proof fn lane_is_due(lane: RowWords, row: Row, asset: Asset, word: Word, last_mo
     life = row.as_written(Int(Column.life))
     prove lane.life.size > 0
     whole_is_number(lane.life.head, life, life.size, asset.life)
-    prove life[..life.size] == life
   }
 
-  prove word_for(asset.method).stands_for(asset.method.name) by { cases asset.method }
+  prove word_for(asset.method).stands_for(asset.method.name)
   word_is_read(lane.method, row, :method, word_for(asset.method), asset.method.name)
   prove register.says_rate(row.unquoted(Int(Column.rate)), asset.method, asset.rate) by {
     if asset.method is :declining | :switched { amount_is_read(lane.rate, row, :rate, asset.rate) }
   }
 
   if lane.closed.size != 0 { word_is_read(lane.closed, row, :closed, word, last_month) }
-  prove if lane.closed.size == 0 { row.unquoted(Int(Column.closed)).size == 0 }
 }
