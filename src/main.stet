@@ -57,7 +57,7 @@ fn save_results(out: Path, plan: Plan, piece_bytes: Size) {
   var summary = Summary {}
   file_trees.save_tree_with(out, tree_options, (edit folder) => {
     flushing.while_filling(out, pieces_per_sync * piece_bytes, () => {
-      // The folder is only kept if the ids and the changes have passed their checks.
+      // Filling the folder only succeeds if the ids and the changes have passed their checks.
       claim if succeeds {
         relay.check_ids returned _ and changes.Changes.check_applied returned _
       }
