@@ -138,6 +138,20 @@ test "a change has to name an asset, and a purchase a new one" with scenarios {
   })
 }
 
+test "a second file of changes is refused, and doesn't take the first one's place" with scenarios {
+  with_tool(() => {
+    write_file("sales.csv", "{changes_header}\nsell,T1,,,,,,,,45000\n")
+    write_file("lives.csv", "{changes_header}\nrevise,D1,,,,,36,,,\n")
+    expect run_command("{close_january} --changes sales.csv --changes lives.csv") == CommandResult {
+      exit_code: 2,
+      stderr: "depreciate: --changes was given twice (see --help)\n",
+    }
+
+    expect run_command(close_january + each(" --month 2027-02", " --out feb")).exit_code == 2
+    expect read_file("jan/register.csv") is none
+  })
+}
+
 test "a register from a spreadsheet keeps its mark and its line endings" with scenarios {
   with_tool(() => {
     write_file("in.csv", "\u{feff}{december.trim().replace("\n", "\r\n")}")
