@@ -20,6 +20,7 @@
 - The switch compares the two charges after rounding. A tie doesn't switch.
 - An amount has no sign and at most two decimals, and fits in 64 bits as cents. Totals may be larger.
 - A rate is from 0.01% to 1200% a year, which is everything in one month.
+- An option that's given twice is refused, so a month's changes have to be in one file.
 - One mistake refuses the whole run. The message names the line, or for a repeated id, the id.
 - Parts of the register may be read twice, to compare ids. If those ids have changed in between, the run fails as it does for a file that can't be read.
 - Ids and departments are compared exactly, so case and spaces count. Departments are listed in the order of their bytes.

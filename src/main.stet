@@ -106,7 +106,7 @@ fn run(options: Options, piece_bytes: Size, workers: Size) {
 
 // The tests pass a small size and several workers, so that a short file is shared among them.
 fn command(piece_bytes: Size, workers: Size) -> u8 {
-  options = cli.read<Options>("depreciate") catch e { return cli.report(e) }
+  options = cli.read<Options>("depreciate", reject_repeats: true) catch e { return cli.report(e) }
   run(options, piece_bytes, workers) catch failure {
     return match failure {
       Refusal(refusal) => io.report(1, "depreciate: {refusal}")
