@@ -31,10 +31,14 @@ fn all_of(edit source: Source) -> Text {
   text
 }
 
-test "a file that shrinks is an error, and what's added to one is left out" {
-  var shrunk = Source.open("in.csv"), grown = Source.open("in.csv")
-  io.open_to_write("in.csv").add("ing")
-  expect all_of(edit grown) == "{file}\n"
+test "a file that grows while it's read is an error" {
+  var grown = Source.open("in.csv")
+  io.open_to_write("in.csv").add("\n5,late")
+  expect all_of(edit grown) fails io.Error { reason: :changed, .. }
+}
+
+test "so is one that shrinks" {
+  var shrunk = Source.open("in.csv")
   io.open_to_write("in.csv").resize(4)
   expect all_of(edit shrunk) fails io.Error { reason: :busy, .. }
 }
