@@ -3,6 +3,7 @@ import server/scenarios {
   CommandResult, check_all_or_nothing, check_concurrent, read_file, read_file_bytes, run_command,
   write_file,
 }
+import sim
 import system
 import ./plain
 import ./samples { Sample }
@@ -227,6 +228,32 @@ test "that holds while the files are synced early too" with scenarios {
 
 test "two runs at once act as if one ran after the other" with scenarios {
   with_tool(() => check_concurrent(close_january, close_january + " --plain", busy: ["busy"]))
+}
+
+test "an input that's rewritten during a run is closed as it was, as it is, or not at all"
+    with scenarios {
+  set_time_limit(120s)
+  old_rows = List.filled_by(4, n => "A{n},D,10,0,2027-01-01,5,digits,,0,,,{"n".repeat(2000)}\n")
+  old_text = "{header},note\n{old_rows.join("")}"
+  new_text = old_text.replace(",10,", each(",20,", ",200,", ",2,"))
+  operation = each(1..=40)
+  files = [("in.csv", old_text.bytes)]
+  scenarios.run(() => command(2100, workers: 2), autostart: false, files: files, () => {
+    (result, _) = sim.pause_at_file_operation(
+      operation,
+      1m,
+      () => run_command(close_january),
+      _ => write_file("in.csv", new_text),
+    )
+
+    was = plain.close(old_text, "{changes_header}\n").register
+    now = plain.close(new_text, "{changes_header}\n").register
+    saved = read_file_bytes("jan/register.csv")
+    if operation == 1 { expect saved == now }
+    if operation == 40 { expect saved == was }  // So no read was left out.
+    expect result.exit_code == if saved is none { 2 } else { 0 }
+    expect saved is none or saved == was or saved == now
+  })
 }
 
 fn expect_plain_results(sample: Sample, piece_bytes: Size, varies_order: Bool = false) {

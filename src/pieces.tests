@@ -1,4 +1,5 @@
 import system { FakeDisk }
+import tasks
 
 const file = "a,b\n1,\"two\nlines\"\n\n2,\"\"\"\"\r\n3,a row that's longer than most pieces\n4,end"
 
@@ -41,4 +42,26 @@ test "so is one that shrinks" {
   var shrunk = Source.open("in.csv")
   io.open_to_write("in.csv").resize(4)
   expect all_of(edit shrunk) fails io.Error { reason: :busy, .. }
+}
+
+test "whatever is written meanwhile, the pieces are the file as it is at the end, or an error" (
+  pieces_before: u8,
+  at: u8,
+  bytes: List<u8>,
+) {
+  var source = Source.open("in.csv"), piece = Piece.empty(), seen = List<u8>()
+  for _ in 0..pieces_before % 4 {
+    expect source.next(8, edit piece)
+    seen.extend(piece.text)
+  }
+
+  _ = tasks.sleep(1s)
+  io.open_to_write("in.csv").write_at(Int(at) % (file.size + 1), bytes)
+  while (source.next(8, edit piece) catch io.Error { reason: :changed, .. } { return }) {
+    seen.extend(piece.text)
+  }
+
+  var now = io.read("in.csv")
+  if now.last() != '\n' { now.push('\n') }
+  expect seen == now
 }
