@@ -22,7 +22,7 @@
 - A rate is from 0.01% to 1200% a year, which is everything in one month.
 - An option that's given twice is refused, so a month's changes have to be in one file.
 - One mistake refuses the whole run. The message names the line, or for a repeated id, the id.
-- Parts of the register may be read twice, to compare ids. If those ids have changed in between, the run fails as it does for a file that can't be read.
+- If an input's size or modification time changes while it's being read, the run fails as it does for a file that can't be read. Parts of the register may be read again afterward, to compare ids, and it fails in the same way if those have changed.
 - Ids and departments are compared exactly, so case and spaces count. Departments are listed in the order of their bytes.
 - A fully charged asset stays in the register until it's sold. To scrap one, sell it for 0.
 - A purchase is booked in the month whose changes list it, even if it starts later. A row that's added straight to the register counts as opening value, and gets no purchase entry.

@@ -29,6 +29,7 @@ pub fn Piece.refusal(self, flaw: Flaw) -> Refusal {
 // Its reads block, so that cores can take turns at it under a lock.
 pub type Source {
   file: io.File,
+  opened: io.Stat,
   end: Size?,  // the file's size when it was opened, unless it's a pipe or the like
   position: Size = 0,
   has_ended: Bool = false,
@@ -38,8 +39,9 @@ pub type Source {
 
 pub fn Source.open(path: Path) -> Source {
   file = io.open(path)
-  stat = file.stat()
-  Source { end: if stat.kind is :file and stat.size > 0 { Size(stat.size) } else { none }, file }
+  opened = file.stat()
+  end: Size? = if opened.kind is :file and opened.size > 0 { Size(opened.size) } else { none }
+  Source { file, opened, end }
 }
 
 pub fn Source.first_line(edit self) -> Piece {
@@ -57,12 +59,18 @@ pub fn Source.next(edit self, size: Size, edit piece: Piece) -> Bool {
 }
 
 pub fn Source.read_again(self, span: Span) -> List<u8> {
-  var text = @file.read_exact(span.at, span.size) else fail @file.error(:busy)
+  var text = @file.read_exact(span.at, span.size) else fail @changed()
   if text.last() != '\n' { text.push('\n') }
   text
 }
 
 pub fn Source.changed(self) -> io.Error { @file.error(:changed) }
+
+fn Source.has_changed(self) -> Bool {
+  if @opened.kind is not :file { return false }
+  now = @file.stat()
+  now.size != @opened.size or now.modified != @opened.modified
+}
 
 // Reads until `find_end` finds where the piece ends, or else the file does. Returns false if there
 // was nothing left, and then the piece is a blank line.
@@ -108,8 +116,8 @@ fn Source.fill(edit self, edit into: [u8]) -> Size {
     :failed(reason) => fail @file.error(reason)
   }
 
-  // A file that has been cut short mustn't pass for a whole one.
-  if count < wanted and @end is not none { fail @file.error(:busy) }
+  // Part of a file mustn't pass for the whole, nor parts of two versions for one.
+  if (count < wanted and @end is not none) or @has_changed() { fail @changed() }
   @position += count
   @has_ended = count < room
   kept + count

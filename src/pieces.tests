@@ -41,7 +41,7 @@ test "a file that grows while it's read is an error" {
 test "so is one that shrinks" {
   var shrunk = Source.open("in.csv")
   io.open_to_write("in.csv").resize(4)
-  expect all_of(edit shrunk) fails io.Error { reason: :busy, .. }
+  expect all_of(edit shrunk) fails io.Error { reason: :changed, .. }
 }
 
 test "whatever is written meanwhile, the pieces are the file as it is at the end, or an error" (
