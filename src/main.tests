@@ -161,6 +161,16 @@ test "a register from a spreadsheet keeps its mark and its line endings" with sc
   })
 }
 
+test "a column of the user's own may have a line break in its name, in both files" with scenarios {
+  with_tool(() => {
+    name = "\"Serial\nnumber\""
+    write_file("in.csv", december.replace("note", name))
+    write_file("changes.csv", "{changes_header},{name}\n")
+    expect run_command("{close_january} --changes changes.csv") == closed_january
+    expect read_file("jan/register.csv") == january.replace("note", name)
+  })
+}
+
 test "a register may have no assets, but needs its header" with scenarios {
   with_tool(() => {
     write_file("in.csv", "")
