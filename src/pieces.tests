@@ -1,5 +1,7 @@
+import csv
 import system { FakeDisk }
 import tasks
+import ./register { Header }
 
 const file = "a,b\n1,\"two\nlines\"\n\n2,\"\"\"\"\r\n3,a row that's longer than most pieces\n4,end"
 
@@ -64,4 +66,29 @@ test "whatever is written meanwhile, the pieces are the file as it is at the end
   var now = io.read("in.csv")
   if now.last() != '\n' { now.push('\n') }
   expect seen == now
+}
+
+table Token | text: Str {
+  letter    | "é"
+  comma     | ","
+  quote     | "\""
+  line_feed | "\n"
+  crlf      | "\r\n"
+}
+
+fn joined(tokens: [Token]) -> Text { tokens.map(token => token.text).join("") }
+
+test "any header that the csv library writes is read back, and the rows start after it" (
+  own: List<List<Token>>,
+  has_mark: Bool,
+  is_quoted: Bool,
+) {
+  names = own.map(tokens => joined(tokens))
+  var header = "{if has_mark { "\u{feff}" } else { "" }}{if is_quoted { `"a"` } else { "a" }},"
+  csv.add_exact_row(edit header, [Text("b")] + names, ',')
+  io.save("in.csv", "{header}the rows\n")
+
+  var source = Source.open("in.csv")
+  expect Header.parse(source.first_line().text, ["a", "b"]).own_columns == names
+  expect all_of(edit source) == "the rows\n"
 }
