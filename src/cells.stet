@@ -142,6 +142,20 @@ pub simd fn count_of(text: [u8], byte: u8) -> Size {
   count + text[at..].count(each => each == byte)
 }
 
+// Returns where the first row ends. A quote in the middle of a cell doesn't hide that, so the row's
+// reader gets to refuse it.
+pub fn end_of_first_row(text: [u8]) -> Size? {
+  var is_quoted = false, may_open = true
+  for at, byte in text {
+    if byte == '\n' and not is_quoted { return at + 1 }
+    is_closing = byte == '"' and is_quoted
+    if byte == '"' { is_quoted = may_open and not is_closing }
+    may_open = is_closing or byte == ','
+  }
+
+  none
+}
+
 // Returns where the last whole row ends, in text that begins with a row.
 pub fn end_of_last_row(text: [u8]) -> Size? {
   var is_quoted = count_of(text, '"') % 2 == 1

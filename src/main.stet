@@ -34,7 +34,7 @@ const pieces_per_sync = 16
 
 fn read_changes(path: Path, register_header: Header, piece_bytes: Size) -> Gathered {
   var source = Source.open(path)
-  line = source.first_line()
+  line = source.first_row()
   header = changes.parse_header(line.text, register_header) catch flaw { fail line.refusal(flaw) }
   (gathered, _) = cores.fold_stream(
     source,
@@ -86,7 +86,7 @@ fn save_results(out: Path, plan: Plan, piece_bytes: Size) {
 
 fn run(options: Options, piece_bytes: Size, workers: Size) {
   var source = Source.open(options.register.path())
-  line = source.first_line()
+  line = source.first_row()
   header = Header.parse(line.text, register.column_names()) catch flaw { fail line.refusal(flaw) }
   gathered = if options.changes is some(file) {
     read_changes(file.path(), header, piece_bytes)

@@ -44,9 +44,9 @@ pub fn Source.open(path: Path) -> Source {
   Source { file, opened, end }
 }
 
-pub fn Source.first_line(edit self) -> Piece {
+pub fn Source.first_row(edit self) -> Piece {
   var piece = Piece.empty()
-  _ = @cut(4096, edit piece, text => text.find('\n').map(at => at + 1))
+  _ = @cut(4096, edit piece, text => cells.end_of_first_row(text))
   piece
 }
 

@@ -14,7 +14,7 @@ fn disk_with_file() -> FakeDisk {
 with Fs, Disk, FileInfo, FileControl = disk_with_file()
 
 test "pieces of any size hold whole rows, lose nothing and know their lines" {
-  var source = Source.open("in.csv"), seen = source.first_line().text, rows = 0
+  var source = Source.open("in.csv"), seen = source.first_row().text, rows = 0
   expect seen == "a,b\n".bytes
   size = each(1..file.size + 2)
   var piece = Piece.empty()
@@ -89,6 +89,6 @@ test "any header that the csv library writes is read back, and the rows start af
   io.save("in.csv", "{header}the rows\n")
 
   var source = Source.open("in.csv")
-  expect Header.parse(source.first_line().text, ["a", "b"]).own_columns == names
+  expect Header.parse(source.first_row().text, ["a", "b"]).own_columns == names
   expect all_of(edit source) == "the rows\n"
 }

@@ -25,7 +25,7 @@ pub data Header {
   own_columns: List<Text>,
 }
 
-// Reads a first line that has to begin with these names.
+// Reads a first row that has to begin with these names.
 pub fn Header.parse(line: [u8], names: [Text]) -> Header {
   flaw = Flaw { at: 0, message: "expected a header that begins {names.join(",")}" }
   text = line.utf8() else fail flaw
