@@ -92,3 +92,10 @@ test "any header that the csv library writes is read back, and the rows start af
   expect Header.parse(source.first_row().text, ["a", "b"]).own_columns == names
   expect all_of(edit source) == "the rows\n"
 }
+
+test "a stray quote doesn't pull the rest of the file into its piece" {
+  io.save("in.csv", "1,27\" screen\n" + "2,desk\n".repeat(100))
+  var source = Source.open("in.csv"), piece = Piece.empty()
+  expect source.next(32, edit piece) and piece.text.size <= 32
+  expect cells.each_row(piece.text, 2, _ => {}) fails Flaw { at: 4, .. }
+}
