@@ -99,3 +99,28 @@ test "a stray quote doesn't pull the rest of the file into its piece" {
   expect source.next(32, edit piece) and piece.text.size <= 32
   expect cells.each_row(piece.text, 2, _ => {}) fails Flaw { at: 4, .. }
 }
+
+fn flaw_in(text: [u8]) -> Flaw? {
+  cells.each_row(text, 2, _ => {}) catch flaw { return flaw }
+  none
+}
+
+// Only a quoted cell that's still open can take the lines after it.
+test "whatever a row holds, pieces stay small and have the whole file's first mistake" (
+  tokens: List<Token>,
+  size: u8,
+) {
+  row = "{joined(tokens.first_items(8))}\n"
+  text = "1,a\n{row}{"2,b\n".repeat(100)}"
+  io.save("in.csv", text)
+  is_open = flaw_in(row)?.message == "a quote is never closed"
+
+  var source = Source.open("in.csv"), piece = Piece.empty(), at: Size = 0, found: Flaw? = none
+  while found is none and source.next(1 + size % 32, edit piece) {
+    expect is_open or piece.text.size <= 64
+    found = flaw_in(piece.text).map(flaw => Flaw { ..flaw, at: at + flaw.at })
+    at += piece.text.size
+  }
+
+  expect found == flaw_in(text)
+}
