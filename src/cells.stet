@@ -142,15 +142,16 @@ pub simd fn count_of(text: [u8], byte: u8) -> Size {
   count + text[at..].count(each => each == byte)
 }
 
-// Returns where the first row ends. A quote in the middle of a cell doesn't hide that, so the row's
-// reader gets to refuse it.
+// Returns where the first row ends. One with a stray quote ends with that quote's line, since it's
+// going to be refused.
 pub fn end_of_first_row(text: [u8]) -> Size? {
-  var is_quoted = false, may_open = true
-  for at, byte in text {
-    if byte == '\n' and not is_quoted { return at + 1 }
-    is_closing = byte == '"' and is_quoted
-    if byte == '"' { is_quoted = may_open and not is_closing }
-    may_open = is_closing or byte == ','
+  row = text.strip_prefix("\u{feff}") else text
+  var is_quoted = false, is_broken = false
+  for at, byte in row {
+    if byte == '\n' and (is_broken or not is_quoted) { return text.size - row.size + at + 1 }
+    if byte != '"' { continue }
+    check_quote(row, at, is_quoted) catch _ { is_broken = true }
+    is_quoted = not is_quoted
   }
 
   none

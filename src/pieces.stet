@@ -54,8 +54,10 @@ pub fn Source.first_row(edit self) -> Piece {
 pub fn Source.next(edit self, size: Size, edit piece: Piece) -> Bool {
   require size > 0
 
-  not (@has_ended and @unread.is_empty())
-    and @cut(size, edit piece, text => cells.end_of_last_row(text))
+  if @has_ended and @unread.is_empty() { return false }
+
+  // After a stray quote, every line feed in the file may seem to be quoted.
+  @cut(size, edit piece, text => cells.end_of_last_row(text) else cells.end_of_first_row(text))
 }
 
 pub fn Source.read_again(self, span: Span) -> List<u8> {
