@@ -52,3 +52,20 @@ test "a header may have a byte-order mark, quotes and more columns" {
   expect header.own_columns == ["note"] and header.ending() == "\r\n"
   expect Header.parse(each("", "b,a\n", "a\n", "a,b,note\r1,2,3\r"), ["a", "b"]) fails Flaw { .. }
 }
+
+fn header_refusal(line: [u8]) -> Text {
+  _ = Header.parse(line, ["a", "b"]) catch flaw { return flaw.message }
+  "accepted"
+}
+
+test "a header that begins as it should is refused for what's really wrong with it" {
+  (line, message) = each(
+    (concat(["a,b,Caf", [u8(0xe9)], "\n"]), "the text isn't UTF-8"),
+    (concat(["a,b,27\"\n"]), "an unquoted cell contains a quote"),
+    (concat(["a,b,\"c\"d\n"]), "there's text after a cell's closing quote"),
+    (concat(["a,b,\"c\n"]), "a quote isn't closed"),
+    (concat(["a,b\r1,2\r\n"]), "a CR isn't followed by an LF"),
+  )
+
+  expect header_refusal(line) == message
+}
