@@ -27,9 +27,12 @@ pub data Header {
 
 // Reads a first row that has to begin with these names.
 pub fn Header.parse(line: [u8], names: [Text]) -> Header {
+  cells.check_utf8(line)
+  text = line.utf8() else panic("it has just been checked")
+  rows = csv.rows(text, ',') catch e { fail Flaw { at: 0, message: "{e.kind.message()}" } }
+
   flaw = Flaw { at: 0, message: "expected a header that begins {names.join(",")}" }
-  text = line.utf8() else fail flaw
-  [found] = (csv.rows(text, ',') catch _ { fail flaw }) else fail flaw
+  [found] = rows else fail flaw
   if not found.starts_with(names) { fail flaw }
   Header { line, width: found.size, own_columns: found[names.size..] }
 }
