@@ -217,8 +217,12 @@ pub inline fn Changes.may_have(self, bits: u64) -> Bool {
 
 pub inline fn Changes.prefetch_change(self, bits: u64) { @ids.prefetch(bits) }
 
+pub spec fn Changes.has_at(self, number: Int, id: [u8], change: Change) -> Bool {
+  0 <= number < @list.size and @ids.all.get(number) == id and @list[number] == change
+}
+
 pub spec fn Changes.has(self, id: [u8], change: Change) -> Bool {
-  any number in 0..@list.size { @ids.all.get(number) == id and @list[number] == change }
+  any number in 0..@list.size { @has_at(number, id, change) }
 }
 
 // Returns the number of the asset's change. `bits` has to be the id's hash.

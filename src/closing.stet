@@ -171,6 +171,13 @@ fn Closer.close_batch(
     }
   }
 
+  // A change only counts as applied once it's in the booking of a row with its id.
+  claim if succeeds {
+    every number in findings.applied {
+      (old findings.applied).has(number) or is_booked(plan.changes, number, rows, result)
+    }
+  }
+
   // Each row's id goes to the search for a repeat.
   claim if succeeds {
     @listing.ids() == (old @listing).ids() + ids_of(rows, rows.count)
@@ -252,6 +259,13 @@ spec fn is_own_change(given: Changes, row: Row, booking: Booking) -> Bool {
     given.has(row.unquoted(Int(Column.id)), change)
   } else {
     true
+  }
+}
+
+spec fn is_booked(given: Changes, number: Int, rows: Rows, all: [Booking]) -> Bool {
+  any index in 0..all.size {
+    all[index].change is some(change)
+      and given.has_at(number, rows.row(index).unquoted(Int(Column.id)), change)
   }
 }
 
@@ -350,6 +364,10 @@ fn Closer.apply_changes(
   proved require agrees(@notes, @batch, all) and are_rising(@suspects)
   proved require every booking in all { booking.change is none }
   claim agrees(@notes, @batch, all) and has_own_changes(all, old all, rows, given)
+  claim every number in findings.applied {
+    (old findings.applied).has(number) or is_booked(given, number, rows, all)
+  }
+
   claim every account: Account {
     journal.net_of_sales(account, findings.sales.list)
       == journal.net_of_sales(account, old findings.sales.list)
@@ -360,6 +378,10 @@ fn Closer.apply_changes(
   for at, index in @suspects {
     invariant agrees(@notes, @batch, all) and has_own_changes(all, old all, rows, given)
     invariant every later in at..@suspects.size { all.get(@suspects[later])?.change is none }
+    invariant every done in findings.applied {
+      (old findings.applied).has(done) or is_booked(given, done, rows, all)
+    }
+
     invariant every account: Account {
       journal.net_of_sales(account, findings.sales.list)
         == journal.net_of_sales(account, old findings.sales.list)
