@@ -147,6 +147,9 @@ pub fn work(plan: Plan) {
 }
 
 fn judge_ids(plan: Plan, take numbered: List<(Size, Digest)>) -> Verdict {
+  // A search that couldn't finish clears nothing.
+  claim (result is :all_different) == (ids.first_repeat returned none)
+
   numbered.sort_by(it => it.0)
   var digests = List<Digest>()
   for (_, digest) in take numbered { digests.push(digest) }
@@ -186,11 +189,17 @@ pub fn collect<E>(plan: Plan, add: fn([u8]) fails E) -> Summary {
   }
 }
 
-// Fails if two assets share an id. It has to follow `collect`.
-pub fn check_ids() {
+fn wait_for_verdict() -> Verdict {
   :ok(verdict) = outcome_ready.wait_for_item(() => Relay.take_verdict())
     else panic("only the writer's own failure cancels the cores")
-  match verdict {
+  verdict
+}
+
+// Fails if two assets share an id. It has to follow `collect`.
+pub fn check_ids() {
+  claim succeeds == (wait_for_verdict returned :all_different)
+
+  match wait_for_verdict() {
     :all_different => {}
     :repeated(repeated) => fail repeated
     :unread(e) => fail e
