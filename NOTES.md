@@ -5,6 +5,8 @@
 - **Are part months charged?** No. An asset is charged in full for the month that it starts in, and not at all for the month that it's sold in.
 - **Does a revised lifetime restate the past?** No. What's left to charge is spread over the months that are left. If none are, it's all charged at once. The same goes for a purchase that's entered late.
 - **Can a declining-share asset switch back?** No, not even if its life is extended afterward.
+- **Should a blank `closed` be refused outside a first register?** It's accepted on any row, so that rows can be added by hand. So rule 5 can't protect a row whose `closed` has been cleared, or a first register from a mistyped `--month`. The alternative is to refuse a blank unless `accumulated` is 0.
+- **Should a lone carriage return outside quotes be refused?** In a header it is. In a row it's part of its cell, though a spreadsheet would start a new row there, and one at the very end of a row may become part of its line ending. Refusing it would turn away registers that are accepted today.
 
 ## Rules that must always hold
 1. An asset never drops below its leftover value.
@@ -23,6 +25,8 @@
 - An option that's given twice is refused, so a month's changes have to be in one file.
 - One mistake refuses the whole run. The message names the line, or for a repeated id, the id.
 - If an input's size or modification time changes while it's being read, the run fails as it does for a file that can't be read. Parts of the register may be read again afterward, to compare ids, and it fails in the same way if those have changed.
+- A pipe that ends between two rows is taken as whole, so check the exit code of whatever fills it.
+- A run that's killed or interrupted leaves a hidden folder, `.partial-tree-of-NAME`, beside `--out`. The next run with the same `--out` removes it.
 - Ids and departments are compared exactly, so case and spaces count. Departments are listed in the order of their bytes.
 - A fully charged asset stays in the register until it's sold. To scrap one, sell it for 0.
 - A purchase is booked in the month whose changes list it, even if it starts later. A row that's added straight to the register counts as opening value, and gets no purchase entry.
