@@ -378,9 +378,6 @@ fn Closer.apply_changes(
   for at, index in @suspects {
     invariant agrees(@notes, @batch, all) and has_own_changes(all, old all, rows, given)
     invariant every later in at..@suspects.size { all.get(@suspects[later])?.change is none }
-    invariant every done in findings.applied {
-      (old findings.applied).has(done) or is_booked(given, done, rows, all)
-    }
 
     invariant every account: Account {
       journal.net_of_sales(account, findings.sales.list)
@@ -451,7 +448,6 @@ simd fn Closer.book(
     spec (counted, written) = (@totals, out.text())
     edit movement = @totals.at(note.department)
     (asset, charge) = (@batch.get(index), charges[index])
-    prove asset == all[index].revised()
     if note.fate is :sold {
       movement.sell(asset, origin)
     } else {

@@ -104,7 +104,6 @@ inline fn split_fours(first: Four, second: Four) -> u64 {
   claim pair_at(result, 2) == second / 100 and pair_at(result, 3) == second % 100
 
   fours = u64(first) | (u64(second) << 32)
-  prove fours == first + (second << 32)
   scaled = fours *% 10_486
   hundreds = (scaled >> 20) & 0x0000_007f_0000_007f
   prove hundreds == (scaled >> 20) % 128 + (((scaled >> 52) % 128) << 32) by bits

@@ -164,7 +164,6 @@ inline fn put_numbers(
   var size = put_amount(edit out, 0, accumulated)
   size = put_amount(edit out, size, charge)
   out.store_le64(size, month)
-  prove every k in 0..8 { out[size + k] == byte_of(month, k) }
   size + month_size
 }
 

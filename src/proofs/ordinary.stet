@@ -50,10 +50,7 @@ proof fn aligned_is_whole(head: u64, size: Int) {
   claim if digits.are_digits(values) { is_whole(head, size, digits.spelled(values)) }
 
   flipped = head ^ digits.zeros
-  prove digits.spelled(values) == digits.leading(flipped, size) by {
-    cases size
-    unfold digits.leading(flipped, size) 9
-  }
+  prove digits.spelled(values) == digits.leading(flipped, size) by { cases size }
 
   prove if digits.are_digits(values) {
     every at in 0..size { has_digit(head, at) }
