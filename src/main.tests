@@ -195,6 +195,50 @@ test "closing a month twice is refused, and writes nothing" with scenarios {
   })
 }
 
+const blank_closed =
+  "closed is blank, but accumulated isn't 0. Fill in the last month that was charged"
+
+test "so is closing it again after its cell was cleared" with scenarios {
+  with_tool(() => {
+    write_file("in.csv", "{header}\nA,Ops,1200,0,2027-01-01,12,straight,,100.00,100.00,\n")
+    expect run_command(close_january) == refused("in.csv", 2, blank_closed)
+    expect read_file("jan/register.csv") is none
+  })
+}
+
+test "an asset with any charges has to say its month, even if it's fully charged or sold"
+    with scenarios {
+  with_tool(() => {
+    write_file(
+      "in.csv",
+      """
+        {header}
+        A,Ops,1200,0,2027-01-01,12,straight,,0,,
+        B,Ops,1200,0,2026-12-01,12,straight,,{each("0.01", "1200")},,
+        """,
+    )
+    write_file("changes.csv", "{changes_header}\n{each("", "sell,B,,,,,,,,900\n")}")
+    expect run_command("{close_january} --changes changes.csv{each("", " --plain")}")
+      == refused("in.csv", 3, blank_closed)
+  })
+}
+
+test "an asset with no charges needn't, however its zero is written" with scenarios {
+  with_tool(() => {
+    write_file(
+      "in.csv",
+      """
+        {header}
+        A,Ops,1200,0,2027-01-01,12,straight,,0,,
+        B,Ops,2400,0,2027-01-01,12,straight,,{each("0.00", "0.0", `"0"`, "0000000000000000000000")},,
+        C,Ops,1200,0,2026-12-01,12,straight,,100.00,,2026-12
+        """,
+    )
+    expect run_command(close_january)
+      == CommandResult { stdout: "2027-01: charged 400.00 on 3 assets\n" }
+  })
+}
+
 test "an asset that's listed twice is refused, and nothing is written" with scenarios {
   with_tool(() => {
     write_file("in.csv", december + `"D1",Fleet,5,0,2026-01-05,24,straight,,0,,,`)
