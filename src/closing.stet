@@ -8,6 +8,7 @@ import ./changes { Changes }
 import ./ids { Digest, Joined, Listing, Recall }
 import ./journal { Account, Journal, Trades }
 import ./lanes
+import ./money
 import ./ordinary
 import ./pieces { Piece }
 import ./register { Column, Header }
@@ -168,6 +169,16 @@ fn Closer.close_batch(
       register.is_due(row, result[index].asset, old @reader.last_month)
         and @totals.names().get(result[index].department) == row.unquoted(Int(Column.department))
         and is_own_change(plan.changes, row, result[index])
+    }
+  }
+
+  // No charge is added to earlier ones unless the row says that they run to last month.
+  claim if succeeds {
+    every index in 0..rows.count {
+      row = rows.row(index)
+      closed = row.unquoted(Int(Column.closed))
+      money.meaning(row.unquoted(Int(Column.accumulated))) == 0
+        or (closed.size > 0 and closed == old @reader.last_month)
     }
   }
 

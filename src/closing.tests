@@ -14,18 +14,18 @@ const change_rows = """
 
   """
 
-fn close_text(text: [u8], change_text: [u8], month: Int) -> (List<u8>, totals.Movement) {
+fn close_text(
+  text: [u8],
+  change_text: [u8],
+  month: Int,
+  year: Int = 2027,
+) -> (List<u8>, totals.Movement) {
   header = Header.parse("{register.column_names().join(",")},note", register.column_names())
   change_header = Header { line: [], width: 10, own_columns: [] }
   var gathered = changes.Gathered()
   gathered.add(changes.Part.parse(Piece("changes", 2, change_text), change_header, header))
   (given, purchases) = gathered.finish()
-  plan = Plan {
-    month: time.YearMonth { year: 2027, month },
-    header,
-    changes: given,
-    is_plain: false,
-  }
+  plan = Plan { month: time.YearMonth { year, month }, header, changes: given, is_plain: false }
 
   var buyer = Closer(plan), closer = Closer(plan)
   _ = buyer.close(plan, purchases[0], :bought, [])
@@ -66,4 +66,27 @@ test "damaged input is refused, or gives a register that next month accepts" (
   (closed_rows, january) = close_text(text, change_text, 1) catch Refusal(_) { return }
   (_, february) = close_text(closed_rows, "", 2)
   expect february.opening == january.closing
+}
+
+// The long note leaves room after `closed`, without which the lanes wouldn't read the row.
+test "in any month, an asset with charges is only charged if its row names the month before" (
+  drawn_year: u16,
+  drawn_cents: u64,
+) {
+  year = 2 + Int(drawn_year) % 9997
+  for month in 1..=12 {
+    for cents in [0, 1, 100, Int(drawn_cents >> 1)] {
+      for months_ago in [none, some(-1), some(0), some(1), some(2), some(13)] {
+        number = months_ago.map(ago => year * 12 + month - 1 - ago)
+        closed = number.map(n => "{(n / 12).zero_pad(4)}-{(n % 12 + 1).zero_pad(2)}") else ""
+        amount = money.text(cents)
+        row = "A,Ops,{amount},0,2020-01-01,12,straight,,{amount},,{closed},a long note\n"
+        if months_ago == 1 or (months_ago is none and cents == 0) {
+          expect close_text(row, "", month, year).1.assets == 1
+        } else {
+          expect close_text(row, "", month, year) fails Refusal { line: 2, .. }
+        }
+      }
+    }
+  }
 }

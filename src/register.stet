@@ -75,13 +75,13 @@ pub spec fn has_terms(row: Row, asset: Asset) -> Bool {
     and says_rate(row.unquoted(Int(Column.rate)), asset.method, asset.rate)
 }
 
-// Whether the row says just this asset, and has been closed for `last_month` or never.
+// Whether the row says just this asset, and has been closed for `last_month` or never charged.
 pub spec fn is_due(row: Row, asset: Asset, last_month: [u8]) -> Bool {
   opaque
   closed = row.unquoted(Int(Column.closed))
   has_terms(row, asset)
     and money.meaning(row.unquoted(Int(Column.accumulated))) == asset.accumulated
-    and (closed.size == 0 or closed == last_month)
+    and if closed.size == 0 { asset.accumulated == 0 } else { closed == last_month }
 }
 
 pub inline fn read_amount(row: Row, index: Size, name: Str) -> Cents {
