@@ -5,7 +5,6 @@
 - **Are part months charged?** No. An asset is charged in full for the month that it starts in, and not at all for the month that it's sold in.
 - **Does a revised lifetime restate the past?** No. What's left to charge is spread over the months that are left. If none are, it's all charged at once. The same goes for a purchase that's entered late.
 - **Can a declining-share asset switch back?** No, not even if its life is extended afterward.
-- **Should a blank `closed` be refused outside a first register?** It's accepted on any row, so that rows can be added by hand. So rule 5 can't protect a row whose `closed` has been cleared, or a first register from a mistyped `--month`. The alternative is to refuse a blank unless `accumulated` is 0.
 - **Should a lone carriage return outside quotes be refused?** In a header it is. In a row it's part of its cell, though a spreadsheet would start a new row there, and one at the very end of a row may become part of its line ending. Refusing it would turn away registers that are accepted today.
 
 ## Rules that must always hold
@@ -13,7 +12,7 @@
 2. An asset that's kept to the end of its life has been charged exactly its cost minus its leftover value, however that life was revised.
 3. A declining-share asset switches to equal amounts in the first month that they're larger.
 4. SIMD and plain charges match to the cent.
-5. No asset is charged twice for a month, and none is skipped or lost.
+5. No asset is charged twice for a month, and none is skipped or lost. An asset that has any charges is only charged for the month after the one that its row says was closed.
 6. Every journal entry balances, and the journal, the department totals and the register agree.
 7. A run writes all of its results or none, and never overwrites earlier ones.
 

@@ -2,7 +2,7 @@ import ./pieces { Refusal }
 
 const rows = """
   T1,Fleet,48000.00,6000.5,2026-12-15,60,declining,40,1600.00,1600.00,2026-12,"a ""red"" one"
-  "D1","Office",1200,0,2026-01-05,24,straight,,600.00,,,\r
+  "D1","Office",1200,0,2026-01-05,24,straight,,600.00,,2026-12,\r
   P1,Plant,9100.00,100.00,2027-01-10,9,digits,,0,,,Press
 
   """

@@ -262,7 +262,7 @@ inline fn Cells.read(self, last_month: Word, edit group: Group) -> u64 {
         earlier[j] == 0
           and life[j] >= 1
           and salvage[j] + accumulated[j] <= cost[j]
-          and (closed_sizes[j] == 0 or is_due[j] == 1)
+          and (if closed_sizes[j] == 0 { accumulated[j] == 0 } else { is_due[j] == 1 })
           and ((rate_sizes[j] == 0 and (is_straight[j] == 1 or is_digits[j] == 1))
             or (rate_doubts[j] == 0
               and 1 <= rate[j] <= assets.full_rate
@@ -273,7 +273,8 @@ inline fn Cells.read(self, last_month: Word, edit group: Group) -> u64 {
     is_rate = (rate_doubts[k] == 0) & (rate[k] >= 1) & (rate[k] <= assets.full_rate)
     with_rate = if is_rate { is_declining[k] | is_switched[k] } else { 0 }
     without = if rate_sizes[k] == 0 { is_straight[k] | is_digits[k] } else { 0 }
-    may_close = if closed_sizes[k] == 0 { 1 } else { is_due[k] }
+    is_new: u64 = if accumulated[k] == 0 { 1 } else { 0 }
+    may_close = if closed_sizes[k] == 0 { is_new } else { is_due[k] }
     doubts[k] |= (((with_rate | without) & may_close) ^ 1)
       | doubt_unless(life[k] >= 1)
       | doubt_unless(salvage[k] + accumulated[k] <= cost[k])
@@ -378,7 +379,7 @@ inline fn mask_of(doubts: Doubts) -> u64 {
   doubtful
 }
 
-// Reads the assets of rows that have been closed for `last_month`, or never.
+// Reads the assets of rows that have been closed for `last_month`, or never charged.
 pub type Reader {
   pub readonly last_month: Text,
   last_word: Word,

@@ -147,8 +147,8 @@ pub inline fn read_terms(row: Row, accumulated: Cents) -> Asset {
   Asset { cost, salvage, accumulated, start, life, method, rate: read_rate(row, method) }
 }
 
-// A row has to have been closed for `last_month`, or never, so that no month is charged twice or
-// skipped.
+// A row has to have been closed for `last_month`, or never charged, so that no month is charged
+// twice or skipped.
 pub inline fn read_asset(row: Row, last_month: Str) -> Asset {
   claim if succeeds { is_due(row, result, last_month) }
 
@@ -157,5 +157,12 @@ pub inline fn read_asset(row: Row, last_month: Str) -> Asset {
     fail bad_cell(row, Int(Column.closed), "closed", "the month before this one, {last_month}")
   }
 
-  read_terms(row, read_amount(row, Int(Column.accumulated), "accumulated"))
+  asset = read_terms(row, read_amount(row, Int(Column.accumulated), "accumulated"))
+  if closed.is_empty() and asset.accumulated != 0 {
+    fail row.flaw(
+      "closed is blank, but accumulated isn't 0. Fill in the last month that was charged"
+    )
+  }
+
+  asset
 }

@@ -44,7 +44,8 @@ test "each bad cell is named" {
 
 test "a month can't be charged twice, or skipped" {
   expect refusal(:closed, each("2027-01", "2026-11")).starts_with("closed is")
-  expect refusal(:closed, "") == "accepted"
+  expect refusal(:closed, each("", `""`)).starts_with("closed is blank")
+  expect asset_in(truck.replace("100.00,,2026-12", "0,,")).accumulated == 0
 }
 
 test "a header may have a byte-order mark, quotes and more columns" {

@@ -103,7 +103,7 @@ pub fn generate(seed: u64, count: Size, is_wrong: Bool) -> Sample {
   var held = "{terms},accumulated,charge,closed{own}{maker.ending}"
   var changes = "action,{terms},proceeds{if change_notes > 0 { own } else { "" }}\n"
 
-  (style, mistake) = (rng.below(5), if is_wrong { rng.below(6) } else { -1 })
+  (style, mistake) = (rng.below(5), if is_wrong { rng.below(7) } else { -1 })
   (wrong_row, buys_last) = (rng.below(count + 1), rng.below(2) == 0)
   for number in 0..count {
     id = id_of(style, if mistake == 0 and number == wrong_row { rng.below(count) } else { number })
@@ -112,7 +112,10 @@ pub fn generate(seed: u64, count: Size, is_wrong: Bool) -> Sample {
     if is_bought {
       changes.add(maker.row([["buy"], cells, [""], maker.notes(change_notes)].flatten()))
     } else if mistake != 1 or number != wrong_row {
-      charged: List<Text> = [maker.amount(rng.below(most + 1)), "1.00", maker.pick(["2026-12", ""])]
+      closed = maker.pick(["2026-12", "2026-12", ""])
+      is_charged = not closed.is_empty() or (mistake == 6 and number >= wrong_row)
+      accumulated = if is_charged { rng.below(most + 1) } else { 0 }
+      charged: List<Text> = [maker.amount(accumulated), "1.00", closed]
       held.add(maker.row(cells + charged + maker.notes(maker.own_columns)))
     }
 

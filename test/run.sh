@@ -20,7 +20,7 @@ expect_text() {
 
 cat > in.csv <<'END'
 id,department,cost,salvage,start,life,method,rate,accumulated,charge,closed
-D1,Office,1200.00,0,2026-01-05,24,straight,,600.00,,
+D1,Office,1200.00,0,2026-01-05,24,straight,,600.00,,2026-12
 END
 
 expect_exit 0 "$PROGRAM" in.csv --month 2027-01 --out jan

@@ -242,7 +242,7 @@ spec fn RowWords.is_asset(self, asset: Asset, last_month: Word) -> Bool {
     } else {
       @rate.is_amount(asset.rate) and asset.rate > 0
     })
-    and (@closed.size == 0 or @closed.matches(last_month))
+    and if @closed.size == 0 { asset.accumulated == 0 } else { @closed.matches(last_month) }
 }
 
 proof fn amount_is_read(words: Words, row: Row, column: Column, cents: Int) {
