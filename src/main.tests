@@ -161,6 +161,37 @@ test "a register from a spreadsheet keeps its mark and its line endings" with sc
   })
 }
 
+const stray_return = "a carriage return outside quotes isn't followed by a line feed"
+
+const new_asset = "A,Ops,1200,0,2027-01-01,12,straight,,0,,"
+
+test "a stray carriage return in the register is refused, even as its last byte" with scenarios {
+  with_tool(() => {
+    write_file("in.csv", "{header},note\n{new_asset},x{each("\r\r\n", "\r")}")
+    expect run_command(close_january) == refused("in.csv", 2, stray_return)
+    expect read_file("jan/register.csv") is none
+  })
+}
+
+test "so is one in the changes" with scenarios {
+  with_tool(() => {
+    expect close_with_changes("buy,B,Op\rs,2400,0,2027-01-01,12,straight,,\n")
+      == refused("changes.csv", 2, stray_return)
+  })
+}
+
+test "carriage returns in quotes are carried from month to month" with scenarios {
+  with_tool(() => {
+    note = "\"x\ry\r\""
+    write_file("in.csv", "{header},note\r\n{new_asset},{note}\r\n")
+    expect run_command(close_january).stdout == "2027-01: charged 100.00 on 1 asset\n"
+    expect run_command("jan/register.csv --month 2027-02 --out feb").stdout
+      == "2027-02: charged 100.00 on 1 asset\n"
+    expect read_file("feb/register.csv")
+      == "{header},note\r\nA,Ops,1200,0,2027-01-01,12,straight,,200.00,100.00,2027-02,{note}\r\n"
+  })
+}
+
 test "a column of the user's own may have a line break in its name, in both files" with scenarios {
   with_tool(() => {
     name = "\"Serial\nnumber\""
