@@ -1,4 +1,5 @@
 // These tests run the real main on a simulated machine.
+import csv
 import server/scenarios {
   CommandResult, check_all_or_nothing, check_concurrent, read_file, read_file_bytes, run_command,
   write_file,
@@ -189,6 +190,51 @@ test "carriage returns in quotes are carried from month to month" with scenarios
       == "2027-02: charged 100.00 on 1 asset\n"
     expect read_file("feb/register.csv")
       == "{header},note\r\nA,Ops,1200,0,2027-01-01,12,straight,,200.00,100.00,2027-02,{note}\r\n"
+  })
+}
+
+// Neither file ends its last line, and only cells that may hold any text are in quotes.
+const noted_register = """
+  {header},"a
+  name"
+  {new_asset},"a ""b"" c"
+  B,Ops,1,0,2027-01-01,1,digits,,0,,,d
+
+  C,Ops,1,0,2027-01-01,1,digits,,0,,,"e
+  f"
+  """
+
+const noted_changes = """
+  {changes_header}
+  buy,"D","Ops",1,0,2027-01-01,1,digits,,
+  revise,B,,,,,2,,,
+  """
+
+fn notes_in(file: Str) -> List<Text> {
+  rows = csv.rows(read_file(file) else "", ',') catch e { panic("{e}") }
+  rows.map(row => row[row.size - 1])
+}
+
+test "wherever it is, a carriage return is data in quotes, part of a line ending, or refused"
+    with scenarios {
+  set_time_limit(120s)
+  ending = each("\n", "\r\n")
+  (held, given) = (noted_register.replace("\n", ending), noted_changes.replace("\n", ending))
+  (name, whole) = each(("in.csv", held[..]), ("changes.csv", given[..]))
+  files = [("in.csv", held.bytes), ("changes.csv", given.bytes)]
+  scenarios.run(() => command(64, workers: 2), autostart: false, files: files, () => {
+    for at in 0..=whole.size {
+      (before, after) = (whole[..at], whole[at..])
+      write_file(name, "{before}\r{after}")
+      result = run_command("in.csv --month 2027-01 --changes changes.csv --out {at}")
+      is_quoted = before.count(`"`) % 2 == 1
+      if is_quoted or (after.starts_with("\n") and not before.ends_with("\r")) {
+        expect result.exit_code == 0
+        expect notes_in("{at}/register.csv") == notes_in("in.csv") + [""]
+      } else {
+        expect result == refused(name, 1 + before.count("\n"), stray_return)
+      }
+    }
   })
 }
 

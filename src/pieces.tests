@@ -74,6 +74,7 @@ table Token | text: Str {
   quote     | "\""
   line_feed | "\n"
   crlf      | "\r\n"
+  cr        | "\r"
 }
 
 fn joined(tokens: [Token]) -> Text { tokens.map(token => token.text).join("") }
