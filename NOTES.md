@@ -5,7 +5,6 @@
 - **Are part months charged?** No. An asset is charged in full for the month that it starts in, and not at all for the month that it's sold in.
 - **Does a revised lifetime restate the past?** No. What's left to charge is spread over the months that are left. If none are, it's all charged at once. The same goes for a purchase that's entered late.
 - **Can a declining-share asset switch back?** No, not even if its life is extended afterward.
-- **Should a lone carriage return outside quotes be refused?** In a header it is. In a row it's part of its cell, though a spreadsheet would start a new row there, and one at the very end of a row may become part of its line ending. Refusing it would turn away registers that are accepted today.
 
 ## Rules that must always hold
 1. An asset never drops below its leftover value.
@@ -33,4 +32,5 @@
 - A change is refused if it names no asset, or fills in a column up to `proceeds` that its action doesn't use.
 - Entries are dated the month's last day. Purchases are credited to accounts payable, and proceeds are debited to accounts receivable. Lines for 0.00 are left out.
 - The register keeps its header's byte-order mark and line ending, and loses any blank lines.
+- In the register and the changes, a carriage return outside quotes is refused unless a line feed comes directly after it. That includes one in a header, or as the file's last byte. Inside quotes it's data.
 - In the totals and the journal, a name that a spreadsheet would run as a formula gets a `'` before it. The register's cells are never marked.

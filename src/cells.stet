@@ -62,7 +62,7 @@ pub fn Row.flaw(self, message: Str) -> Flaw { Flaw { at: @starts[0], message } }
 // The value of what `Row.cell` returned.
 pub fn value_of(cell: [u8]) -> Text { cell.replace(`""`, `"`).utf8_lossy() }
 
-// Has a bit for each comma, quote and line feed among the 64 bytes from `at`.
+// Has a bit for each comma, quote, line feed and carriage return among the 64 bytes from `at`.
 inline fn marks_at(text: [u8], at: Size) -> u64 {
   if text.size - at < 64 { return last_marks(text[at..]) }
   block = text[at..at + 64]
@@ -71,18 +71,29 @@ inline fn marks_at(text: [u8], at: Size) -> u64 {
 
 fn last_marks(rest: [u8]) -> u64 { masks.bitmask_x64(k => k < rest.size and is_mark(rest[k])) }
 
-inline fn is_mark(byte: u8) -> Bool { (byte == ',') | (byte == '"') | (byte == '\n') }
+inline fn is_mark(byte: u8) -> Bool {
+  (byte == ',') | (byte == '"') | (byte == '\n') | (byte == '\r')
+}
 
 // A stray quote has to be refused, since two of them would hide the rows between them.
 fn check_quote(text: [u8], at: Size, is_closing: Bool) {
   if is_closing {
-    rest = text[at + 1..]
-    if rest.first() is some(',' | '"' | '\n') or rest.starts_with("\r\n") { return }
+    if text.get(at + 1) is some(',' | '"' | '\n' | '\r') { return }
     fail Flaw { at, message: "there's text after a closing quote" }
   }
 
   if at == 0 or text[at - 1] is ',' | '"' | '\n' { return }
   fail Flaw { at, message: "a cell with a quote in it has to be in quotes, with that one doubled" }
+}
+
+// Outside quotes, a carriage return has to be part of a line ending. A spreadsheet would split the
+// row at any other.
+inline fn is_stray_return(text: [u8], at: Size) -> Bool {
+  text[at] == '\r' and text.get(at + 1) != '\n'
+}
+
+pub fn stray_return(at: Size) -> Flaw {
+  Flaw { at, message: "a carriage return outside quotes isn't followed by a line feed" }
 }
 
 pub fn check_utf8(text: [u8], from: Size = 0) {
@@ -112,6 +123,8 @@ pub simd fn each_row(text: [u8], width: Size, handle: fn(Row) fails Flaw, from: 
       } else if mark == ',' {
         count += 1
         if count < width { starts[count] = at + 1 }
+      } else if mark == '\r' {
+        if is_stray_return(text, at) { fail stray_return(at) }
       } else {
         end = if at > 0 and text[at - 1] == '\r' { at - 1 } else { at }
         if count + 1 == width {
@@ -142,13 +155,14 @@ pub simd fn count_of(text: [u8], byte: u8) -> Size {
   count + text[at..].count(each => each == byte)
 }
 
-// Returns where the first row ends. One with a stray quote ends with that quote's line, since it's
-// going to be refused.
+// Returns where the first row ends. One with a stray quote or carriage return ends with that line,
+// since it's going to be refused.
 pub fn end_of_first_row(text: [u8]) -> Size? {
   row = text.strip_prefix("\u{feff}") else text
   var is_quoted = false, is_broken = false
   for at, byte in row {
     if byte == '\n' and (is_broken or not is_quoted) { return text.size - row.size + at + 1 }
+    if not is_quoted and is_stray_return(row, at) { is_broken = true }
     if byte != '"' { continue }
     check_quote(row, at, is_quoted) catch _ { is_broken = true }
     is_quoted = not is_quoted

@@ -62,8 +62,14 @@ pub fn Source.next(edit self, size: Size, edit piece: Piece) -> Bool {
 
 pub fn Source.read_again(self, span: Span) -> List<u8> {
   var text = @file.read_exact(span.at, span.size) else fail @changed()
-  if text.last() != '\n' { text.push('\n') }
+  end_last_line(edit text)
   text
+}
+
+// A carriage return at the end of the file has to stay a stray one, which a line feed would hide.
+fn end_last_line(edit text: List<u8>) {
+  if text.last() == '\n' { return }
+  text.extend(if text.last() == '\r' { "\r\n" } else { "\n" })
 }
 
 pub fn Source.changed(self) -> io.Error { @file.error(:changed) }
@@ -96,7 +102,7 @@ fn Source.cut(edit self, size: Size, edit piece: Piece, find_end: fn([u8]) -> Si
   }
 
   text.truncate(filled)
-  if text.last() != '\n' { text.push('\n') }
+  end_last_line(edit text)
   piece.file = @file.name
   piece.span = @end.map(_ => Span { at: @position - @unread.size - filled, size: filled })
   piece.first_line = @next_line

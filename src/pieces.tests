@@ -64,6 +64,7 @@ test "whatever is written meanwhile, the pieces are the file as it is at the end
   }
 
   var now = io.read("in.csv")
+  if now.last() == '\r' { now.push('\r') }
   if now.last() != '\n' { now.push('\n') }
   expect seen == now
 }

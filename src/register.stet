@@ -29,7 +29,11 @@ pub data Header {
 pub fn Header.parse(line: [u8], names: [Text]) -> Header {
   cells.check_utf8(line)
   text = line.utf8() else panic("it has just been checked")
-  rows = csv.rows(text, ',') catch e { fail Flaw { at: 0, message: "{e.kind.message()}" } }
+  rows = csv.rows(text, ',') catch e {
+    if e.kind is not :bare_cr { fail Flaw { at: 0, message: "{e.kind.message()}" } }
+    earlier_lines = line.split('\n').list()[..e.line - 1]
+    fail cells.stray_return(earlier_lines.sum(earlier => earlier.size + 1))
+  }
 
   flaw = Flaw { at: 0, message: "expected a header that begins {names.join(",")}" }
   [found] = rows else fail flaw

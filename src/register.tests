@@ -65,7 +65,7 @@ test "a header that begins as it should is refused for what's really wrong with 
     (concat(["a,b,27\"\n"]), "an unquoted cell contains a quote"),
     (concat(["a,b,\"c\"d\n"]), "there's text after a cell's closing quote"),
     (concat(["a,b,\"c\n"]), "a quote isn't closed"),
-    (concat(["a,b\r1,2\r\n"]), "a CR isn't followed by an LF"),
+    (concat(["a,b\r1,2\r\n"]), "a carriage return outside quotes isn't followed by a line feed"),
   )
 
   expect header_refusal(line) == message
