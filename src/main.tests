@@ -129,6 +129,26 @@ test "purchases, sales and revisions reach the register, the totals and the jour
   })
 }
 
+test "a thousand purchases all reach the journal" with scenarios {
+  with_tool(() => {
+    write_file("in.csv", "{header}\n")
+    rows = List.filled_by(1000, n => "buy,P{n + 1},Ops,1200,0,2027-01-01,12,straight,,\n")
+    expect close_with_changes(rows.join(""))
+      == CommandResult { stdout: "2027-01: charged 100000.00 on 1,000 assets\n" }
+
+    // That's 2,002 lines, with debits and credits of 1,300,000.00 each.
+    var expected = "entry,date,kind,department,id,account,debit,credit\n"
+    for n in 1..=1000 {
+      expected.add("{n},2027-01-31,purchase,Ops,P{n},Equipment,1200.00,\n")
+      expected.add("{n},2027-01-31,purchase,Ops,P{n},Accounts payable,,1200.00\n")
+    }
+
+    expected.add("1001,2027-01-31,depreciation,Ops,,Depreciation expense,100000.00,\n")
+    expected.add("1001,2027-01-31,depreciation,Ops,,Accumulated depreciation,,100000.00\n")
+    expect read_file("jan/journal.csv") == expected
+  })
+}
+
 test "a change has to name an asset, and a purchase a new one" with scenarios {
   with_tool(() => {
     expect close_with_changes("sell,T1,,,,,,,,1\nsell,T2,,,,,,,,1")
