@@ -60,6 +60,9 @@ pub fn Summary.write_journal<E>(self, edit out: Journal, add: fn([u8]) fails E) 
     }
   }
 
+  // No line is left behind, however many there are.
+  claim if succeeds { out.is_all_passed_on() }
+
   out.drain(add)
   for at, trades in @purchases {
     invariant every account: Account {

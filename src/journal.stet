@@ -4,6 +4,7 @@ import time
 import ./assets { Asset, Cents }
 import ./cells
 import ./money { Total }
+import ./outlet { Outlet }
 import ./stores { Label, put, put_amount, put_label, put_number }
 
 pub table Account | title: Str {
@@ -243,12 +244,19 @@ pub type Journal {
   count: Size = 0,
   bytes: List<u8>,
   size: Size,
+  outlet: Outlet = Outlet(),
 
   // Every line that `add_line` has written.
   debits: ProofOnly<List<Line>> = proof_only([]),
   credits: ProofOnly<List<Line>> = proof_only([]),
+  text: ProofOnly<List<u8>>,  // the header, and then those lines
 }
   claim @size <= @bytes.size and @bare.is_for("") and @quoted.is_for(`"`)
+
+  // Each byte has been passed on once and in order, or is still waiting.
+  claim @outlet.passed + @bytes[..@size] == @text
+
+pub spec fn Journal.is_all_passed_on(self) -> Bool { @outlet.passed == @text }
 
 pub spec fn Journal.net(self, account: Account) -> Int {
   amount_for(account, @debits) - amount_for(account, @credits)
@@ -263,14 +271,16 @@ pub fn Journal.new(date: time.Date) -> Journal {
     quoted: Style(date, `"`),
     bytes: header.bytes,
     size: header.size,
+    text: proof_only(header.bytes),
   }
 }
 
 // Passes on the lines that have been added since the last call.
 pub fn Journal.drain<E>(edit self, add: fn([u8]) fails E) {
   claim every account: Account { @net(account) == (old self).net(account) }
+  claim if succeeds { @is_all_passed_on() }
 
-  add(@bytes[..@size])
+  @outlet.pass(@bytes[..@size], add)
   @size = 0
 }
 
@@ -345,6 +355,7 @@ simd fn Journal.add_line(edit self, kind: Kind, subject: [u8], line: Line, is_de
 
   // The text gains a line, with this account's title and this amount in the right column.
   claim line.amount >= 0 and @size > old @size and @bytes[..old @size] == (old @bytes)[..old @size]
+  claim @text == old @text + @bytes[old @size..@size]
   claim @bytes[old @size..@size].ends_with(
     subject + last_cells(line, is_debit, if subject[0] == '"' { `"` } else { "" })
   )
@@ -384,5 +395,6 @@ simd fn Journal.add_line(edit self, kind: Kind, subject: [u8], line: Line, is_de
   prove out[..at] == titled + money.written(line.amount)
   at = put_label(edit out, at, after)
   prove out[..at] == opening + subject + last_cells(line, is_debit, quote)
+  @text = proof_only(@text + @bytes[@size..at])
   @size = at
 }
