@@ -6,6 +6,7 @@ import io
 import system
 import tasks
 import unix
+import ./outlet { Outlet }
 
 const pause = 2ms
 
@@ -81,21 +82,34 @@ fn in_blocks<E>(
 ) {
   require block_bytes > 0
 
-  var block = List<u8>()
-  fill(bytes => {
-    var at: Size = 0
-    while at < bytes.size {
-      end = min(at + block_bytes - block.size, bytes.size)
-      block.extend(bytes[at..end])
-      at = end
-      if block.size < block_bytes { break }
-      add(block)
-      block.clear()
+  var block = List<u8>(), file = Outlet()
+  fill(bytes => pass_whole_blocks(bytes, block_bytes, edit block, edit file, add))
+  file.pass(block, add)
+}
 
-      // This lets `while_filling` start its next sync.
-      _ = tasks.yield_now()
-    }
-  })
+// `block` holds the bytes that don't yet fill one.
+fn pass_whole_blocks(
+  bytes: [u8],
+  block_bytes: Size,
+  edit block: List<u8>,
+  edit file: Outlet,
+  add: fn([u8]) fails error.Error,
+) {
+  // Each byte is passed on once and in order, or is still waiting.
+  claim if succeeds { file.passed + block == old file.passed + old block + bytes }
 
-  add(block)
+  var at: Size = 0
+  while at < bytes.size {
+    invariant at <= bytes.size and file.passed + block == old file.passed + old block + bytes[..at]
+
+    end = min(at + block_bytes - block.size, bytes.size)
+    block.extend(bytes[at..end])
+    at = end
+    if block.size < block_bytes { break }
+    file.pass(block, add)
+    block.clear()
+
+    // This lets `while_filling` start its next sync.
+    _ = tasks.yield_now()
+  }
 }
