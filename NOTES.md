@@ -1,29 +1,31 @@
 # Notes
 
 ## Open questions
-- **What do a sold asset's charges total?** SPEC.md says that lifetime charges total cost minus leftover value. An asset that's sold early stops being charged, so here its charges plus its book value at the sale total its cost, and the sale books a gain or a loss.
-- **Are part months charged?** No. An asset is charged in full for the month that it starts in, and not at all for the month that it's sold in.
-- **Does a revised lifetime restate the past?** No. What's left to charge is spread over the months that are left. If none are, it's all charged at once. The same goes for a purchase that's entered late.
-- **Can a declining-share asset switch back?** No, not even if its life is extended afterward.
+None.
 
 ## Rules that must always hold
 1. An asset never drops below its leftover value.
-2. An asset that's kept to the end of its life has been charged exactly its cost minus its leftover value, however that life was revised.
+2. An asset that's kept to the end of its life has been charged exactly its cost minus its leftover value, however that life was revised. One that's sold early stops being charged, and its charges plus its book value at the sale total its cost.
 3. A declining-share asset switches to equal amounts in the first month that they're larger.
 4. SIMD and plain charges match to the cent.
 5. No asset is charged twice for a month, and none is skipped or lost. An asset that has any charges is only charged for the month after the one that its row says was closed.
-6. Every journal entry balances, and the journal, the department totals and the register agree.
+6. Every journal entry balances, and the journal, the department totals and the register agree. Every entry reaches journal.csv whole and once, however many there are.
 7. A run writes all of its results or none, and never overwrites earlier ones.
 
 ## Other rules
+- An asset is charged in full for the month that it starts in, and not at all for the month that it's sold in.
+- A revised life or a late purchase doesn't restate the past. What's left to charge is spread over the months that are left. If none are, it's all charged at once.
 - Each charge is rounded to the nearest cent, and half a cent goes up.
 - The switch compares the two charges after rounding. A tie doesn't switch.
+- A switched asset never switches back, even if its life is extended.
+- A row with a blank `closed` and any charges is refused even if it's fully charged, or sold that month.
 - An amount has no sign and at most two decimals, and fits in 64 bits as cents. Totals may be larger.
 - A rate is from 0.01% to 1200% a year, which is everything in one month.
 - An option that's given twice is refused, so a month's changes have to be in one file.
 - One mistake refuses the whole run. The message names the line, or for a repeated id, the id.
 - If an input's size or modification time changes while it's being read, the run fails as it does for a file that can't be read. Parts of the register may be read again afterward, to compare ids, and it fails in the same way if those have changed.
 - A pipe that ends between two rows is taken as whole, so check the exit code of whatever fills it.
+- A quote that never closes is only refused once the rest of the file has been read into memory. So is a file whose lines all end in a carriage return alone.
 - A run that's killed or interrupted leaves a hidden folder, `.partial-tree-of-NAME`, beside `--out`. The next run with the same `--out` removes it.
 - Ids and departments are compared exactly, so case and spaces count. Departments are listed in the order of their bytes.
 - A fully charged asset stays in the register until it's sold. To scrap one, sell it for 0.
