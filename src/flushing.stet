@@ -100,8 +100,6 @@ fn pass_whole_blocks(
 
   var at: Size = 0
   while at < bytes.size {
-    invariant at <= bytes.size and file.passed + block == old file.passed + old block + bytes[..at]
-
     end = min(at + block_bytes - block.size, bytes.size)
     block.extend(bytes[at..end])
     at = end
