@@ -11,6 +11,9 @@ import ./samples { Sample }
 
 const header = "id,department,cost,salvage,start,life,method,rate,accumulated,charge,closed"
 
+const totals_header = "department,assets,opening,bought,sold,charged,closing,"
+  + "moved_in,moved_out,improved,written_down,cost,accumulated"
+
 const december = """
   id,department,cost,salvage,start,life,method,rate,accumulated,charge,closed,note
   T1,Fleet,48000.00,6000.00,2026-12-15,60,declining,40,1600.00,1600.00,2026-12,"Truck, red"
@@ -52,10 +55,10 @@ test "each department has its totals and its entry" with scenarios {
   with_tool(() => {
     expect run_command(close_january) == closed_january
     expect read_file("jan/departments.csv") == """
-      department,assets,opening,bought,sold,charged,closing
-      Fleet,1,46400.00,0.00,0.00,1546.67,44853.33
-      Office,2,1457.71,0.00,0.00,100.45,1357.26
-      Plant,1,9100.00,0.00,0.00,1800.00,7300.00
+      {totals_header}
+      Fleet,1,46400.00,0.00,0.00,1546.67,44853.33,0.00,0.00,0.00,0.00,48000.00,3146.67
+      Office,2,1457.71,0.00,0.00,100.45,1357.26,0.00,0.00,0.00,0.00,3600.00,2242.74
+      Plant,1,9100.00,0.00,0.00,1800.00,7300.00,0.00,0.00,0.00,0.00,9100.00,1800.00
 
       """
     expect read_file("jan/journal.csv") == """
@@ -77,8 +80,9 @@ test "totals may pass 64 bits, quotes don't split a department, and no name is a
     terms = "92233720368547758.07,0,2027-01-01,1,straight,,0,,"
     write_file("in.csv", "{header}\nA,=1+1,{terms}\nB,\"=1+1\",{terms}\n")
     expect run_command(close_january).exit_code == 0
+    (both, zero) = (`"184467440737095516.14"`, `"0.00"`)
     expect (read_file("jan/departments.csv") else "").lines()[1..]
-      == [`"'=1+1","2","184467440737095516.14","0.00","0.00","184467440737095516.14","0.00"`]
+      == [`"'=1+1","2",` + "{both},{zero},{zero},{both},{"{zero},".repeat(5)}{both},{both}"]
   })
 }
 
@@ -107,10 +111,10 @@ test "purchases, sales and revisions reach the register, the totals and the jour
 
       """
     expect read_file("jan/departments.csv") == """
-      department,assets,opening,bought,sold,charged,closing
-      Fleet,1,46400.00,30000.00,46400.00,500.00,29500.00
-      Office,1,1457.71,0.00,857.71,25.00,575.00
-      Plant,1,9100.00,0.00,0.00,1800.00,7300.00
+      {totals_header}
+      Fleet,1,46400.00,30000.00,46400.00,500.00,29500.00,0.00,0.00,0.00,0.00,30000.00,500.00
+      Office,1,1457.71,0.00,857.71,25.00,575.00,0.00,0.00,0.00,0.00,1200.00,625.00
+      Plant,1,9100.00,0.00,0.00,1800.00,7300.00,0.00,0.00,0.00,0.00,9100.00,1800.00
 
       """
     expect (read_file("jan/journal.csv") else "").lines()[1..12].join("\n") == """

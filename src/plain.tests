@@ -17,6 +17,9 @@ const month = time.YearMonth { year: 2027, month: 1 }
 const change_columns = "action,id,department,cost,salvage,start,life,method,rate,proceeds"
 const proceeds_column = 8
 
+const total_columns = "department,assets,opening,bought,sold,charged,closing,"
+  + "moved_in,moved_out,improved,written_down,cost,accumulated"
+
 data Change { at: Size, life: Life? = none, proceeds: Cents? = none, is_applied: Bool = false }
 
 data Sums {
@@ -25,6 +28,12 @@ data Sums {
   bought: i128 = 0,
   sold: i128 = 0,
   charged: i128 = 0,
+  moved_in: i128 = 0,
+  moved_out: i128 = 0,
+  improved: i128 = 0,
+  written_down: i128 = 0,
+  cost: i128 = 0,
+  accumulated: i128 = 0,
 }
 
 // A debit is positive, and a credit is negative.
@@ -117,6 +126,8 @@ fn Books.close_row(edit self, row: Row, is_bought: Bool) {
   after = asset.after(charge)
   sums.assets += 1
   sums.charged += charge.cents
+  sums.cost += after.cost
+  sums.accumulated += after.accumulated
 
   @rows.extend(row.written(Int(Column.id), Int(Column.start)))
   if is_revised or charge.switches {
@@ -154,12 +165,27 @@ fn journal_of(entries: [Entry]) -> Text {
 fn Books.results(self) -> Results {
   var out = csv.Writer.for_people(',', line_ending: :lf), entries = @purchases + @sales
   var all = Sums {}
-  out.write_row(["department", "assets", "opening", "bought", "sold", "charged", "closing"])
+  out.write_row(total_columns.split(',').map(name => Text(name)))
   for department in @sums.keys().sorted() {
-    Sums { assets: count, opening, bought, sold, charged } = @sums[department]
+    Sums { assets: count, opening, bought, sold, charged, cost, accumulated, .. } =
+      @sums[department]
+    Sums { moved_in, moved_out, improved, written_down, .. } = @sums[department]
+    closing = opening + bought + moved_in - moved_out + improved - written_down - sold - charged
     out.write_cell(department)
     out.write_cell("{count}")
-    for total in [opening, bought, sold, charged, opening + bought - sold - charged] {
+    for total in [
+      opening,
+      bought,
+      sold,
+      charged,
+      closing,
+      moved_in,
+      moved_out,
+      improved,
+      written_down,
+      cost,
+      accumulated,
+    ] {
       out.write_cell(money.text(total))
     }
 

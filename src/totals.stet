@@ -15,11 +15,31 @@ pub type Movement {
   pub readonly sold: Total = 0,
   pub readonly charged: Total = 0,
   pub readonly closing: Total = 0,
+  pub readonly cost: Total = 0,  // of what it has at the end
+  pub readonly moved_in: Total = 0,
+  pub readonly moved_out: Total = 0,
+  pub readonly improved: Total = 0,
+  pub readonly written_down: Total = 0,
 }
-  claim @closing == @opening + @bought - @sold - @charged
+  claim @closing
+    == @opening + @bought + @moved_in - @moved_out + @improved - @written_down - @sold - @charged
+
+fn Movement.accumulated(self) -> Total { @cost - @closing }
 
 // A column of the totals, so that one claim can be about each of them.
-pub spec type Figure = assets | opening | bought | sold | charged | closing
+pub spec type Figure =
+  | assets
+  | opening
+  | bought
+  | sold
+  | charged
+  | closing
+  | moved_in
+  | moved_out
+  | improved
+  | written_down
+  | cost
+  | accumulated
 
 pub spec fn Movement.figure(self, figure: Figure) -> Int {
   match figure {
@@ -29,6 +49,12 @@ pub spec fn Movement.figure(self, figure: Figure) -> Int {
     :sold => @sold
     :charged => @charged
     :closing => @closing
+    :moved_in => @moved_in
+    :moved_out => @moved_out
+    :improved => @improved
+    :written_down => @written_down
+    :cost => @cost
+    :accumulated => @cost - @closing
   }
 }
 
@@ -42,6 +68,9 @@ pub spec fn share_in(figure: Figure, asset: Asset, origin: Origin, charge: Charg
     :sold => if charge is none { book_value } else { 0 }
     :charged => if charge is some(made) { made.cents } else { 0 }
     :closing => if charge is some(made) { book_value - made.cents } else { 0 }
+    :moved_in | :moved_out | :improved | :written_down => 0
+    :cost => if charge is none { 0 } else { asset.cost }
+    :accumulated => if charge is some(made) { asset.accumulated + made.cents } else { 0 }
   }
 }
 
@@ -57,6 +86,7 @@ pub inline fn Movement.keep(edit self, asset: Asset, origin: Origin, charge: Cha
   @assets += 1
   @charged += charge.cents
   @closing += asset.after(charge).book_value()
+  @cost += asset.cost
 }
 
 pub fn Movement.sell(edit self, asset: Asset, origin: Origin) {
@@ -71,8 +101,10 @@ pub fn Movement.sell(edit self, asset: Asset, origin: Origin) {
 }
 
 fn Movement.add(edit self, other: Movement) {
-  claim @assets == old @assets + other.assets and @opening == old @opening + other.opening
-  claim @bought == old @bought + other.bought and @sold == old @sold + other.sold
+  claim every figure: Figure {
+    @figure(figure) == (old self).figure(figure) + other.figure(figure)
+  }
+
   claim @charged == old @charged + other.charged
 
   @assets += other.assets
@@ -81,6 +113,11 @@ fn Movement.add(edit self, other: Movement) {
   @sold += other.sold
   @charged += other.charged
   @closing += other.closing
+  @cost += other.cost
+  @moved_in += other.moved_in
+  @moved_out += other.moved_out
+  @improved += other.improved
+  @written_down += other.written_down
 }
 
 // Each department's name is as `Row.cell` returned it, and its number is its place in the lists.
@@ -237,7 +274,10 @@ pub fn Totals.by_name(self) -> List<([u8], read Movement)> {
 
 pub fn Totals.to_csv(self) -> Text {
   var out = csv.Writer.for_people(',', line_ending: :lf)
-  out.write_row(["department", "assets", "opening", "bought", "sold", "charged", "closing"])
+  out.write_row([
+    "department", "assets", "opening", "bought", "sold", "charged", "closing", "moved_in",
+    "moved_out", "improved", "written_down", "cost", "accumulated",
+  ])
   for (name, movement) in @by_name() {
     out.write_cell(cells.value_of(name))
     out.write_cell("{movement.assets}")
@@ -247,6 +287,12 @@ pub fn Totals.to_csv(self) -> Text {
       movement.sold,
       movement.charged,
       movement.closing,
+      movement.moved_in,
+      movement.moved_out,
+      movement.improved,
+      movement.written_down,
+      movement.cost,
+      movement.accumulated(),
     ] {
       out.write_cell(money.text(total))
     }

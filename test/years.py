@@ -8,6 +8,8 @@ from types import SimpleNamespace
 
 TERMS = "id department cost salvage start life method rate".split()
 DEPARTMENTS = ["Fleet", "Office", "Plant, north", 'The "lab"', "Büro"]
+FIGURES = """opening bought sold charged closing moved_in moved_out improved written_down cost
+    accumulated""".split()
 rng = random.Random(2027)
 
 
@@ -102,7 +104,8 @@ def close(month, register, assets):
     for asset in assets:
         cents = charge(asset, month)
         asset.charges.append(cents)
-        totals[asset.department].update(assets=1, charged=cents, closing=book(asset))
+        totals[asset.department].update(assets=1, charged=cents, closing=book(asset),
+                                        cost=asset.cost, accumulated=sum(asset.charges))
         accounts[asset.department, "Depreciation expense"] += cents
         accounts[asset.department, "Accumulated depreciation"] -= cents
         assert book(asset) >= asset.salvage
@@ -117,8 +120,7 @@ def close(month, register, assets):
     assert read(f"{out}/register.csv") == [
         [*terms(a), money(sum(a.charges)), money(a.charges[-1]), out, a.note] for a in assets], out
     assert read(f"{out}/departments.csv") == [
-        [name, str(total["assets"])]
-        + [money(total[column]) for column in ["opening", "bought", "sold", "charged", "closing"]]
+        [name, str(total["assets"]), *(money(total[figure]) for figure in FIGURES)]
         for name, total in sorted(totals.items())], out
 
     balances = Counter()
