@@ -2,7 +2,7 @@
 import ./assets { Asset, Charge, Month }
 import ./cells { Row }
 import ./changes { Change }
-import ./journal { Account }
+import ./journal { Account, Kind }
 import ./rewriting { Stamp }
 import ./scanning { Rows }
 import ./totals { Figure, Origin }
@@ -77,8 +77,8 @@ pub spec fn in_totals(
   all.sum(booking => booking.in_totals(department, figure, month, origin))
 }
 
-pub spec fn in_sales(all: [Booking], account: Account) -> Int {
-  all.sum(booking => booking.in_sales(account))
+pub spec fn in_journal(all: [Booking], kind: Kind, account: Account) -> Int {
+  all.sum(booking => if kind is :sale { booking.in_sales(account) } else { 0 })
 }
 
 pub spec fn in_purchases(all: [Booking], account: Account) -> Int {

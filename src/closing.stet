@@ -6,7 +6,7 @@ import ./bookings { Booking }
 import ./cells { Row }
 import ./changes { Changes }
 import ./ids { Digest, Joined, Listing, Recall }
-import ./journal { Account, Journal, Trades }
+import ./journal { Account, Journal, Kind, Trade, Trades }
 import ./lanes
 import ./money
 import ./ordinary
@@ -20,8 +20,7 @@ pub data Plan { month: time.YearMonth, header: Header, changes: Changes, is_plai
 
 // What's kept of a piece, once its rows are written.
 pub data Findings {
-  purchases: Trades = Trades(),
-  sales: Trades = Trades(),
+  trades: Trades = Trades(),
   applied: List<Size> = [],  // the changes whose assets were found
 }
 
@@ -29,33 +28,29 @@ pub data Closed { rows: List<u8>, findings: Findings }
 
 pub data Summary {
   totals: Totals = Totals(),
-  purchases: List<Trades> = [],
-  sales: List<Trades> = [],
+  trades: List<Trades> = [],    // for each piece
   is_applied: List<Bool> = [],  // for each change
 }
 
 pub fn Summary.add(edit self, take findings: Findings) {
-  claim @purchases == old @purchases + [findings.purchases]
-    and @sales == old @sales + [findings.sales]
+  claim @trades == old @trades + [findings.trades]
   claim @is_applied.size == old @is_applied.size
   claim every number in 0..@is_applied.size {
     @is_applied[number] == ((old @is_applied)[number] or findings.applied.has(number))
   }
 
-  Findings { purchases, sales, applied } = take findings
-  @purchases.push(purchases)
-  @sales.push(sales)
+  Findings { trades, applied } = take findings
+  @trades.push(trades)
   for number in applied { @is_applied[number] = true }
 }
 
 pub fn Summary.write_journal<E>(self, edit out: Journal, add: fn([u8]) fails E) {
-  // The journal gets each purchase and each sale once, and just the charges that the totals have.
+  // The journal gets each trade once, and just the charges that the totals have.
   claim if succeeds {
     every account: Account {
       out.net(account)
         == (old out).net(account)
-          + all_purchases(account, @purchases)
-          + all_sales(account, @sales)
+          + Kind.all.sum(kind => net_of(@trades, kind, account))
           + journal.depreciation_net(account, @totals.charged())
     }
   }
@@ -64,31 +59,29 @@ pub fn Summary.write_journal<E>(self, edit out: Journal, add: fn([u8]) fails E) 
   claim if succeeds { out.is_all_passed_on() }
 
   out.drain(add)
-  for at, trades in @purchases {
+  for done, kind in Kind.all {
     invariant every account: Account {
-      out.net(account) == (old out).net(account) + all_purchases(account, @purchases[..at])
+      out.net(account)
+        == (old out).net(account) + Kind.all[..done].sum(each => net_of(@trades, each, account))
     }
 
-    out.add_purchases(trades)
-    out.drain(add)
-  }
+    spec before = out
+    for at, trades in @trades {
+      invariant every account: Account {
+        out.net(account) == before.net(account) + net_of(@trades[..at], kind, account)
+      }
 
-  spec after_purchases = out
-  for at, trades in @sales {
-    invariant every account: Account {
-      out.net(account) == after_purchases.net(account) + all_sales(account, @sales[..at])
+      out.add_trades(kind, trades)
+      out.drain(add)
     }
-
-    out.add_sales(trades)
-    out.drain(add)
   }
 
-  spec after_sales = out
+  spec after_trades = out
   departments = @totals.by_name()
   for at, (department, movement) in departments {
     invariant every account: Account {
       out.net(account)
-        == after_sales.net(account)
+        == after_trades.net(account)
           + journal.depreciation_net(account, departments[..at].sum(each => each.1.charged))
     }
 
@@ -97,12 +90,8 @@ pub fn Summary.write_journal<E>(self, edit out: Journal, add: fn([u8]) fails E) 
   }
 }
 
-spec fn all_purchases(account: Account, pieces: [Trades]) -> Int {
-  pieces.sum(trades => journal.net_of_purchases(account, trades.list))
-}
-
-spec fn all_sales(account: Account, pieces: [Trades]) -> Int {
-  pieces.sum(trades => journal.net_of_sales(account, trades.list))
+spec fn net_of(pieces: [Trades], kind: Kind, account: Account) -> Int {
+  pieces.sum(trades => trades.net(kind, account))
 }
 
 // What the month's changes do to a row.
@@ -143,8 +132,7 @@ pub fn Closer.close(
     fail piece.refusal(flaw)
   }
 
-  findings.purchases.shrink_to_fit()
-  findings.sales.shrink_to_fit()
+  findings.trades.shrink_to_fit()
   recall: Recall = if piece.span is some(span) {
     :in_file(span)
   } else {
@@ -213,18 +201,15 @@ fn Closer.close_batch(
   }
 
   claim if succeeds {
-    every account: Account {
-      journal.net_of_sales(account, findings.sales.list)
-        == journal.net_of_sales(account, old findings.sales.list)
-          + bookings.in_sales(result, account)
-    }
-  }
-
-  claim if succeeds {
-    every account: Account {
-      journal.net_of_purchases(account, findings.purchases.list)
-        == journal.net_of_purchases(account, old findings.purchases.list)
-          + if origin is :bought { bookings.in_purchases(result, account) } else { 0 }
+    every kind: Kind, account: Account {
+      findings.trades.net(kind, account)
+        == (old findings.trades).net(kind, account)
+          + bookings.in_journal(result, kind, account)
+          + if origin is :bought and kind is :purchase {
+            bookings.in_purchases(result, account)
+          } else {
+            0
+          }
     }
   }
 
@@ -240,9 +225,8 @@ fn Closer.close_batch(
   var all: ProofOnly<List<Booking>> = proof_only(unchanged(@notes, @batch))
   spec as_read = all
   @filter_changes(plan.changes)
-  if origin is :bought { @note_purchases(rows, edit findings, all) }
+  if origin is :bought { @note_purchases(rows, edit findings.trades, all) }
   @apply_changes(rows, plan.changes, edit findings, edit all)
-  prove every account: Account { bookings.in_sales(as_read, account) == 0 }
   prove every account: Account {
     bookings.in_purchases(all, account) == bookings.in_purchases(as_read, account)
   }
@@ -321,24 +305,24 @@ simd fn Closer.note_names(edit self, rows: Rows, given: Changes) {
   }
 }
 
-fn Closer.note_purchases(self, rows: Rows, edit findings: Findings, all: ProofOnly<List<Booking>>) {
+fn Closer.note_purchases(self, rows: Rows, edit trades: Trades, all: ProofOnly<List<Booking>>) {
   proved require all.size == rows.count and @batch.size == rows.count
   proved require every index in 0..all.size { @batch.get(index) == all[index].asset }
-  claim every account: Account {
-    journal.net_of_purchases(account, findings.purchases.list)
-      == journal.net_of_purchases(account, old findings.purchases.list)
-        + bookings.in_purchases(all, account)
+  claim every kind: Kind, account: Account {
+    trades.net(kind, account)
+      == (old trades).net(kind, account)
+        + if kind is :purchase { bookings.in_purchases(all, account) } else { 0 }
   }
 
   for index in 0..rows.count {
-    invariant every account: Account {
-      journal.net_of_purchases(account, findings.purchases.list)
-        == journal.net_of_purchases(account, old findings.purchases.list)
-          + bookings.in_purchases(all[..index], account)
+    invariant every kind: Kind, account: Account {
+      trades.net(kind, account)
+        == (old trades).net(kind, account)
+          + if kind is :purchase { bookings.in_purchases(all[..index], account) } else { 0 }
     }
 
     row = rows.get(index)
-    findings.purchases.add(department_in(row), id_in(row), @batch.get(index))
+    trades.add(:purchase, department_in(row), id_in(row), Trade { cost: @batch.get(index).cost })
   }
 }
 
@@ -382,22 +366,22 @@ fn Closer.apply_changes(
     (old findings.applied).has(number) or is_booked(given, number, rows, all)
   }
 
-  claim every account: Account {
-    journal.net_of_sales(account, findings.sales.list)
-      == journal.net_of_sales(account, old findings.sales.list)
-        + bookings.in_sales(all, account)
-        - bookings.in_sales(old all, account)
+  claim every kind: Kind, account: Account {
+    findings.trades.net(kind, account)
+      == (old findings.trades).net(kind, account)
+        + bookings.in_journal(all, kind, account)
+        - bookings.in_journal(old all, kind, account)
   }
 
   for at, index in @suspects {
     invariant agrees(@notes, @batch, all) and has_own_changes(all, old all, rows, given)
     invariant every later in at..@suspects.size { all.get(@suspects[later])?.change is none }
 
-    invariant every account: Account {
-      journal.net_of_sales(account, findings.sales.list)
-        == journal.net_of_sales(account, old findings.sales.list)
-          + bookings.in_sales(all, account)
-          - bookings.in_sales(old all, account)
+    invariant every kind: Kind, account: Account {
+      findings.trades.net(kind, account)
+        == (old findings.trades).net(kind, account)
+          + bookings.in_journal(all, kind, account)
+          - bookings.in_journal(old all, kind, account)
     }
 
     edit note = @notes[index]
@@ -408,7 +392,13 @@ fn Closer.apply_changes(
     prove given.has(rows.row(index).unquoted(Int(Column.id)), change)
     all = proof_only(all.with_item_at(index, Booking { ..all[index], change }))
     if change.proceeds is some(proceeds) {
-      findings.sales.add(department_in(row), id_in(row), @batch.get(index), proceeds)
+      Asset { cost, accumulated, .. } = @batch.get(index)
+      findings.trades.add(:sale, department_in(row), id_in(row), Trade {
+        cost,
+        accumulated,
+        proceeds,
+      })
+
       note.fate = :sold
     } else if change.new_life is some(life) {
       @batch.set(index, Asset { ..@batch.get(index), life })

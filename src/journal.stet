@@ -1,7 +1,7 @@
 // The month's double-entry accounting entries.
 import csv
 import time
-import ./assets { Asset, Cents }
+import ./assets { Cents }
 import ./cells
 import ./money { Total }
 import ./outlet { Outlet }
@@ -22,7 +22,8 @@ data Line { account: Account, amount: Total }
 // Fills the places that an entry doesn't need. Lines for nothing aren't written.
 const no_line = Line { account: :equipment, amount: 0 }
 
-type Kind = purchase | sale | depreciation
+// The journal has its entries in this order.
+pub type Kind = purchase | sale | depreciation
 
 type Entry { kind: Kind, debits: [Line; 3], credits: [Line; 2] }
   // Every entry balances, and not by way of a negative amount.
@@ -143,51 +144,70 @@ fn add_subject(edit out: List<u8>, department: [u8], id: [u8]) {
   out.extend(row.bytes[margin..row.size - 1 - margin])
 }
 
-// A purchase has only a cost.
-pub data Trade { subject_end: Size, cost: Cents, accumulated: Cents, proceeds: Cents }
+// The figures of one asset's entry. If it has just one amount, that's in `cost`.
+pub data Trade { cost: Cents, accumulated: Cents = 0, proceeds: Cents = 0 }
 
-// Purchases or sales, which are kept until the register has been written.
-pub type Trades { subjects: List<u8> = [], pub readonly list: List<Trade> = [] }
-
-pub fn Trades.new() -> Trades { Trades {} }
-
-pub fn Trades.add(edit self, department: [u8], id: [u8], asset: Asset, proceeds: Cents = 0) {
-  claim @list
-    == old @list + [
-      Trade {
-        subject_end: @subjects.size,
-        cost: asset.cost,
-        accumulated: asset.accumulated,
-        proceeds,
-      },
-    ]
-
-  add_subject(edit @subjects, department, id)
-  @list.push(Trade {
-    subject_end: @subjects.size,
-    cost: asset.cost,
-    accumulated: asset.accumulated,
-    proceeds,
-  })
+pub spec fn Trade.net(self, kind: Kind, account: Account) -> Int {
+  match kind {
+    :purchase => purchase_net(account, @cost)
+    :sale => sale_net(account, @cost, @accumulated, @proceeds)
+    :depreciation => depreciation_net(account, @cost)
+  }
 }
 
-fn Trades.subject(self, at: Size) -> [u8] {
+inline fn Trade.entry(self, kind: Kind) -> Entry {
+  claim result.kind == kind
+  claim every account: Account { result.net(account) == @net(kind, account) }
+
+  match kind {
+    :purchase => Entry.transfer(kind, :equipment, :payable, @cost)
+    :sale => Entry.sale(@cost, @accumulated, @proceeds)
+    :depreciation => Entry.transfer(kind, :expense, :accumulated, @cost)
+  }
+}
+
+data Kept { trade: Trade, subject_end: Size }
+
+// The trades of one kind, in the register's order.
+type Section { subjects: List<u8> = [], list: List<Kept> = [] }
+
+fn Section.subject(self, at: Size) -> [u8] {
   @subjects[if at == 0 { 0 } else { @list[at - 1].subject_end }..@list[at].subject_end]
 }
 
-pub spec fn net_of_purchases(account: Account, trades: [Trade]) -> Int {
-  trades.sum(trade => purchase_net(account, trade.cost))
+spec fn net_of(list: [Kept], kind: Kind, account: Account) -> Int {
+  list.sum(kept => kept.trade.net(kind, account))
 }
 
-pub spec fn net_of_sales(account: Account, trades: [Trade]) -> Int {
-  trades.sum(trade => sale_net(account, trade.cost, trade.accumulated, trade.proceeds))
+const kind_count = Kind.all.size
+
+// The entries for single assets, which are kept until the register has been written.
+pub type Trades { sections: [Section; kind_count] = [Section {}; kind_count] }
+
+pub spec fn Trades.net(self, kind: Kind, account: Account) -> Int {
+  net_of(@sections[Int(kind)].list, kind, account)
+}
+
+pub fn Trades.new() -> Trades { Trades {} }
+
+pub fn Trades.add(edit self, kind: Kind, department: [u8], id: [u8], trade: Trade) {
+  claim every each: Kind, account: Account {
+    @net(each, account)
+      == (old self).net(each, account) + if each == kind { trade.net(kind, account) } else { 0 }
+  }
+
+  edit section = @sections[Int(kind)]
+  add_subject(edit section.subjects, department, id)
+  section.list.push(Kept { trade, subject_end: section.subjects.size })
 }
 
 pub fn Trades.shrink_to_fit(edit self) {
-  claim @list == old @list
+  claim every kind: Kind, account: Account { @net(kind, account) == (old self).net(kind, account) }
 
-  @subjects.shrink_to_fit()
-  @list.shrink_to_fit()
+  for edit section in @sections {
+    section.subjects.shrink_to_fit()
+    section.list.shrink_to_fit()
+  }
 }
 
 // The fixed parts of a line, with every cell in quotes or with none.
@@ -284,27 +304,18 @@ pub fn Journal.drain<E>(edit self, add: fn([u8]) fails E) {
   @size = 0
 }
 
-pub fn Journal.add_purchases(edit self, trades: Trades) {
+pub fn Journal.add_trades(edit self, kind: Kind, trades: Trades) {
   claim every account: Account {
-    @net(account) == (old self).net(account) + net_of_purchases(account, trades.list)
+    @net(account) == (old self).net(account) + trades.net(kind, account)
   }
 
-  for at, trade in trades.list {
-    @add(Entry.transfer(:purchase, :equipment, :payable, trade.cost), trades.subject(at))
-  }
-}
-
-pub fn Journal.add_sales(edit self, trades: Trades) {
-  claim every account: Account {
-    @net(account) == (old self).net(account) + net_of_sales(account, trades.list)
-  }
-
-  for at, trade in trades.list {
+  section = trades.sections[Int(kind)]
+  for at, kept in section.list {
     invariant every account: Account {
-      @net(account) == (old self).net(account) + net_of_sales(account, trades.list[..at])
+      @net(account) == (old self).net(account) + net_of(section.list[..at], kind, account)
     }
 
-    @add(Entry.sale(trade.cost, trade.accumulated, trade.proceeds), trades.subject(at))
+    @add(kept.trade.entry(kind), section.subject(at))
   }
 }
 
