@@ -1,45 +1,37 @@
 // What one row has to add to each of the three results. This is only for the claims in src/closing.
 import ./assets { Asset, Charge, Month }
 import ./cells { Row }
-import ./changes { Change }
+import ./effects { Effect }
 import ./journal { Account, Kind }
 import ./rewriting { Stamp }
 import ./scanning { Rows }
 import ./totals { Figure, Origin }
 
 // `asset` is as the row has it, and `department` is a number in the totals.
-pub data Booking { asset: Asset, department: Size, change: Change? = none }
+pub data Booking { asset: Asset, department: Size, effect: Effect? = none }
 
-pub spec fn Booking.proceeds(self) -> Int? {
-  if @change is some(change) { change.proceeds } else { none }
+pub spec fn Booking.is_consistent(self) -> Bool {
+  if @effect is some(effect) { effect.before == @asset and effect.is_as_asked() } else { true }
 }
 
-pub spec fn Booking.is_sold(self) -> Bool { @proceeds() is not none }
-
-pub spec fn Booking.is_revised(self) -> Bool {
-  not @is_sold() and @change is some(change) and change.new_life is not none
+// What's still held after the changes.
+pub spec fn Booking.kept(self) -> Asset? {
+  if @effect is some(effect) { effect.kept } else { @asset }
 }
 
-pub spec fn Booking.revised(self) -> Asset {
-  if not @is_sold() and @change is some(change) and change.new_life is some(life) {
-    Asset { ..@asset, life }
-  } else {
-    @asset
-  }
-}
-
-// The one charge that all three results have to show.
+// The one charge that all three results have to show. It means nothing if nothing is kept.
 pub spec fn Booking.charge(self, month: Month) -> Charge {
   opaque
-  @revised().charge_for(month)
+  (@kept() else @asset).charge_for(month)
 }
 
 pub spec fn Booking.in_register(self, row: Row, month: Month, stamp: Stamp) -> [u8] {
   opaque
-  if @is_sold() { return [] }
-  (asset, charge) = (@revised(), @charge(month))
+  asset = @kept() else return []
+  charge = @charge(month)
   method = if charge.switches { assets.Method.switched } else { asset.method }
-  terms = if @is_revised() or charge.switches { some((asset.life, method)) } else { none }
+  is_revised = @effect is some(effect) and effect.change.new_life is not none
+  terms = if is_revised or charge.switches { some((asset.life, method)) } else { none }
   rewriting.new_row(row, asset.accumulated + charge.cents, charge, terms, stamp)
 }
 
@@ -52,12 +44,15 @@ pub spec fn Booking.in_totals(
 ) -> Int {
   opaque
   if department != @department { return 0 }
-  totals.share_in(figure, @asset, origin, if @is_sold() { none } else { @charge(month) })
+  totals.opening_share(figure, @asset, origin)
+    + (if @effect is some(effect) { totals.changed_share(figure, effect) } else { 0 })
+    + (if @kept() is some(kept) { totals.closing_share(figure, kept, @charge(month)) } else { 0 })
 }
 
-pub spec fn Booking.in_sales(self, account: Account) -> Int {
-  proceeds = @proceeds() else return 0
-  journal.sale_net(account, @asset.cost, @asset.accumulated, proceeds)
+// The entries for its changes.
+pub spec fn Booking.in_journal(self, kind: Kind, account: Account) -> Int {
+  opaque
+  if @effect is some(effect) { journal.effect_net(effect, kind, account) } else { 0 }
 }
 
 // The first `count` rows for the new month: each once and in order, without the sold ones.
@@ -78,7 +73,7 @@ pub spec fn in_totals(
 }
 
 pub spec fn in_journal(all: [Booking], kind: Kind, account: Account) -> Int {
-  all.sum(booking => if kind is :sale { booking.in_sales(account) } else { 0 })
+  all.sum(booking => booking.in_journal(kind, account))
 }
 
 pub spec fn in_purchases(all: [Booking], account: Account) -> Int {
@@ -88,13 +83,13 @@ pub spec fn in_purchases(all: [Booking], account: Account) -> Int {
 // The journal moves the value of the equipment by just what the totals do. A purchase's row has no
 // charges yet, which is only tested.
 pub proof fn journal_agrees_with_totals(booking: Booking, month: Month, origin: Origin) {
-  require origin is :held or booking.asset.accumulated == 0
+  require booking.is_consistent(), origin is :held or booking.asset.accumulated == 0
 
   spec department = booking.department
   spec charged = booking.in_totals(department, :charged, month, origin)
   claim (if origin is :bought { journal.purchase_net(:equipment, booking.asset.cost) } else { 0 })
-      + booking.in_sales(:equipment)
-      + booking.in_sales(:accumulated)
+      + Kind.all.sum(kind => booking.in_journal(kind, :equipment))
+      + Kind.all.sum(kind => booking.in_journal(kind, :accumulated))
       + journal.depreciation_net(:accumulated, charged)
     == booking.in_totals(department, :closing, month, origin)
       - booking.in_totals(department, :opening, month, origin)
@@ -103,7 +98,7 @@ pub proof fn journal_agrees_with_totals(booking: Booking, month: Month, origin: 
 // Whatever its change, an asset that's kept gains no value, and isn't left below its leftover
 // value.
 pub proof fn keeps_leftover_value(booking: Booking, month: Month, origin: Origin) {
-  require not booking.is_sold()
+  require booking.is_consistent(), booking.kept() is not none
 
   spec asset = booking.asset
   claim asset.salvage

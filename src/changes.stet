@@ -1,13 +1,11 @@
 // The file of a month's purchases, sales and revised lifetimes.
-import ./assets { Cents, Life }
 import ./cells { Flaw, Row }
+import ./effects { Action, Change }
 import ./ids { Keys }
 import ./names { Names }
 import ./pieces { Piece, Refusal }
 import ./register { Column, Header }
 import ./scanning
-
-type Action = buy | sell | revise
 
 // After `action`, the columns are the register's as far as `rate`, and then `proceeds`.
 const proceeds_column = Int(Column.rate) + 1
@@ -18,14 +16,22 @@ fn column_names() -> List<Text> {
   all + ["proceeds"]
 }
 
-// What happens to one asset. `line` is where the file first says so.
-pub data Change { line: Int, new_life: Life? = none, proceeds: Cents? = none }
+type Line = Int where it >= 1
 
-// The sales and revisions. Each asset that has any has a number, which is its id's in `ids`.
+const action_count = Action.all.size
+
+// One asset's change, with the line that gives each action, or 0 if none does.
+data Listed { change: Change = Change {}, lines: [Int; action_count] = [0; action_count] }
+
+fn Listed.first_line(self) -> Int {
+  @lines.filter(line => line != 0).min() else panic("an asset is only listed by a line")
+}
+
+// All but the purchases. Each asset that has any has a number, which is its id's in `ids`.
 pub type Changes {
   file: Text = "",
   ids: Names = Names(),
-  list: List<Change> = [],
+  list: List<Listed> = [],
 
   // Each id sets three bits of one word, so that nearly every other id is ruled out by one load.
   filter: List<u64> = [0],
@@ -40,8 +46,8 @@ pub fn parse_header(line: [u8], register_header: Header) -> Header {
   fail Flaw { at: 0, message: "any columns after proceeds have to be the register's after closed" }
 }
 
-// One row that sells or revises an asset. Its amount is the proceeds or the new life.
-data Edit { line: Int, id_end: Size, id_hash: u64, action: Action, amount: Int }
+// One row that isn't a purchase. Its change has only what its action sets.
+data Edit { line: Line, id_end: Size, id_hash: u64, action: Action, change: Change = Change {} }
 
 // What one piece of the file says, up to any mistake. Pieces can be read on all cores.
 pub type Part {
@@ -93,15 +99,15 @@ fn Part.add_purchase(edit self, row: Row, ending: Str) {
   @purchases.extend(ending)
 }
 
-// The edit is kept even if its amount is wrong, since a second sale is the row's first mistake.
-fn Part.add_edit(edit self, row: Row, action: Action, line: Int) {
+// The edit is kept even if its cells are wrong, since a repeated action is the row's first mistake.
+fn Part.add_edit(edit self, row: Row, action: Action, line: Line) {
   id = row.cell(Int(Column.id))
   @edited_ids.extend(id)
-  @edits.push(Edit { line, id_end: @edited_ids.size, id_hash: names.hash(id), action, amount: 1 })
-  @edits[@edits.size - 1].amount = if action is :sell {
-    register.read_amount(row, proceeds_column, "proceeds")
-  } else {
-    register.read_life(row)
+  @edits.push(Edit { line, id_end: @edited_ids.size, id_hash: names.hash(id), action })
+  @edits[@edits.size - 1].change = match action {
+    :buy => panic("a purchase becomes a row of the register")
+    :revise => Change { new_life: register.read_life(row) }
+    :sell => Change { proceeds: register.read_amount(row, proceeds_column, "proceeds") }
   }
 }
 
@@ -148,46 +154,58 @@ pub fn Gathered.add(edit self, take part: Part) {
   @purchases.push_back(Piece(part.file, 1, take part.purchases))
 }
 
-// Returns the sales and revisions, and the purchases as pieces of a register.
+// Returns the changes to assets, and the purchases as pieces of a register.
 pub fn Gathered.finish(take self) -> (Changes, Deque<Piece>) {
   if @mistake is some(refusal) { fail refusal }
   @changes.fill_filter()
   (take @changes, take @purchases)
 }
 
+// The part of a change that one action sets.
+spec fn step_of(change: Change, action: Action) -> Change {
+  match action {
+    :buy => Change {}
+    :revise => Change { new_life: change.new_life }
+    :sell => Change { proceeds: change.proceeds }
+  }
+}
+
+inline fn Listed.add(edit self, each: Edit) {
+  @lines[Int(each.action)] = each.line
+  match each.action {
+    :buy => {}
+    :revise => @change.new_life = each.change.new_life
+    :sell => @change.proceeds = each.change.proceeds
+  }
+}
+
 fn Changes.add(edit self, id: [u8], each: Edit) {
-  // The amount goes to this id's change, as what its action says, and never replaces another.
+  // The row goes to this id's change, as what its action says, and never replaces another.
   claim if succeeds {
     any number in 0..@list.size {
-      was = (old @list).get(number) else Change { line: each.line }
+      was = (old @list).get(number) else Listed {}
       now = @list[number]
       @ids.all.get(number) == id
         and (every other in 0..old @list.size {
           other == number or @list.get(other) == (old @list)[other]
         })
-        and if each.action is :sell {
-          was.proceeds is none and now.proceeds == each.amount and now.new_life == was.new_life
-        } else {
-          was.new_life is none and now.new_life == each.amount and now.proceeds == was.proceeds
+        and was.lines[Int(each.action)] == 0
+        and every action: Action {
+          step_of(now.change, action)
+              == step_of(if action == each.action { each.change } else { was.change }, action)
+            and now.lines[Int(action)]
+              == if action == each.action { each.line } else { was.lines[Int(action)] }
         }
     }
   }
 
   number = @ids.add(id, each.id_hash)
-  if number == @list.size { @list.push(Change { line: each.line }) }
-  edit change = @list[number]
-  if each.action is :sell {
-    if change.proceeds is none {
-      change.proceeds = each.amount
-      return
-    }
-  } else if change.new_life is none {
-    change.new_life = each.amount
-    return
+  if number == @list.size { @list.push(Listed {}) }
+  if @list[number].lines[Int(each.action)] != 0 {
+    fail Refusal { file: @file, line: each.line, message: "this asset is {each.action.done} twice" }
   }
 
-  done = if each.action is :sell { "sold" } else { "revised" }
-  fail Refusal { file: @file, line: each.line, message: "this asset is {done} twice" }
+  @list[number].add(each)
 }
 
 inline fn filter_word(bits: u64, size: Size) -> Size { Int(bits.mul_high(u64(size))) }
@@ -218,7 +236,7 @@ pub inline fn Changes.may_have(self, bits: u64) -> Bool {
 pub inline fn Changes.prefetch_change(self, bits: u64) { @ids.prefetch(bits) }
 
 pub spec fn Changes.has_at(self, number: Int, id: [u8], change: Change) -> Bool {
-  0 <= number < @list.size and @ids.all.get(number) == id and @list[number] == change
+  0 <= number < @list.size and @ids.all.get(number) == id and @list[number].change == change
 }
 
 pub spec fn Changes.has(self, id: [u8], change: Change) -> Bool {
@@ -228,7 +246,7 @@ pub spec fn Changes.has(self, id: [u8], change: Change) -> Bool {
 // Returns the number of the asset's change. `bits` has to be the id's hash.
 pub inline fn Changes.find(self, id: [u8], bits: u64) -> Size? { @ids.find(id, bits) }
 
-pub fn Changes.get(self, number: Size) -> Change { @list[number] }
+pub fn Changes.get(self, number: Size) -> Change { @list[number].change }
 
 pub fn Changes.count(self) -> Size { @list.size }
 
@@ -238,5 +256,5 @@ pub fn Changes.check_applied(self, is_applied: [Bool]) {
 
   number = is_applied.find(false) else return
   message = "no asset has the id \"{cells.value_of(@ids.get(number))}\""
-  fail Refusal { file: @file, line: @list[number].line, message }
+  fail Refusal { file: @file, line: @list[number].first_line(), message }
 }

@@ -1,10 +1,11 @@
 // Closes a month for one piece of the register. Nothing here uses a port, so pieces can be closed
 // on all cores.
 import time
-import ./assets { Asset, Charge, Month }
+import ./assets { Charge, Month }
 import ./bookings { Booking }
 import ./cells { Row }
 import ./changes { Changes }
+import ./effects { Effect }
 import ./ids { Digest, Joined, Listing, Recall }
 import ./journal { Account, Journal, Kind, Trade, Trades }
 import ./lanes
@@ -94,11 +95,9 @@ spec fn net_of(pieces: [Trades], kind: Kind, account: Account) -> Int {
   pieces.sum(trades => trades.net(kind, account))
 }
 
-// What the month's changes do to a row.
-type Fate = kept | revised | sold
-
-// What's known so far of one row of a batch.
-data Note { id_hash: u64, department: Size, fate: Fate = :kept }
+// What's known so far of one row of a batch. If it has changes, `effect` is their place in the
+// batch's effects.
+data Note { id_hash: u64, department: Size, effect: Size? = none }
 
 // One core's totals so far, and its scratch space. Each step takes a whole batch of rows, so that
 // what it will look up in a large table has time to arrive from memory.
@@ -108,6 +107,7 @@ pub type Closer {
   batch: lanes.Batch = lanes.Batch(),
   notes: List<Note> = [],
   suspects: List<Size> = [],
+  effects: List<Effect> = [],
   listing: Listing = Listing(),  // of the whole piece
 }
 
@@ -226,7 +226,7 @@ fn Closer.close_batch(
   spec as_read = all
   @filter_changes(plan.changes)
   if origin is :bought { @note_purchases(rows, edit findings.trades, all) }
-  @apply_changes(rows, plan.changes, edit findings, edit all)
+  @apply_changes(rows, plan.changes, edit findings.applied, edit all)
   prove every account: Account {
     bookings.in_purchases(all, account) == bookings.in_purchases(as_read, account)
   }
@@ -237,7 +237,7 @@ fn Closer.close_batch(
     lanes.charges(@batch, month)
   }
 
-  @book(rows, charges, origin, edit out, all, month)
+  @book(rows, charges, origin, edit out, edit findings.trades, all, month)
   all
 }
 
@@ -253,8 +253,8 @@ spec fn unchanged(notes: [Note], batch: lanes.Batch) -> List<Booking> {
 }
 
 spec fn is_own_change(given: Changes, row: Row, booking: Booking) -> Bool {
-  if booking.change is some(change) {
-    given.has(row.unquoted(Int(Column.id)), change)
+  if booking.effect is some(effect) {
+    given.has(row.unquoted(Int(Column.id)), effect.change) and booking.is_consistent()
   } else {
     true
   }
@@ -262,8 +262,8 @@ spec fn is_own_change(given: Changes, row: Row, booking: Booking) -> Bool {
 
 spec fn is_booked(given: Changes, number: Int, rows: Rows, all: [Booking]) -> Bool {
   any index in 0..all.size {
-    all[index].change is some(change)
-      and given.has_at(number, rows.row(index).unquoted(Int(Column.id)), change)
+    all[index].effect is some(effect)
+      and given.has_at(number, rows.row(index).unquoted(Int(Column.id)), effect.change)
   }
 }
 
@@ -290,7 +290,7 @@ simd fn Closer.note_names(edit self, rows: Rows, given: Changes) {
   claim @notes.size == rows.count and @totals.is_after_naming(old @totals)
   claim @listing.ids() == (old @listing).ids() + ids_of(rows, rows.count)
   claim every index in 0..rows.count {
-    @notes[index].fate is :kept
+    @notes[index].effect is none
       and @totals.names().get(@notes[index].department)
         == rows.row(index).unquoted(Int(Column.department))
   }
@@ -356,79 +356,61 @@ fn Closer.apply_changes(
   edit self,
   rows: Rows,
   given: Changes,
-  edit findings: Findings,
+  edit applied: List<Size>,
   edit all: ProofOnly<List<Booking>>,
 ) {
-  proved require agrees(@notes, @batch, all) and are_rising(@suspects)
-  proved require every booking in all { booking.change is none }
-  claim agrees(@notes, @batch, all) and has_own_changes(all, old all, rows, given)
-  claim every number in findings.applied {
-    (old findings.applied).has(number) or is_booked(given, number, rows, all)
+  proved require agrees(@notes, [], @batch, all) and are_rising(@suspects)
+  proved require every booking in all { booking.effect is none }
+  claim agrees(@notes, @effects, @batch, all) and has_own_changes(all, old all, rows, given)
+  claim every number in applied {
+    (old applied).has(number) or is_booked(given, number, rows, all)
   }
 
-  claim every kind: Kind, account: Account {
-    findings.trades.net(kind, account)
-      == (old findings.trades).net(kind, account)
-        + bookings.in_journal(all, kind, account)
-        - bookings.in_journal(old all, kind, account)
-  }
-
+  @effects.clear()
   for at, index in @suspects {
-    invariant agrees(@notes, @batch, all) and has_own_changes(all, old all, rows, given)
-    invariant every later in at..@suspects.size { all.get(@suspects[later])?.change is none }
-
-    invariant every kind: Kind, account: Account {
-      findings.trades.net(kind, account)
-        == (old findings.trades).net(kind, account)
-          + bookings.in_journal(all, kind, account)
-          - bookings.in_journal(old all, kind, account)
-    }
+    invariant agrees(@notes, @effects, @batch, all) and has_own_changes(all, old all, rows, given)
+    invariant every later in at..@suspects.size { all.get(@suspects[later])?.effect is none }
 
     edit note = @notes[index]
     row = rows.get(index)
     number = given.find(id_in(row), note.id_hash) else continue
-    findings.applied.push(number)
-    change = given.get(number)
-    prove given.has(rows.row(index).unquoted(Int(Column.id)), change)
-    all = proof_only(all.with_item_at(index, Booking { ..all[index], change }))
-    if change.proceeds is some(proceeds) {
-      Asset { cost, accumulated, .. } = @batch.get(index)
-      findings.trades.add(:sale, department_in(row), id_in(row), Trade {
-        cost,
-        accumulated,
-        proceeds,
-      })
-
-      note.fate = :sold
-    } else if change.new_life is some(life) {
-      @batch.set(index, Asset { ..@batch.get(index), life })
-      note.fate = :revised
-    }
+    effect = given.get(number).apply(@batch.get(index))
+    applied.push(number)
+    prove given.has(rows.row(index).unquoted(Int(Column.id)), effect.change)
+    all = proof_only(all.with_item_at(index, Booking { ..all[index], effect }))
+    if effect.kept is some(kept) { @batch.set(index, kept) }
+    note.effect = @effects.size
+    @effects.push(effect)
   }
 }
 
 // Whether the scratch space says what `all` does.
-spec fn agrees(notes: [Note], batch: lanes.Batch, all: [Booking]) -> Bool {
+spec fn agrees(notes: [Note], made: [Effect], batch: lanes.Batch, all: [Booking]) -> Bool {
   notes.size == all.size and batch.size == all.size and every index in 0..all.size {
     notes[index].department == all[index].department
-      and (notes[index].fate is :sold) == all[index].is_sold()
-      and (notes[index].fate is :revised) == all[index].is_revised()
-      and batch.get(index) == all[index].revised()
+      and batch.get(index) == (all[index].kept() else all[index].asset)
+      and if notes[index].effect is some(at) {
+        at < made.size and all[index].effect == made[at] and made[at].before == all[index].asset
+      } else {
+        all[index].effect is none
+      }
   }
 }
 
-// Adds each asset to its department's totals, and writes its row. A sold one's charge is ignored.
+// Adds each asset to its department's totals, keeps the entries for its changes, and writes its
+// row. A sold one's charge is ignored.
 simd fn Closer.book(
   edit self,
   rows: Rows,
   charges: [Charge],
   origin: Origin,
   edit out: RowWriter,
+  edit trades: Trades,
   all: ProofOnly<List<Booking>>,
   month: Month,
 ) {
   require rows.width > Int(Column.closed)
-  proved require agrees(@notes, @batch, all)
+  proved require agrees(@notes, @effects, @batch, all)
   proved require charges.size == all.size
     and every index in 0..all.size { charges[index] == all[index].charge(month) }
   claim out.text()
@@ -437,6 +419,11 @@ simd fn Closer.book(
     @totals.figure(department, figure)
       == (old @totals).figure(department, figure)
         + bookings.in_totals(all, department, figure, month, origin)
+  }
+
+  claim every kind: Kind, account: Account {
+    trades.net(kind, account)
+      == (old trades).net(kind, account) + bookings.in_journal(all, kind, account)
   }
 
   claim out.stamp() == (old out).stamp() and @totals.names() == (old @totals).names()
@@ -449,14 +436,24 @@ simd fn Closer.book(
           + bookings.in_totals(all[..index], department, figure, month, origin)
     }
 
+    invariant every kind: Kind, account: Account {
+      trades.net(kind, account)
+        == (old trades).net(kind, account) + bookings.in_journal(all[..index], kind, account)
+    }
+
     spec (counted, written) = (@totals, out.text())
-    edit movement = @totals.at(note.department)
-    (asset, charge) = (@batch.get(index), charges[index])
-    if note.fate is :sold {
-      movement.sell(asset, origin)
+    (row, charge) = (rows.get(index), charges[index])
+    if note.effect is some(at) {
+      effect = @effects[at]
+      @totals.at(note.department).change(effect, origin, charge)
+      trades.add_effect(effect, department_in(row), id_in(row))
+      if effect.kept is some(kept) {
+        out.write(row, kept.after(charge), charge, effect.change.new_life is not none)
+      }
     } else {
-      movement.keep(asset, origin, charge)
-      out.write(rows.get(index), asset.after(charge), charge, note.fate is :revised)
+      asset = @batch.get(index)
+      @totals.at(note.department).keep(asset, origin, charge)
+      out.write(row, asset.after(charge), charge, false)
     }
 
     prove out.text() == written + all[index].in_register(rows.row(index), month, (old out).stamp())

@@ -3,6 +3,7 @@ import csv
 import time
 import ./assets { Cents }
 import ./cells
+import ./effects { Effect }
 import ./money { Total }
 import ./outlet { Outlet }
 import ./stores { Label, put, put_amount, put_label, put_number }
@@ -199,6 +200,26 @@ pub fn Trades.add(edit self, kind: Kind, department: [u8], id: [u8], trade: Trad
   edit section = @sections[Int(kind)]
   add_subject(edit section.subjects, department, id)
   section.list.push(Kept { trade, subject_end: section.subjects.size })
+}
+
+// What an asset's changes have to do to an account, in the entries of one kind.
+pub spec fn effect_net(effect: Effect, kind: Kind, account: Account) -> Int {
+  match kind {
+    :purchase | :depreciation => 0
+    :sale =>
+      sale_net(account, effect.sold.cost, effect.sold.accumulated, effect.change.proceeds else 0)
+  }
+}
+
+pub fn Trades.add_effect(edit self, effect: Effect, department: [u8], id: [u8]) {
+  claim every kind: Kind, account: Account {
+    @net(kind, account) == (old self).net(kind, account) + effect_net(effect, kind, account)
+  }
+
+  Effect { change, sold, .. } = effect
+  if change.proceeds is some(proceeds) {
+    @add(:sale, department, id, Trade { cost: sold.cost, accumulated: sold.accumulated, proceeds })
+  }
 }
 
 pub fn Trades.shrink_to_fit(edit self) {

@@ -2,6 +2,7 @@
 import csv
 import ./assets { Asset, Charge }
 import ./cells
+import ./effects { Effect }
 import ./money { Total }
 import ./names { Names, Outline }
 
@@ -58,28 +59,41 @@ pub spec fn Movement.figure(self, figure: Figure) -> Int {
   }
 }
 
-// What one asset has to add to a figure. It has no charge if it's sold.
-pub spec fn share_in(figure: Figure, asset: Asset, origin: Origin, charge: Charge?) -> Int {
-  book_value = asset.cost - asset.accumulated
+// What an asset adds to a figure by being there when the month's changes begin.
+pub spec fn opening_share(figure: Figure, asset: Asset, origin: Origin) -> Int {
+  is_its_figure = if origin is :held { figure is :opening } else { figure is :bought }
+  if is_its_figure { asset.cost - asset.accumulated } else { 0 }
+}
+
+// What its changes add.
+pub spec fn changed_share(figure: Figure, effect: Effect) -> Int {
   match figure {
-    :assets => if charge is none { 0 } else { 1 }
-    :opening => if origin is :held { book_value } else { 0 }
-    :bought => if origin is :bought { book_value } else { 0 }
-    :sold => if charge is none { book_value } else { 0 }
-    :charged => if charge is some(made) { made.cents } else { 0 }
-    :closing => if charge is some(made) { book_value - made.cents } else { 0 }
-    :moved_in | :moved_out | :improved | :written_down => 0
-    :cost => if charge is none { 0 } else { asset.cost }
-    :accumulated => if charge is some(made) { asset.accumulated + made.cents } else { 0 }
+    :sold => effect.sold.cost - effect.sold.accumulated
+    else => 0
   }
 }
 
-// Counts an asset as it was before its charge.
+// What it adds by being kept and charged.
+pub spec fn closing_share(figure: Figure, asset: Asset, charge: Charge) -> Int {
+  match figure {
+    :assets => 1
+    :charged => charge.cents
+    :closing => asset.cost - asset.accumulated - charge.cents
+    :cost => asset.cost
+    :accumulated => asset.accumulated + charge.cents
+    else => 0
+  }
+}
+
+// Counts an asset that has no changes, as it was before its charge.
 pub inline fn Movement.keep(edit self, asset: Asset, origin: Origin, charge: Charge) {
   claim @assets == old @assets + 1 and @charged == old @charged + charge.cents
   claim @closing == old @closing + asset.after(charge).book_value()
   claim every figure: Figure {
-    @figure(figure) == (old self).figure(figure) + share_in(figure, asset, origin, charge)
+    @figure(figure)
+      == (old self).figure(figure)
+        + opening_share(figure, asset, origin)
+        + closing_share(figure, asset, charge)
   }
 
   if origin is :held { @opening += asset.book_value() } else { @bought += asset.book_value() }
@@ -89,15 +103,25 @@ pub inline fn Movement.keep(edit self, asset: Asset, origin: Origin, charge: Cha
   @cost += asset.cost
 }
 
-pub fn Movement.sell(edit self, asset: Asset, origin: Origin) {
-  claim @sold == old @sold + asset.book_value()
-  claim @assets == old @assets and @charged == old @charged and @closing == old @closing
+// Counts an asset that has changes. If none of it is kept, its charge is ignored.
+pub fn Movement.change(edit self, effect: Effect, origin: Origin, charge: Charge) {
   claim every figure: Figure {
-    @figure(figure) == (old self).figure(figure) + share_in(figure, asset, origin, none)
+    @figure(figure)
+      == (old self).figure(figure)
+        + opening_share(figure, effect.before, origin)
+        + changed_share(figure, effect)
+        + if effect.kept is some(kept) { closing_share(figure, kept, charge) } else { 0 }
   }
 
-  if origin is :held { @opening += asset.book_value() } else { @bought += asset.book_value() }
-  @sold += asset.book_value()
+  book_value = effect.before.book_value()
+  if origin is :held { @opening += book_value } else { @bought += book_value }
+  @sold += effect.sold.cost - effect.sold.accumulated
+  if effect.kept is some(kept) {
+    @assets += 1
+    @charged += charge.cents
+    @closing += kept.after(charge).book_value()
+    @cost += kept.cost
+  }
 }
 
 fn Movement.add(edit self, other: Movement) {
