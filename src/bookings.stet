@@ -3,7 +3,7 @@ import ./assets { Asset, Charge, Month }
 import ./cells { Row }
 import ./effects { Effect }
 import ./journal { Account, Kind }
-import ./rewriting { Stamp }
+import ./rewriting { Head, Stamp }
 import ./scanning { Rows }
 import ./totals { Figure, Origin }
 
@@ -32,7 +32,10 @@ pub spec fn Booking.in_register(self, row: Row, month: Month, stamp: Stamp) -> [
   method = if charge.switches { assets.Method.switched } else { asset.method }
   is_revised = @effect is some(effect) and effect.change.new_life is not none
   terms = if is_revised or charge.switches { some((asset.life, method)) } else { none }
-  rewriting.new_row(row, asset.accumulated + charge.cents, charge, terms, stamp)
+  accumulated = asset.accumulated + charge.cents
+  effect = @effect else return rewriting.new_row(row, :id, accumulated, charge, terms, stamp)
+  head = Head { cost: if effect.change.improvement > 0 { asset.cost } else { none } }
+  rewriting.new_head(row, head) + rewriting.new_row(row, :start, accumulated, charge, terms, stamp)
 }
 
 pub spec fn Booking.in_totals(
@@ -95,13 +98,13 @@ pub proof fn journal_agrees_with_totals(booking: Booking, month: Month, origin: 
       - booking.in_totals(department, :opening, month, origin)
 }
 
-// Whatever its change, an asset that's kept gains no value, and isn't left below its leftover
-// value.
+// Whatever its change, an asset that's kept gains no value but its improvement, and isn't left
+// below its leftover value.
 pub proof fn keeps_leftover_value(booking: Booking, month: Month, origin: Origin) {
   require booking.is_consistent(), booking.kept() is not none
 
   spec asset = booking.asset
   claim asset.salvage
     <= booking.in_totals(booking.department, :closing, month, origin)
-    <= asset.cost - asset.accumulated
+    <= asset.cost + (booking.effect?.change.improvement else 0) - asset.accumulated
 }

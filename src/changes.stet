@@ -1,6 +1,7 @@
-// The file of a month's purchases, sales and revised lifetimes.
+// The file of a month's purchases and sales, and of what happens to assets in between.
+import ./assets { Cents }
 import ./cells { Flaw, Row }
-import ./effects { Action, Change }
+import ./effects { Action, Change, Objection }
 import ./ids { Keys }
 import ./names { Names }
 import ./pieces { Piece, Refusal }
@@ -87,7 +88,7 @@ fn action_in(row: Row) -> Action {
     if row.cell(0) == action.name.bytes { return action }
   }
 
-  fail register.bad_cell(row, 0, "action", "buy, sell or revise")
+  fail register.bad_cell(row, 0, "action", "buy, improve, revise or sell")
 }
 
 fn Part.add_purchase(edit self, row: Row, ending: Str) {
@@ -106,9 +107,17 @@ fn Part.add_edit(edit self, row: Row, action: Action, line: Line) {
   @edits.push(Edit { line, id_end: @edited_ids.size, id_hash: names.hash(id), action })
   @edits[@edits.size - 1].change = match action {
     :buy => panic("a purchase becomes a row of the register")
+    :improve => Change { improvement: read_cost(row) }
     :revise => Change { new_life: register.read_life(row) }
     :sell => Change { proceeds: register.read_amount(row, proceeds_column, "proceeds") }
   }
+}
+
+fn read_cost(row: Row) -> Cents {
+  index = Int(Column.cost)
+  cents = register.read_amount(row, index, "cost")
+  if cents == 0 { fail register.bad_cell(row, index, "cost", "more than zero") }
+  cents
 }
 
 // A cell that an action would ignore is likely a mistake, such as a new cost on a revision.
@@ -116,6 +125,7 @@ fn check_blanks(row: Row, action: Action) {
   for index in 1..=proceeds_column {
     is_used = match action {
       :buy => index != proceeds_column
+      :improve => index == Int(Column.cost)
       :sell => index == proceeds_column
       :revise => index == Int(Column.life)
     }
@@ -165,6 +175,7 @@ pub fn Gathered.finish(take self) -> (Changes, Deque<Piece>) {
 spec fn step_of(change: Change, action: Action) -> Change {
   match action {
     :buy => Change {}
+    :improve => Change { improvement: change.improvement }
     :revise => Change { new_life: change.new_life }
     :sell => Change { proceeds: change.proceeds }
   }
@@ -174,6 +185,7 @@ inline fn Listed.add(edit self, each: Edit) {
   @lines[Int(each.action)] = each.line
   match each.action {
     :buy => {}
+    :improve => @change.improvement = each.change.improvement
     :revise => @change.new_life = each.change.new_life
     :sell => @change.proceeds = each.change.proceeds
   }
@@ -250,11 +262,18 @@ pub fn Changes.get(self, number: Size) -> Change { @list[number].change }
 
 pub fn Changes.count(self) -> Size { @list.size }
 
-// `is_applied` says for each change whether its asset was found.
-pub fn Changes.check_applied(self, is_applied: [Bool]) {
-  claim succeeds == every is_found in is_applied { is_found }
+// `is_applied` says for each change whether its asset was found and could have it. `objections`
+// says why not, by the change's number, for those that were found.
+pub fn Changes.check_applied(self, is_applied: [Bool], objections: [(Size, Objection)]) {
+  claim succeeds == every is_done in is_applied { is_done }
 
   number = is_applied.find(false) else return
+  listed = @list[number]
+  if objections.first_where(each => each.0 == number) is some((_, objection)) {
+    line = listed.lines[Int(objection.action)]
+    fail Refusal { file: @file, line, message: objection.message }
+  }
+
   message = "no asset has the id \"{cells.value_of(@ids.get(number))}\""
-  fail Refusal { file: @file, line: @list[number].first_line(), message }
+  fail Refusal { file: @file, line: listed.first_line(), message }
 }

@@ -32,11 +32,12 @@ test "sales and revisions are found by id" {
   expect changes.of("A") is some(Change { new_life: some(6), proceeds: some(0), .. })
   expect changes.of("B") is some(Change { new_life: some(36), proceeds: none, .. })
   expect changes.of("C") is none
-  expect changes.check_applied([true, false]) fails Refusal { line: 3, .. }
+  expect changes.check_applied([true, false], []) fails Refusal { line: 3, .. }
 }
 
 test "each mistake is named, with its line" {
-  expect refusal("scrap,A,,,,,,,,") == `2: action is "scrap", but has to be buy, sell or revise`
+  expect refusal("scrap,A,,,,,,,,")
+    == `2: action is "scrap", but has to be buy, improve, revise or sell`
   expect refusal("sell,A,,,,,,,,").starts_with("2: proceeds is")
   expect refusal("revise,A,,,,,0,,,").starts_with("2: life is")
   expect refusal("revise,A,,900,,,6,,,") == `2: cost is "900", but has to be blank for revise`
@@ -45,6 +46,10 @@ test "each mistake is named, with its line" {
   expect refusal("sell,A,,,,,,,,1\nsell,A,,,,,,,,1") == "3: this asset is sold twice"
   expect refusal("sell,A,,,,,,,,1\nsell,A,,,,,,,,x") == "3: this asset is sold twice"
   expect refusal("revise,A,,,,,6,,,\nrevise,A,,,,,7,,,") == "3: this asset is revised twice"
+  expect refusal("improve,A,,,,,,,,").starts_with("2: cost is")
+  expect refusal("improve,A,,0.00,,,,,,") == `2: cost is "0.00", but has to be more than zero`
+  expect refusal("improve,A,,5,,,6,,,") == `2: life is "6", but has to be blank for improve`
+  expect refusal("improve,A,,5,,,,,,\nimprove,A,,5,,,,,,") == "3: this asset is improved twice"
 }
 
 test "its own columns have to be the register's" {

@@ -1,11 +1,11 @@
 // Closes a month for one piece of the register. Nothing here uses a port, so pieces can be closed
 // on all cores.
 import time
-import ./assets { Charge, Month }
+import ./assets { Asset, Charge, Month }
 import ./bookings { Booking }
 import ./cells { Row }
 import ./changes { Changes }
-import ./effects { Effect }
+import ./effects { Change, Effect, Objection }
 import ./ids { Digest, Joined, Listing, Recall }
 import ./journal { Account, Journal, Kind, Trade, Trades }
 import ./lanes
@@ -13,7 +13,7 @@ import ./money
 import ./ordinary
 import ./pieces { Piece }
 import ./register { Column, Header }
-import ./rewriting { RowWriter }
+import ./rewriting { Head, RowWriter }
 import ./scanning { Rows }
 import ./totals { Figure, Origin, Totals }
 
@@ -22,7 +22,8 @@ pub data Plan { month: time.YearMonth, header: Header, changes: Changes, is_plai
 // What's kept of a piece, once its rows are written.
 pub data Findings {
   trades: Trades = Trades(),
-  applied: List<Size> = [],  // the changes whose assets were found
+  applied: List<Size> = [],                  // the changes that have been made to their assets
+  objections: List<(Size, Objection)> = [],  // those that couldn't be
 }
 
 pub data Closed { rows: List<u8>, findings: Findings }
@@ -31,6 +32,7 @@ pub data Summary {
   totals: Totals = Totals(),
   trades: List<Trades> = [],    // for each piece
   is_applied: List<Bool> = [],  // for each change
+  objections: List<(Size, Objection)> = [],
 }
 
 pub fn Summary.add(edit self, take findings: Findings) {
@@ -40,8 +42,9 @@ pub fn Summary.add(edit self, take findings: Findings) {
     @is_applied[number] == ((old @is_applied)[number] or findings.applied.has(number))
   }
 
-  Findings { trades, applied } = take findings
+  Findings { trades, applied, objections } = take findings
   @trades.push(trades)
+  @objections.append(objections)
   for number in applied { @is_applied[number] = true }
 }
 
@@ -226,7 +229,7 @@ fn Closer.close_batch(
   spec as_read = all
   @filter_changes(plan.changes)
   if origin is :bought { @note_purchases(rows, edit findings.trades, all) }
-  @apply_changes(rows, plan.changes, edit findings.applied, edit all)
+  @apply_changes(rows, plan.changes, edit findings.applied, edit findings.objections, edit all)
   prove every account: Account {
     bookings.in_purchases(all, account) == bookings.in_purchases(as_read, account)
   }
@@ -357,6 +360,7 @@ fn Closer.apply_changes(
   rows: Rows,
   given: Changes,
   edit applied: List<Size>,
+  edit objections: List<(Size, Objection)>,
   edit all: ProofOnly<List<Booking>>,
 ) {
   proved require agrees(@notes, [], @batch, all) and are_rising(@suspects)
@@ -374,7 +378,12 @@ fn Closer.apply_changes(
     edit note = @notes[index]
     row = rows.get(index)
     number = given.find(id_in(row), note.id_hash) else continue
-    effect = given.get(number).apply(@batch.get(index))
+    effect = given.get(number).apply(@batch.get(index)) catch objection {
+      // The run is refused at its end, since this row may yet turn out to have a repeated id.
+      objections.push((number, objection))
+      continue
+    }
+
     applied.push(number)
     prove given.has(rows.row(index).unquoted(Int(Column.id)), effect.change)
     all = proof_only(all.with_item_at(index, Booking { ..all[index], effect }))
@@ -448,7 +457,7 @@ simd fn Closer.book(
       @totals.at(note.department).change(effect, origin, charge)
       trades.add_effect(effect, department_in(row), id_in(row))
       if effect.kept is some(kept) {
-        out.write(row, kept.after(charge), charge, effect.change.new_life is not none)
+        write_changed(edit out, row, effect.change, kept.after(charge), charge)
       }
     } else {
       asset = @batch.get(index)
@@ -463,4 +472,10 @@ simd fn Closer.book(
           + all[index].in_totals(department, figure, month, origin)
     }
   }
+}
+
+// `asset` already has the change and the month's charge in it.
+fn write_changed(edit out: RowWriter, row: Row, change: Change, asset: Asset, charge: Charge) {
+  out.write_head(row, Head { cost: if change.improvement > 0 { asset.cost } else { none } })
+  out.write(row, asset, charge, change.new_life is not none, first: :start)
 }

@@ -4,12 +4,18 @@ import ./assets { Asset, Cents, Life }
 // An asset's changes apply in this order, however the file lists them.
 pub table Action | done: Str {
   buy            | "bought"
+  improve        | "improved"
   revise         | "revised"
   sell           | "sold"
 }
 
 // All that the month's changes ask for one asset, after any purchase.
-pub data Change { new_life: Life? = none, proceeds: Cents? = none }
+pub data Change { improvement: Cents = 0, new_life: Life? = none, proceeds: Cents? = none }
+
+// Why an asset can't have one of its changes.
+pub table Objection | action: Action | message: Str {
+  cost_too_large    | :improve       | "this improvement makes the asset's cost too large"
+}
 
 // What leaves the books in a sale.
 pub data Sold { cost: Cents = 0, accumulated: Cents = 0 }
@@ -21,24 +27,40 @@ pub type Effect {
   pub readonly kept: Asset?,  // what's still held, and is to be charged
 }
   // All that the asset had is either sold or kept.
-  claim @before.cost == @sold.cost + (@kept?.cost else 0)
+  claim @before.cost + @change.improvement == @sold.cost + (@kept?.cost else 0)
   claim @before.accumulated == @sold.accumulated + (@kept?.accumulated else 0)
   claim @change.proceeds is not none or @sold == Sold {}
 
+// The first step that can't be taken, with each judged on what the earlier ones left.
+pub spec fn Change.objection(self, asset: Asset) -> Objection? {
+  if asset.cost + @improvement > Int.max_value() { return :cost_too_large }
+  none
+}
+
 pub spec fn Effect.is_as_asked(self) -> Bool {
   opaque
-  @kept
-    == if @change.proceeds is none {
-      some(Asset { ..@before, life: @change.new_life else @before.life })
-    } else {
-      none
-    }
+  cost = @before.cost + @change.improvement
+  kept = @kept else return @change.proceeds is not none
+  @change.proceeds is none
+    and kept.cost == cost
+    and kept.salvage == @before.salvage
+    and kept.life == (@change.new_life else @before.life)
+    and (kept.start, kept.method, kept.rate) == (@before.start, @before.method, @before.rate)
 }
 
 pub fn Change.apply(self, before: Asset) -> Effect {
-  claim result.change == self and result.before == before and result.is_as_asked()
+  claim if @objection(before) is some(objection) {
+    fails Objection(given) and given == objection
+  } else {
+    succeeds
+  }
+
+  claim if succeeds {
+    result.change == self and result.before == before and result.is_as_asked()
+  }
 
   var asset = before
+  asset.cost = asset.cost.checked_add(@improvement) else fail Objection.cost_too_large
   if @new_life is some(life) { asset.life = life }
   if @proceeds is none {
     return Effect { change: self, before, sold: Sold {}, kept: asset }

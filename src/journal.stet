@@ -24,7 +24,7 @@ data Line { account: Account, amount: Total }
 const no_line = Line { account: :equipment, amount: 0 }
 
 // The journal has its entries in this order.
-pub type Kind = purchase | sale | depreciation
+pub type Kind = purchase | improvement | sale | depreciation
 
 type Entry { kind: Kind, debits: [Line; 3], credits: [Line; 2] }
   // Every entry balances, and not by way of a negative amount.
@@ -150,7 +150,7 @@ pub data Trade { cost: Cents, accumulated: Cents = 0, proceeds: Cents = 0 }
 
 pub spec fn Trade.net(self, kind: Kind, account: Account) -> Int {
   match kind {
-    :purchase => purchase_net(account, @cost)
+    :purchase | :improvement => purchase_net(account, @cost)
     :sale => sale_net(account, @cost, @accumulated, @proceeds)
     :depreciation => depreciation_net(account, @cost)
   }
@@ -161,7 +161,7 @@ inline fn Trade.entry(self, kind: Kind) -> Entry {
   claim every account: Account { result.net(account) == @net(kind, account) }
 
   match kind {
-    :purchase => Entry.transfer(kind, :equipment, :payable, @cost)
+    :purchase | :improvement => Entry.transfer(kind, :equipment, :payable, @cost)
     :sale => Entry.sale(@cost, @accumulated, @proceeds)
     :depreciation => Entry.transfer(kind, :expense, :accumulated, @cost)
   }
@@ -206,6 +206,7 @@ pub fn Trades.add(edit self, kind: Kind, department: [u8], id: [u8], trade: Trad
 pub spec fn effect_net(effect: Effect, kind: Kind, account: Account) -> Int {
   match kind {
     :purchase | :depreciation => 0
+    :improvement => purchase_net(account, effect.change.improvement)
     :sale =>
       sale_net(account, effect.sold.cost, effect.sold.accumulated, effect.change.proceeds else 0)
   }
@@ -217,6 +218,10 @@ pub fn Trades.add_effect(edit self, effect: Effect, department: [u8], id: [u8]) 
   }
 
   Effect { change, sold, .. } = effect
+  if change.improvement > 0 {
+    @add(:improvement, department, id, Trade { cost: change.improvement })
+  }
+
   if change.proceeds is some(proceeds) {
     @add(:sale, department, id, Trade { cost: sold.cost, accumulated: sold.accumulated, proceeds })
   }

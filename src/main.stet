@@ -20,7 +20,7 @@ data Options {
   register: cli.File,     // the assets, as CSV
   month: time.YearMonth,  // the month to close, such as 2027-01
   out: cli.File,          // the folder to create
-  changes: cli.File?,     // the month's purchases, sales and revised lifetimes, as CSV
+  changes: cli.File?,     // the month's purchases, sales and other changes, as CSV
   plain: Bool,            // compute the charges without SIMD, to compare
 }
 
@@ -75,7 +75,7 @@ fn save_results(out: Path, plan: Plan, piece_bytes: Size) {
 
       // These mistakes only show once every piece is in.
       relay.check_ids()
-      plan.changes.check_applied(summary.is_applied)
+      plan.changes.check_applied(summary.is_applied, summary.objections)
     })
   })
 

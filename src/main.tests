@@ -133,6 +133,45 @@ test "purchases, sales and revisions reach the register, the totals and the jour
   })
 }
 
+// Closes January for these rows of a register.
+fn close_rows(rows: Str, change_rows: Str) -> CommandResult {
+  write_file("in.csv", "{header}\n{rows}")
+  close_with_changes(change_rows)
+}
+
+// A result without its header.
+fn rows_of(file: Str) -> Text { (read_file(file) else "").lines()[1..].join("\n") }
+
+const truck = "T,Fleet,48000,6000,2025-01-01,60,straight,,16800.00,700.00,2026-12"
+
+test "an improvement is added to the cost, and charged over the months that are left"
+    with scenarios {
+  with_tool(() => {
+    expect close_rows(truck, "improve,T,,3600,,,,,,").stdout
+      == "2027-01: charged 800.00 on 1 asset\n"
+    expect rows_of("jan/register.csv")
+      == "T,Fleet,51600.00,6000,2025-01-01,60,straight,,17600.00,800.00,2027-01"
+    expect rows_of("jan/departments.csv")
+      == "Fleet,1,31200.00,0.00,0.00,800.00,34000.00,0.00,0.00,3600.00,0.00,51600.00,17600.00"
+    expect rows_of("jan/journal.csv") == """
+      1,2027-01-31,improvement,Fleet,T,Equipment,3600.00,
+      1,2027-01-31,improvement,Fleet,T,Accounts payable,,3600.00
+      2,2027-01-31,depreciation,Fleet,,Depreciation expense,800.00,
+      2,2027-01-31,depreciation,Fleet,,Accumulated depreciation,,800.00
+      """
+  })
+}
+
+test "a cost may grow to the largest amount, and no further even if it's then sold" with scenarios {
+  with_tool(() => {
+    expect close_rows(truck, "sell,T,,,,,,,,1\nimprove,T,,92233720368499758.08,,,,,,")
+      == refused("changes.csv", 3, "this improvement makes the asset's cost too large")
+    expect read_file("jan/register.csv") is none
+    expect close_rows(truck, "improve,T,,92233720368499758.07,,,,,,").exit_code == 0
+    expect rows_of("jan/register.csv").starts_with("T,Fleet,92233720368547758.07,6000,")
+  })
+}
+
 test "a thousand purchases all reach the journal" with scenarios {
   with_tool(() => {
     write_file("in.csv", "{header}\n")

@@ -17,10 +17,20 @@ const month = time.YearMonth { year: 2027, month: 1 }
 const change_columns = "action,id,department,cost,salvage,start,life,method,rate,proceeds"
 const proceeds_column = 8
 
+const kinds = "purchase improvement sale"
+
 const total_columns = "department,assets,opening,bought,sold,charged,closing,"
   + "moved_in,moved_out,improved,written_down,cost,accumulated"
 
-data Change { at: Size, life: Life? = none, proceeds: Cents? = none, is_applied: Bool = false }
+// One row of the changes.
+data Step { at: Size, cost: Cents? = none, life: Life? = none, proceeds: Cents = 0 }
+
+data Change {
+  at: Size,
+  steps: Map<Text, Step> = Map(),
+  is_found: Bool = false,
+  mistake: Flaw? = none,
+}
 
 data Sums {
   assets: Int = 0,
@@ -46,8 +56,7 @@ type Books {
   purchase_rows: List<u8> = [],
   ids: List<Text> = [],
   sums: Map<Text, Sums> = Map(),
-  purchases: List<Entry> = [],
-  sales: List<Entry> = [],
+  entries: List<Entry> = [],
 }
 
 fn split_header(file: [u8], names: [Text]) -> (Header, [u8]) {
@@ -64,15 +73,16 @@ fn value(row: Row, index: Size) -> Text { cells.value_of(row.cell(index)) }
 
 fn Books.read_change(edit self, whole: Row, blanks: Str) {
   (action, row) = (value(whole, 0), whole.without_first_cell())
-  used: List<Int> = match action[..] {
-    "buy" => [1, 2, 3, 4, 5, 6, 7]
-    "sell" => [proceeds_column]
-    "revise" => [Int(Column.life)]
-    else => fail register.bad_cell(whole, 0, "action", "buy, sell or revise")
+  (used, done) = match action[..] {
+    "buy" => ("department cost salvage start life method rate", "bought")
+    "improve" => ("cost", "improved")
+    "revise" => ("life", "revised")
+    "sell" => ("proceeds", "sold")
+    else => fail register.bad_cell(whole, 0, "action", "buy, improve, revise or sell")
   }
 
   for index, name in change_columns.split(',').list()[1..] {
-    if index == 0 or used.has(index) or value(row, index).is_empty() { continue }
+    if index == 0 or used.words().has(name) or value(row, index).is_empty() { continue }
     fail register.bad_cell(row, index, name, "blank for {action}")
   }
 
@@ -83,61 +93,114 @@ fn Books.read_change(edit self, whole: Row, blanks: Str) {
   }
 
   edit change = @changes.get_or_insert(value(row, 0), Change { at: row.start_of(0) })
+  if change.steps.has(action) { fail row.flaw("this asset is {done} twice") }
+  var step = Step { at: row.start_of(0) }
+  if action == "improve" {
+    step.cost = register.read_amount(row, Int(Column.cost), "cost")
+    if step.cost == 0 {
+      fail register.bad_cell(row, Int(Column.cost), "cost", "more than zero")
+    }
+  }
+
+  if action == "revise" { step.life = register.read_life(row) }
   if action == "sell" {
-    if change.proceeds is not none { fail row.flaw("this asset is sold twice") }
-    change.proceeds = register.read_amount(row, proceeds_column, "proceeds")
-  } else {
-    if change.life is not none { fail row.flaw("this asset is revised twice") }
-    change.life = register.read_life(row)
+    step.proceeds = register.read_amount(row, proceeds_column, "proceeds")
+  }
+
+  change.steps[action] = step
+}
+
+// An asset as the steps so far have left it, with its cells from `id` to `rate` as they're written.
+data Held { id: Text, department: Text, asset: Asset, written: List<Text> }
+
+fn Held.set(edit self, column: Column, text: Str) { @written[Int(column)] = text }
+
+fn Held.set_terms(edit self) {
+  @set(:life, "{@asset.life}")
+  @set(:method, @asset.method.name)
+}
+
+fn Books.post(edit self, kind: Str, held: Held, lines: [(Text, i128)]) {
+  @entries.push(Entry { kind, department: held.department, id: held.id, lines })
+}
+
+fn Books.improve(edit self, edit held: Held, step: Step) {
+  amount = step.cost else panic("it's required")
+  held.asset.cost = Int.of(i128(held.asset.cost) + amount)
+    else fail Flaw { at: step.at, message: "this improvement makes the asset's cost too large" }
+  held.set(:cost, money.text(held.asset.cost))
+  @sums[held.department].improved += amount
+  @post("improvement", held, [("Equipment", amount), ("Accounts payable", -amount)])
+}
+
+fn revise(edit held: Held, step: Step) {
+  if step.life is some(life) {
+    held.asset.life = life
+    held.set_terms()
   }
 }
 
+// Returns whether any of the asset is left.
+fn Books.sell(edit self, held: Held, step: Step) -> Bool {
+  Asset { cost, accumulated, .. } = held.asset
+  book = i128(cost) - accumulated
+  @sums[held.department].sold += book
+  lines: List<(Text, i128)> = [
+    ("Accounts receivable", step.proceeds),
+    ("Accumulated depreciation", accumulated),
+    ("Loss on sale", max(book - step.proceeds, 0)),
+    ("Equipment", -cost),
+    ("Gain on sale", min(book - step.proceeds, 0)),
+  ]
+  @post("sale", held, lines)
+  false
+}
+
+// Returns whether any of the asset is left.
+fn Books.take_steps(edit self, edit held: Held, steps: Map<Text, Step>) -> Bool {
+  if steps.get("improve") is some(step) { @improve(edit held, step) }
+  if steps.get("revise") is some(step) { revise(edit held, step) }
+  if steps.get("sell") is some(step) { @sell(held, step) } else { true }
+}
+
 fn Books.close_row(edit self, row: Row, is_bought: Bool) {
-  var asset = register.read_asset(row, "2026-12"), is_revised = false
-  (id, department, book) = (value(row, 0), value(row, 1), i128(asset.book_value()))
-  @ids.push(id)
-  edit sums = @sums.get_or_insert(department, Sums {})
-  if is_bought {
-    sums.bought += book
-    lines: List<(Text, i128)> = [("Equipment", book), ("Accounts payable", -book)]
-    @purchases.push(Entry { kind: "purchase", department, id, lines })
-  } else {
-    sums.opening += book
+  var held = Held {
+    id: value(row, 0),
+    department: value(row, 1),
+    asset: register.read_asset(row, "2026-12"),
+    written: List.filled_by(proceeds_column, index => row.written(index, index).utf8_lossy()),
   }
 
-  if edit @changes.get(id) is some(change) {
-    change.is_applied = true
-    if change.proceeds is some(proceeds) {
-      sums.sold += book
-      lines: List<(Text, i128)> = [
-        ("Accounts receivable", proceeds),
-        ("Accumulated depreciation", asset.accumulated),
-        ("Loss on sale", max(book - proceeds, 0)),
-        ("Equipment", -asset.cost),
-        ("Gain on sale", min(book - proceeds, 0)),
-      ]
-      return @sales.push(Entry { kind: "sale", department, id, lines })
+  @ids.push(held.id)
+  book = i128(held.asset.book_value())
+  if is_bought {
+    @sums.get_or_insert(held.department, Sums {}).bought += book
+    @post("purchase", held, [("Equipment", book), ("Accounts payable", -book)])
+  } else {
+    @sums.get_or_insert(held.department, Sums {}).opening += book
+  }
+
+  if @changes.has(held.id) {
+    @changes[held.id].is_found = true
+    is_kept = @take_steps(edit held, @changes[held.id].steps) catch mistake {
+      @changes[held.id].mistake = mistake
+      return
     }
 
-    if change.life is some(life) { (asset.life, is_revised) = (life, true) }
+    if not is_kept { return }
   }
 
-  charge = asset.charge_for(register.month_number(month))
-  after = asset.after(charge)
+  charge = held.asset.charge_for(register.month_number(month))
+  held.asset = held.asset.after(charge)
+  if charge.switches { held.set_terms() }
+  edit sums = @sums[held.department]
   sums.assets += 1
   sums.charged += charge.cents
-  sums.cost += after.cost
-  sums.accumulated += after.accumulated
+  sums.cost += held.asset.cost
+  sums.accumulated += held.asset.accumulated
 
-  @rows.extend(row.written(Int(Column.id), Int(Column.start)))
-  if is_revised or charge.switches {
-    @rows.extend(",{after.life},{after.method.name},")
-  } else {
-    @rows.extend(concat([",", row.written(Int(Column.life), Int(Column.method)), ","]))
-  }
-
-  @rows.extend(row.written(Int(Column.rate), Int(Column.rate)))
-  @rows.extend(",{money.text(after.accumulated)},{money.text(charge.cents)},{month}")
+  @rows.extend(held.written.join(","))
+  @rows.extend(",{money.text(held.asset.accumulated)},{money.text(charge.cents)},{month}")
   @rows.extend(concat([row.after(Int(Column.closed)), @ending]))
 }
 
@@ -163,7 +226,8 @@ fn journal_of(entries: [Entry]) -> Text {
 }
 
 fn Books.results(self) -> Results {
-  var out = csv.Writer.for_people(',', line_ending: :lf), entries = @purchases + @sales
+  var out = csv.Writer.for_people(',', line_ending: :lf)
+  var entries = kinds.words().list().flat_map(kind => @entries.filter(entry => entry.kind == kind))
   var all = Sums {}
   out.write_row(total_columns.split(',').map(name => Text(name)))
   for department in @sums.keys().sorted() {
@@ -240,7 +304,8 @@ pub fn close(register_file: [u8], changes_file: [u8]) -> Results {
   }
 
   for id, change in books.changes {
-    if change.is_applied { continue }
+    if change.mistake is some(mistake) { fail refused("changes.csv", change_rows, mistake) }
+    if change.is_found { continue }
     flaw = Flaw { at: change.at, message: "no asset has the id \"{id}\"" }
     fail refused("changes.csv", change_rows, flaw)
   }

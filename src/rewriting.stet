@@ -32,18 +32,37 @@ pub spec fn RowWriter.stamp(self) -> Stamp {
   Stamp { month: first_bytes(@month, @month_size), ending: first_bytes(@ending, @ending_size) }
 }
 
-// The cells from `id` to `rate` and a comma, with a new life and method.
-pub spec fn changed_terms(row: Row, life: Life, method: Method) -> [u8] {
-  row.between(row.position(Int(Column.id)), row.position(Int(Column.life)))
+// The cells before `start` that a change sets.
+pub data Head { cost: Cents? = none }
+
+// A cell and its comma, with this amount or else as it was.
+spec fn amount_cell(row: Row, column: Column, amount: Cents?) -> [u8] {
+  cents = amount else return row.between(row.position(Int(column)), row.position(Int(column) + 1))
+  money.written(cents) + ","
+}
+
+// The cells from `id` to `salvage`, and a comma.
+pub spec fn new_head(row: Row, head: Head) -> [u8] {
+  opaque
+  row.between(row.position(Int(Column.id)), row.position(Int(Column.cost)))
+    + amount_cell(row, :cost, head.cost)
+    + amount_cell(row, :salvage, none)
+}
+
+// The cells from `first` to `rate` and a comma, with a new life and method.
+pub spec fn changed_terms(row: Row, first: Column, life: Life, method: Method) -> [u8] {
+  row.between(row.position(Int(first)), row.position(Int(Column.life)))
     + decimal(life)
     + ","
     + method.name
     + row.between(row.position(Int(Column.rate)) - 1, row.position(Int(Column.accumulated)))
 }
 
-// The row for the new month. All that isn't worked out here is copied from the old one.
+// The row for the new month, from the column `first` on. All that isn't worked out here is copied
+// from the old one.
 pub spec fn new_row(
   row: Row,
+  first: Column,
   accumulated: Int,
   charge: Charge,
   terms: (Life, Method)?,
@@ -54,9 +73,9 @@ pub spec fn new_row(
   require accumulated >= 0
 
   before = if terms is some((life, method)) {
-    changed_terms(row, life, method)
+    changed_terms(row, first, life, method)
   } else {
-    row.between(row.position(Int(Column.id)), row.position(Int(Column.accumulated)))
+    row.between(row.position(Int(first)), row.position(Int(Column.accumulated)))
   }
 
   after =
@@ -94,8 +113,10 @@ pub fn RowWriter.finish(take self) -> List<u8> {
   take @bytes
 }
 
-// A row may gain a life of 19 digits, two amounts of 20 bytes, a month and a carriage return.
-const most_growth = 19 + 2 * 20 + 8 + 1
+const most_amount_size = 20
+
+// A row may gain a life of 19 digits, two amounts, a month and a carriage return.
+const most_growth = 19 + 2 * most_amount_size + 8 + 1
 const most_overrun = 96
 
 // Has to be called before the rows are written. `text_size` is their size as they were read.
@@ -105,11 +126,38 @@ pub fn RowWriter.make_room(edit self, row_count: Size, text_size: Size) {
   @bytes.grow_to(@size + text_size + row_count * most_growth + most_overrun, 0)
 }
 
+// Begins a row that has changes. `write` has to finish it, from `start` on.
+pub fn RowWriter.write_head(edit self, row: Row, head: Head) {
+  claim @text() == (old self).text() + new_head(row, head) and @stamp() == (old self).stamp()
+
+  // The room that's been made doesn't count these cells' growth.
+  @bytes.grow_by(2 * most_amount_size, 0)
+  edit out = @bytes[..]
+  var at =
+    put(edit out, @size, row.text[row.start_of(Int(Column.id))..row.start_of(Int(Column.cost))])
+  at = put_amount_cell(edit out, at, row, :cost, head.cost)
+  @size = put_amount_cell(edit out, at, row, :salvage, none)
+}
+
+fn put_amount_cell(edit out: [u8], at: Size, row: Row, column: Column, amount: Cents?) -> Size {
+  claim stores.is_put(amount_cell(row, column, amount), old out, at, out, result)
+
+  if amount is some(cents) { return put_amount(edit out, at, cents) }
+  put(edit out, at, row.text[row.start_of(Int(column))..row.start_of(Int(column) + 1)])
+}
+
 // Rewrites the row for `asset`, which already has the month's charge in it.
-pub inline fn RowWriter.write(edit self, row: Row, asset: Asset, charge: Charge, is_revised: Bool) {
+pub inline fn RowWriter.write(
+  edit self,
+  row: Row,
+  asset: Asset,
+  charge: Charge,
+  is_revised: Bool,
+  first: Column = :id,
+) {
   spec terms = if is_revised or charge.switches { some((asset.life, asset.method)) } else { none }
   claim @text()
-    == (old self).text() + new_row(row, asset.accumulated, charge, terms, (old self).stamp())
+    == (old self).text() + new_row(row, first, asset.accumulated, charge, terms, (old self).stamp())
   claim @stamp() == (old self).stamp()
 
   spec stamp = @stamp()
@@ -119,13 +167,13 @@ pub inline fn RowWriter.write(edit self, row: Row, asset: Asset, charge: Charge,
   out.prefetch(at + 1024)
   out.prefetch(at + 1024 + 64)
   if is_revised or charge.switches {
-    at = put_changed_terms(edit out, at, row, asset.life, asset.method)
+    at = put_changed_terms(edit out, at, row, first, asset.life, asset.method)
   } else {
     at = put_text<96>(
       edit out,
       at,
       row.text,
-      row.start_of(Int(Column.id)),
+      row.start_of(Int(first)),
       row.start_of(Int(Column.accumulated)),
     )
   }
@@ -167,12 +215,18 @@ inline fn put_numbers(
   size + month_size
 }
 
-// Writes the cells from `id` to `rate`, and a comma.
-fn put_changed_terms(edit out: [u8], from: Size, row: Row, life: Life, method: Method) -> Size {
-  claim stores.is_put(changed_terms(row, life, method), old out, from, out, result)
+// Writes the cells from `first` to `rate`, and a comma.
+fn put_changed_terms(
+  edit out: [u8],
+  from: Size,
+  row: Row,
+  first: Column,
+  life: Life,
+  method: Method,
+) -> Size {
+  claim stores.is_put(changed_terms(row, first, life, method), old out, from, out, result)
 
-  var at =
-    put(edit out, from, row.text[row.start_of(Int(Column.id))..row.start_of(Int(Column.life))])
+  var at = put(edit out, from, row.text[row.start_of(Int(first))..row.start_of(Int(Column.life))])
   at = put_number(edit out, at, life)
   out[at] = ','
   at = put(edit out, at + 1, method.name)

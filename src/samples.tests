@@ -55,8 +55,11 @@ fn Maker.life(edit self) -> Text {
   if @is_odd() { "0{1 + @cents()}" } else { "{1 + @rng.below(240)}" }
 }
 
-// Returns the cells from `id` to `rate`, and the most that can have been charged.
-fn Maker.terms(edit self, id: Str) -> (List<Text>, Int) {
+// What an asset's changes have to allow for.
+data Standing { cost: Int, salvage: Int, accumulated: Int = 0 }
+
+// Returns the cells from `id` to `rate` too.
+fn Maker.terms(edit self, id: Str) -> (List<Text>, Standing) {
   cost = @cents()
   salvage = min(@cents(), cost)
   start = if @is_odd() {
@@ -69,7 +72,39 @@ fn Maker.terms(edit self, id: Str) -> (List<Text>, Int) {
   rates = ["0.01", "5", "12.5", "40", "66.67", "1200.00"]
   rate = if method == "declining" or method == "switched" { @pick(rates) } else { "" }
   department = @pick(departments)
-  ([id, department, @amount(cost), @amount(salvage), start, @life(), method, rate], cost - salvage)
+  cells: List<Text> = [
+    id,
+    department,
+    @amount(cost),
+    @amount(salvage),
+    start,
+    @life(),
+    method,
+    rate,
+  ]
+  (cells, Standing { cost, salvage })
+}
+
+// Returns the row for an action, up to `proceeds`. If it `is_wrong`, it goes a cent too far.
+fn Maker.change(
+  edit self,
+  action: Str,
+  id: Str,
+  edit asset: Standing,
+  is_wrong: Bool,
+) -> List<Text> {
+  var department = "", cost = "", salvage = "", life = "", proceeds = ""
+  if action == "improve" {
+    cents = if is_wrong { Int.max_value() - max(asset.cost - 1, 0) } else { 1 + @cents() }
+    cost = @amount(cents)
+    if not is_wrong { asset.cost += cents }
+  } else if action == "revise" {
+    life = @life()
+  } else {
+    proceeds = @amount(@cents())
+  }
+
+  [action, id, department, cost, salvage, "", life, "", "", proceeds]
 }
 
 fn Maker.notes(edit self, count: Size) -> List<Text> {
@@ -103,35 +138,38 @@ pub fn generate(seed: u64, count: Size, is_wrong: Bool) -> Sample {
   var held = "{terms},accumulated,charge,closed{own}{maker.ending}"
   var changes = "action,{terms},proceeds{if change_notes > 0 { own } else { "" }}\n"
 
-  (style, mistake) = (rng.below(5), if is_wrong { rng.below(7) } else { -1 })
+  (style, mistake) = (rng.below(5), if is_wrong { rng.below(9) } else { -1 })
   (wrong_row, buys_last) = (rng.below(count + 1), rng.below(2) == 0)
   for number in 0..count {
     id = id_of(style, if mistake == 0 and number == wrong_row { rng.below(count) } else { number })
-    (cells, most) = maker.terms(id)
+    var (cells, asset) = maker.terms(id)
     is_bought = if buys_last { number >= count * 3 / 4 } else { rng.below(4) == 0 }
     if is_bought {
       changes.add(maker.row([["buy"], cells, [""], maker.notes(change_notes)].flatten()))
     } else if mistake != 1 or number != wrong_row {
       closed = maker.pick(["2026-12", "2026-12", ""])
       is_charged = not closed.is_empty() or (mistake == 6 and number >= wrong_row)
-      accumulated = if is_charged { rng.below(most + 1) } else { 0 }
-      charged: List<Text> = [maker.amount(accumulated), "1.00", closed]
+      if is_charged {
+        asset.accumulated = rng.below(asset.cost - asset.salvage + 1)
+      }
+
+      charged: List<Text> = [maker.amount(asset.accumulated), "1.00", closed]
       held.add(maker.row(cells + charged + maker.notes(maker.own_columns)))
     }
 
+    // An asset's changes are made in the order that they apply, and listed in any.
+    var rows = List<Text>()
     for _ in 0..if mistake == 2 and number == wrong_row { 4 } else { 1 } {
-      for action in ["sell", "revise"] {
-        if rng.below(if number == wrong_row { 2 } else { 6 }) != 0 { continue }
-        var change: List<Text> = [action, id, "", "", "", "", "", "", "", ""]
-        if action == "sell" {
-          change[9] = maker.amount(maker.cents())
-        } else {
-          change[6] = maker.life()
-        }
-
-        changes.add(maker.row(change + maker.notes(change_notes)))
+      for action in ["improve", "revise", "sell"] {
+        if rng.below(if number == wrong_row or number % 8 == 0 { 2 } else { 6 }) != 0 { continue }
+        goes_too_far = mistake >= 7 and number >= wrong_row and rng.below(3) == 0
+        change = maker.change(action, id, edit asset, goes_too_far)
+        rows.push(maker.row(change + maker.notes(change_notes)))
       }
     }
+
+    rng.shuffle(edit rows)
+    changes.add(rows.join(""))
   }
 
   var sample = Sample { register: held.into_bytes(), changes: changes.into_bytes() }
