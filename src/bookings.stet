@@ -34,7 +34,12 @@ pub spec fn Booking.in_register(self, row: Row, month: Month, stamp: Stamp) -> [
   terms = if is_revised or charge.switches { some((asset.life, method)) } else { none }
   accumulated = asset.accumulated + charge.cents
   effect = @effect else return rewriting.new_row(row, :id, accumulated, charge, terms, stamp)
-  head = Head { cost: if effect.change.improvement > 0 { asset.cost } else { none } }
+  change = effect.change
+  head = Head {
+    cost: if change.improvement > 0 { asset.cost } else { none },
+    salvage: if change.new_salvage is not none { asset.salvage } else { none },
+  }
+
   rewriting.new_head(row, head) + rewriting.new_row(row, :start, accumulated, charge, terms, stamp)
 }
 
@@ -104,7 +109,7 @@ pub proof fn keeps_leftover_value(booking: Booking, month: Month, origin: Origin
   require booking.is_consistent(), booking.kept() is not none
 
   spec asset = booking.asset
-  claim asset.salvage
+  claim (booking.effect?.change.new_salvage else asset.salvage)
     <= booking.in_totals(booking.department, :closing, month, origin)
     <= asset.cost + (booking.effect?.change.improvement else 0) - asset.accumulated
 }

@@ -108,7 +108,7 @@ fn Part.add_edit(edit self, row: Row, action: Action, line: Line) {
   @edits[@edits.size - 1].change = match action {
     :buy => panic("a purchase becomes a row of the register")
     :improve => Change { improvement: read_cost(row) }
-    :revise => Change { new_life: register.read_life(row) }
+    :revise => read_revision(row)
     :sell => Change { proceeds: register.read_amount(row, proceeds_column, "proceeds") }
   }
 }
@@ -120,6 +120,18 @@ fn read_cost(row: Row) -> Cents {
   cents
 }
 
+fn read_revision(row: Row) -> Change {
+  var change = Change {}
+  salvage = Int(Column.salvage)
+  if not row.is_blank(salvage) {
+    change.new_salvage = register.read_amount(row, salvage, "salvage")
+  }
+
+  if not row.is_blank(Int(Column.life)) { change.new_life = register.read_life(row) }
+  if change == Change {} { fail row.flaw("life is blank, and so is salvage") }
+  change
+}
+
 // A cell that an action would ignore is likely a mistake, such as a new cost on a revision.
 fn check_blanks(row: Row, action: Action) {
   for index in 1..=proceeds_column {
@@ -127,7 +139,7 @@ fn check_blanks(row: Row, action: Action) {
       :buy => index != proceeds_column
       :improve => index == Int(Column.cost)
       :sell => index == proceeds_column
-      :revise => index == Int(Column.life)
+      :revise => index == Int(Column.life) or index == Int(Column.salvage)
     }
 
     if is_used or row.is_blank(index) { continue }
@@ -176,7 +188,7 @@ spec fn step_of(change: Change, action: Action) -> Change {
   match action {
     :buy => Change {}
     :improve => Change { improvement: change.improvement }
-    :revise => Change { new_life: change.new_life }
+    :revise => Change { new_life: change.new_life, new_salvage: change.new_salvage }
     :sell => Change { proceeds: change.proceeds }
   }
 }
@@ -186,7 +198,10 @@ inline fn Listed.add(edit self, each: Edit) {
   match each.action {
     :buy => {}
     :improve => @change.improvement = each.change.improvement
-    :revise => @change.new_life = each.change.new_life
+    :revise => {
+      @change.new_life = each.change.new_life
+      @change.new_salvage = each.change.new_salvage
+    }
     :sell => @change.proceeds = each.change.proceeds
   }
 }

@@ -46,6 +46,9 @@ test "each mistake is named, with its line" {
   expect refusal("sell,A,,,,,,,,1\nsell,A,,,,,,,,1") == "3: this asset is sold twice"
   expect refusal("sell,A,,,,,,,,1\nsell,A,,,,,,,,x") == "3: this asset is sold twice"
   expect refusal("revise,A,,,,,6,,,\nrevise,A,,,,,7,,,") == "3: this asset is revised twice"
+  expect refusal("revise,A,,,,,,,,") == "2: life is blank, and so is salvage"
+  expect refusal("revise,A,,,-1,,,,,").starts_with("2: salvage is")
+  expect refusal("revise,A,,,,,6,,,\nrevise,A,,,1,,,,,") == "3: this asset is revised twice"
   expect refusal("improve,A,,,,,,,,").starts_with("2: cost is")
   expect refusal("improve,A,,0.00,,,,,,") == `2: cost is "0.00", but has to be more than zero`
   expect refusal("improve,A,,5,,,6,,,") == `2: life is "6", but has to be blank for improve`

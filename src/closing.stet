@@ -476,6 +476,9 @@ simd fn Closer.book(
 
 // `asset` already has the change and the month's charge in it.
 fn write_changed(edit out: RowWriter, row: Row, change: Change, asset: Asset, charge: Charge) {
-  out.write_head(row, Head { cost: if change.improvement > 0 { asset.cost } else { none } })
+  var head = Head {}
+  if change.improvement > 0 { head.cost = asset.cost }
+  if change.new_salvage is not none { head.salvage = asset.salvage }
+  out.write_head(row, head)
   out.write(row, asset, charge, change.new_life is not none, first: :start)
 }

@@ -10,11 +10,17 @@ pub table Action | done: Str {
 }
 
 // All that the month's changes ask for one asset, after any purchase.
-pub data Change { improvement: Cents = 0, new_life: Life? = none, proceeds: Cents? = none }
+pub data Change {
+  improvement: Cents = 0,
+  new_life: Life? = none,
+  new_salvage: Cents? = none,
+  proceeds: Cents? = none,
+}
 
 // Why an asset can't have one of its changes.
 pub table Objection | action: Action | message: Str {
   cost_too_large    | :improve       | "this improvement makes the asset's cost too large"
+  salvage_too_large | :revise        | "this leftover value is more than the asset's book value"
 }
 
 // What leaves the books in a sale.
@@ -34,6 +40,9 @@ pub type Effect {
 // The first step that can't be taken, with each judged on what the earlier ones left.
 pub spec fn Change.objection(self, asset: Asset) -> Objection? {
   if asset.cost + @improvement > Int.max_value() { return :cost_too_large }
+  book_value = asset.cost + @improvement - asset.accumulated
+  salvage = @new_salvage else asset.salvage
+  if book_value < salvage { return :salvage_too_large }
   none
 }
 
@@ -43,7 +52,7 @@ pub spec fn Effect.is_as_asked(self) -> Bool {
   kept = @kept else return @change.proceeds is not none
   @change.proceeds is none
     and kept.cost == cost
-    and kept.salvage == @before.salvage
+    and kept.salvage == (@change.new_salvage else @before.salvage)
     and kept.life == (@change.new_life else @before.life)
     and (kept.start, kept.method, kept.rate) == (@before.start, @before.method, @before.rate)
 }
@@ -62,6 +71,11 @@ pub fn Change.apply(self, before: Asset) -> Effect {
   var asset = before
   asset.cost = asset.cost.checked_add(@improvement) else fail Objection.cost_too_large
   if @new_life is some(life) { asset.life = life }
+  if @new_salvage is some(salvage) {
+    if salvage > asset.book_value() { fail Objection.salvage_too_large }
+    asset.salvage = salvage
+  }
+
   if @proceeds is none {
     return Effect { change: self, before, sold: Sold {}, kept: asset }
   }

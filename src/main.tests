@@ -172,6 +172,29 @@ test "a cost may grow to the largest amount, and no further even if it's then so
   })
 }
 
+test "a revision sets the leftover value, the life or both, and leaves the other's cell alone"
+    with scenarios {
+  (change, expected) = each(
+    ("0,,", "0.00,2025-01-01,060,straight,,17666.67,866.67"),
+    (",,72", "6000,2025-01-01,72,straight,,17325.00,525.00"),
+    ("31200,,72", "31200.00,2025-01-01,72,straight,,16800.00,0.00"),
+  )
+
+  with_tool(() => {
+    expect close_rows(truck.replace(",60,", ",060,"), "revise,T,,,{change},,,").exit_code == 0
+    expect rows_of("jan/register.csv") == "T,Fleet,48000,{expected},2027-01"
+  })
+}
+
+test "a leftover value above the book value is refused, even if the asset is then sold"
+    with scenarios {
+  with_tool(() => {
+    expect close_rows(truck, "revise,T,,,31200.01,,72,,,\n{each("", "sell,T,,,,,,,,1")}")
+      == refused("changes.csv", 2, "this leftover value is more than the asset's book value")
+    expect read_file("jan/register.csv") is none
+  })
+}
+
 test "a thousand purchases all reach the journal" with scenarios {
   with_tool(() => {
     write_file("in.csv", "{header}\n")

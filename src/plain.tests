@@ -23,7 +23,13 @@ const total_columns = "department,assets,opening,bought,sold,charged,closing,"
   + "moved_in,moved_out,improved,written_down,cost,accumulated"
 
 // One row of the changes.
-data Step { at: Size, cost: Cents? = none, life: Life? = none, proceeds: Cents = 0 }
+data Step {
+  at: Size,
+  cost: Cents? = none,
+  salvage: Cents? = none,
+  life: Life? = none,
+  proceeds: Cents = 0,
+}
 
 data Change {
   at: Size,
@@ -76,7 +82,7 @@ fn Books.read_change(edit self, whole: Row, blanks: Str) {
   (used, done) = match action[..] {
     "buy" => ("department cost salvage start life method rate", "bought")
     "improve" => ("cost", "improved")
-    "revise" => ("life", "revised")
+    "revise" => ("salvage life", "revised")
     "sell" => ("proceeds", "sold")
     else => fail register.bad_cell(whole, 0, "action", "buy, improve, revise or sell")
   }
@@ -102,7 +108,15 @@ fn Books.read_change(edit self, whole: Row, blanks: Str) {
     }
   }
 
-  if action == "revise" { step.life = register.read_life(row) }
+  if not value(row, Int(Column.salvage)).is_empty() {
+    step.salvage = register.read_amount(row, Int(Column.salvage), "salvage")
+  }
+
+  if not value(row, Int(Column.life)).is_empty() { step.life = register.read_life(row) }
+  if action == "revise" and step.life is none and step.salvage is none {
+    fail row.flaw("life is blank, and so is salvage")
+  }
+
   if action == "sell" {
     step.proceeds = register.read_amount(row, proceeds_column, "proceeds")
   }
@@ -137,6 +151,15 @@ fn revise(edit held: Held, step: Step) {
   if step.life is some(life) {
     held.asset.life = life
     held.set_terms()
+  }
+
+  if step.salvage is some(salvage) {
+    if held.asset.cost - held.asset.accumulated < salvage {
+      fail Flaw { at: step.at, message: "this leftover value is more than the asset's book value" }
+    }
+
+    held.asset.salvage = salvage
+    held.set(:salvage, money.text(salvage))
   }
 }
 

@@ -33,7 +33,7 @@ pub spec fn RowWriter.stamp(self) -> Stamp {
 }
 
 // The cells before `start` that a change sets.
-pub data Head { cost: Cents? = none }
+pub data Head { cost: Cents? = none, salvage: Cents? = none }
 
 // A cell and its comma, with this amount or else as it was.
 spec fn amount_cell(row: Row, column: Column, amount: Cents?) -> [u8] {
@@ -46,7 +46,7 @@ pub spec fn new_head(row: Row, head: Head) -> [u8] {
   opaque
   row.between(row.position(Int(Column.id)), row.position(Int(Column.cost)))
     + amount_cell(row, :cost, head.cost)
-    + amount_cell(row, :salvage, none)
+    + amount_cell(row, :salvage, head.salvage)
 }
 
 // The cells from `first` to `rate` and a comma, with a new life and method.
@@ -136,7 +136,7 @@ pub fn RowWriter.write_head(edit self, row: Row, head: Head) {
   var at =
     put(edit out, @size, row.text[row.start_of(Int(Column.id))..row.start_of(Int(Column.cost))])
   at = put_amount_cell(edit out, at, row, :cost, head.cost)
-  @size = put_amount_cell(edit out, at, row, :salvage, none)
+  @size = put_amount_cell(edit out, at, row, :salvage, head.salvage)
 }
 
 fn put_amount_cell(edit out: [u8], at: Size, row: Row, column: Column, amount: Cents?) -> Size {

@@ -45,6 +45,11 @@ fn Maker.cents(edit self) -> Int {
   @rng.below(10.pow(@rng.below(if @is_odd() { 19 } else { 11 })))
 }
 
+// The limit itself is likely.
+fn Maker.up_to(edit self, most: Int) -> Int {
+  if @rng.below(4) == 0 { most } else { @rng.below(most + 1) }
+}
+
 fn Maker.amount(edit self, cents: Int) -> Text {
   text = money.text(cents)
   short = if @rng.below(2) == 0 { text.trim_suffix("0").trim_suffix(".0") } else { text[..] }
@@ -99,7 +104,12 @@ fn Maker.change(
     cost = @amount(cents)
     if not is_wrong { asset.cost += cents }
   } else if action == "revise" {
-    life = @life()
+    if @rng.below(2) == 0 { life = @life() }
+    if life.is_empty() or @rng.below(2) == 0 {
+      book_value = asset.cost - asset.accumulated
+      asset.salvage = @up_to(book_value)
+      salvage = @amount(if is_wrong { book_value + 1 } else { asset.salvage })
+    }
   } else {
     proceeds = @amount(@cents())
   }
