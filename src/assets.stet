@@ -23,7 +23,7 @@ pub type Method =
 pub data Asset {
   cost: Cents,
   salvage: Cents,      // the leftover value
-  accumulated: Cents,  // all its charges so far
+  accumulated: Cents,  // all its charges and write-downs so far
   start: Month,
   life: Life,
   method: Method,

@@ -88,7 +88,7 @@ fn action_in(row: Row) -> Action {
     if row.cell(0) == action.name.bytes { return action }
   }
 
-  fail register.bad_cell(row, 0, "action", "buy, improve, revise or sell")
+  fail register.bad_cell(row, 0, "action", "buy, improve, revise, writedown or sell")
 }
 
 fn Part.add_purchase(edit self, row: Row, ending: Str) {
@@ -109,6 +109,7 @@ fn Part.add_edit(edit self, row: Row, action: Action, line: Line) {
     :buy => panic("a purchase becomes a row of the register")
     :improve => Change { improvement: read_cost(row) }
     :revise => read_revision(row)
+    :writedown => Change { writedown: read_cost(row) }
     :sell => Change { proceeds: register.read_amount(row, proceeds_column, "proceeds") }
   }
 }
@@ -137,7 +138,7 @@ fn check_blanks(row: Row, action: Action) {
   for index in 1..=proceeds_column {
     is_used = match action {
       :buy => index != proceeds_column
-      :improve => index == Int(Column.cost)
+      :improve | :writedown => index == Int(Column.cost)
       :sell => index == proceeds_column
       :revise => index == Int(Column.life) or index == Int(Column.salvage)
     }
@@ -189,6 +190,7 @@ spec fn step_of(change: Change, action: Action) -> Change {
     :buy => Change {}
     :improve => Change { improvement: change.improvement }
     :revise => Change { new_life: change.new_life, new_salvage: change.new_salvage }
+    :writedown => Change { writedown: change.writedown }
     :sell => Change { proceeds: change.proceeds }
   }
 }
@@ -202,6 +204,7 @@ inline fn Listed.add(edit self, each: Edit) {
       @change.new_life = each.change.new_life
       @change.new_salvage = each.change.new_salvage
     }
+    :writedown => @change.writedown = each.change.writedown
     :sell => @change.proceeds = each.change.proceeds
   }
 }

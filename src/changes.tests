@@ -37,7 +37,7 @@ test "sales and revisions are found by id" {
 
 test "each mistake is named, with its line" {
   expect refusal("scrap,A,,,,,,,,")
-    == `2: action is "scrap", but has to be buy, improve, revise or sell`
+    == `2: action is "scrap", but has to be buy, improve, revise, writedown or sell`
   expect refusal("sell,A,,,,,,,,").starts_with("2: proceeds is")
   expect refusal("revise,A,,,,,0,,,").starts_with("2: life is")
   expect refusal("revise,A,,900,,,6,,,") == `2: cost is "900", but has to be blank for revise`
@@ -53,6 +53,9 @@ test "each mistake is named, with its line" {
   expect refusal("improve,A,,0.00,,,,,,") == `2: cost is "0.00", but has to be more than zero`
   expect refusal("improve,A,,5,,,6,,,") == `2: life is "6", but has to be blank for improve`
   expect refusal("improve,A,,5,,,,,,\nimprove,A,,5,,,,,,") == "3: this asset is improved twice"
+  expect refusal("writedown,A,,0,,,,,,") == `2: cost is "0", but has to be more than zero`
+  expect refusal("writedown,A,,5,,,,,,5") == `2: proceeds is "5", but has to be blank for writedown`
+  expect refusal("writedown,A,,5,,,,,,\n".repeat(2)) == "3: this asset is written down twice"
 }
 
 test "its own columns have to be the register's" {

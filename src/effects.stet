@@ -6,6 +6,7 @@ pub table Action | done: Str {
   buy            | "bought"
   improve        | "improved"
   revise         | "revised"
+  writedown      | "written down"
   sell           | "sold"
 }
 
@@ -14,13 +15,15 @@ pub data Change {
   improvement: Cents = 0,
   new_life: Life? = none,
   new_salvage: Cents? = none,
+  writedown: Cents = 0,
   proceeds: Cents? = none,
 }
 
 // Why an asset can't have one of its changes.
-pub table Objection | action: Action | message: Str {
-  cost_too_large    | :improve       | "this improvement makes the asset's cost too large"
-  salvage_too_large | :revise        | "this leftover value is more than the asset's book value"
+pub table Objection   | action: Action | message: Str {
+  cost_too_large      | :improve       | "this improvement makes the asset's cost too large"
+  salvage_too_large   | :revise        | "this leftover value is more than the asset's book value"
+  writedown_too_large | :writedown     | "this write-down takes the asset below its leftover value"
 }
 
 // What leaves the books in a sale.
@@ -34,7 +37,7 @@ pub type Effect {
 }
   // All that the asset had is either sold or kept.
   claim @before.cost + @change.improvement == @sold.cost + (@kept?.cost else 0)
-  claim @before.accumulated == @sold.accumulated + (@kept?.accumulated else 0)
+  claim @before.accumulated + @change.writedown == @sold.accumulated + (@kept?.accumulated else 0)
   claim @change.proceeds is not none or @sold == Sold {}
 
 // The first step that can't be taken, with each judged on what the earlier ones left.
@@ -43,6 +46,7 @@ pub spec fn Change.objection(self, asset: Asset) -> Objection? {
   book_value = asset.cost + @improvement - asset.accumulated
   salvage = @new_salvage else asset.salvage
   if book_value < salvage { return :salvage_too_large }
+  if book_value - @writedown < salvage { return :writedown_too_large }
   none
 }
 
@@ -76,6 +80,8 @@ pub fn Change.apply(self, before: Asset) -> Effect {
     asset.salvage = salvage
   }
 
+  if @writedown > asset.remaining() { fail Objection.writedown_too_large }
+  asset.accumulated += @writedown
   if @proceeds is none {
     return Effect { change: self, before, sold: Sold {}, kept: asset }
   }

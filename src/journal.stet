@@ -16,6 +16,7 @@ pub table Account | title: Str {
   receivable      | "Accounts receivable"
   gain            | "Gain on sale"
   loss            | "Loss on sale"
+  impairment      | "Impairment loss"
 }
 
 data Line { account: Account, amount: Total }
@@ -24,7 +25,7 @@ data Line { account: Account, amount: Total }
 const no_line = Line { account: :equipment, amount: 0 }
 
 // The journal has its entries in this order.
-pub type Kind = purchase | improvement | sale | depreciation
+pub type Kind = purchase | improvement | writedown | sale | depreciation
 
 type Entry { kind: Kind, debits: [Line; 3], credits: [Line; 2] }
   // Every entry balances, and not by way of a negative amount.
@@ -49,6 +50,14 @@ pub spec fn purchase_net(account: Account, cost: Int) -> Int {
   }
 }
 
+pub spec fn writedown_net(account: Account, amount: Int) -> Int {
+  match account {
+    :impairment => amount
+    :accumulated => -amount
+    else => 0
+  }
+}
+
 pub spec fn sale_net(account: Account, cost: Int, accumulated: Int, proceeds: Int) -> Int {
   book_value = cost - accumulated
   match account {
@@ -57,7 +66,7 @@ pub spec fn sale_net(account: Account, cost: Int, accumulated: Int, proceeds: In
     :receivable => proceeds
     :gain => if proceeds > book_value { book_value - proceeds } else { 0 }
     :loss => if proceeds < book_value { book_value - proceeds } else { 0 }
-    :expense | :payable => 0
+    :expense | :payable | :impairment => 0
   }
 }
 
@@ -151,6 +160,7 @@ pub data Trade { cost: Cents, accumulated: Cents = 0, proceeds: Cents = 0 }
 pub spec fn Trade.net(self, kind: Kind, account: Account) -> Int {
   match kind {
     :purchase | :improvement => purchase_net(account, @cost)
+    :writedown => writedown_net(account, @cost)
     :sale => sale_net(account, @cost, @accumulated, @proceeds)
     :depreciation => depreciation_net(account, @cost)
   }
@@ -162,6 +172,7 @@ inline fn Trade.entry(self, kind: Kind) -> Entry {
 
   match kind {
     :purchase | :improvement => Entry.transfer(kind, :equipment, :payable, @cost)
+    :writedown => Entry.transfer(kind, :impairment, :accumulated, @cost)
     :sale => Entry.sale(@cost, @accumulated, @proceeds)
     :depreciation => Entry.transfer(kind, :expense, :accumulated, @cost)
   }
@@ -207,6 +218,7 @@ pub spec fn effect_net(effect: Effect, kind: Kind, account: Account) -> Int {
   match kind {
     :purchase | :depreciation => 0
     :improvement => purchase_net(account, effect.change.improvement)
+    :writedown => writedown_net(account, effect.change.writedown)
     :sale =>
       sale_net(account, effect.sold.cost, effect.sold.accumulated, effect.change.proceeds else 0)
   }
@@ -220,6 +232,10 @@ pub fn Trades.add_effect(edit self, effect: Effect, department: [u8], id: [u8]) 
   Effect { change, sold, .. } = effect
   if change.improvement > 0 {
     @add(:improvement, department, id, Trade { cost: change.improvement })
+  }
+
+  if change.writedown > 0 {
+    @add(:writedown, department, id, Trade { cost: change.writedown })
   }
 
   if change.proceeds is some(proceeds) {

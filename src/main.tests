@@ -195,6 +195,45 @@ test "a leftover value above the book value is refused, even if the asset is the
   })
 }
 
+test "a write-down is added to accumulated, and is no part of the charge" with scenarios {
+  with_tool(() => {
+    expect close_rows(truck, "writedown,T,,3600,,,,,,").stdout
+      == "2027-01: charged 600.00 on 1 asset\n"
+    expect rows_of("jan/register.csv")
+      == "T,Fleet,48000,6000,2025-01-01,60,straight,,21000.00,600.00,2027-01"
+    expect rows_of("jan/departments.csv")
+      == "Fleet,1,31200.00,0.00,0.00,600.00,27000.00,0.00,0.00,0.00,3600.00,48000.00,21000.00"
+    expect rows_of("jan/journal.csv") == """
+      1,2027-01-31,writedown,Fleet,T,Impairment loss,3600.00,
+      1,2027-01-31,writedown,Fleet,T,Accumulated depreciation,,3600.00
+      2,2027-01-31,depreciation,Fleet,,Depreciation expense,600.00,
+      2,2027-01-31,depreciation,Fleet,,Accumulated depreciation,,600.00
+      """
+  })
+}
+
+test "a write-down may not pass the leftover value" with scenarios {
+  with_tool(() => {
+    expect close_rows(truck, "writedown,T,,25200.01,,,,,,")
+      == refused("changes.csv", 2, "this write-down takes the asset below its leftover value")
+    expect read_file("jan/register.csv") is none
+  })
+}
+
+test "each change is judged on what the earlier steps left, however they're listed" with scenarios {
+  rows = ["T", "U", "V"].map(id => "{id}{truck[1..]}\n").join("")
+  change_rows = """
+    writedown,T,,30200,,,,,,
+    revise,T,,,1000,,,,,
+    revise,U,,,32000,,,,,
+    improve,U,,800,,,,,,
+    revise,V,,,2400,,,,,
+    """
+  with_tool(() => {
+    expect close_rows(rows, change_rows).stdout == "2027-01: charged 800.00 on 3 assets\n"
+  })
+}
+
 test "a thousand purchases all reach the journal" with scenarios {
   with_tool(() => {
     write_file("in.csv", "{header}\n")

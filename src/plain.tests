@@ -17,7 +17,7 @@ const month = time.YearMonth { year: 2027, month: 1 }
 const change_columns = "action,id,department,cost,salvage,start,life,method,rate,proceeds"
 const proceeds_column = 8
 
-const kinds = "purchase improvement sale"
+const kinds = "purchase improvement writedown sale"
 
 const total_columns = "department,assets,opening,bought,sold,charged,closing,"
   + "moved_in,moved_out,improved,written_down,cost,accumulated"
@@ -83,8 +83,9 @@ fn Books.read_change(edit self, whole: Row, blanks: Str) {
     "buy" => ("department cost salvage start life method rate", "bought")
     "improve" => ("cost", "improved")
     "revise" => ("salvage life", "revised")
+    "writedown" => ("cost", "written down")
     "sell" => ("proceeds", "sold")
-    else => fail register.bad_cell(whole, 0, "action", "buy, improve, revise or sell")
+    else => fail register.bad_cell(whole, 0, "action", "buy, improve, revise, writedown or sell")
   }
 
   for index, name in change_columns.split(',').list()[1..] {
@@ -101,7 +102,7 @@ fn Books.read_change(edit self, whole: Row, blanks: Str) {
   edit change = @changes.get_or_insert(value(row, 0), Change { at: row.start_of(0) })
   if change.steps.has(action) { fail row.flaw("this asset is {done} twice") }
   var step = Step { at: row.start_of(0) }
-  if action == "improve" {
+  if action == "improve" or action == "writedown" {
     step.cost = register.read_amount(row, Int(Column.cost), "cost")
     if step.cost == 0 {
       fail register.bad_cell(row, Int(Column.cost), "cost", "more than zero")
@@ -163,6 +164,17 @@ fn revise(edit held: Held, step: Step) {
   }
 }
 
+fn Books.write_down(edit self, edit held: Held, step: Step) {
+  amount = step.cost else panic("it's required")
+  if held.asset.cost - held.asset.accumulated - amount < held.asset.salvage {
+    fail Flaw { at: step.at, message: "this write-down takes the asset below its leftover value" }
+  }
+
+  held.asset.accumulated += amount
+  @sums[held.department].written_down += amount
+  @post("writedown", held, [("Impairment loss", amount), ("Accumulated depreciation", -amount)])
+}
+
 // Returns whether any of the asset is left.
 fn Books.sell(edit self, held: Held, step: Step) -> Bool {
   Asset { cost, accumulated, .. } = held.asset
@@ -183,6 +195,7 @@ fn Books.sell(edit self, held: Held, step: Step) -> Bool {
 fn Books.take_steps(edit self, edit held: Held, steps: Map<Text, Step>) -> Bool {
   if steps.get("improve") is some(step) { @improve(edit held, step) }
   if steps.get("revise") is some(step) { revise(edit held, step) }
+  if steps.get("writedown") is some(step) { @write_down(edit held, step) }
   if steps.get("sell") is some(step) { @sell(held, step) } else { true }
 }
 

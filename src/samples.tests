@@ -90,14 +90,15 @@ fn Maker.terms(edit self, id: Str) -> (List<Text>, Standing) {
   (cells, Standing { cost, salvage })
 }
 
-// Returns the row for an action, up to `proceeds`. If it `is_wrong`, it goes a cent too far.
+// Returns the row for an action, up to `proceeds`, or none if there's no room for it. If it
+// `is_wrong`, it goes a cent too far.
 fn Maker.change(
   edit self,
   action: Str,
   id: Str,
   edit asset: Standing,
   is_wrong: Bool,
-) -> List<Text> {
+) -> List<Text>? {
   var department = "", cost = "", salvage = "", life = "", proceeds = ""
   if action == "improve" {
     cents = if is_wrong { Int.max_value() - max(asset.cost - 1, 0) } else { 1 + @cents() }
@@ -110,6 +111,12 @@ fn Maker.change(
       asset.salvage = @up_to(book_value)
       salvage = @amount(if is_wrong { book_value + 1 } else { asset.salvage })
     }
+  } else if action == "writedown" {
+    most = asset.cost - asset.accumulated - asset.salvage
+    cents = if is_wrong { most + 1 } else { @up_to(most) }
+    if cents == 0 { return none }
+    cost = @amount(cents)
+    if not is_wrong { asset.accumulated += cents }
   } else {
     proceeds = @amount(@cents())
   }
@@ -170,10 +177,10 @@ pub fn generate(seed: u64, count: Size, is_wrong: Bool) -> Sample {
     // An asset's changes are made in the order that they apply, and listed in any.
     var rows = List<Text>()
     for _ in 0..if mistake == 2 and number == wrong_row { 4 } else { 1 } {
-      for action in ["improve", "revise", "sell"] {
+      for action in ["improve", "revise", "writedown", "sell"] {
         if rng.below(if number == wrong_row or number % 8 == 0 { 2 } else { 6 }) != 0 { continue }
         goes_too_far = mistake >= 7 and number >= wrong_row and rng.below(3) == 0
-        change = maker.change(action, id, edit asset, goes_too_far)
+        change = maker.change(action, id, edit asset, goes_too_far) else continue
         rows.push(maker.row(change + maker.notes(change_notes)))
       }
     }

@@ -69,6 +69,7 @@ pub spec fn opening_share(figure: Figure, asset: Asset, origin: Origin) -> Int {
 pub spec fn changed_share(figure: Figure, effect: Effect) -> Int {
   match figure {
     :improved => effect.change.improvement
+    :written_down => effect.change.writedown
     :sold => effect.sold.cost - effect.sold.accumulated
     else => 0
   }
@@ -117,6 +118,7 @@ pub fn Movement.change(edit self, effect: Effect, origin: Origin, charge: Charge
   book_value = effect.before.book_value()
   if origin is :held { @opening += book_value } else { @bought += book_value }
   @improved += effect.change.improvement
+  @written_down += effect.change.writedown
   @sold += effect.sold.cost - effect.sold.accumulated
   if effect.kept is some(kept) {
     @assets += 1
