@@ -131,6 +131,30 @@ pub fn Asset.after(self, charge: Charge) -> Asset {
   Asset { ..self, accumulated: @accumulated + charge.cents, method }
 }
 
+// Whether `rest` is what's left once a part with this cost has taken its shares. Half a cent goes
+// up in the part's accumulated, and down in its leftover value, so up in that of the rest.
+pub spec fn Asset.leaves(self, part: Int, rest: Asset) -> Bool {
+  rest.cost == @cost - part
+    and is_rounded(@accumulated - rest.accumulated, @accumulated * part, @cost)
+    and is_rounded(rest.salvage, @salvage * (@cost - part), @cost)
+    and (rest.start, rest.life, rest.method, rest.rate) == (@start, @life, @method, @rate)
+}
+
+// The two halves go opposite ways, or the rest could be left a cent below its leftover value.
+pub fn Asset.without_part(self, part: Cents) -> Asset {
+  require part < @cost
+  claim never panics
+  claim @leaves(part, result)
+
+  // The part's book value isn't negative, and a fully charged asset stays so.
+  claim 0 <= @accumulated - result.accumulated <= part
+  claim if @remaining() == 0 { result.remaining() == 0 }
+
+  cost = @cost - part
+  accumulated = @accumulated - share_of(@accumulated, part, @cost)
+  Asset { ..self, cost, salvage: share_of(@salvage, cost, @cost), accumulated }
+}
+
 // Follows a new asset from its start, with its life revised to `lives[n]` in its nth month. This
 // is here for its claims: no revision can make the charges miss or pass cost minus leftover value.
 pub fn lifetime_charges(bought: Asset, lives: [Life]) -> Cents {

@@ -35,9 +35,10 @@ pub spec fn Booking.in_register(self, row: Row, month: Month, stamp: Stamp) -> [
   accumulated = asset.accumulated + charge.cents
   effect = @effect else return rewriting.new_row(row, :id, accumulated, charge, terms, stamp)
   change = effect.change
+  is_part_sold = change.proceeds is not none
   head = Head {
-    cost: if change.improvement > 0 { asset.cost } else { none },
-    salvage: if change.new_salvage is not none { asset.salvage } else { none },
+    cost: if change.improvement > 0 or is_part_sold { asset.cost } else { none },
+    salvage: if change.new_salvage is not none or is_part_sold { asset.salvage } else { none },
   }
 
   rewriting.new_head(row, head) + rewriting.new_row(row, :start, accumulated, charge, terms, stamp)
@@ -103,13 +104,15 @@ pub proof fn journal_agrees_with_totals(booking: Booking, month: Month, origin: 
       - booking.in_totals(department, :opening, month, origin)
 }
 
-// Whatever its change, an asset that's kept gains no value but its improvement, and isn't left
+// Whatever its changes, what's kept of an asset gains no value but its improvement, and isn't left
 // below its leftover value.
 pub proof fn keeps_leftover_value(booking: Booking, month: Month, origin: Origin) {
-  require booking.is_consistent(), booking.kept() is not none
+  require booking.is_consistent()
 
   spec asset = booking.asset
-  claim (booking.effect?.change.new_salvage else asset.salvage)
-    <= booking.in_totals(booking.department, :closing, month, origin)
-    <= asset.cost + (booking.effect?.change.improvement else 0) - asset.accumulated
+  claim if booking.kept() is some(kept) {
+    kept.salvage
+      <= booking.in_totals(booking.department, :closing, month, origin)
+      <= asset.cost + (booking.effect?.change.improvement else 0) - asset.accumulated
+  }
 }

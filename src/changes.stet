@@ -110,7 +110,10 @@ fn Part.add_edit(edit self, row: Row, action: Action, line: Line) {
     :improve => Change { improvement: read_cost(row) }
     :revise => read_revision(row)
     :writedown => Change { writedown: read_cost(row) }
-    :sell => Change { proceeds: register.read_amount(row, proceeds_column, "proceeds") }
+    :sell => Change {
+      part: if row.is_blank(Int(Column.cost)) { none } else { read_cost(row) },
+      proceeds: register.read_amount(row, proceeds_column, "proceeds"),
+    }
   }
 }
 
@@ -139,7 +142,7 @@ fn check_blanks(row: Row, action: Action) {
     is_used = match action {
       :buy => index != proceeds_column
       :improve | :writedown => index == Int(Column.cost)
-      :sell => index == proceeds_column
+      :sell => index == proceeds_column or index == Int(Column.cost)
       :revise => index == Int(Column.life) or index == Int(Column.salvage)
     }
 
@@ -191,7 +194,7 @@ spec fn step_of(change: Change, action: Action) -> Change {
     :improve => Change { improvement: change.improvement }
     :revise => Change { new_life: change.new_life, new_salvage: change.new_salvage }
     :writedown => Change { writedown: change.writedown }
-    :sell => Change { proceeds: change.proceeds }
+    :sell => Change { proceeds: change.proceeds, part: change.part }
   }
 }
 
@@ -205,7 +208,10 @@ inline fn Listed.add(edit self, each: Edit) {
       @change.new_salvage = each.change.new_salvage
     }
     :writedown => @change.writedown = each.change.writedown
-    :sell => @change.proceeds = each.change.proceeds
+    :sell => {
+      @change.proceeds = each.change.proceeds
+      @change.part = each.change.part
+    }
   }
 }
 

@@ -39,6 +39,9 @@ test "each mistake is named, with its line" {
   expect refusal("scrap,A,,,,,,,,")
     == `2: action is "scrap", but has to be buy, improve, revise, writedown or sell`
   expect refusal("sell,A,,,,,,,,").starts_with("2: proceeds is")
+  expect refusal("sell,A,,5,,,,,,").starts_with("2: proceeds is")
+  expect refusal("sell,A,,0,,,,,,5") == `2: cost is "0", but has to be more than zero`
+  expect refusal("sell,A,,1,,,,,,1\nsell,A,,1,,,,,,1") == "3: this asset is sold twice"
   expect refusal("revise,A,,,,,0,,,").starts_with("2: life is")
   expect refusal("revise,A,,900,,,6,,,") == `2: cost is "900", but has to be blank for revise`
   expect refusal("buy,{desk},5") == `2: proceeds is "5", but has to be blank for buy`

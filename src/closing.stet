@@ -407,7 +407,7 @@ spec fn agrees(notes: [Note], made: [Effect], batch: lanes.Batch, all: [Booking]
 }
 
 // Adds each asset to its department's totals, keeps the entries for its changes, and writes its
-// row. A sold one's charge is ignored.
+// row. The charge of one that's sold whole is ignored.
 simd fn Closer.book(
   edit self,
   rows: Rows,
@@ -477,8 +477,9 @@ simd fn Closer.book(
 // `asset` already has the change and the month's charge in it.
 fn write_changed(edit out: RowWriter, row: Row, change: Change, asset: Asset, charge: Charge) {
   var head = Head {}
-  if change.improvement > 0 { head.cost = asset.cost }
-  if change.new_salvage is not none { head.salvage = asset.salvage }
+  is_part_sold = change.proceeds is not none
+  if change.improvement > 0 or is_part_sold { head.cost = asset.cost }
+  if change.new_salvage is not none or is_part_sold { head.salvage = asset.salvage }
   out.write_head(row, head)
   out.write(row, asset, charge, change.new_life is not none, first: :start)
 }

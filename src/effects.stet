@@ -17,6 +17,7 @@ pub data Change {
   new_salvage: Cents? = none,
   writedown: Cents = 0,
   proceeds: Cents? = none,
+  part: Cents? = none,  // the cost of what's sold, if the sale gives one
 }
 
 // Why an asset can't have one of its changes.
@@ -24,6 +25,7 @@ pub table Objection   | action: Action | message: Str {
   cost_too_large      | :improve       | "this improvement makes the asset's cost too large"
   salvage_too_large   | :revise        | "this leftover value is more than the asset's book value"
   writedown_too_large | :writedown     | "this write-down takes the asset below its leftover value"
+  part_too_large      | :sell          | "this part is more than the asset's cost"
 }
 
 // What leaves the books in a sale.
@@ -47,18 +49,37 @@ pub spec fn Change.objection(self, asset: Asset) -> Objection? {
   salvage = @new_salvage else asset.salvage
   if book_value < salvage { return :salvage_too_large }
   if book_value - @writedown < salvage { return :writedown_too_large }
+  if @proceeds is not none and @part is some(part) and part > asset.cost + @improvement {
+    return :part_too_large
+  }
+
   none
+}
+
+// The asset after every step but the sale.
+spec fn Change.before_sale(self, asset: Asset) -> Asset {
+  require @objection(asset) is none
+
+  Asset {
+    ..asset,
+    cost: asset.cost + @improvement,
+    salvage: @new_salvage else asset.salvage,
+    accumulated: asset.accumulated + @writedown,
+    life: @new_life else asset.life,
+  }
 }
 
 pub spec fn Effect.is_as_asked(self) -> Bool {
   opaque
-  cost = @before.cost + @change.improvement
-  kept = @kept else return @change.proceeds is not none
-  @change.proceeds is none
-    and kept.cost == cost
-    and kept.salvage == (@change.new_salvage else @before.salvage)
-    and kept.life == (@change.new_life else @before.life)
-    and (kept.start, kept.method, kept.rate) == (@before.start, @before.method, @before.rate)
+  if @change.objection(@before) is not none { return false }
+  asset = @change.before_sale(@before)
+  if @change.proceeds is none { return @kept == asset }
+  part = @change.part else asset.cost
+  if @kept is some(rest) {
+    part < asset.cost and asset.leaves(part, rest)
+  } else {
+    part == asset.cost
+  }
 }
 
 pub fn Change.apply(self, before: Asset) -> Effect {
@@ -86,6 +107,9 @@ pub fn Change.apply(self, before: Asset) -> Effect {
     return Effect { change: self, before, sold: Sold {}, kept: asset }
   }
 
-  sold = Sold { cost: asset.cost, accumulated: asset.accumulated }
-  Effect { change: self, before, sold, kept: none }
+  part = @part else asset.cost
+  if part > asset.cost { fail Objection.part_too_large }
+  kept = if part < asset.cost { some(asset.without_part(part)) } else { none }
+  sold = Sold { cost: part, accumulated: asset.accumulated - (kept?.accumulated else 0) }
+  Effect { change: self, before, sold, kept }
 }

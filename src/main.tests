@@ -234,6 +234,45 @@ test "each change is judged on what the earlier steps left, however they're list
   })
 }
 
+test "a part takes its shares to the nearest cent, and the whole cost is a whole sale"
+    with scenarios {
+  rows = """
+    A,Ops,1000,100.01,2025-01-01,12,straight,,899.99,0.00,2026-12
+    B,Ops,1000,0,2026-12-01,2,straight,,100.01,,2026-12
+    C,Ops,1200,0,2026-12-01,12,straight,,100.00,,2026-12
+    D,Ops,100,0.01,2027-01-01,1,straight,,0,,
+    """
+  change_rows = """
+    sell,A,,500,,,,,,60
+    sell,B,,500,,,,,,0
+    sell,C,,1200.00,,,,,,1150
+    sell,D,,50,,,,,,50
+    """
+  with_tool(() => {
+    expect close_rows(rows, change_rows).stdout == "2027-01: charged 499.99 on 3 assets\n"
+    expect rows_of("jan/register.csv") == """
+      A,Ops,500.00,50.01,2025-01-01,12,straight,,449.99,0.00,2027-01
+      B,Ops,500.00,0.00,2026-12-01,2,straight,,500.00,450.00,2027-01
+      D,Ops,50.00,0.01,2027-01-01,1,straight,,49.99,49.99,2027-01
+      """
+    expect rows_of("jan/journal.csv").lines()[..4].join("\n") == """
+      1,2027-01-31,sale,Ops,A,Accounts receivable,60.00,
+      1,2027-01-31,sale,Ops,A,Accumulated depreciation,450.00,
+      1,2027-01-31,sale,Ops,A,Equipment,,500.00
+      1,2027-01-31,sale,Ops,A,Gain on sale,,10.00
+      """
+  })
+}
+
+test "a part may not be more than the cost, with any improvement" with scenarios {
+  with_tool(() => {
+    expect close_rows(truck, "improve,T,,1,,,,,,\nsell,T,,48001.01,,,,,,5")
+      == refused("changes.csv", 3, "this part is more than the asset's cost")
+    expect close_rows(truck, "improve,T,,1,,,,,,\nsell,T,,48001,,,,,,5").stdout
+      == "2027-01: charged 0.00 on 0 assets\n"
+  })
+}
+
 test "a thousand purchases all reach the journal" with scenarios {
   with_tool(() => {
     write_file("in.csv", "{header}\n")

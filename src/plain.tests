@@ -84,7 +84,7 @@ fn Books.read_change(edit self, whole: Row, blanks: Str) {
     "improve" => ("cost", "improved")
     "revise" => ("salvage life", "revised")
     "writedown" => ("cost", "written down")
-    "sell" => ("proceeds", "sold")
+    "sell" => ("cost proceeds", "sold")
     else => fail register.bad_cell(whole, 0, "action", "buy, improve, revise, writedown or sell")
   }
 
@@ -102,7 +102,7 @@ fn Books.read_change(edit self, whole: Row, blanks: Str) {
   edit change = @changes.get_or_insert(value(row, 0), Change { at: row.start_of(0) })
   if change.steps.has(action) { fail row.flaw("this asset is {done} twice") }
   var step = Step { at: row.start_of(0) }
-  if action == "improve" or action == "writedown" {
+  if action == "improve" or action == "writedown" or not value(row, Int(Column.cost)).is_empty() {
     step.cost = register.read_amount(row, Int(Column.cost), "cost")
     if step.cost == 0 {
       fail register.bad_cell(row, Int(Column.cost), "cost", "more than zero")
@@ -175,9 +175,23 @@ fn Books.write_down(edit self, edit held: Held, step: Step) {
   @post("writedown", held, [("Impairment loss", amount), ("Accumulated depreciation", -amount)])
 }
 
+fn share(amount: Cents, part: Cents, whole: Cents, is_half_up: Bool) -> Cents {
+  if part == whole { return amount }
+  product = i128(amount) * part
+  twice_rest = 2 * (product % whole)
+  Int(product / whole) + Int(twice_rest > whole or (twice_rest == whole and is_half_up))
+}
+
 // Returns whether any of the asset is left.
-fn Books.sell(edit self, held: Held, step: Step) -> Bool {
-  Asset { cost, accumulated, .. } = held.asset
+fn Books.sell(edit self, edit held: Held, step: Step) -> Bool {
+  whole = held.asset
+  cost = step.cost else whole.cost
+  if cost > whole.cost {
+    fail Flaw { at: step.at, message: "this part is more than the asset's cost" }
+  }
+
+  accumulated = share(whole.accumulated, cost, whole.cost, is_half_up: true)
+  salvage = share(whole.salvage, cost, whole.cost, is_half_up: false)
   book = i128(cost) - accumulated
   @sums[held.department].sold += book
   lines: List<(Text, i128)> = [
@@ -188,7 +202,16 @@ fn Books.sell(edit self, held: Held, step: Step) -> Bool {
     ("Gain on sale", min(book - step.proceeds, 0)),
   ]
   @post("sale", held, lines)
-  false
+  held.asset = Asset {
+    ..whole,
+    cost: whole.cost - cost,
+    salvage: whole.salvage - salvage,
+    accumulated: whole.accumulated - accumulated,
+  }
+
+  held.set(:cost, money.text(held.asset.cost))
+  held.set(:salvage, money.text(held.asset.salvage))
+  cost < whole.cost
 }
 
 // Returns whether any of the asset is left.
@@ -196,7 +219,7 @@ fn Books.take_steps(edit self, edit held: Held, steps: Map<Text, Step>) -> Bool 
   if steps.get("improve") is some(step) { @improve(edit held, step) }
   if steps.get("revise") is some(step) { revise(edit held, step) }
   if steps.get("writedown") is some(step) { @write_down(edit held, step) }
-  if steps.get("sell") is some(step) { @sell(held, step) } else { true }
+  if steps.get("sell") is some(step) { @sell(edit held, step) } else { true }
 }
 
 fn Books.close_row(edit self, row: Row, is_bought: Bool) {

@@ -118,6 +118,12 @@ fn Maker.change(
     cost = @amount(cents)
     if not is_wrong { asset.accumulated += cents }
   } else {
+    // Selling half makes half a cent likely.
+    part = [0, asset.cost / 2, @up_to(asset.cost)][@rng.below(3)]
+    if is_wrong or part > 0 {
+      cost = @amount(if is_wrong { asset.cost + 1 } else { part })
+    }
+
     proceeds = @amount(@cents())
   }
 
