@@ -1,17 +1,26 @@
 // What one row has to add to each of the three results. This is only for the claims in src/closing.
 import ./assets { Asset, Charge, Month }
 import ./cells { Row }
+import ./changes { Changes }
 import ./effects { Effect }
 import ./journal { Account, Kind }
 import ./rewriting { Head, Stamp }
 import ./scanning { Rows }
 import ./totals { Figure, Origin }
 
-// `asset` is as the row has it, and `department` is a number in the totals.
-pub data Booking { asset: Asset, department: Size, effect: Effect? = none }
+// `asset` and `department` are as the row has them. If it has changes, they leave it in
+// `destination`. Both departments are numbers in the totals.
+pub data Booking { asset: Asset, department: Size, effect: Effect? = none, destination: Size = 0 }
 
 pub spec fn Booking.is_consistent(self) -> Bool {
   if @effect is some(effect) { effect.before == @asset and effect.is_as_asked() } else { true }
+}
+
+pub spec fn Booking.is_moved(self) -> Bool { @effect?.change.destination is not none }
+
+// The department that it's charged in.
+pub spec fn Booking.home(self) -> Int {
+  if @is_moved() { @destination } else { @department }
 }
 
 // What's still held after the changes.
@@ -25,7 +34,13 @@ pub spec fn Booking.charge(self, month: Month) -> Charge {
   (@kept() else @asset).charge_for(month)
 }
 
-pub spec fn Booking.in_register(self, row: Row, month: Month, stamp: Stamp) -> [u8] {
+pub spec fn Booking.in_register(
+  self,
+  row: Row,
+  given: Changes,
+  month: Month,
+  stamp: Stamp,
+) -> [u8] {
   opaque
   asset = @kept() else return []
   charge = @charge(month)
@@ -37,6 +52,7 @@ pub spec fn Booking.in_register(self, row: Row, month: Month, stamp: Stamp) -> [
   change = effect.change
   is_part_sold = change.proceeds is not none
   head = Head {
+    department: given.written_destination(change),
     cost: if change.improvement > 0 or is_part_sold { asset.cost } else { none },
     salvage: if change.new_salvage is not none or is_part_sold { asset.salvage } else { none },
   }
@@ -52,10 +68,12 @@ pub spec fn Booking.in_totals(
   origin: Origin,
 ) -> Int {
   opaque
-  if department != @department { return 0 }
-  totals.opening_share(figure, @asset, origin)
-    + (if @effect is some(effect) { totals.changed_share(figure, effect) } else { 0 })
+  before = totals.opening_share(figure, @asset, origin)
+    + (if @is_moved() { totals.leaving_share(figure, @asset) } else { 0 })
+  after = (if @effect is some(effect) { totals.changed_share(figure, effect) } else { 0 })
     + (if @kept() is some(kept) { totals.closing_share(figure, kept, @charge(month)) } else { 0 })
+  (if department == @department { before } else { 0 })
+    + (if department == @home() { after } else { 0 })
 }
 
 // The entries for its changes.
@@ -65,10 +83,17 @@ pub spec fn Booking.in_journal(self, kind: Kind, account: Account) -> Int {
 }
 
 // The first `count` rows for the new month: each once and in order, without the sold ones.
-pub spec fn new_rows(rows: Rows, all: [Booking], count: Int, month: Month, stamp: Stamp) -> [u8] {
+pub spec fn new_rows(
+  rows: Rows,
+  given: Changes,
+  all: [Booking],
+  count: Int,
+  month: Month,
+  stamp: Stamp,
+) -> [u8] {
   if not 0 < count <= all.size { return [] }
-  new_rows(rows, all, count - 1, month, stamp)
-    + all[count - 1].in_register(rows.row(count - 1), month, stamp)
+  new_rows(rows, given, all, count - 1, month, stamp)
+    + all[count - 1].in_register(rows.row(count - 1), given, month, stamp)
 }
 
 pub spec fn in_totals(
@@ -112,7 +137,7 @@ pub proof fn keeps_leftover_value(booking: Booking, month: Month, origin: Origin
   spec asset = booking.asset
   claim if booking.kept() is some(kept) {
     kept.salvage
-      <= booking.in_totals(booking.department, :closing, month, origin)
+      <= booking.in_totals(booking.home(), :closing, month, origin)
       <= asset.cost + (booking.effect?.change.improvement else 0) - asset.accumulated
   }
 }

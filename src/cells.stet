@@ -19,8 +19,9 @@ pub spec fn Row.as_written(self, column: Int) -> [u8] {
   @between(@position(column), @position(column + 1) - 1)
 }
 
-pub spec fn Row.unquoted(self, column: Int) -> [u8] {
-  written = @as_written(column)
+pub spec fn Row.unquoted(self, column: Int) -> [u8] { inside_quotes(@as_written(column)) }
+
+pub spec fn inside_quotes(written: [u8]) -> [u8] {
   if written.size >= 2 and written[0] == '"' { written[1..written.size - 1] } else { written }
 }
 
@@ -53,7 +54,7 @@ pub inline fn Row.is_blank(self, column: Size) -> Bool {
   size == 0 or (size == 2 and @text[@start_of(column)] == '"')
 }
 
-inline fn without_quotes(written: [u8]) -> [u8] {
+pub inline fn without_quotes(written: [u8]) -> [u8] {
   if written.first() == '"' { written[1..written.size - 1] } else { written }
 }
 

@@ -1,7 +1,7 @@
 // The file of a month's purchases and sales, and of what happens to assets in between.
-import ./assets { Cents }
+import ./assets { Asset, Cents }
 import ./cells { Flaw, Row }
-import ./effects { Action, Change, Objection }
+import ./effects { Action, Change, Effect, Objection }
 import ./ids { Keys }
 import ./names { Names }
 import ./pieces { Piece, Refusal }
@@ -33,6 +33,7 @@ pub type Changes {
   file: Text = "",
   ids: Names = Names(),
   list: List<Listed> = [],
+  destinations: Names = Names(),  // the moves' departments, as they're written
 
   // Each id sets three bits of one word, so that nearly every other id is ruled out by one load.
   filter: List<u64> = [0],
@@ -57,6 +58,7 @@ pub type Part {
   bought_keys: Keys = Keys(),
   edited_ids: List<u8> = [],
   edits: List<Edit> = [],
+  destinations: Names = Names(),  // numbered for this part alone
   mistake: Refusal? = none,
 }
 
@@ -88,7 +90,7 @@ fn action_in(row: Row) -> Action {
     if row.cell(0) == action.name.bytes { return action }
   }
 
-  fail register.bad_cell(row, 0, "action", "buy, improve, revise, writedown or sell")
+  fail register.bad_cell(row, 0, "action", "buy, move, improve, revise, writedown or sell")
 }
 
 fn Part.add_purchase(edit self, row: Row, ending: Str) {
@@ -107,6 +109,7 @@ fn Part.add_edit(edit self, row: Row, action: Action, line: Line) {
   @edits.push(Edit { line, id_end: @edited_ids.size, id_hash: names.hash(id), action })
   @edits[@edits.size - 1].change = match action {
     :buy => panic("a purchase becomes a row of the register")
+    :move => Change { destination: add_name(edit @destinations, read_department(row)) }
     :improve => Change { improvement: read_cost(row) }
     :revise => read_revision(row)
     :writedown => Change { writedown: read_cost(row) }
@@ -115,6 +118,14 @@ fn Part.add_edit(edit self, row: Row, action: Action, line: Line) {
       proceeds: register.read_amount(row, proceeds_column, "proceeds"),
     }
   }
+}
+
+fn add_name(edit all: Names, name: [u8]) -> Size { all.add(name, names.hash(name)) }
+
+fn read_department(row: Row) -> [u8] {
+  index = Int(Column.department)
+  if row.is_blank(index) { fail row.flaw("department is blank") }
+  row.written(index, index)
 }
 
 fn read_cost(row: Row) -> Cents {
@@ -141,6 +152,7 @@ fn check_blanks(row: Row, action: Action) {
   for index in 1..=proceeds_column {
     is_used = match action {
       :buy => index != proceeds_column
+      :move => index == Int(Column.department)
       :improve | :writedown => index == Int(Column.cost)
       :sell => index == proceeds_column or index == Int(Column.cost)
       :revise => index == Int(Column.life) or index == Int(Column.salvage)
@@ -167,7 +179,11 @@ pub fn Gathered.add(edit self, take part: Part) {
   for each in part.edits { @changes.prefetch_change(each.id_hash) }
 
   var start: Size = 0
-  for each in part.edits {
+  for edit each in part.edits {
+    if edit each.change.destination is some(number) {
+      number = add_name(edit @changes.destinations, part.destinations.get(number))
+    }
+
     @changes.add(part.edited_ids[start..each.id_end], each) catch refusal {
       @mistake = refusal
       return
@@ -191,6 +207,7 @@ pub fn Gathered.finish(take self) -> (Changes, Deque<Piece>) {
 spec fn step_of(change: Change, action: Action) -> Change {
   match action {
     :buy => Change {}
+    :move => Change { destination: change.destination }
     :improve => Change { improvement: change.improvement }
     :revise => Change { new_life: change.new_life, new_salvage: change.new_salvage }
     :writedown => Change { writedown: change.writedown }
@@ -202,6 +219,7 @@ inline fn Listed.add(edit self, each: Edit) {
   @lines[Int(each.action)] = each.line
   match each.action {
     :buy => {}
+    :move => @change.destination = each.change.destination
     :improve => @change.improvement = each.change.improvement
     :revise => {
       @change.new_life = each.change.new_life
@@ -283,6 +301,27 @@ pub spec fn Changes.has(self, id: [u8], change: Change) -> Bool {
 pub inline fn Changes.find(self, id: [u8], bits: u64) -> Size? { @ids.find(id, bits) }
 
 pub fn Changes.get(self, number: Size) -> Change { @list[number].change }
+
+pub spec fn Changes.written_destination(self, change: Change) -> [u8]? {
+  @destinations.all.get(try change.destination)
+}
+
+// The department that a change moves its asset to, with any quotes around it.
+pub inline fn Changes.destination(self, change: Change) -> [u8]? {
+  claim result == @written_destination(change)
+
+  @destinations.get(try change.destination)
+}
+
+// `department` is the one that the asset is in, from `Row.cell`.
+pub fn Changes.apply(self, number: Size, asset: Asset, department: [u8]) -> Effect {
+  change = @get(number)
+  if @destination(change) is some(written) and cells.without_quotes(written) == department {
+    fail Objection.already_there
+  }
+
+  change.apply(asset)
+}
 
 pub fn Changes.count(self) -> Size { @list.size }
 

@@ -37,7 +37,7 @@ test "sales and revisions are found by id" {
 
 test "each mistake is named, with its line" {
   expect refusal("scrap,A,,,,,,,,")
-    == `2: action is "scrap", but has to be buy, improve, revise, writedown or sell`
+    == `2: action is "scrap", but has to be buy, move, improve, revise, writedown or sell`
   expect refusal("sell,A,,,,,,,,").starts_with("2: proceeds is")
   expect refusal("sell,A,,5,,,,,,").starts_with("2: proceeds is")
   expect refusal("sell,A,,0,,,,,,5") == `2: cost is "0", but has to be more than zero`
@@ -52,6 +52,9 @@ test "each mistake is named, with its line" {
   expect refusal("revise,A,,,,,,,,") == "2: life is blank, and so is salvage"
   expect refusal("revise,A,,,-1,,,,,").starts_with("2: salvage is")
   expect refusal("revise,A,,,,,6,,,\nrevise,A,,,1,,,,,") == "3: this asset is revised twice"
+  expect refusal("move,A,{each("", `""`)},,,,,,,") == "2: department is blank"
+  expect refusal("move,A,Lab,5,,,,,,") == `2: cost is "5", but has to be blank for move`
+  expect refusal("move,A,Plant,,,,,,,\nmove,A,Office,,,,,,,") == "3: this asset is moved twice"
   expect refusal("improve,A,,,,,,,,").starts_with("2: cost is")
   expect refusal("improve,A,,0.00,,,,,,") == `2: cost is "0.00", but has to be more than zero`
   expect refusal("improve,A,,5,,,6,,,") == `2: life is "6", but has to be blank for improve`

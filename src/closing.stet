@@ -98,9 +98,12 @@ spec fn net_of(pieces: [Trades], kind: Kind, account: Account) -> Int {
   pieces.sum(trades => trades.net(kind, account))
 }
 
-// What's known so far of one row of a batch. If it has changes, `effect` is their place in the
-// batch's effects.
-data Note { id_hash: u64, department: Size, effect: Size? = none }
+// What's known so far of one row of a batch. If it has changes, `changed` is its place among the
+// batch's rows that do.
+data Note { id_hash: u64, department: Size, changed: Size? = none }
+
+// `department` is the one that the changes leave the asset in.
+data Changed { effect: Effect, department: Size }
 
 // One core's totals so far, and its scratch space. Each step takes a whole batch of rows, so that
 // what it will look up in a large table has time to arrive from memory.
@@ -110,7 +113,7 @@ pub type Closer {
   batch: lanes.Batch = lanes.Batch(),
   notes: List<Note> = [],
   suspects: List<Size> = [],
-  effects: List<Effect> = [],
+  changed: List<Changed> = [],
   listing: Listing = Listing(),  // of the whole piece
 }
 
@@ -192,7 +195,7 @@ fn Closer.close_batch(
   claim if succeeds {
     out.text()
       == (old out).text()
-        + bookings.new_rows(rows, result, rows.count, this_month, (old out).stamp())
+        + bookings.new_rows(rows, plan.changes, result, rows.count, this_month, (old out).stamp())
   }
 
   claim if succeeds {
@@ -240,7 +243,7 @@ fn Closer.close_batch(
     lanes.charges(@batch, month)
   }
 
-  @book(rows, charges, origin, edit out, edit findings.trades, all, month)
+  @book(rows, plan.changes, charges, origin, edit out, edit findings.trades, all, month)
   all
 }
 
@@ -293,7 +296,7 @@ simd fn Closer.note_names(edit self, rows: Rows, given: Changes) {
   claim @notes.size == rows.count and @totals.is_after_naming(old @totals)
   claim @listing.ids() == (old @listing).ids() + ids_of(rows, rows.count)
   claim every index in 0..rows.count {
-    @notes[index].effect is none
+    @notes[index].changed is none
       and @totals.names().get(@notes[index].department)
         == rows.row(index).unquoted(Int(Column.department))
   }
@@ -365,20 +368,20 @@ fn Closer.apply_changes(
 ) {
   proved require agrees(@notes, [], @batch, all) and are_rising(@suspects)
   proved require every booking in all { booking.effect is none }
-  claim agrees(@notes, @effects, @batch, all) and has_own_changes(all, old all, rows, given)
+  claim agrees(@notes, @changed, @batch, all) and has_own_changes(all, old all, rows, given)
   claim every number in applied {
     (old applied).has(number) or is_booked(given, number, rows, all)
   }
 
-  @effects.clear()
+  @changed.clear()
   for at, index in @suspects {
-    invariant agrees(@notes, @effects, @batch, all) and has_own_changes(all, old all, rows, given)
+    invariant agrees(@notes, @changed, @batch, all) and has_own_changes(all, old all, rows, given)
     invariant every later in at..@suspects.size { all.get(@suspects[later])?.effect is none }
 
     edit note = @notes[index]
     row = rows.get(index)
     number = given.find(id_in(row), note.id_hash) else continue
-    effect = given.get(number).apply(@batch.get(index)) catch objection {
+    effect = given.apply(number, @batch.get(index), department_in(row)) catch objection {
       // The run is refused at its end, since this row may yet turn out to have a repeated id.
       objections.push((number, objection))
       continue
@@ -386,20 +389,31 @@ fn Closer.apply_changes(
 
     applied.push(number)
     prove given.has(rows.row(index).unquoted(Int(Column.id)), effect.change)
-    all = proof_only(all.with_item_at(index, Booking { ..all[index], effect }))
+    department = if given.destination(effect.change) is some(written) {
+      @totals.number_of(cells.without_quotes(written))
+    } else {
+      note.department
+    }
+
+    all = proof_only(
+      all.with_item_at(index, Booking { ..all[index], effect, destination: department })
+    )
     if effect.kept is some(kept) { @batch.set(index, kept) }
-    note.effect = @effects.size
-    @effects.push(effect)
+    note.changed = @changed.size
+    @changed.push(Changed { effect, department })
   }
 }
 
 // Whether the scratch space says what `all` does.
-spec fn agrees(notes: [Note], made: [Effect], batch: lanes.Batch, all: [Booking]) -> Bool {
+spec fn agrees(notes: [Note], changed: [Changed], batch: lanes.Batch, all: [Booking]) -> Bool {
   notes.size == all.size and batch.size == all.size and every index in 0..all.size {
     notes[index].department == all[index].department
       and batch.get(index) == (all[index].kept() else all[index].asset)
-      and if notes[index].effect is some(at) {
-        at < made.size and all[index].effect == made[at] and made[at].before == all[index].asset
+      and if notes[index].changed is some(at) {
+        at < changed.size
+          and all[index].effect == changed[at].effect
+          and all[index].destination == changed[at].department
+          and changed[at].effect.before == all[index].asset
       } else {
         all[index].effect is none
       }
@@ -411,6 +425,7 @@ spec fn agrees(notes: [Note], made: [Effect], batch: lanes.Batch, all: [Booking]
 simd fn Closer.book(
   edit self,
   rows: Rows,
+  given: Changes,
   charges: [Charge],
   origin: Origin,
   edit out: RowWriter,
@@ -419,11 +434,11 @@ simd fn Closer.book(
   month: Month,
 ) {
   require rows.width > Int(Column.closed)
-  proved require agrees(@notes, @effects, @batch, all)
+  proved require agrees(@notes, @changed, @batch, all)
   proved require charges.size == all.size
     and every index in 0..all.size { charges[index] == all[index].charge(month) }
   claim out.text()
-    == (old out).text() + bookings.new_rows(rows, all, all.size, month, (old out).stamp())
+    == (old out).text() + bookings.new_rows(rows, given, all, all.size, month, (old out).stamp())
   claim every department: Int, figure: Figure {
     @totals.figure(department, figure)
       == (old @totals).figure(department, figure)
@@ -452,12 +467,16 @@ simd fn Closer.book(
 
     spec (counted, written) = (@totals, out.text())
     (row, charge) = (rows.get(index), charges[index])
-    if note.effect is some(at) {
-      effect = @effects[at]
-      @totals.at(note.department).change(effect, origin, charge)
-      trades.add_effect(effect, department_in(row), id_in(row))
+    if note.changed is some(at) {
+      Changed { effect, department } = @changed[at]
+      if effect.change.destination is not none {
+        @totals.at(note.department).move_out(effect.before, origin)
+      }
+
+      @totals.at(department).change(effect, origin, charge)
+      trades.add_effect(effect, @totals.name(note.department), @totals.name(department), id_in(row))
       if effect.kept is some(kept) {
-        write_changed(edit out, row, effect.change, kept.after(charge), charge)
+        write_changed(edit out, row, given, effect.change, kept.after(charge), charge)
       }
     } else {
       asset = @batch.get(index)
@@ -465,7 +484,8 @@ simd fn Closer.book(
       out.write(row, asset.after(charge), charge, false)
     }
 
-    prove out.text() == written + all[index].in_register(rows.row(index), month, (old out).stamp())
+    prove out.text()
+      == written + all[index].in_register(rows.row(index), given, month, (old out).stamp())
     prove every department: Int, figure: Figure {
       @totals.figure(department, figure)
         == counted.figure(department, figure)
@@ -475,8 +495,15 @@ simd fn Closer.book(
 }
 
 // `asset` already has the change and the month's charge in it.
-fn write_changed(edit out: RowWriter, row: Row, change: Change, asset: Asset, charge: Charge) {
-  var head = Head {}
+fn write_changed(
+  edit out: RowWriter,
+  row: Row,
+  given: Changes,
+  change: Change,
+  asset: Asset,
+  charge: Charge,
+) {
+  var head = Head { department: given.destination(change) }
   is_part_sold = change.proceeds is not none
   if change.improvement > 0 or is_part_sold { head.cost = asset.cost }
   if change.new_salvage is not none or is_part_sold { head.salvage = asset.salvage }

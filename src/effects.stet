@@ -4,6 +4,7 @@ import ./assets { Asset, Cents, Life }
 // An asset's changes apply in this order, however the file lists them.
 pub table Action | done: Str {
   buy            | "bought"
+  move           | "moved"
   improve        | "improved"
   revise         | "revised"
   writedown      | "written down"
@@ -12,6 +13,7 @@ pub table Action | done: Str {
 
 // All that the month's changes ask for one asset, after any purchase.
 pub data Change {
+  destination: Size? = none,  // for a move, its number among the changes' destinations
   improvement: Cents = 0,
   new_life: Life? = none,
   new_salvage: Cents? = none,
@@ -22,6 +24,7 @@ pub data Change {
 
 // Why an asset can't have one of its changes.
 pub table Objection   | action: Action | message: Str {
+  already_there       | :move          | "this asset is in that department already"
   cost_too_large      | :improve       | "this improvement makes the asset's cost too large"
   salvage_too_large   | :revise        | "this leftover value is more than the asset's book value"
   writedown_too_large | :writedown     | "this write-down takes the asset below its leftover value"
@@ -42,7 +45,8 @@ pub type Effect {
   claim @before.accumulated + @change.writedown == @sold.accumulated + (@kept?.accumulated else 0)
   claim @change.proceeds is not none or @sold == Sold {}
 
-// The first step that can't be taken, with each judged on what the earlier ones left.
+// The first step after any move that can't be taken, with each judged on what the earlier ones
+// left.
 pub spec fn Change.objection(self, asset: Asset) -> Objection? {
   if asset.cost + @improvement > Int.max_value() { return :cost_too_large }
   book_value = asset.cost + @improvement - asset.accumulated

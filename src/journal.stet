@@ -19,13 +19,14 @@ pub table Account | title: Str {
   impairment      | "Impairment loss"
 }
 
-data Line { account: Account, amount: Total }
+// Only a move has lines for the department that its asset has left.
+data Line { account: Account, amount: Total, is_for_old_department: Bool = false }
 
 // Fills the places that an entry doesn't need. Lines for nothing aren't written.
 const no_line = Line { account: :equipment, amount: 0 }
 
 // The journal has its entries in this order.
-pub type Kind = purchase | improvement | writedown | sale | depreciation
+pub type Kind = purchase | move | improvement | writedown | sale | depreciation
 
 type Entry { kind: Kind, debits: [Line; 3], credits: [Line; 2] }
   // Every entry balances, and not by way of a negative amount.
@@ -46,6 +47,15 @@ pub spec fn purchase_net(account: Account, cost: Int) -> Int {
   match account {
     :equipment => cost
     :payable => -cost
+    else => 0
+  }
+}
+
+// This is for the new department. The old one gets the opposite.
+pub spec fn move_net(account: Account, cost: Int, accumulated: Int) -> Int {
+  match account {
+    :equipment => cost
+    :accumulated => -accumulated
     else => 0
   }
 }
@@ -90,6 +100,21 @@ fn Entry.transfer(kind: Kind, debited: Account, credited: Account, amount: Total
     kind,
     debits: [Line { account: debited, amount }, no_line, no_line],
     credits: [Line { account: credited, amount }, no_line],
+  }
+}
+
+fn Entry.move(cost: Cents, accumulated: Cents) -> Entry {
+  Entry {
+    kind: :move,
+    debits: [
+      Line { account: :equipment, amount: cost },
+      Line { account: :accumulated, amount: accumulated, is_for_old_department: true },
+      no_line,
+    ],
+    credits: [
+      Line { account: :equipment, amount: cost, is_for_old_department: true },
+      Line { account: :accumulated, amount: accumulated },
+    ],
   }
 }
 
@@ -160,6 +185,7 @@ pub data Trade { cost: Cents, accumulated: Cents = 0, proceeds: Cents = 0 }
 pub spec fn Trade.net(self, kind: Kind, account: Account) -> Int {
   match kind {
     :purchase | :improvement => purchase_net(account, @cost)
+    :move => 0
     :writedown => writedown_net(account, @cost)
     :sale => sale_net(account, @cost, @accumulated, @proceeds)
     :depreciation => depreciation_net(account, @cost)
@@ -172,19 +198,25 @@ inline fn Trade.entry(self, kind: Kind) -> Entry {
 
   match kind {
     :purchase | :improvement => Entry.transfer(kind, :equipment, :payable, @cost)
+    :move => Entry.move(@cost, @accumulated)
     :writedown => Entry.transfer(kind, :impairment, :accumulated, @cost)
     :sale => Entry.sale(@cost, @accumulated, @proceeds)
     :depreciation => Entry.transfer(kind, :expense, :accumulated, @cost)
   }
 }
 
-data Kept { trade: Trade, subject_end: Size }
+// A move's subject comes after one for its old department, which is empty for any other trade.
+data Kept { trade: Trade, subject_start: Size, subject_end: Size }
 
 // The trades of one kind, in the register's order.
 type Section { subjects: List<u8> = [], list: List<Kept> = [] }
 
 fn Section.subject(self, at: Size) -> [u8] {
-  @subjects[if at == 0 { 0 } else { @list[at - 1].subject_end }..@list[at].subject_end]
+  @subjects[@list[at].subject_start..@list[at].subject_end]
+}
+
+fn Section.old_subject(self, at: Size) -> [u8] {
+  @subjects[if at == 0 { 0 } else { @list[at - 1].subject_end }..@list[at].subject_start]
 }
 
 spec fn net_of(list: [Kept], kind: Kind, account: Account) -> Int {
@@ -202,21 +234,30 @@ pub spec fn Trades.net(self, kind: Kind, account: Account) -> Int {
 
 pub fn Trades.new() -> Trades { Trades {} }
 
-pub fn Trades.add(edit self, kind: Kind, department: [u8], id: [u8], trade: Trade) {
+pub fn Trades.add(
+  edit self,
+  kind: Kind,
+  department: [u8],
+  id: [u8],
+  trade: Trade,
+  old_department: [u8] = "",
+) {
   claim every each: Kind, account: Account {
     @net(each, account)
       == (old self).net(each, account) + if each == kind { trade.net(kind, account) } else { 0 }
   }
 
   edit section = @sections[Int(kind)]
+  if kind is :move { add_subject(edit section.subjects, old_department, id) }
+  subject_start = section.subjects.size
   add_subject(edit section.subjects, department, id)
-  section.list.push(Kept { trade, subject_end: section.subjects.size })
+  section.list.push(Kept { trade, subject_start, subject_end: section.subjects.size })
 }
 
 // What an asset's changes have to do to an account, in the entries of one kind.
 pub spec fn effect_net(effect: Effect, kind: Kind, account: Account) -> Int {
   match kind {
-    :purchase | :depreciation => 0
+    :purchase | :move | :depreciation => 0
     :improvement => purchase_net(account, effect.change.improvement)
     :writedown => writedown_net(account, effect.change.writedown)
     :sale =>
@@ -224,12 +265,29 @@ pub spec fn effect_net(effect: Effect, kind: Kind, account: Account) -> Int {
   }
 }
 
-pub fn Trades.add_effect(edit self, effect: Effect, department: [u8], id: [u8]) {
+// The two departments are the same unless the asset moves.
+pub fn Trades.add_effect(
+  edit self,
+  effect: Effect,
+  old_department: [u8],
+  department: [u8],
+  id: [u8],
+) {
   claim every kind: Kind, account: Account {
     @net(kind, account) == (old self).net(kind, account) + effect_net(effect, kind, account)
   }
 
-  Effect { change, sold, .. } = effect
+  Effect { change, before, sold, .. } = effect
+  if change.destination is not none {
+    @add(
+      :move,
+      department,
+      id,
+      Trade { cost: before.cost, accumulated: before.accumulated },
+      old_department,
+    )
+  }
+
   if change.improvement > 0 {
     @add(:improvement, department, id, Trade { cost: change.improvement })
   }
@@ -357,7 +415,7 @@ pub fn Journal.add_trades(edit self, kind: Kind, trades: Trades) {
       @net(account) == (old self).net(account) + net_of(section.list[..at], kind, account)
     }
 
-    @add(kept.trade.entry(kind), section.subject(at))
+    @add(kept.trade.entry(kind), section.subject(at), section.old_subject(at))
   }
 }
 
@@ -375,7 +433,7 @@ pub fn Journal.add_depreciation(edit self, department: [u8], charged: Total) {
 const line_room = 256
 
 // Lines for nothing are left out, and so is an entry that has no others.
-inline fn Journal.add(edit self, entry: Entry, subject: [u8]) {
+inline fn Journal.add(edit self, entry: Entry, subject: [u8], old_subject: [u8] = "") {
   claim every account: Account {
     @net(account) == (old self).net(account) + entry.net(account)
   }
@@ -387,7 +445,13 @@ inline fn Journal.add(edit self, entry: Entry, subject: [u8]) {
       @net(account) == (old self).net(account) + amount_for(account, entry.debits[..at])
     }
 
-    if line.amount != 0 { @add_line(entry.kind, subject, line, true) }
+    if line.amount == 0 { continue }
+    @add_line(
+      entry.kind,
+      if line.is_for_old_department { old_subject } else { subject },
+      line,
+      true,
+    )
   }
 
   for at, line in entry.credits {
@@ -398,7 +462,13 @@ inline fn Journal.add(edit self, entry: Entry, subject: [u8]) {
           - amount_for(account, entry.credits[..at])
     }
 
-    if line.amount != 0 { @add_line(entry.kind, subject, line, false) }
+    if line.amount == 0 { continue }
+    @add_line(
+      entry.kind,
+      if line.is_for_old_department { old_subject } else { subject },
+      line,
+      false,
+    )
   }
 }
 

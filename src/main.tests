@@ -273,6 +273,26 @@ test "a part may not be more than the cost, with any improvement" with scenarios
   })
 }
 
+test "a moved asset is charged as before, in its new department" with scenarios {
+  with_tool(() => {
+    expect close_rows(truck, "move,T,Plant,,,,,,,").stdout == "2027-01: charged 700.00 on 1 asset\n"
+    expect rows_of("jan/register.csv")
+      == "T,Plant,48000,6000,2025-01-01,60,straight,,17500.00,700.00,2027-01"
+    expect rows_of("jan/departments.csv") == """
+      Fleet,0,31200.00,0.00,0.00,0.00,0.00,0.00,31200.00,0.00,0.00,0.00,0.00
+      Plant,1,0.00,0.00,0.00,700.00,30500.00,31200.00,0.00,0.00,0.00,48000.00,17500.00
+      """
+  })
+}
+
+test "a move to the asset's own department is refused, with quotes or without" with scenarios {
+  with_tool(() => {
+    row = truck.replace("Fleet", each("Fleet", `"Fleet"`))
+    expect close_rows(row, "improve,T,,1,,,,,,\nmove,T,{each("Fleet", `"Fleet"`)},,,,,,,")
+      == refused("changes.csv", 3, "this asset is in that department already")
+  })
+}
+
 test "a thousand purchases all reach the journal" with scenarios {
   with_tool(() => {
     write_file("in.csv", "{header}\n")

@@ -17,7 +17,7 @@ const month = time.YearMonth { year: 2027, month: 1 }
 const change_columns = "action,id,department,cost,salvage,start,life,method,rate,proceeds"
 const proceeds_column = 8
 
-const kinds = "purchase improvement writedown sale"
+const kinds = "purchase move improvement writedown sale"
 
 const total_columns = "department,assets,opening,bought,sold,charged,closing,"
   + "moved_in,moved_out,improved,written_down,cost,accumulated"
@@ -25,6 +25,8 @@ const total_columns = "department,assets,opening,bought,sold,charged,closing,"
 // One row of the changes.
 data Step {
   at: Size,
+  department: Text,
+  written_department: Text,
   cost: Cents? = none,
   salvage: Cents? = none,
   life: Life? = none,
@@ -52,8 +54,8 @@ data Sums {
   accumulated: i128 = 0,
 }
 
-// A debit is positive, and a credit is negative.
-data Entry { kind: Text, department: Text, id: Text, lines: List<(Text, i128)> }
+// Each line has a department, an account and an amount. A debit is positive, and a credit negative.
+data Entry { kind: Text, id: Text, lines: List<(Text, Text, i128)> }
 
 type Books {
   rows: List<u8>,
@@ -81,11 +83,13 @@ fn Books.read_change(edit self, whole: Row, blanks: Str) {
   (action, row) = (value(whole, 0), whole.without_first_cell())
   (used, done) = match action[..] {
     "buy" => ("department cost salvage start life method rate", "bought")
+    "move" => ("department", "moved")
     "improve" => ("cost", "improved")
     "revise" => ("salvage life", "revised")
     "writedown" => ("cost", "written down")
     "sell" => ("cost proceeds", "sold")
-    else => fail register.bad_cell(whole, 0, "action", "buy, improve, revise, writedown or sell")
+    else =>
+      fail register.bad_cell(whole, 0, "action", "buy, move, improve, revise, writedown or sell")
   }
 
   for index, name in change_columns.split(',').list()[1..] {
@@ -101,7 +105,13 @@ fn Books.read_change(edit self, whole: Row, blanks: Str) {
 
   edit change = @changes.get_or_insert(value(row, 0), Change { at: row.start_of(0) })
   if change.steps.has(action) { fail row.flaw("this asset is {done} twice") }
-  var step = Step { at: row.start_of(0) }
+  var step = Step {
+    at: row.start_of(0),
+    department: value(row, 1),
+    written_department: row.written(1, 1).utf8_lossy(),
+  }
+
+  if action == "move" and step.department.is_empty() { fail row.flaw("department is blank") }
   if action == "improve" or action == "writedown" or not value(row, Int(Column.cost)).is_empty() {
     step.cost = register.read_amount(row, Int(Column.cost), "cost")
     if step.cost == 0 {
@@ -136,7 +146,30 @@ fn Held.set_terms(edit self) {
 }
 
 fn Books.post(edit self, kind: Str, held: Held, lines: [(Text, i128)]) {
-  @entries.push(Entry { kind, department: held.department, id: held.id, lines })
+  @entries.push(Entry {
+    kind,
+    id: held.id,
+    lines: lines.map(line => (copy held.department, copy line.0, line.1)),
+  })
+}
+
+fn Books.move(edit self, edit held: Held, step: Step) {
+  if step.department == held.department {
+    fail Flaw { at: step.at, message: "this asset is in that department already" }
+  }
+
+  Asset { cost, accumulated, .. } = held.asset
+  @sums[held.department].moved_out += cost - accumulated
+  @sums.get_or_insert(step.department, Sums {}).moved_in += cost - accumulated
+  lines: List<(Text, Text, i128)> = [
+    (step.department, "Equipment", cost),
+    (held.department, "Accumulated depreciation", accumulated),
+    (held.department, "Equipment", -cost),
+    (step.department, "Accumulated depreciation", -accumulated),
+  ]
+  @entries.push(Entry { kind: "move", id: held.id, lines })
+  held.department = step.department
+  held.set(:department, step.written_department)
 }
 
 fn Books.improve(edit self, edit held: Held, step: Step) {
@@ -216,6 +249,7 @@ fn Books.sell(edit self, edit held: Held, step: Step) -> Bool {
 
 // Returns whether any of the asset is left.
 fn Books.take_steps(edit self, edit held: Held, steps: Map<Text, Step>) -> Bool {
+  if steps.get("move") is some(step) { @move(edit held, step) }
   if steps.get("improve") is some(step) { @improve(edit held, step) }
   if steps.get("revise") is some(step) { revise(edit held, step) }
   if steps.get("writedown") is some(step) { @write_down(edit held, step) }
@@ -266,13 +300,13 @@ fn Books.close_row(edit self, row: Row, is_bought: Bool) {
 fn journal_of(entries: [Entry]) -> Text {
   var out = csv.Writer.for_people(',', line_ending: :lf)
   out.write_row(["entry", "date", "kind", "department", "id", "account", "debit", "credit"])
-  for index, entry in entries.filter(each => each.lines.any(line => line.1 != 0)) {
-    for (account, amount) in entry.lines.filter(line => line.1 != 0) {
+  for index, entry in entries.filter(each => each.lines.any(line => line.2 != 0)) {
+    for (department, account, amount) in entry.lines.filter(line => line.2 != 0) {
       out.write_row([
         "{index + 1}",
         "{month.last_day()}",
         entry.kind,
-        entry.department,
+        department,
         entry.id,
         account,
         if amount > 0 { money.text(amount) } else { "" },
@@ -313,11 +347,11 @@ fn Books.results(self) -> Results {
     }
 
     out.end_row()
-    lines: List<(Text, i128)> = [
-      ("Depreciation expense", charged),
-      ("Accumulated depreciation", -charged),
+    lines: List<(Text, Text, i128)> = [
+      (department, "Depreciation expense", charged),
+      (department, "Accumulated depreciation", -charged),
     ]
-    entries.push(Entry { kind: "depreciation", department, id: "", lines })
+    entries.push(Entry { kind: "depreciation", id: "", lines })
     all.assets += count
     all.charged += charged
   }

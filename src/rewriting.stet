@@ -32,8 +32,8 @@ pub spec fn RowWriter.stamp(self) -> Stamp {
   Stamp { month: first_bytes(@month, @month_size), ending: first_bytes(@ending, @ending_size) }
 }
 
-// The cells before `start` that a change sets.
-pub data Head { cost: Cents? = none, salvage: Cents? = none }
+// The cells before `start` that a change sets. A department has any quotes that it needs.
+pub data Head { department: [u8]? = none, cost: Cents? = none, salvage: Cents? = none }
 
 // A cell and its comma, with this amount or else as it was.
 spec fn amount_cell(row: Row, column: Column, amount: Cents?) -> [u8] {
@@ -44,7 +44,9 @@ spec fn amount_cell(row: Row, column: Column, amount: Cents?) -> [u8] {
 // The cells from `id` to `salvage`, and a comma.
 pub spec fn new_head(row: Row, head: Head) -> [u8] {
   opaque
-  row.between(row.position(Int(Column.id)), row.position(Int(Column.cost)))
+  row.between(row.position(Int(Column.id)), row.position(Int(Column.department)))
+    + (head.department else row.as_written(Int(Column.department)))
+    + ","
     + amount_cell(row, :cost, head.cost)
     + amount_cell(row, :salvage, head.salvage)
 }
@@ -131,11 +133,17 @@ pub fn RowWriter.write_head(edit self, row: Row, head: Head) {
   claim @text() == (old self).text() + new_head(row, head) and @stamp() == (old self).stamp()
 
   // The room that's been made doesn't count these cells' growth.
-  @bytes.grow_by(2 * most_amount_size, 0)
+  department = head.department else row.written(Int(Column.department), Int(Column.department))
+  @bytes.grow_by(department.size + 2 * most_amount_size, 0)
   edit out = @bytes[..]
-  var at =
-    put(edit out, @size, row.text[row.start_of(Int(Column.id))..row.start_of(Int(Column.cost))])
-  at = put_amount_cell(edit out, at, row, :cost, head.cost)
+  var at = put(
+    edit out,
+    @size,
+    row.text[row.start_of(Int(Column.id))..row.start_of(Int(Column.department))],
+  )
+  at = put(edit out, at, department)
+  out[at] = ','
+  at = put_amount_cell(edit out, at + 1, row, :cost, head.cost)
   @size = put_amount_cell(edit out, at, row, :salvage, head.salvage)
 }
 

@@ -61,7 +61,7 @@ fn Maker.life(edit self) -> Text {
 }
 
 // What an asset's changes have to allow for.
-data Standing { cost: Int, salvage: Int, accumulated: Int = 0 }
+data Standing { department: Text, cost: Int, salvage: Int, accumulated: Int = 0 }
 
 // Returns the cells from `id` to `rate` too.
 fn Maker.terms(edit self, id: Str) -> (List<Text>, Standing) {
@@ -87,11 +87,11 @@ fn Maker.terms(edit self, id: Str) -> (List<Text>, Standing) {
     method,
     rate,
   ]
-  (cells, Standing { cost, salvage })
+  (cells, Standing { department, cost, salvage })
 }
 
 // Returns the row for an action, up to `proceeds`, or none if there's no room for it. If it
-// `is_wrong`, it goes a cent too far.
+// `is_wrong`, it goes a cent too far, or moves the asset nowhere.
 fn Maker.change(
   edit self,
   action: Str,
@@ -100,7 +100,10 @@ fn Maker.change(
   is_wrong: Bool,
 ) -> List<Text>? {
   var department = "", cost = "", salvage = "", life = "", proceeds = ""
-  if action == "improve" {
+  if action == "move" {
+    department = if is_wrong { asset.department } else { @pick(departments) }
+    if department == asset.department and not is_wrong { department.add(", new".repeat(40)) }
+  } else if action == "improve" {
     cents = if is_wrong { Int.max_value() - max(asset.cost - 1, 0) } else { 1 + @cents() }
     cost = @amount(cents)
     if not is_wrong { asset.cost += cents }
@@ -183,7 +186,7 @@ pub fn generate(seed: u64, count: Size, is_wrong: Bool) -> Sample {
     // An asset's changes are made in the order that they apply, and listed in any.
     var rows = List<Text>()
     for _ in 0..if mistake == 2 and number == wrong_row { 4 } else { 1 } {
-      for action in ["improve", "revise", "writedown", "sell"] {
+      for action in ["move", "improve", "revise", "writedown", "sell"] {
         if rng.below(if number == wrong_row or number % 8 == 0 { 2 } else { 6 }) != 0 { continue }
         goes_too_far = mistake >= 7 and number >= wrong_row and rng.below(3) == 0
         change = maker.change(action, id, edit asset, goes_too_far) else continue

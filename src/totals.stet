@@ -65,9 +65,15 @@ pub spec fn opening_share(figure: Figure, asset: Asset, origin: Origin) -> Int {
   if is_its_figure { asset.cost - asset.accumulated } else { 0 }
 }
 
-// What its changes add.
+// What it adds by moving to another department.
+pub spec fn leaving_share(figure: Figure, asset: Asset) -> Int {
+  if figure is :moved_out { asset.cost - asset.accumulated } else { 0 }
+}
+
+// What its changes add, in the department that they leave it in.
 pub spec fn changed_share(figure: Figure, effect: Effect) -> Int {
   match figure {
+    :moved_in => if effect.change.destination is none { 0 } else { effect.before.book_value() }
     :improved => effect.change.improvement
     :written_down => effect.change.writedown
     :sold => effect.sold.cost - effect.sold.accumulated
@@ -105,18 +111,42 @@ pub inline fn Movement.keep(edit self, asset: Asset, origin: Origin, charge: Cha
   @cost += asset.cost
 }
 
-// Counts an asset that has changes. If none of it is kept, its charge is ignored.
+pub fn Movement.move_out(edit self, asset: Asset, origin: Origin) {
+  claim every figure: Figure {
+    @figure(figure)
+      == (old self).figure(figure)
+        + opening_share(figure, asset, origin)
+        + leaving_share(figure, asset)
+  }
+
+  if origin is :held { @opening += asset.book_value() } else { @bought += asset.book_value() }
+  @moved_out += asset.book_value()
+}
+
+// Counts an asset in the department that its changes leave it in. If none of it is kept, its charge
+// is ignored.
 pub fn Movement.change(edit self, effect: Effect, origin: Origin, charge: Charge) {
   claim every figure: Figure {
     @figure(figure)
       == (old self).figure(figure)
-        + opening_share(figure, effect.before, origin)
+        + (if effect.change.destination is none {
+          opening_share(figure, effect.before, origin)
+        } else {
+          0
+        })
         + changed_share(figure, effect)
         + if effect.kept is some(kept) { closing_share(figure, kept, charge) } else { 0 }
   }
 
   book_value = effect.before.book_value()
-  if origin is :held { @opening += book_value } else { @bought += book_value }
+  if effect.change.destination is not none {
+    @moved_in += book_value
+  } else if origin is :held {
+    @opening += book_value
+  } else {
+    @bought += book_value
+  }
+
   @improved += effect.change.improvement
   @written_down += effect.change.writedown
   @sold += effect.sold.cost - effect.sold.accumulated
@@ -203,6 +233,8 @@ fn Totals.find_or_add(edit self, department: [u8]) -> Size {
 
   number
 }
+
+pub inline fn Totals.name(self, number: Size) -> [u8] { @departments.get(number) }
 
 pub inline fn Totals.at(self, number: Size) -> edit Movement { @movements[number] }
 
