@@ -10,6 +10,11 @@ const rows = """
 const change_rows = """
   sell,T1,,,,,,,,45000
   revise,"D1",,,,,36,,,
+  move,P1,"Lab",,,,,,,
+  improve,P1,,900,,,,,,
+  revise,P1,,,50,,,,,
+  writedown,P1,,99.99,,,,,,
+  sell,P1,,5000,,,,,,10
   buy,V1,Fleet,30000.00,0,2027-01-20,60,straight,,
 
   """

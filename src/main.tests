@@ -293,6 +293,99 @@ test "a move to the asset's own department is refused, with quotes or without" w
   })
 }
 
+test "one asset may have every change in a month, and next month opens where that one closed"
+    with scenarios {
+  change_rows = """
+    sell,T,,15000,,,,,,9000
+    writedown,T,,3200,,,,,,
+    revise,T,,,3000,,,,,
+    improve,T,,12000,,,,,,
+    move,T,Plant,,,,,,,
+    """
+  with_tool(() => {
+    expect close_rows(truck, change_rows)
+      == CommandResult { stdout: "2027-01: charged 770.83 on 1 asset\n" }
+    expect rows_of("jan/register.csv")
+      == "T,Plant,45000.00,2250.00,2025-01-01,60,straight,,15770.83,770.83,2027-01"
+    expect rows_of("jan/departments.csv") == """
+      Fleet,0,31200.00,0.00,0.00,0.00,0.00,0.00,31200.00,0.00,0.00,0.00,0.00
+      Plant,1,0.00,0.00,10000.00,770.83,29229.17,31200.00,0.00,12000.00,3200.00,45000.00,15770.83
+      """
+    expect rows_of("jan/journal.csv") == """
+      1,2027-01-31,move,Plant,T,Equipment,48000.00,
+      1,2027-01-31,move,Fleet,T,Accumulated depreciation,16800.00,
+      1,2027-01-31,move,Fleet,T,Equipment,,48000.00
+      1,2027-01-31,move,Plant,T,Accumulated depreciation,,16800.00
+      2,2027-01-31,improvement,Plant,T,Equipment,12000.00,
+      2,2027-01-31,improvement,Plant,T,Accounts payable,,12000.00
+      3,2027-01-31,writedown,Plant,T,Impairment loss,3200.00,
+      3,2027-01-31,writedown,Plant,T,Accumulated depreciation,,3200.00
+      4,2027-01-31,sale,Plant,T,Accounts receivable,9000.00,
+      4,2027-01-31,sale,Plant,T,Accumulated depreciation,5000.00,
+      4,2027-01-31,sale,Plant,T,Loss on sale,1000.00,
+      4,2027-01-31,sale,Plant,T,Equipment,,15000.00
+      5,2027-01-31,depreciation,Plant,,Depreciation expense,770.83,
+      5,2027-01-31,depreciation,Plant,,Accumulated depreciation,,770.83
+      """
+
+    write_file(
+      "february.csv",
+      "{changes_header}\nmove,T,\"R&D, west\",,,,,,,\nwritedown,T,,2000,,,,,,\n",
+    )
+    expect run_command("jan/register.csv --month 2027-02 --changes february.csv --out feb")
+      == CommandResult { stdout: "2027-02: charged 713.69 on 1 asset\n" }
+    expect rows_of("feb/register.csv")
+      == `T,"R&D, west",45000.00,2250.00,2025-01-01,60,straight,,18484.52,713.69,2027-02`
+    expect rows_of("feb/departments.csv").starts_with("Plant,0,29229.17,")
+  })
+}
+
+test "changes follow a purchase, and an improvement after the life's end is charged at once"
+    with scenarios {
+  rows = """
+    A,Ops,1200,0,2025-01-01,24,straight,,1200.00,50.00,2026-12
+    B,Ops,1200,0,2025-01-01,24,straight,,1200.00,50.00,2026-12
+    C,Ops,12000,0,2026-07-01,60,declining,24,1200.00,,2026-12
+    D,Ops,7800,0,2027-01-01,12,digits,,0,,
+    """
+  change_rows = """
+    improve,A,,600,,,,,,
+    improve,B,,600,,,,,,
+    revise,B,,,,,36,,,
+    improve,C,,1200,,,,,,
+    writedown,D,,1300,,,,,,
+    move,N,Lab,,,,,,,
+    improve,N,,600,,,,,,
+    buy,N,Ops,1200,0,2027-01-01,12,straight,,
+    """
+  with_tool(() => {
+    write_file("in.csv", "{header}\n{rows}")
+    write_file("changes.csv", "{changes_header}\n{change_rows}")
+    expect run_command("{close_january} --changes changes.csv{each("", " --plain")}")
+      == CommandResult { stdout: "2027-01: charged 2040.00 on 5 assets\n" }
+    expect rows_of("jan/register.csv") == """
+      A,Ops,1800.00,0,2025-01-01,24,straight,,1800.00,600.00,2027-01
+      B,Ops,1800.00,0,2025-01-01,36,straight,,1250.00,50.00,2027-01
+      C,Ops,13200.00,0,2026-07-01,60,declining,24,1440.00,240.00,2027-01
+      D,Ops,7800,0,2027-01-01,12,digits,,2300.00,1000.00,2027-01
+      N,Lab,1800.00,0,2027-01-01,12,straight,,150.00,150.00,2027-01
+      """
+    expect rows_of("jan/journal.csv").lines()[..4].join("\n") == """
+      1,2027-01-31,purchase,Ops,N,Equipment,1200.00,
+      1,2027-01-31,purchase,Ops,N,Accounts payable,,1200.00
+      2,2027-01-31,move,Lab,N,Equipment,1200.00,
+      2,2027-01-31,move,Ops,N,Equipment,,1200.00
+      """
+  })
+}
+
+test "a repeated id is reported before a change that one of its rows can't have" with scenarios {
+  with_tool(() => {
+    expect close_rows(truck, "writedown,T,,2,,,,,,\nbuy,T,Fleet,1,0,2027-01-20,60,straight,,")
+      == CommandResult { exit_code: 1, stderr: "depreciate: more than one asset has the id T\n" }
+  })
+}
+
 test "a thousand purchases all reach the journal" with scenarios {
   with_tool(() => {
     write_file("in.csv", "{header}\n")

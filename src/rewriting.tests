@@ -39,3 +39,19 @@ test "there's room for a row that grows as much as any can" {
   expect out.finish().utf8_lossy()
     == "A,B,{amount},0,2026-03-31,{most},digits,,{amount},{amount},2027-01\r\n".repeat(50)
 }
+
+test "so is there if a change sets every cell that it can, to the longest that it can" {
+  var out = RowWriter([], "2027-01", "\r\n")
+  (line, most) = ("A,B,1,0,2026-03-31,1,digits,,0,,\n", Int.max_value())
+  department = "d".repeat(each(1, 5000))
+  out.make_room(50, 50 * line.size)
+  cells.each_row(line.repeat(50), Column.all.size, row => {
+    asset = Asset { ..register.read_asset(row, ""), cost: most, accumulated: most, life: most }
+    out.write_head(row, Head { department: department.bytes, cost: most, salvage: most })
+    out.write(row, asset, Charge { cents: most }, true, first: :start)
+  })
+
+  both = "{money.text(most)},{money.text(most)}"
+  expect out.finish().utf8_lossy()
+    == "A,{department},{both},2026-03-31,{most},digits,,{both},2027-01\r\n".repeat(50)
+}
