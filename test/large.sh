@@ -57,3 +57,19 @@ cat mixed.csv | "$PROGRAM" /dev/stdin --month 2027-01 --changes changes.csv --ou
 diff -r mixed piped
 grep -qF 'on 2,010,000 assets' summary
 test "$(grep -c ',sale,.*,Equipment,' mixed/journal.csv)" = 10000
+rm -r mixed.csv mixed piped plain
+
+# Moving every asset changes no charge. The company's totals stay too, but for equal moves in and out.
+awk -F, 'NR == 1 { print "action,id,department,cost,salvage,start,life,method,rate,proceeds" }
+  NR > 1 { printf "move,%s,D%d,,,,,,,\n", $1, (substr($2, 2) + 1 + NR % 300) % 700 }' in.csv > moves.csv
+"$PROGRAM" in.csv --month 2027-01 --changes moves.csv --out moved > summary
+test "$(tr -d . < summary)" = "2027-01: charged $cents on 2,000,000 assets"
+test "$(cut -d, -f1,3- simd/register.csv | cksum)" = "$(cut -d, -f1,3- moved/register.csv | cksum)"
+test "$(cut -d, -f3 moves.csv | cksum)" = "$(cut -d, -f2 moved/register.csv | cksum)"
+total() { tr -d . < "$1/departments.csv" | awk -F, "NR > 1 { sum += \$$2 } END { printf \"%.0f\", sum }"; }
+for column in 2 3 4 5 6 7 10 11 12 13; do
+  test "$(total simd $column)" = "$(total moved $column)"
+done
+test "$(total moved 8)" = "$(total simd 3)"
+test "$(total moved 9)" = "$(total simd 3)"
+test "$(grep -c ',move,' moved/journal.csv)" = 8000000
