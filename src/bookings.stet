@@ -2,7 +2,7 @@
 import ./assets { Asset, Charge, Month }
 import ./cells { Row }
 import ./changes { Changes }
-import ./effects { Effect }
+import ./effects { Change, Effect }
 import ./journal { Account, Kind }
 import ./rewriting { Head, Stamp }
 import ./scanning { Rows }
@@ -43,13 +43,19 @@ pub spec fn Booking.in_register(
 ) -> [u8] {
   opaque
   asset = @kept() else return []
-  charge = @charge(month)
-  method = if charge.switches { assets.Method.switched } else { asset.method }
-  is_revised = @effect is some(effect) and effect.change.new_life is not none
-  terms = if is_revised or charge.switches { some((asset.life, method)) } else { none }
-  accumulated = asset.accumulated + charge.cents
-  effect = @effect else return rewriting.new_row(row, :id, accumulated, charge, terms, stamp)
-  change = effect.change
+  change = @effect?.change else Change {}
+  changed_row(row, given, change, asset.after(@charge(month)), @charge(month), stamp)
+}
+
+// The new row for what's kept of an asset, which has the change and the month's charge in it.
+pub spec fn changed_row(
+  row: Row,
+  given: Changes,
+  change: Change,
+  asset: Asset,
+  charge: Charge,
+  stamp: Stamp,
+) -> [u8] {
   is_part_sold = change.proceeds is not none
   head = Head {
     department: given.written_destination(change),
@@ -57,7 +63,14 @@ pub spec fn Booking.in_register(
     salvage: if change.new_salvage is not none or is_part_sold { asset.salvage } else { none },
   }
 
-  rewriting.new_head(row, head) + rewriting.new_row(row, :start, accumulated, charge, terms, stamp)
+  has_new_terms = change.new_life is not none or charge.switches
+  terms = if has_new_terms { some((asset.life, asset.method)) } else { none }
+  if head == Head {} {
+    return rewriting.new_row(row, :id, asset.accumulated, charge, terms, stamp)
+  }
+
+  rewriting.new_head(row, head)
+    + rewriting.new_row(row, :start, asset.accumulated, charge, terms, stamp)
 }
 
 pub spec fn Booking.in_totals(

@@ -1,5 +1,5 @@
 // The file of a month's purchases and sales, and of what happens to assets in between.
-import ./assets { Asset, Cents }
+import ./assets { Asset, Cents, Life }
 import ./cells { Flaw, Row }
 import ./effects { Action, Change, Effect, Objection }
 import ./ids { Keys }
@@ -17,6 +17,26 @@ fn column_names() -> List<Text> {
   all + ["proceeds"]
 }
 
+// What a row that isn't a purchase asks for.
+type Step =
+  | move(destination: Size)
+  | improve(Cents)
+  | revise(Life?, salvage: Cents?)
+  | writedown(Cents)
+  | sell(proceeds: Cents, part: Cents?)
+  | unreadable(Action)
+
+inline fn Step.action(self) -> Action {
+  match self {
+    :move(_) => :move
+    :improve(_) => :improve
+    :revise(_, _) => :revise
+    :writedown(_) => :writedown
+    :sell(_, _) => :sell
+    :unreadable(action) => action
+  }
+}
+
 type Line = Int where it >= 1
 
 const action_count = Action.all.size
@@ -28,11 +48,36 @@ fn Listed.first_line(self) -> Int {
   @lines.filter(line => line != 0).min() else panic("an asset is only listed by a line")
 }
 
+// Sets the step's own part of the change, and no other.
+inline fn Listed.with_step(take self, line: Line, step: Step) -> Listed {
+  @lines[Int(step.action())] = line
+  @change = match step {
+    :move(destination) => Change { ..@change, destination }
+    :improve(improvement) => Change { ..@change, improvement }
+    :revise(new_life, new_salvage) => Change { ..@change, new_life, new_salvage }
+    :writedown(writedown) => Change { ..@change, writedown }
+    :sell(proceeds, part) => Change { ..@change, proceeds, part }
+    :unreadable(_) => @change
+  }
+
+  self
+}
+
+// Most assets have just one step, which takes a third of the memory.
+type Stored = one(Line, Step) | several(Box<Listed>)
+
+inline fn Stored.listed(self) -> Listed {
+  match self {
+    :one(line, step) => Listed {}.with_step(line, step)
+    :several(all) => all.value
+  }
+}
+
 // All but the purchases. Each asset that has any has a number, which is its id's in `ids`.
 pub type Changes {
   file: Text = "",
   ids: Names = Names(),
-  list: List<Listed> = [],
+  list: List<Stored> = [],
   destinations: Names = Names(),  // the moves' departments, as they're written
 
   // Each id sets three bits of one word, so that nearly every other id is ruled out by one load.
@@ -48,8 +93,8 @@ pub fn parse_header(line: [u8], register_header: Header) -> Header {
   fail Flaw { at: 0, message: "any columns after proceeds have to be the register's after closed" }
 }
 
-// One row that isn't a purchase. Its change has only what its action sets.
-data Edit { line: Line, id_end: Size, id_hash: u64, action: Action, change: Change = Change {} }
+// One row that isn't a purchase.
+data Edit { line: Line, id_end: Size, id_hash: u64, step: Step }
 
 // What one piece of the file says, up to any mistake. Pieces can be read on all cores.
 pub type Part {
@@ -106,16 +151,22 @@ fn Part.add_purchase(edit self, row: Row, ending: Str) {
 fn Part.add_edit(edit self, row: Row, action: Action, line: Line) {
   id = row.cell(Int(Column.id))
   @edited_ids.extend(id)
-  @edits.push(Edit { line, id_end: @edited_ids.size, id_hash: names.hash(id), action })
-  @edits[@edits.size - 1].change = match action {
+  @edits.push(Edit {
+    line,
+    id_end: @edited_ids.size,
+    id_hash: names.hash(id),
+    step: :unreadable(action),
+  })
+
+  @edits[@edits.size - 1].step = match action {
     :buy => panic("a purchase becomes a row of the register")
-    :move => Change { destination: add_name(edit @destinations, read_department(row)) }
-    :improve => Change { improvement: read_cost(row) }
+    :move => :move(add_name(edit @destinations, read_department(row)))
+    :improve => :improve(read_cost(row))
     :revise => read_revision(row)
-    :writedown => Change { writedown: read_cost(row) }
-    :sell => Change {
-      part: if row.is_blank(Int(Column.cost)) { none } else { read_cost(row) },
-      proceeds: register.read_amount(row, proceeds_column, "proceeds"),
+    :writedown => :writedown(read_cost(row))
+    :sell => {
+      part = if row.is_blank(Int(Column.cost)) { none } else { some(read_cost(row)) }
+      :sell(register.read_amount(row, proceeds_column, "proceeds"), part)
     }
   }
 }
@@ -135,16 +186,13 @@ fn read_cost(row: Row) -> Cents {
   cents
 }
 
-fn read_revision(row: Row) -> Change {
-  var change = Change {}
-  salvage = Int(Column.salvage)
-  if not row.is_blank(salvage) {
-    change.new_salvage = register.read_amount(row, salvage, "salvage")
-  }
-
-  if not row.is_blank(Int(Column.life)) { change.new_life = register.read_life(row) }
-  if change == Change {} { fail row.flaw("life is blank, and so is salvage") }
-  change
+fn read_revision(row: Row) -> Step {
+  index = Int(Column.salvage)
+  var salvage: Cents? = none, life: Life? = none
+  if not row.is_blank(index) { salvage = register.read_amount(row, index, "salvage") }
+  if not row.is_blank(Int(Column.life)) { life = register.read_life(row) }
+  if life is none and salvage is none { fail row.flaw("life is blank, and so is salvage") }
+  :revise(life, salvage)
 }
 
 // A cell that an action would ignore is likely a mistake, such as a new cost on a revision.
@@ -180,7 +228,7 @@ pub fn Gathered.add(edit self, take part: Part) {
 
   var start: Size = 0
   for edit each in part.edits {
-    if edit each.change.destination is some(number) {
+    if edit each.step is :move(number) {
       number = add_name(edit @changes.destinations, part.destinations.get(number))
     }
 
@@ -203,63 +251,28 @@ pub fn Gathered.finish(take self) -> (Changes, Deque<Piece>) {
   (take @changes, take @purchases)
 }
 
-// The part of a change that one action sets.
-spec fn step_of(change: Change, action: Action) -> Change {
-  match action {
-    :buy => Change {}
-    :move => Change { destination: change.destination }
-    :improve => Change { improvement: change.improvement }
-    :revise => Change { new_life: change.new_life, new_salvage: change.new_salvage }
-    :writedown => Change { writedown: change.writedown }
-    :sell => Change { proceeds: change.proceeds, part: change.part }
-  }
-}
-
-inline fn Listed.add(edit self, each: Edit) {
-  @lines[Int(each.action)] = each.line
-  match each.action {
-    :buy => {}
-    :move => @change.destination = each.change.destination
-    :improve => @change.improvement = each.change.improvement
-    :revise => {
-      @change.new_life = each.change.new_life
-      @change.new_salvage = each.change.new_salvage
-    }
-    :writedown => @change.writedown = each.change.writedown
-    :sell => {
-      @change.proceeds = each.change.proceeds
-      @change.part = each.change.part
-    }
-  }
-}
-
 fn Changes.add(edit self, id: [u8], each: Edit) {
-  // The row goes to this id's change, as what its action says, and never replaces another.
+  // The step goes to this id's change, as what its action says, and never replaces another.
   claim if succeeds {
     any number in 0..@list.size {
-      was = (old @list).get(number) else Listed {}
-      now = @list[number]
+      was = (old @list).get(number)?.listed() else Listed {}
       @ids.all.get(number) == id
         and (every other in 0..old @list.size {
           other == number or @list.get(other) == (old @list)[other]
         })
-        and was.lines[Int(each.action)] == 0
-        and every action: Action {
-          step_of(now.change, action)
-              == step_of(if action == each.action { each.change } else { was.change }, action)
-            and now.lines[Int(action)]
-              == if action == each.action { each.line } else { was.lines[Int(action)] }
-        }
+        and was.lines[Int(each.step.action())] == 0
+        and @list[number].listed() == was.with_step(each.line, each.step)
     }
   }
 
   number = @ids.add(id, each.id_hash)
-  if number == @list.size { @list.push(Listed {}) }
-  if @list[number].lines[Int(each.action)] != 0 {
-    fail Refusal { file: @file, line: each.line, message: "this asset is {each.action.done} twice" }
+  if number == @list.size { return @list.push(:one(each.line, each.step)) }
+  (listed, action) = (@list[number].listed(), each.step.action())
+  if listed.lines[Int(action)] != 0 {
+    fail Refusal { file: @file, line: each.line, message: "this asset is {action.done} twice" }
   }
 
-  @list[number].add(each)
+  @list[number] = :several(Box.of(listed.with_step(each.line, each.step)))
 }
 
 inline fn filter_word(bits: u64, size: Size) -> Size { Int(bits.mul_high(u64(size))) }
@@ -290,7 +303,9 @@ pub inline fn Changes.may_have(self, bits: u64) -> Bool {
 pub inline fn Changes.prefetch_change(self, bits: u64) { @ids.prefetch(bits) }
 
 pub spec fn Changes.has_at(self, number: Int, id: [u8], change: Change) -> Bool {
-  0 <= number < @list.size and @ids.all.get(number) == id and @list[number].change == change
+  0 <= number < @list.size
+    and @ids.all.get(number) == id
+    and @list[number].listed().change == change
 }
 
 pub spec fn Changes.has(self, id: [u8], change: Change) -> Bool {
@@ -300,7 +315,7 @@ pub spec fn Changes.has(self, id: [u8], change: Change) -> Bool {
 // Returns the number of the asset's change. `bits` has to be the id's hash.
 pub inline fn Changes.find(self, id: [u8], bits: u64) -> Size? { @ids.find(id, bits) }
 
-pub fn Changes.get(self, number: Size) -> Change { @list[number].change }
+inline fn Changes.get(self, number: Size) -> Change { @list[number].listed().change }
 
 pub spec fn Changes.written_destination(self, change: Change) -> [u8]? {
   @destinations.all.get(try change.destination)
@@ -331,7 +346,7 @@ pub fn Changes.check_applied(self, is_applied: [Bool], objections: [(Size, Objec
   claim succeeds == every is_done in is_applied { is_done }
 
   number = is_applied.find(false) else return
-  listed = @list[number]
+  listed = @list[number].listed()
   if objections.first_where(each => each.0 == number) is some((_, objection)) {
     line = listed.lines[Int(objection.action)]
     fail Refusal { file: @file, line, message: objection.message }

@@ -503,10 +503,21 @@ fn write_changed(
   asset: Asset,
   charge: Charge,
 ) {
+  claim out.text()
+    == (old out).text() + bookings.changed_row(row, given, change, asset, charge, (old out).stamp())
+  claim out.stamp() == (old out).stamp()
+
   var head = Head { department: given.destination(change) }
   is_part_sold = change.proceeds is not none
   if change.improvement > 0 or is_part_sold { head.cost = asset.cost }
   if change.new_salvage is not none or is_part_sold { head.salvage = asset.salvage }
-  out.write_head(row, head)
-  out.write(row, asset, charge, change.new_life is not none, first: :start)
+  has_head = head != Head {}
+  if has_head { out.write_head(row, head) }
+  out.write(
+    row,
+    asset,
+    charge,
+    change.new_life is not none,
+    first: if has_head { :start } else { :id },
+  )
 }
