@@ -149,7 +149,7 @@ const letters_and_digits = ascii_set_where(c => c is 'a'..='z' | 'A'..='Z' | '0'
 // The csv library writes these names as they are: words of letters and digits, with one space,
 // dash, point, slash or underscore between each two. It quotes a leading ID, which can confuse
 // Excel.
-fn is_simple(name: [u8]) -> Bool {
+pub fn is_simple(name: [u8]) -> Bool {
   var is_after_word = false
   for byte in name {
     is_in_word = letters_and_digits.has(byte)

@@ -3,6 +3,7 @@ import csv
 import ./assets { Asset, Charge }
 import ./cells
 import ./effects { Effect }
+import ./journal
 import ./money { Total }
 import ./names { Names, Outline }
 
@@ -332,33 +333,50 @@ pub fn Totals.by_name(self) -> List<([u8], read Movement)> {
   all
 }
 
+fn Movement.amounts(self) -> [Total; 11] {
+  [
+    @opening,
+    @bought,
+    @sold,
+    @charged,
+    @closing,
+    @moved_in,
+    @moved_out,
+    @improved,
+    @written_down,
+    @cost,
+    @accumulated(),
+  ]
+}
+
+const header = "department,assets,opening,bought,sold,charged,closing,"
+  + "moved_in,moved_out,improved,written_down,cost,accumulated\n"
+
 pub fn Totals.to_csv(self) -> Text {
-  var out = csv.Writer.for_people(',', line_ending: :lf)
-  out.write_row([
-    "department", "assets", "opening", "bought", "sold", "charged", "closing", "moved_in",
-    "moved_out", "improved", "written_down", "cost", "accumulated",
-  ])
+  var out = Text(header)
   for (name, movement) in @by_name() {
-    out.write_cell(cells.value_of(name))
-    out.write_cell("{movement.assets}")
-    for total in [
-      movement.opening,
-      movement.bought,
-      movement.sold,
-      movement.charged,
-      movement.closing,
-      movement.moved_in,
-      movement.moved_out,
-      movement.improved,
-      movement.written_down,
-      movement.cost,
-      movement.accumulated(),
-    ] {
-      out.write_cell(money.text(total))
+    if journal.is_simple(name) {
+      add_simple_row(edit out, name, movement)
+      continue
     }
 
-    out.end_row()
+    var writer = csv.Writer.for_people(',', line_ending: :lf)
+    writer.write_cell(cells.value_of(name))
+    writer.write_cell("{movement.assets}")
+    for total in movement.amounts() { writer.write_cell(money.text(total)) }
+    writer.end_row()
+    out.add(writer.take_text())
   }
 
-  out.take_text()
+  out
+}
+
+// The csv library would look at every cell, and then write the same.
+fn add_simple_row(edit out: Text, name: [u8], movement: Movement) {
+  out.add("{cells.value_of(name)},{movement.assets}")
+  for total in movement.amounts() {
+    if total == 0 { out.add(",0.00") } else { out.add(",{money.text(total)}") }
+  }
+
+  out.push('\n')
 }
