@@ -81,10 +81,13 @@ pub spec fn Booking.in_totals(
   origin: Origin,
 ) -> Int {
   opaque
-  before = totals.opening_share(figure, @asset, origin)
-    + (if @is_moved() { totals.leaving_share(figure, @asset) } else { 0 })
-  after = (if @effect is some(effect) { totals.changed_share(figure, effect) } else { 0 })
-    + (if @kept() is some(kept) { totals.closing_share(figure, kept, @charge(month)) } else { 0 })
+  charge = @charge(month)
+  (before, after) = if @effect is some(effect) {
+    (totals.share_before(figure, effect, origin), totals.share_after(figure, effect, charge))
+  } else {
+    (totals.opening_share(figure, @asset, origin), totals.closing_share(figure, @asset, charge))
+  }
+
   (if department == @department { before } else { 0 })
     + (if department == @home() { after } else { 0 })
 }
@@ -127,30 +130,59 @@ pub spec fn in_purchases(all: [Booking], account: Account) -> Int {
   all.sum(booking => journal.purchase_net(account, booking.asset.cost))
 }
 
+// What it adds to a figure of the whole company.
+spec fn Booking.in_all(self, figure: Figure, month: Month, origin: Origin) -> Int {
+  @in_totals(@department, figure, month, origin)
+    + if @home() == @department { 0 } else { @in_totals(@home(), figure, month, origin) }
+}
+
 // The journal moves the value of the equipment by just what the totals do. A purchase's row has no
 // charges yet, which is only tested.
 pub proof fn journal_agrees_with_totals(booking: Booking, month: Month, origin: Origin) {
   require booking.is_consistent(), origin is :held or booking.asset.accumulated == 0
 
-  spec department = booking.department
-  spec charged = booking.in_totals(department, :charged, month, origin)
+  spec charged = booking.in_all(:charged, month, origin)
   claim (if origin is :bought { journal.purchase_net(:equipment, booking.asset.cost) } else { 0 })
       + Kind.all.sum(kind => booking.in_journal(kind, :equipment))
       + Kind.all.sum(kind => booking.in_journal(kind, :accumulated))
       + journal.depreciation_net(:accumulated, charged)
-    == booking.in_totals(department, :closing, month, origin)
-      - booking.in_totals(department, :opening, month, origin)
+    == booking.in_all(:closing, month, origin) - booking.in_all(:opening, month, origin)
 }
 
 // Whatever its changes, what's kept of an asset gains no value but its improvement, and isn't left
-// below its leftover value.
-pub proof fn keeps_leftover_value(booking: Booking, month: Month, origin: Origin) {
-  require booking.is_consistent()
+// below its leftover value. At the end of its life, its charges and write-downs have taken it
+// there.
+pub proof fn keeps_leftover_value(booking: Booking, kept: Asset, month: Month, origin: Origin) {
+  require booking.is_consistent(), booking.kept() == kept
 
   spec asset = booking.asset
-  claim if booking.kept() is some(kept) {
-    kept.salvage
-      <= booking.in_totals(booking.home(), :closing, month, origin)
-      <= asset.cost + (booking.effect?.change.improvement else 0) - asset.accumulated
+  claim kept.salvage
+    <= booking.in_all(:closing, month, origin)
+    <= asset.cost + (booking.effect?.change.improvement else 0) - asset.accumulated
+  claim if month >= kept.start + kept.life - 1 {
+    booking.in_all(:accumulated, month, origin) == kept.cost - kept.salvage
+  }
+
+  prove booking.charge(month) == kept.charge_for(month)
+}
+
+// A move alone changes no charge, and none of the company's figures but the moves in and out.
+pub proof fn move_changes_nothing_else(
+  moved: Booking,
+  destination: Size,
+  month: Month,
+  origin: Origin,
+) {
+  require moved.is_consistent(), moved.effect?.change == Change { destination }
+
+  spec unmoved = Booking { asset: moved.asset, department: moved.department }
+  claim moved.kept() == moved.asset and moved.charge(month) == unmoved.charge(month)
+  claim every figure: Figure {
+    moved.in_all(figure, month, origin)
+      == if figure is :moved_in | :moved_out {
+        moved.asset.book_value()
+      } else {
+        unmoved.in_all(figure, month, origin)
+      }
   }
 }

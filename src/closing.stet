@@ -369,6 +369,7 @@ fn Closer.apply_changes(
   proved require agrees(@notes, [], @batch, all) and are_rising(@suspects)
   proved require every booking in all { booking.effect is none }
   claim agrees(@notes, @changed, @batch, all) and has_own_changes(all, old all, rows, given)
+  claim @totals.is_after_naming(old @totals)
   claim every number in applied {
     (old applied).has(number) or is_booked(given, number, rows, all)
   }
@@ -414,6 +415,7 @@ spec fn agrees(notes: [Note], changed: [Changed], batch: lanes.Batch, all: [Book
           and all[index].effect == changed[at].effect
           and all[index].destination == changed[at].department
           and changed[at].effect.before == all[index].asset
+          and all[index].home() == changed[at].department
       } else {
         all[index].effect is none
       }
@@ -469,11 +471,7 @@ simd fn Closer.book(
     (row, charge) = (rows.get(index), charges[index])
     if note.changed is some(at) {
       Changed { effect, department } = @changed[at]
-      if effect.change.destination is not none {
-        @totals.at(note.department).move_out(effect.before, origin)
-      }
-
-      @totals.at(department).change(effect, origin, charge)
+      @totals.add_effect(effect, note.department, department, origin, charge)
       trades.add_effect(effect, @totals.name(note.department), @totals.name(department), id_in(row))
       if effect.kept is some(kept) {
         write_changed(edit out, row, given, effect.change, kept.after(charge), charge)

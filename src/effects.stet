@@ -43,7 +43,7 @@ pub type Effect {
   // All that the asset had is either sold or kept.
   claim @before.cost + @change.improvement == @sold.cost + (@kept?.cost else 0)
   claim @before.accumulated + @change.writedown == @sold.accumulated + (@kept?.accumulated else 0)
-  claim @change.proceeds is not none or @sold == Sold {}
+  claim @sold.accumulated <= @sold.cost and (@change.proceeds is not none or @sold == Sold {})
 
 // The first step after any move that can't be taken, with each judged on what the earlier ones
 // left.

@@ -94,6 +94,18 @@ pub spec fn closing_share(figure: Figure, asset: Asset, charge: Charge) -> Int {
   }
 }
 
+// What an asset with changes adds in the department that it was in.
+pub spec fn share_before(figure: Figure, effect: Effect, origin: Origin) -> Int {
+  opening_share(figure, effect.before, origin)
+    + if effect.change.destination is none { 0 } else { leaving_share(figure, effect.before) }
+}
+
+// What it adds in the one that they leave it in.
+pub spec fn share_after(figure: Figure, effect: Effect, charge: Charge) -> Int {
+  changed_share(figure, effect)
+    + if effect.kept is some(kept) { closing_share(figure, kept, charge) } else { 0 }
+}
+
 // Counts an asset that has no changes, as it was before its charge.
 pub inline fn Movement.keep(edit self, asset: Asset, origin: Origin, charge: Charge) {
   claim @assets == old @assets + 1 and @charged == old @charged + charge.cents
@@ -112,7 +124,7 @@ pub inline fn Movement.keep(edit self, asset: Asset, origin: Origin, charge: Cha
   @cost += asset.cost
 }
 
-pub fn Movement.move_out(edit self, asset: Asset, origin: Origin) {
+fn Movement.move_out(edit self, asset: Asset, origin: Origin) {
   claim every figure: Figure {
     @figure(figure)
       == (old self).figure(figure)
@@ -126,7 +138,7 @@ pub fn Movement.move_out(edit self, asset: Asset, origin: Origin) {
 
 // Counts an asset in the department that its changes leave it in. If none of it is kept, its charge
 // is ignored.
-pub fn Movement.change(edit self, effect: Effect, origin: Origin, charge: Charge) {
+fn Movement.change(edit self, effect: Effect, origin: Origin, charge: Charge) {
   claim every figure: Figure {
     @figure(figure)
       == (old self).figure(figure)
@@ -238,6 +250,32 @@ fn Totals.find_or_add(edit self, department: [u8]) -> Size {
 pub inline fn Totals.name(self, number: Size) -> [u8] { @departments.get(number) }
 
 pub inline fn Totals.at(self, number: Size) -> edit Movement { @movements[number] }
+
+// Counts an asset that was in the department `old_number`, and that its changes leave in
+// `new_number`.
+pub fn Totals.add_effect(
+  edit self,
+  effect: Effect,
+  old_number: Size,
+  new_number: Size,
+  origin: Origin,
+  charge: Charge,
+) {
+  proved require effect.change.destination is not none or old_number == new_number
+  claim @names() == (old self).names()
+  claim every number: Int, figure: Figure {
+    @figure(number, figure)
+      == (old self).figure(number, figure)
+        + (if number == old_number { share_before(figure, effect, origin) } else { 0 })
+        + (if number == new_number { share_after(figure, effect, charge) } else { 0 })
+  }
+
+  if effect.change.destination is not none {
+    @movements[old_number].move_out(effect.before, origin)
+  }
+
+  @movements[new_number].change(effect, origin, charge)
+}
 
 pub fn Totals.add(edit self, take other: Totals) {
   // Nothing is lost or counted twice, and it all stays in its own department.
