@@ -92,10 +92,32 @@ pub spec fn Booking.in_totals(
     + (if department == @home() { after } else { 0 })
 }
 
-// The entries for its changes.
-pub spec fn Booking.in_journal(self, kind: Kind, account: Account) -> Int {
+// The name of a department, among those in the totals.
+spec fn name_of(number: Int, names: [List<u8>]) -> [u8] { names.get(number) else [] }
+
+// What the entries for its changes do to an account of the department `name`.
+pub spec fn Booking.in_journal(
+  self,
+  names: [List<u8>],
+  kind: Kind,
+  name: [u8],
+  account: Account,
+) -> Int {
   opaque
-  if @effect is some(effect) { journal.effect_net(effect, kind, account) } else { 0 }
+  effect = @effect else return 0
+  journal.effect_net(
+    effect,
+    name_of(@department, names),
+    name_of(@home(), names),
+    kind,
+    name,
+    account,
+  )
+}
+
+// The same for its purchase, if it's bought.
+spec fn Booking.in_purchases(self, names: [List<u8>], name: [u8], account: Account) -> Int {
+  journal.only_in(name_of(@department, names), name, journal.purchase_net(account, @asset.cost))
 }
 
 // The first `count` rows for the new month: each once and in order, without the sold ones.
@@ -122,12 +144,18 @@ pub spec fn in_totals(
   all.sum(booking => booking.in_totals(department, figure, month, origin))
 }
 
-pub spec fn in_journal(all: [Booking], kind: Kind, account: Account) -> Int {
-  all.sum(booking => booking.in_journal(kind, account))
+pub spec fn in_journal(
+  all: [Booking],
+  names: [List<u8>],
+  kind: Kind,
+  name: [u8],
+  account: Account,
+) -> Int {
+  all.sum(booking => booking.in_journal(names, kind, name, account))
 }
 
-pub spec fn in_purchases(all: [Booking], account: Account) -> Int {
-  all.sum(booking => journal.purchase_net(account, booking.asset.cost))
+pub spec fn in_purchases(all: [Booking], names: [List<u8>], name: [u8], account: Account) -> Int {
+  all.sum(booking => booking.in_purchases(names, name, account))
 }
 
 // What it adds to a figure of the whole company.
@@ -136,17 +164,69 @@ spec fn Booking.in_all(self, figure: Figure, month: Month, origin: Origin) -> In
     + if @home() == @department { 0 } else { @in_totals(@home(), figure, month, origin) }
 }
 
-// The journal moves the value of the equipment by just what the totals do. A purchase's row has no
-// charges yet, which is only tested.
-pub proof fn journal_agrees_with_totals(booking: Booking, month: Month, origin: Origin) {
+// What all of its entries do to an account of the department `name`.
+spec fn Booking.in_ledger(
+  self,
+  names: [List<u8>],
+  name: [u8],
+  account: Account,
+  month: Month,
+  origin: Origin,
+) -> Int {
+  charged = @in_totals(@home(), :charged, month, origin)
+  (if origin is :bought { @in_purchases(names, name, account) } else { 0 })
+    + Kind.all.sum(kind => @in_journal(names, kind, name, account))
+    + journal.only_in(name_of(@home(), names), name, journal.depreciation_net(account, charged))
+}
+
+// In every department, the journal takes out the cost and accumulated of the old row, if there was
+// one there, and puts in those of the new row, if there is one. A purchase's row has no charges
+// yet, which is only tested.
+pub proof fn journal_explains_register(
+  booking: Booking,
+  names: [List<u8>],
+  name: [u8],
+  month: Month,
+  origin: Origin,
+) {
   require booking.is_consistent(), origin is :held or booking.asset.accumulated == 0
 
-  spec charged = booking.in_all(:charged, month, origin)
-  claim (if origin is :bought { journal.purchase_net(:equipment, booking.asset.cost) } else { 0 })
-      + Kind.all.sum(kind => booking.in_journal(kind, :equipment))
-      + Kind.all.sum(kind => booking.in_journal(kind, :accumulated))
-      + journal.depreciation_net(:accumulated, charged)
-    == booking.in_all(:closing, month, origin) - booking.in_all(:opening, month, origin)
+  spec was_there = origin is :held and name_of(booking.department, names) == name
+  spec was = if was_there { some(booking.asset) } else { none }
+  spec now = if name_of(booking.home(), names) == name and booking.kept() is some(kept) {
+    some(kept.after(booking.charge(month)))
+  } else {
+    none
+  }
+
+  claim booking.in_ledger(names, name, :equipment, month, origin)
+    == (now?.cost else 0) - (was?.cost else 0)
+  claim booking.in_ledger(names, name, :accumulated, month, origin)
+    == (was?.accumulated else 0) - (now?.accumulated else 0)
+}
+
+// In every department, the journal moves the value of the equipment by just what the totals do.
+pub proof fn journal_agrees_with_totals(
+  booking: Booking,
+  names: [List<u8>],
+  department: Int,
+  month: Month,
+  origin: Origin,
+) {
+  require booking.is_consistent(), origin is :held or booking.asset.accumulated == 0
+
+  // No other department has its name.
+  spec name = name_of(department, names)
+
+  require if name_of(booking.department, names) == name { booking.department == department }
+  require if name_of(booking.home(), names) == name { booking.home() == department }
+
+  claim booking.in_ledger(names, name, :equipment, month, origin)
+      + booking.in_ledger(names, name, :accumulated, month, origin)
+    == booking.in_totals(department, :closing, month, origin)
+      - booking.in_totals(department, :opening, month, origin)
+
+  journal_explains_register(booking, names, name, month, origin)
 }
 
 // Whatever its changes, what's kept of an asset gains no value but its improvement, and isn't left

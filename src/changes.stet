@@ -328,8 +328,20 @@ pub inline fn Changes.destination(self, change: Change) -> [u8]? {
   @destinations.get(try change.destination)
 }
 
+spec fn Changes.allows(self, change: Change, asset: Asset, department: [u8]) -> Bool {
+  if @written_destination(change) is some(written) and cells.inside_quotes(written) == department {
+    return false
+  }
+
+  change.objection(asset) is none
+}
+
 // `department` is the one that the asset is in, from `Row.cell`.
 pub fn Changes.apply(self, number: Size, asset: Asset, department: [u8]) -> Effect {
+  // A change is refused just when it moves the asset nowhere, or another of its steps can't be
+  // taken.
+  claim number < @list.size and succeeds == @allows(@get(number), asset, department)
+
   change = @get(number)
   if @destination(change) is some(written) and cells.without_quotes(written) == department {
     fail Objection.already_there

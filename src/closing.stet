@@ -49,13 +49,14 @@ pub fn Summary.add(edit self, take findings: Findings) {
 }
 
 pub fn Summary.write_journal<E>(self, edit out: Journal, add: fn([u8]) fails E) {
-  // The journal gets each trade once, and just the charges that the totals have.
+  // In each department, the journal gets each trade once, and just the charges that the totals
+  // have.
   claim if succeeds {
-    every account: Account {
-      out.net(account)
-        == (old out).net(account)
-          + Kind.all.sum(kind => net_of(@trades, kind, account))
-          + journal.depreciation_net(account, @totals.charged())
+    every name: List<u8>, account: Account {
+      out.net(name, account)
+        == (old out).net(name, account)
+          + Kind.all.sum(kind => net_of(@trades, kind, name, account))
+          + journal.depreciation_net(account, @totals.named(name, :charged))
     }
   }
 
@@ -64,15 +65,17 @@ pub fn Summary.write_journal<E>(self, edit out: Journal, add: fn([u8]) fails E) 
 
   out.drain(add)
   for done, kind in Kind.all {
-    invariant every account: Account {
-      out.net(account)
-        == (old out).net(account) + Kind.all[..done].sum(each => net_of(@trades, each, account))
+    invariant every name: List<u8>, account: Account {
+      out.net(name, account)
+        == (old out).net(name, account)
+          + Kind.all[..done].sum(each => net_of(@trades, each, name, account))
     }
 
     spec before = out
     for at, trades in @trades {
-      invariant every account: Account {
-        out.net(account) == before.net(account) + net_of(@trades[..at], kind, account)
+      invariant every name: List<u8>, account: Account {
+        out.net(name, account)
+          == before.net(name, account) + net_of(@trades[..at], kind, name, account)
       }
 
       out.add_trades(kind, trades)
@@ -83,10 +86,10 @@ pub fn Summary.write_journal<E>(self, edit out: Journal, add: fn([u8]) fails E) 
   spec after_trades = out
   departments = @totals.by_name()
   for at, (department, movement) in departments {
-    invariant every account: Account {
-      out.net(account)
-        == after_trades.net(account)
-          + journal.depreciation_net(account, departments[..at].sum(each => each.1.charged))
+    invariant every name: List<u8>, account: Account {
+      out.net(name, account)
+        == after_trades.net(name, account)
+          + journal.depreciation_net(account, totals.charged_to(name, departments[..at]))
     }
 
     out.add_depreciation(department, movement.charged)
@@ -94,8 +97,8 @@ pub fn Summary.write_journal<E>(self, edit out: Journal, add: fn([u8]) fails E) 
   }
 }
 
-spec fn net_of(pieces: [Trades], kind: Kind, account: Account) -> Int {
-  pieces.sum(trades => trades.net(kind, account))
+spec fn net_of(pieces: [Trades], kind: Kind, name: [u8], account: Account) -> Int {
+  pieces.sum(trades => trades.net(kind, name, account))
 }
 
 // What's known so far of one row of a batch. If it has changes, `changed` is its place among the
@@ -160,12 +163,14 @@ fn Closer.close_batch(
   spec this_month = register.month_number(plan.month)
 
   // Each row has one booking, with its own asset, its own department and no other asset's change.
+  // A move takes it to the department that's asked for, which is another one.
   claim if succeeds {
     result.size == rows.count and every index in 0..rows.count {
       row = rows.row(index)
       register.is_due(row, result[index].asset, old @reader.last_month)
         and @totals.names().get(result[index].department) == row.unquoted(Int(Column.department))
         and is_own_change(plan.changes, row, result[index])
+        and goes_where_asked(plan.changes, row, result[index], @totals.names())
     }
   }
 
@@ -207,12 +212,12 @@ fn Closer.close_batch(
   }
 
   claim if succeeds {
-    every kind: Kind, account: Account {
-      findings.trades.net(kind, account)
-        == (old findings.trades).net(kind, account)
-          + bookings.in_journal(result, kind, account)
+    every kind: Kind, name: List<u8>, account: Account {
+      findings.trades.net(kind, name, account)
+        == (old findings.trades).net(kind, name, account)
+          + bookings.in_journal(result, @totals.names(), kind, name, account)
           + if origin is :bought and kind is :purchase {
-            bookings.in_purchases(result, account)
+            bookings.in_purchases(result, @totals.names(), name, account)
           } else {
             0
           }
@@ -229,14 +234,9 @@ fn Closer.close_batch(
   @note_names(rows, plan.changes)
   @reader.read(rows, edit @batch)
   var all: ProofOnly<List<Booking>> = proof_only(unchanged(@notes, @batch))
-  spec as_read = all
   @filter_changes(plan.changes)
-  if origin is :bought { @note_purchases(rows, edit findings.trades, all) }
   @apply_changes(rows, plan.changes, edit findings.applied, edit findings.objections, edit all)
-  prove every account: Account {
-    bookings.in_purchases(all, account) == bookings.in_purchases(as_read, account)
-  }
-
+  if origin is :bought { @note_purchases(rows, edit findings.trades, all) }
   charges = if plan.is_plain {
     lanes.plain_charges(@batch, month)
   } else {
@@ -264,6 +264,14 @@ spec fn is_own_change(given: Changes, row: Row, booking: Booking) -> Bool {
   } else {
     true
   }
+}
+
+spec fn goes_where_asked(given: Changes, row: Row, booking: Booking, names: [List<u8>]) -> Bool {
+  if not booking.is_moved() { return true }
+  effect = booking.effect else return true
+  written = given.written_destination(effect.change) else return false
+  name = cells.inside_quotes(written)
+  names.get(booking.destination) == name and name != row.unquoted(Int(Column.department))
 }
 
 spec fn is_booked(given: Changes, number: Int, rows: Rows, all: [Booking]) -> Bool {
@@ -311,24 +319,34 @@ simd fn Closer.note_names(edit self, rows: Rows, given: Changes) {
   }
 }
 
+// A purchase is booked as it was before any of its changes.
 fn Closer.note_purchases(self, rows: Rows, edit trades: Trades, all: ProofOnly<List<Booking>>) {
-  proved require all.size == rows.count and @batch.size == rows.count
-  proved require every index in 0..all.size { @batch.get(index) == all[index].asset }
-  claim every kind: Kind, account: Account {
-    trades.net(kind, account)
-      == (old trades).net(kind, account)
-        + if kind is :purchase { bookings.in_purchases(all, account) } else { 0 }
+  proved require agrees(@notes, @changed, @batch, all)
+  claim every kind: Kind, name: List<u8>, account: Account {
+    trades.net(kind, name, account)
+      == (old trades).net(kind, name, account)
+        + if kind is :purchase {
+          bookings.in_purchases(all, @totals.names(), name, account)
+        } else {
+          0
+        }
   }
 
-  for index in 0..rows.count {
-    invariant every kind: Kind, account: Account {
-      trades.net(kind, account)
-        == (old trades).net(kind, account)
-          + if kind is :purchase { bookings.in_purchases(all[..index], account) } else { 0 }
+  for index, note in @notes {
+    invariant every kind: Kind, name: List<u8>, account: Account {
+      trades.net(kind, name, account)
+        == (old trades).net(kind, name, account)
+          + if kind is :purchase {
+            bookings.in_purchases(all[..index], @totals.names(), name, account)
+          } else {
+            0
+          }
     }
 
-    row = rows.get(index)
-    trades.add(:purchase, department_in(row), id_in(row), Trade { cost: @batch.get(index).cost })
+    asset = if note.changed is some(at) { @changed[at].effect.before } else { @batch.get(index) }
+    trades.add(:purchase, @totals.name(note.department), id_in(rows.get(index)), Trade {
+      cost: asset.cost,
+    })
   }
 }
 
@@ -370,6 +388,10 @@ fn Closer.apply_changes(
   proved require every booking in all { booking.effect is none }
   claim agrees(@notes, @changed, @batch, all) and has_own_changes(all, old all, rows, given)
   claim @totals.is_after_naming(old @totals)
+  claim every index in 0..all.size {
+    goes_where_asked(given, rows.row(index), all[index], @totals.names())
+  }
+
   claim every number in applied {
     (old applied).has(number) or is_booked(given, number, rows, all)
   }
@@ -377,6 +399,10 @@ fn Closer.apply_changes(
   @changed.clear()
   for at, index in @suspects {
     invariant agrees(@notes, @changed, @batch, all) and has_own_changes(all, old all, rows, given)
+    invariant every each in 0..all.size {
+      goes_where_asked(given, rows.row(each), all[each], @totals.names())
+    }
+
     invariant every later in at..@suspects.size { all.get(@suspects[later])?.effect is none }
 
     edit note = @notes[index]
@@ -447,9 +473,10 @@ simd fn Closer.book(
         + bookings.in_totals(all, department, figure, month, origin)
   }
 
-  claim every kind: Kind, account: Account {
-    trades.net(kind, account)
-      == (old trades).net(kind, account) + bookings.in_journal(all, kind, account)
+  claim every kind: Kind, name: List<u8>, account: Account {
+    trades.net(kind, name, account)
+      == (old trades).net(kind, name, account)
+        + bookings.in_journal(all, (old @totals).names(), kind, name, account)
   }
 
   claim out.stamp() == (old out).stamp() and @totals.names() == (old @totals).names()
@@ -462,9 +489,10 @@ simd fn Closer.book(
           + bookings.in_totals(all[..index], department, figure, month, origin)
     }
 
-    invariant every kind: Kind, account: Account {
-      trades.net(kind, account)
-        == (old trades).net(kind, account) + bookings.in_journal(all[..index], kind, account)
+    invariant every kind: Kind, name: List<u8>, account: Account {
+      trades.net(kind, name, account)
+        == (old trades).net(kind, name, account)
+          + bookings.in_journal(all[..index], (old @totals).names(), kind, name, account)
     }
 
     spec (counted, written) = (@totals, out.text())

@@ -33,13 +33,34 @@ type Entry { kind: Kind, debits: [Line; 3], credits: [Line; 2] }
   claim @debits.sum(line => line.amount) == @credits.sum(line => line.amount)
   claim @debits.all(line => line.amount >= 0) and @credits.all(line => line.amount >= 0)
 
-spec fn amount_for(account: Account, lines: [Line]) -> Int {
-  lines.sum(line => if line.account == account { line.amount } else { 0 })
+spec fn amount_for(account: Account, lines: [Line], is_old: Bool) -> Int {
+  lines.sum(line => if line.account == account and line.is_for_old_department == is_old {
+    line.amount
+  } else {
+    0
+  })
 }
 
-// An account's debits minus its credits.
+// An account's debits minus its credits, in the asset's department.
 spec fn Entry.net(self, account: Account) -> Int {
-  amount_for(account, @debits) - amount_for(account, @credits)
+  amount_for(account, @debits, false) - amount_for(account, @credits, false)
+}
+
+// The same in the department that it has left.
+spec fn Entry.old_net(self, account: Account) -> Int {
+  amount_for(account, @debits, true) - amount_for(account, @credits, true)
+}
+
+// No account of a department is on both sides, so its net is the lines' own amount.
+spec fn Entry.has_no_offsets(self) -> Bool {
+  every account: Account, is_old: Bool {
+    amount_for(account, @debits, is_old) == 0 or amount_for(account, @credits, is_old) == 0
+  }
+}
+
+// An amount for `department` counts in that one alone.
+pub spec fn only_in(department: [u8], name: [u8], amount: Int) -> Int {
+  if name == department { amount } else { 0 }
 }
 
 // What each kind of entry has to do to each account. A debit is positive, and a credit negative.
@@ -93,7 +114,8 @@ fn Entry.transfer(kind: Kind, debited: Account, credited: Account, amount: Total
   claim result.kind == kind
   claim every account: Account {
     result.net(account)
-      == if account == debited { amount } else if account == credited { -amount } else { 0 }
+        == if account == debited { amount } else if account == credited { -amount } else { 0 }
+      and result.old_net(account) == 0
   }
 
   Entry {
@@ -104,6 +126,8 @@ fn Entry.transfer(kind: Kind, debited: Account, credited: Account, amount: Total
 }
 
 fn Entry.move(cost: Cents, accumulated: Cents) -> Entry {
+  claim result.has_no_offsets()
+
   Entry {
     kind: :move,
     debits: [
@@ -122,12 +146,10 @@ fn Entry.sale(cost: Cents, accumulated: Cents, proceeds: Cents) -> Entry {
   claim result.kind is :sale
   claim every account: Account {
     result.net(account) == sale_net(account, cost, accumulated, proceeds)
+      and result.old_net(account) == 0
   }
 
-  // No account is on both sides, so those are the lines' own amounts.
-  claim every account: Account {
-    amount_for(account, result.debits) == 0 or amount_for(account, result.credits) == 0
-  }
+  claim result.has_no_offsets()
 
   gain = Total(proceeds) + accumulated - cost
   Entry {
@@ -185,16 +207,24 @@ pub data Trade { cost: Cents, accumulated: Cents = 0, proceeds: Cents = 0 }
 pub spec fn Trade.net(self, kind: Kind, account: Account) -> Int {
   match kind {
     :purchase | :improvement => purchase_net(account, @cost)
-    :move => 0
+    :move => move_net(account, @cost, @accumulated)
     :writedown => writedown_net(account, @cost)
     :sale => sale_net(account, @cost, @accumulated, @proceeds)
     :depreciation => depreciation_net(account, @cost)
   }
 }
 
+// The same in the department that the asset has left.
+pub spec fn Trade.old_net(self, kind: Kind, account: Account) -> Int {
+  if kind is :move { -move_net(account, @cost, @accumulated) } else { 0 }
+}
+
 inline fn Trade.entry(self, kind: Kind) -> Entry {
   claim result.kind == kind
-  claim every account: Account { result.net(account) == @net(kind, account) }
+  claim every account: Account {
+    result.net(account) == @net(kind, account)
+      and result.old_net(account) == @old_net(kind, account)
+  }
 
   match kind {
     :purchase | :improvement => Entry.transfer(kind, :equipment, :payable, @cost)
@@ -205,22 +235,36 @@ inline fn Trade.entry(self, kind: Kind) -> Entry {
   }
 }
 
+// What `add_subject` wrote, and the department that it was given.
+data Subject { cells: [u8], department: ProofOnly<List<u8>> }
+
 // A move's subject comes after one for its old department, which is empty for any other trade.
-data Kept { trade: Trade, subject_start: Size, subject_end: Size }
+data Kept {
+  trade: Trade,
+  subject_start: Size,
+  subject_end: Size,
+  department: ProofOnly<List<u8>>,
+  old_department: ProofOnly<List<u8>>,
+}
 
 // The trades of one kind, in the register's order.
 type Section { subjects: List<u8> = [], list: List<Kept> = [] }
 
-fn Section.subject(self, at: Size) -> [u8] {
-  @subjects[@list[at].subject_start..@list[at].subject_end]
+inline fn Section.subject(self, at: Size) -> Subject {
+  kept = @list[at]
+  Subject { cells: @subjects[kept.subject_start..kept.subject_end], department: kept.department }
 }
 
-fn Section.old_subject(self, at: Size) -> [u8] {
-  @subjects[if at == 0 { 0 } else { @list[at - 1].subject_end }..@list[at].subject_start]
+inline fn Section.old_subject(self, at: Size) -> Subject {
+  (start, kept) = (if at == 0 { 0 } else { @list[at - 1].subject_end }, @list[at])
+  Subject { cells: @subjects[start..kept.subject_start], department: kept.old_department }
 }
 
-spec fn net_of(list: [Kept], kind: Kind, account: Account) -> Int {
-  list.sum(kept => kept.trade.net(kind, account))
+spec fn net_of(list: [Kept], kind: Kind, name: [u8], account: Account) -> Int {
+  list.sum(
+    kept => only_in(kept.department, name, kept.trade.net(kind, account))
+      + only_in(kept.old_department, name, kept.trade.old_net(kind, account))
+  )
 }
 
 const kind_count = Kind.all.size
@@ -228,8 +272,8 @@ const kind_count = Kind.all.size
 // The entries for single assets, which are kept until the register has been written.
 pub type Trades { sections: [Section; kind_count] = [Section {}; kind_count] }
 
-pub spec fn Trades.net(self, kind: Kind, account: Account) -> Int {
-  net_of(@sections[Int(kind)].list, kind, account)
+pub spec fn Trades.net(self, kind: Kind, name: [u8], account: Account) -> Int {
+  net_of(@sections[Int(kind)].list, kind, name, account)
 }
 
 pub fn Trades.new() -> Trades { Trades {} }
@@ -242,27 +286,55 @@ pub fn Trades.add(
   trade: Trade,
   old_department: [u8] = "",
 ) {
-  claim every each: Kind, account: Account {
-    @net(each, account)
-      == (old self).net(each, account) + if each == kind { trade.net(kind, account) } else { 0 }
+  claim every each: Kind, name: List<u8>, account: Account {
+    @net(each, name, account)
+      == (old self).net(each, name, account)
+        + if each == kind {
+          only_in(department, name, trade.net(kind, account))
+            + only_in(old_department, name, trade.old_net(kind, account))
+        } else {
+          0
+        }
   }
 
   edit section = @sections[Int(kind)]
   if kind is :move { add_subject(edit section.subjects, old_department, id) }
   subject_start = section.subjects.size
   add_subject(edit section.subjects, department, id)
-  section.list.push(Kept { trade, subject_start, subject_end: section.subjects.size })
+  section.list.push(Kept {
+    trade,
+    subject_start,
+    subject_end: section.subjects.size,
+    department: proof_only(department),
+    old_department: proof_only(old_department),
+  })
 }
 
-// What an asset's changes have to do to an account, in the entries of one kind.
-pub spec fn effect_net(effect: Effect, kind: Kind, account: Account) -> Int {
-  match kind {
-    :purchase | :move | :depreciation => 0
-    :improvement => purchase_net(account, effect.change.improvement)
-    :writedown => writedown_net(account, effect.change.writedown)
-    :sale =>
-      sale_net(account, effect.sold.cost, effect.sold.accumulated, effect.change.proceeds else 0)
+// What an asset's changes have to do to an account of the department `name`, in the entries of one
+// kind. All but the move are for the new department alone.
+pub spec fn effect_net(
+  effect: Effect,
+  old_department: [u8],
+  department: [u8],
+  kind: Kind,
+  name: [u8],
+  account: Account,
+) -> Int {
+  Effect { change, before, sold, .. } = effect
+  net = match kind {
+    :purchase | :depreciation => 0
+    :move => if change.destination is none {
+      0
+    } else {
+      move_net(account, before.cost, before.accumulated)
+    }
+    :improvement => purchase_net(account, change.improvement)
+    :writedown => writedown_net(account, change.writedown)
+    :sale => sale_net(account, sold.cost, sold.accumulated, change.proceeds else 0)
   }
+
+  only_in(department, name, net)
+    - if kind is :move { only_in(old_department, name, net) } else { 0 }
 }
 
 // The two departments are the same unless the asset moves.
@@ -273,8 +345,10 @@ pub fn Trades.add_effect(
   department: [u8],
   id: [u8],
 ) {
-  claim every kind: Kind, account: Account {
-    @net(kind, account) == (old self).net(kind, account) + effect_net(effect, kind, account)
+  claim every kind: Kind, name: List<u8>, account: Account {
+    @net(kind, name, account)
+      == (old self).net(kind, name, account)
+        + effect_net(effect, old_department, department, kind, name, account)
   }
 
   Effect { change, before, sold, .. } = effect
@@ -302,7 +376,9 @@ pub fn Trades.add_effect(
 }
 
 pub fn Trades.shrink_to_fit(edit self) {
-  claim every kind: Kind, account: Account { @net(kind, account) == (old self).net(kind, account) }
+  claim every kind: Kind, name: List<u8>, account: Account {
+    @net(kind, name, account) == (old self).net(kind, name, account)
+  }
 
   for edit section in @sections {
     section.subjects.shrink_to_fit()
@@ -357,6 +433,17 @@ fn Style.new(date: time.Date, quote: Str) -> Style {
   }
 }
 
+// A line, with the department that it names.
+spec data Posting { department: List<u8>, line: Line }
+
+spec fn posted_to(name: [u8], account: Account, postings: [Posting]) -> Int {
+  postings.sum(each => if each.department == name and each.line.account == account {
+    each.line.amount
+  } else {
+    0
+  })
+}
+
 // Numbers the entries, and holds their lines in the first `size` bytes until they're passed on.
 pub type Journal {
   bare: Style,
@@ -367,8 +454,8 @@ pub type Journal {
   outlet: Outlet = Outlet(),
 
   // Every line that `add_line` has written.
-  debits: ProofOnly<List<Line>> = proof_only([]),
-  credits: ProofOnly<List<Line>> = proof_only([]),
+  debits: ProofOnly<List<Posting>> = proof_only([]),
+  credits: ProofOnly<List<Posting>> = proof_only([]),
   text: ProofOnly<List<u8>>,  // the header, and then those lines
 }
   claim @size <= @bytes.size and @bare.is_for("") and @quoted.is_for(`"`)
@@ -378,12 +465,13 @@ pub type Journal {
 
 pub spec fn Journal.is_all_passed_on(self) -> Bool { @outlet.passed == @text }
 
-pub spec fn Journal.net(self, account: Account) -> Int {
-  amount_for(account, @debits) - amount_for(account, @credits)
+// An account's debits minus its credits, in the department with this name.
+pub spec fn Journal.net(self, name: [u8], account: Account) -> Int {
+  posted_to(name, account, @debits) - posted_to(name, account, @credits)
 }
 
 pub fn Journal.new(date: time.Date) -> Journal {
-  claim every account: Account { result.net(account) == 0 }
+  claim every name: List<u8>, account: Account { result.net(name, account) == 0 }
 
   header = "entry,date,kind,department,id,account,debit,credit\n"
   Journal {
@@ -397,7 +485,10 @@ pub fn Journal.new(date: time.Date) -> Journal {
 
 // Passes on the lines that have been added since the last call.
 pub fn Journal.drain<E>(edit self, add: fn([u8]) fails E) {
-  claim every account: Account { @net(account) == (old self).net(account) }
+  claim every name: List<u8>, account: Account {
+    @net(name, account) == (old self).net(name, account)
+  }
+
   claim if succeeds { @is_all_passed_on() }
 
   @outlet.pass(@bytes[..@size], add)
@@ -405,14 +496,15 @@ pub fn Journal.drain<E>(edit self, add: fn([u8]) fails E) {
 }
 
 pub fn Journal.add_trades(edit self, kind: Kind, trades: Trades) {
-  claim every account: Account {
-    @net(account) == (old self).net(account) + trades.net(kind, account)
+  claim every name: List<u8>, account: Account {
+    @net(name, account) == (old self).net(name, account) + trades.net(kind, name, account)
   }
 
   section = trades.sections[Int(kind)]
   for at, kept in section.list {
-    invariant every account: Account {
-      @net(account) == (old self).net(account) + net_of(section.list[..at], kind, account)
+    invariant every name: List<u8>, account: Account {
+      @net(name, account)
+        == (old self).net(name, account) + net_of(section.list[..at], kind, name, account)
     }
 
     @add(kept.trade.entry(kind), section.subject(at), section.old_subject(at))
@@ -420,61 +512,83 @@ pub fn Journal.add_trades(edit self, kind: Kind, trades: Trades) {
 }
 
 pub fn Journal.add_depreciation(edit self, department: [u8], charged: Total) {
-  claim every account: Account {
-    @net(account) == (old self).net(account) + depreciation_net(account, charged)
+  claim every name: List<u8>, account: Account {
+    @net(name, account)
+      == (old self).net(name, account)
+        + only_in(department, name, depreciation_net(account, charged))
   }
 
-  var subject = List<u8>()
-  add_subject(edit subject, department, "")
-  @add(Entry.transfer(:depreciation, :expense, :accumulated, charged), subject)
+  var written = List<u8>()
+  add_subject(edit written, department, "")
+  subject = Subject { cells: written, department: proof_only(department) }
+  @add(Entry.transfer(:depreciation, :expense, :accumulated, charged), subject, subject)
 }
 
 // This is more than a line has apart from its subject, with what a store may overrun by.
 const line_room = 256
 
+// What some of an entry's lines come to, in an account of the department `name`.
+spec fn amount_in(
+  name: [u8],
+  account: Account,
+  lines: [Line],
+  subject: Subject,
+  old_subject: Subject,
+) -> Int {
+  only_in(subject.department, name, amount_for(account, lines, false))
+    + only_in(old_subject.department, name, amount_for(account, lines, true))
+}
+
 // Lines for nothing are left out, and so is an entry that has no others.
-inline fn Journal.add(edit self, entry: Entry, subject: [u8], old_subject: [u8] = "") {
-  claim every account: Account {
-    @net(account) == (old self).net(account) + entry.net(account)
+inline fn Journal.add(edit self, entry: Entry, subject: Subject, old_subject: Subject) {
+  claim every name: List<u8>, account: Account {
+    @net(name, account)
+      == (old self).net(name, account)
+        + only_in(subject.department, name, entry.net(account))
+        + only_in(old_subject.department, name, entry.old_net(account))
   }
 
   if entry.debits.all(line => line.amount == 0) { return }
   @count += 1
   for at, line in entry.debits {
-    invariant every account: Account {
-      @net(account) == (old self).net(account) + amount_for(account, entry.debits[..at])
+    invariant every name: List<u8>, account: Account {
+      @net(name, account)
+        == (old self).net(name, account)
+          + amount_in(name, account, entry.debits[..at], subject, old_subject)
     }
 
-    if line.amount == 0 { continue }
-    @add_line(
-      entry.kind,
-      if line.is_for_old_department { old_subject } else { subject },
-      line,
-      true,
-    )
+    named = if line.is_for_old_department { old_subject } else { subject }
+    if line.amount != 0 {
+      @add_line(entry.kind, named.cells, named.department, line, true)
+    }
   }
 
   for at, line in entry.credits {
-    invariant every account: Account {
-      @net(account)
-        == (old self).net(account)
-          + amount_for(account, entry.debits)
-          - amount_for(account, entry.credits[..at])
+    invariant every name: List<u8>, account: Account {
+      @net(name, account)
+        == (old self).net(name, account)
+          + amount_in(name, account, entry.debits, subject, old_subject)
+          - amount_in(name, account, entry.credits[..at], subject, old_subject)
     }
 
-    if line.amount == 0 { continue }
-    @add_line(
-      entry.kind,
-      if line.is_for_old_department { old_subject } else { subject },
-      line,
-      false,
-    )
+    named = if line.is_for_old_department { old_subject } else { subject }
+    if line.amount != 0 {
+      @add_line(entry.kind, named.cells, named.department, line, false)
+    }
   }
 }
 
-simd fn Journal.add_line(edit self, kind: Kind, subject: [u8], line: Line, is_debit: Bool) {
-  claim @debits == if is_debit { old @debits + [line] } else { old @debits }
-  claim @credits == if is_debit { old @credits } else { old @credits + [line] }
+simd fn Journal.add_line(
+  edit self,
+  kind: Kind,
+  subject: [u8],
+  department: ProofOnly<List<u8>>,
+  line: Line,
+  is_debit: Bool,
+) {
+  spec posting = Posting { department, line }
+  claim @debits == if is_debit { old @debits + [posting] } else { old @debits }
+  claim @credits == if is_debit { old @credits } else { old @credits + [posting] }
 
   // The text gains a line, with this account's title and this amount in the right column.
   claim line.amount >= 0 and @size > old @size and @bytes[..old @size] == (old @bytes)[..old @size]
@@ -484,9 +598,9 @@ simd fn Journal.add_line(edit self, kind: Kind, subject: [u8], line: Line, is_de
   )
 
   if is_debit {
-    @debits = proof_only(@debits + [line])
+    @debits = proof_only(@debits + [posting])
   } else {
-    @credits = proof_only(@credits + [line])
+    @credits = proof_only(@credits + [posting])
   }
 
   if @bytes.size < @size + subject.size + line_room {

@@ -28,7 +28,8 @@ fn expect_library_row(department: Str, id: Str) {
   var out = Journal(time.Date.parse("2027-01-31") else panic("it's a date")), subject = List<u8>()
   out.drain(_ => {})
   add_subject(edit subject, department.replace(`"`, `""`), id.replace(`"`, `""`))
-  out.add(Entry.sale(0, 0, 5), subject)
+  named = Subject { cells: subject, department: proof_only([]) }
+  out.add(Entry.sale(0, 0, 5), named, named)
   text = expected.take_text()
   out.drain(lines => { expect lines.utf8_lossy() == text })
 }

@@ -361,12 +361,24 @@ pub fn Totals.overall(self) -> Movement {
   all
 }
 
+pub spec fn charged_to(name: [u8], departments: [([u8], read Movement)]) -> Int {
+  departments.sum(each => if each.0 == name { each.1.charged } else { 0 })
+}
+
 // Doubling the names' quotes doesn't change their order.
 pub fn Totals.by_name(self) -> List<([u8], read Movement)> {
   claim result.size == @movements.size and result.sum(each => each.1.charged) == @charged()
+  claim every name: List<u8> { charged_to(name, result) == @named(name, :charged) }
 
   var all = List<([u8], read Movement)>()
-  for number, movement in @movements { all.push((@departments.get(number), movement)) }
+  for number, movement in @movements {
+    invariant every name: List<u8> {
+      charged_to(name, all) == @named_below(number, name, :charged)
+    }
+
+    all.push((@departments.get(number), movement))
+  }
+
   all.sort_by(it => it.0)
   all
 }
