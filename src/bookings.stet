@@ -47,6 +47,26 @@ pub spec fn Booking.in_register(
   changed_row(row, given, change, asset.after(@charge(month)), @charge(month), stamp)
 }
 
+spec fn head_for(given: Changes, change: Change, kept: Asset) -> Head {
+  is_part_sold = change.proceeds is not none
+  Head {
+    department: given.written_destination(change),
+    cost: if change.improvement > 0 or is_part_sold { kept.cost } else { none },
+    salvage: if change.new_salvage is not none or is_part_sold { kept.salvage } else { none },
+  }
+}
+
+// No cell is copied from the old row once a change has made it untrue.
+pub proof fn copied_cells_still_hold(given: Changes, effect: Effect, kept: Asset) {
+  require effect.is_as_asked(), effect.kept == kept
+
+  spec was = effect.before
+  spec head = head_for(given, effect.change, kept)
+  claim kept.cost == (head.cost else was.cost) and kept.salvage == (head.salvage else was.salvage)
+  claim effect.change.new_life is not none or kept.life == was.life
+  claim (kept.start, kept.method, kept.rate) == (was.start, was.method, was.rate)
+}
+
 // The new row for what's kept of an asset, which has the change and the month's charge in it.
 pub spec fn changed_row(
   row: Row,
@@ -56,13 +76,7 @@ pub spec fn changed_row(
   charge: Charge,
   stamp: Stamp,
 ) -> [u8] {
-  is_part_sold = change.proceeds is not none
-  head = Head {
-    department: given.written_destination(change),
-    cost: if change.improvement > 0 or is_part_sold { asset.cost } else { none },
-    salvage: if change.new_salvage is not none or is_part_sold { asset.salvage } else { none },
-  }
-
+  head = head_for(given, change, asset)
   has_new_terms = change.new_life is not none or charge.switches
   terms = if has_new_terms { some((asset.life, asset.method)) } else { none }
   if head == Head {} {
