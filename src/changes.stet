@@ -48,10 +48,30 @@ fn Listed.first_line(self) -> Int {
   @lines.filter(line => line != 0).min() else panic("an asset is only listed by a line")
 }
 
-// Sets the step's own part of the change, and no other.
-inline fn Listed.with_step(take self, line: Line, step: Step) -> Listed {
-  @lines[Int(step.action())] = line
-  @change = match step {
+// What a change asks for by this action.
+spec fn step_in(change: Change, action: Action) -> Step? {
+  match action {
+    :buy => none
+    :move => Step.move(try change.destination)
+    :improve => Step.improve(change.improvement)
+    :revise => Step.revise(change.new_life, change.new_salvage)
+    :writedown => Step.writedown(change.writedown)
+    :sell => Step.sell(try change.proceeds, change.part)
+  }
+}
+
+inline fn Listed.with_step(self, line: Line, step: Step) -> Listed {
+  // A step sets its own action's line and its own part of the change, and no other.
+  claim every action: Action {
+    is_own = action == step.action()
+    result.lines[Int(action)] == (if is_own { line } else { @lines[Int(action)] })
+      and step_in(result.change, action)
+        == if is_own and step is not :unreadable(_) { some(step) } else { step_in(@change, action) }
+  }
+
+  var lines = @lines
+  lines[Int(step.action())] = line
+  change = match step {
     :move(destination) => Change { ..@change, destination }
     :improve(improvement) => Change { ..@change, improvement }
     :revise(new_life, new_salvage) => Change { ..@change, new_life, new_salvage }
@@ -60,7 +80,7 @@ inline fn Listed.with_step(take self, line: Line, step: Step) -> Listed {
     :unreadable(_) => @change
   }
 
-  self
+  Listed { change, lines }
 }
 
 // Most assets have just one step, which takes a third of the memory.
