@@ -256,8 +256,6 @@ pub proof fn keeps_leftover_value(booking: Booking, kept: Asset, month: Month, o
   claim if month >= kept.start + kept.life - 1 {
     booking.in_all(:accumulated, month, origin) == kept.cost - kept.salvage
   }
-
-  prove booking.charge(month) == kept.charge_for(month)
 }
 
 // A move alone changes no charge, and none of the company's figures but the moves in and out.

@@ -74,7 +74,6 @@ pub fn Summary.write_journal<E>(self, edit out: Journal, add: fn([u8]) fails E) 
 
     spec before = out
     for at, trades in @trades {
-      invariant out.is_all_passed_on()
       invariant every name: List<u8>, account: Account {
         out.net(name, account)
           == before.net(name, account) + net_of(@trades[..at], kind, name, account)

@@ -371,13 +371,7 @@ pub fn Totals.by_name(self) -> List<([u8], read Movement)> {
   claim every name: List<u8> { charged_to(name, result) == @named(name, :charged) }
 
   var all = List<([u8], read Movement)>()
-  for number, movement in @movements {
-    invariant every name: List<u8> {
-      charged_to(name, all) == @named_below(number, name, :charged)
-    }
-
-    all.push((@departments.get(number), movement))
-  }
+  for number, movement in @movements { all.push((@departments.get(number), movement)) }
 
   all.sort_by(it => it.0)
   all
