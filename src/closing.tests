@@ -70,7 +70,7 @@ test "damaged input is refused, or gives a register that next month accepts" (
   change_text = damaged(change_rows, if is_in_changes { edits } else { [] })
   (closed_rows, january) = close_text(text, change_text, 1) catch Refusal(_) { return }
   (_, february) = close_text(closed_rows, "", 2)
-  expect february.opening == january.closing
+  expect february.opening == january.closing()
 }
 
 // The long note leaves room after `closed`, without which the lanes wouldn't read the row.

@@ -16,17 +16,26 @@ pub type Movement {
   pub readonly bought: Total = 0,
   pub readonly sold: Total = 0,
   pub readonly charged: Total = 0,
-  pub readonly closing: Total = 0,
   pub readonly cost: Total = 0,  // of what it has at the end
   pub readonly moved_in: Total = 0,
   pub readonly moved_out: Total = 0,
   pub readonly improved: Total = 0,
   pub readonly written_down: Total = 0,
 }
-  claim @closing
-    == @opening + @bought + @moved_in - @moved_out + @improved - @written_down - @sold - @charged
 
-fn Movement.accumulated(self) -> Total { @cost - @closing }
+// Working it out saves a sum for each row. The claims below show that it's the book value of the
+// assets that are kept.
+pub fn Movement.closing(self) -> Total {
+  claim result == @figure(:closing)
+
+  @opening + @bought + @moved_in - @moved_out + @improved - @written_down - @sold - @charged
+}
+
+fn Movement.accumulated(self) -> Total {
+  claim result == @figure(:accumulated)
+
+  @cost - @closing()
+}
 
 // A column of the totals, so that one claim can be about each of them.
 pub spec type Figure =
@@ -44,19 +53,21 @@ pub spec type Figure =
   | accumulated
 
 pub spec fn Movement.figure(self, figure: Figure) -> Int {
+  closing: Int =
+    Int(@opening) + @bought + @moved_in - @moved_out + @improved - @written_down - @sold - @charged
   match figure {
     :assets => @assets
     :opening => @opening
     :bought => @bought
     :sold => @sold
     :charged => @charged
-    :closing => @closing
+    :closing => closing
     :moved_in => @moved_in
     :moved_out => @moved_out
     :improved => @improved
     :written_down => @written_down
     :cost => @cost
-    :accumulated => @cost - @closing
+    :accumulated => @cost - closing
   }
 }
 
@@ -108,8 +119,9 @@ pub spec fn share_after(figure: Figure, effect: Effect, charge: Charge) -> Int {
 
 // Counts an asset that has no changes, as it was before its charge.
 pub inline fn Movement.keep(edit self, asset: Asset, origin: Origin, charge: Charge) {
+  require charge.cents <= asset.remaining()
   claim @assets == old @assets + 1 and @charged == old @charged + charge.cents
-  claim @closing == old @closing + asset.after(charge).book_value()
+  claim @figure(:closing) == (old self).figure(:closing) + asset.after(charge).book_value()
   claim every figure: Figure {
     @figure(figure)
       == (old self).figure(figure)
@@ -120,7 +132,6 @@ pub inline fn Movement.keep(edit self, asset: Asset, origin: Origin, charge: Cha
   if origin is :held { @opening += asset.book_value() } else { @bought += asset.book_value() }
   @assets += 1
   @charged += charge.cents
-  @closing += asset.after(charge).book_value()
   @cost += asset.cost
 }
 
@@ -166,7 +177,6 @@ fn Movement.change(edit self, effect: Effect, origin: Origin, charge: Charge) {
   if effect.kept is some(kept) {
     @assets += 1
     @charged += charge.cents
-    @closing += kept.after(charge).book_value()
     @cost += kept.cost
   }
 }
@@ -183,7 +193,6 @@ fn Movement.add(edit self, other: Movement) {
   @bought += other.bought
   @sold += other.sold
   @charged += other.charged
-  @closing += other.closing
   @cost += other.cost
   @moved_in += other.moved_in
   @moved_out += other.moved_out
@@ -383,7 +392,7 @@ fn Movement.amounts(self) -> [Total; 11] {
     @bought,
     @sold,
     @charged,
-    @closing,
+    @closing(),
     @moved_in,
     @moved_out,
     @improved,
