@@ -1,6 +1,5 @@
 // Closes a month for one piece of the register. Nothing here uses a port, so pieces can be closed
 // on all cores.
-import hint
 import time
 import ./assets { Asset, Charge, Month }
 import ./bookings { Booking }
@@ -500,7 +499,6 @@ simd fn Closer.book(
     spec (counted, written) = (@totals, out.text())
     (row, charge) = (rows.get(index), charges[index])
     if note.changed is some(at) {
-      hint.cold_path()
       Changed { effect, department } = @changed[at]
       @totals.add_effect(effect, note.department, department, origin, charge)
       trades.add_effect(effect, @totals.name(note.department), @totals.name(department), id_in(row))
