@@ -1,13 +1,13 @@
 # Notes
 
 ## Open questions
-None.
+- Is it acceptable that `--whole` leaves a few charges with cents? The ticket asks for every charge to be whole, but rules 1 and 2 can't then hold for an asset with odd cents left to charge, and they outrank it. So 1,000.40 over three months is charged 333.00, 334.00 and 333.40.
 
 ## Rules that must always hold
 1. An asset never drops below its leftover value, by a charge or by a change.
 2. At the end of an asset's life, the charges and write-downs on what's still held total exactly its cost minus its leftover value, however it was changed. What's sold early stops being charged, and its charges, its write-downs and its book value at the sale total its cost.
 3. A declining-share asset switches to equal amounts in the first month that they're larger.
-4. SIMD and plain charges match to the cent.
+4. SIMD and plain charges match to the cent, with `--whole` or without.
 5. No asset is charged twice for a month, and none is skipped or lost. An asset that has any charges is only charged for the month after the one that its row says was closed.
 6. Every journal entry balances, and the journal, the department totals and the register agree. Every entry reaches journal.csv whole and once, however many there are.
 7. A run writes all of its results or none, and never overwrites earlier ones.
@@ -17,8 +17,9 @@ None.
 ## Other rules
 - An asset is charged in full for the month that it starts in, and not at all for the month that it's sold in. Nor is a part that's sold. A moved asset's whole charge goes to its new department.
 - A change or a late purchase doesn't restate the past. What's left to charge is spread over the months that are left. If none are, it's all charged at once.
-- Each charge is rounded to the nearest cent, and half a cent goes up.
-- The switch compares the two charges after rounding. A tie doesn't switch.
+- Each charge is rounded once, from its exact amount, to the nearest cent, or with `--whole` to the nearest whole unit. A half goes up. `--whole` rounds nothing else, and holds for that run alone.
+- A charge is all that's left, cents included, if the rounded amount would be more than that, or if it's the last month of the life or later. A declining share is rounded first, and then stopped at the leftover value.
+- The switch compares the two amounts after rounding, so with `--whole` in whole units. A tie doesn't switch, even in a last month whose charge then has cents.
 - A switched asset never switches back, even if its life is extended.
 - A row with a blank `closed` and any charges is refused even if it's fully charged, or sold that month.
 - An amount has no sign and at most two decimals, and fits in 64 bits as cents. Totals may be larger.
