@@ -30,6 +30,14 @@ pub data Asset {
   rate: Rate,
 } where salvage <= cost, accumulated <= cost - salvage
 
+// What a run's charges are rounded to. `step` is in cents.
+pub table Rounding | step: Step {
+  cent             | 1
+  unit             | 100
+}
+
+type Step = Int where 1 <= it <= 100
+
 // One month's charge, and whether the asset goes over to equal amounts with it.
 pub data Charge { cents: Cents, switches: Bool = false }
 
@@ -51,7 +59,7 @@ pub spec fn is_rounded(cents: Int, numerator: Int, denominator: Int) -> Bool {
 }
 
 fn share_of(amount: Cents, part: Int, whole: i128) -> Cents {
-  require 0 <= part <= whole, 1 <= whole <= 1 << 63
+  require 0 <= part <= whole, 1 <= whole <= 100 << 63
   claim is_rounded(result, amount * part, whole)
   claim result <= amount
   claim if part == whole { result == amount }
@@ -59,36 +67,63 @@ fn share_of(amount: Cents, part: Int, whole: i128) -> Cents {
   Int((i128(amount) * part + whole / 2) / whole)
 }
 
-pub fn Asset.equal_amount(self, month: Month) -> Cents {
-  require @start <= month
-  claim is_rounded(result, @cost - @salvage - @accumulated, max(@start + @life - month, 1))
-
-  share_of(@remaining(), 1, @months_left(month))
+// Whether `cents` is the fraction rounded to the nearest step, but stopped at the leftover value.
+pub spec fn Asset.is_amount(
+  self,
+  cents: Int,
+  numerator: Int,
+  denominator: Int,
+  rounding: Rounding,
+) -> Bool {
+  step = if rounding is :unit { 100 } else { 1 }
+  any steps: Int {
+    is_rounded(steps, numerator, denominator * step)
+      and cents == min(steps * step, @cost - @salvage - @accumulated)
+  }
 }
 
-// The share is of the whole book value, so it has to be stopped at the leftover value.
-pub fn Asset.declining_amount(self) -> Cents {
-  claim any share: Int {
-    is_rounded(share, (@cost - @accumulated) * @rate, 12 * 10_000)
-      and result == min(share, @cost - @salvage - @accumulated)
-  }
+// A share of the book value may be more than remains, and so may any share that's rounded up to a
+// whole unit.
+fn Asset.amount(self, base: Cents, part: Int, whole: i128, rounding: Rounding) -> Cents {
+  require 0 <= part <= whole, 1 <= whole <= 1 << 63
+  claim @is_amount(result, base * part, whole, rounding)
 
-  min(share_of(@book_value(), @rate, full_rate), @remaining())
+  steps = share_of(base, part, whole * rounding.step)
+  Int(min(i128(steps) * rounding.step, @remaining()))
+}
+
+pub fn Asset.equal_amount(self, month: Month, rounding: Rounding) -> Cents {
+  require @start <= month
+  claim @is_amount(
+    result,
+    @cost - @salvage - @accumulated,
+    max(@start + @life - month, 1),
+    rounding,
+  )
+
+  @amount(@remaining(), 1, @months_left(month), rounding)
+}
+
+pub fn Asset.declining_amount(self, rounding: Rounding) -> Cents {
+  claim @is_amount(result, (@cost - @accumulated) * @rate, 12 * 10_000, rounding)
+
+  @amount(@book_value(), @rate, full_rate, rounding)
 }
 
 // With n months left, this month takes n parts out of 1 + 2 + … + n, which is 2 out of n + 1.
-pub fn Asset.digits_amount(self, month: Month) -> Cents {
+pub fn Asset.digits_amount(self, month: Month, rounding: Rounding) -> Cents {
   require @start <= month
-  claim is_rounded(
+  claim @is_amount(
     result,
     2 * (@cost - @salvage - @accumulated),
     max(@start + @life - month, 1) + 1,
+    rounding,
   )
 
-  share_of(@remaining(), 2, i128(@months_left(month)) + 1)
+  @amount(@remaining(), 2, i128(@months_left(month)) + 1, rounding)
 }
 
-pub fn Asset.charge_for(self, month: Month) -> Charge {
+pub fn Asset.charge_for(self, month: Month, rounding: Rounding) -> Charge {
   claim never panics
   claim terminates
 
@@ -96,29 +131,43 @@ pub fn Asset.charge_for(self, month: Month) -> Charge {
   claim @cost - @accumulated - result.cents >= @salvage
   claim if month >= @start + @life - 1 { @accumulated + result.cents == @cost - @salvage }
 
+  // In whole units, only the charge that takes an asset to its leftover value may have cents.
+  claim if rounding is :unit and result.cents % 100 != 0 {
+    @accumulated + result.cents == @cost - @salvage
+  }
+
   // Only a declining asset switches, and it does so as soon as equal amounts are larger.
   claim result.switches
-    == (month >= @start and @method is :declining and @equal_amount(month) > @declining_amount())
-  claim result.cents
-    == if month < @start {
-      0
-    } else {
-      match @method {
-        :straight | :switched => @equal_amount(month)
-        :declining => max(@declining_amount(), @equal_amount(month))
-        :digits => @digits_amount(month)
+    == (month >= @start
+      and @method is :declining
+      and @equal_amount(month, rounding) > @declining_amount(rounding))
+
+  // In cents, even the last month's charge is its method's amount.
+  claim if month < @start + @life - 1 or rounding is :cent {
+    result.cents
+      == if month < @start {
+        0
+      } else {
+        match @method {
+          :straight | :switched => @equal_amount(month, rounding)
+          :declining => max(@declining_amount(rounding), @equal_amount(month, rounding))
+          :digits => @digits_amount(month, rounding)
+        }
       }
-    }
+  }
 
   if month < @start { return Charge { cents: 0 } }
-  match @method {
-    :straight | :switched => Charge { cents: @equal_amount(month) }
-    :digits => Charge { cents: @digits_amount(month) }
+  charge = match @method {
+    :straight | :switched => Charge { cents: @equal_amount(month, rounding) }
+    :digits => Charge { cents: @digits_amount(month, rounding) }
     :declining => {
-      (share, equal) = (@declining_amount(), @equal_amount(month))
+      (share, equal) = (@declining_amount(rounding), @equal_amount(month, rounding))
       if equal > share { Charge { cents: equal, switches: true } } else { Charge { cents: share } }
     }
   }
+
+  // The last month takes any cents that rounding down to a whole unit would leave for ever.
+  if @months_left(month) == 1 { Charge { ..charge, cents: @remaining() } } else { charge }
 }
 
 pub fn Asset.after(self, charge: Charge) -> Asset {
@@ -155,10 +204,12 @@ pub fn Asset.without_part(self, part: Cents) -> Asset {
   Asset { ..self, cost, salvage: share_of(@salvage, cost, @cost), accumulated }
 }
 
-// Follows a new asset from its start, with its life revised to `lives[n]` in its nth month. This
-// is here for its claims: no revision can make the charges miss or pass cost minus leftover value.
-pub fn lifetime_charges(bought: Asset, lives: [Life]) -> Cents {
+// Follows a new asset from its start, with its life revised to `lives[n]` in its nth month, and its
+// charge rounded by `roundings[n]`. This is here for its claims: no revision, and no mix of
+// roundings, can make the charges miss or pass cost minus leftover value.
+pub fn lifetime_charges(bought: Asset, lives: [Life], roundings: [Rounding]) -> Cents {
   require bought.accumulated == 0, bought.start + lives.size <= 10_000 * 12
+  require roundings.size == lives.size
   claim never panics
   claim result <= bought.cost - bought.salvage
   claim if lives.last() is some(life) and lives.size >= life {
@@ -173,7 +224,7 @@ pub fn lifetime_charges(bought: Asset, lives: [Life]) -> Cents {
     invariant if age > 0 and age >= lives[age - 1] { total == bought.cost - bought.salvage }
 
     asset.life = life
-    charge = asset.charge_for(bought.start + age)
+    charge = asset.charge_for(bought.start + age, roundings[age])
     asset = asset.after(charge)
     total += charge.cents
   }

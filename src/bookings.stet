@@ -31,7 +31,7 @@ pub spec fn Booking.kept(self) -> Asset? {
 // The one charge that all three results have to show. It means nothing if nothing is kept.
 pub spec fn Booking.charge(self, month: Month) -> Charge {
   opaque
-  (@kept() else @asset).charge_for(month)
+  (@kept() else @asset).charge_for(month, :cent)
 }
 
 pub spec fn Booking.in_register(

@@ -122,7 +122,7 @@ inline fn confirms(guess: Guess, numerator: Int, denominator: Int) -> Bool {
 
 // The charge means nothing unless it's sure.
 inline fn Group.charge_lane(self, k: Lane, month: Month) -> (Charge, Bool) {
-  claim if result.1 { result.0 == @get(k).charge_for(month) }
+  claim if result.1 { result.0 == @get(k).charge_for(month, :cent) }
 
   age = month - @start[k]
   book = @cost[k] - @accumulated[k]
@@ -148,9 +148,9 @@ inline fn Group.charge_lane(self, k: Lane, month: Month) -> (Charge, Bool) {
   // A fraction rounds to only one number, so each confirmed guess is the plain version's amount.
   spec asset = @get(k)
   prove if is_sure { assets.is_rounded(spread, numerator, denominator) }
-  prove if is_sure and age >= 0 { share == asset.declining_amount() }
-  prove if is_sure and age >= 0 and is_digits { spread == asset.digits_amount(month) }
-  prove if is_sure and age >= 0 and not is_digits { spread == asset.equal_amount(month) }
+  prove if is_sure and age >= 0 { share == asset.declining_amount(:cent) }
+  prove if is_sure and age >= 0 and is_digits { spread == asset.digits_amount(month, :cent) }
+  prove if is_sure and age >= 0 and not is_digits { spread == asset.equal_amount(month, :cent) }
   (Charge { cents, switches: is_declining & (share < spread) }, is_sure)
 }
 
@@ -158,7 +158,7 @@ inline fn Group.charge_lane(self, k: Lane, month: Month) -> (Charge, Bool) {
 inline fn Group.charge(self, month: Month, edit out: [Charge]) -> Bool {
   require out.size == width
   claim if result {
-    every k in 0..width { out[k] == @get(k).charge_for(month) }
+    every k in 0..width { out[k] == @get(k).charge_for(month, :cent) }
   }
 
   var cents = [Cents(0); width], switches = [false; width], doubts = 0
@@ -176,21 +176,21 @@ inline fn Group.charge(self, month: Month, edit out: [Charge]) -> Bool {
 
 pub fn plain_charges(batch: Batch, month: Month) -> List<Charge> {
   claim result.size == batch.size
-  claim every index in 0..batch.size { result[index] == batch.get(index).charge_for(month) }
+  claim every index in 0..batch.size { result[index] == batch.get(index).charge_for(month, :cent) }
 
-  List.filled_by(batch.size, index => batch.get(index).charge_for(month))
+  List.filled_by(batch.size, index => batch.get(index).charge_for(month, :cent))
 }
 
 pub simd fn charges(batch: Batch, month: Month) -> List<Charge> {
   claim same as plain_charges
   claim result.size == batch.size
-  claim every index in 0..batch.size { result[index] == batch.get(index).charge_for(month) }
+  claim every index in 0..batch.size { result[index] == batch.get(index).charge_for(month, :cent) }
 
   var all = List.filled(batch.groups.size * width, Charge { cents: 0 })
   for index, group in batch.groups {
     edit out = all[index * width..(index + 1) * width]
     if group.charge(month, edit out) { continue }
-    for k in 0..width { out[k] = group.get(k).charge_for(month) }
+    for k in 0..width { out[k] = group.get(k).charge_for(month, :cent) }
   }
 
   all.truncate(batch.size)

@@ -29,7 +29,7 @@ test "SIMD charges match the plain ones, for any mix of assets" (seed: u64, coun
   bits = [6, 30, 50, 62][rng.below(4)]
   var list = List<Asset>()
   for _ in 0..count { list.push(any_asset(edit rng, bits)) }
-  expect charges(batch_of(list), 100) == list.map(asset => asset.charge_for(100))
+  expect charges(batch_of(list), 100) == list.map(asset => asset.charge_for(100, :cent))
 }
 
 fn unused_asset(method: Method, cost: Cents, life: Life, rate: Rate = 0) -> Asset {
@@ -38,7 +38,7 @@ fn unused_asset(method: Method, cost: Cents, life: Life, rate: Rate = 0) -> Asse
 
 // Each asset is alone in its group, so that no other can send it to the plain version.
 fn expect_match(asset: Asset) {
-  expect charges(batch_of([asset]), 0) == [asset.charge_for(0)]
+  expect charges(batch_of([asset]), 0) == [asset.charge_for(0, :cent)]
 }
 
 // A float would first go wrong on a large amount that's a hair to one side of half a cent.
@@ -76,7 +76,7 @@ test "they match on every small asset" {
 
   batch = batch_of(list)
   for month in 0..7 {
-    expect charges(batch, month) == list.map(asset => asset.charge_for(month))
+    expect charges(batch, month) == list.map(asset => asset.charge_for(month, :cent))
   }
 }
 
@@ -95,7 +95,7 @@ test "a guess that's a cent out isn't used" {
   var out = [Charge { cents: 0 }; width]
   asset = unused_asset(:declining, 17_000_000_340_001, 120, 1199_99)
   expect guess_rounded(F64(asset.cost) * F64(asset.rate), F64(assets.full_rate))
-    == asset.charge_for(0).cents + 1
+    == asset.charge_for(0, :cent).cents + 1
   expect not batch_of([asset]).groups[0].charge(0, edit out)
   expect_match(asset)
 }

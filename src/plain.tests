@@ -283,7 +283,7 @@ fn Books.close_row(edit self, row: Row, is_bought: Bool) {
     if not is_kept { return }
   }
 
-  charge = held.asset.charge_for(register.month_number(month))
+  charge = held.asset.charge_for(register.month_number(month), :cent)
   held.asset = held.asset.after(charge)
   if charge.switches { held.set_terms() }
   edit sums = @sums[held.department]
