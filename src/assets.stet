@@ -36,7 +36,7 @@ pub table Rounding | step: Step {
   unit             | 100
 }
 
-type Step = Int where 1 <= it <= 100
+pub type Step = Int where 1 <= it <= 100
 
 // One month's charge, and whether the asset goes over to equal amounts with it.
 pub data Charge { cents: Cents, switches: Bool = false }

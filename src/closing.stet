@@ -239,9 +239,9 @@ fn Closer.close_batch(
   @apply_changes(rows, plan.changes, edit findings.applied, edit findings.objections, edit all)
   if origin is :bought { @note_purchases(rows, edit findings.trades, all) }
   charges = if plan.is_plain {
-    lanes.plain_charges(@batch, month)
+    lanes.plain_charges(@batch, month, :cent)
   } else {
-    lanes.charges(@batch, month)
+    lanes.charges(@batch, month, :cent)
   }
 
   @book(rows, plan.changes, charges, origin, edit out, edit findings.trades, all, month)

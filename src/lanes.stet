@@ -3,7 +3,7 @@
 // Vectors can't divide integers, so the lanes divide F64s, and then confirm each quotient by
 // multiplying it back in integers. So the proof needs nothing of the floats. A group gets the plain
 // version if any quotient isn't confirmed, or if an asset is too large for those products.
-import ./assets { Asset, Cents, Charge, Life, Method, Month, Rate }
+import ./assets { Asset, Cents, Charge, Life, Method, Month, Rate, Rounding }
 
 pub const width = 8
 
@@ -110,20 +110,24 @@ inline fn guess_rounded(numerator: F64, denominator: F64) -> Guess {
   Int((quotient + two_to_52).bits() & (amount_limit - 1))
 }
 
-// It wraps for an asset that's too large, whose answer isn't used.
-inline fn confirms(guess: Guess, numerator: Int, denominator: Int) -> Bool {
+// The guess counts steps of `step` cents. It wraps for an asset that's too large, whose answer
+// isn't used.
+inline fn confirms(guess: Guess, numerator: Int, denominator: Int, step: assets.Step) -> Bool {
   claim if 0 <= numerator < 1 << 62 and 1 <= denominator <= life_limit {
-    result == assets.is_rounded(guess, numerator, denominator)
+    result
+      == (guess * step < amount_limit and assets.is_rounded(guess, numerator, denominator * step))
   }
 
-  rest = numerator +% (denominator >> 1) -% guess *% denominator
-  (rest >= 0) & (rest < denominator)
+  (cents, whole) = (guess * step, denominator *% step)
+  rest = numerator +% (whole >> 1) -% cents *% denominator
+  (cents < amount_limit) & (rest >= 0) & (rest < whole)
 }
 
 // The charge means nothing unless it's sure.
-inline fn Group.charge_lane(self, k: Lane, month: Month) -> (Charge, Bool) {
-  claim if result.1 { result.0 == @get(k).charge_for(month, :cent) }
+inline fn Group.charge_lane(self, k: Lane, month: Month, rounding: Rounding) -> (Charge, Bool) {
+  claim if result.1 { result.0 == @get(k).charge_for(month, rounding) }
 
+  step = rounding.step
   age = month - @start[k]
   book = @cost[k] - @accumulated[k]
   remaining = if age < 0 { 0 } else { book -% @salvage[k] }
@@ -133,37 +137,45 @@ inline fn Group.charge_lane(self, k: Lane, month: Month) -> (Charge, Bool) {
   is_digits = Int(@method[k]) == Int(Method.digits)
   numerator = if is_digits { remaining *% 2 } else { remaining }
   denominator = if is_digits { months_left +% 1 } else { months_left }
-  spread = guess_rounded(to_float(numerator), to_float(denominator))
+  spread_steps = guess_rounded(to_float(numerator), to_float(denominator) * F64(step))
+  share_steps = guess_rounded(to_float(book) * to_float(@rate[k]), F64(assets.full_rate * step))
 
-  whole_share = guess_rounded(to_float(book) * to_float(@rate[k]), F64(assets.full_rate))
-  share = min(whole_share, max(remaining, 0))
+  // Rounded to cents, a spread never passes what remains, and in the last month it's all of that.
+  is_in_units = rounding is :unit
+  most = max(remaining, 0)
+  spread = if is_in_units { min(spread_steps * step, most) } else { spread_steps }
+  share = min(share_steps * step, most)
 
   is_declining = Int(@method[k]) == Int(Method.declining)
-  cents = if is_declining & (share >= spread) { share } else { spread }
+  amount = if is_declining & (share >= spread) { share } else { spread }
+  cents = if is_in_units & (months_left == 1) { most } else { amount }
   is_sure = (@cost[k] < amount_limit)
     & (@life[k] < life_limit)
-    & confirms(spread, numerator, denominator)
-    & confirms(whole_share, book *% @rate[k], assets.full_rate)
+    & confirms(spread_steps, numerator, denominator, step)
+    & confirms(share_steps, book *% @rate[k], assets.full_rate, step)
 
   // A fraction rounds to only one number, so each confirmed guess is the plain version's amount.
   spec asset = @get(k)
-  prove if is_sure { assets.is_rounded(spread, numerator, denominator) }
-  prove if is_sure and age >= 0 { share == asset.declining_amount(:cent) }
-  prove if is_sure and age >= 0 and is_digits { spread == asset.digits_amount(month, :cent) }
-  prove if is_sure and age >= 0 and not is_digits { spread == asset.equal_amount(month, :cent) }
+  prove if is_sure {
+    assets.is_rounded(spread_steps, numerator, denominator * step)
+  }
+
+  prove if is_sure and age >= 0 { share == asset.declining_amount(rounding) }
+  prove if is_sure and age >= 0 and is_digits { spread == asset.digits_amount(month, rounding) }
+  prove if is_sure and age >= 0 and not is_digits { spread == asset.equal_amount(month, rounding) }
   (Charge { cents, switches: is_declining & (share < spread) }, is_sure)
 }
 
 // Returns false, and leaves `out` alone, unless every lane is sure.
-inline fn Group.charge(self, month: Month, edit out: [Charge]) -> Bool {
+inline fn Group.charge(self, month: Month, rounding: Rounding, edit out: [Charge]) -> Bool {
   require out.size == width
   claim if result {
-    every k in 0..width { out[k] == @get(k).charge_for(month, :cent) }
+    every k in 0..width { out[k] == @get(k).charge_for(month, rounding) }
   }
 
   var cents = [Cents(0); width], switches = [false; width], doubts = 0
   for k in 0..width {
-    (charge, is_sure) = @charge_lane(k, month)
+    (charge, is_sure) = @charge_lane(k, month, rounding)
     cents[k] = charge.cents
     switches[k] = charge.switches
     doubts |= Int(not is_sure)
@@ -174,23 +186,34 @@ inline fn Group.charge(self, month: Month, edit out: [Charge]) -> Bool {
   true
 }
 
-pub fn plain_charges(batch: Batch, month: Month) -> List<Charge> {
+pub fn plain_charges(batch: Batch, month: Month, rounding: Rounding) -> List<Charge> {
   claim result.size == batch.size
-  claim every index in 0..batch.size { result[index] == batch.get(index).charge_for(month, :cent) }
+  claim every index in 0..batch.size {
+    result[index] == batch.get(index).charge_for(month, rounding)
+  }
 
-  List.filled_by(batch.size, index => batch.get(index).charge_for(month, :cent))
+  List.filled_by(batch.size, index => batch.get(index).charge_for(month, rounding))
 }
 
-pub simd fn charges(batch: Batch, month: Month) -> List<Charge> {
+pub simd fn charges(batch: Batch, month: Month, rounding: Rounding) -> List<Charge> {
   claim same as plain_charges
   claim result.size == batch.size
-  claim every index in 0..batch.size { result[index] == batch.get(index).charge_for(month, :cent) }
+  claim every index in 0..batch.size {
+    result[index] == batch.get(index).charge_for(month, rounding)
+  }
 
   var all = List.filled(batch.groups.size * width, Charge { cents: 0 })
   for index, group in batch.groups {
     edit out = all[index * width..(index + 1) * width]
-    if group.charge(month, edit out) { continue }
-    for k in 0..width { out[k] = group.get(k).charge_for(month, :cent) }
+
+    // Each rounding gets its own copy of the lanes' code, so cents pay nothing for whole units.
+    is_sure = match rounding {
+      :cent => group.charge(month, :cent, edit out)
+      :unit => group.charge(month, :unit, edit out)
+    }
+
+    if is_sure { continue }
+    for k in 0..width { out[k] = group.get(k).charge_for(month, rounding) }
   }
 
   all.truncate(batch.size)

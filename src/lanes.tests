@@ -29,7 +29,10 @@ test "SIMD charges match the plain ones, for any mix of assets" (seed: u64, coun
   bits = [6, 30, 50, 62][rng.below(4)]
   var list = List<Asset>()
   for _ in 0..count { list.push(any_asset(edit rng, bits)) }
-  expect charges(batch_of(list), 100) == list.map(asset => asset.charge_for(100, :cent))
+  for rounding in Rounding.all {
+    expect charges(batch_of(list), 100, rounding)
+      == list.map(asset => asset.charge_for(100, rounding))
+  }
 }
 
 fn unused_asset(method: Method, cost: Cents, life: Life, rate: Rate = 0) -> Asset {
@@ -38,7 +41,9 @@ fn unused_asset(method: Method, cost: Cents, life: Life, rate: Rate = 0) -> Asse
 
 // Each asset is alone in its group, so that no other can send it to the plain version.
 fn expect_match(asset: Asset) {
-  expect charges(batch_of([asset]), 0) == [asset.charge_for(0, :cent)]
+  for rounding in Rounding.all {
+    expect charges(batch_of([asset]), 0, rounding) == [asset.charge_for(0, rounding)]
+  }
 }
 
 // A float would first go wrong on a large amount that's a hair to one side of half a cent.
@@ -61,10 +66,21 @@ test "they match beside half a cent, on both sides of the lanes' limit" (life: u
   }
 }
 
+test "so they do beside half a unit" (life: u32) {
+  months = Int(life) % life_limit + 1
+  for size in [1 << 30, amount_limit - 1, amount_limit << 1] {
+    for (method, unit) in [(Method.straight, 100 * months), (Method.digits, 50 * (months + 1))] {
+      half_way = size / unit * unit - unit / 2
+      for cost in half_way - 1..=half_way + 1 { expect_match(unused_asset(method, cost, months)) }
+    }
+  }
+}
+
 test "they match on every small asset" {
+  (rounding, most) = each((Rounding.cent, 12), (Rounding.unit, 260))
   var list = List<Asset>()
   for method in Method.all {
-    for cost in 0..13 {
+    for cost in 0..=most {
       for life in 1..6 {
         for rate in [0, 300_00, 600_00, assets.full_rate] {
           list.push(unused_asset(method, cost, life, rate))
@@ -76,7 +92,7 @@ test "they match on every small asset" {
 
   batch = batch_of(list)
   for month in 0..7 {
-    expect charges(batch, month) == list.map(asset => asset.charge_for(month, :cent))
+    expect charges(batch, month, rounding) == list.map(asset => asset.charge_for(month, rounding))
   }
 }
 
@@ -87,7 +103,9 @@ test "the lanes take any ordinary asset themselves" (seed: u64) {
     list.push(Asset { ..any_asset(edit rng, 33), life: 1 + any_number(edit rng, 12) })
   }
 
-  expect batch_of(list).groups[0].charge(100, edit out)
+  for rounding in Rounding.all {
+    expect batch_of(list).groups[0].charge(100, rounding, edit out)
+  }
 }
 
 // Its share is a 120,000th of a cent short of a half, and the product has more bits than a float.
@@ -96,14 +114,17 @@ test "a guess that's a cent out isn't used" {
   asset = unused_asset(:declining, 17_000_000_340_001, 120, 1199_99)
   expect guess_rounded(F64(asset.cost) * F64(asset.rate), F64(assets.full_rate))
     == asset.charge_for(0, :cent).cents + 1
-  expect not batch_of([asset]).groups[0].charge(0, edit out)
+  expect not batch_of([asset]).groups[0].charge(0, :cent, edit out)
   expect_match(asset)
 }
 
 test "the lanes take a billion at 40% themselves, and decline what's too large" {
   var out = [Charge { cents: 0 }; width]
   billion = unused_asset(:declining, 1_000_000_000_00, 120, 40_00)
-  expect batch_of([billion]).groups[0].charge(0, edit out)
+  expect batch_of([billion]).groups[0].charge(0, :cent, edit out)
   expect out[0] == Charge { cents: 33_333_333_33 }
-  expect not batch_of([Asset { ..billion, cost: Int.max_value() }]).groups[0].charge(0, edit out)
+  expect batch_of([billion]).groups[0].charge(0, :unit, edit out)
+  expect out[0] == Charge { cents: 33_333_333_00 }
+  too_large = batch_of([Asset { ..billion, cost: Int.max_value() }])
+  expect not too_large.groups[0].charge(0, each(Rounding.all), edit out)
 }
