@@ -1,5 +1,5 @@
 // What one row has to add to each of the three results. This is only for the claims in src/closing.
-import ./assets { Asset, Charge, Month }
+import ./assets { Asset, Charge, Month, Rounding }
 import ./cells { Row }
 import ./changes { Changes }
 import ./effects { Change, Effect }
@@ -29,9 +29,9 @@ pub spec fn Booking.kept(self) -> Asset? {
 }
 
 // The one charge that all three results have to show. It means nothing if nothing is kept.
-pub spec fn Booking.charge(self, month: Month) -> Charge {
+pub spec fn Booking.charge(self, month: Month, rounding: Rounding) -> Charge {
   opaque
-  (@kept() else @asset).charge_for(month, :cent)
+  (@kept() else @asset).charge_for(month, rounding)
 }
 
 pub spec fn Booking.in_register(
@@ -39,12 +39,14 @@ pub spec fn Booking.in_register(
   row: Row,
   given: Changes,
   month: Month,
+  rounding: Rounding,
   stamp: Stamp,
 ) -> [u8] {
   opaque
   asset = @kept() else return []
   change = @effect?.change else Change {}
-  changed_row(row, given, change, asset.after(@charge(month)), @charge(month), stamp)
+  charge = @charge(month, rounding)
+  changed_row(row, given, change, asset.after(charge), charge, stamp)
 }
 
 spec fn head_for(given: Changes, change: Change, kept: Asset) -> Head {
@@ -92,10 +94,11 @@ pub spec fn Booking.in_totals(
   department: Int,
   figure: Figure,
   month: Month,
+  rounding: Rounding,
   origin: Origin,
 ) -> Int {
   opaque
-  charge = @charge(month)
+  charge = @charge(month, rounding)
   (before, after) = if @effect is some(effect) {
     (totals.share_before(figure, effect, origin), totals.share_after(figure, effect, charge))
   } else {
@@ -141,11 +144,12 @@ pub spec fn new_rows(
   all: [Booking],
   count: Int,
   month: Month,
+  rounding: Rounding,
   stamp: Stamp,
 ) -> [u8] {
   if not 0 < count <= all.size { return [] }
-  new_rows(rows, given, all, count - 1, month, stamp)
-    + all[count - 1].in_register(rows.row(count - 1), given, month, stamp)
+  new_rows(rows, given, all, count - 1, month, rounding, stamp)
+    + all[count - 1].in_register(rows.row(count - 1), given, month, rounding, stamp)
 }
 
 pub spec fn in_totals(
@@ -153,9 +157,10 @@ pub spec fn in_totals(
   department: Int,
   figure: Figure,
   month: Month,
+  rounding: Rounding,
   origin: Origin,
 ) -> Int {
-  all.sum(booking => booking.in_totals(department, figure, month, origin))
+  all.sum(booking => booking.in_totals(department, figure, month, rounding, origin))
 }
 
 pub spec fn in_journal(
@@ -173,9 +178,15 @@ pub spec fn in_purchases(all: [Booking], names: [List<u8>], name: [u8], account:
 }
 
 // What it adds to a figure of the whole company.
-spec fn Booking.in_all(self, figure: Figure, month: Month, origin: Origin) -> Int {
-  @in_totals(@department, figure, month, origin)
-    + if @home() == @department { 0 } else { @in_totals(@home(), figure, month, origin) }
+spec fn Booking.in_all(
+  self,
+  figure: Figure,
+  month: Month,
+  rounding: Rounding,
+  origin: Origin,
+) -> Int {
+  @in_totals(@department, figure, month, rounding, origin)
+    + if @home() == @department { 0 } else { @in_totals(@home(), figure, month, rounding, origin) }
 }
 
 // What all of its entries do to an account of the department `name`.
@@ -185,9 +196,10 @@ spec fn Booking.in_ledger(
   name: [u8],
   account: Account,
   month: Month,
+  rounding: Rounding,
   origin: Origin,
 ) -> Int {
-  charged = @in_totals(@home(), :charged, month, origin)
+  charged = @in_totals(@home(), :charged, month, rounding, origin)
   (if origin is :bought { @in_purchases(names, name, account) } else { 0 })
     + Kind.all.sum(kind => @in_journal(names, kind, name, account))
     + journal.only_in(name_of(@home(), names), name, journal.depreciation_net(account, charged))
@@ -201,6 +213,7 @@ pub proof fn journal_explains_register(
   names: [List<u8>],
   name: [u8],
   month: Month,
+  rounding: Rounding,
   origin: Origin,
 ) {
   require booking.is_consistent(), origin is :held or booking.asset.accumulated == 0
@@ -208,14 +221,14 @@ pub proof fn journal_explains_register(
   spec was_there = origin is :held and name_of(booking.department, names) == name
   spec was = if was_there { some(booking.asset) } else { none }
   spec now = if name_of(booking.home(), names) == name and booking.kept() is some(kept) {
-    some(kept.after(booking.charge(month)))
+    some(kept.after(booking.charge(month, rounding)))
   } else {
     none
   }
 
-  claim booking.in_ledger(names, name, :equipment, month, origin)
+  claim booking.in_ledger(names, name, :equipment, month, rounding, origin)
     == (now?.cost else 0) - (was?.cost else 0)
-  claim booking.in_ledger(names, name, :accumulated, month, origin)
+  claim booking.in_ledger(names, name, :accumulated, month, rounding, origin)
     == (was?.accumulated else 0) - (now?.accumulated else 0)
 }
 
@@ -225,6 +238,7 @@ pub proof fn journal_agrees_with_totals(
   names: [List<u8>],
   department: Int,
   month: Month,
+  rounding: Rounding,
   origin: Origin,
 ) {
   require booking.is_consistent(), origin is :held or booking.asset.accumulated == 0
@@ -235,26 +249,32 @@ pub proof fn journal_agrees_with_totals(
   require if name_of(booking.department, names) == name { booking.department == department }
   require if name_of(booking.home(), names) == name { booking.home() == department }
 
-  claim booking.in_ledger(names, name, :equipment, month, origin)
-      + booking.in_ledger(names, name, :accumulated, month, origin)
-    == booking.in_totals(department, :closing, month, origin)
-      - booking.in_totals(department, :opening, month, origin)
+  claim booking.in_ledger(names, name, :equipment, month, rounding, origin)
+      + booking.in_ledger(names, name, :accumulated, month, rounding, origin)
+    == booking.in_totals(department, :closing, month, rounding, origin)
+      - booking.in_totals(department, :opening, month, rounding, origin)
 
-  journal_explains_register(booking, names, name, month, origin)
+  journal_explains_register(booking, names, name, month, rounding, origin)
 }
 
 // Whatever its changes, what's kept of an asset gains no value but its improvement, and isn't left
 // below its leftover value. At the end of its life, its charges and write-downs have taken it
 // there.
-pub proof fn keeps_leftover_value(booking: Booking, kept: Asset, month: Month, origin: Origin) {
+pub proof fn keeps_leftover_value(
+  booking: Booking,
+  kept: Asset,
+  month: Month,
+  rounding: Rounding,
+  origin: Origin,
+) {
   require booking.is_consistent(), booking.kept() == kept
 
   spec asset = booking.asset
   claim kept.salvage
-    <= booking.in_all(:closing, month, origin)
+    <= booking.in_all(:closing, month, rounding, origin)
     <= asset.cost + (booking.effect?.change.improvement else 0) - asset.accumulated
   claim if month >= kept.start + kept.life - 1 {
-    booking.in_all(:accumulated, month, origin) == kept.cost - kept.salvage
+    booking.in_all(:accumulated, month, rounding, origin) == kept.cost - kept.salvage
   }
 }
 
@@ -263,18 +283,20 @@ pub proof fn move_changes_nothing_else(
   moved: Booking,
   destination: Size,
   month: Month,
+  rounding: Rounding,
   origin: Origin,
 ) {
   require moved.is_consistent(), moved.effect?.change == Change { destination }
 
   spec unmoved = Booking { asset: moved.asset, department: moved.department }
-  claim moved.kept() == moved.asset and moved.charge(month) == unmoved.charge(month)
+  claim moved.kept() == moved.asset
+    and moved.charge(month, rounding) == unmoved.charge(month, rounding)
   claim every figure: Figure {
-    moved.in_all(figure, month, origin)
+    moved.in_all(figure, month, rounding, origin)
       == if figure is :moved_in | :moved_out {
         moved.asset.book_value()
       } else {
-        unmoved.in_all(figure, month, origin)
+        unmoved.in_all(figure, month, rounding, origin)
       }
   }
 }

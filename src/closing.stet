@@ -1,7 +1,7 @@
 // Closes a month for one piece of the register. Nothing here uses a port, so pieces can be closed
 // on all cores.
 import time
-import ./assets { Asset, Charge, Month }
+import ./assets { Asset, Charge, Month, Rounding }
 import ./bookings { Booking }
 import ./cells { Row }
 import ./changes { Changes }
@@ -17,7 +17,13 @@ import ./rewriting { Head, RowWriter }
 import ./scanning { Rows }
 import ./totals { Figure, Origin, Totals }
 
-pub data Plan { month: time.YearMonth, header: Header, changes: Changes, is_plain: Bool }
+pub data Plan {
+  month: time.YearMonth,
+  rounding: Rounding,
+  header: Header,
+  changes: Changes,
+  is_plain: Bool,
+}
 
 // What's kept of a piece, once its rows are written.
 pub data Findings {
@@ -200,15 +206,22 @@ fn Closer.close_batch(
   // The register, the totals and the trades each get those bookings once, and nothing else.
   claim if succeeds {
     out.text()
-      == (old out).text()
-        + bookings.new_rows(rows, plan.changes, result, rows.count, this_month, (old out).stamp())
+      == (old out).text() + bookings.new_rows(
+        rows,
+        plan.changes,
+        result,
+        rows.count,
+        this_month,
+        plan.rounding,
+        (old out).stamp(),
+      )
   }
 
   claim if succeeds {
     every department: Int, figure: Figure {
       @totals.figure(department, figure)
         == (old @totals).figure(department, figure)
-          + bookings.in_totals(result, department, figure, this_month, origin)
+          + bookings.in_totals(result, department, figure, this_month, plan.rounding, origin)
     }
   }
 
@@ -239,12 +252,22 @@ fn Closer.close_batch(
   @apply_changes(rows, plan.changes, edit findings.applied, edit findings.objections, edit all)
   if origin is :bought { @note_purchases(rows, edit findings.trades, all) }
   charges = if plan.is_plain {
-    lanes.plain_charges(@batch, month, :cent)
+    lanes.plain_charges(@batch, month, plan.rounding)
   } else {
-    lanes.charges(@batch, month, :cent)
+    lanes.charges(@batch, month, plan.rounding)
   }
 
-  @book(rows, plan.changes, charges, origin, edit out, edit findings.trades, all, month)
+  @book(
+    rows,
+    plan.changes,
+    charges,
+    origin,
+    edit out,
+    edit findings.trades,
+    all,
+    month,
+    plan.rounding,
+  )
   all
 }
 
@@ -461,17 +484,19 @@ simd fn Closer.book(
   edit trades: Trades,
   all: ProofOnly<List<Booking>>,
   month: Month,
+  rounding: Rounding,
 ) {
   require rows.width > Int(Column.closed)
   proved require agrees(@notes, @changed, @batch, all)
   proved require charges.size == all.size
-    and every index in 0..all.size { charges[index] == all[index].charge(month) }
+    and every index in 0..all.size { charges[index] == all[index].charge(month, rounding) }
   claim out.text()
-    == (old out).text() + bookings.new_rows(rows, given, all, all.size, month, (old out).stamp())
+    == (old out).text()
+      + bookings.new_rows(rows, given, all, all.size, month, rounding, (old out).stamp())
   claim every department: Int, figure: Figure {
     @totals.figure(department, figure)
       == (old @totals).figure(department, figure)
-        + bookings.in_totals(all, department, figure, month, origin)
+        + bookings.in_totals(all, department, figure, month, rounding, origin)
   }
 
   claim every kind: Kind, name: List<u8>, account: Account {
@@ -487,7 +512,7 @@ simd fn Closer.book(
     invariant every department: Int, figure: Figure {
       @totals.figure(department, figure)
         == (old @totals).figure(department, figure)
-          + bookings.in_totals(all[..index], department, figure, month, origin)
+          + bookings.in_totals(all[..index], department, figure, month, rounding, origin)
     }
 
     invariant every kind: Kind, name: List<u8>, account: Account {
@@ -512,11 +537,12 @@ simd fn Closer.book(
     }
 
     prove out.text()
-      == written + all[index].in_register(rows.row(index), given, month, (old out).stamp())
+      == written
+        + all[index].in_register(rows.row(index), given, month, rounding, (old out).stamp())
     prove every department: Int, figure: Figure {
       @totals.figure(department, figure)
         == counted.figure(department, figure)
-          + all[index].in_totals(department, figure, month, origin)
+          + all[index].in_totals(department, figure, month, rounding, origin)
     }
   }
 }

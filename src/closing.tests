@@ -30,7 +30,13 @@ fn close_text(
   var gathered = changes.Gathered()
   gathered.add(changes.Part.parse(Piece("changes", 2, change_text), change_header, header))
   (given, purchases) = gathered.finish()
-  plan = Plan { month: time.YearMonth { year, month }, header, changes: given, is_plain: false }
+  plan = Plan {
+    month: time.YearMonth { year, month },
+    rounding: :cent,
+    header,
+    changes: given,
+    is_plain: false,
+  }
 
   var buyer = Closer(plan), closer = Closer(plan)
   _ = buyer.close(plan, purchases[0], :bought, [])

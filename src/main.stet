@@ -1,4 +1,4 @@
-// depreciate REGISTER --month YYYY-MM --out FOLDER [--changes FILE]
+// depreciate REGISTER --month YYYY-MM --out FOLDER [--changes FILE] [--whole]
 import cli
 import cores
 import error
@@ -6,6 +6,7 @@ import file_trees
 import io
 import system
 import time
+import ./assets { Rounding }
 import ./changes { Gathered }
 import ./closing { Plan, Summary }
 import ./flushing
@@ -21,6 +22,7 @@ data Options {
   month: time.YearMonth,  // the month to close, such as 2027-01
   out: cli.File,          // the folder to create
   changes: cli.File?,     // the month's purchases, sales and other changes, as CSV
+  whole: Bool,            // round each asset's charge to whole units, instead of cents
   plain: Bool,            // compute the charges without SIMD, to compare
 }
 
@@ -95,7 +97,8 @@ fn run(options: Options, piece_bytes: Size, workers: Size) {
   }
 
   (given, purchases) = gathered.finish()
-  plan = Plan { month: options.month, header, changes: given, is_plain: options.plain }
+  rounding: Rounding = if options.whole { :unit } else { :cent }
+  plan = Plan { month: options.month, rounding, header, changes: given, is_plain: options.plain }
   out = options.out.path()
   with Pieces = relay.Dealer(source, piece_bytes, purchases), Relay = relay.Exchange(workers) {
     cores.each(1 + workers, core => {
