@@ -84,15 +84,17 @@ pub spec fn Asset.is_amount(
 
 // A share of the book value may be more than remains, and so may any share that's rounded up to a
 // whole unit.
-fn Asset.amount(self, base: Cents, part: Int, whole: i128, rounding: Rounding) -> Cents {
+inline fn Asset.amount(self, base: Cents, part: Int, whole: i128, rounding: Rounding) -> Cents {
   require 0 <= part <= whole, 1 <= whole <= 1 << 63
   claim @is_amount(result, base * part, whole, rounding)
 
-  steps = share_of(base, part, whole * rounding.step)
-  Int(min(i128(steps) * rounding.step, @remaining()))
+  match rounding {
+    :cent => min(share_of(base, part, whole), @remaining())
+    :unit => Int(min(100 * i128(share_of(base, part, 100 * whole)), @remaining()))
+  }
 }
 
-pub fn Asset.equal_amount(self, month: Month, rounding: Rounding) -> Cents {
+pub inline fn Asset.equal_amount(self, month: Month, rounding: Rounding) -> Cents {
   require @start <= month
   claim @is_amount(
     result,
@@ -104,14 +106,14 @@ pub fn Asset.equal_amount(self, month: Month, rounding: Rounding) -> Cents {
   @amount(@remaining(), 1, @months_left(month), rounding)
 }
 
-pub fn Asset.declining_amount(self, rounding: Rounding) -> Cents {
+pub inline fn Asset.declining_amount(self, rounding: Rounding) -> Cents {
   claim @is_amount(result, (@cost - @accumulated) * @rate, 12 * 10_000, rounding)
 
   @amount(@book_value(), @rate, full_rate, rounding)
 }
 
 // With n months left, this month takes n parts out of 1 + 2 + … + n, which is 2 out of n + 1.
-pub fn Asset.digits_amount(self, month: Month, rounding: Rounding) -> Cents {
+pub inline fn Asset.digits_amount(self, month: Month, rounding: Rounding) -> Cents {
   require @start <= month
   claim @is_amount(
     result,
@@ -167,7 +169,8 @@ pub fn Asset.charge_for(self, month: Month, rounding: Rounding) -> Charge {
   }
 
   // The last month takes any cents that rounding down to a whole unit would leave for ever.
-  if @months_left(month) == 1 { Charge { ..charge, cents: @remaining() } } else { charge }
+  takes_rest = rounding is :unit and @months_left(month) == 1
+  if takes_rest { Charge { ..charge, cents: @remaining() } } else { charge }
 }
 
 pub fn Asset.after(self, charge: Charge) -> Asset {
