@@ -773,17 +773,22 @@ test "an input that's rewritten during a run is closed as it was, as it is, or n
   })
 }
 
-fn expect_plain_results(sample: Sample, piece_bytes: Size, varies_order: Bool = false) {
+fn expect_plain_results(
+  sample: Sample,
+  piece_bytes: Size,
+  varies_order: Bool = false,
+  rounding: Rounding = :cent,
+) {
   files = [("in.csv", sample.register[..]), ("changes.csv", sample.changes[..])]
   scenarios.run(() => command(piece_bytes, workers: 3), autostart: false, files: files, () => {
-    line = "{close_january} --changes changes.csv"
+    line = "{close_january} --changes changes.csv{if rounding is :unit { " --whole" } else { "" }}"
     result = if varies_order {
       simulate(only: [], () => run_command(line))
     } else {
       run_command(line)
     }
 
-    expected = plain.close(sample.register, sample.changes) catch refusal {
+    expected = plain.close(sample.register, sample.changes, rounding) catch refusal {
       said: LogLine = "depreciate: {system.unquoted_line(refusal.message)}"
       expect result == CommandResult { exit_code: 1, stderr: "{said}\n" }
       expect read_file_bytes("jan/register.csv") is none
@@ -805,6 +810,11 @@ test "generated files give the plain version's results, in pieces of any size" (
   set_time_limit(120s)
   piece_bytes = [40, 500, 4000, usual_piece_bytes][Int(seed % 4)]
   expect_plain_results(samples.generate(seed, count / 2, is_wrong), piece_bytes)
+}
+
+test "so they do in whole units" (seed: u64, count: u8) with scenarios {
+  set_time_limit(120s)
+  expect_plain_results(samples.generate(seed, count / 2, false), 4000, rounding: :unit)
 }
 
 test "so does a longer register" with scenarios {

@@ -3,7 +3,7 @@
 // rows and the plain charges with it.
 import csv
 import time
-import ./assets { Asset, Cents, Life }
+import ./assets { Asset, Cents, Life, Rounding }
 import ./cells { Flaw, Row }
 import ./money
 import ./register { Column, Header }
@@ -60,6 +60,7 @@ data Entry { kind: Text, id: Text, lines: List<(Text, Text, i128)> }
 type Books {
   rows: List<u8>,
   ending: Text,
+  rounding: Rounding,
   changes: Map<Text, Change> = Map(),
   purchase_rows: List<u8> = [],
   ids: List<Text> = [],
@@ -283,7 +284,7 @@ fn Books.close_row(edit self, row: Row, is_bought: Bool) {
     if not is_kept { return }
   }
 
-  charge = held.asset.charge_for(register.month_number(month), :cent)
+  charge = held.asset.charge_for(register.month_number(month), @rounding)
   held.asset = held.asset.after(charge)
   if charge.switches { held.set_terms() }
   edit sums = @sums[held.department]
@@ -366,13 +367,13 @@ fn Books.results(self) -> Results {
 }
 
 // Closes January 2027 for the files in.csv and changes.csv, each of which ends with a line feed.
-pub fn close(register_file: [u8], changes_file: [u8]) -> Results {
+pub fn close(register_file: [u8], changes_file: [u8], rounding: Rounding = :cent) -> Results {
   (header, rows) = split_header(register_file, register.column_names())
   names = change_columns.split(',').map(name => Text(name))
   (change_header, change_rows) = split_header(changes_file, names)
   blanks = ",".repeat(header.own_columns.size - change_header.own_columns.size)
 
-  var books = Books { rows: header.line, ending: header.ending() }
+  var books = Books { rows: header.line, ending: header.ending(), rounding }
   cells.each_row(change_rows, change_header.width, row => books.read_change(row, blanks)) catch e {
     fail refused("changes.csv", change_rows, e)
   }

@@ -21,6 +21,19 @@ test "$(cut -d, -f1-6 in.csv | cksum)" = "$(cut -d, -f1-6 simd/register.csv | ck
 cents=$(awk -F, 'NR > 1 { sub(/\./, "", $10); sum += $10 } END { printf "%.0f", sum }' simd/register.csv)
 test "$(tr -d . < summary)" = "2027-01: charged $cents on 2,000,000 assets"
 
+# In whole units too, all three files have the charges that were reported. A charge only has cents if
+# it takes its asset to the leftover value.
+"$PROGRAM" in.csv --month 2027-01 --out whole --whole > summary
+"$PROGRAM" in.csv --month 2027-01 --out whole-plain --whole --plain > /dev/null
+diff -r whole whole-plain
+sum() { tr -d . < "whole/$3" | awk -F, "NR > 1 && $1 { sum += \$$2 } END { printf \"%.0f\", sum }"; }
+rounded=$(sum 1 10 register.csv)
+test "$(tr -d . < summary)" = "2027-01: charged $rounded on 2,000,000 assets"
+test "$(sum 1 6 departments.csv)" = "$rounded"
+test "$(sum '$6 == "Depreciation expense"' 7 journal.csv)" = "$rounded"
+tr -d . < whole/register.csv | awk -F, 'NR > 1 && $10 % 100 && $3 - $9 != 100 * $4 { exit 1 }'
+rm -r whole whole-plain
+
 # A mistake in the last row has the right line, and leaves nothing behind.
 expect_refusal() {
   code=0

@@ -1,6 +1,7 @@
 #!/usr/bin/env python3
 """Closes five years in a row with the built program, with random changes in each month, and
-compares all that it writes with a model that's written from the spec in exact fractions."""
+compares all that it writes with a model that's written from the spec in exact fractions. Then it
+closes five more, most of them with --whole."""
 import csv, math, os, random, subprocess
 from collections import Counter, defaultdict
 from fractions import Fraction
@@ -47,20 +48,22 @@ def book(asset):
     return asset.cost - asset.accumulated
 
 
-def charge(asset, month):
+def charge(asset, month, unit):
+    """`unit` is the number of cents that charges are rounded to."""
     if month < asset.start:
         return 0
     remaining = book(asset) - asset.salvage
     months = max(asset.start + asset.life - month, 1)
-    equal = nearest(Fraction(remaining, months))
+    units = nearest(Fraction(remaining, months) / unit)
     if asset.method == "digits":
-        return nearest(Fraction(remaining * months, sum(range(1, months + 1))))
+        units = nearest(Fraction(remaining * months, sum(range(1, months + 1))) / unit)
     if asset.method == "declining":
-        share = nearest(book(asset) * Fraction(asset.rate, 100_00) / 12)
-        if equal <= share:
-            return min(share, remaining)
-        asset.method = "switched"
-    return equal
+        share = nearest(book(asset) * Fraction(asset.rate, 100_00) / 12 / unit)
+        if units <= share:
+            units = share
+        else:
+            asset.method = "switched"
+    return remaining if months == 1 else min(units * unit, remaining)
 
 
 def write(path, rows):
@@ -163,7 +166,7 @@ def check_ledger(register, out):
     assert not any(ledger.values()), out
 
 
-def close(month, register, assets):
+def close(month, register, assets, is_whole):
     """Closes one month in the model and in the program, and returns the assets that are left."""
     model = Month()
     totals, accounts, changes = model.totals, model.accounts, model.changes
@@ -179,19 +182,21 @@ def close(month, register, assets):
 
     assets = [asset for asset in assets if model.change(asset)]
     for asset in assets:
-        cents = asset.charge = charge(asset, month)
+        cents = asset.charge = charge(asset, month, 100 if is_whole else 1)
         asset.accumulated += cents
         model.post(asset, "charged", "Depreciation expense", "Accumulated depreciation", cents)
         totals[asset.department].update(
             assets=1, closing=book(asset), cost=asset.cost, accumulated=asset.accumulated)
         assert book(asset) >= asset.salvage
         assert month < asset.start + asset.life - 1 or book(asset) == asset.salvage
+        assert not is_whole or cents % 100 == 0 or book(asset) == asset.salvage
 
     out = month_text(month)
     rng.shuffle(changes)
     write("changes.csv", [["action", *TERMS, "proceeds", "note"], *changes, *purchases])
     subprocess.run(
-        [os.environ["PROGRAM"], register, "--month", out, "--out", out, "--changes", "changes.csv"],
+        [os.environ["PROGRAM"], register, "--month", out, "--out", out, "--changes", "changes.csv",
+         *(["--whole"] if is_whole else [])],
         check=True, stdout=subprocess.DEVNULL)
 
     assert read(f"{out}/register.csv") == [
@@ -215,6 +220,6 @@ assets = [new_asset(f"A{number}", first) for number in range(4000)]
 register = "opening.csv"
 write(register, [[*TERMS, "accumulated", "charge", "closed", "note"],
                  *([*terms(asset), "0", "", "", asset.note] for asset in assets)])
-for month in range(first, first + 60):
-    assets = close(month, register, assets)
+for month in range(first, first + 120):
+    assets = close(month, register, assets, is_whole=month >= first + 60 and rng.randrange(4) > 0)
     register = f"{month_text(month)}/register.csv"
