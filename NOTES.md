@@ -1,7 +1,7 @@
 # Notes
 
 ## Open questions
-- Is it acceptable that `--whole` leaves a few charges with cents? The ticket asks for every charge to be whole, but rules 1 and 2 can't then hold for an asset with odd cents left to charge, and they outrank it. So 1,000.40 over three months is charged 333.00, 334.00 and 333.40.
+None.
 
 ## Rules that must always hold
 1. An asset never drops below its leftover value, by a charge or by a change.
@@ -18,7 +18,7 @@
 - An asset is charged in full for the month that it starts in, and not at all for the month that it's sold in. Nor is a part that's sold. A moved asset's whole charge goes to its new department.
 - A change or a late purchase doesn't restate the past. What's left to charge is spread over the months that are left. If none are, it's all charged at once.
 - Each charge is rounded once, from its exact amount, to the nearest cent, or with `--whole` to the nearest whole unit. A half goes up. `--whole` rounds nothing else, and holds for that run alone.
-- A charge is all that's left, cents included, if the rounded amount would be more than that, or if it's the last month of the life or later. A declining share is rounded first, and then stopped at the leftover value.
+- Rules 1 and 2 outrank whole charges. So a charge is all that's left, cents included, if the rounded amount would be more than that, or if it's the last month of the life or later. A declining share is rounded first, and then stopped at the leftover value.
 - The switch compares the two amounts after rounding, so with `--whole` in whole units. A tie doesn't switch, even in a last month whose charge then has cents.
 - A switched asset never switches back, even if its life is extended.
 - A row with a blank `closed` and any charges is refused even if it's fully charged, or sold that month.
@@ -30,6 +30,7 @@
 - A pipe that ends between two rows is taken as whole, so check the exit code of whatever fills it.
 - A quote that never closes is only refused once the rest of the file has been read into memory. So is a file whose lines all end in a carriage return alone.
 - A run that's killed or interrupted leaves a hidden folder, `.partial-tree-of-NAME`, beside `--out`. The next run with the same `--out` removes it.
+- If the very last sync fails, the exit code is 3 although the folder is there and whole.
 - Ids and departments are compared exactly, so case and spaces count. Departments are listed in the order of their bytes.
 - A fully charged asset stays in the register until it's sold. To scrap one, sell it for 0.
 - A purchase is booked in the month whose changes list it, even if it starts later. A row that's added straight to the register counts as opening value, and gets no purchase entry.
@@ -39,8 +40,9 @@
 - A zero in the `cost` of an improvement, a write-down or a sale is refused, even for an asset that cost nothing. A revision may set `salvage` to zero, and is refused if it gives neither that nor `life`.
 - A part takes its share of `accumulated` and of `salvage`, to the nearest cent. Half a cent goes up in the part's `accumulated`, and down in its `salvage`.
 - A `cost` or `salvage` that a change sets is written with two decimals, and a part sale sets both. A new department is written as the changes file has it, with any quotes.
-- A change is refused if it names no asset, or fills in a column up to `proceeds` that its action doesn't use.
+- A change is refused if it names no asset, or fills in a column up to `proceeds` that its action doesn't use. Only a purchase uses the extra columns.
 - Entries are dated the month's last day. Purchases and improvements are credited to accounts payable, write-downs are debited to impairment loss, and proceeds are debited to accounts receivable. Lines for 0.00 are left out, and so is an entry that has no others.
-- The register keeps its header's byte-order mark and line ending, and loses any blank lines.
+- The register keeps its header's byte-order mark and line ending, and loses any blank lines. The totals and the journal get no byte-order mark.
+- The results' permissions follow the umask, whatever the register's are.
 - In the register and the changes, a carriage return outside quotes is refused unless a line feed comes directly after it. That includes one in a header, or as the file's last byte. Inside quotes it's data.
-- In the totals and the journal, a name that a spreadsheet would run as a formula gets a `'` before it. The register's cells are never marked.
+- In the totals and the journal, a name that a spreadsheet would run as a formula gets a `'` before it. The mark may also go inside a name, as in `Sales,'+EMEA`. The register's cells are never marked.
