@@ -634,6 +634,57 @@ test "a column of the user's own may have a line break in its name, in both file
   })
 }
 
+// Closes January for in.csv and changes.csv, with SIMD or without.
+fn expect_refusal(file: Str, line: Int, message: Str) {
+  expect run_command("{close_january} --changes changes.csv{each("", " --plain")}")
+    == refused(file, line, message)
+  expect read_file("jan/register.csv") is none
+}
+
+const ditto = "a quoted cell holds a line break and ends with a comma. "
+  + "If its quotes are ditto marks, write out what they stand for"
+
+test "ditto marks in the changes don't hide a sale" with scenarios {
+  with_tool(() => {
+    write_file(
+      "in.csv",
+      """
+        {header},note
+        A,Ops,1200,0,2027-01-01,12,straight,,0,,,Desk
+        B,Ops,1200,0,2027-01-01,12,straight,,0,,,Chair
+        C,Ops,1200,0,2027-01-01,12,straight,,0,,,Lamp
+
+        """,
+    )
+    write_file(
+      "changes.csv",
+      """
+        {changes_header},note
+        sell,A,,,,,,,,900,Auction
+        sell,B,,,,,,,,900,"
+        sell,C,,,,,,,,900,"
+
+        """,
+    )
+    expect_refusal("changes.csv", 3, ditto)
+  })
+}
+
+test "ditto marks in the register don't hide an asset" with scenarios {
+  rows = """
+    {header}
+    A,Ops,1200,0,2027-01-01,12,straight,,0,,
+    B,",2400,0,2027-01-01,12,straight,,0,,
+    C,",3600,0,2027-01-01,12,straight,,0,,
+
+    """
+  with_tool(() => {
+    write_file("in.csv", rows.replace("\n", "\r\n"))
+    write_file("changes.csv", changes_header)
+    expect_refusal("in.csv", 3, ditto)
+  })
+}
+
 test "a register may have no assets, but needs its header" with scenarios {
   with_tool(() => {
     write_file("in.csv", "")
