@@ -32,10 +32,15 @@ table Token | text: Str {
 
 fn joined(tokens: [Token]) -> Text { tokens.map(token => token.text).join("") }
 
-test "any text is read or refused as the csv library would" (tokens: List<Token>) {
+// Two ditto marks on different lines make such a cell.
+fn hides_row(row: [Text]) -> Bool { row.any(cell => cell.contains("\n") and cell.ends_with(",")) }
+
+test "any text is read or refused as the csv library would, unless it hides a row" (
+  tokens: List<Token>,
+) {
   text = joined(tokens) + "\n"
   expected = csv.rows(text, ',') catch _ { [["refused"]] }
-  if expected.all(row => row.size == 2) {
+  if expected.all(row => row.size == 2 and not hides_row(row)) {
     expect rows_of(text) == expected
   } else {
     expect rows_of(text) fails Flaw { .. }
@@ -53,7 +58,13 @@ test "what the csv library writes is read back, wherever it's cut" (
     ends.push(text.size)
   }
 
-  expect rows_of(text) == rows
+  if rows.find_where(row => hides_row(row)) is some(index) {
+    start = if index == 0 { 0 } else { ends[index - 1] }
+    expect rows_of(text) fails Flaw { at: start, .. }
+  } else {
+    expect rows_of(text) == rows
+  }
+
   size = Int(cut) % (text.size + 1)
   expect end_of_last_row(text.bytes[..size]) == ends.filter(end => end <= size).max()
 }

@@ -1,5 +1,6 @@
 // These tests run the real main on a simulated machine.
 import csv
+import random
 import server/scenarios {
   CommandResult, check_all_or_nothing, check_concurrent, read_file, read_file_bytes, run_command,
   write_file,
@@ -682,6 +683,37 @@ test "ditto marks in the register don't hide an asset" with scenarios {
     write_file("in.csv", rows.replace("\n", "\r\n"))
     write_file("changes.csv", changes_header)
     expect_refusal("in.csv", 3, ditto)
+  })
+}
+
+// The first mark may be in the header. The second may be in any column but the first, where it
+// wouldn't follow a comma.
+test "ditto marks on any two lines of either file are refused, with the first one's line" (
+  seed: u64,
+) with scenarios {
+  set_time_limit(120s)
+  var rng = random.new(seed)
+  count = 2 + rng.below(120)
+  held = List.filled_by(count, n => "A{n}{new_asset[1..]},Desk")
+  given = List.filled_by(count, n => "sell,A{n},,,,,,,,900,Auction")
+  var files = [
+    ("in.csv", ["{header},note"] + held),
+    ("changes.csv", ["{changes_header},note"] + given),
+  ]
+
+  (wrong, first) = (rng.below(2), if rng.below(8) == 0 { 0 } else { rng.below(count) })
+  for index in [first, first + 1 + rng.below(count - first)] {
+    edit line = files[wrong].1[index]
+    var parts = line.split(',').map(cell => Text(cell))
+    column = if index == first { rng.below(parts.size) } else { 1 + rng.below(parts.size - 1) }
+    parts[column] = `"`
+    line = parts.join(",")
+  }
+
+  (ending, piece_bytes) = (["\n", "\r\n"][rng.below(2)], [40, 500, usual_piece_bytes][rng.below(3)])
+  scenarios.run(() => command(piece_bytes, workers: 2), autostart: false, () => {
+    for (name, lines) in files { write_file(name, lines.join(ending)) }
+    expect_refusal(files[wrong].0, first + 1, ditto)
   })
 }
 

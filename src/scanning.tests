@@ -14,7 +14,21 @@ fn expect_plain_rows(text: [u8], width: Size) {
   expect fast == plain
 }
 
-const good_cells = ["", "", "a", "é", "a longer cell", `""`, `"a,b"`, `""""`, "\"a\r\n\"\"b\""]
+const good_cells = [
+  "",
+  "",
+  "a",
+  "é",
+  "a longer cell",
+  `""`,
+  `"a,b"`,
+  `""""`,
+  "\"a\r\n\"\"b\"",
+  `"a,"`,
+  "\"a\r,\"",
+  "\"a,\n\"",
+  "\"a\n,\"\"\"",
+]
 
 fn any_rows(edit rng: random.Rng, width: Size, count: Int) -> Text {
   var text = ""
@@ -46,6 +60,24 @@ test "so are quotes and line endings at each place in a block" {
     for end in [`,"b"`, `,"b"c`, `,b"c"`, `,"b""c"`, ",\"b\"\r", ",\"b\"\rc", `,"b`, ",\n", ",,"] {
       expect_plain_rows("{"a".repeat(size)}{end}\nd,e\n", 2)
       expect_plain_rows("{"a".repeat(size)}{end}\nd,e\r\n", 2)
+    }
+  }
+}
+
+test "so are ditto marks, and cells that only look like them, however they lie across blocks" {
+  for size in 56..68 {
+    for gap in [0, 1, 2, 58, 59, 60, 61, 62, 63, 64, 130] {
+      (before, between) = ("a".repeat(size), "b".repeat(gap))
+      for cell in ["\n{between},", "{between}\n\n,", "\n\"\"{between},"] {
+        text = "c,d\n{before},\"{cell}\"\nd,e\n"
+        expect each_row(text, 2, _ => {}) fails Flaw { at: 4, .. }
+        expect_plain_rows(text, 2)
+      }
+
+      for rest in ["\n{between}\",\",", "\n{between},\"\"\",\"", "\n{between},b\",\""] {
+        text = "c,d,e\n{before},\"{rest}\"\n"
+        expect scan_regular_rows(text, 3, _ => {}) == text.size
+      }
     }
   }
 }
