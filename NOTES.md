@@ -45,4 +45,5 @@ None.
 - The register keeps its header's byte-order mark and line ending, and loses any blank lines. The totals and the journal get no byte-order mark.
 - The results' permissions follow the umask, whatever the register's are.
 - In the register and the changes, a carriage return outside quotes is refused unless a line feed comes directly after it. That includes one in a header, or as the file's last byte. Inside quotes it's data.
+- In both files, a row is refused if it has a quoted cell that holds a line feed and ends with a comma, as two ditto marks make. The header counts as a row. The message names the line where the row starts.
 - In the totals and the journal, a name that a spreadsheet would run as a formula gets a `'` before it. The mark may also go inside a name, as in `Sales,'+EMEA`. The register's cells are never marked.

@@ -97,6 +97,14 @@ pub fn stray_return(at: Size) -> Flaw {
   Flaw { at, message: "a carriage return outside quotes isn't followed by a line feed" }
 }
 
+// Two ditto marks on different lines make one quoted cell of all that's between them, which is
+// valid CSV but hides a row. `at` is where the first one's row starts.
+pub fn ditto_marks(at: Size) -> Flaw {
+  message = "a quoted cell holds a line break and ends with a comma. "
+    + "If its quotes are ditto marks, write out what they stand for"
+  Flaw { at, message }
+}
+
 pub fn check_utf8(text: [u8], from: Size = 0) {
   at = text[from..].find_invalid_utf8() else return
   fail Flaw { at: from + at, message: "the text isn't UTF-8" }
@@ -110,6 +118,7 @@ pub simd fn each_row(text: [u8], width: Size, handle: fn(Row) fails Flaw, from: 
   check_utf8(text, from)
 
   var starts = List.filled(width + 1, from), count: Size = 0, is_quoted = false
+  var has_line_feed = false  // whether this cell does
   for block in from..text.size by 64 {
     var marks = marks_at(text, block)
     while marks != 0 {
@@ -119,8 +128,12 @@ pub simd fn each_row(text: [u8], width: Size, handle: fn(Row) fails Flaw, from: 
       if mark == '"' {
         check_quote(text, at, is_quoted)
         is_quoted = not is_quoted
+        if has_line_feed and not is_quoted and text[at + 1] != '"' {
+          if text[at - 1] == ',' { fail ditto_marks(starts[0]) }
+          has_line_feed = false
+        }
       } else if is_quoted {
-        continue
+        if mark == '\n' { has_line_feed = true }
       } else if mark == ',' {
         count += 1
         if count < width { starts[count] = at + 1 }

@@ -37,6 +37,7 @@ pub fn Header.parse(line: [u8], names: [Text]) -> Header {
 
   flaw = Flaw { at: 0, message: "expected a header that begins {names.join(",")}" }
   [found] = rows else fail flaw
+  if found.any(name => name.has('\n') and name.ends_with(",")) { fail cells.ditto_marks(0) }
   if not found.starts_with(names) { fail flaw }
   Header { line, width: found.size, own_columns: found[names.size..] }
 }

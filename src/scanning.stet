@@ -53,6 +53,7 @@ type Scanner {
   is_quoted: u64 = 0,
   is_after_mark: u64 = 1,
   is_after_closing: u64 = 0,
+  has_line_feed: u64 = 0,  // whether its unfinished cell does
 }
 
 // Sets each bit that has an odd number of set bits at or below it.
@@ -66,36 +67,50 @@ inline fn running_parity(bits: u64) -> u64 {
   parity ^ (parity <<% 32)
 }
 
-inline fn marks_in(block: [u8]) -> (u64, u64, u64) {
+inline fn marks_in(block: [u8]) -> (u64, u64, u64, u64) {
   require block.size == 64
 
   (
     masks.bitmask_x64(k => block[k] == ','),
     masks.bitmask_x64(k => block[k] == '"'),
-    masks.bitmask_x64(k => (block[k] == '\n') | (block[k] == '\r')),
+    masks.bitmask_x64(k => block[k] == '\n'),
+    masks.bitmask_x64(k => block[k] == '\r'),
   )
 }
 
-fn last_marks(rest: [u8]) -> (u64, u64, u64) {
+fn last_marks(rest: [u8]) -> (u64, u64, u64, u64) {
   var block = [u8(0); 64]
   block[..rest.size].copy_from(rest)
   marks_in(block)
 }
 
-// Finds more cells, until the list is full or the text ends. Returns false at a stray quote.
+// Whether any of these quoted cells, whose ends are in the block from `at`, ends with a comma.
+inline fn has_ditto(text: [u8], at: Size, ends: u64) -> Bool {
+  var rest = ends
+  while rest != 0 {
+    if text[at + masks.first_set_bit(rest) - 2] == ',' { return true }
+    rest = masks.clear_first_set_bit(rest)
+  }
+
+  false
+}
+
+// Finds more cells, until the list is full or the text ends. Returns false at a stray quote or
+// ditto marks.
 simd fn Scanner.scan(edit self, text: [u8]) -> Bool {
   var at = @at, count = @count, line_ends = @line_ends
   var is_quoted = @is_quoted, is_after_mark = @is_after_mark, is_after_closing = @is_after_closing
+  var has_line_feed = @has_line_feed
   edit starts = @starts[..]
   while at < text.size and count + 64 <= starts.size {
-    (commas, quotes, endings) = if at + 64 <= text.size {
+    (commas, quotes, feeds, returns) = if at + 64 <= text.size {
       marks_in(text[at..at + 64])
     } else {
       last_marks(text[at..])
     }
 
     // An opening quote counts as quoted, and a closing one doesn't.
-    quoted = running_parity(quotes) ^ is_quoted
+    (quoted, endings) = (running_parity(quotes) ^ is_quoted, feeds | returns)
     (marks, closing) = (commas | quotes | endings, quotes & ~quoted)
     stray = quotes & quoted & ~((marks <<% 1) | is_after_mark)
     trailing = ((closing <<% 1) | is_after_closing) & ~marks
@@ -104,6 +119,14 @@ simd fn Scanner.scan(edit self, text: [u8]) -> Bool {
       (u64(0) -% (quoted >> 63), marks >> 63, closing >> 63)
 
     var ends = (commas | endings) & ~quoted
+    held = (feeds & quoted) | has_line_feed
+    if held != 0 {
+      // The addition carries each quoted line feed's bit on to the end of its cell.
+      carried = ~ends +% held
+      if has_ditto(text, at, carried & ends) { return false }
+      has_line_feed = if carried < held { 1 } else { 0 }
+    }
+
     found = ends.count_ones()
     edit slots = starts[count..count + 64]
     for k in 0..usual_cells {
@@ -121,7 +144,7 @@ simd fn Scanner.scan(edit self, text: [u8]) -> Bool {
     at += 64
   }
 
-  (@at, @count, @line_ends) = (at, count, line_ends)
+  (@at, @count, @line_ends, @has_line_feed) = (at, count, line_ends, has_line_feed)
   (@is_quoted, @is_after_mark, @is_after_closing) = (is_quoted, is_after_mark, is_after_closing)
   true
 }
