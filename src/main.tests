@@ -717,6 +717,20 @@ test "ditto marks on any two lines of either file are refused, with the first on
   })
 }
 
+test "a rate of 0.4 isn't taken for 0.4%, in either file" with scenarios {
+  terms = "T,Fleet,48000,6000,2027-01-01,60,{each("declining", "switched")},0.4"
+  (file, held, given) = each(("in.csv", "{terms},0,,", ""), ("changes.csv", "", "buy,{terms},"))
+  with_tool(() => {
+    write_file("in.csv", "{header}\n{held}")
+    write_file("changes.csv", "{changes_header}\n{given}")
+    expect_refusal(
+      file,
+      2,
+      `rate is "0.4", but has to be a yearly percentage from 1 to 1200 (write 40 for 40%)`,
+    )
+  })
+}
+
 test "a register may have no assets, but needs its header" with scenarios {
   with_tool(() => {
     write_file("in.csv", "")
