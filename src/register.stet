@@ -66,7 +66,7 @@ pub spec fn says_rate(cell: [u8], method: Method, rate: Int) -> Bool {
   if method is :straight | :digits {
     cell.size == 0 and rate == 0
   } else {
-    money.meaning(cell) == rate and rate > 0
+    money.meaning(cell) == rate and 1_00 <= rate <= 1200_00
   }
 }
 
