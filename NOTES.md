@@ -23,7 +23,7 @@ None.
 - A switched asset never switches back, even if its life is extended.
 - A row with a blank `closed` and any charges is refused even if it's fully charged, or sold that month.
 - An amount has no sign and at most two decimals, and fits in 64 bits as cents. Totals may be larger.
-- A rate is from 0.01% to 1200% a year, which is everything in one month.
+- In both files, a rate is from 1% to 1200% a year, which is everything in one month.
 - An option with a value is refused if it's given twice, so a month's changes have to be in one file. Repeating `--whole` or `--plain` does nothing.
 - One mistake refuses the whole run. The message names the line, or for a repeated id, the id.
 - If an input's size or modification time changes while it's being read, the run fails as it does for a file that can't be read. Parts of the register may be read again afterward, to compare ids, and it fails in the same way if those have changed.

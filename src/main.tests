@@ -932,3 +932,9 @@ test "the first of several mistakes is named, whichever worker finds one first" 
 
   expect_plain_results(sample, 40, varies_order: true)
 }
+
+// Otherwise the two versions could agree by refusing every sample.
+test "a sample that isn't meant to be wrong is accepted" (seed: u64, count: u8) {
+  sample = samples.generate(seed, count / 8, false)
+  _ = plain.close(sample.register, sample.changes)
+}

@@ -9,7 +9,7 @@ import ./cells { Row }
 import ./digits
 import ./lanes { Batch, Group, Lane, width }
 import ./money
-import ./register { Column }
+import ./register { Column, least_rate }
 import ./scanning { Rows }
 
 const column_count = 11
@@ -265,12 +265,12 @@ inline fn Cells.read(self, last_month: Word, edit group: Group) -> u64 {
           and (if closed_sizes[j] == 0 { accumulated[j] == 0 } else { is_due[j] == 1 })
           and ((rate_sizes[j] == 0 and (is_straight[j] == 1 or is_digits[j] == 1))
             or (rate_doubts[j] == 0
-              and 1 <= rate[j] <= assets.full_rate
+              and least_rate <= rate[j] <= assets.full_rate
               and (is_declining[j] == 1 or is_switched[j] == 1)))
       }
     }
 
-    is_rate = (rate_doubts[k] == 0) & (rate[k] >= 1) & (rate[k] <= assets.full_rate)
+    is_rate = (rate_doubts[k] == 0) & (rate[k] >= least_rate) & (rate[k] <= assets.full_rate)
     with_rate = if is_rate { is_declining[k] | is_switched[k] } else { 0 }
     without = if rate_sizes[k] == 0 { is_straight[k] | is_digits[k] } else { 0 }
     is_new: u64 = if accumulated[k] == 0 { 1 } else { 0 }

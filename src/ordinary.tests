@@ -34,7 +34,12 @@ test "usual rows are ordinary" {
   expect expect_plain_answer(with_cell(truck, :cost, "99999999.99"))
   expect expect_plain_answer(with_cell(truck, :method, "switched"))
   expect expect_plain_answer(with_cell(desk, :method, "straight"))
-  expect expect_plain_answer(with_cell(truck, :rate, each("0.01", "12.5", "1200.00")))
+  expect expect_plain_answer(with_cell(truck, :rate, each("1", "12.5", "1200.00")))
+}
+
+test "a rate that's out of range isn't" {
+  line = with_cell(truck, :method, each("declining", "switched"))
+  expect not expect_plain_answer(with_cell(line, :rate, each("0.01", "0.99", "1200.01")))
 }
 
 test "a row with any byte changed, added or removed is read as the plain reader would, or left to it" {

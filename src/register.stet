@@ -19,6 +19,9 @@ pub type Column =
   | charge
   | closed
 
+// A rate below 1% is more likely a spreadsheet's fraction, such as 0.4 for 40%.
+pub const least_rate = 100
+
 pub data Header {
   line: List<u8>,  // as it was written, with its ending
   width: Size,
@@ -134,8 +137,8 @@ inline fn read_rate(row: Row, method: Method) -> Rate {
     fail bad_cell(row, index, "rate", "blank for the method {method.name}")
   }
 
-  if money.parse(cell) is some(rate) and 0 < rate <= assets.full_rate { return rate }
-  fail bad_cell(row, index, "rate", "a yearly percentage from 0.01 to 1200")
+  if money.parse(cell) is some(rate) and least_rate <= rate <= assets.full_rate { return rate }
+  fail bad_cell(row, index, "rate", "a yearly percentage from 1 to 1200 (write 40 for 40%)")
 }
 
 // Reads the columns from `id` to `rate`, which a purchase has too.

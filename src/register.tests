@@ -36,7 +36,8 @@ test "each bad cell is named" {
   expect refusal(:life, each("0", "", "1.5")).starts_with("life is")
   expect refusal(:method, "linear").starts_with("method is")
   expect refusal(:method, "digits") == `rate is "40", but has to be blank for the method digits`
-  expect refusal(:rate, each("", "0", "1200.01")).starts_with("rate is")
+  expect refusal(:rate, each("", "0", "0.01", "0.99", "1200.01")).starts_with("rate is")
+  expect refusal(:rate, "1") == "accepted" and refusal(:rate, "1200") == "accepted"
   expect refusal(:accumulated, "").starts_with("accumulated is")
   expect refusal(:accumulated, "44999.51") == "accumulated is more than cost minus salvage"
   expect refusal(:accumulated, "44999.50") == "accepted"

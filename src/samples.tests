@@ -74,7 +74,7 @@ fn Maker.terms(edit self, id: Str) -> (List<Text>, Standing) {
   }
 
   method = @pick(["straight", "declining", "switched", "digits"])
-  rates = ["0.01", "5", "12.5", "40", "66.67", "1200.00"]
+  rates = ["1", "5", "12.5", "40", "66.67", "1200.00"]
   rate = if method == "declining" or method == "switched" { @pick(rates) } else { "" }
   department = @pick(departments)
   cells: List<Text> = [

@@ -34,7 +34,7 @@ def new_asset(id, month):
         id=id, department=rng.choice(DEPARTMENTS), cost=cost,
         salvage=rng.choice([0, cost // 10, cost // 2, cost]), start=month + rng.randrange(-3, 4),
         life=rng.randrange(1, 50), method=method,
-        rate=rng.choice([1, 20_00, 66_67, 150_00, 1200_00]) if method == "declining" else None,
+        rate=rng.choice([1_00, 20_00, 66_67, 150_00, 1200_00]) if method == "declining" else None,
         note=rng.choice(["", "red", "two\nlines, 27\""]), accumulated=0, charge=0)
 
 

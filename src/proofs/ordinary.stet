@@ -240,7 +240,7 @@ spec fn RowWords.is_asset(self, asset: Asset, last_month: Word) -> Bool {
     and (if asset.method is :straight | :digits {
       @rate.size == 0 and asset.rate == 0
     } else {
-      @rate.is_amount(asset.rate) and asset.rate > 0
+      @rate.is_amount(asset.rate) and 1_00 <= asset.rate <= 1200_00
     })
     and if @closed.size == 0 { asset.accumulated == 0 } else { @closed.matches(last_month) }
 }
