@@ -731,6 +731,18 @@ test "a rate of 0.4 isn't taken for 0.4%, in either file" with scenarios {
   })
 }
 
+fn life_ended(start: Str, life: Int) -> Text {
+  "start is \"{start}\" and life is \"{life}\", so this purchase's life ended before this month"
+}
+
+test "a purchase with a mistyped year isn't charged at once" with scenarios {
+  start = each("2017-01-20", "2022-01-20")
+  with_tool(() => {
+    write_file("changes.csv", "{changes_header}\nbuy,V,Fleet,30000,0,{start},60,straight,,")
+    expect_refusal("changes.csv", 2, life_ended(start, 60))
+  })
+}
+
 test "a register may have no assets, but needs its header" with scenarios {
   with_tool(() => {
     write_file("in.csv", "")
