@@ -7,6 +7,7 @@ import server/scenarios {
 }
 import sim
 import system
+import time
 import ./plain
 import ./samples { Sample }
 
@@ -740,6 +741,34 @@ test "a purchase with a mistyped year isn't charged at once" with scenarios {
   with_tool(() => {
     write_file("changes.csv", "{changes_header}\nbuy,V,Fleet,30000,0,{start},60,straight,,")
     expect_refusal("changes.csv", 2, life_ended(start, 60))
+  })
+}
+
+test "in any month, a purchase is refused just if its life has ended, whatever else changes" (
+  seed: u64,
+) with scenarios {
+  set_time_limit(120s)
+  var rng = random.new(seed)
+  month = time.YearMonth { year: 200 + rng.below(9000), month: 1 + rng.below(12) }
+  life = 1 + rng.below([2, 60, 1200][rng.below(3)])
+  other = ["", "revise,V,,,,,9999,,,", "revise,V,,,,,1,,,", "sell,V,,,,,,,,1"][rng.below(4)]
+  with_tool(() => {
+    // That's how long after this month the life's last one is.
+    for later in [-1 - rng.below(120), -1, 0, 1 + rng.below(120)] {
+      first = month.plus_months(later - (life - 1)) else panic("the years leave room")
+      start = "{first}-{(1 + rng.below(28)).zero_pad(2)}"
+      terms = "Fleet,30000,0,{start},{life},straight,"
+
+      // A row of the register may have any life.
+      write_file("in.csv", "{header}\nA,{terms},0,,")
+      write_file("changes.csv", "{changes_header}\n{other}\nbuy,V,{terms},")
+      result = run_command("in.csv --month {month} --changes changes.csv --out out{later}")
+      if later < 0 {
+        expect result == refused("changes.csv", 3, life_ended(start, life))
+      } else {
+        expect result.exit_code == 0
+      }
+    }
   })
 }
 
