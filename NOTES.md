@@ -17,6 +17,7 @@ None.
 ## Other rules
 - An asset is charged in full for the month that it starts in, and not at all for the month that it's sold in. Nor is a part that's sold. A moved asset's whole charge goes to its new department.
 - A change or a late purchase doesn't restate the past. What's left to charge is spread over the months that are left. If none are, it's all charged at once.
+- A purchase is refused if its life, as its own row gives it, ended before the month being closed, whatever other changes it has. A row of the register may have any life.
 - Each charge is rounded once, from its exact amount, to the nearest cent, or with `--whole` to the nearest whole unit. A half goes up. `--whole` rounds nothing else, and holds for that run alone.
 - Rules 1 and 2 outrank whole charges. So a charge is all that's left, cents included, if the rounded amount would be more than that, or if it's the last month of the life or later. A declining share is rounded first, and then stopped at the leftover value.
 - The switch compares the two amounts after rounding, so with `--whole` in whole units. A tie doesn't switch, even in a last month whose charge then has cents.

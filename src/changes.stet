@@ -1,5 +1,5 @@
 // The file of a month's purchases and sales, and of what happens to assets in between.
-import ./assets { Asset, Cents, Life }
+import ./assets { Asset, Cents, Life, Month }
 import ./cells { Flaw, Row }
 import ./effects { Action, Change, Effect, Objection }
 import ./ids { Keys }
@@ -128,7 +128,7 @@ pub type Part {
 }
 
 // It only fails for text that isn't UTF-8, which is reported before the file's other mistakes.
-pub fn Part.parse(piece: Piece, header: Header, register_header: Header) -> Part {
+pub fn Part.parse(piece: Piece, header: Header, register_header: Header, month: Month) -> Part {
   require header.own_columns.size <= register_header.own_columns.size
 
   cells.check_utf8(piece.text) catch flaw { fail piece.refusal(flaw) }
@@ -138,7 +138,7 @@ pub fn Part.parse(piece: Piece, header: Header, register_header: Header) -> Part
     action = action_in(whole)
     row = whole.without_first_cell()
     check_blanks(row, action)
-    if action is :buy { return part.add_purchase(row, ending) }
+    if action is :buy { return part.add_purchase(row, month, ending) }
     line += cells.count_of(piece.text[counted..whole.start_of(0)], '\n')
     counted = whole.start_of(0)
     part.add_edit(row, action, line)
@@ -158,8 +158,17 @@ fn action_in(row: Row) -> Action {
   fail register.bad_cell(row, 0, "action", "buy, move, improve, revise, writedown or sell")
 }
 
-fn Part.add_purchase(edit self, row: Row, ending: Str) {
-  _ = register.read_terms(row, 0)
+// A life that ended before `month` is likely a mistyped year, and would be charged at once.
+fn check_not_ended(row: Row, asset: Asset, month: Month) {
+  if asset.life > month - asset.start { return }
+  start = cells.value_of(row.cell(Int(Column.start)))
+  fail row.flaw(
+    "start is \"{start}\" and life is \"{asset.life}\", so this purchase's life ended before this month"
+  )
+}
+
+fn Part.add_purchase(edit self, row: Row, month: Month, ending: Str) {
+  check_not_ended(row, register.read_terms(row, 0), month)
   @bought_keys.add(row.cell(Int(Column.id)))
   @purchases.extend(row.written(Int(Column.id), Int(Column.rate)))
   @purchases.extend(",0,,")

@@ -1,11 +1,11 @@
 fn header_with(first: [Text], own: Str) -> Header { Header.parse(first.join(",") + own, first) }
 
-// The register has one column of its own.
+// The month is 2027-01, and the register has one column of its own.
 fn gather(rows: Str, own: Str = "") -> (Changes, Deque<Piece>) {
   piece = Piece("changes", 2, "{rows}\n".bytes)
   register_header = header_with(register.column_names(), ",note")
   var gathered = Gathered()
-  gathered.add(Part.parse(piece, header_with(column_names(), own), register_header))
+  gathered.add(Part.parse(piece, header_with(column_names(), own), register_header, 2027 * 12))
   gathered.finish()
 }
 
@@ -62,6 +62,12 @@ test "each mistake is named, with its line" {
   expect refusal("writedown,A,,0,,,,,,") == `2: cost is "0", but has to be more than zero`
   expect refusal("writedown,A,,5,,,,,,5") == `2: proceeds is "5", but has to be blank for writedown`
   expect refusal("writedown,A,,5,,,,,,\n".repeat(2)) == "3: this asset is written down twice"
+}
+
+test "a purchase's life may end this month, or however long after" {
+  expect refusal("buy,V,Fleet,30000,0,2022-01-31,60,straight,,").starts_with("2: start is")
+  expect refusal("buy,V,Fleet,30000,0,2022-02-01,60,straight,,") == "accepted"
+  expect refusal("buy,V,Fleet,30000,0,9999-12-31,{Int.max_value()},straight,,") == "accepted"
 }
 
 test "its own columns have to be the register's" {

@@ -28,7 +28,8 @@ fn close_text(
   header = Header.parse("{register.column_names().join(",")},note", register.column_names())
   change_header = Header { line: [], width: 10, own_columns: [] }
   var gathered = changes.Gathered()
-  gathered.add(changes.Part.parse(Piece("changes", 2, change_text), change_header, header))
+  piece = Piece("changes", 2, change_text)
+  gathered.add(changes.Part.parse(piece, change_header, header, year * 12 + month - 1))
   (given, purchases) = gathered.finish()
   plan = Plan {
     month: time.YearMonth { year, month },

@@ -6,7 +6,7 @@ import file_trees
 import io
 import system
 import time
-import ./assets { Rounding }
+import ./assets { Month, Rounding }
 import ./changes { Gathered }
 import ./closing { Plan, Summary }
 import ./flushing
@@ -34,7 +34,7 @@ Options is cli.Cli {
 const usual_piece_bytes = 1 << 18
 const pieces_per_sync = 16
 
-fn read_changes(path: Path, register_header: Header, piece_bytes: Size) -> Gathered {
+fn read_changes(path: Path, register_header: Header, month: Month, piece_bytes: Size) -> Gathered {
   var source = Source.open(path)
   line = source.first_row()
   header = changes.parse_header(line.text, register_header) catch flaw { fail line.refusal(flaw) }
@@ -46,7 +46,7 @@ fn read_changes(path: Path, register_header: Header, piece_bytes: Size) -> Gathe
     },
     :in_order,
     Gathered(),
-    piece => changes.Part.parse(piece, header, register_header),
+    piece => changes.Part.parse(piece, header, register_header, month),
     (edit all, take part) => all.add(part),
   )
 
@@ -91,7 +91,7 @@ fn run(options: Options, piece_bytes: Size, workers: Size) {
   line = source.first_row()
   header = Header.parse(line.text, register.column_names()) catch flaw { fail line.refusal(flaw) }
   gathered = if options.changes is some(file) {
-    read_changes(file.path(), header, piece_bytes)
+    read_changes(file.path(), header, register.month_number(options.month), piece_bytes)
   } else {
     Gathered()
   }

@@ -99,7 +99,12 @@ fn Books.read_change(edit self, whole: Row, blanks: Str) {
   }
 
   if action == "buy" {
-    _ = register.read_terms(row, 0)
+    Asset { start, life, .. } = register.read_terms(row, 0)
+    if i128(start) + life - 1 < register.month_number(month) {
+      said = "start is \"{value(row, Int(Column.start))}\" and life is \"{life}\""
+      fail row.flaw("{said}, so this purchase's life ended before this month")
+    }
+
     terms = row.written(Int(Column.id), Int(Column.rate))
     return @purchase_rows.extend(concat([terms, ",0,,", row.after(proceeds_column), blanks, "\n"]))
   }

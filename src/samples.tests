@@ -1,5 +1,6 @@
 // Generates registers and changes for January 2027, in every form that the formats allow.
 import random
+import time
 import ./money
 
 pub data Sample { register: List<u8>, changes: List<u8> }
@@ -63,8 +64,14 @@ fn Maker.life(edit self) -> Text {
 // What an asset's changes have to allow for.
 data Standing { department: Text, cost: Int, salvage: Int, accumulated: Int = 0 }
 
+// The life that ends in January 2027, which may be less than a month.
+fn life_to_january(start: Str) -> Int {
+  date = time.Date.parse(start) else panic("the starts are dates")
+  12 * (2027 - date.year) + 2 - date.month
+}
+
 // Returns the cells from `id` to `rate` too.
-fn Maker.terms(edit self, id: Str) -> (List<Text>, Standing) {
+fn Maker.terms(edit self, id: Str, may_have_ended: Bool) -> (List<Text>, Standing) {
   cost = @cents()
   salvage = min(@cents(), cost)
   start = if @is_odd() {
@@ -73,20 +80,16 @@ fn Maker.terms(edit self, id: Str) -> (List<Text>, Standing) {
     "{2015 + @rng.below(13)}-{(1 + @rng.below(12)).zero_pad(2)}-{(1 + @rng.below(28)).zero_pad(2)}"
   }
 
+  var life = @life()
+  if not may_have_ended and life.to_int() is some(months) and months < life_to_january(start) {
+    life = "{life_to_january(start) + @rng.below(3)}"
+  }
+
   method = @pick(["straight", "declining", "switched", "digits"])
   rates = ["1", "5", "12.5", "40", "66.67", "1200.00"]
   rate = if method == "declining" or method == "switched" { @pick(rates) } else { "" }
   department = @pick(departments)
-  cells: List<Text> = [
-    id,
-    department,
-    @amount(cost),
-    @amount(salvage),
-    start,
-    @life(),
-    method,
-    rate,
-  ]
+  cells: List<Text> = [id, department, @amount(cost), @amount(salvage), start, life, method, rate]
   (cells, Standing { department, cost, salvage })
 }
 
@@ -164,12 +167,13 @@ pub fn generate(seed: u64, count: Size, is_wrong: Bool) -> Sample {
   var held = "{terms},accumulated,charge,closed{own}{maker.ending}"
   var changes = "action,{terms},proceeds{if change_notes > 0 { own } else { "" }}\n"
 
-  (style, mistake) = (rng.below(5), if is_wrong { rng.below(9) } else { -1 })
+  (style, mistake) = (rng.below(5), if is_wrong { rng.below(10) } else { -1 })
   (wrong_row, buys_last) = (rng.below(count + 1), rng.below(2) == 0)
   for number in 0..count {
     id = id_of(style, if mistake == 0 and number == wrong_row { rng.below(count) } else { number })
-    var (cells, asset) = maker.terms(id)
     is_bought = if buys_last { number >= count * 3 / 4 } else { rng.below(4) == 0 }
+    may_have_ended = not is_bought or (mistake == 9 and number >= wrong_row)
+    var (cells, asset) = maker.terms(id, may_have_ended)
     if is_bought {
       changes.add(maker.row([["buy"], cells, [""], maker.notes(change_notes)].flatten()))
     } else if mistake != 1 or number != wrong_row {
@@ -188,7 +192,7 @@ pub fn generate(seed: u64, count: Size, is_wrong: Bool) -> Sample {
     for _ in 0..if mistake == 2 and number == wrong_row { 4 } else { 1 } {
       for action in ["move", "improve", "revise", "writedown", "sell"] {
         if rng.below(if number == wrong_row or number % 8 == 0 { 2 } else { 6 }) != 0 { continue }
-        goes_too_far = mistake >= 7 and number >= wrong_row and rng.below(3) == 0
+        goes_too_far = mistake is 7 | 8 and number >= wrong_row and rng.below(3) == 0
         change = maker.change(action, id, edit asset, goes_too_far) else continue
         rows.push(maker.row(change + maker.notes(change_notes)))
       }

@@ -176,6 +176,7 @@ def close(month, register, assets, is_whole):
     purchases = []
     for number in range(rng.randrange(100)):
         asset = new_asset(f'"{month}"-{number}', month)
+        asset.life = max(asset.life, month - asset.start + 1)  # It mustn't have ended already.
         assets.append(asset)
         purchases.append(["buy", *terms(asset), "", asset.note])
         model.post(asset, "bought", "Equipment", "Accounts payable", asset.cost)
