@@ -772,6 +772,26 @@ test "in any month, a purchase is refused just if its life has ended, whatever e
   })
 }
 
+fn stray_space(column: Str, name: Str) -> Text {
+  "{column} is \"{name}\", but may not begin or end with a space"
+}
+
+test "a stray space doesn't make a second asset" with scenarios {
+  with_tool(() => {
+    write_file("in.csv", "{header}\n{new_asset}\n")
+    write_file("changes.csv", "{changes_header}\nbuy,A ,Ops,1200,0,2027-01-01,12,straight,,\n")
+    expect_refusal("changes.csv", 2, stray_space("id", "A "))
+  })
+}
+
+test "a stray space doesn't make a second department" with scenarios {
+  with_tool(() => {
+    write_file("in.csv", "{header}\n{new_asset}\nB,\" Ops\",1200,0,2027-01-01,12,straight,,0,,\n")
+    write_file("changes.csv", changes_header)
+    expect_refusal("in.csv", 3, stray_space("department", " Ops"))
+  })
+}
+
 test "a register may have no assets, but needs its header" with scenarios {
   with_tool(() => {
     write_file("in.csv", "")
