@@ -70,6 +70,14 @@ test "a purchase's life may end this month, or however long after" {
   expect refusal("buy,V,Fleet,30000,0,9999-12-31,{Int.max_value()},straight,,") == "accepted"
 }
 
+test "a stray space is named as that, whatever the action" {
+  action = each(Action.all).name
+  expect refusal("{action},{each("A ", `"A "`)},,,,,,,,")
+    == `2: id is "A ", but may not begin or end with a space`
+  expect refusal("{action},A, Ops,,,,,,,")
+    == `2: department is " Ops", but may not begin or end with a space`
+}
+
 test "its own columns have to be the register's" {
   register_header = header_with(register.column_names(), ",note")
   line = column_names().join(",")

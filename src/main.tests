@@ -792,6 +792,50 @@ test "a stray space doesn't make a second department" with scenarios {
   })
 }
 
+test "in any row of either file, a name is refused just if it begins or ends with a space" (
+  seed: u64,
+) with scenarios {
+  set_time_limit(120s)
+  var rng = random.new(seed)
+  parts = [" ", " ", "x", "a longer word", ",", `"`, "\t", "\u{a0}"]
+  name = List.filled_by(1 + rng.below(4), _ => Text(parts[rng.below(parts.size)])).join("")
+  is_quoted = rng.below(2) == 0 or name.has(',') or name.has('"')
+  cell = if is_quoted { "\"{name.replace(`"`, `""`)}\"" } else { copy name }
+  terms = "1200,0,2027-01-01,12,straight,"
+  places = [
+    ("in.csv", "id", "{cell},Ops,{terms},0,,"),
+    ("in.csv", "department", "B,{cell},{terms},0,,"),
+    ("changes.csv", "id", "buy,{cell},Ops,{terms},"),
+    ("changes.csv", "department", "buy,B,{cell},{terms},"),
+    ("changes.csv", "department", "move,A0,{cell},,,,,,,"),
+  ]
+
+  count = 1 + rng.below(20)
+  held = List.filled_by(count, n => "A{n},Ops,{terms},0,,, a note \n").join("")
+  given = List.filled_by(count, n => "improve,A{n},,1,,,,,,, a note \n").join("")
+  is_stray = name.starts_with(" ") or name.ends_with(" ")
+  with_tool(() => {
+    for number, (file, column, row) in places {
+      last = "{row}, the last note \n"
+      write_file("in.csv", "{header},note\n{held}{if file == "in.csv" { last[..] } else { "" }}")
+      write_file(
+        "changes.csv",
+        "{changes_header},note\n{given}{if file == "in.csv" { "" } else { last[..] }}",
+      )
+      result = run_command("in.csv --month 2027-01 --changes changes.csv --out jan{number}")
+      if is_stray {
+        expect result.exit_code == 1
+        expect result.stderr.contains("\"{file}\", line {count + 2}: {column} is ")
+        expect result.stderr.ends_with(" with a space\n")
+      } else {
+        expect result.exit_code == 0
+        expect run_command("jan{number}/register.csv --month 2027-02 --out feb{number}").exit_code
+          == 0
+      }
+    }
+  })
+}
+
 test "a register may have no assets, but needs its header" with scenarios {
   with_tool(() => {
     write_file("in.csv", "")

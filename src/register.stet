@@ -73,6 +73,15 @@ pub spec fn says_rate(cell: [u8], method: Method, rate: Int) -> Bool {
   }
 }
 
+pub spec fn is_trimmed(cell: [u8]) -> Bool {
+  cell.size == 0 or (cell[0] != ' ' and cell[cell.size - 1] != ' ')
+}
+
+// Whether neither the id nor the department begins or ends with a space.
+pub spec fn has_trimmed_names(row: Row) -> Bool {
+  is_trimmed(row.unquoted(Int(Column.id))) and is_trimmed(row.unquoted(Int(Column.department)))
+}
+
 // Whether the cells from `cost` to `rate` are this asset's.
 pub spec fn has_terms(row: Row, asset: Asset) -> Bool {
   money.meaning(row.unquoted(Int(Column.cost))) == asset.cost
@@ -87,7 +96,8 @@ pub spec fn has_terms(row: Row, asset: Asset) -> Bool {
 pub spec fn is_due(row: Row, asset: Asset, last_month: [u8]) -> Bool {
   opaque
   closed = row.unquoted(Int(Column.closed))
-  has_terms(row, asset)
+  has_trimmed_names(row)
+    and has_terms(row, asset)
     and money.meaning(row.unquoted(Int(Column.accumulated))) == asset.accumulated
     and if closed.size == 0 { asset.accumulated == 0 } else { closed == last_month }
 }
@@ -144,6 +154,7 @@ inline fn read_rate(row: Row, method: Method) -> Rate {
 // Reads the columns from `id` to `rate`, which a purchase has too.
 pub inline fn read_terms(row: Row, accumulated: Cents) -> Asset {
   claim if succeeds { has_terms(row, result) and result.accumulated == accumulated }
+  claim if succeeds { has_trimmed_names(row) }
 
   if row.cell(Int(Column.id)).is_empty() { fail row.flaw("id is blank") }
   if row.cell(Int(Column.department)).is_empty() { fail row.flaw("department is blank") }
