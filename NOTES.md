@@ -32,7 +32,7 @@ None.
 - A quote that never closes is only refused once the rest of the file has been read into memory. So is a file whose lines all end in a carriage return alone.
 - A run that's killed or interrupted leaves a hidden folder, `.partial-tree-of-NAME`, beside `--out`. The next run with the same `--out` removes it.
 - If the very last sync fails, the exit code is 3 although the folder is there and whole.
-- Ids and departments are compared exactly, so case and spaces count. Departments are listed in the order of their bytes.
+- In both files, an id or a department may not begin or end with a space (U+0020), quoted or not. Otherwise they're compared exactly, so case and other spaces count. Departments are listed in the order of their bytes.
 - A fully charged asset stays in the register until it's sold. To scrap one, sell it for 0.
 - A purchase is booked in the month whose changes list it, even if it starts later. A row that's added straight to the register counts as opening value, and gets no purchase entry.
 - In one month an asset may be bought, moved, improved, revised, written down and sold, each at most once, and they apply in that order. A second purchase is refused as a repeated id. A sold asset's id is free from the next month.

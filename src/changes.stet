@@ -137,6 +137,7 @@ pub fn Part.parse(piece: Piece, header: Header, register_header: Header, month: 
   scanning.each_row(piece.text, header.width, whole => {
     action = action_in(whole)
     row = whole.without_first_cell()
+    register.check_spaces(row)
     check_blanks(row, action)
     if action is :buy { return part.add_purchase(row, month, ending) }
     line += cells.count_of(piece.text[counted..whole.start_of(0)], '\n')

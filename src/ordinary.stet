@@ -22,6 +22,8 @@ type Cells {
   tails: [[u64; width]; column_count] = [[0; width]; column_count],
 }
 
+inline fn is_name(cell: [u8]) -> Bool { not cell.is_empty() and not register.has_stray_space(cell) }
+
 // A row that can't be ordinary is given a blank `cost`.
 inline fn Cells.gather(edit self, k: Lane, row: Row) {
   require row.starts.size > column_count
@@ -29,8 +31,8 @@ inline fn Cells.gather(edit self, k: Lane, row: Row) {
   claim every other in 0..width { other == k or @lane(other) == (old self).lane(other) }
 
   text = row.text
-  is_unnamed = row.is_blank(Int(Column.id)) or row.is_blank(Int(Column.department))
-  if is_unnamed or row.start_of(Int(Column.closed)) + 8 > text.size {
+  is_named = is_name(row.cell(Int(Column.id))) and is_name(row.cell(Int(Column.department)))
+  if not is_named or row.start_of(Int(Column.closed)) + 8 > text.size {
     @starts[Int(Column.cost) + 1][k] = @starts[Int(Column.cost)][k]
     return
   }

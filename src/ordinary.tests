@@ -37,7 +37,13 @@ test "usual rows are ordinary" {
   expect expect_plain_answer(with_cell(truck, :rate, each("1", "12.5", "1200.00")))
 }
 
-test "a rate that's out of range isn't" {
+test "so is a name with a space inside it, but not one with a space at either end" {
+  column = each(Column.id, Column.department)
+  expect expect_plain_answer(with_cell(truck, column, each("a b", `"a b"`, `""" a """`)))
+  expect not expect_plain_answer(with_cell(truck, column, each(" ", " a", "a ", `" a"`, `"a "`)))
+}
+
+test "a rate that's out of range isn't ordinary" {
   line = with_cell(truck, :method, each("declining", "switched"))
   expect not expect_plain_answer(with_cell(line, :rate, each("0.01", "0.99", "1200.01")))
 }

@@ -93,6 +93,12 @@ fn Books.read_change(edit self, whole: Row, blanks: Str) {
       fail register.bad_cell(whole, 0, "action", "buy, move, improve, revise, writedown or sell")
   }
 
+  for index, column in ["id", "department"] {
+    name = value(row, index)
+    if not name.starts_with(" ") and not name.ends_with(" ") { continue }
+    fail row.flaw("{column} is \"{name}\", but may not begin or end with a space")
+  }
+
   for index, name in change_columns.split(',').list()[1..] {
     if index == 0 or used.words().has(name) or value(row, index).is_empty() { continue }
     fail register.bad_cell(row, index, name, "blank for {action}")

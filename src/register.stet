@@ -102,6 +102,25 @@ pub spec fn is_due(row: Row, asset: Asset, last_month: [u8]) -> Bool {
     and if closed.size == 0 { asset.accumulated == 0 } else { closed == last_month }
 }
 
+pub inline fn has_stray_space(cell: [u8]) -> Bool {
+  claim result == not is_trimmed(cell)
+
+  cell.first() == ' ' or cell.last() == ' '
+}
+
+// Names are compared exactly, so a stray space would make a second one that looks the same.
+pub inline fn check_spaces(row: Row) {
+  claim succeeds == has_trimmed_names(row)
+
+  if has_stray_space(row.cell(Int(Column.id))) { fail stray_space(row, :id) }
+  if has_stray_space(row.cell(Int(Column.department))) { fail stray_space(row, :department) }
+}
+
+fn stray_space(row: Row, column: Column) -> Flaw {
+  name = cells.value_of(row.cell(Int(column)))
+  row.flaw("{column.name} is \"{name}\", but may not begin or end with a space")
+}
+
 pub inline fn read_amount(row: Row, index: Size, name: Str) -> Cents {
   claim if succeeds { money.meaning(row.unquoted(index)) == result }
 
@@ -158,6 +177,7 @@ pub inline fn read_terms(row: Row, accumulated: Cents) -> Asset {
 
   if row.cell(Int(Column.id)).is_empty() { fail row.flaw("id is blank") }
   if row.cell(Int(Column.department)).is_empty() { fail row.flaw("department is blank") }
+  check_spaces(row)
   cost = read_amount(row, Int(Column.cost), "cost")
   salvage = read_amount(row, Int(Column.salvage), "salvage")
   if salvage > cost { fail row.flaw("salvage is more than cost") }

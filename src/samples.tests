@@ -213,6 +213,6 @@ fn damage(edit file: List<u8>, edit rng: random.Rng) {
   first = file.find_or_end('\n') + 1
   if file.size - first < 2 { return }
   at = first + rng.below(file.size - first - 1)
-  bytes: [u8; 10] = ['"', ',', '\n', '\r', '.', '-', '0', '9', ':', 0xff]
+  bytes: [u8; 11] = ['"', ' ', ',', '\n', '\r', '.', '-', '0', '9', ':', 0xff]
   if rng.below(6) == 0 { _ = file.remove(at) } else { file[at] = bytes[rng.below(bytes.size)] }
 }

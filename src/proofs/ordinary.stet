@@ -210,7 +210,8 @@ spec fn Words.is_cell(self, row: Row, column: Column) -> Bool {
 spec fn RowWords.is_row(self, row: Row) -> Bool {
   opaque
   @cost.size < 0
-    or (@cost.is_cell(row, :cost)
+    or (register.has_trimmed_names(row)
+      and @cost.is_cell(row, :cost)
       and @salvage.is_cell(row, :salvage)
       and @start.is_cell(row, :start)
       and @life.is_cell(row, :life)
