@@ -2,8 +2,8 @@
 import csv
 import random
 import server/scenarios {
-  CommandResult, check_all_or_nothing, check_concurrent, read_file, read_file_bytes, run_command,
-  write_file,
+  CommandResult, check_all_or_nothing, check_concurrent, main_host, read_file, read_file_bytes,
+  run_command, write_file,
 }
 import sim
 import system
@@ -919,6 +919,21 @@ test "earlier results are never overwritten" with scenarios {
     expect run_command("jan/register.csv --month 2027-02 --out jan")
       == CommandResult { exit_code: 3, stderr: "depreciate: \"jan\": it already exists\n" }
     expect read_file("jan/register.csv") == january
+  })
+}
+
+fn unsaved(out: Str, reason: Str) -> CommandResult {
+  CommandResult { exit_code: 3, stderr: "depreciate: can't save \"{out}\": {reason}\n" }
+}
+
+test "a limit on file sizes or a full disk isn't blamed on the register" with scenarios {
+  with_tool(() => {
+    write_file("register.csv", december)
+    line = "register.csv --month 2027-01 --out jan"
+    main_host().edit_disk(disk => { disk.max_file_size = 100 })
+    expect run_command(line) == unsaved("jan", "it's too large")
+    main_host().edit_disk(disk => { disk.free_bytes = 10 })
+    expect run_command(line) == unsaved("jan", "the disk is full")
   })
 }
 
