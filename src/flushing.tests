@@ -24,7 +24,7 @@ test "a file that has grown by a step is synced once more than one that hasn't" 
   expect io.read_text("out/ten") == "0123456789"
 }
 
-test "an early sync that fails saves nothing" {
+test "an early sync that fails saves nothing, and says why" {
   options = system.TreeOptions { max_total_bytes: 100 }
   expect file_trees.save_tree_with("out", options, (edit folder) => {
     while_filling("out", 1, () => {
@@ -32,7 +32,7 @@ test "an early sync that fails saves nothing" {
       Disk.sync_yielding.answer_next(:failed(:full))
       _ = tasks.sleep(1s)
     })
-  }) fails error.Error { .. }
+  }) fails error.Error { cause: :full, .. }
 
   expect not io.exists("out")
 }

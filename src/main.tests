@@ -937,6 +937,46 @@ test "a limit on file sizes or a full disk isn't blamed on the register" with sc
   })
 }
 
+// With small pieces, the files are synced early too.
+test "whichever write or sync fails, the message names the folder and the reason" with scenarios {
+  set_time_limit(120s)
+  (piece_bytes, files) = (each(16, usual_piece_bytes), [("in.csv", december.bytes)])
+  scenarios.run(() => command(piece_bytes, workers: 2), autostart: false, files: files, () => {
+    var result = closed_january
+    for passing in 0..120 {
+      main_host().edit_disk(disk => { disk.failing_changes = [passing] })
+      result = run_command("in.csv --month 2027-01 --out ./jan{passing}/")
+      expect result == unsaved("./jan{passing}/", "the system reported an error")
+        or (passing > 0 and result == closed_january)
+    }
+
+    expect result == closed_january  // So no change was left out.
+  })
+}
+
+test "whatever is in the folder's way, it's named as it was given" with scenarios {
+  (out, reason) = each(
+    ("missing/jan", "no such file or folder"),
+    (`Büro "2"\a/jan`, "no such file or folder"),
+    ("in.csv/jan", "it isn't a folder"),
+    ("./books/old/", "it already exists"),
+  )
+
+  with_tool(() => {
+    write_file("books/old/register.csv", december)
+    expect run_command("in.csv --month 2027-01 --out '{out}'") == unsaved(out, reason)
+  })
+}
+
+test "a file that has to be removed before a save is named too" with scenarios {
+  with_tool(() => {
+    write_file(".partial-tree-of-jan", "")
+    result = run_command(close_january)
+    expect result.exit_code == 3
+    expect result.stderr.starts_with(`depreciate: can't save "jan": ".partial-tree-of-jan": `)
+  })
+}
+
 test "a wrong command line or a missing file exits with 2" with scenarios {
   with_tool(() => {
     expect run_command("x --month 2027-01 --out jan")
