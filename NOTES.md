@@ -31,6 +31,7 @@ None.
 - A pipe that ends between two rows is taken as whole, so check the exit code of whatever fills it.
 - A quote that never closes is only refused once the rest of the file has been read into memory. So is a file whose lines all end in a carriage return alone.
 - A run that's killed or interrupted leaves a hidden folder, `.partial-tree-of-NAME`, beside `--out`. The next run with the same `--out` removes it.
+- With exit code 3, the message says "can't save", names `--out` as it was given, with any control characters escaped, and gives the reason. It also names a leftover that has to be removed by hand.
 - If the very last sync fails, the exit code is 3 although the folder is there and whole.
 - In both files, an id or a department may not begin or end with a space (U+0020), quoted or not. Otherwise they're compared exactly, so case and other spaces count. Departments are listed in the order of their bytes.
 - A fully charged asset stays in the register until it's sold. To scrap one, sell it for 0.

@@ -23,7 +23,7 @@ pub fn while_filling<E>(out: Path, step: Size, fill: fn() fails E | error.Error)
     () => sync_until_canceled(out, step),
   )
 
-  if failure is some(e) { fail error.other("{e}") }
+  if failure is some(e) { fail e.error() }
 }
 
 fn sync_until_canceled(out: Path, step: Size) -> io.Error? {

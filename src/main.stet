@@ -107,6 +107,13 @@ fn run(options: Options, piece_bytes: Size, workers: Size) {
   }
 }
 
+// The error may name one of the results, which would pass for an input of the same name. So the
+// name is left out, unless it's that of a leftover that the user has to remove.
+fn why_unsaved(failure: error.Error) -> LogLine {
+  if system.fs_error_of(failure) is some(reason) { return "{reason}" }
+  if failure.cause is :denied { failure.detail() } else { failure.reason }
+}
+
 // The tests pass a small size and several workers, so that a short file is shared among them.
 fn command(piece_bytes: Size, workers: Size) -> u8 {
   options = cli.read<Options>("depreciate", reject_repeats: true) catch e { return cli.report(e) }
@@ -115,7 +122,10 @@ fn command(piece_bytes: Size, workers: Size) -> u8 {
       Refusal(refusal) => io.report(1, "depreciate: {refusal}")
       RepeatedId(repeated) => io.report(1, "depreciate: {repeated}")
       io.Error(unread) => io.report(2, "depreciate: {unread}")
-      error.Error(unsaved) => io.report(3, "depreciate: {unsaved}")
+      error.Error(unsaved) => {
+        out = system.unquoted_line("\"{options.out.text()}\"")
+        io.report(3, "depreciate: can't save {out}: {why_unsaved(unsaved)}")
+      }
     }
   }
 

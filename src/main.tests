@@ -917,7 +917,7 @@ test "earlier results are never overwritten" with scenarios {
   with_tool(() => {
     expect run_command(close_january) == closed_january
     expect run_command("jan/register.csv --month 2027-02 --out jan")
-      == CommandResult { exit_code: 3, stderr: "depreciate: \"jan\": it already exists\n" }
+      == unsaved("jan", "it already exists")
     expect read_file("jan/register.csv") == january
   })
 }
@@ -929,12 +929,19 @@ fn unsaved(out: Str, reason: Str) -> CommandResult {
 test "a limit on file sizes or a full disk isn't blamed on the register" with scenarios {
   with_tool(() => {
     write_file("register.csv", december)
-    line = "register.csv --month 2027-01 --out jan"
-    main_host().edit_disk(disk => { disk.max_file_size = 100 })
-    expect run_command(line) == unsaved("jan", "it's too large")
-    main_host().edit_disk(disk => { disk.free_bytes = 10 })
-    expect run_command(line) == unsaved("jan", "the disk is full")
+    is_full = each(false, true)
+    main_host().edit_disk(disk => {
+      if is_full { disk.free_bytes = 10 } else { disk.max_file_size = 100 }
+    })
+
+    expect run_command("register.csv --month 2027-01 --out jan")
+      == unsaved("jan", if is_full { "the disk is full" } else { "it's too large" })
   })
+}
+
+test "nor is a failure that isn't a file error" {
+  failure = error.with_subject(error.other("it timed out"), "register.csv")
+  expect why_unsaved(failure).unquoted() == "it timed out"
 }
 
 // With small pieces, the files are synced early too.

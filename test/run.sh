@@ -38,7 +38,13 @@ expect_exit 2 "$PROGRAM" missing --month 2027-01 --out again
 expect_text err 'no such file or folder'
 
 expect_exit 3 "$PROGRAM" in.csv --month 2027-01 --out jan
-expect_text err 'already exists'
+expect_text err "can't save \"jan\": it already exists"
+
+# The limit lets the message be written, but not the results.
+{ cat in.csv; seq -f 'A%g,Office,1,0,2027-01-01,1,straight,,0,,' 1000; } > register.csv
+(ulimit -f 8; expect_exit 3 "$PROGRAM" register.csv --month 2027-01 --out limited/)
+expect_text err "can't save \"limited/\": it's too large"
+test ! -e limited
 
 expect_exit 0 "$PROGRAM" --help
 expect_text out usage
