@@ -113,6 +113,21 @@ fn flaw_in(text: [u8]) -> Flaw? {
   none
 }
 
+// Ditto marks would be reported before a quote that's left open, so quoted commas are taken out.
+fn leaves_quote_open(row: Str) -> Bool {
+  var parts = List<Text>()
+  for index, part in row.split('"').list() {
+    parts.push(if index % 2 == 1 { part.replace(",", "x") } else { part })
+  }
+
+  flaw_in(parts.join(`"`))?.message == "a quote is never closed"
+}
+
+test "ditto marks are reported before a quote that's left open in their row" {
+  row = "\"\n,\",\"\n"
+  expect leaves_quote_open(row) and flaw_in(row) == cells.ditto_marks(0)
+}
+
 // Only a quoted cell that's still open can take the lines after it.
 test "whatever a row holds, pieces stay small and have the whole file's first mistake" (
   tokens: List<Token>,
@@ -121,7 +136,7 @@ test "whatever a row holds, pieces stay small and have the whole file's first mi
   row = "{joined(tokens.first_items(8))}\n"
   text = "1,a\n{row}{"2,b\n".repeat(100)}"
   io.save("in.csv", text)
-  is_open = flaw_in(row)?.message == "a quote is never closed"
+  is_open = leaves_quote_open(row)
 
   var source = Source.open("in.csv"), piece = Piece.empty(), at: Size = 0, found: Flaw? = none
   while found is none and source.next(1 + size % 32, edit piece) {
