@@ -137,7 +137,6 @@ pub fn Part.parse(piece: Piece, header: Header, register_header: Header, month: 
   scanning.each_row(piece.text, header.width, whole => {
     action = action_in(whole)
     row = whole.without_first_cell()
-    register.check_spaces(row)
     check_blanks(row, action)
     if action is :buy { return part.add_purchase(row, month, ending) }
     line += cells.count_of(piece.text[counted..whole.start_of(0)], '\n')
@@ -179,6 +178,7 @@ fn Part.add_purchase(edit self, row: Row, month: Month, ending: Str) {
 
 // The edit is kept even if its cells are wrong, since a repeated action is the row's first mistake.
 fn Part.add_edit(edit self, row: Row, action: Action, line: Line) {
+  register.check_spaces(row)
   id = row.cell(Int(Column.id))
   @edited_ids.extend(id)
   @edits.push(Edit {
@@ -237,8 +237,14 @@ fn check_blanks(row: Row, action: Action) {
     }
 
     if is_used or row.is_blank(index) { continue }
-    fail register.bad_cell(row, index, column_names()[index + 1], "blank for {action.name}")
+    fail unused_cell(row, index, action)
   }
+}
+
+// A stray space is named first, even in a department that has to be blank.
+fn unused_cell(row: Row, index: Size, action: Action) -> Flaw {
+  register.check_spaces(row) catch flaw { return flaw }
+  register.bad_cell(row, index, column_names()[index + 1], "blank for {action.name}")
 }
 
 // Puts a file's parts together, in order.

@@ -175,9 +175,9 @@ pub inline fn read_terms(row: Row, accumulated: Cents) -> Asset {
   claim if succeeds { has_terms(row, result) and result.accumulated == accumulated }
   claim if succeeds { has_trimmed_names(row) }
 
+  check_spaces(row)
   if row.cell(Int(Column.id)).is_empty() { fail row.flaw("id is blank") }
   if row.cell(Int(Column.department)).is_empty() { fail row.flaw("department is blank") }
-  check_spaces(row)
   cost = read_amount(row, Int(Column.cost), "cost")
   salvage = read_amount(row, Int(Column.salvage), "salvage")
   if salvage > cost { fail row.flaw("salvage is more than cost") }
