@@ -1,7 +1,7 @@
 # Notes
 
 ## Open questions
-None.
+- Should ditto marks in the register's `id` column be refused too? The cell that they make ends with a line feed and not a comma, so the ticket's rule allows it. The two rows are then read as one asset with an odd id, and the first is never charged.
 
 ## Rules that must always hold
 1. An asset never drops below its leftover value, by a charge or by a change.

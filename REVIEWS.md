@@ -1,4 +1,5 @@
 # Reviews
+The owner has since decided the questions below. NOTES.md and README.md say what holds today.
 
 ## 2027-01-07, at 6f79f3f
 No bug was found.
