@@ -1,8 +1,5 @@
 # Notes
 
-## Open questions
-- Should ditto marks in the register's `id` column be refused too? The cell that they make ends with a line feed and not a comma, so the ticket's rule allows it. The two rows are then read as one asset with an odd id, and the first is never charged.
-
 ## Rules that must always hold
 1. An asset never drops below its leftover value, by a charge or by a change.
 2. At the end of an asset's life, the charges and write-downs on what's still held total exactly its cost minus its leftover value, however it was changed. What's sold early stops being charged, and its charges, its write-downs and its book value at the sale total its cost.
