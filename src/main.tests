@@ -8,87 +8,17 @@ import server/scenarios {
 import sim
 import system
 import time
+import ./end_to_end/helpers {
+  changes_header, close_february, close_january, closed_january, december, header, january,
+  new_asset, refused, rows_of, totals_header, truck,
+}
 import ./plain
 import ./samples { Sample }
 
-const header = "id,department,cost,salvage,start,life,method,rate,accumulated,charge,closed"
-
-const totals_header = "department,assets,opening,bought,sold,charged,closing,"
-  + "moved_in,moved_out,improved,written_down,cost,accumulated"
-
-const december = """
-  id,department,cost,salvage,start,life,method,rate,accumulated,charge,closed,note
-  T1,Fleet,48000.00,6000.00,2026-12-15,60,declining,40,1600.00,1600.00,2026-12,"Truck, red"
-  D1,Office,1200.00,0,2026-01-05,24,straight,,600.00,50.00,2026-12,Desk
-  C1,Office,2400.00,0,2025-06-01,36,declining,66.67,1542.29,50.46,2026-12,Laptop
-  P1,Plant,9100.00,100.00,2027-01-10,9,digits,,0,,,Press
-
-  """
-
-const january = """
-  id,department,cost,salvage,start,life,method,rate,accumulated,charge,closed,note
-  T1,Fleet,48000.00,6000.00,2026-12-15,60,declining,40,3146.67,1546.67,2027-01,"Truck, red"
-  D1,Office,1200.00,0,2026-01-05,24,straight,,650.00,50.00,2027-01,Desk
-  C1,Office,2400.00,0,2025-06-01,36,switched,66.67,1592.74,50.45,2027-01,Laptop
-  P1,Plant,9100.00,100.00,2027-01-10,9,digits,,1800.00,1800.00,2027-01,Press
-
-  """
-
-const closed_january = CommandResult { stdout: "2027-01: charged 3447.12 on 4 assets\n" }
-
-const close_january = "in.csv --month 2027-01 --out jan"
-
-fn with_tool(scene: fn()) {
+// Starts a simulated machine that has the real main, and `december` as in.csv.
+pub fn with_tool(scene: fn()) {
   scenarios.run(main, autostart: false, files: [("in.csv", december)], scene)
 }
-
-fn refused(file: Str, line: Int, message: Str) -> CommandResult {
-  CommandResult { exit_code: 1, stderr: "depreciate: \"{file}\", line {line}: {message}\n" }
-}
-
-test "a month is closed, with SIMD or without" with scenarios {
-  with_tool(() => {
-    expect run_command(close_january + each("", " --plain")) == closed_january
-    expect read_file("jan/register.csv") == january
-  })
-}
-
-test "each department has its totals and its entry" with scenarios {
-  with_tool(() => {
-    expect run_command(close_january) == closed_january
-    expect read_file("jan/departments.csv") == """
-      {totals_header}
-      Fleet,1,46400.00,0.00,0.00,1546.67,44853.33,0.00,0.00,0.00,0.00,48000.00,3146.67
-      Office,2,1457.71,0.00,0.00,100.45,1357.26,0.00,0.00,0.00,0.00,3600.00,2242.74
-      Plant,1,9100.00,0.00,0.00,1800.00,7300.00,0.00,0.00,0.00,0.00,9100.00,1800.00
-
-      """
-    expect read_file("jan/journal.csv") == """
-      entry,date,kind,department,id,account,debit,credit
-      1,2027-01-31,depreciation,Fleet,,Depreciation expense,1546.67,
-      1,2027-01-31,depreciation,Fleet,,Accumulated depreciation,,1546.67
-      2,2027-01-31,depreciation,Office,,Depreciation expense,100.45,
-      2,2027-01-31,depreciation,Office,,Accumulated depreciation,,100.45
-      3,2027-01-31,depreciation,Plant,,Depreciation expense,1800.00,
-      3,2027-01-31,depreciation,Plant,,Accumulated depreciation,,1800.00
-
-      """
-  })
-}
-
-test "totals may pass 64 bits, quotes don't split a department, and no name is a formula"
-    with scenarios {
-  with_tool(() => {
-    terms = "92233720368547758.07,0,2027-01-01,1,straight,,0,,"
-    write_file("in.csv", "{header}\nA,=1+1,{terms}\nB,\"=1+1\",{terms}\n")
-    expect run_command(close_january).exit_code == 0
-    (both, zero) = (`"184467440737095516.14"`, `"0.00"`)
-    expect (read_file("jan/departments.csv") else "").lines()[1..]
-      == [`"'=1+1","2",` + "{both},{zero},{zero},{both},{"{zero},".repeat(5)}{both},{both}"]
-  })
-}
-
-const changes_header = "action,id,department,cost,salvage,start,life,method,rate,proceeds"
 
 fn close_with_changes(rows: Str) -> CommandResult {
   write_file("changes.csv", "{changes_header}\n{rows}")
@@ -140,11 +70,6 @@ fn close_rows(rows: Str, change_rows: Str) -> CommandResult {
   write_file("in.csv", "{header}\n{rows}")
   close_with_changes(change_rows)
 }
-
-// A result without its header.
-fn rows_of(file: Str) -> Text { (read_file(file) else "").lines()[1..].join("\n") }
-
-const truck = "T,Fleet,48000,6000,2025-01-01,60,straight,,16800.00,700.00,2026-12"
 
 test "an improvement is added to the cost, and charged over the months that are left"
     with scenarios {
@@ -388,11 +313,6 @@ test "a repeated id is reported before a change that one of its rows can't have"
   })
 }
 
-// Closes February from January's results.
-fn close_february(options: Str) -> CommandResult {
-  run_command("jan/register.csv --month 2027-02 --out feb{options}")
-}
-
 test "with --whole, all three files show the same whole charge, and later months spread the rest"
     with scenarios {
   with_tool(() => {
@@ -407,7 +327,7 @@ test "with --whole, all three files show the same whole charge, and later months
       1,2027-01-31,depreciation,Office,,Depreciation expense,333.00,
       1,2027-01-31,depreciation,Office,,Accumulated depreciation,,333.00
       """
-    expect close_february(" --whole").stdout == "2027-02: charged 334.00 on 1 asset\n"
+    expect close_february(options: "--whole").stdout == "2027-02: charged 334.00 on 1 asset\n"
     expect run_command("feb/register.csv --month 2027-03 --out mar --whole").stdout
       == "2027-03: charged 333.00 on 1 asset\n"
   })
@@ -435,7 +355,7 @@ test "--whole rounds each asset's charge, by any method, and for that run alone"
     expect run_command("{close_january}{each("", " --plain")} --whole").stdout
       == "2027-01: charged 1338.00 on 9 assets\n"
     expect charges_in("jan/register.csv") == "10.00 11.00 0.00 83.00 333.00 49.00 769.00 83.00 0.00"
-    expect close_february("").stdout == "2027-02: charged 1264.35 on 9 assets\n"
+    expect close_february().stdout == "2027-02: charged 1264.35 on 9 assets\n"
   })
 }
 
@@ -445,8 +365,7 @@ test "an asset whose amounts tie in whole units is still declining next month" w
     expect run_command("{close_january} --whole").stdout == "2027-01: charged 96.00 on 1 asset\n"
     expect rows_of("jan/register.csv")
       == "D,Fleet,2410,0,2027-01-01,25,declining,47.9,96.00,96.00,2027-01"
-    write_file("changes.csv", "{changes_header}\nrevise,D,,,,,120,,,\n")
-    expect close_february(" --changes changes.csv --whole").stdout
+    expect close_february(helpers.changes_of("revise,D,,,,,120,,,\n"), "--whole").stdout
       == "2027-02: charged 92.00 on 1 asset\n"
   })
 }
@@ -486,7 +405,7 @@ test "with --whole, an asset still ends at exactly its leftover value" with scen
     expect run_command("{close_january} --whole{each("", " --plain")}").stdout
       == "2027-01: charged 728.21 on 5 assets\n"
     expect charges_in("jan/register.csv") == "333.40 333.60 0.01 0.80 60.40"
-    expect close_february(" --whole").stdout == "2027-02: charged 0.00 on 5 assets\n"
+    expect close_february(options: "--whole").stdout == "2027-02: charged 0.00 on 5 assets\n"
   })
 }
 
@@ -494,26 +413,6 @@ test "--whole is in the help, and takes no value" with scenarios {
   with_tool(() => {
     expect run_command("--help").stdout.contains("--whole")
     expect run_command("{close_january} --whole{each("=1", " 1")}").exit_code == 2
-  })
-}
-
-test "a thousand purchases all reach the journal" with scenarios {
-  with_tool(() => {
-    write_file("in.csv", "{header}\n")
-    rows = List.filled_by(1000, n => "buy,P{n + 1},Ops,1200,0,2027-01-01,12,straight,,\n")
-    expect close_with_changes(rows.join(""))
-      == CommandResult { stdout: "2027-01: charged 100000.00 on 1,000 assets\n" }
-
-    // That's 2,002 lines, with debits and credits of 1,300,000.00 each.
-    var expected = "entry,date,kind,department,id,account,debit,credit\n"
-    for n in 1..=1000 {
-      expected.add("{n},2027-01-31,purchase,Ops,P{n},Equipment,1200.00,\n")
-      expected.add("{n},2027-01-31,purchase,Ops,P{n},Accounts payable,,1200.00\n")
-    }
-
-    expected.add("1001,2027-01-31,depreciation,Ops,,Depreciation expense,100000.00,\n")
-    expected.add("1001,2027-01-31,depreciation,Ops,,Accumulated depreciation,,100000.00\n")
-    expect read_file("jan/journal.csv") == expected
   })
 }
 
@@ -551,8 +450,6 @@ test "a register from a spreadsheet keeps its mark and its line endings" with sc
 }
 
 const stray_return = "a carriage return outside quotes isn't followed by a line feed"
-
-const new_asset = "A,Ops,1200,0,2027-01-01,12,straight,,0,,"
 
 test "a stray carriage return in the register is refused, even as its last byte" with scenarios {
   with_tool(() => {
@@ -833,18 +730,6 @@ test "in any row of either file, a name is refused just if it begins or ends wit
           == 0
       }
     }
-  })
-}
-
-test "a register may have no assets, but needs its header" with scenarios {
-  with_tool(() => {
-    write_file("in.csv", "")
-    expect run_command(close_january)
-      == refused("in.csv", 1, "expected a header that begins {header}")
-    write_file("in.csv", header)
-    expect run_command(close_january).stdout == "2027-01: charged 0.00 on 0 assets\n"
-    expect read_file("jan/register.csv") == "{header}\n"
-    expect read_file("jan/journal.csv") == "entry,date,kind,department,id,account,debit,credit\n"
   })
 }
 
