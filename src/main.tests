@@ -1,5 +1,4 @@
 // These tests run the real main on a simulated machine.
-import csv
 import random
 import server/scenarios {
   CommandResult, check_all_or_nothing, check_concurrent, main_host, read_file, read_file_bytes,
@@ -19,6 +18,14 @@ import ./samples { Sample }
 pub fn with_tool(scene: fn()) {
   scenarios.run(main, autostart: false, files: [("in.csv", december)], scene)
 }
+
+// The same, but the command reads pieces of this size, so that workers share even a short file.
+pub fn with_pieces(piece_bytes: Size, scene: fn(), workers: Size = 2) {
+  files = [("in.csv", december.bytes)]
+  scenarios.run(() => command(piece_bytes, workers), autostart: false, files: files, scene)
+}
+
+pub const usual_size = usual_piece_bytes
 
 fn close_with_changes(rows: Str) -> CommandResult {
   write_file("changes.csv", "{changes_header}\n{rows}")
@@ -52,178 +59,11 @@ test "a second file of changes is refused, and doesn't take the first one's plac
   })
 }
 
-test "a register from a spreadsheet keeps its mark and its line endings" with scenarios {
-  with_tool(() => {
-    write_file("in.csv", "\u{feff}{december.trim().replace("\n", "\r\n")}")
-    expect run_command(close_january) == closed_january
-    expect read_file("jan/register.csv") == "\u{feff}{january.replace("\n", "\r\n")}"
-  })
-}
-
-const stray_return = "a carriage return outside quotes isn't followed by a line feed"
-
-test "a stray carriage return in the register is refused, even as its last byte" with scenarios {
-  with_tool(() => {
-    write_file("in.csv", "{header},note\n{new_asset},x{each("\r\r\n", "\r")}")
-    expect run_command(close_january) == refused("in.csv", 2, stray_return)
-    expect read_file("jan/register.csv") is none
-  })
-}
-
-test "so is one in the changes" with scenarios {
-  with_tool(() => {
-    expect close_with_changes("buy,B,Op\rs,2400,0,2027-01-01,12,straight,,\n")
-      == refused("changes.csv", 2, stray_return)
-  })
-}
-
-test "carriage returns in quotes are carried from month to month" with scenarios {
-  with_tool(() => {
-    note = "\"x\ry\r\""
-    write_file("in.csv", "{header},note\r\n{new_asset},{note}\r\n")
-    expect run_command(close_january).stdout == "2027-01: charged 100.00 on 1 asset\n"
-    expect run_command("jan/register.csv --month 2027-02 --out feb").stdout
-      == "2027-02: charged 100.00 on 1 asset\n"
-    expect read_file("feb/register.csv")
-      == "{header},note\r\nA,Ops,1200,0,2027-01-01,12,straight,,200.00,100.00,2027-02,{note}\r\n"
-  })
-}
-
-// Neither file ends its last line, and only cells that may hold any text are in quotes.
-const noted_register = """
-  {header},"a
-  name"
-  {new_asset},"a ""b"" c"
-  B,Ops,1,0,2027-01-01,1,digits,,0,,,d
-
-  C,Ops,1,0,2027-01-01,1,digits,,0,,,"e
-  f"
-  """
-
-const noted_changes = """
-  {changes_header}
-  buy,"D","Ops",1,0,2027-01-01,1,digits,,
-  revise,B,,,,,2,,,
-  """
-
-fn notes_in(file: Str) -> List<Text> {
-  rows = csv.rows(read_file(file) else "", ',') catch e { panic("{e}") }
-  rows.map(row => row[row.size - 1])
-}
-
-test "wherever it is, a carriage return is data in quotes, part of a line ending, or refused"
-    with scenarios {
-  set_time_limit(120s)
-  ending = each("\n", "\r\n")
-  (held, given) = (noted_register.replace("\n", ending), noted_changes.replace("\n", ending))
-  (name, whole) = each(("in.csv", held[..]), ("changes.csv", given[..]))
-  files = [("in.csv", held.bytes), ("changes.csv", given.bytes)]
-  scenarios.run(() => command(64, workers: 2), autostart: false, files: files, () => {
-    for at in 0..=whole.size {
-      (before, after) = (whole[..at], whole[at..])
-      write_file(name, "{before}\r{after}")
-      result = run_command("in.csv --month 2027-01 --changes changes.csv --out {at}")
-      is_quoted = before.count(`"`) % 2 == 1
-      if is_quoted or (after.starts_with("\n") and not before.ends_with("\r")) {
-        expect result.exit_code == 0
-        expect notes_in("{at}/register.csv") == notes_in("in.csv") + [""]
-      } else {
-        expect result == refused(name, 1 + before.count("\n"), stray_return)
-      }
-    }
-  })
-}
-
-test "a column of the user's own may have a line break in its name, in both files" with scenarios {
-  with_tool(() => {
-    name = "\"Serial\nnumber\""
-    write_file("in.csv", december.replace("note", name))
-    write_file("changes.csv", "{changes_header},{name}\n")
-    expect run_command("{close_january} --changes changes.csv") == closed_january
-    expect read_file("jan/register.csv") == january.replace("note", name)
-  })
-}
-
 // Closes January for in.csv and changes.csv, with SIMD or without.
 fn expect_refusal(file: Str, line: Int, message: Str) {
   expect run_command("{close_january} --changes changes.csv{each("", " --plain")}")
     == refused(file, line, message)
   expect read_file("jan/register.csv") is none
-}
-
-const ditto = "a quoted cell holds a line break and ends with a comma. "
-  + "If its quotes are ditto marks, write out what they stand for"
-
-test "ditto marks in the changes don't hide a sale" with scenarios {
-  with_tool(() => {
-    write_file(
-      "in.csv",
-      """
-        {header},note
-        A,Ops,1200,0,2027-01-01,12,straight,,0,,,Desk
-        B,Ops,1200,0,2027-01-01,12,straight,,0,,,Chair
-        C,Ops,1200,0,2027-01-01,12,straight,,0,,,Lamp
-
-        """,
-    )
-    write_file(
-      "changes.csv",
-      """
-        {changes_header},note
-        sell,A,,,,,,,,900,Auction
-        sell,B,,,,,,,,900,"
-        sell,C,,,,,,,,900,"
-
-        """,
-    )
-    expect_refusal("changes.csv", 3, ditto)
-  })
-}
-
-test "ditto marks in the register don't hide an asset" with scenarios {
-  rows = """
-    {header}
-    A,Ops,1200,0,2027-01-01,12,straight,,0,,
-    B,",2400,0,2027-01-01,12,straight,,0,,
-    C,",3600,0,2027-01-01,12,straight,,0,,
-
-    """
-  with_tool(() => {
-    write_file("in.csv", rows.replace("\n", "\r\n"))
-    write_file("changes.csv", changes_header)
-    expect_refusal("in.csv", 3, ditto)
-  })
-}
-
-// The first mark may be in the header. The second may be in any column but the first, where it
-// wouldn't follow a comma.
-test "ditto marks on any two lines of either file are refused, with the first one's line" (
-  seed: u64,
-) with scenarios {
-  set_time_limit(120s)
-  var rng = random.new(seed)
-  count = 2 + rng.below(120)
-  held = List.filled_by(count, n => "A{n}{new_asset[1..]},Desk")
-  given = List.filled_by(count, n => "sell,A{n},,,,,,,,900,Auction")
-  var files = [
-    ("in.csv", ["{header},note"] + held),
-    ("changes.csv", ["{changes_header},note"] + given),
-  ]
-
-  (wrong, first) = (rng.below(2), if rng.below(8) == 0 { 0 } else { rng.below(count) })
-  for index in [first, first + 1 + rng.below(count - first)] {
-    edit line = files[wrong].1[index]
-    var parts = line.split(',').map(cell => Text(cell))
-    column = if index == first { rng.below(parts.size) } else { 1 + rng.below(parts.size - 1) }
-    parts[column] = `"`
-    line = parts.join(",")
-  }
-
-  (ending, piece_bytes) = (["\n", "\r\n"][rng.below(2)], [40, 500, usual_piece_bytes][rng.below(3)])
-  scenarios.run(() => command(piece_bytes, workers: 2), autostart: false, () => {
-    for (name, lines) in files { write_file(name, lines.join(ending)) }
-    expect_refusal(files[wrong].0, first + 1, ditto)
-  })
 }
 
 test "a rate of 0.4 isn't taken for 0.4%, in either file" with scenarios {
