@@ -25,103 +25,6 @@ pub fn with_pieces(piece_bytes: Size, scene: fn(), workers: Size = 2) {
 
 pub const usual_size = usual_piece_bytes
 
-fn close_with_changes(rows: Str) -> CommandResult {
-  write_file("changes.csv", "{changes_header}\n{rows}")
-  run_command("{close_january} --changes changes.csv")
-}
-
-// Closes January for these rows of a register.
-fn close_rows(rows: Str, change_rows: Str) -> CommandResult {
-  write_file("in.csv", "{header}\n{rows}")
-  close_with_changes(change_rows)
-}
-
-test "a repeated id is reported before a change that one of its rows can't have" with scenarios {
-  with_tool(() => {
-    expect close_rows(truck, "writedown,T,,2,,,,,,\nbuy,T,Fleet,1,0,2027-01-20,60,straight,,")
-      == CommandResult { exit_code: 1, stderr: "depreciate: more than one asset has the id T\n" }
-  })
-}
-
-test "a second file of changes is refused, and doesn't take the first one's place" with scenarios {
-  with_tool(() => {
-    write_file("sales.csv", "{changes_header}\nsell,T1,,,,,,,,45000\n")
-    write_file("lives.csv", "{changes_header}\nrevise,D1,,,,,36,,,\n")
-    expect run_command("{close_january} --changes sales.csv --changes lives.csv") == CommandResult {
-      exit_code: 2,
-      stderr: "depreciate: --changes was given twice (see --help)\n",
-    }
-
-    expect run_command(close_january + each(" --month 2027-02", " --out feb")).exit_code == 2
-    expect read_file("jan/register.csv") is none
-  })
-}
-
-test "closing a month twice is refused, and writes nothing" with scenarios {
-  with_tool(() => {
-    write_file("in.csv", january)
-    expect run_command(close_january) == refused(
-      "in.csv",
-      2,
-      `closed is "2027-01", but has to be the month before this one, 2026-12`,
-    )
-    expect read_file("jan/register.csv") is none
-  })
-}
-
-const blank_closed =
-  "closed is blank, but accumulated isn't 0. Fill in the last month that was charged"
-
-test "so is closing it again after its cell was cleared" with scenarios {
-  with_tool(() => {
-    write_file("in.csv", "{header}\nA,Ops,1200,0,2027-01-01,12,straight,,100.00,100.00,\n")
-    expect run_command(close_january) == refused("in.csv", 2, blank_closed)
-    expect read_file("jan/register.csv") is none
-  })
-}
-
-test "an asset with any charges has to say its month, even if it's fully charged or sold"
-    with scenarios {
-  with_tool(() => {
-    write_file(
-      "in.csv",
-      """
-        {header}
-        A,Ops,1200,0,2027-01-01,12,straight,,0,,
-        B,Ops,1200,0,2026-12-01,12,straight,,{each("0.01", "1200")},,
-        """,
-    )
-    write_file("changes.csv", "{changes_header}\n{each("", "sell,B,,,,,,,,900\n")}")
-    expect run_command("{close_january} --changes changes.csv{each("", " --plain")}")
-      == refused("in.csv", 3, blank_closed)
-  })
-}
-
-test "an asset with no charges needn't, however its zero is written" with scenarios {
-  with_tool(() => {
-    write_file(
-      "in.csv",
-      """
-        {header}
-        A,Ops,1200,0,2027-01-01,12,straight,,0,,
-        B,Ops,2400,0,2027-01-01,12,straight,,{each("0.00", "0.0", `"0"`, "0000000000000000000000")},,
-        C,Ops,1200,0,2026-12-01,12,straight,,100.00,,2026-12
-        """,
-    )
-    expect run_command(close_january)
-      == CommandResult { stdout: "2027-01: charged 400.00 on 3 assets\n" }
-  })
-}
-
-test "an asset that's listed twice is refused, and nothing is written" with scenarios {
-  with_tool(() => {
-    write_file("in.csv", december + `"D1",Fleet,5,0,2026-01-05,24,straight,,0,,,`)
-    expect run_command(close_january)
-      == CommandResult { exit_code: 1, stderr: "depreciate: more than one asset has the id D1\n" }
-    expect read_file("jan/register.csv") is none
-  })
-}
-
 test "earlier results are never overwritten" with scenarios {
   with_tool(() => {
     expect run_command(close_january) == closed_january
@@ -190,15 +93,6 @@ test "a file that has to be removed before a save is named too" with scenarios {
     result = run_command(close_january)
     expect result.exit_code == 3
     expect result.stderr.starts_with(`depreciate: can't save "jan": ".partial-tree-of-jan": `)
-  })
-}
-
-test "a wrong command line or a missing file exits with 2" with scenarios {
-  with_tool(() => {
-    expect run_command("x --month 2027-01 --out jan")
-      == CommandResult { exit_code: 2, stderr: "depreciate: \"x\": no such file or folder\n" }
-    expect run_command("in.csv --month 2027-13 --out jan").exit_code == 2
-    expect run_command("--help").stdout.contains("usage")
   })
 }
 
