@@ -104,7 +104,7 @@ test "the switch compares whole units, and a tie in them doesn't switch" {
     == Charge { cents: 97_00, switches: true }
 }
 
-test "the last month's odd cents don't break that tie" {
+test "the last month's odd cents don't break a tie in whole units" {
   last = new_asset(:declining, 1000_00, 899_60, 1, rate: 120_00)
   expect last.charge_for(0, :unit) == Charge { cents: 100_40 }
   expect Asset { ..last, salvage: 899_50 }.charge_for(0, :unit)

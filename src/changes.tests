@@ -78,7 +78,7 @@ test "a stray space is named as that, whatever the action" {
     == `2: department is " Ops", but may not begin or end with a space`
 }
 
-test "its own columns have to be the register's" {
+test "the changes' own columns have to be the register's" {
   register_header = header_with(register.column_names(), ",note")
   line = column_names().join(",")
   expect parse_header(line, register_header).width == 10

@@ -9,11 +9,11 @@ test "a number's digits are its text, and give it back" (number: Number) {
   expect_round_trip(number)
 }
 
-test "that holds for every four digits, in either half" {
+test "every four digits are their text and give their number back, in either half" {
   for four in 0..10_000 { expect_round_trip(four * 10_000 + 9999 - four) }
 }
 
-test "any other byte is noticed, in any place" {
+test "a byte that isn't a digit is noticed, in any place" {
   for place in 0..8 {
     for byte in 0..256 {
       expect (non_digits(u64(byte) << (8 * place)) == 0) == (byte <= 9)

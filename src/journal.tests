@@ -41,7 +41,7 @@ test "any names are written as the csv library would write their rows" (
   expect_library_row(department.map(it => it.text).join(""), id.map(it => it.text).join(""))
 }
 
-test "so is every name of three tokens" {
+test "every name of three tokens is written as the csv library would write it" {
   for first in Token.all {
     for second in Token.all {
       for third in Token.all {
@@ -53,7 +53,7 @@ test "so is every name of three tokens" {
   }
 }
 
-test "so are simple names that a spreadsheet might take for something else" {
+test "simple names that a spreadsheet might misread are written as the csv library would" {
   for name in ["1-2", "1/2", "1.5", "1 234", "1e5", "007", "TRUE", "sep", "MAR-12", "a-1 b_c.d/e"] {
     expect is_simple(name)
     expect_library_row(name, name)

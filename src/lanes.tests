@@ -47,7 +47,10 @@ fn expect_match(asset: Asset) {
 }
 
 // A float would first go wrong on a large amount that's a hair to one side of half a cent.
-test "they match beside half a cent, on both sides of the lanes' limit" (life: u32, rate: Rate) {
+test "SIMD charges match beside half a cent, on both sides of the lanes' limit" (
+  life: u32,
+  rate: Rate,
+) {
   for size in [amount_limit - 1, amount_limit << 1, (1 << 50) - 1, 1 << 51, 1 << 53, 1 << 54] {
     for method in [Method.straight, Method.digits] {
       for months in [Int(life) + 1, Int(life) % life_limit + 1] {
@@ -66,7 +69,7 @@ test "they match beside half a cent, on both sides of the lanes' limit" (life: u
   }
 }
 
-test "so they do beside half a unit" (life: u32) {
+test "SIMD charges match beside half a unit" (life: u32) {
   months = Int(life) % life_limit + 1
   for size in [1 << 30, amount_limit - 1, amount_limit << 1] {
     for (method, unit) in [(Method.straight, 100 * months), (Method.digits, 50 * (months + 1))] {
@@ -76,7 +79,7 @@ test "so they do beside half a unit" (life: u32) {
   }
 }
 
-test "they match on every small asset" {
+test "SIMD charges match on every small asset" {
   (rounding, most) = each((Rounding.cent, 12), (Rounding.unit, 260))
   var list = List<Asset>()
   for method in Method.all {

@@ -37,7 +37,7 @@ test "usual rows are ordinary" {
   expect expect_plain_answer(with_cell(truck, :rate, each("1", "12.5", "1200.00")))
 }
 
-test "so is a name with a space inside it, but not one with a space at either end" {
+test "a name with a space inside it is ordinary, but not one with a space at either end" {
   column = each(Column.id, Column.department)
   expect expect_plain_answer(with_cell(truck, column, each("a b", `"a b"`, `""" a """`)))
   expect not expect_plain_answer(with_cell(truck, column, each(" ", " a", "a ", `" a"`, `"a "`)))
@@ -72,7 +72,7 @@ test "a mistake is found in any lane" {
   }
 }
 
-test "so is every month and day" {
+test "every month and day is read as the plain reader would" {
   for year in ["0000", "0001", "2024", "2100", "9999"] {
     for month in 0..20 {
       for day in [0, 1, 28, 29, 30, 31, 32, 99] {
@@ -92,7 +92,7 @@ table Token | text: Str {
   quote     | "\""
 }
 
-test "so is anything like a number, in any cell, even at the end of the text" (
+test "anything like a number is read as the plain reader would, in any cell, even at the text's end" (
   tokens: List<Token>,
 ) {
   cell = tokens.first_items(7).map(token => token.text).join("")

@@ -40,7 +40,7 @@ test "a file that grows while it's read is an error" {
   expect all_of(edit grown) fails io.Error { reason: :changed, .. }
 }
 
-test "so is one that shrinks" {
+test "a file that shrinks while it's read is an error" {
   var shrunk = Source.open("in.csv")
   io.open_to_write("in.csv").resize(4)
   expect all_of(edit shrunk) fails io.Error { reason: :changed, .. }

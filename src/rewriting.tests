@@ -16,7 +16,7 @@ test "a row is rewritten around the cells that change" {
     == "T1,Fleet,50000,5000.5,2026-03-31,60,switched,40,100.05,0.05,2027-01,\"red, dented\"\n"
 }
 
-test "so are rows of any length, with amounts of any length" {
+test "rows of any length are rewritten, with amounts of any length" {
   for size in 1..120 {
     terms = "{"T".repeat(size)},F,92233720368547758.07,0,2026-03-31,6,digits,"
     (note, cents) = ("n".repeat(size / 2), 10.pow(size % 19) - size % 2)
@@ -40,7 +40,7 @@ test "there's room for a row that grows as much as any can" {
     == "A,B,{amount},0,2026-03-31,{most},digits,,{amount},{amount},2027-01\r\n".repeat(50)
 }
 
-test "so is there if a change sets every cell that it can, to the longest that it can" {
+test "there's room if a change sets every cell that it can, to the longest that it can" {
   var out = RowWriter([], "2027-01", "\r\n")
   (line, most) = ("A,B,1,0,2026-03-31,1,digits,,0,,\n", Int.max_value())
   department = "d".repeat(each(1, 5000))

@@ -55,7 +55,7 @@ test "rows are found as the plain reader finds them, whatever is put among them"
   }
 }
 
-test "so are quotes and line endings at each place in a block" {
+test "quotes and line endings are read as the plain reader reads them, at each place in a block" {
   for size in 56..68 {
     for end in [`,"b"`, `,"b"c`, `,b"c"`, `,"b""c"`, ",\"b\"\r", ",\"b\"\rc", `,"b`, ",\n", ",,"] {
       expect_plain_rows("{"a".repeat(size)}{end}\nd,e\n", 2)
@@ -64,7 +64,16 @@ test "so are quotes and line endings at each place in a block" {
   }
 }
 
-test "so are ditto marks, and cells that only look like them, however they lie across blocks" {
+test "every short text is read as the plain reader reads it" {
+  bytes: [u8; 4] = [',', '"', '\r', '\n']
+  for code in 0..1 << 12 {
+    text = List.filled_by(6, k => bytes[(code >> (2 * k)) & 3])
+    expect_plain_rows(concat([text, "\n"]), 2)
+    expect_plain_rows(concat([text, "\r\n"]), 2)
+  }
+}
+
+test "ditto marks are refused, and cells that only look like them are read, across any blocks" {
   for size in 56..68 {
     for gap in [0, 1, 2, 58, 59, 60, 61, 62, 63, 64, 130] {
       (before, between) = ("a".repeat(size), "b".repeat(gap))
@@ -86,15 +95,6 @@ test "valid rows with one kind of ending never need the plain reader" (seed: u64
   var rng = random.new(seed)
   text = any_rows(edit rng, 12, 200)
   expect scan_regular_rows(text, 12, _ => {}) == text.size
-}
-
-test "so is every short text" {
-  bytes: [u8; 4] = [',', '"', '\r', '\n']
-  for code in 0..1 << 12 {
-    text = List.filled_by(6, k => bytes[(code >> (2 * k)) & 3])
-    expect_plain_rows(concat([text, "\n"]), 2)
-    expect_plain_rows(concat([text, "\r\n"]), 2)
-  }
 }
 
 test "a row may have more cells than are found at a time" {
