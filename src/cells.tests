@@ -1,4 +1,5 @@
 import csv
+import ./tokens { Token, joined }
 
 fn rows_of(text: [u8], width: Size = 2) -> List<List<Text>> {
   var rows = List<List<Text>>()
@@ -19,18 +20,6 @@ test "a flaw says where it is" {
   expect rows_of("a,\"b\"c\n") fails Flaw { at: 4, .. }
   expect rows_of(['a', ',', 0xe9, '\n']) fails Flaw { at: 2, message: "the text isn't UTF-8" }
 }
-
-table Token | text: Str {
-  letter    | "é"
-  long      | "a run of text that's nearly as long as a block of 64 bytes is"
-  comma     | ","
-  quote     | "\""
-  line_feed | "\n"
-  crlf      | "\r\n"
-  cr        | "\r"
-}
-
-fn joined(tokens: [Token]) -> Text { tokens.map(token => token.text).join("") }
 
 // Two ditto marks on different lines make such a cell.
 fn hides_row(row: [Text]) -> Bool { row.any(cell => cell.contains("\n") and cell.ends_with(",")) }

@@ -2,6 +2,7 @@ import csv
 import system { FakeDisk }
 import tasks
 import ./register { Header }
+import ./tokens { Token, joined }
 
 const file = "a,b\n1,\"two\nlines\"\n\n2,\"\"\"\"\r\n3,a row that's longer than most pieces\n4,end"
 
@@ -69,17 +70,6 @@ test "whatever is written meanwhile, the pieces are the file as it is at the end
   expect seen == now
 }
 
-table Token | text: Str {
-  letter    | "é"
-  comma     | ","
-  quote     | "\""
-  line_feed | "\n"
-  crlf      | "\r\n"
-  cr        | "\r"
-}
-
-fn joined(tokens: [Token]) -> Text { tokens.map(token => token.text).join("") }
-
 test "any header that the csv library writes is read back, and the rows start after it" (
   own: List<List<Token>>,
   has_mark: Bool,
@@ -133,7 +123,7 @@ test "whatever a row holds, pieces stay small and have the whole file's first mi
   tokens: List<Token>,
   size: u8,
 ) {
-  row = "{joined(tokens.first_items(8))}\n"
+  row = "{joined(tokens.filter(token => token is not :long).first_items(8))}\n"
   text = "1,a\n{row}{"2,b\n".repeat(100)}"
   io.save("in.csv", text)
   is_open = leaves_quote_open(row)

@@ -34,52 +34,53 @@ test "$(sum '$6 == "Depreciation expense"' 7 journal.csv)" = "$rounded"
 tr -d . < whole/register.csv | awk -F, 'NR > 1 && $10 % 100 && $3 - $9 != 100 * $4 { exit 1 }'
 rm -r whole whole-plain
 
-# A mistake in the last row has the right line, and leaves nothing behind.
+# Takes part of a message, and then the inputs and options. That run has to be refused with the
+# message, and leave nothing behind.
 expect_refusal() {
+  message=$1
+  shift
   code=0
-  { cat in.csv; echo "$1"; } | "$PROGRAM" /dev/stdin --month 2027-01 --out refused 2> err || code=$?
+  "$PROGRAM" "$@" --month 2027-01 --out refused 2> err || code=$?
   test "$code" = 1
-  grep -qF "$2" err
+  grep -qF "$message" err
   test -z "$(ls -A | grep refused)"
 }
 
-expect_refusal 'B,D,1,2,2027-01-01,1,straight,,0,,' 'line 2000002: salvage is more than cost'
-expect_refusal 'A7,D,1,0,2027-01-01,1,straight,,0,,' 'more than one asset has the id A7'
+with_last_row() { cat in.csv; echo "$1"; }
 
-# So does each typing mistake, far into either file, with SIMD or without.
+# A mistake in a pipe's last row is found.
+with_last_row 'B,D,1,2,2027-01-01,1,straight,,0,,' |
+  expect_refusal 'line 2000002: salvage is more than cost' /dev/stdin
+with_last_row 'A7,D,1,0,2027-01-01,1,straight,,0,,' |
+  expect_refusal 'more than one asset has the id A7' /dev/stdin
+
+# Each typing mistake has the right line, far into either file, with SIMD or without.
 awk 'BEGIN {
   print "action,id,department,cost,salvage,start,life,method,rate,proceeds"
   for (n = 0; n < 500000; n++) printf "buy,B%d,D,900,0,2022-02-09,60,straight,,\n", n
 }' > bought.csv
 
 # Takes a file, the rows to put in as its line 400,001, and how the message goes on.
-expect_typo() {
+try_typo() {
   { head -n 400000 "$1"; printf "$2"; tail -n +400001 "$1"; } > typo.csv
   if [ "$1" = in.csv ]; then inputs=typo.csv; else inputs='in.csv --changes typo.csv'; fi
   for option in '' --plain; do
-    code=0
-    "$PROGRAM" $inputs --month 2027-01 --out refused $option 2> err || code=$?
-    test "$code" = 1
-    grep -qF "\"typo.csv\", line 400001: $3" err
-    test -z "$(ls -A | grep refused)"
+    expect_refusal "\"typo.csv\", line 400001: $3" $inputs $option
   done
 }
 
-expect_typo in.csv 'B,",1,0,2027-01-01,1,digits,,0,,\nC,",1,0,2027-01-01,1,digits,,0,,\n' 'a quoted cell'
-expect_typo in.csv 'B,D,1,0,2027-01-01,1,declining,0.99,0,,\n' 'rate is'
-expect_typo in.csv 'A7 ,D,1,0,2027-01-01,1,digits,,0,,\n' 'id is'
-expect_typo bought.csv 'move,A1,",,,,,,,\nmove,A2,",,,,,,,\n' 'a quoted cell'
-expect_typo bought.csv 'buy,C,D,1,0,2027-01-01,1,switched,0.99,\n' 'rate is'
-expect_typo bought.csv 'buy,C,D,1,0,2022-01-31,60,digits,,\n' 'start is'
-expect_typo bought.csv 'move,A1,"D ",,,,,,,\n' 'department is'
+try_typo in.csv 'B,",1,0,2027-01-01,1,digits,,0,,\nC,",1,0,2027-01-01,1,digits,,0,,\n' 'a quoted cell'
+try_typo in.csv 'B,D,1,0,2027-01-01,1,declining,0.99,0,,\n' 'rate is'
+try_typo in.csv 'A7 ,D,1,0,2027-01-01,1,digits,,0,,\n' 'id is'
+try_typo bought.csv 'move,A1,",,,,,,,\nmove,A2,",,,,,,,\n' 'a quoted cell'
+try_typo bought.csv 'buy,C,D,1,0,2027-01-01,1,switched,0.99,\n' 'rate is'
+try_typo bought.csv 'buy,C,D,1,0,2022-01-31,60,digits,,\n' 'start is'
+try_typo bought.csv 'move,A1,"D ",,,,,,,\n' 'department is'
 rm bought.csv typo.csv
 
 # A file isn't kept in memory as a pipe is, so its pieces are read again to compare their ids.
-{ cat in.csv; echo 'A1234567,D,1,0,2027-01-01,1,straight,,0,,'; } > repeated.csv
-code=0
-"$PROGRAM" repeated.csv --month 2027-01 --out refused 2> err || code=$?
-test "$code" = 1
-grep -qF 'more than one asset has the id A1234567' err
+with_last_row 'A1234567,D,1,0,2027-01-01,1,straight,,0,,' > repeated.csv
+expect_refusal 'more than one asset has the id A1234567' repeated.csv
 rm repeated.csv
 
 # With its ids in no order and many changes, a file gives the same results as a pipe.
