@@ -2,8 +2,8 @@
 import server/scenarios { CommandResult }
 import ../main { with_tool }
 import ./helpers {
-  changes_of, close_month, december, january, refused, register_of, repeated_id, simd_or_plain,
-  truck,
+  changes_of, close_month, december, january, new_asset, refused, register_of, repeated_id,
+  simd_or_plain,
 }
 
 test "closing a month twice is refused, and writes nothing" with scenarios {
@@ -53,9 +53,9 @@ test "an asset that's listed twice is refused, and nothing is written" with scen
   })
 }
 
-test "a repeated id is reported before a change that one of its rows can't have" with scenarios {
-  changes = changes_of("writedown,T,,2,,,,,,\nbuy,T,Fleet,1,0,2027-01-20,60,straight,,")
+test "a sold asset's id can't be bought again in the same month" with scenarios {
+  changes = changes_of("sell,A,,,,,,,,900\nbuy,A,Ops,2400,0,2027-01-01,12,straight,,\n")
   with_tool(() => {
-    expect close_month(register_of(truck), changes) == repeated_id("T")
+    expect close_month(register_of(new_asset), changes) == repeated_id("A")
   })
 }

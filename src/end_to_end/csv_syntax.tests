@@ -15,6 +15,38 @@ test "a register from a spreadsheet keeps its mark and its line endings" with sc
   })
 }
 
+// A register as a spreadsheet saves it.
+fn exported(rows: Str) -> Text { "\u{feff}{register_of(rows, ",note")}".replace("\n", "\r\n") }
+
+test "rows from a spreadsheet keep their form through changes and a switch" with scenarios {
+  rows = """
+    S,Fleet,2400,0,2026-01-01,24,declining,24,1200.00,,2026-12,"Van, red"
+    A,Ops,1000.40,0,2026-11-01,3,straight,,667.00,334.00,2026-12,
+
+    """
+  january_rows = """
+    S,"Plant, north",2400,120.00,2026-01-01,24,switched,24,1290.00,90.00,2027-01,"Van, red"
+    A,Ops,1000.40,0,2026-11-01,3,straight,,1000.40,333.40,2027-01,
+
+    """
+  february_rows = """
+    S,"Plant, north",2400,120.00,2026-01-01,60,switched,24,1311.06,21.06,2027-02,"Van, red"
+    A,Ops,1000.40,0,2026-11-01,3,straight,,1000.40,0.00,2027-02,
+
+    """
+  changes = changes_of("revise,S,,,120,,,,,\nmove,S,\"Plant, north\",,,,,,,\n")
+  with_tool(() => {
+    expect close_month(exported(rows), changes, "--whole").stdout
+      == "2027-01: charged 423.40 on 2 assets\n"
+    expect read_file("jan/register.csv") == exported(january_rows)
+
+    // A longer life doesn't switch it back.
+    expect close_february(changes_of("revise,S,,,,,60,,,\n")).stdout
+      == "2027-02: charged 21.06 on 2 assets\n"
+    expect read_file("feb/register.csv") == exported(february_rows)
+  })
+}
+
 test "a column of the user's own may have a line break in its name, in both files" with scenarios {
   with_tool(() => {
     name = "\"Serial\nnumber\""

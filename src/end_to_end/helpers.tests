@@ -82,5 +82,9 @@ pub fn repeated_id(id: Str) -> CommandResult {
   CommandResult { exit_code: 1, stderr: "depreciate: more than one asset has the id {id}\n" }
 }
 
+pub fn unsaved(out: Str, reason: Str) -> CommandResult {
+  CommandResult { exit_code: 3, stderr: "depreciate: can't save \"{out}\": {reason}\n" }
+}
+
 // A result without its header.
 pub fn rows_of(file: Str) -> Text { (read_file(file) else "").lines()[1..].join("\n") }

@@ -7,11 +7,7 @@ import sim
 import ../main { usual_size, with_pieces, with_tool }
 import ../plain
 import ./helpers {
-  changes_of, close_january, close_month, closed_january, december, january, register_of,
-}
-
-fn unsaved(out: Str, reason: Str) -> CommandResult {
-  CommandResult { exit_code: 3, stderr: "depreciate: can't save \"{out}\": {reason}\n" }
+  changes_of, close_january, close_month, closed_january, december, january, register_of, unsaved,
 }
 
 test "earlier results are never overwritten" with scenarios {
