@@ -24,7 +24,6 @@ type Step =
   | revise(Life?, salvage: Cents?)
   | writedown(Cents)
   | sell(proceeds: Cents, part: Cents?)
-  | unreadable(Action)
 
 inline fn Step.action(self) -> Action {
   match self {
@@ -33,7 +32,6 @@ inline fn Step.action(self) -> Action {
     :revise(_, _) => :revise
     :writedown(_) => :writedown
     :sell(_, _) => :sell
-    :unreadable(action) => action
   }
 }
 
@@ -43,6 +41,8 @@ const action_count = Action.all.size
 
 // One asset's change, with the line that gives each action, or 0 if none does.
 data Listed { change: Change = Change {}, lines: [Int; action_count] = [0; action_count] }
+
+inline fn Listed.gives(self, action: Action) -> Bool { @lines[Int(action)] != 0 }
 
 fn Listed.first_line(self) -> Int {
   @lines.filter(line => line != 0).min() else panic("an asset is only listed by a line")
@@ -66,7 +66,7 @@ inline fn Listed.with_step(self, line: Line, step: Step) -> Listed {
     is_own = action == step.action()
     result.lines[Int(action)] == (if is_own { line } else { @lines[Int(action)] })
       and step_in(result.change, action)
-        == if is_own and step is not :unreadable(_) { some(step) } else { step_in(@change, action) }
+        == if is_own { some(step) } else { step_in(@change, action) }
   }
 
   var lines = @lines
@@ -77,7 +77,6 @@ inline fn Listed.with_step(self, line: Line, step: Step) -> Listed {
     :revise(new_life, new_salvage) => Change { ..@change, new_life, new_salvage }
     :writedown(writedown) => Change { ..@change, writedown }
     :sell(proceeds, part) => Change { ..@change, proceeds, part }
-    :unreadable(_) => @change
   }
 
   Listed { change, lines }
@@ -125,6 +124,18 @@ pub type Part {
   edits: List<Edit> = [],
   destinations: Names = Names(),  // numbered for this part alone
   mistake: Refusal? = none,
+  attempt: Attempt? = none,  // what the mistake's row asks for, if only its values are wrong
+}
+
+data Attempt { id: List<u8>, action: Action, line: Line }
+
+// Counts the lines of a piece, as far as the latest row that has needed its number.
+type LineCounter { line: Line, counted: Size = 0 }
+
+inline fn LineCounter.line_of(edit self, row: Row) -> Line {
+  @line += cells.count_of(row.text[@counted..row.start_of(0)], '\n')
+  @counted = row.start_of(0)
+  @line
 }
 
 // It only fails for text that isn't UTF-8, which is reported before the file's other mistakes.
@@ -133,15 +144,9 @@ pub fn Part.parse(piece: Piece, header: Header, register_header: Header, month: 
 
   cells.check_utf8(piece.text) catch flaw { fail piece.refusal(flaw) }
   ending = ",".repeat(register_header.own_columns.size - header.own_columns.size) + "\n"
-  var part = Part { file: piece.file }, line = piece.first_line, counted: Size = 0
-  scanning.each_row(piece.text, header.width, whole => {
-    action = action_in(whole)
-    row = whole.without_first_cell()
-    check_blanks(row, action)
-    if action is :buy { return part.add_purchase(row, month, ending) }
-    line += cells.count_of(piece.text[counted..whole.start_of(0)], '\n')
-    counted = whole.start_of(0)
-    part.add_edit(row, action, line)
+  var part = Part { file: piece.file }, lines = LineCounter { line: piece.first_line }
+  scanning.each_row(piece.text, header.width, row => {
+    part.add_row(row, edit lines, month, ending)
   }) catch flaw {
     part.mistake = piece.refusal(flaw)
   }
@@ -150,7 +155,36 @@ pub fn Part.parse(piece: Piece, header: Header, register_header: Header, month: 
   part
 }
 
-fn action_in(row: Row) -> Action {
+// A row is refused for the first of these mistakes that it has:
+// 1. an unknown action
+// 2. a stray space around its id or department
+// 3. a cell that's filled in, but that its action doesn't use
+// 4. an action that an earlier row gave the same asset, unless it's a purchase
+// 5. a wrong value
+// The earlier row may be in another piece, so the fourth is left to `Gathered.add`.
+fn Part.add_row(edit self, whole: Row, edit lines: LineCounter, month: Month, ending: Str) {
+  claim if succeeds { register.has_trimmed_names(whole.without_first_cell()) }
+
+  action = read_action(whole)
+  row = whole.without_first_cell()
+  register.check_spaces(row)
+  check_blanks(row, action)
+  if action is :buy {
+    check_purchase(row, month)
+    return @add_purchase(row, ending)
+  }
+
+  (id, line) = (row.cell(Int(Column.id)), lines.line_of(whole))
+  step = read_step(row, action, edit @destinations) catch flaw {
+    @attempt = Attempt { id, action, line }
+    fail flaw
+  }
+
+  @edited_ids.extend(id)
+  @edits.push(Edit { line, id_end: @edited_ids.size, id_hash: names.hash(id), step })
+}
+
+fn read_action(row: Row) -> Action {
   for action in Action.all {
     if row.cell(0) == action.name.bytes { return action }
   }
@@ -159,7 +193,8 @@ fn action_in(row: Row) -> Action {
 }
 
 // A life that ended before `month` is likely a mistyped year, and would be charged at once.
-fn check_not_ended(row: Row, asset: Asset, month: Month) {
+inline fn check_purchase(row: Row, month: Month) {
+  asset = register.read_terms(row, 0)
   if asset.life > month - asset.start { return }
   start = cells.value_of(row.cell(Int(Column.start)))
   fail row.flaw(
@@ -167,8 +202,7 @@ fn check_not_ended(row: Row, asset: Asset, month: Month) {
   )
 }
 
-fn Part.add_purchase(edit self, row: Row, month: Month, ending: Str) {
-  check_not_ended(row, register.read_terms(row, 0), month)
+inline fn Part.add_purchase(edit self, row: Row, ending: Str) {
   @bought_keys.add(row.cell(Int(Column.id)))
   @purchases.extend(row.written(Int(Column.id), Int(Column.rate)))
   @purchases.extend(",0,,")
@@ -176,21 +210,11 @@ fn Part.add_purchase(edit self, row: Row, month: Month, ending: Str) {
   @purchases.extend(ending)
 }
 
-// The edit is kept even if its cells are wrong, since a repeated action is the row's first mistake.
-fn Part.add_edit(edit self, row: Row, action: Action, line: Line) {
-  register.check_spaces(row)
-  id = row.cell(Int(Column.id))
-  @edited_ids.extend(id)
-  @edits.push(Edit {
-    line,
-    id_end: @edited_ids.size,
-    id_hash: names.hash(id),
-    step: :unreadable(action),
-  })
-
-  @edits[@edits.size - 1].step = match action {
+// A move's department is added to `destinations`.
+inline fn read_step(row: Row, action: Action, edit destinations: Names) -> Step {
+  match action {
     :buy => panic("a purchase becomes a row of the register")
-    :move => :move(add_name(edit @destinations, read_department(row)))
+    :move => :move(add_name(edit destinations, read_department(row)))
     :improve => :improve(read_cost(row))
     :revise => read_revision(row)
     :writedown => :writedown(read_cost(row))
@@ -225,26 +249,33 @@ fn read_revision(row: Row) -> Step {
   :revise(life, salvage)
 }
 
-// A cell that an action would ignore is likely a mistake, such as a new cost on a revision.
-fn check_blanks(row: Row, action: Action) {
-  for index in 1..=proceeds_column {
-    is_used = match action {
-      :buy => index != proceeds_column
-      :move => index == Int(Column.department)
-      :improve | :writedown => index == Int(Column.cost)
-      :sell => index == proceeds_column or index == Int(Column.cost)
-      :revise => index == Int(Column.life) or index == Int(Column.salvage)
-    }
-
-    if is_used or row.is_blank(index) { continue }
-    fail unused_cell(row, index, action)
+fn uses_column(action: Action, index: Size) -> Bool {
+  match action {
+    :buy => index != proceeds_column
+    :move => index == Int(Column.department)
+    :improve | :writedown => index == Int(Column.cost)
+    :sell => index == proceeds_column or index == Int(Column.cost)
+    :revise => index == Int(Column.life) or index == Int(Column.salvage)
   }
 }
 
-// A stray space is named first, even in a department that has to be blank.
-fn unused_cell(row: Row, index: Size, action: Action) -> Flaw {
-  register.check_spaces(row) catch flaw { return flaw }
-  register.bad_cell(row, index, column_names()[index + 1], "blank for {action.name}")
+fn unused_by(action: Action) -> List<Size> {
+  var unused = List<Size>()
+  for index in Int(Column.department)..=proceeds_column {
+    if not uses_column(action, index) { unused.push(index) }
+  }
+
+  unused
+}
+
+const unused_columns = Action.all.map(action => unused_by(action))
+
+// A cell that an action would ignore is likely a mistake, such as a new cost on a revision.
+fn check_blanks(row: Row, action: Action) {
+  for index in unused_columns[Int(action)] {
+    if row.is_blank(index) { continue }
+    fail register.bad_cell(row, index, column_names()[index + 1], "blank for {action.name}")
+  }
 }
 
 // Puts a file's parts together, in order.
@@ -276,6 +307,13 @@ pub fn Gathered.add(edit self, take part: Part) {
     start = each.id_end
   }
 
+  if part.attempt is some(Attempt { id, action, line }) {
+    @changes.check_not_given(id, action, line) catch refusal {
+      @mistake = refusal
+      return
+    }
+  }
+
   @mistake = part.mistake
   @purchases.push_back(Piece(part.file, 1, take part.purchases))
 }
@@ -304,11 +342,18 @@ fn Changes.add(edit self, id: [u8], each: Edit) {
   number = @ids.add(id, each.id_hash)
   if number == @list.size { return @list.push(:one(each.line, each.step)) }
   (listed, action) = (@list[number].listed(), each.step.action())
-  if listed.lines[Int(action)] != 0 {
-    fail Refusal { file: @file, line: each.line, message: "this asset is {action.done} twice" }
-  }
-
+  if listed.gives(action) { fail @repeat(action, each.line) }
   @list[number] = :several(Box.of(listed.with_step(each.line, each.step)))
+}
+
+// Fails as `add` would, if an earlier row has given the asset this action.
+fn Changes.check_not_given(self, id: [u8], action: Action, line: Line) {
+  number = @ids.find(id, names.hash(id)) else return
+  if @list[number].listed().gives(action) { fail @repeat(action, line) }
+}
+
+fn Changes.repeat(self, action: Action, line: Line) -> Refusal {
+  Refusal { file: @file, line, message: "this asset is {action.done} twice" }
 }
 
 inline fn filter_word(bits: u64, size: Size) -> Size { Int(bits.mul_high(u64(size))) }

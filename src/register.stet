@@ -170,12 +170,10 @@ inline fn read_rate(row: Row, method: Method) -> Rate {
   fail bad_cell(row, index, "rate", "a yearly percentage from 1 to 1200 (write 40 for 40%)")
 }
 
-// Reads the columns from `id` to `rate`, which a purchase has too.
+// Reads the columns from `id` to `rate`, which a purchase has too. `check_spaces` comes first.
 pub inline fn read_terms(row: Row, accumulated: Cents) -> Asset {
   claim if succeeds { has_terms(row, result) and result.accumulated == accumulated }
-  claim if succeeds { has_trimmed_names(row) }
 
-  check_spaces(row)
   if row.cell(Int(Column.id)).is_empty() { fail row.flaw("id is blank") }
   if row.cell(Int(Column.department)).is_empty() { fail row.flaw("department is blank") }
   cost = read_amount(row, Int(Column.cost), "cost")
@@ -196,7 +194,9 @@ pub inline fn read_asset(row: Row, last_month: Str) -> Asset {
     fail bad_cell(row, Int(Column.closed), "closed", "the month before this one, {last_month}")
   }
 
-  asset = read_terms(row, read_amount(row, Int(Column.accumulated), "accumulated"))
+  accumulated = read_amount(row, Int(Column.accumulated), "accumulated")
+  check_spaces(row)
+  asset = read_terms(row, accumulated)
   if closed.is_empty() and asset.accumulated != 0 {
     fail row.flaw(
       "closed is blank, but accumulated isn't 0. Fill in the last month that was charged"
