@@ -1,3 +1,4 @@
+import ./gathering { Gathered, Part }
 import ./pieces { Refusal }
 
 const rows = """
@@ -27,9 +28,9 @@ fn close_text(
 ) -> (List<u8>, totals.Movement) {
   header = Header.parse("{register.column_names().join(",")},note", register.column_names())
   change_header = Header { line: [], width: 10, own_columns: [] }
-  var gathered = changes.Gathered()
+  var gathered = Gathered()
   piece = Piece("changes", 2, change_text)
-  gathered.add(changes.Part.parse(piece, change_header, header, year * 12 + month - 1))
+  gathered.add(Part.parse(piece, change_header, header, year * 12 + month - 1))
   (given, purchases) = gathered.finish()
   plan = Plan {
     month: time.YearMonth { year, month },

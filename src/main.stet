@@ -7,9 +7,11 @@ import io
 import system
 import time
 import ./assets { Month, Rounding }
-import ./changes { Gathered }
+import ./change_rows
+import ./changes
 import ./closing { Plan, Summary }
 import ./flushing
+import ./gathering { Gathered, Part }
 import ./journal { Journal }
 import ./money
 import ./pieces { Piece, Refusal, Source }
@@ -37,7 +39,10 @@ const pieces_per_sync = 16
 fn read_changes(path: Path, register_header: Header, month: Month, piece_bytes: Size) -> Gathered {
   var source = Source.open(path)
   line = source.first_row()
-  header = changes.parse_header(line.text, register_header) catch flaw { fail line.refusal(flaw) }
+  header = change_rows.parse_header(line.text, register_header) catch flaw {
+    fail line.refusal(flaw)
+  }
+
   (gathered, _) = cores.fold_stream(
     source,
     (edit rest) => {
@@ -46,7 +51,7 @@ fn read_changes(path: Path, register_header: Header, month: Month, piece_bytes: 
     },
     :in_order,
     Gathered(),
-    piece => changes.Part.parse(piece, header, register_header, month),
+    piece => Part.parse(piece, header, register_header, month),
     (edit all, take part) => all.add(part),
   )
 
