@@ -4,7 +4,7 @@ import ./cells { Row }
 import ./changes { Changes }
 import ./effects { Change, Effect }
 import ./journal { Account, Kind }
-import ./rewriting { Head, Stamp }
+import ./rewriting { NewCells, Stamp }
 import ./scanning { Rows }
 import ./totals { Figure, Origin }
 
@@ -46,15 +46,16 @@ pub spec fn Booking.in_register(
   asset = @kept() else return []
   change = @effect?.change else Change {}
   charge = @charge(month, rounding)
-  changed_row(row, given, change, asset.after(charge), charge, stamp)
+  rewriting.new_row(row, asset.after(charge), charge, cells_set_by(given, change, asset), stamp)
 }
 
-spec fn head_for(given: Changes, change: Change, kept: Asset) -> Head {
+pub spec fn cells_set_by(given: Changes, change: Change, kept: Asset) -> NewCells {
   is_part_sold = change.proceeds is not none
-  Head {
+  NewCells {
     department: given.written_destination(change),
     cost: if change.improvement > 0 or is_part_sold { kept.cost } else { none },
     salvage: if change.new_salvage is not none or is_part_sold { kept.salvage } else { none },
+    life: if change.new_life is not none { kept.life } else { none },
   }
 }
 
@@ -63,30 +64,10 @@ pub proof fn copied_cells_still_hold(given: Changes, effect: Effect, kept: Asset
   require effect.is_as_asked(), effect.kept == kept
 
   spec was = effect.before
-  spec head = head_for(given, effect.change, kept)
-  claim kept.cost == (head.cost else was.cost) and kept.salvage == (head.salvage else was.salvage)
-  claim effect.change.new_life is not none or kept.life == was.life
+  spec set = cells_set_by(given, effect.change, kept)
+  claim kept.cost == (set.cost else was.cost) and kept.salvage == (set.salvage else was.salvage)
+  claim kept.life == (set.life else was.life)
   claim (kept.start, kept.method, kept.rate) == (was.start, was.method, was.rate)
-}
-
-// The new row for what's kept of an asset, which has the change and the month's charge in it.
-pub spec fn changed_row(
-  row: Row,
-  given: Changes,
-  change: Change,
-  asset: Asset,
-  charge: Charge,
-  stamp: Stamp,
-) -> [u8] {
-  head = head_for(given, change, asset)
-  has_new_terms = change.new_life is not none or charge.switches
-  terms = if has_new_terms { some((asset.life, asset.method)) } else { none }
-  if head == Head {} {
-    return rewriting.new_row(row, :id, asset.accumulated, charge, terms, stamp)
-  }
-
-  rewriting.new_head(row, head)
-    + rewriting.new_row(row, :start, asset.accumulated, charge, terms, stamp)
 }
 
 pub spec fn Booking.in_totals(

@@ -13,7 +13,7 @@ import ./money
 import ./ordinary
 import ./pieces { Piece }
 import ./register { Column, Header }
-import ./rewriting { Head, RowWriter }
+import ./rewriting { NewCells, RowWriter }
 import ./scanning { Rows }
 import ./totals { Figure, Origin, Totals }
 
@@ -507,7 +507,6 @@ simd fn Closer.book(
 
   claim out.stamp() == (old out).stamp() and @totals.names() == (old @totals).names()
 
-  out.make_room(rows.count, rows.text_size())
   for index, note in @notes {
     invariant every department: Int, figure: Figure {
       @totals.figure(department, figure)
@@ -533,7 +532,7 @@ simd fn Closer.book(
     } else {
       asset = @batch.get(index)
       @totals.at(note.department).keep(asset, origin, charge)
-      out.write(row, asset.after(charge), charge, false)
+      out.write(row, asset.after(charge), charge)
     }
 
     prove out.text()
@@ -547,7 +546,8 @@ simd fn Closer.book(
   }
 }
 
-// `asset` already has the change and the month's charge in it.
+// `asset` already has the change and the month's charge in it. This isn't inlined, so that the loop
+// over the rows stays small.
 fn write_changed(
   edit out: RowWriter,
   row: Row,
@@ -556,21 +556,15 @@ fn write_changed(
   asset: Asset,
   charge: Charge,
 ) {
+  spec asked = bookings.cells_set_by(given, change, asset)
   claim out.text()
-    == (old out).text() + bookings.changed_row(row, given, change, asset, charge, (old out).stamp())
+    == (old out).text() + rewriting.new_row(row, asset, charge, asked, (old out).stamp())
   claim out.stamp() == (old out).stamp()
 
-  var head = Head { department: given.destination(change) }
+  var set = NewCells { department: given.destination(change) }
   is_part_sold = change.proceeds is not none
-  if change.improvement > 0 or is_part_sold { head.cost = asset.cost }
-  if change.new_salvage is not none or is_part_sold { head.salvage = asset.salvage }
-  has_head = head != Head {}
-  if has_head { out.write_head(row, head) }
-  out.write(
-    row,
-    asset,
-    charge,
-    change.new_life is not none,
-    first: if has_head { :start } else { :id },
-  )
+  if change.improvement > 0 or is_part_sold { set.cost = asset.cost }
+  if change.new_salvage is not none or is_part_sold { set.salvage = asset.salvage }
+  if change.new_life is not none { set.life = asset.life }
+  out.write(row, asset, charge, set)
 }

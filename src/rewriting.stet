@@ -32,8 +32,13 @@ pub spec fn RowWriter.stamp(self) -> Stamp {
   Stamp { month: first_bytes(@month, @month_size), ending: first_bytes(@ending, @ending_size) }
 }
 
-// The cells before `start` that a change sets. A department has any quotes that it needs.
-pub data Head { department: [u8]? = none, cost: Cents? = none, salvage: Cents? = none }
+// The cells that an asset's changes set. A department has any quotes that it needs.
+pub data NewCells {
+  department: [u8]? = none,
+  cost: Cents? = none,
+  salvage: Cents? = none,
+  life: Life? = none,
+}
 
 // A cell and its comma, with this amount or else as it was.
 spec fn amount_cell(row: Row, column: Column, amount: Cents?) -> [u8] {
@@ -42,17 +47,17 @@ spec fn amount_cell(row: Row, column: Column, amount: Cents?) -> [u8] {
 }
 
 // The cells from `id` to `salvage`, and a comma.
-pub spec fn new_head(row: Row, head: Head) -> [u8] {
+spec fn new_head(row: Row, set: NewCells) -> [u8] {
   opaque
   row.between(row.position(Int(Column.id)), row.position(Int(Column.department)))
-    + (head.department else row.as_written(Int(Column.department)))
+    + (set.department else row.as_written(Int(Column.department)))
     + ","
-    + amount_cell(row, :cost, head.cost)
-    + amount_cell(row, :salvage, head.salvage)
+    + amount_cell(row, :cost, set.cost)
+    + amount_cell(row, :salvage, set.salvage)
 }
 
 // The cells from `first` to `rate` and a comma, with a new life and method.
-pub spec fn changed_terms(row: Row, first: Column, life: Life, method: Method) -> [u8] {
+spec fn with_life_and_method(row: Row, first: Column, life: Life, method: Method) -> [u8] {
   row.between(row.position(Int(first)), row.position(Int(Column.life)))
     + decimal(life)
     + ","
@@ -60,22 +65,21 @@ pub spec fn changed_terms(row: Row, first: Column, life: Life, method: Method) -
     + row.between(row.position(Int(Column.rate)) - 1, row.position(Int(Column.accumulated)))
 }
 
-// The row for the new month, from the column `first` on. All that isn't worked out here is copied
-// from the old one.
-pub spec fn new_row(
+// The row for the new month, from the column `first` on.
+spec fn new_tail(
   row: Row,
   first: Column,
   accumulated: Int,
   charge: Charge,
-  terms: (Life, Method)?,
+  life_and_method: (Life, Method)?,
   stamp: Stamp,
 ) -> [u8] {
   opaque
 
   require accumulated >= 0
 
-  before = if terms is some((life, method)) {
-    changed_terms(row, first, life, method)
+  before = if life_and_method is some((life, method)) {
+    with_life_and_method(row, first, life, method)
   } else {
     row.between(row.position(Int(first)), row.position(Int(Column.accumulated)))
   }
@@ -90,6 +94,23 @@ pub spec fn new_row(
     + stamp.month
     + after
     + stamp.ending
+}
+
+// The row for the new month. All that isn't worked out here is copied from the old one. The life
+// and the method are written together, if either is new.
+pub spec fn new_row(row: Row, asset: Asset, charge: Charge, set: NewCells, stamp: Stamp) -> [u8] {
+  opaque
+  life_and_method = if set.life is not none or charge.switches {
+    some((set.life else asset.life, asset.method))
+  } else {
+    none
+  }
+
+  if set.department is none and set.cost is none and set.salvage is none {
+    return new_tail(row, :id, asset.accumulated, charge, life_and_method, stamp)
+  }
+
+  new_head(row, set) + new_tail(row, :start, asset.accumulated, charge, life_and_method, stamp)
 }
 
 // What's in `buffer` is overwritten.
@@ -115,26 +136,44 @@ pub fn RowWriter.finish(take self) -> List<u8> {
   take @bytes
 }
 
-const most_amount_size = 20
+// Rewrites the row for `asset`, which already has its changes and the month's charge in it.
+pub inline fn RowWriter.write(
+  edit self,
+  row: Row,
+  asset: Asset,
+  charge: Charge,
+  set: NewCells = NewCells {},
+) {
+  claim @text() == (old self).text() + new_row(row, asset, charge, set, (old self).stamp())
+  claim @stamp() == (old self).stamp()
 
-// A row may gain a life of 19 digits, two amounts, a month and a carriage return.
-const most_growth = 19 + 2 * most_amount_size + 8 + 1
-const most_overrun = 96
-
-// Has to be called before the rows are written. `text_size` is their size as they were read.
-pub fn RowWriter.make_room(edit self, row_count: Size, text_size: Size) {
-  claim @text() == (old self).text() and @stamp() == (old self).stamp()
-
-  @bytes.grow_to(@size + text_size + row_count * most_growth + most_overrun, 0)
+  @make_room(row, set)
+  has_head = set.department is not none or set.cost is not none or set.salvage is not none
+  if has_head { @write_head(row, set) }
+  @write_tail(row, if has_head { :start } else { :id }, asset, charge, set.life)
 }
 
-// Begins a row that has changes. `write` has to finish it, from `start` on.
-pub fn RowWriter.write_head(edit self, row: Row, head: Head) {
-  claim @text() == (old self).text() + new_head(row, head) and @stamp() == (old self).stamp()
+// Besides a new department, a row may gain a life of 19 digits, four amounts of 20 bytes, a month
+// and its ending.
+const most_growth = 19 + 4 * 20 + 8 + 2
+const most_overrun = 96
 
-  // The room that's been made doesn't count these cells' growth.
-  department = head.department else row.written(Int(Column.department), Int(Column.department))
-  @bytes.grow_by(department.size + 2 * most_amount_size, 0)
+// The buffer grows by this much more than it has to, so that few rows need it to.
+const spare_bytes = 4096
+
+inline fn RowWriter.make_room(edit self, row: Row, set: NewCells) {
+  claim @text() == (old self).text() and @stamp() == (old self).stamp()
+
+  old_size = row.end() - row.start_of(0)
+  needed = @size + old_size + (set.department?.size else 0) + most_growth + most_overrun
+  if @bytes.size < needed { @bytes.grow_to(needed + spare_bytes, 0) }
+}
+
+// Writes the cells before `start`.
+fn RowWriter.write_head(edit self, row: Row, set: NewCells) {
+  claim @text() == (old self).text() + new_head(row, set) and @stamp() == (old self).stamp()
+
+  department = set.department else row.written(Int(Column.department), Int(Column.department))
   edit out = @bytes[..]
   var at = put(
     edit out,
@@ -143,8 +182,8 @@ pub fn RowWriter.write_head(edit self, row: Row, head: Head) {
   )
   at = put(edit out, at, department)
   out[at] = ','
-  at = put_amount_cell(edit out, at + 1, row, :cost, head.cost)
-  @size = put_amount_cell(edit out, at, row, :salvage, head.salvage)
+  at = put_amount_cell(edit out, at + 1, row, :cost, set.cost)
+  @size = put_amount_cell(edit out, at, row, :salvage, set.salvage)
 }
 
 fn put_amount_cell(edit out: [u8], at: Size, row: Row, column: Column, amount: Cents?) -> Size {
@@ -154,18 +193,24 @@ fn put_amount_cell(edit out: [u8], at: Size, row: Row, column: Column, amount: C
   put(edit out, at, row.text[row.start_of(Int(column))..row.start_of(Int(column) + 1)])
 }
 
-// Rewrites the row for `asset`, which already has the month's charge in it.
-pub inline fn RowWriter.write(
+// Writes the rest of the row, from the column `first` on.
+inline fn RowWriter.write_tail(
   edit self,
   row: Row,
+  first: Column,
   asset: Asset,
   charge: Charge,
-  is_revised: Bool,
-  first: Column = :id,
+  new_life: Life?,
 ) {
-  spec terms = if is_revised or charge.switches { some((asset.life, asset.method)) } else { none }
+  spec life_and_method = if new_life is not none or charge.switches {
+    some((new_life else asset.life, asset.method))
+  } else {
+    none
+  }
+
   claim @text()
-    == (old self).text() + new_row(row, first, asset.accumulated, charge, terms, (old self).stamp())
+    == (old self).text()
+      + new_tail(row, first, asset.accumulated, charge, life_and_method, (old self).stamp())
   claim @stamp() == (old self).stamp()
 
   spec stamp = @stamp()
@@ -174,8 +219,8 @@ pub inline fn RowWriter.write(
   var at = @size
   out.prefetch(at + 1024)
   out.prefetch(at + 1024 + 64)
-  if is_revised or charge.switches {
-    at = put_changed_terms(edit out, at, row, first, asset.life, asset.method)
+  if new_life is not none or charge.switches {
+    at = put_life_and_method(edit out, at, row, first, new_life else asset.life, asset.method)
   } else {
     at = put_text<96>(
       edit out,
@@ -186,10 +231,10 @@ pub inline fn RowWriter.write(
     )
   }
 
-  spec with_terms = out[..at]
+  spec with_rate = out[..at]
   size = put_numbers(edit out[at..at + 64], asset.accumulated, charge.cents, @month, @month_size)
   prove out[..at + size]
-    == with_terms
+    == with_rate
       + money.written(asset.accumulated)
       + ","
       + money.written(charge.cents)
@@ -224,7 +269,7 @@ inline fn put_numbers(
 }
 
 // Writes the cells from `first` to `rate`, and a comma.
-fn put_changed_terms(
+fn put_life_and_method(
   edit out: [u8],
   from: Size,
   row: Row,
@@ -232,7 +277,7 @@ fn put_changed_terms(
   life: Life,
   method: Method,
 ) -> Size {
-  claim stores.is_put(changed_terms(row, first, life, method), old out, from, out, result)
+  claim stores.is_put(with_life_and_method(row, first, life, method), old out, from, out, result)
 
   var at = put(edit out, from, row.text[row.start_of(Int(first))..row.start_of(Int(Column.life))])
   at = put_number(edit out, at, life)

@@ -3,8 +3,7 @@ import ./money
 fn rewritten(line: Str, charge: Charge, ending: Str = "\n") -> Text {
   var out = RowWriter("what was here before".bytes, "2027-01", ending)
   cells.each_row(line, Column.all.size + 1, row => {
-    out.make_room(1, row.end() - row.start_of(0) + 1)
-    out.write(row, register.read_asset(row, "2026-12").after(charge), charge, false)
+    out.write(row, register.read_asset(row, "2026-12").after(charge), charge)
   })
 
   out.finish().utf8_lossy()
@@ -26,32 +25,36 @@ test "rows of any length are rewritten, with amounts of any length" {
   }
 }
 
-test "there's room for a row that grows as much as any can" {
-  var out = RowWriter([], "2027-01", "\r\n")
-  (line, most) = ("A,B,92233720368547758.07,0,2026-03-31,1,digits,,0,,\n", Int.max_value())
-  out.make_room(50, 50 * line.size)
-  cells.each_row(line.repeat(50), Column.all.size, row => {
-    asset = Asset { ..register.read_asset(row, ""), accumulated: most, life: most }
-    out.write(row, asset, Charge { cents: most }, true)
-  })
+const most = Int.max_value()
 
+// Writes the row 50 times, with the largest `accumulated` and `charge`. A buffer that has to grow
+// gets bytes to spare, so this starts with each size that's near the first row's.
+fn expect_room(line: Str, set: NewCells, expected: Str) {
+  for size in expected.size - 100..expected.size + 300 {
+    var out = RowWriter(List.filled(max(size, 0), u8(0)), "2027-01", "\r\n")
+    cells.each_row(line.repeat(50), Column.all.size, row => {
+      asset = Asset { ..register.read_asset(row, ""), cost: most, accumulated: most }
+      out.write(row, asset, Charge { cents: most }, set)
+    })
+
+    expect out.finish().utf8_lossy() == expected.repeat(50)
+  }
+}
+
+test "there's room for a row that grows as much as a new life can make it" {
   amount = money.text(most)
-  expect out.finish().utf8_lossy()
-    == "A,B,{amount},0,2026-03-31,{most},digits,,{amount},{amount},2027-01\r\n".repeat(50)
+  expect_room(
+    "A,B,{amount},0,2026-03-31,1,digits,,0,,\n",
+    NewCells { life: most },
+    "A,B,{amount},0,2026-03-31,{most},digits,,{amount},{amount},2027-01\r\n",
+  )
 }
 
 test "there's room if a change sets every cell that it can, to the longest that it can" {
-  var out = RowWriter([], "2027-01", "\r\n")
-  (line, most) = ("A,B,1,0,2026-03-31,1,digits,,0,,\n", Int.max_value())
-  department = "d".repeat(each(1, 5000))
-  out.make_room(50, 50 * line.size)
-  cells.each_row(line.repeat(50), Column.all.size, row => {
-    asset = Asset { ..register.read_asset(row, ""), cost: most, accumulated: most, life: most }
-    out.write_head(row, Head { department: department.bytes, cost: most, salvage: most })
-    out.write(row, asset, Charge { cents: most }, true, first: :start)
-  })
-
-  both = "{money.text(most)},{money.text(most)}"
-  expect out.finish().utf8_lossy()
-    == "A,{department},{both},2026-03-31,{most},digits,,{both},2027-01\r\n".repeat(50)
+  (department, both) = ("d".repeat(each(1, 5000)), "{money.text(most)},{money.text(most)}")
+  expect_room(
+    "A,B,1,0,2026-03-31,1,digits,,0,,\n",
+    NewCells { department: department.bytes, cost: most, salvage: most, life: most },
+    "A,{department},{both},2026-03-31,{most},digits,,{both},2027-01\r\n",
+  )
 }

@@ -38,9 +38,6 @@ pub inline fn Rows.get(self, index: Size) -> Row {
   Row { text: @text, starts: @starts[first..first + @width + 1] }
 }
 
-// This counts one byte for the last row's ending.
-pub fn Rows.text_size(self) -> Size { @get(@count - 1).end() + 1 - @starts[0] }
-
 // A carriage return counts as ending a cell, so with CR LF each row has an empty one at its end.
 type Scanner {
   width: Size,
