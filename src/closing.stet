@@ -92,14 +92,14 @@ pub fn Summary.write_journal<E>(self, edit out: Journal, add: fn([u8]) fails E) 
 
   spec after_trades = out
   departments = @totals.by_name()
-  for at, (department, movement) in departments {
+  for at, (department, figures) in departments {
     invariant every name: List<u8>, account: Account {
       out.net(name, account)
         == after_trades.net(name, account)
           + journal.depreciation_net(account, totals.charged_to(name, departments[..at]))
     }
 
-    out.add_depreciation(department, movement.charged)
+    out.add_depreciation(department, figures.charged)
     out.drain(add)
   }
 }
@@ -174,7 +174,7 @@ fn Closer.close_batch(
   claim if succeeds {
     result.size == rows.count and every index in 0..rows.count {
       row = rows.row(index)
-      register.is_due(row, result[index].asset, old @reader.last_month)
+      register.is_valid_for(row, result[index].asset, old @reader.last_month)
         and @totals.names().get(result[index].department) == row.unquoted(Int(Column.department))
         and is_own_change(plan.changes, row, result[index])
         and goes_where_asked(plan.changes, row, result[index], @totals.names())

@@ -25,7 +25,7 @@ fn close_text(
   change_text: [u8],
   month: Int,
   year: Int = 2027,
-) -> (List<u8>, totals.Movement) {
+) -> (List<u8>, totals.Figures) {
   header = Header.parse("{register.column_names().join(",")},note", register.column_names())
   change_header = Header { line: [], width: 10, own_columns: [] }
   var gathered = Gathered()

@@ -254,7 +254,7 @@ inline fn Cells.read(self, last_month: Word, edit group: Group) -> u64 {
   (rate, rate_sizes) = (@amounts(:rate, edit rate_doubts), @sizes(:rate))
   (is_straight, is_digits) = (@matches(:method, straight), @matches(:method, sum_of_digits))
   (is_declining, is_switched) = (@matches(:method, declining), @matches(:method, switched))
-  (is_due, closed_sizes) = (@matches(:closed, last_month), @sizes(:closed))
+  (is_last_month, closed_sizes) = (@matches(:closed, last_month), @sizes(:closed))
 
   spec earlier = doubts
   for k in 0..width {
@@ -264,7 +264,7 @@ inline fn Cells.read(self, last_month: Word, edit group: Group) -> u64 {
         earlier[j] == 0
           and life[j] >= 1
           and salvage[j] + accumulated[j] <= cost[j]
-          and (if closed_sizes[j] == 0 { accumulated[j] == 0 } else { is_due[j] == 1 })
+          and (if closed_sizes[j] == 0 { accumulated[j] == 0 } else { is_last_month[j] == 1 })
           and ((rate_sizes[j] == 0 and (is_straight[j] == 1 or is_digits[j] == 1))
             or (rate_doubts[j] == 0
               and least_rate <= rate[j] <= assets.full_rate
@@ -276,7 +276,7 @@ inline fn Cells.read(self, last_month: Word, edit group: Group) -> u64 {
     with_rate = if is_rate { is_declining[k] | is_switched[k] } else { 0 }
     without = if rate_sizes[k] == 0 { is_straight[k] | is_digits[k] } else { 0 }
     is_new: u64 = if accumulated[k] == 0 { 1 } else { 0 }
-    may_close = if closed_sizes[k] == 0 { is_new } else { is_due[k] }
+    may_close = if closed_sizes[k] == 0 { is_new } else { is_last_month[k] }
     doubts[k] |= (((with_rate | without) & may_close) ^ 1)
       | doubt_unless(life[k] >= 1)
       | doubt_unless(salvage[k] + accumulated[k] <= cost[k])
@@ -403,7 +403,7 @@ pub simd fn Reader.read(edit self, rows: Rows, edit batch: Batch) {
   claim @last_month == old @last_month
   claim if succeeds {
     batch.size == rows.count and every index in 0..rows.count {
-      register.is_due(rows.row(index), batch.get(index), @last_month)
+      register.is_valid_for(rows.row(index), batch.get(index), @last_month)
     }
   }
 
@@ -420,16 +420,16 @@ pub simd fn Reader.read(edit self, rows: Rows, edit batch: Batch) {
 
   for number in 0..group_count {
     invariant every index in 0..min(number * width, rows.count) {
-      register.is_due(rows.row(index), batch.get(index), @last_month)
+      register.is_valid_for(rows.row(index), batch.get(index), @last_month)
     }
 
     var doubtful = @groups[number].read(@last_word, edit batch.group(number))
     prove every index in number * width..min((number + 1) * width, rows.count) {
       has_bit(doubtful, index - number * width)
-        or register.is_due(rows.row(index), batch.get(index), @last_month)
+        or register.is_valid_for(rows.row(index), batch.get(index), @last_month)
     } by {
       if not has_bit(doubtful, index % width) {
-        lane_is_due(
+        lane_is_valid(
           @groups[number].lane(index % width),
           rows.row(index),
           batch.get(index),
@@ -442,7 +442,7 @@ pub simd fn Reader.read(edit self, rows: Rows, edit batch: Batch) {
     while doubtful != 0 {
       invariant every index in 0..min((number + 1) * width, rows.count) {
         has_bit(doubtful, index - number * width)
-          or register.is_due(rows.row(index), batch.get(index), @last_month)
+          or register.is_valid_for(rows.row(index), batch.get(index), @last_month)
       }
 
       index = number * width + masks.first_set_bit(doubtful)
@@ -456,7 +456,7 @@ fn Reader.read_plainly(edit self, row: Row, index: Size, edit batch: Batch) {
   require index < batch.size
   claim identical(self, Reader { ..old self, plain_count: @plain_count })
   claim batch.size == old batch.size
-  claim if succeeds { register.is_due(row, batch.get(index), @last_month) }
+  claim if succeeds { register.is_valid_for(row, batch.get(index), @last_month) }
   claim every other in 0..batch.size {
     other == index or batch.get(other) == (old batch).get(other)
   }

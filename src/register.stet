@@ -92,8 +92,9 @@ pub spec fn has_terms(row: Row, asset: Asset) -> Bool {
     and says_rate(row.unquoted(Int(Column.rate)), asset.method, asset.rate)
 }
 
-// Whether the row says just this asset, and has been closed for `last_month` or never charged.
-pub spec fn is_due(row: Row, asset: Asset, last_month: [u8]) -> Bool {
+// Whether the row may be closed as this asset. It says just this asset, its names have no stray
+// space, and it has been closed for `last_month` or never charged.
+pub spec fn is_valid_for(row: Row, asset: Asset, last_month: [u8]) -> Bool {
   opaque
   closed = row.unquoted(Int(Column.closed))
   has_trimmed_names(row)
@@ -187,7 +188,7 @@ pub inline fn read_terms(row: Row, accumulated: Cents) -> Asset {
 // A row has to have been closed for `last_month`, or never charged, so that no month is charged
 // twice or skipped.
 pub inline fn read_asset(row: Row, last_month: Str) -> Asset {
-  claim if succeeds { is_due(row, result, last_month) }
+  claim if succeeds { is_valid_for(row, result, last_month) }
 
   closed = row.cell(Int(Column.closed))
   if not closed.is_empty() and closed != last_month.bytes {

@@ -1,4 +1,4 @@
-// How each department's book value moved over the month.
+// Each department's figures, which lead from its opening book value to its closing one.
 import csv
 import ./assets { Asset, Charge }
 import ./cells
@@ -10,7 +10,8 @@ import ./names { Names, Outline }
 // Whether an asset was in the register already, or came this month.
 pub type Origin = held | bought
 
-pub type Movement {
+// One department's row in the totals.
+pub type Figures {
   pub readonly assets: Int = 0,  // how many it has at the end
   pub readonly opening: Total = 0,
   pub readonly bought: Total = 0,
@@ -25,13 +26,13 @@ pub type Movement {
 
 // Working it out saves a sum for each row. The claims below show that it's the book value of the
 // assets that are kept.
-pub fn Movement.closing(self) -> Total {
+pub fn Figures.closing(self) -> Total {
   claim result == @figure(:closing)
 
   @opening + @bought + @moved_in - @moved_out + @improved - @written_down - @sold - @charged
 }
 
-fn Movement.accumulated(self) -> Total {
+fn Figures.accumulated(self) -> Total {
   claim result == @figure(:accumulated)
 
   @cost - @closing()
@@ -52,7 +53,7 @@ pub spec type Figure =
   | cost
   | accumulated
 
-pub spec fn Movement.figure(self, figure: Figure) -> Int {
+pub spec fn Figures.figure(self, figure: Figure) -> Int {
   closing: Int =
     Int(@opening) + @bought + @moved_in - @moved_out + @improved - @written_down - @sold - @charged
   match figure {
@@ -118,7 +119,7 @@ pub spec fn share_after(figure: Figure, effect: Effect, charge: Charge) -> Int {
 }
 
 // Counts an asset that has no changes, as it was before its charge.
-pub inline fn Movement.keep(edit self, asset: Asset, origin: Origin, charge: Charge) {
+pub inline fn Figures.keep(edit self, asset: Asset, origin: Origin, charge: Charge) {
   require charge.cents <= asset.remaining()
   claim @assets == old @assets + 1 and @charged == old @charged + charge.cents
   claim @figure(:closing) == (old self).figure(:closing) + asset.after(charge).book_value()
@@ -135,7 +136,7 @@ pub inline fn Movement.keep(edit self, asset: Asset, origin: Origin, charge: Cha
   @cost += asset.cost
 }
 
-fn Movement.move_out(edit self, asset: Asset, origin: Origin) {
+fn Figures.move_out(edit self, asset: Asset, origin: Origin) {
   claim every figure: Figure {
     @figure(figure)
       == (old self).figure(figure)
@@ -149,7 +150,7 @@ fn Movement.move_out(edit self, asset: Asset, origin: Origin) {
 
 // Counts an asset in the department that its changes leave it in. If none of it is kept, its charge
 // is ignored.
-fn Movement.change(edit self, effect: Effect, origin: Origin, charge: Charge) {
+fn Figures.change(edit self, effect: Effect, origin: Origin, charge: Charge) {
   claim every figure: Figure {
     @figure(figure)
       == (old self).figure(figure)
@@ -181,7 +182,7 @@ fn Movement.change(edit self, effect: Effect, origin: Origin, charge: Charge) {
   }
 }
 
-fn Movement.add(edit self, other: Movement) {
+fn Figures.add(edit self, other: Figures) {
   claim every figure: Figure {
     @figure(figure) == (old self).figure(figure) + other.figure(figure)
   }
@@ -204,16 +205,16 @@ fn Movement.add(edit self, other: Movement) {
 pub type Totals {
   departments: Names = Names(),
   outlines: List<Outline> = [],
-  movements: List<Movement> = [],
+  by_number: List<Figures> = [],
 }
-  claim @outlines.size == @departments.all.size and @movements.size == @departments.all.size
+  claim @outlines.size == @departments.all.size and @by_number.size == @departments.all.size
   claim every number in 0..@outlines.size { @outlines[number].is_of(@departments.all[number]) }
 
 pub spec fn Totals.names(self) -> List<List<u8>> { @departments.all }
 
 // A department that isn't there yet has nothing.
 pub spec fn Totals.figure(self, number: Int, figure: Figure) -> Int {
-  if 0 <= number < @movements.size { @movements[number].figure(figure) } else { 0 }
+  if 0 <= number < @by_number.size { @by_number[number].figure(figure) } else { 0 }
 }
 
 pub spec fn Totals.is_after_naming(self, before: Totals) -> Bool {
@@ -235,7 +236,7 @@ pub inline fn Totals.number_of(edit self, department: [u8]) -> Size {
       Outline.of(department),
       department,
     )
-    @movements.prefetch(number)
+    @by_number.prefetch(number)
     return number
   }
 
@@ -244,13 +245,13 @@ pub inline fn Totals.number_of(edit self, department: [u8]) -> Size {
 
 fn Totals.find_or_add(edit self, department: [u8]) -> Size {
   claim @names().get(result) == department and @is_after_naming(old self)
-  claim @movements == old @movements
-    or (@movements == old @movements + [Movement {}] and result == old @movements.size)
+  claim @by_number == old @by_number
+    or (@by_number == old @by_number + [Figures {}] and result == old @by_number.size)
 
   number = @departments.add(department, names.hash(department))
-  if number == @movements.size {
+  if number == @by_number.size {
     @outlines.push(Outline.of(department))
-    @movements.push(Movement {})
+    @by_number.push(Figures {})
   }
 
   number
@@ -258,7 +259,7 @@ fn Totals.find_or_add(edit self, department: [u8]) -> Size {
 
 pub inline fn Totals.name(self, number: Size) -> [u8] { @departments.get(number) }
 
-pub inline fn Totals.at(self, number: Size) -> edit Movement { @movements[number] }
+pub inline fn Totals.at(self, number: Size) -> edit Figures { @by_number[number] }
 
 // Counts an asset that was in the department `old_number`, and that its changes leave in
 // `new_number`.
@@ -280,10 +281,10 @@ pub fn Totals.add_effect(
   }
 
   if effect.change.destination is not none {
-    @movements[old_number].move_out(effect.before, origin)
+    @by_number[old_number].move_out(effect.before, origin)
   }
 
-  @movements[new_number].change(effect, origin, charge)
+  @by_number[new_number].change(effect, origin, charge)
 }
 
 pub fn Totals.add(edit self, take other: Totals) {
@@ -292,42 +293,42 @@ pub fn Totals.add(edit self, take other: Totals) {
     @named(name, figure) == (old self).named(name, figure) + other.named(name, figure)
   }
 
-  if @movements.is_empty() {
+  if @by_number.is_empty() {
     self = other
   } else {
-    for number, movement in other.movements {
+    for number, figures in other.by_number {
       invariant every name: List<u8>, figure: Figure {
         @named(name, figure)
           == (old self).named(name, figure) + other.named_below(number, name, figure)
       }
 
-      @add_movement(other.departments.get(number), movement)
+      @add_figures(other.departments.get(number), figures)
     }
   }
 }
 
-fn Totals.add_movement(edit self, department: [u8], movement: Movement) {
+fn Totals.add_figures(edit self, department: [u8], figures: Figures) {
   claim every name: List<u8>, figure: Figure {
     @named(name, figure)
       == (old self).named(name, figure)
-        + if name == department { movement.figure(figure) } else { 0 }
+        + if name == department { figures.figure(figure) } else { 0 }
   }
 
   number = @find_or_add(department)
   spec found = self
 
-  @movements[number].add(movement)
+  @by_number[number].add(figures)
   prove every name: List<u8>, figure: Figure {
     @named(name, figure)
-      == found.named(name, figure) + if name == department { movement.figure(figure) } else { 0 }
+      == found.named(name, figure) + if name == department { figures.figure(figure) } else { 0 }
   } by {
-    differs_at(found, self, @movements.size, number, name, figure)
+    differs_at(found, self, @by_number.size, number, name, figure)
   }
 }
 
 // A figure of the department with this name.
 pub spec fn Totals.named(self, name: [u8], figure: Figure) -> Int {
-  @named_below(@movements.size, name, figure)
+  @named_below(@by_number.size, name, figure)
 }
 
 spec fn Totals.named_below(self, end: Int, name: [u8], figure: Figure) -> Int {
@@ -360,33 +361,33 @@ proof fn differs_at(
   if end > 0 { differs_at(before, after, end - 1, changed, name, figure) }
 }
 
-pub spec fn Totals.charged(self) -> Int { @movements.sum(movement => movement.charged) }
+pub spec fn Totals.charged(self) -> Int { @by_number.sum(figures => figures.charged) }
 
-pub fn Totals.overall(self) -> Movement {
+pub fn Totals.overall(self) -> Figures {
   claim result.charged == @charged()
 
-  var all = Movement {}
-  for movement in @movements { all.add(movement) }
+  var all = Figures {}
+  for figures in @by_number { all.add(figures) }
   all
 }
 
-pub spec fn charged_to(name: [u8], departments: [([u8], read Movement)]) -> Int {
+pub spec fn charged_to(name: [u8], departments: [([u8], read Figures)]) -> Int {
   departments.sum(each => if each.0 == name { each.1.charged } else { 0 })
 }
 
 // Doubling the names' quotes doesn't change their order.
-pub fn Totals.by_name(self) -> List<([u8], read Movement)> {
-  claim result.size == @movements.size and result.sum(each => each.1.charged) == @charged()
+pub fn Totals.by_name(self) -> List<([u8], read Figures)> {
+  claim result.size == @by_number.size and result.sum(each => each.1.charged) == @charged()
   claim every name: List<u8> { charged_to(name, result) == @named(name, :charged) }
 
-  var all = List<([u8], read Movement)>()
-  for number, movement in @movements { all.push((@departments.get(number), movement)) }
+  var all = List<([u8], read Figures)>()
+  for number, figures in @by_number { all.push((@departments.get(number), figures)) }
 
   all.sort_by(it => it.0)
   all
 }
 
-fn Movement.amounts(self) -> [Total; 11] {
+fn Figures.amounts(self) -> [Total; 11] {
   [
     @opening,
     @bought,
@@ -407,16 +408,16 @@ const header = "department,assets,opening,bought,sold,charged,closing,"
 
 pub fn Totals.to_csv(self) -> Text {
   var out = Text(header)
-  for (name, movement) in @by_name() {
+  for (name, figures) in @by_name() {
     if journal.is_simple(name) {
-      add_simple_row(edit out, name, movement)
+      add_simple_row(edit out, name, figures)
       continue
     }
 
     var writer = csv.Writer.for_people(',', line_ending: :lf)
     writer.write_cell(cells.value_of(name))
-    writer.write_cell("{movement.assets}")
-    for total in movement.amounts() { writer.write_cell(money.text(total)) }
+    writer.write_cell("{figures.assets}")
+    for total in figures.amounts() { writer.write_cell(money.text(total)) }
     writer.end_row()
     out.add(writer.take_text())
   }
@@ -425,9 +426,9 @@ pub fn Totals.to_csv(self) -> Text {
 }
 
 // The csv library would look at every cell, and then write the same.
-fn add_simple_row(edit out: Text, name: [u8], movement: Movement) {
-  out.add("{cells.value_of(name)},{movement.assets}")
-  for total in movement.amounts() {
+fn add_simple_row(edit out: Text, name: [u8], figures: Figures) {
+  out.add("{cells.value_of(name)},{figures.assets}")
+  for total in figures.amounts() {
     if total == 0 { out.add(",0.00") } else { out.add(",{money.text(total)}") }
   }
 

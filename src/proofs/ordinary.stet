@@ -261,10 +261,10 @@ proof fn word_is_read(words: Words, row: Row, column: Column, word: Word, text: 
   match_is_equal(words, row.as_written(Int(column)), word, text)
 }
 
-proof fn lane_is_due(lane: RowWords, row: Row, asset: Asset, word: Word, last_month: [u8]) {
+proof fn lane_is_valid(lane: RowWords, row: Row, asset: Asset, word: Word, last_month: [u8]) {
   require lane.is_row(row), lane.is_asset(asset, word)
   require word.stands_for(last_month), last_month.first() != '"'
-  claim register.is_due(row, asset, last_month)
+  claim register.is_valid_for(row, asset, last_month)
 
   prove lane.cost.size > 0
 
