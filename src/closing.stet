@@ -531,7 +531,7 @@ simd fn Closer.book(
       }
     } else {
       asset = @batch.get(index)
-      @totals.at(note.department).keep(asset, origin, charge)
+      @totals.add_unchanged(asset, note.department, origin, charge)
       out.write(row, asset.after(charge), charge)
     }
 

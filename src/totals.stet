@@ -118,76 +118,50 @@ pub spec fn share_after(figure: Figure, effect: Effect, charge: Charge) -> Int {
     + if effect.kept is some(kept) { closing_share(figure, kept, charge) } else { 0 }
 }
 
-// Counts an asset that has no changes, as it was before its charge.
-pub inline fn Figures.keep(edit self, asset: Asset, origin: Origin, charge: Charge) {
-  require charge.cents <= asset.remaining()
-  claim @assets == old @assets + 1 and @charged == old @charged + charge.cents
-  claim @figure(:closing) == (old self).figure(:closing) + asset.after(charge).book_value()
+// Counts an asset that's there when the month's changes begin.
+inline fn Figures.open(edit self, asset: Asset, origin: Origin) {
   claim every figure: Figure {
-    @figure(figure)
-      == (old self).figure(figure)
-        + opening_share(figure, asset, origin)
-        + closing_share(figure, asset, charge)
+    @figure(figure) == (old self).figure(figure) + opening_share(figure, asset, origin)
   }
 
   if origin is :held { @opening += asset.book_value() } else { @bought += asset.book_value() }
-  @assets += 1
-  @charged += charge.cents
-  @cost += asset.cost
 }
 
-fn Figures.move_out(edit self, asset: Asset, origin: Origin) {
+fn Figures.move_out(edit self, asset: Asset) {
   claim every figure: Figure {
-    @figure(figure)
-      == (old self).figure(figure)
-        + opening_share(figure, asset, origin)
-        + leaving_share(figure, asset)
+    @figure(figure) == (old self).figure(figure) + leaving_share(figure, asset)
   }
 
-  if origin is :held { @opening += asset.book_value() } else { @bought += asset.book_value() }
   @moved_out += asset.book_value()
 }
 
-// Counts an asset in the department that its changes leave it in. If none of it is kept, its charge
-// is ignored.
-fn Figures.change(edit self, effect: Effect, origin: Origin, charge: Charge) {
+// Counts an asset's changes, in the department that they leave it in.
+fn Figures.change(edit self, effect: Effect) {
   claim every figure: Figure {
-    @figure(figure)
-      == (old self).figure(figure)
-        + (if effect.change.destination is none {
-          opening_share(figure, effect.before, origin)
-        } else {
-          0
-        })
-        + changed_share(figure, effect)
-        + if effect.kept is some(kept) { closing_share(figure, kept, charge) } else { 0 }
+    @figure(figure) == (old self).figure(figure) + changed_share(figure, effect)
   }
 
-  book_value = effect.before.book_value()
-  if effect.change.destination is not none {
-    @moved_in += book_value
-  } else if origin is :held {
-    @opening += book_value
-  } else {
-    @bought += book_value
-  }
-
+  if effect.change.destination is not none { @moved_in += effect.before.book_value() }
   @improved += effect.change.improvement
   @written_down += effect.change.writedown
   @sold += effect.sold.cost - effect.sold.accumulated
-  if effect.kept is some(kept) {
-    @assets += 1
-    @charged += charge.cents
-    @cost += kept.cost
+}
+
+// Counts an asset that's still there at the end. `asset` doesn't have the charge in it yet.
+inline fn Figures.keep(edit self, asset: Asset, charge: Charge) {
+  claim every figure: Figure {
+    @figure(figure) == (old self).figure(figure) + closing_share(figure, asset, charge)
   }
+
+  @assets += 1
+  @charged += charge.cents
+  @cost += asset.cost
 }
 
 fn Figures.add(edit self, other: Figures) {
   claim every figure: Figure {
     @figure(figure) == (old self).figure(figure) + other.figure(figure)
   }
-
-  claim @charged == old @charged + other.charged
 
   @assets += other.assets
   @opening += other.opening
@@ -259,10 +233,32 @@ fn Totals.find_or_add(edit self, department: [u8]) -> Size {
 
 pub inline fn Totals.name(self, number: Size) -> [u8] { @departments.get(number) }
 
-pub inline fn Totals.at(self, number: Size) -> edit Figures { @by_number[number] }
+// Counts an asset that has no changes.
+pub inline fn Totals.add_unchanged(
+  edit self,
+  asset: Asset,
+  department: Size,
+  origin: Origin,
+  charge: Charge,
+) {
+  claim @names() == (old self).names()
+  claim every number: Int, figure: Figure {
+    @figure(number, figure)
+      == (old self).figure(number, figure)
+        + if number == department {
+          opening_share(figure, asset, origin) + closing_share(figure, asset, charge)
+        } else {
+          0
+        }
+  }
+
+  edit figures = @by_number[department]
+  figures.open(asset, origin)
+  figures.keep(asset, charge)
+}
 
 // Counts an asset that was in the department `old_number`, and that its changes leave in
-// `new_number`.
+// `new_number`. If none of it is kept, its charge is ignored.
 pub fn Totals.add_effect(
   edit self,
   effect: Effect,
@@ -280,11 +276,13 @@ pub fn Totals.add_effect(
         + (if number == new_number { share_after(figure, effect, charge) } else { 0 })
   }
 
-  if effect.change.destination is not none {
-    @by_number[old_number].move_out(effect.before, origin)
-  }
+  edit before = @by_number[old_number]
+  before.open(effect.before, origin)
+  if effect.change.destination is not none { before.move_out(effect.before) }
 
-  @by_number[new_number].change(effect, origin, charge)
+  edit after = @by_number[new_number]
+  after.change(effect)
+  if effect.kept is some(kept) { after.keep(kept, charge) }
 }
 
 pub fn Totals.add(edit self, take other: Totals) {
