@@ -3,7 +3,7 @@ import ./assets { Asset, Charge, Month, Rounding }
 import ./cells { Row }
 import ./changes { Changes }
 import ./effects { Change, Effect }
-import ./journal { Account, Kind }
+import ./entries { Account, Kind }
 import ./rewriting { NewCells, Stamp }
 import ./scanning { Rows }
 import ./totals { Figure, Origin }
@@ -103,7 +103,7 @@ pub spec fn Booking.in_journal(
 ) -> Int {
   opaque
   effect = @effect else return 0
-  journal.effect_net(
+  entries.effect_net(
     effect,
     name_of(@department, names),
     name_of(@home(), names),
@@ -115,7 +115,7 @@ pub spec fn Booking.in_journal(
 
 // The same for its purchase, if it's bought.
 spec fn Booking.in_purchases(self, names: [List<u8>], name: [u8], account: Account) -> Int {
-  journal.only_in(name_of(@department, names), name, journal.purchase_net(account, @asset.cost))
+  entries.only_in(name_of(@department, names), name, entries.purchase_net(account, @asset.cost))
 }
 
 // The first `count` rows for the new month: each once and in order, without the sold ones.
@@ -183,7 +183,7 @@ spec fn Booking.in_ledger(
   charged = @in_totals(@home(), :charged, month, rounding, origin)
   (if origin is :bought { @in_purchases(names, name, account) } else { 0 })
     + Kind.all.sum(kind => @in_journal(names, kind, name, account))
-    + journal.only_in(name_of(@home(), names), name, journal.depreciation_net(account, charged))
+    + entries.only_in(name_of(@home(), names), name, entries.depreciation_net(account, charged))
 }
 
 // In every department, the journal takes out the cost and accumulated of the old row, if there was

@@ -6,8 +6,9 @@ import ./bookings { Booking }
 import ./cells { Row }
 import ./changes { Changes }
 import ./effects { Change, Effect, Objection }
+import ./entries { Account, Kind, Trade }
 import ./ids { Digest, Joined, Listing, Recall }
-import ./journal { Account, Journal, Kind, Trade, Trades }
+import ./journal { Journal, Trades }
 import ./lanes
 import ./money
 import ./ordinary
@@ -62,7 +63,7 @@ pub fn Summary.write_journal<E>(self, edit out: Journal, add: fn([u8]) fails E) 
       out.net(name, account)
         == (old out).net(name, account)
           + Kind.all.sum(kind => net_of(@trades, kind, name, account))
-          + journal.depreciation_net(account, @totals.named(name, :charged))
+          + entries.depreciation_net(account, @totals.named(name, :charged))
     }
   }
 
@@ -96,7 +97,7 @@ pub fn Summary.write_journal<E>(self, edit out: Journal, add: fn([u8]) fails E) 
     invariant every name: List<u8>, account: Account {
       out.net(name, account)
         == after_trades.net(name, account)
-          + journal.depreciation_net(account, totals.charged_to(name, departments[..at]))
+          + entries.depreciation_net(account, totals.charged_to(name, departments[..at]))
     }
 
     out.add_depreciation(department, figures.charged)

@@ -1,3 +1,5 @@
+import csv
+
 table Token  | text: Str {
   letter     | "a"
   small_id   | "id"
@@ -55,7 +57,7 @@ test "every name of three tokens is written as the csv library would write it" {
 
 test "simple names that a spreadsheet might misread are written as the csv library would" {
   for name in ["1-2", "1/2", "1.5", "1 234", "1e5", "007", "TRUE", "sep", "MAR-12", "a-1 b_c.d/e"] {
-    expect is_simple(name)
+    expect csv_names.is_simple(name)
     expect_library_row(name, name)
   }
 }

@@ -2,8 +2,8 @@
 import csv
 import ./assets { Asset, Charge }
 import ./cells
+import ./csv_names
 import ./effects { Effect }
-import ./journal
 import ./money { Total }
 import ./names { Names, Outline }
 
@@ -407,7 +407,7 @@ const header = "department,assets,opening,bought,sold,charged,closing,"
 pub fn Totals.to_csv(self) -> Text {
   var out = Text(header)
   for (name, figures) in @by_name() {
-    if journal.is_simple(name) {
+    if csv_names.is_simple(name) {
       add_simple_row(edit out, name, figures)
       continue
     }
