@@ -6,9 +6,9 @@ import ./bookings { Booking }
 import ./cells { Row }
 import ./changes { Changes }
 import ./effects { Change, Effect, Objection }
-import ./entries { Account, Kind, Trade }
+import ./entries { Account, Kind }
 import ./ids { Digest, Joined, Listing, Recall }
-import ./journal { Journal, Trades }
+import ./journal { Journal, Events }
 import ./lanes
 import ./money
 import ./ordinary
@@ -28,7 +28,7 @@ pub data Plan {
 
 // What's kept of a piece, once its rows are written.
 pub data Findings {
-  trades: Trades = Trades(),
+  events: Events = Events(),
   applied: List<Size> = [],                  // the changes that have been made to their assets
   objections: List<(Size, Objection)> = [],  // those that couldn't be
 }
@@ -37,32 +37,32 @@ pub data Closed { rows: List<u8>, findings: Findings }
 
 pub data Summary {
   totals: Totals = Totals(),
-  trades: List<Trades> = [],    // for each piece
+  events: List<Events> = [],    // for each piece
   is_applied: List<Bool> = [],  // for each change
   objections: List<(Size, Objection)> = [],
 }
 
 pub fn Summary.add(edit self, take findings: Findings) {
-  claim @trades == old @trades + [findings.trades]
+  claim @events == old @events + [findings.events]
   claim @is_applied.size == old @is_applied.size
   claim every number in 0..@is_applied.size {
     @is_applied[number] == ((old @is_applied)[number] or findings.applied.has(number))
   }
 
-  Findings { trades, applied, objections } = take findings
-  @trades.push(trades)
+  Findings { events, applied, objections } = take findings
+  @events.push(events)
   @objections.append(objections)
   for number in applied { @is_applied[number] = true }
 }
 
 pub fn Summary.write_journal<E>(self, edit out: Journal, add: fn([u8]) fails E) {
-  // In each department, the journal gets each trade once, and just the charges that the totals
+  // In each department, the journal gets each event once, and just the charges that the totals
   // have.
   claim if succeeds {
     every name: List<u8>, account: Account {
       out.net(name, account)
         == (old out).net(name, account)
-          + Kind.all.sum(kind => net_of(@trades, kind, name, account))
+          + Kind.all.sum(kind => net_of(@events, kind, name, account))
           + entries.depreciation_net(account, @totals.named(name, :charged))
     }
   }
@@ -76,27 +76,27 @@ pub fn Summary.write_journal<E>(self, edit out: Journal, add: fn([u8]) fails E) 
     invariant every name: List<u8>, account: Account {
       out.net(name, account)
         == (old out).net(name, account)
-          + Kind.all[..done].sum(each => net_of(@trades, each, name, account))
+          + Kind.all[..done].sum(each => net_of(@events, each, name, account))
     }
 
     spec before = out
-    for at, trades in @trades {
+    for at, events in @events {
       invariant every name: List<u8>, account: Account {
         out.net(name, account)
-          == before.net(name, account) + net_of(@trades[..at], kind, name, account)
+          == before.net(name, account) + net_of(@events[..at], kind, name, account)
       }
 
-      out.add_trades(kind, trades)
+      out.add_events(kind, events)
       out.drain(add)
     }
   }
 
-  spec after_trades = out
+  spec after_events = out
   departments = @totals.by_name()
   for at, (department, figures) in departments {
     invariant every name: List<u8>, account: Account {
       out.net(name, account)
-        == after_trades.net(name, account)
+        == after_events.net(name, account)
           + entries.depreciation_net(account, totals.charged_to(name, departments[..at]))
     }
 
@@ -105,8 +105,8 @@ pub fn Summary.write_journal<E>(self, edit out: Journal, add: fn([u8]) fails E) 
   }
 }
 
-spec fn net_of(pieces: [Trades], kind: Kind, name: [u8], account: Account) -> Int {
-  pieces.sum(trades => trades.net(kind, name, account))
+spec fn net_of(pieces: [Events], kind: Kind, name: [u8], account: Account) -> Int {
+  pieces.sum(events => events.net(kind, name, account))
 }
 
 // What's known so far of one row of a batch. If it has changes, `changed` is its place among the
@@ -149,7 +149,7 @@ pub fn Closer.close(
     fail piece.refusal(flaw)
   }
 
-  findings.trades.shrink_to_fit()
+  findings.events.shrink_to_fit()
   recall: Recall = if piece.span is some(span) {
     :in_file(span)
   } else {
@@ -204,7 +204,7 @@ fn Closer.close_batch(
     @listing.ids() == (old @listing).ids() + ids_of(rows, rows.count)
   }
 
-  // The register, the totals and the trades each get those bookings once, and nothing else.
+  // The register, the totals and the events each get those bookings once, and nothing else.
   claim if succeeds {
     out.text()
       == (old out).text() + bookings.new_rows(
@@ -228,8 +228,8 @@ fn Closer.close_batch(
 
   claim if succeeds {
     every kind: Kind, name: List<u8>, account: Account {
-      findings.trades.net(kind, name, account)
-        == (old findings.trades).net(kind, name, account)
+      findings.events.net(kind, name, account)
+        == (old findings.events).net(kind, name, account)
           + bookings.in_journal(result, @totals.names(), kind, name, account)
           + if origin is :bought and kind is :purchase {
             bookings.in_purchases(result, @totals.names(), name, account)
@@ -251,7 +251,7 @@ fn Closer.close_batch(
   var all: ProofOnly<List<Booking>> = proof_only(unchanged(@notes, @batch))
   @filter_changes(plan.changes)
   @apply_changes(rows, plan.changes, edit findings.applied, edit findings.objections, edit all)
-  if origin is :bought { @note_purchases(rows, edit findings.trades, all) }
+  if origin is :bought { @note_purchases(rows, edit findings.events, all) }
   charges = if plan.is_plain {
     lanes.plain_charges(@batch, month, plan.rounding)
   } else {
@@ -264,7 +264,7 @@ fn Closer.close_batch(
     charges,
     origin,
     edit out,
-    edit findings.trades,
+    edit findings.events,
     all,
     month,
     plan.rounding,
@@ -345,11 +345,11 @@ simd fn Closer.note_names(edit self, rows: Rows, given: Changes) {
 }
 
 // A purchase is booked as it was before any of its changes.
-fn Closer.note_purchases(self, rows: Rows, edit trades: Trades, all: ProofOnly<List<Booking>>) {
+fn Closer.note_purchases(self, rows: Rows, edit events: Events, all: ProofOnly<List<Booking>>) {
   proved require agrees(@notes, @changed, @batch, all)
   claim every kind: Kind, name: List<u8>, account: Account {
-    trades.net(kind, name, account)
-      == (old trades).net(kind, name, account)
+    events.net(kind, name, account)
+      == (old events).net(kind, name, account)
         + if kind is :purchase {
           bookings.in_purchases(all, @totals.names(), name, account)
         } else {
@@ -359,8 +359,8 @@ fn Closer.note_purchases(self, rows: Rows, edit trades: Trades, all: ProofOnly<L
 
   for index, note in @notes {
     invariant every kind: Kind, name: List<u8>, account: Account {
-      trades.net(kind, name, account)
-        == (old trades).net(kind, name, account)
+      events.net(kind, name, account)
+        == (old events).net(kind, name, account)
           + if kind is :purchase {
             bookings.in_purchases(all[..index], @totals.names(), name, account)
           } else {
@@ -369,9 +369,7 @@ fn Closer.note_purchases(self, rows: Rows, edit trades: Trades, all: ProofOnly<L
     }
 
     asset = if note.changed is some(at) { @changed[at].effect.before } else { @batch.get(index) }
-    trades.add(:purchase, @totals.name(note.department), id_in(rows.get(index)), Trade {
-      cost: asset.cost,
-    })
+    events.add(:purchase(asset.cost), @totals.name(note.department), id_in(rows.get(index)))
   }
 }
 
@@ -482,7 +480,7 @@ simd fn Closer.book(
   charges: [Charge],
   origin: Origin,
   edit out: RowWriter,
-  edit trades: Trades,
+  edit events: Events,
   all: ProofOnly<List<Booking>>,
   month: Month,
   rounding: Rounding,
@@ -501,8 +499,8 @@ simd fn Closer.book(
   }
 
   claim every kind: Kind, name: List<u8>, account: Account {
-    trades.net(kind, name, account)
-      == (old trades).net(kind, name, account)
+    events.net(kind, name, account)
+      == (old events).net(kind, name, account)
         + bookings.in_journal(all, (old @totals).names(), kind, name, account)
   }
 
@@ -516,8 +514,8 @@ simd fn Closer.book(
     }
 
     invariant every kind: Kind, name: List<u8>, account: Account {
-      trades.net(kind, name, account)
-        == (old trades).net(kind, name, account)
+      events.net(kind, name, account)
+        == (old events).net(kind, name, account)
           + bookings.in_journal(all[..index], (old @totals).names(), kind, name, account)
     }
 
@@ -526,7 +524,7 @@ simd fn Closer.book(
     if note.changed is some(at) {
       Changed { effect, department } = @changed[at]
       @totals.add_effect(effect, note.department, department, origin, charge)
-      trades.add_effect(effect, @totals.name(note.department), @totals.name(department), id_in(row))
+      events.add_effect(effect, @totals.name(note.department), @totals.name(department), id_in(row))
       if effect.kept is some(kept) {
         write_changed(edit out, row, given, effect.change, kept.after(charge), charge)
       }

@@ -109,7 +109,7 @@ pub spec fn depreciation_net(account: Account, charged: Int) -> Int {
   }
 }
 
-pub fn Entry.transfer(kind: Kind, debited: Account, credited: Account, amount: Total) -> Entry {
+fn Entry.transfer(kind: Kind, debited: Account, credited: Account, amount: Total) -> Entry {
   require amount >= 0, debited != credited
   claim result.kind == kind
   claim every account: Account {
@@ -166,37 +166,61 @@ pub fn Entry.sale(cost: Cents, accumulated: Cents, proceeds: Cents) -> Entry {
   }
 }
 
-// The figures of one asset's entry. If it has just one amount, that's in `cost`.
-pub data Trade { cost: Cents, accumulated: Cents = 0, proceeds: Cents = 0 }
+pub inline fn Entry.depreciation(charged: Total) -> Entry {
+  require charged >= 0
+  claim result.kind is :depreciation
+  claim every account: Account {
+    result.net(account) == depreciation_net(account, charged) and result.old_net(account) == 0
+  }
 
-pub spec fn Trade.net(self, kind: Kind, account: Account) -> Int {
-  match kind {
-    :purchase | :improvement => purchase_net(account, @cost)
-    :move => move_net(account, @cost, @accumulated)
-    :writedown => writedown_net(account, @cost)
-    :sale => sale_net(account, @cost, @accumulated, @proceeds)
-    :depreciation => depreciation_net(account, @cost)
+  Entry.transfer(:depreciation, :expense, :accumulated, charged)
+}
+
+// Something that happened to one asset, and gets an entry of its own. Depreciation isn't one, since
+// it's entered for a whole department.
+pub type Event =
+  | purchase(cost: Cents)
+  | move(cost: Cents, accumulated: Cents)
+  | improvement(amount: Cents)
+  | writedown(amount: Cents)
+  | sale(cost: Cents, accumulated: Cents, proceeds: Cents)
+
+pub inline fn Event.kind(self) -> Kind {
+  match self {
+    :purchase(_) => :purchase
+    :move(_, _) => :move
+    :improvement(_) => :improvement
+    :writedown(_) => :writedown
+    :sale(_, _, _) => :sale
+  }
+}
+
+pub spec fn Event.net(self, account: Account) -> Int {
+  match self {
+    :purchase(amount) | :improvement(amount) => purchase_net(account, amount)
+    :move(cost, accumulated) => move_net(account, cost, accumulated)
+    :writedown(amount) => writedown_net(account, amount)
+    :sale(cost, accumulated, proceeds) => sale_net(account, cost, accumulated, proceeds)
   }
 }
 
 // The same in the department that the asset has left.
-pub spec fn Trade.old_net(self, kind: Kind, account: Account) -> Int {
-  if kind is :move { -move_net(account, @cost, @accumulated) } else { 0 }
+pub spec fn Event.old_net(self, account: Account) -> Int {
+  if self is :move(cost, accumulated) { -move_net(account, cost, accumulated) } else { 0 }
 }
 
-pub inline fn Trade.entry(self, kind: Kind) -> Entry {
-  claim result.kind == kind
+pub inline fn Event.entry(self) -> Entry {
+  claim result.kind == @kind()
   claim every account: Account {
-    result.net(account) == @net(kind, account)
-      and result.old_net(account) == @old_net(kind, account)
+    result.net(account) == @net(account) and result.old_net(account) == @old_net(account)
   }
 
-  match kind {
-    :purchase | :improvement => Entry.transfer(kind, :equipment, :payable, @cost)
-    :move => Entry.move(@cost, @accumulated)
-    :writedown => Entry.transfer(kind, :impairment, :accumulated, @cost)
-    :sale => Entry.sale(@cost, @accumulated, @proceeds)
-    :depreciation => Entry.transfer(kind, :expense, :accumulated, @cost)
+  match self {
+    :purchase(cost) => Entry.transfer(:purchase, :equipment, :payable, cost)
+    :move(cost, accumulated) => Entry.move(cost, accumulated)
+    :improvement(amount) => Entry.transfer(:improvement, :equipment, :payable, amount)
+    :writedown(amount) => Entry.transfer(:writedown, :impairment, :accumulated, amount)
+    :sale(cost, accumulated, proceeds) => Entry.sale(cost, accumulated, proceeds)
   }
 }
 

@@ -3,7 +3,7 @@ import time
 import ./csv_names { add_subject }
 import ./effects { Effect }
 import ./entries {
-  Account, Entry, Kind, Line, Trade, amount_for, depreciation_net, effect_net, only_in,
+  Account, Entry, Kind, Line, Event, amount_for, depreciation_net, effect_net, only_in,
 }
 import ./money { Total }
 import ./outlet { Outlet }
@@ -12,16 +12,16 @@ import ./stores { Label, put, put_amount, put_label, put_number }
 // What `add_subject` wrote, and the department that it was given.
 data Subject { cells: [u8], department: ProofOnly<List<u8>> }
 
-// A move's subject comes after one for its old department, which is empty for any other trade.
+// A move's subject comes after one for its old department, which is empty for any other event.
 data Kept {
-  trade: Trade,
+  event: Event,
   subject_start: Size,
   subject_end: Size,
   department: ProofOnly<List<u8>>,
   old_department: ProofOnly<List<u8>>,
 }
 
-// The trades of one kind, in the register's order.
+// The events of one kind, in the register's order.
 type Section { subjects: List<u8> = [], list: List<Kept> = [] }
 
 inline fn Section.subject(self, at: Size) -> Subject {
@@ -34,49 +34,43 @@ inline fn Section.old_subject(self, at: Size) -> Subject {
   Subject { cells: @subjects[start..kept.subject_start], department: kept.old_department }
 }
 
-spec fn net_of(list: [Kept], kind: Kind, name: [u8], account: Account) -> Int {
+spec fn net_of(list: [Kept], name: [u8], account: Account) -> Int {
   list.sum(
-    kept => only_in(kept.department, name, kept.trade.net(kind, account))
-      + only_in(kept.old_department, name, kept.trade.old_net(kind, account))
+    kept => only_in(kept.department, name, kept.event.net(account))
+      + only_in(kept.old_department, name, kept.event.old_net(account))
   )
 }
 
 const kind_count = Kind.all.size
 
-// The entries for single assets, which are kept until the register has been written.
-pub type Trades { sections: [Section; kind_count] = [Section {}; kind_count] }
+// The events that are kept until the register has been written. None is a depreciation, so that
+// kind's section stays empty.
+pub type Events { sections: [Section; kind_count] = [Section {}; kind_count] }
 
-pub spec fn Trades.net(self, kind: Kind, name: [u8], account: Account) -> Int {
-  net_of(@sections[Int(kind)].list, kind, name, account)
+pub spec fn Events.net(self, kind: Kind, name: [u8], account: Account) -> Int {
+  net_of(@sections[Int(kind)].list, name, account)
 }
 
-pub fn Trades.new() -> Trades { Trades {} }
+pub fn Events.new() -> Events { Events {} }
 
-pub fn Trades.add(
-  edit self,
-  kind: Kind,
-  department: [u8],
-  id: [u8],
-  trade: Trade,
-  old_department: [u8] = "",
-) {
-  claim every each: Kind, name: List<u8>, account: Account {
-    @net(each, name, account)
-      == (old self).net(each, name, account)
-        + if each == kind {
-          only_in(department, name, trade.net(kind, account))
-            + only_in(old_department, name, trade.old_net(kind, account))
+pub fn Events.add(edit self, event: Event, department: [u8], id: [u8], old_department: [u8] = "") {
+  claim every kind: Kind, name: List<u8>, account: Account {
+    @net(kind, name, account)
+      == (old self).net(kind, name, account)
+        + if kind == event.kind() {
+          only_in(department, name, event.net(account))
+            + only_in(old_department, name, event.old_net(account))
         } else {
           0
         }
   }
 
-  edit section = @sections[Int(kind)]
-  if kind is :move { add_subject(edit section.subjects, old_department, id) }
+  edit section = @sections[Int(event.kind())]
+  if event is :move(_, _) { add_subject(edit section.subjects, old_department, id) }
   subject_start = section.subjects.size
   add_subject(edit section.subjects, department, id)
   section.list.push(Kept {
-    trade,
+    event,
     subject_start,
     subject_end: section.subjects.size,
     department: proof_only(department),
@@ -85,7 +79,7 @@ pub fn Trades.add(
 }
 
 // The two departments are the same unless the asset moves.
-pub fn Trades.add_effect(
+pub fn Events.add_effect(
   edit self,
   effect: Effect,
   old_department: [u8],
@@ -100,29 +94,19 @@ pub fn Trades.add_effect(
 
   Effect { change, before, sold, .. } = effect
   if change.destination is not none {
-    @add(
-      :move,
-      department,
-      id,
-      Trade { cost: before.cost, accumulated: before.accumulated },
-      old_department,
-    )
+    @add(:move(before.cost, before.accumulated), department, id, old_department)
   }
 
-  if change.improvement > 0 {
-    @add(:improvement, department, id, Trade { cost: change.improvement })
-  }
+  if change.improvement > 0 { @add(:improvement(change.improvement), department, id) }
 
-  if change.writedown > 0 {
-    @add(:writedown, department, id, Trade { cost: change.writedown })
-  }
+  if change.writedown > 0 { @add(:writedown(change.writedown), department, id) }
 
   if change.proceeds is some(proceeds) {
-    @add(:sale, department, id, Trade { cost: sold.cost, accumulated: sold.accumulated, proceeds })
+    @add(:sale(sold.cost, sold.accumulated, proceeds), department, id)
   }
 }
 
-pub fn Trades.shrink_to_fit(edit self) {
+pub fn Events.shrink_to_fit(edit self) {
   claim every kind: Kind, name: List<u8>, account: Account {
     @net(kind, name, account) == (old self).net(kind, name, account)
   }
@@ -242,19 +226,19 @@ pub fn Journal.drain<E>(edit self, add: fn([u8]) fails E) {
   @size = 0
 }
 
-pub fn Journal.add_trades(edit self, kind: Kind, trades: Trades) {
+pub fn Journal.add_events(edit self, kind: Kind, events: Events) {
   claim every name: List<u8>, account: Account {
-    @net(name, account) == (old self).net(name, account) + trades.net(kind, name, account)
+    @net(name, account) == (old self).net(name, account) + events.net(kind, name, account)
   }
 
-  section = trades.sections[Int(kind)]
+  section = events.sections[Int(kind)]
   for at, kept in section.list {
     invariant every name: List<u8>, account: Account {
       @net(name, account)
-        == (old self).net(name, account) + net_of(section.list[..at], kind, name, account)
+        == (old self).net(name, account) + net_of(section.list[..at], name, account)
     }
 
-    @add(kept.trade.entry(kind), section.subject(at), section.old_subject(at))
+    @add(kept.event.entry(), section.subject(at), section.old_subject(at))
   }
 }
 
@@ -268,7 +252,7 @@ pub fn Journal.add_depreciation(edit self, department: [u8], charged: Total) {
   var written = List<u8>()
   add_subject(edit written, department, "")
   subject = Subject { cells: written, department: proof_only(department) }
-  @add(Entry.transfer(:depreciation, :expense, :accumulated, charged), subject, subject)
+  @add(Entry.depreciation(charged), subject, subject)
 }
 
 // This is more than a line has apart from its subject, with what a store may overrun by.

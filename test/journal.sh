@@ -1,6 +1,6 @@
 #!/bin/sh
 # Compares a journal of 1.7 million lines (100 MB) with one that's written here. The rows are short
-# and every one is a trade, so each piece has about as many entries as a piece can.
+# and every one is bought or sold, so each piece has about as many entries as a piece can.
 set -eu
 
 awk 'BEGIN {
