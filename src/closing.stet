@@ -7,8 +7,9 @@ import ./cells { Row }
 import ./changes { Changes }
 import ./effects { Change, Effect, Objection }
 import ./entries { Account, Kind }
+import ./events { Events }
 import ./ids { Digest, Joined, Listing, Recall }
-import ./journal { Journal, Events }
+import ./journal { Journal }
 import ./lanes
 import ./money
 import ./ordinary
