@@ -7,26 +7,29 @@ import ./entries { Account, Event, Kind, effect_net, only_in }
 // What `add_subject` wrote, and the department that it was given.
 pub data Subject { cells: [u8], department: ProofOnly<List<u8>> }
 
-// A move's subject comes after one for its old department, which is empty for any other event.
 pub data Kept {
   event: Event,
-  subject_start: Size,
   subject_end: Size,
   department: ProofOnly<List<u8>>,
   old_department: ProofOnly<List<u8>>,
 }
 
-// The events of one kind, in the register's order.
-pub type Section { subjects: List<u8> = [], pub readonly list: List<Kept> = [] }
-
-pub inline fn Section.subject(self, at: Size) -> Subject {
-  kept = @list[at]
-  Subject { cells: @subjects[kept.subject_start..kept.subject_end], department: kept.department }
+// The events of one kind, in the register's order. A move's subject comes after one for its old
+// department, which is empty for any other event.
+pub type Section {
+  pub readonly list: List<Kept> = [],
+  subjects: List<u8> = [],
+  old_subject_ends: List<Size> = [],  // only for moves, to save memory
 }
 
-pub inline fn Section.old_subject(self, at: Size) -> Subject {
+// Returns an event's subject, and then the one for its old department.
+pub inline fn Section.subjects_of(self, at: Size) -> (Subject, Subject) {
   (start, kept) = (if at == 0 { 0 } else { @list[at - 1].subject_end }, @list[at])
-  Subject { cells: @subjects[start..kept.subject_start], department: kept.old_department }
+  middle = if kept.event is :move(_, _) { @old_subject_ends[at] } else { start }
+  (
+    Subject { cells: @subjects[middle..kept.subject_end], department: kept.department },
+    Subject { cells: @subjects[start..middle], department: kept.old_department },
+  )
 }
 
 pub spec fn net_of(list: [Kept], name: [u8], account: Account) -> Int {
@@ -61,12 +64,14 @@ pub fn Events.add(edit self, event: Event, department: [u8], id: [u8], old_depar
   }
 
   edit section = @sections[Int(event.kind())]
-  if event is :move(_, _) { add_subject(edit section.subjects, old_department, id) }
-  subject_start = section.subjects.size
+  if event is :move(_, _) {
+    add_subject(edit section.subjects, old_department, id)
+    section.old_subject_ends.push(section.subjects.size)
+  }
+
   add_subject(edit section.subjects, department, id)
   section.list.push(Kept {
     event,
-    subject_start,
     subject_end: section.subjects.size,
     department: proof_only(department),
     old_department: proof_only(old_department),
@@ -108,6 +113,7 @@ pub fn Events.shrink_to_fit(edit self) {
 
   for edit section in @sections {
     section.subjects.shrink_to_fit()
+    section.old_subject_ends.shrink_to_fit()
     section.list.shrink_to_fit()
   }
 }

@@ -128,7 +128,8 @@ pub fn Journal.add_events(edit self, kind: Kind, events: Events) {
         == (old self).net(name, account) + net_of(section.list[..at], name, account)
     }
 
-    @add(kept.event.entry(), section.subject(at), section.old_subject(at))
+    (subject, old_subject) = section.subjects_of(at)
+    @add(kept.event.entry(), subject, old_subject)
   }
 }
 
