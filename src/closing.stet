@@ -1,5 +1,7 @@
 // Closes a month for one piece of the register. Nothing here uses a port, so pieces can be closed
 // on all cores.
+part proofs/closing
+
 import time
 import ./assets { Asset, Charge, Month, Rounding }
 import ./bookings { Booking }
@@ -9,7 +11,6 @@ import ./effects { Change, Effect, Objection }
 import ./entries { Account, Kind }
 import ./events { Events }
 import ./ids { Digest, Joined, Listing, Recall }
-import ./journal { Journal }
 import ./lanes
 import ./money
 import ./ordinary
@@ -35,80 +36,6 @@ pub data Findings {
 }
 
 pub data Closed { rows: List<u8>, findings: Findings }
-
-pub data Summary {
-  totals: Totals = Totals(),
-  events: List<Events> = [],    // for each piece
-  is_applied: List<Bool> = [],  // for each change
-  objections: List<(Size, Objection)> = [],
-}
-
-pub fn Summary.add(edit self, take findings: Findings) {
-  claim @events == old @events + [findings.events]
-  claim @is_applied.size == old @is_applied.size
-  claim every number in 0..@is_applied.size {
-    @is_applied[number] == ((old @is_applied)[number] or findings.applied.has(number))
-  }
-
-  Findings { events, applied, objections } = take findings
-  @events.push(events)
-  @objections.append(objections)
-  for number in applied { @is_applied[number] = true }
-}
-
-pub fn Summary.write_journal<E>(self, edit out: Journal, add: fn([u8]) fails E) {
-  // In each department, the journal gets each event once, and just the charges that the totals
-  // have.
-  claim if succeeds {
-    every name: List<u8>, account: Account {
-      out.net(name, account)
-        == (old out).net(name, account)
-          + Kind.all.sum(kind => net_of(@events, kind, name, account))
-          + entries.depreciation_net(account, @totals.named(name, :charged))
-    }
-  }
-
-  // No line is left behind, however many there are.
-  claim if succeeds { out.is_all_passed_on() }
-
-  out.drain(add)
-  for done, kind in Kind.all {
-    invariant out.is_all_passed_on()
-    invariant every name: List<u8>, account: Account {
-      out.net(name, account)
-        == (old out).net(name, account)
-          + Kind.all[..done].sum(each => net_of(@events, each, name, account))
-    }
-
-    spec before = out
-    for at, events in @events {
-      invariant every name: List<u8>, account: Account {
-        out.net(name, account)
-          == before.net(name, account) + net_of(@events[..at], kind, name, account)
-      }
-
-      out.add_events(kind, events)
-      out.drain(add)
-    }
-  }
-
-  spec after_events = out
-  departments = @totals.by_name()
-  for at, (department, figures) in departments {
-    invariant every name: List<u8>, account: Account {
-      out.net(name, account)
-        == after_events.net(name, account)
-          + entries.depreciation_net(account, totals.charged_to(name, departments[..at]))
-    }
-
-    out.add_depreciation(department, figures.charged)
-    out.drain(add)
-  }
-}
-
-spec fn net_of(pieces: [Events], kind: Kind, name: [u8], account: Account) -> Int {
-  pieces.sum(events => events.net(kind, name, account))
-}
 
 // What's known so far of one row of a batch. If it has changes, `changed` is its place among the
 // batch's rows that do.
@@ -273,40 +200,6 @@ fn Closer.close_batch(
   all
 }
 
-spec fn unchanged(notes: [Note], batch: lanes.Batch) -> List<Booking> {
-  require notes.size == batch.size
-  claim result.size == notes.size
-  claim every index in 0..notes.size {
-    result[index] == Booking { asset: batch.get(index), department: notes[index].department }
-  }
-
-  range_list(0, notes.size)
-    .map(index => Booking { asset: batch.get(index), department: notes[index].department })
-}
-
-spec fn is_own_change(given: Changes, row: Row, booking: Booking) -> Bool {
-  if booking.effect is some(effect) {
-    given.has(row.unquoted(Int(Column.id)), effect.change) and booking.is_consistent()
-  } else {
-    true
-  }
-}
-
-spec fn goes_where_asked(given: Changes, row: Row, booking: Booking, names: [List<u8>]) -> Bool {
-  if not booking.is_moved() { return true }
-  effect = booking.effect else return true
-  written = given.written_destination(effect.change) else return false
-  name = cells.inside_quotes(written)
-  names.get(booking.destination) == name and name != row.unquoted(Int(Column.department))
-}
-
-spec fn is_booked(given: Changes, number: Int, rows: Rows, all: [Booking]) -> Bool {
-  any index in 0..all.size {
-    all[index].effect is some(effect)
-      and given.has_at(number, rows.row(index).unquoted(Int(Column.id)), effect.change)
-  }
-}
-
 pub fn Plan.ids_in(self, text: [u8]) -> Joined {
   var joined = Joined()
   scanning.each_row(text, @header.width, row => joined.add(id_in(row)))
@@ -316,14 +209,6 @@ pub fn Plan.ids_in(self, text: [u8]) -> Joined {
 inline fn id_in(row: Row) -> [u8] { row.cell(Int(Column.id)) }
 
 inline fn department_in(row: Row) -> [u8] { row.cell(Int(Column.department)) }
-
-spec fn ids_of(rows: Rows, count: Int) -> List<List<u8>> {
-  if count <= 0 {
-    []
-  } else {
-    ids_of(rows, count - 1) + [rows.row(count - 1).unquoted(Int(Column.id))]
-  }
-}
 
 simd fn Closer.note_names(edit self, rows: Rows, given: Changes) {
   require rows.width > Int(Column.closed)
@@ -374,12 +259,6 @@ fn Closer.note_purchases(self, rows: Rows, edit events: Events, all: ProofOnly<L
   }
 }
 
-spec fn are_rising(list: [Size]) -> Bool {
-  every j in 0..list.size {
-    every i in 0..j { list[i] < list[j] }
-  }
-}
-
 // Lists the rows that may have a change.
 simd fn Closer.filter_changes(edit self, given: Changes) {
   claim are_rising(@suspects)
@@ -389,14 +268,6 @@ simd fn Closer.filter_changes(edit self, given: Changes) {
     if not given.may_have(note.id_hash) { continue }
     given.prefetch_change(note.id_hash)
     @suspects.push(index)
-  }
-}
-
-spec fn has_own_changes(all: [Booking], before: [Booking], rows: Rows, given: Changes) -> Bool {
-  all.size == before.size and every index in 0..all.size {
-    all[index].asset == before[index].asset
-      and all[index].department == before[index].department
-      and is_own_change(given, rows.row(index), all[index])
   }
 }
 
@@ -452,23 +323,6 @@ fn Closer.apply_changes(
     if effect.kept is some(kept) { @batch.set(index, kept) }
     note.changed = @changed.size
     @changed.push(Changed { effect, department })
-  }
-}
-
-// Whether the scratch space says what `all` does.
-spec fn agrees(notes: [Note], changed: [Changed], batch: lanes.Batch, all: [Booking]) -> Bool {
-  notes.size == all.size and batch.size == all.size and every index in 0..all.size {
-    notes[index].department == all[index].department
-      and batch.get(index) == (all[index].kept() else all[index].asset)
-      and if notes[index].changed is some(at) {
-        at < changed.size
-          and all[index].effect == changed[at].effect
-          and all[index].destination == changed[at].department
-          and changed[at].effect.before == all[index].asset
-          and all[index].home() == changed[at].department
-      } else {
-        all[index].effect is none
-      }
   }
 }
 

@@ -9,7 +9,7 @@ import time
 import ./assets { Month, Rounding }
 import ./change_rows
 import ./changes
-import ./closing { Plan, Summary }
+import ./closing { Plan }
 import ./flushing
 import ./gathering { Gathered, Part }
 import ./journal { Journal }
@@ -17,6 +17,7 @@ import ./money
 import ./pieces { Piece, Refusal, Source }
 import ./register { Header }
 import ./relay { Pieces, Relay, RepeatedId }
+import ./summary { Summary }
 
 // Charges a month's depreciation, and writes the results to a new folder.
 data Options {

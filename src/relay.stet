@@ -3,9 +3,10 @@
 import io
 import tasks
 import ./cells { Flaw }
-import ./closing { Closed, Closer, Plan, Summary }
+import ./closing { Closed, Closer, Plan }
 import ./ids { Digest }
 import ./pieces { Piece, Refusal, Source, Span }
+import ./summary { Summary }
 import ./totals { Origin, Totals }
 
 // Deals out the register's pieces, and then the purchases.
