@@ -28,6 +28,18 @@ pub data Plan {
   is_plain: Bool,
 }
 
+inline fn Plan.month_number(self) -> Month { register.month_number(@month) }
+
+pub fn Plan.ids_in(self, text: [u8]) -> Joined {
+  var joined = Joined()
+  scanning.each_row(text, @header.width, row => joined.add(id_in(row)))
+  joined
+}
+
+inline fn id_in(row: Row) -> [u8] { row.cell(Int(Column.id)) }
+
+inline fn department_in(row: Row) -> [u8] { row.cell(Int(Column.department)) }
+
 // What's kept of a piece, once its rows are written.
 pub data Findings {
   events: Events = Events(),
@@ -51,9 +63,13 @@ pub type Closer {
   reader: ordinary.Reader,
   batch: lanes.Batch = lanes.Batch(),
   notes: List<Note> = [],
-  suspects: List<Size> = [],
+  suspects: List<Size> = [],  // the rows that may have a change
   changed: List<Changed> = [],
+  charges: List<Charge> = [],
   listing: Listing = Listing(),  // of the whole piece
+
+  // What the steps have made of each row of the batch, for their claims.
+  booked: ProofOnly<List<Booking>> = proof_only([]),
 }
 
 pub fn Closer.new(plan: Plan) -> Closer {
@@ -72,7 +88,7 @@ pub fn Closer.close(
   var findings = Findings {}
   var out = RowWriter(buffer, plan.month.text(), plan.header.ending())
   scanning.each_batch(piece.text, plan.header.width, rows => {
-    _ = @close_batch(plan, rows, origin, edit findings, edit out)
+    @close_batch(plan, rows, origin, edit findings, edit out)
   }) catch flaw {
     fail piece.refusal(flaw)
   }
@@ -87,7 +103,7 @@ pub fn Closer.close(
   (Closed { rows: out.finish(), findings }, Digest(@listing, plan.changes.bought_keys, recall))
 }
 
-// Returns what it made of each row, for its claims.
+// Takes the rows through the steps below, which are in the order that they run.
 fn Closer.close_batch(
   edit self,
   plan: Plan,
@@ -95,18 +111,18 @@ fn Closer.close_batch(
   origin: Origin,
   edit findings: Findings,
   edit out: RowWriter,
-) -> ProofOnly<List<Booking>> {
-  spec this_month = register.month_number(plan.month)
+) {
+  spec this_month = plan.month_number()
 
   // Each row has one booking, with its own asset, its own department and no other asset's change.
   // A move takes it to the department that's asked for, which is another one.
   claim if succeeds {
-    result.size == rows.count and every index in 0..rows.count {
+    @booked.size == rows.count and every index in 0..rows.count {
       row = rows.row(index)
-      register.is_valid_for(row, result[index].asset, old @reader.last_month)
-        and @totals.names().get(result[index].department) == row.unquoted(Int(Column.department))
-        and is_own_change(plan.changes, row, result[index])
-        and goes_where_asked(plan.changes, row, result[index], @totals.names())
+      register.is_valid_for(row, @booked[index].asset, old @reader.last_month)
+        and @totals.names().get(@booked[index].department) == row.unquoted(Int(Column.department))
+        and is_own_change(plan.changes, row, @booked[index])
+        and goes_where_asked(plan.changes, row, @booked[index], @totals.names())
     }
   }
 
@@ -123,7 +139,7 @@ fn Closer.close_batch(
   // A change only counts as applied once it's in the booking of a row with its id.
   claim if succeeds {
     every number in findings.applied {
-      (old findings.applied).has(number) or is_booked(plan.changes, number, rows, result)
+      (old findings.applied).has(number) or is_booked(plan.changes, number, rows, @booked)
     }
   }
 
@@ -138,7 +154,7 @@ fn Closer.close_batch(
       == (old out).text() + bookings.new_rows(
         rows,
         plan.changes,
-        result,
+        @booked,
         rows.count,
         this_month,
         plan.rounding,
@@ -150,7 +166,7 @@ fn Closer.close_batch(
     every department: Int, figure: Figure {
       @totals.figure(department, figure)
         == (old @totals).figure(department, figure)
-          + bookings.in_totals(result, department, figure, this_month, plan.rounding, origin)
+          + bookings.in_totals(@booked, department, figure, this_month, plan.rounding, origin)
     }
   }
 
@@ -158,9 +174,9 @@ fn Closer.close_batch(
     every kind: Kind, name: List<u8>, account: Account {
       findings.events.net(kind, name, account)
         == (old findings.events).net(kind, name, account)
-          + bookings.in_journal(result, @totals.names(), kind, name, account)
+          + bookings.in_journal(@booked, @totals.names(), kind, name, account)
           + if origin is :bought and kind is :purchase {
-            bookings.in_purchases(result, @totals.names(), name, account)
+            bookings.in_purchases(@booked, @totals.names(), name, account)
           } else {
             0
           }
@@ -173,43 +189,16 @@ fn Closer.close_batch(
       and @reader.last_month == old @reader.last_month
   }
 
-  month = register.month_number(plan.month)
   @note_names(rows, plan.changes)
-  @reader.read(rows, edit @batch)
-  var all: ProofOnly<List<Booking>> = proof_only(unchanged(@notes, @batch))
-  @filter_changes(plan.changes)
-  @apply_changes(rows, plan.changes, edit findings.applied, edit findings.objections, edit all)
-  if origin is :bought { @note_purchases(rows, edit findings.events, all) }
-  charges = if plan.is_plain {
-    lanes.plain_charges(@batch, month, plan.rounding)
-  } else {
-    lanes.charges(@batch, month, plan.rounding)
-  }
-
-  @book(
-    rows,
-    plan.changes,
-    charges,
-    origin,
-    edit out,
-    edit findings.events,
-    all,
-    month,
-    plan.rounding,
-  )
-  all
+  @read_assets(rows)
+  @find_suspects(plan.changes)
+  @apply_changes(rows, plan.changes, edit findings.applied, edit findings.objections)
+  if origin is :bought { @note_purchases(rows, edit findings.events) }
+  @compute_charges(plan)
+  @book(plan, rows, origin, edit out, edit findings.events)
 }
 
-pub fn Plan.ids_in(self, text: [u8]) -> Joined {
-  var joined = Joined()
-  scanning.each_row(text, @header.width, row => joined.add(id_in(row)))
-  joined
-}
-
-inline fn id_in(row: Row) -> [u8] { row.cell(Int(Column.id)) }
-
-inline fn department_in(row: Row) -> [u8] { row.cell(Int(Column.department)) }
-
+// Lists each row's id for the search for a repeat, and finds its department in the totals.
 simd fn Closer.note_names(edit self, rows: Rows, given: Changes) {
   require rows.width > Int(Column.closed)
   claim @notes.size == rows.count and @totals.is_after_naming(old @totals)
@@ -230,37 +219,13 @@ simd fn Closer.note_names(edit self, rows: Rows, given: Changes) {
   }
 }
 
-// A purchase is booked as it was before any of its changes.
-fn Closer.note_purchases(self, rows: Rows, edit events: Events, all: ProofOnly<List<Booking>>) {
-  proved require agrees(@notes, @changed, @batch, all)
-  claim every kind: Kind, name: List<u8>, account: Account {
-    events.net(kind, name, account)
-      == (old events).net(kind, name, account)
-        + if kind is :purchase {
-          bookings.in_purchases(all, @totals.names(), name, account)
-        } else {
-          0
-        }
-  }
-
-  for index, note in @notes {
-    invariant every kind: Kind, name: List<u8>, account: Account {
-      events.net(kind, name, account)
-        == (old events).net(kind, name, account)
-          + if kind is :purchase {
-            bookings.in_purchases(all[..index], @totals.names(), name, account)
-          } else {
-            0
-          }
-    }
-
-    asset = if note.changed is some(at) { @changed[at].effect.before } else { @batch.get(index) }
-    events.add(:purchase(asset.cost), @totals.name(note.department), id_in(rows.get(index)))
-  }
+inline fn Closer.read_assets(edit self, rows: Rows) {
+  @reader.read(rows, edit @batch)
+  @booked = proof_only(unchanged(@notes, @batch))
 }
 
-// Lists the rows that may have a change.
-simd fn Closer.filter_changes(edit self, given: Changes) {
+// Rules out nearly every row that has no change.
+simd fn Closer.find_suspects(edit self, given: Changes) {
   claim are_rising(@suspects)
 
   @suspects.clear()
@@ -271,34 +236,36 @@ simd fn Closer.filter_changes(edit self, given: Changes) {
   }
 }
 
+// Leaves in the batch what's kept of each asset that has changes.
 fn Closer.apply_changes(
   edit self,
   rows: Rows,
   given: Changes,
   edit applied: List<Size>,
   edit objections: List<(Size, Objection)>,
-  edit all: ProofOnly<List<Booking>>,
 ) {
-  proved require agrees(@notes, [], @batch, all) and are_rising(@suspects)
-  proved require every booking in all { booking.effect is none }
-  claim agrees(@notes, @changed, @batch, all) and has_own_changes(all, old all, rows, given)
+  proved require agrees(@notes, [], @batch, @booked) and are_rising(@suspects)
+  proved require every booking in @booked { booking.effect is none }
+  claim agrees(@notes, @changed, @batch, @booked)
+    and has_own_changes(@booked, old @booked, rows, given)
   claim @totals.is_after_naming(old @totals)
-  claim every index in 0..all.size {
-    goes_where_asked(given, rows.row(index), all[index], @totals.names())
+  claim every index in 0..@booked.size {
+    goes_where_asked(given, rows.row(index), @booked[index], @totals.names())
   }
 
   claim every number in applied {
-    (old applied).has(number) or is_booked(given, number, rows, all)
+    (old applied).has(number) or is_booked(given, number, rows, @booked)
   }
 
   @changed.clear()
   for at, index in @suspects {
-    invariant agrees(@notes, @changed, @batch, all) and has_own_changes(all, old all, rows, given)
-    invariant every each in 0..all.size {
-      goes_where_asked(given, rows.row(each), all[each], @totals.names())
+    invariant agrees(@notes, @changed, @batch, @booked)
+      and has_own_changes(@booked, old @booked, rows, given)
+    invariant every each in 0..@booked.size {
+      goes_where_asked(given, rows.row(each), @booked[each], @totals.names())
     }
 
-    invariant every later in at..@suspects.size { all.get(@suspects[later])?.effect is none }
+    invariant every later in at..@suspects.size { @booked.get(@suspects[later])?.effect is none }
 
     edit note = @notes[index]
     row = rows.get(index)
@@ -317,8 +284,8 @@ fn Closer.apply_changes(
       note.department
     }
 
-    all = proof_only(
-      all.with_item_at(index, Booking { ..all[index], effect, destination: department })
+    @booked = proof_only(
+      @booked.with_item_at(index, Booking { ..@booked[index], effect, destination: department })
     )
     if effect.kept is some(kept) { @batch.set(index, kept) }
     note.changed = @changed.size
@@ -326,37 +293,79 @@ fn Closer.apply_changes(
   }
 }
 
-// Adds each asset to its department's totals, keeps the entries for its changes, and writes its
+// A purchase is booked as it was before any of its changes.
+fn Closer.note_purchases(self, rows: Rows, edit events: Events) {
+  proved require agrees(@notes, @changed, @batch, @booked)
+  claim every kind: Kind, name: List<u8>, account: Account {
+    events.net(kind, name, account)
+      == (old events).net(kind, name, account)
+        + if kind is :purchase {
+          bookings.in_purchases(@booked, @totals.names(), name, account)
+        } else {
+          0
+        }
+  }
+
+  for index, note in @notes {
+    invariant every kind: Kind, name: List<u8>, account: Account {
+      events.net(kind, name, account)
+        == (old events).net(kind, name, account)
+          + if kind is :purchase {
+            bookings.in_purchases(@booked[..index], @totals.names(), name, account)
+          } else {
+            0
+          }
+    }
+
+    asset = if note.changed is some(at) { @changed[at].effect.before } else { @batch.get(index) }
+    events.add(:purchase(asset.cost), @totals.name(note.department), id_in(rows.get(index)))
+  }
+}
+
+inline fn Closer.compute_charges(edit self, plan: Plan) {
+  @charges = if plan.is_plain {
+    lanes.plain_charges(@batch, plan.month_number(), plan.rounding)
+  } else {
+    lanes.charges(@batch, plan.month_number(), plan.rounding)
+  }
+}
+
+// Adds each asset to its department's totals, keeps the events for its changes, and writes its
 // row. The charge of one that's sold whole is ignored.
 simd fn Closer.book(
   edit self,
+  plan: Plan,
   rows: Rows,
-  given: Changes,
-  charges: [Charge],
   origin: Origin,
   edit out: RowWriter,
   edit events: Events,
-  all: ProofOnly<List<Booking>>,
-  month: Month,
-  rounding: Rounding,
 ) {
+  spec month = plan.month_number()
+  spec rounding = plan.rounding
   require rows.width > Int(Column.closed)
-  proved require agrees(@notes, @changed, @batch, all)
-  proved require charges.size == all.size
-    and every index in 0..all.size { charges[index] == all[index].charge(month, rounding) }
+  proved require agrees(@notes, @changed, @batch, @booked)
+  proved require @charges.size == @booked.size
+    and every index in 0..@booked.size { @charges[index] == @booked[index].charge(month, rounding) }
   claim out.text()
-    == (old out).text()
-      + bookings.new_rows(rows, given, all, all.size, month, rounding, (old out).stamp())
+    == (old out).text() + bookings.new_rows(
+      rows,
+      plan.changes,
+      @booked,
+      @booked.size,
+      month,
+      rounding,
+      (old out).stamp(),
+    )
   claim every department: Int, figure: Figure {
     @totals.figure(department, figure)
       == (old @totals).figure(department, figure)
-        + bookings.in_totals(all, department, figure, month, rounding, origin)
+        + bookings.in_totals(@booked, department, figure, month, rounding, origin)
   }
 
   claim every kind: Kind, name: List<u8>, account: Account {
     events.net(kind, name, account)
       == (old events).net(kind, name, account)
-        + bookings.in_journal(all, (old @totals).names(), kind, name, account)
+        + bookings.in_journal(@booked, (old @totals).names(), kind, name, account)
   }
 
   claim out.stamp() == (old out).stamp() and @totals.names() == (old @totals).names()
@@ -365,23 +374,23 @@ simd fn Closer.book(
     invariant every department: Int, figure: Figure {
       @totals.figure(department, figure)
         == (old @totals).figure(department, figure)
-          + bookings.in_totals(all[..index], department, figure, month, rounding, origin)
+          + bookings.in_totals(@booked[..index], department, figure, month, rounding, origin)
     }
 
     invariant every kind: Kind, name: List<u8>, account: Account {
       events.net(kind, name, account)
         == (old events).net(kind, name, account)
-          + bookings.in_journal(all[..index], (old @totals).names(), kind, name, account)
+          + bookings.in_journal(@booked[..index], (old @totals).names(), kind, name, account)
     }
 
     spec (counted, written) = (@totals, out.text())
-    (row, charge) = (rows.get(index), charges[index])
+    (row, charge) = (rows.get(index), @charges[index])
     if note.changed is some(at) {
       Changed { effect, department } = @changed[at]
       @totals.add_effect(effect, note.department, department, origin, charge)
       events.add_effect(effect, @totals.name(note.department), @totals.name(department), id_in(row))
       if effect.kept is some(kept) {
-        write_changed(edit out, row, given, effect.change, kept.after(charge), charge)
+        write_changed(edit out, row, plan.changes, effect.change, kept.after(charge), charge)
       }
     } else {
       asset = @batch.get(index)
@@ -390,12 +399,17 @@ simd fn Closer.book(
     }
 
     prove out.text()
-      == written
-        + all[index].in_register(rows.row(index), given, month, rounding, (old out).stamp())
+      == written + @booked[index].in_register(
+        rows.row(index),
+        plan.changes,
+        month,
+        rounding,
+        (old out).stamp(),
+      )
     prove every department: Int, figure: Figure {
       @totals.figure(department, figure)
         == counted.figure(department, figure)
-          + all[index].in_totals(department, figure, month, rounding, origin)
+          + @booked[index].in_totals(department, figure, month, rounding, origin)
     }
   }
 }
