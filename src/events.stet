@@ -51,7 +51,13 @@ pub spec fn Events.net(self, kind: Kind, name: [u8], account: Account) -> Int {
 
 pub fn Events.new() -> Events { Events {} }
 
-pub inline fn Events.add(edit self, event: Event, department: [u8], id: [u8], old_department: [u8] = "") {
+pub inline fn Events.add(
+  edit self,
+  event: Event,
+  department: [u8],
+  id: [u8],
+  old_department: [u8] = "",
+) {
   claim every kind: Kind, name: List<u8>, account: Account {
     @net(kind, name, account)
       == (old self).net(kind, name, account)

@@ -118,29 +118,18 @@ pub spec fn share_after(figure: Figure, effect: Effect, charge: Charge) -> Int {
     + if effect.kept is some(kept) { closing_share(figure, kept, charge) } else { 0 }
 }
 
+// These four each count a part of an asset's month. `closing` only adds up once all of its parts
+// are in, so the claims are on `Totals.add_unchanged` and `Totals.add_effect`.
+
 // Counts an asset that's there when the month's changes begin.
 inline fn Figures.open(edit self, asset: Asset, origin: Origin) {
-  claim every figure: Figure {
-    @figure(figure) == (old self).figure(figure) + opening_share(figure, asset, origin)
-  }
-
   if origin is :held { @opening += asset.book_value() } else { @bought += asset.book_value() }
 }
 
-fn Figures.move_out(edit self, asset: Asset) {
-  claim every figure: Figure {
-    @figure(figure) == (old self).figure(figure) + leaving_share(figure, asset)
-  }
-
-  @moved_out += asset.book_value()
-}
+fn Figures.move_out(edit self, asset: Asset) { @moved_out += asset.book_value() }
 
 // Counts an asset's changes, in the department that they leave it in.
 fn Figures.change(edit self, effect: Effect) {
-  claim every figure: Figure {
-    @figure(figure) == (old self).figure(figure) + changed_share(figure, effect)
-  }
-
   if effect.change.destination is not none { @moved_in += effect.before.book_value() }
   @improved += effect.change.improvement
   @written_down += effect.change.writedown
@@ -149,10 +138,6 @@ fn Figures.change(edit self, effect: Effect) {
 
 // Counts an asset that's still there at the end. `asset` doesn't have the charge in it yet.
 inline fn Figures.keep(edit self, asset: Asset, charge: Charge) {
-  claim every figure: Figure {
-    @figure(figure) == (old self).figure(figure) + closing_share(figure, asset, charge)
-  }
-
   @assets += 1
   @charged += charge.cents
   @cost += asset.cost
