@@ -6,6 +6,8 @@ import ./helpers {
   repeated_id, rows_of, simd_or_plain, totals_header, truck,
 }
 
+fn change_truck(rows: Str) -> CommandResult { close_month(register_of(truck), changes_of(rows)) }
+
 test "purchases, sales and revisions reach the register, the totals and the journal"
     with scenarios {
   with_tool(() => {
@@ -50,8 +52,7 @@ test "purchases, sales and revisions reach the register, the totals and the jour
 test "an improvement is added to the cost, and charged over the months that are left"
     with scenarios {
   with_tool(() => {
-    expect close_month(register_of(truck), changes_of("improve,T,,3600,,,,,,")).stdout
-      == "2027-01: charged 800.00 on 1 asset\n"
+    expect change_truck("improve,T,,3600,,,,,,").stdout == "2027-01: charged 800.00 on 1 asset\n"
     expect rows_of("jan/register.csv")
       == "T,Fleet,51600.00,6000,2025-01-01,60,straight,,17600.00,800.00,2027-01"
     expect rows_of("jan/departments.csv")
@@ -67,14 +68,9 @@ test "an improvement is added to the cost, and charged over the months that are 
 
 test "a cost may grow to the largest amount, and no further even if it's then sold" with scenarios {
   with_tool(() => {
-    expect close_month(
-      register_of(truck),
-      changes_of("sell,T,,,,,,,,1\nimprove,T,,92233720368499758.08,,,,,,"),
-    ) == refused("changes.csv", 3, "this improvement makes the asset's cost too large")
-    expect close_month(
-      register_of(truck),
-      changes_of("improve,T,,92233720368499758.07,,,,,,"),
-    ).exit_code == 0
+    expect change_truck("sell,T,,,,,,,,1\nimprove,T,,92233720368499758.08,,,,,,")
+      == refused("changes.csv", 3, "this improvement makes the asset's cost too large")
+    expect change_truck("improve,T,,92233720368499758.07,,,,,,").exit_code == 0
     expect rows_of("jan/register.csv").starts_with("T,Fleet,92233720368547758.07,6000,")
   })
 }
@@ -97,17 +93,14 @@ test "a revision sets the leftover value, the life or both, and leaves the other
 test "a leftover value above the book value is refused, even if the asset is then sold"
     with scenarios {
   with_tool(() => {
-    expect close_month(
-      register_of(truck),
-      changes_of("revise,T,,,31200.01,,72,,,\n{each("", "sell,T,,,,,,,,1")}"),
-    ) == refused("changes.csv", 2, "this leftover value is more than the asset's book value")
+    expect change_truck("revise,T,,,31200.01,,72,,,\n{each("", "sell,T,,,,,,,,1")}")
+      == refused("changes.csv", 2, "this leftover value is more than the asset's book value")
   })
 }
 
 test "a write-down is added to accumulated, and is no part of the charge" with scenarios {
   with_tool(() => {
-    expect close_month(register_of(truck), changes_of("writedown,T,,3600,,,,,,")).stdout
-      == "2027-01: charged 600.00 on 1 asset\n"
+    expect change_truck("writedown,T,,3600,,,,,,").stdout == "2027-01: charged 600.00 on 1 asset\n"
     expect rows_of("jan/register.csv")
       == "T,Fleet,48000,6000,2025-01-01,60,straight,,21000.00,600.00,2027-01"
     expect rows_of("jan/departments.csv")
@@ -123,7 +116,7 @@ test "a write-down is added to accumulated, and is no part of the charge" with s
 
 test "a write-down may not pass the leftover value" with scenarios {
   with_tool(() => {
-    expect close_month(register_of(truck), changes_of("writedown,T,,25200.01,,,,,,"))
+    expect change_truck("writedown,T,,25200.01,,,,,,")
       == refused("changes.csv", 2, "this write-down takes the asset below its leftover value")
   })
 }
@@ -161,21 +154,16 @@ test "a part takes its shares to the nearest cent, and the whole cost is a whole
 
 test "a part may not be more than the cost, with any improvement" with scenarios {
   with_tool(() => {
-    expect close_month(
-      register_of(truck),
-      changes_of("improve,T,,1,,,,,,\nsell,T,,48001.01,,,,,,5"),
-    ) == refused("changes.csv", 3, "this part is more than the asset's cost")
-    expect close_month(
-      register_of(truck),
-      changes_of("improve,T,,1,,,,,,\nsell,T,,48001,,,,,,5"),
-    ).stdout == "2027-01: charged 0.00 on 0 assets\n"
+    expect change_truck("improve,T,,1,,,,,,\nsell,T,,48001.01,,,,,,5")
+      == refused("changes.csv", 3, "this part is more than the asset's cost")
+    expect change_truck("improve,T,,1,,,,,,\nsell,T,,48001,,,,,,5").stdout
+      == "2027-01: charged 0.00 on 0 assets\n"
   })
 }
 
 test "a moved asset is charged as before, in its new department" with scenarios {
   with_tool(() => {
-    expect close_month(register_of(truck), changes_of("move,T,Plant,,,,,,,")).stdout
-      == "2027-01: charged 700.00 on 1 asset\n"
+    expect change_truck("move,T,Plant,,,,,,,").stdout == "2027-01: charged 700.00 on 1 asset\n"
     expect rows_of("jan/register.csv")
       == "T,Plant,48000,6000,2025-01-01,60,straight,,17500.00,700.00,2027-01"
     expect rows_of("jan/departments.csv") == """
@@ -220,7 +208,7 @@ test "one asset may have every change in a month, and next month opens where tha
     move,T,Plant,,,,,,,
     """
   with_tool(() => {
-    expect close_month(register_of(truck), changes_of(change_rows))
+    expect change_truck(change_rows)
       == CommandResult { stdout: "2027-01: charged 770.83 on 1 asset\n" }
     expect rows_of("jan/register.csv")
       == "T,Plant,45000.00,2250.00,2025-01-01,60,straight,,15770.83,770.83,2027-01"
