@@ -6,9 +6,9 @@
 3. A declining-share asset switches to equal amounts in the first month that they're larger.
 4. SIMD and plain charges match to the cent, with `--whole` or without.
 5. No asset is charged twice for a month, and none is skipped or lost. An asset that has any charges is only charged for the month after the one that its row says was closed.
-6. Every journal entry balances, and the journal, the department totals and the register agree. Every entry reaches journal.csv whole and once, however many there are.
+6. Every journal entry balances, and reaches journal.csv whole and once, however many there are.
 7. A run writes all of its results or none, and never overwrites earlier ones.
-8. In every department, the journal's Equipment and Accumulated depreciation lines explain exactly how the register's cost and `accumulated` changed, and the totals lead from opening to closing.
+8. The journal, the totals and the register agree. In every department, the journal's Equipment and Accumulated depreciation lines explain exactly how the register's cost and `accumulated` changed, and the totals lead from opening to closing.
 9. A move alone changes no asset's charge, and no total for the whole company except moves in and out, which are equal.
 
 ## Other rules
